@@ -1,0 +1,52 @@
+// The caller's confusions, checked and indexed for the search.
+
+import ./digits { DigitEffect, swaps_digits }
+
+// Nothing is free, so that the text as it stands is always its own cheapest reading. The upper
+// limit keeps a total over any text within an Int.
+pub type Cost = Int where 1 <= it <= 1_000_000_000
+
+// The scan has `seen` where the page had `meant`. An empty `seen` is something that the scan lost,
+// and an empty `meant` is something that it added.
+pub data Confusion { seen: Text, meant: Text, cost: Cost }
+
+pub data DigitSwap { seen: Text, meant: Text }
+
+DigitSwap is Shown {
+  fn text(self) -> Text {
+    "reading \"{@seen}\" as \"{@meant}\" would change one digit into another"
+  }
+}
+
+pub data Entry { confusion: Confusion, effect: DigitEffect }
+
+pub type Table {
+  pub readonly entries: List<Entry>,
+  insertions: List<Size>,
+  by_first_byte: List<List<Size>>,
+}
+
+pub fn Table.new(confusions: [Confusion]) -> Table fails DigitSwap {
+  var table = Table { entries: [], insertions: [], by_first_byte: List.filled(256, List<Size>()) }
+  for confusion in confusions {
+    Confusion { seen, meant, .. } = confusion
+    if swaps_digits(seen, meant) { fail DigitSwap { seen, meant } }
+    if seen == meant { continue }
+
+    id = table.entries.size
+    table.entries.push(Entry { confusion, effect: DigitEffect.of(seen, meant) })
+    if seen.is_empty() { table.insertions.push(id) } else { table.by_first_byte[seen[0]].push(id) }
+  }
+
+  table
+}
+
+// Calls `visit` with the position in `entries` of each confusion that could explain how `rest`
+// begins.
+pub fn Table.each_match(self, rest: Str, visit: fn(Size)) {
+  for id in @insertions { visit(id) }
+  first = rest.get(0) else return
+  for id in @by_first_byte[first] {
+    if rest.starts_with(@entries[id].confusion.seen) { visit(id) }
+  }
+}

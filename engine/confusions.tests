@@ -1,0 +1,16 @@
+fn matches(pairs: [(Str, Str)], rest: Str) -> List<Text> {
+  listed = Table.new(pairs.map(((seen, meant)) => Confusion { seen, meant, cost: 1 }))
+  var found = List<Text>()
+  listed.each_match(rest, id => found.push(listed.entries[id].confusion.meant))
+  found
+}
+
+test "a confusion matches where its seen text begins, and an insertion matches anywhere" {
+  pairs = [("rn", "m"), ("r", "t"), ("ri", "n"), ("", " ")]
+  expect matches(pairs, "rnan") == [" ", "m", "t"]
+  expect matches(pairs, "") == [" "]
+}
+
+expect matches([("é", "e"), ("è", "c")], "è") == ["c"]
+expect matches([("a", "a"), ("", "")], "a").is_empty()
+expect matches([("O", "0"), ("1", "7")], "") fails DigitSwap { seen: "1", meant: "7" }
