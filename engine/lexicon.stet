@@ -1,16 +1,25 @@
-// Recognizes believable terms one character at a time, so that a search can drop a reading as soon
-// as no term begins that way.
+// Recognizes terms one character at a time, so that a search can drop a reading as soon as no term
+// begins that way. A term is a listed word, or text that fits a pattern.
 
 import unicode
+import ./shapes { Shapes }
 import ./trie { Trie }
 
 // How far into a term the characters so far have led.
-pub type Spot = start | word(Size)
+pub type Spot = start | word(Size) | shape(Size)
 
-pub type Lexicon { words: Trie, ends_word: List<Bool> }
+pub type Pattern = code(Text)
 
-pub fn Lexicon.new(words: [Str]) -> Lexicon {
-  var lexicon = Lexicon { words: Trie.new(), ends_word: [false] }
+pub type Lexicon { words: Trie, ends_word: List<Bool>, shapes: Shapes }
+
+pub fn Lexicon.new(words: [Str], patterns: [Pattern]) -> Lexicon {
+  var lexicon = Lexicon { words: Trie.new(), ends_word: [false], shapes: Shapes.new() }
+  for pattern in patterns {
+    match pattern {
+      :code(shape) => lexicon.shapes.add(shape)
+    }
+  }
+
   for line in words {
     word = unicode.trim(line)
     if word.is_empty() { continue }
@@ -51,18 +60,21 @@ fn Lexicon.add_word(edit self, word: Str) {
 
 // Adds each spot that `c` leads to from `spot`, unless `next` already has it.
 pub fn Lexicon.step(self, spot: Spot, c: Char, edit next: List<Spot>) {
-  node = match spot {
-    :start => trie.root
-    :word(prefix) => prefix
+  match spot {
+    :start => {
+      @step(:word(trie.root), c, edit next)
+      @step(:shape(shapes.start), c, edit next)
+    }
+    :word(node) => if @words.child(node, c) is some(child) { next.push_unique(:word(child)) }
+    :shape(node) => @shapes.each_next(node, c, found => next.push_unique(:shape(found)))
   }
-
-  if @words.child(node, c) is some(child) { next.push_unique(:word(child)) }
 }
 
 pub fn Lexicon.ends_term(self, spot: Spot) -> Bool {
   match spot {
     :start => false
     :word(node) => @ends_word[node]
+    :shape(node) => @shapes.is_end(node)
   }
 }
 

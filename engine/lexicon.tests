@@ -1,5 +1,5 @@
 fn is_known(text: Str) -> Bool {
-  lexicon = Lexicon.new(["modern", "London", " don't\r", "", "café", "New York"])
+  lexicon = Lexicon.new(["modern", "London", " don't\r", "", "café", "New York"], [:code("m#")])
   lexicon.longest_term(text, _ => true) == text.size
 }
 
@@ -16,11 +16,12 @@ test is_known {
   "CAFÉ"        => true
   "cafe\u{301}" => true
   "New York"    => true
+  "m4"          => true
   ""            => false
 }
 
 test "the longest term that may end is found" {
-  lexicon = Lexicon.new(["a", "an", "ant"])
+  lexicon = Lexicon.new(["a", "an", "ant"], [])
   expect lexicon.longest_term("ants", _ => true) == 3
   expect lexicon.longest_term("ants", size => size < 3) == 2
   expect lexicon.longest_term("bants", _ => true) is none
