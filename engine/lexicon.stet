@@ -2,13 +2,15 @@
 // begins that way. A term is a listed word, or text that fits a pattern.
 
 import unicode
+import ./dates
 import ./shapes { Shapes }
 import ./trie { Trie }
 
 // How far into a term the characters so far have led.
 pub type Spot = start | word(Size) | shape(Size)
 
-pub type Pattern = code(Text)
+// A date's format, such as DD/MM/YYYY, or a code's shape, such as INV-#####.
+pub type Pattern = date(Text) | code(Text)
 
 pub type Lexicon { words: Trie, ends_word: List<Bool>, shapes: Shapes }
 
@@ -16,6 +18,7 @@ pub fn Lexicon.new(words: [Str], patterns: [Pattern]) -> Lexicon {
   var lexicon = Lexicon { words: Trie.new(), ends_word: [false], shapes: Shapes.new() }
   for pattern in patterns {
     match pattern {
+      :date(format) => lexicon.shapes.add(dates.shape_of(format))
       :code(shape) => lexicon.shapes.add(shape)
     }
   }

@@ -12,6 +12,7 @@ pub table Flaw     | message: Str {
   bad_set          | "a set is empty, or has a range that runs backward"
   misplaced_repeat | "? has to follow a character, a set or a group, and + a character or a set"
   bad_escape       | "a backslash has to be followed by punctuation. Write # for a digit"
+  bad_field        | "a date's only fields are D, DD, M, MM, MMM, MMMM, YY and YYYY"
   reserved         | "*, \{ and } need a backslash. Write #### for four digits, or #+ for any number"
 }
 
