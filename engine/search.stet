@@ -1,0 +1,176 @@
+// Finds the changes that would repair a broken piece.
+//
+// From each place where a change could start, Dijkstra's algorithm walks the scan and the lexicon
+// together. A step either keeps a character, for free, or uses a confusion.
+
+import unicode
+import ./changes { Change, Edit }
+import ./confusions { Table }
+import ./digits { DigitEffect }
+import ./lexicon { Lexicon, Spot }
+import ./limits { Limits }
+import ./pieces { Piece }
+import ./spans { Kinds, Span }
+import ./trie { Trie }
+
+// `repaired` counts the broken pieces that the change covers.
+pub data Candidate { change: Change, repaired: Int }
+
+// Everything that decides how a partial reading can go on. Only the cheapest few readings of each
+// state are followed, so a rule that looked at anything else could lose the best one.
+data State { at: Size, spot: Spot, must_reach: Int, effect: DigitEffect, kinds: Kinds }
+
+// A partial reading. `text` is its node in `Search.texts`, and `last_edit` is in `Search.trail`.
+data Label { state: State, text: Size, cost: Int, last_edit: Size? }
+
+data TrailEdit { at: Size, entry: Size, previous: Size? }
+
+// The inputs, and working space that's reused from one start to the next.
+pub type Search {
+  scan: Str,
+  pieces: [Piece],
+  lexicon: read Lexicon,
+  listed: read Table,
+  limits: Limits,
+  queue: Heap<Label> = Heap(),
+  texts: Trie = Trie.new(),
+  trail: List<TrailEdit> = [],
+  followed: Quota<State> = Quota {},
+  offered: Quota<Size> = Quota {},
+  spots: List<Spot> = [],
+  next_spots: List<Spot> = [],
+}
+
+pub fn Search.new(
+  scan: Str,
+  pieces: [Piece],
+  lexicon: Lexicon,
+  listed: Table,
+  limits: Limits,
+) -> Search {
+  Search { scan, pieces, lexicon, listed, limits }
+}
+
+// Returns the cheapest `max_readings` candidates for each span that begins at `start`.
+pub fn Search.candidates_from(edit self, start: Size) -> List<Candidate> {
+  span = Span.starting_at(@scan, @pieces, start) else return []
+  @texts.clear()
+  @trail.clear()
+  @followed.clear()
+  @offered.clear()
+
+  var found = List<Candidate>()
+  first = State { at: start, spot: :start, must_reach: 0, effect: DigitEffect {}, kinds: Kinds {} }
+  @queue.push(Label { state: first, text: trie.root, cost: 0, last_edit: none }, is_cheaper)
+  while @queue.pop(is_cheaper) is some(label) {
+    state = label.state
+    if not @followed.admit(state, label.text, @limits.max_readings) { continue }
+
+    if @lexicon.ends_term(state.spot) and state.at >= state.must_reach {
+      repaired = span.repaired_up_to(state.at, state.kinds)
+      if repaired > 0 and @offered.admit(state.at, label.text, @limits.max_readings) {
+        change = Change.of(@scan, start, state.at, @edits_of(label))
+        found.push(Candidate { change, repaired })
+      }
+    }
+
+    @keep_character(label)
+    listed = @listed
+    listed.each_match(@scan[state.at..], entry => @use_confusion(span, label, entry))
+  }
+
+  found
+}
+
+fn is_cheaper(a: Label, b: Label) -> Bool { a.cost < b.cost }
+
+fn Search.keep_character(edit self, label: Label) {
+  at = label.state.at
+  (_, size) = @scan.bytes.decode_char(at) else return
+  kept = @scan[at..at + size]
+  if not @follow(label.state.spot, kept, _ => false) { return }
+  @enqueue(Label { ..label, state: State { ..label.state, at: at + size } }, kept)
+}
+
+fn Search.use_confusion(edit self, span: Span, label: Label, entry: Size) {
+  listed = @listed
+  confusion = listed.entries[entry].confusion
+  if confusion.cost > @limits.max_cost - label.cost { return }
+
+  at = label.state.at
+  if not @follow(
+    label.state.spot,
+    confusion.meant,
+    offset => span.may_split(at, confusion, offset),
+  ) {
+    return
+  }
+
+  effect = label.state.effect.plus(listed.entries[entry].effect)
+  if not effect.is_safe() { return }
+  must_reach = max(label.state.must_reach, span.reach_for(at, confusion) else return)
+
+  @trail.push(TrailEdit { at, entry, previous: label.last_edit })
+  state = State { ..label.state, at: at + confusion.seen.size, must_reach, effect }
+  cost = label.cost + confusion.cost
+  @enqueue(Label { ..label, state, cost, last_edit: @trail.size - 1 }, confusion.meant)
+}
+
+// Sets `spots` to where `text` leads from `from`, and returns whether it leads anywhere. A space
+// ends one term and starts another if `may_split` accepts its offset.
+fn Search.follow(edit self, from: Spot, text: Str, may_split: fn(Int) -> Bool) -> Bool {
+  @spots.clear()
+  @spots.push(from)
+  for (offset, c) in unicode.char_indices(text) {
+    @next_spots.clear()
+    for spot in @spots {
+      @lexicon.step(spot, c, edit @next_spots)
+      if c == ' ' and @lexicon.ends_term(spot) and may_split(offset) {
+        @next_spots.push_unique(:start)
+      }
+    }
+
+    if @next_spots.is_empty() { return false }
+    swap(edit @spots, edit @next_spots)
+  }
+
+  true
+}
+
+// Adds `text` to the label's reading, and queues it at each of `spots`.
+fn Search.enqueue(edit self, take label: Label, text: Str) {
+  label.text = @texts.extend(label.text, text)
+  label.state.kinds = label.state.kinds.plus(text)
+  if label.state.at >= label.state.must_reach { label.state.must_reach = 0 }
+  for spot in @spots {
+    label.state.spot = spot
+    @queue.push(label, is_cheaper)
+  }
+}
+
+fn Search.edits_of(self, label: Label) -> List<Edit> {
+  var edits = List<Edit>(), next = label.last_edit
+  while next is some(position) {
+    step = @trail[position]
+    edits.push(Edit { at: step.at, confusion: @listed.entries[step.entry].confusion })
+    next = step.previous
+  }
+
+  edits.reverse()
+  edits
+}
+
+// Admits the first few different texts that come for each key.
+type Quota<K: Key + Copy + Owned> { admitted: Set<(K, Size)> = Set(), counts: Map<K, Int> = Map() }
+
+fn Quota.admit(edit self, key: K, text: Size, limit: Int) -> Bool {
+  edit count = @counts.get_or_insert(key, 0)
+  if count == limit or not @admitted.add((key, text)) { return false }
+  count += 1
+  true
+}
+
+fn Quota.clear(edit self) {
+  @admitted.clear()
+  @counts.clear()
+}

@@ -1,0 +1,84 @@
+// The rules on where a change may start and end, and what it may touch in between.
+
+import unicode
+import ./confusions { Confusion }
+import ./pieces { Piece }
+
+// What a text is written in.
+pub data Kinds { has_letter: Bool = false, has_digit: Bool = false }
+
+pub fn Kinds.plus(self, text: Str) -> Kinds {
+  Kinds {
+    has_letter: @has_letter or text.chars.any(c => unicode.is_letter(c)),
+    has_digit: @has_digit or text.chars.any(c => unicode.is_digit(c)),
+  }
+}
+
+// ISO is no more a misread 150 than 5-0 is a misread "so".
+fn Kinds.overlaps(self, other: Kinds) -> Bool {
+  (@has_letter and other.has_letter) or (@has_digit and other.has_digit)
+}
+
+// A change whose end isn't settled yet. `pieces` has those from `start` on.
+pub type Span { scan: Str, pieces: [Piece], start: Size }
+
+// A change covers whole pieces, and doesn't touch the ones outside it. It may take in the
+// punctuation around them, since a | may be a misread l.
+pub fn Span.starting_at(scan: Str, pieces: [Piece], start: Size) -> Span? {
+  (c, _) = try scan.bytes.decode_char(start)
+  ahead = pieces[pieces.partition_point(piece => piece.end < start)..]
+  if c.is_space() or (try ahead.first()).start < start { return none }
+  Span { scan, pieces: ahead, start }
+}
+
+// Counts the broken pieces that a reading of these kinds would repair by ending at `end`. It's 0 if
+// the reading can't end there.
+pub fn Span.repaired_up_to(self, end: Size, reading: Kinds) -> Int {
+  covered = @count_ending_before(end + 1)
+  if @pieces.get(covered) is some(next) and next.start <= end { return 0 }
+
+  var seen = @scan[@start..end]
+  if not reading.overlaps(Kinds {}.plus(seen)) { return 0 }
+  if seen.next_back() is some(c) and c.is_space() { return 0 }
+  @pieces[..covered].count(piece => piece.is_broken)
+}
+
+// Returns the offset that the change has to reach if it uses `confusion` at `at`, or none if it may
+// not use it there.
+pub fn Span.reach_for(self, at: Size, confusion: Confusion) -> Int? {
+  end = at + confusion.seen.size
+  var reach = end, overlaps_piece = false
+  for index in @count_ending_before(at)..@pieces.size {
+    piece = @pieces[index]
+    if piece.start > end { break }
+    if piece.start < end and at < piece.end { overlaps_piece = true }
+
+    // A known piece may be touched only by a change that joins it to a broken neighbor.
+    if piece.is_broken or (index > 0 and @pieces[index - 1].is_broken) { continue }
+    neighbor = try @pieces.get(index + 1)
+    if not neighbor.is_broken { return none }
+    reach = max(reach, neighbor.end)
+  }
+
+  // Dropping the punctuation around a word never makes it more believable.
+  if confusion.meant.is_empty() and not overlaps_piece {
+    if at == @start { return none }
+    reach = max(reach, end + 1)
+  }
+
+  reach
+}
+
+// Whether the space at `offset` in a confusion's `meant` may separate two terms. It has to fall
+// inside a broken piece, so that no known word is split, and each term has something to repair.
+pub fn Span.may_split(self, at: Size, confusion: Confusion, offset: Int) -> Bool {
+  end = at + confusion.seen.size
+  piece = @pieces.get(@count_ending_before(at)) else return false
+  piece.is_broken
+    and (piece.start < at or (piece.start == at and offset > 0))
+    and (end < piece.end or (end == piece.end and offset < confusion.meant.size - 1))
+}
+
+fn Span.count_ending_before(self, at: Int) -> Int {
+  @pieces.partition_point(piece => piece.end < at)
+}
