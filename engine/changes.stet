@@ -21,3 +21,17 @@ pub fn Change.of(scan: Str, start: Size, end: Size, take edits: List<Edit>) -> C
   cost = edits.sum(step => step.confusion.cost)
   Change { start, end, seen: scan[start..end], reading, cost, edits }
 }
+
+// Returns bytes `start..end` of the scan with the changes made. They have to be in order, and
+// inside that range.
+pub fn apply(scan: Str, start: Size, end: Size, changes: [Change]) -> Text {
+  var text = "", at = start
+  for change in changes {
+    text.add(scan[at..change.start])
+    text.add(change.reading)
+    at = change.end
+  }
+
+  text.add(scan[at..end])
+  text
+}
