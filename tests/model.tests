@@ -1,0 +1,189 @@
+// A slow, plain corrector for a small world, written from SPEC.md and NOTES.md. It tries every way
+// to use the confusions on every span, and calls nothing of the package's.
+
+import scanfix { Confusion }
+
+pub const words: List<Str> = ["a", "b", "ab", "ba", "bb", "aab", "abba", "b-a"]
+
+// `is_term` spells these out by hand.
+pub const shapes: List<Str> = ["a#", "#-#", "b #+"]
+
+fn is_digit(byte: u8) -> Bool { byte is '0'..='9' }
+fn is_letter(byte: u8) -> Bool { byte is 'a'..='z' }
+
+fn is_word_byte(text: Str, at: Int) -> Bool {
+  text.get(at) is some(byte) and (is_digit(byte) or is_letter(byte))
+}
+
+fn is_term(text: Str) -> Bool {
+  match text.bytes {
+    ['a', last] if is_digit(last) => true
+    [first, '-', last] if is_digit(first) and is_digit(last) => true
+    ['b', ' ', _, ..] => text[2..].bytes.all(is_digit)
+    else => words.has(text)
+  }
+}
+
+pub data Piece { start: Int, end: Int, is_known: Bool }
+
+// The world has no periods or commas, so an amount is a single run of digits.
+pub fn pieces_of(scan: Str) -> List<Piece> {
+  var in_term = List.filled(scan.size, false)
+  for start in 0..scan.size {
+    for end in start + 1..=scan.size {
+      is_apart = not is_word_byte(scan, start - 1) and not is_word_byte(scan, end)
+      if is_apart and is_term(scan[start..end]) { in_term[start..end].fill(true) }
+    }
+  }
+
+  var pieces = List<Piece>(), end = 0
+  while end < scan.size {
+    start = end
+    while end < scan.size and (in_term[end] or is_word_byte(scan, end)) { end += 1 }
+    if end == start {
+      end += 1
+      continue
+    }
+
+    is_number = not in_term[start] and scan[start..end].bytes.all(is_digit)
+    if is_number
+        and edit pieces.last() is some(last)
+        and last.end == start - 1
+        and scan[last.end] == '-'
+        and not in_term[last.start]
+        and not scan[last.start..last.end].bytes.any(is_letter) {
+      last = Piece { start: last.start, end, is_known: false }
+    } else {
+      pieces.push(Piece { start, end, is_known: in_term[start] or is_number })
+    }
+  }
+
+  pieces
+}
+
+data Use { start: Int, end: Int, seen: Text, meant: Text }
+
+// `splits` has the offsets of the spaces in `text` that may separate terms.
+data Draft { start: Int, end: Int, text: Text, cost: Int, uses: List<Use>, splits: List<Int> }
+
+data World { scan: Str, pieces: List<Piece>, confusions: [Confusion], max_cost: Int }
+
+fn World.collect(self, draft: Draft, edit allowed: List<Draft>) {
+  if @allows(draft) { allowed.push(draft) }
+  if draft.end < @scan.size {
+    text = draft.text + @scan[draft.end..draft.end + 1]
+    @collect(Draft { ..draft, end: draft.end + 1, text }, edit allowed)
+  }
+
+  for Confusion { seen, meant, cost } in @confusions {
+    if draft.cost + cost > @max_cost or not @scan[draft.end..].starts_with(seen) { continue }
+    use = Use { start: draft.end, end: draft.end + seen.size, seen, meant }
+    var next = Draft { ..draft, end: use.end, text: draft.text + meant, cost: draft.cost + cost }
+    next.uses.push(use)
+    for offset, byte in meant.bytes {
+      is_inside = @pieces.any(piece => {
+        not piece.is_known
+          and piece.start <= use.start
+          and use.end <= piece.end
+          and (piece.start < use.start or offset > 0)
+          and (use.end < piece.end or offset < meant.size - 1)
+      })
+
+      if byte == ' ' and is_inside { next.splits.push(draft.text.size + offset) }
+    }
+
+    @collect(next, edit allowed)
+  }
+}
+
+fn is_terms(draft: Draft, from: Int) -> Bool {
+  is_term(draft.text[from..])
+    or draft.splits.any(
+      at => at > from and is_term(draft.text[from..at]) and is_terms(draft, at + 1)
+    )
+}
+
+fn World.inside(self, draft: Draft) -> List<Piece> {
+  @pieces.filter(piece => piece.start <= draft.end and draft.start <= piece.end)
+}
+
+fn World.allows(self, draft: Draft) -> Bool {
+  if not is_terms(draft, 0) { return false }
+  seen = @scan[draft.start..draft.end]
+  inside = @inside(draft)
+  if seen != seen.trim() or inside.all(piece => piece.is_known) { return false }
+  if inside.any(piece => piece.start < draft.start or draft.end < piece.end) { return false }
+
+  shares_letters = seen.bytes.any(is_letter) and draft.text.bytes.any(is_letter)
+  shares_digits = seen.bytes.any(is_digit) and draft.text.bytes.any(is_digit)
+  if not shares_letters and not shares_digits { return false }
+
+  for at, piece in inside {
+    is_touched = draft.uses.any(use => use.start <= piece.end and piece.start <= use.end)
+    has_broken_neighbor = inside[max(at - 1, 0)..min(at + 2, inside.size)].any(p => not p.is_known)
+    if is_touched and not has_broken_neighbor { return false }
+  }
+
+  for use in draft.uses {
+    is_outside = inside.all(piece => use.end <= piece.start or piece.end <= use.start)
+    is_at_edge = use.start == draft.start or use.end == draft.end
+    if use.meant.is_empty() and is_outside and is_at_edge { return false }
+  }
+
+  not (draft.uses.any(use => use.seen.bytes.any(is_digit))
+    and draft.uses.any(use => use.meant.bytes.any(is_digit))
+    and draft.uses.any(use => use.seen.replace(" ", "").size != use.meant.replace(" ", "").size))
+}
+
+pub data Ranked { text: Text, cost: Int, repaired: Int }
+
+// Lists every way to read `from..end` by drafts that don't touch each other.
+fn World.readings(self, drafts: [Draft], from: Int, earliest: Int, end: Int) -> List<Ranked> {
+  var all: List<Ranked> = [Ranked { text: @scan[from..end], cost: 0, repaired: 0 }]
+  for draft in drafts.filter(draft => earliest <= draft.start and draft.end <= end) {
+    for rest in @readings(drafts, draft.end, draft.end + 1, end) {
+      all.push(Ranked {
+        text: "{@scan[from..draft.start]}{draft.text}{rest.text}",
+        cost: draft.cost + rest.cost,
+        repaired: @inside(draft).count(piece => not piece.is_known) + rest.repaired,
+      })
+    }
+  }
+
+  all
+}
+
+// A stretch, with all the different readings that repair the most, cheapest first.
+pub data Stretch { start: Int, end: Int, readings: List<Ranked> }
+
+pub fn stretches_of(scan: Str, confusions: [Confusion], max_cost: Int) -> List<Stretch> {
+  world = World { scan, pieces: pieces_of(scan), confusions, max_cost }
+  var drafts = List<Draft>(), stretches = List<Stretch>()
+  for start in 0..scan.size {
+    world.collect(Draft { start, end: start, text: "", cost: 0, uses: [], splits: [] }, edit drafts)
+  }
+
+  // Many orders of edits give the same text, and one of the cheapest will do.
+  drafts.sort_by(draft => (draft.start, draft.end, draft.text[..], draft.cost))
+  drafts.dedup_by(draft => (draft.start, draft.end, draft.text[..]))
+  for draft in drafts {
+    if edit stretches.last() is some(last) and draft.start <= last.end {
+      last.end = max(last.end, draft.end)
+    } else {
+      stretches.push(Stretch { start: draft.start, end: draft.end, readings: [] })
+    }
+  }
+
+  for edit stretch in stretches {
+    all = world.readings(drafts, stretch.start, stretch.start, stretch.end)
+    for reading in all.sorted_by(each => (-each.repaired, each.cost)) {
+      if stretch.readings.all(
+        kept => kept.text != reading.text and kept.repaired == reading.repaired
+      ) {
+        stretch.readings.push(reading)
+      }
+    }
+  }
+
+  stretches
+}
