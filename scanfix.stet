@@ -8,12 +8,14 @@ pub module
 import ./engine/changes
 import ./engine/confusions { Table }
 import ./engine/corrections
+import ./engine/learning
 import ./engine/lexicon { Lexicon }
 import ./engine/limits
 import ./engine/shapes
 
 pub type Confusion = confusions.Confusion
 pub type Cost = confusions.Cost
+pub type Sample = learning.Sample
 pub type Pattern = lexicon.Pattern
 pub type Limits = limits.Limits
 pub type Allowance = limits.Allowance
@@ -46,4 +48,11 @@ pub fn Corrector.new(
 // Gives each doubtful stretch its cheapest believable reading, unless two of them tie.
 pub fn Corrector.correct(self, scan: Str) -> Correction {
   corrections.correct(scan, @lexicon, @listed, @limits)
+}
+
+// Returns the mistakes that the samples make at least `min_count` times, cheapest first. One that's
+// made at one chance in 10 costs 10, one in 100 costs 20, and one in 1,000 costs 30. Rewordings are
+// left out, and so is a digit that was read as another, which no correction may undo.
+pub fn learn(samples: [Sample], min_count: Int = 1) -> List<Confusion> {
+  learning.learn(samples, min_count)
 }

@@ -132,3 +132,17 @@ expect Corrector.new([], [:code("(")], [], Limits { max_cost: 1, margin: 0 }) fa
   pattern: "(",
   flaw: :unbalanced,
 }
+
+test "confusions learned from samples correct other words" {
+  learned = learn([
+    Sample { scanned: "The rnail came 1ate on 17 May", corrected: "The mail came late on 11 May" },
+    Sample { scanned: "Re ply to ORD-1O22", corrected: "Reply to ORD-1022" },
+  ])
+
+  taught = Corrector.new(word_list.words().list(), [:code("ORD-1###")], learned, Limits {
+    max_cost: 25,
+    margin: 3,
+  })
+
+  expect taught.correct("rnoth er wi1l ORD-1O4O ORD-7O40").text == "mother will ORD-1040 ORD-7O40"
+}

@@ -1,0 +1,55 @@
+// Learns confusions and their costs from corrected samples.
+
+import ./alignment { Difference, differences }
+import ./confusions { Confusion, Cost }
+import ./digits { swaps_digits }
+
+// The same passage as it was scanned and as it should read. It can be a word or many pages.
+pub data Sample { scanned: Text, corrected: Text }
+
+// A mistake of shape takes in a few characters at most, as iii for m does. More is a rewording.
+const max_confusion_chars = 3
+
+pub fn learn(samples: [Sample], min_count: Int) -> List<Confusion> {
+  var counts = Map<Difference, Int>()
+  for sample in samples {
+    for difference in differences(sample.scanned, sample.corrected) {
+      for mistake in mistakes_in(difference) { counts.increment(mistake) }
+    }
+  }
+
+  var learned = List<Confusion>(), chances = Map<Text, Int>()
+  for Difference { seen, meant }, count in counts {
+    if count < min_count or swaps_digits(seen, meant) { continue }
+    chance_count = chances.get_or_insert_by(meant, () => chances_to_misread(samples, meant))
+    learned.push(Confusion { seen, meant, cost: cost_of(count, chance_count) })
+  }
+
+  learned.sort_by(confusion => (confusion.cost, confusion.seen[..], confusion.meant[..]))
+  learned
+}
+
+// Splits a difference such as 1O for l0 into a mistake for each character.
+fn mistakes_in(difference: Difference) -> List<Difference> {
+  seen = difference.seen.char_list()
+  meant = difference.meant.char_list()
+  if seen.size == meant.size {
+    return List.filled_by(seen.size, at => Difference { seen: "{seen[at]}", meant: "{meant[at]}" })
+  }
+
+  if max(seen.size, meant.size) <= max_confusion_chars { [difference] } else { [] }
+}
+
+// A stray mark can appear between any two characters, or at either end.
+fn chances_to_misread(samples: [Sample], meant: Str) -> Int {
+  samples.sum(sample => {
+    if meant.is_empty() { sample.corrected.char_count() + 1 } else { sample.corrected.count(meant) }
+  })
+}
+
+// A cost is -10 log10 of how often the mistake is made, so that adding costs multiplies the odds.
+// The extra chance keeps a mistake that was seen once from counting as certain.
+fn cost_of(count: Int, chances: Int) -> Cost {
+  cost = 10.0 * (F64(chances + 1) / F64(count)).log10()
+  max(1, cost.round().to_int(-1000, 1000) else panic("the log of a ratio of two counts is small"))
+}
