@@ -63,13 +63,15 @@ fn Lexicon.add_word(edit self, word: Str) {
 
 // Adds each spot that `c` leads to from `spot`, unless `next` already has it.
 pub fn Lexicon.step(self, spot: Spot, c: Char, edit next: List<Spot>) {
-  match spot {
-    :start => {
-      @step(:word(trie.root), c, edit next)
-      @step(:shape(shapes.start), c, edit next)
-    }
-    :word(node) => if @words.child(node, c) is some(child) { next.push_unique(:word(child)) }
-    :shape(node) => @shapes.each_next(node, c, found => next.push_unique(:shape(found)))
+  (word, shape): (Size?, Size?) = match spot {
+    :start => (trie.root, shapes.start)
+    :word(node) => (node, none)
+    :shape(node) => (none, node)
+  }
+
+  if word is some(node) and @words.child(node, c) is some(child) { next.push_unique(:word(child)) }
+  if shape is some(node) {
+    @shapes.each_next(node, c, found => next.push_unique(:shape(found)))
   }
 }
 
