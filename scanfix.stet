@@ -50,9 +50,9 @@ pub fn Corrector.correct(self, scan: Str) -> Correction {
   corrections.correct(scan, @lexicon, @listed, @limits)
 }
 
-// Returns the mistakes that the samples make at least `min_count` times, cheapest first. One that's
-// made at one chance in 10 costs 10, one in 100 costs 20, and one in 1,000 costs 30. Rewordings are
-// left out, and so is a digit that was read as another, which no correction may undo.
+// Returns the mistakes that the samples make at least `min_count` times, cheapest first. If one
+// scanned rn in 10 should be m, that costs 10. One in 100 costs 20, and one in 1,000 costs 30.
+// Rewordings are left out, and so is a digit that was read as another, which no change may undo.
 pub fn learn(samples: [Sample], min_count: Int = 1) -> List<Confusion> {
   learning.learn(samples, min_count)
 }

@@ -21,7 +21,7 @@ pub fn learn(samples: [Sample], min_count: Int) -> List<Confusion> {
   var learned = List<Confusion>(), chances = Map<Text, Int>()
   for Difference { seen, meant }, count in counts {
     if count < min_count or swaps_digits(seen, meant) { continue }
-    chance_count = chances.get_or_insert_by(meant, () => chances_to_misread(samples, meant))
+    chance_count = chances.get_or_insert_by(seen, () => times_scanned(samples, seen))
     learned.push(Confusion { seen, meant, cost: cost_of(count, chance_count) })
   }
 
@@ -40,10 +40,12 @@ fn mistakes_in(difference: Difference) -> List<Difference> {
   if max(seen.size, meant.size) <= max_confusion_chars { [difference] } else { [] }
 }
 
-// A stray mark can appear between any two characters, or at either end.
-fn chances_to_misread(samples: [Sample], meant: Str) -> Int {
+// Mistakes are weighed against how often their `seen` was scanned, and not how often their `meant`
+// was printed. A word list has no frequencies, so only this can favor "in" over "In" for "ln".
+// Something can have been lost between any two characters, or at either end.
+fn times_scanned(samples: [Sample], seen: Str) -> Int {
   samples.sum(sample => {
-    if meant.is_empty() { sample.corrected.char_count() + 1 } else { sample.corrected.count(meant) }
+    if seen.is_empty() { sample.scanned.char_count() + 1 } else { sample.scanned.count(seen) }
   })
 }
 

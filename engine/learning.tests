@@ -13,16 +13,20 @@ test cost_of {
   500, 500 => 1
 }
 
-test "a mistake costs less the more often it's made" {
-  // There are four chances to misread m, and four to misread l.
-  pairs = [("rnoon rnap", "moon map"), ("rnail", "mail"), ("1ull me", "lull me")]
+test "a confusion costs less the more often its seen text is wrong" {
+  // Of four rn, three are wrong, and of four 1, one is.
+  pairs = [("rnoon rnap", "moon map"), ("rnail 111", "mail 111"), ("1ull corn", "lull corn")]
   expect learned(pairs) == "rn>m 2, 1>l 7"
   expect learned(pairs, min_count: 2) == "rn>m 2"
 }
 
+test "the commoner of two mistakes is cheaper, even if the other letter is always misread" {
+  expect learned([("ln lt ls l", "in it is I"), ("it is in", "it is in")]) == "l>i 2, l>I 7"
+}
+
 expect learned([]) == ""
 expect learned([("he11o", "hello")]) == "1>l 2"
-expect learned([("mo on", "moon"), ("ofthe", "of the")]) == ">  3,  > 11"
+expect learned([("mo on", "moon"), ("ofthe", "of the")]) == " > 3, >  11"
 expect learned([("1O5", "705")]) == "O>0 3"
 expect learned([("a big cat", "a cat")]) == ""
 
