@@ -1,0 +1,115 @@
+// Corrects a book's worth of text against a dictionary's worth of words, with confusions learned
+// from another book, and then tries inputs that are one long doubtful stretch.
+
+import random
+import scanfix { Confusion, Corrector, Limits, Sample }
+
+data Mismatch { what: Text }
+
+// Letters, about as often as English has them.
+const letters = "eeeeeeeeeeeetttttttttaaaaaaaaoooooooiiiiiiinnnnnnnsssssshhhhhhrrrrrrddddllllcccuuummwwffggyyppbvk"
+
+const mistakes: List<(Str, Str)> = [
+  ("m", "rn"),
+  ("l", "1"),
+  ("o", "0"),
+  ("d", "cl"),
+  ("e", "c"),
+  ("h", "b"),
+  ("te", "t e"),
+  ("0", "O"),
+]
+
+fn made_up_word(edit rng: random.Rng) -> Text {
+  var word = ""
+  for _ in 0..4 + rng.below(8) {
+    at = rng.below(letters.size)
+    word.add(letters[at..at + 1])
+  }
+
+  word
+}
+
+fn book(words: [Text], word_count: Int, edit rng: random.Rng) -> Sample {
+  var sample = Sample { scanned: "", corrected: "" }
+  for _ in 0..word_count {
+    word = if rng.below(50) == 0 {
+      "INV-{10_000 + rng.below(90_000)}"
+    } else {
+      words[rng.below(words.size)]
+    }
+
+    (meant, seen) = mistakes[rng.below(mistakes.size)]
+    gap = if rng.below(12) == 0 { ".\n" } else { " " }
+    sample.scanned.add(if rng.below(4) == 0 { word.replace_first(meant, seen) } else { word })
+    sample.scanned.add(gap)
+    sample.corrected.add(word + gap)
+  }
+
+  sample
+}
+
+fn timed<T: Owned>(what: Str, work: fn() -> T) -> T {
+  start = Clock.monotonic()
+  answer = work()
+  Console.print("{what}: {(Clock.monotonic() - start).ms()} ms")
+  answer
+}
+
+fn wrong_lines(text: Str, corrected: Str) -> Int {
+  expected = corrected.lines()
+  var wrong = 0
+  for at, line in text.lines() { wrong += Int(line != expected[at]) }
+  wrong
+}
+
+fn correct_a_book() {
+  var rng = random.new(1)
+  words = List.filled_by(100_000, _ => made_up_word(edit rng))
+  training = book(words, 120_000, edit rng)
+  scan = book(words, 120_000, edit rng)
+
+  learned = timed("learning from {training.scanned.size} bytes", () => scanfix.learn([training]))
+  corrector = timed("indexing {words.size} words", () => {
+    Corrector.new(
+      words.map(word => word[..]),
+      [:code("INV-#####"), :date("DD/MM/YYYY")],
+      learned,
+      Limits { max_cost: 50, margin: 3 },
+    ) catch e {
+      panic("{e}")
+    }
+  })
+
+  correction = timed("correcting {scan.scanned.size} bytes", () => corrector.correct(scan.scanned))
+  before = wrong_lines(scan.scanned, scan.corrected)
+  after = wrong_lines(correction.text, scan.corrected)
+  Console.print("wrong lines: {before} before, and {after} after")
+  if after * 100 > before { fail Mismatch { what: "the book" } }
+}
+
+fn correct_long_stretches() {
+  listed = [(" ", ""), ("", " "), ("O", "0"), ("0", "O")].map(((seen, meant)) => Confusion {
+    seen,
+    meant,
+    cost: 1,
+  })
+
+  corrector = Corrector.new(["ab", "ba"], [:code("#+")], listed, Limits { max_cost: 3, margin: 0 })
+  count = 200_000
+  cases = [
+    ("one unknown word", "x".repeat(count), "x".repeat(count)),
+    ("one number", "{"1".repeat(count)}O", "{"1".repeat(count)}0"),
+    ("punctuation", "-".repeat(count) + "a b", "-".repeat(count) + "ab"),
+    ("overlapping joins", "a b ".repeat(count / 4), "ab ".repeat(count / 4)),
+  ]
+
+  for (what, scan, expected) in cases {
+    if timed(what, () => corrector.correct(scan)).text != expected { fail Mismatch { what } }
+  }
+}
+
+fn main() {
+  correct_a_book()
+  correct_long_stretches()
+}
