@@ -5,12 +5,14 @@
 
 pub module
 
+import ./engine/audit
 import ./engine/changes
 import ./engine/confusions { Table }
 import ./engine/corrections
 import ./engine/learning
 import ./engine/lexicon { Lexicon }
 import ./engine/limits
+import ./engine/pieces { Piece, find_pieces }
 import ./engine/shapes
 
 pub type Confusion = confusions.Confusion
@@ -32,7 +34,8 @@ pub type DigitSwap = confusions.DigitSwap
 pub type BadPattern = shapes.BadPattern
 pub type Flaw = shapes.Flaw
 
-pub type Corrector { lexicon: Lexicon, listed: Table, limits: Limits }
+// `listed` is the confusions as they were given, which the audit trusts over the search's index.
+pub type Corrector { lexicon: Lexicon, index: Table, listed: Set<Confusion>, limits: Limits }
 
 // Each word is also known capitalized and in capitals. Spaces around a word and blank words are
 // ignored, so the lines of a file will do.
@@ -42,12 +45,31 @@ pub fn Corrector.new(
   confusions: [Confusion],
   limits: Limits,
 ) -> Corrector fails BadPattern | DigitSwap {
-  Corrector { lexicon: Lexicon.new(words, patterns), listed: Table.new(confusions), limits }
+  Corrector {
+    lexicon: Lexicon.new(words, patterns),
+    index: Table.new(confusions),
+    listed: Set.of(confusions),
+    limits,
+  }
 }
 
 // Gives each doubtful stretch its cheapest believable reading, unless two of them tie.
 pub fn Corrector.correct(self, scan: Str) -> Correction {
-  corrections.correct(scan, @lexicon, @listed, @limits)
+  claim @follows_rules(scan, find_pieces(scan, @lexicon), result)
+
+  pieces = find_pieces(scan, @lexicon)
+  correction = corrections.correct(scan, pieces, @lexicon, @index, @limits)
+  if not @follows_rules(scan, pieces, correction) { panic("the search broke one of its rules") }
+  correction
+}
+
+fn Corrector.follows_rules(self, scan: Str, pieces: [Piece], correction: Correction) -> Bool {
+  audit.is_explained(scan, correction)
+    and correction.changes.all(change => audit.is_made_of(change, @listed))
+    and correction.changes.all(change => audit.is_within_limit(change, @limits.max_cost))
+    and correction.changes.all(change => audit.keeps_digits(change))
+    and correction.changes.all(change => audit.spares_known_pieces(change, pieces))
+    and audit.leaves_ties_alone(correction)
 }
 
 // Returns the mistakes that the samples make at least `min_count` times, cheapest first. If one

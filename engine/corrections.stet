@@ -4,7 +4,7 @@ import ./changes { Change, apply }
 import ./confusions { Table }
 import ./lexicon { Lexicon }
 import ./limits { Limits }
-import ./pieces { find_pieces }
+import ./pieces { Piece }
 import ./search { Search }
 import ./stretches { Plan, Stretch }
 
@@ -20,8 +20,13 @@ pub data CloseCall { start: Size, end: Size, seen: Text, readings: List<Reading>
 // The changes and the close calls are each in the order of the scan.
 pub data Correction { text: Text, changes: List<Change>, close_calls: List<CloseCall> }
 
-pub fn correct(scan: Str, lexicon: Lexicon, listed: Table, limits: Limits) -> Correction {
-  pieces = find_pieces(scan, lexicon)
+pub fn correct(
+  scan: Str,
+  pieces: [Piece],
+  lexicon: Lexicon,
+  listed: Table,
+  limits: Limits,
+) -> Correction {
   var search = Search.new(scan, pieces, lexicon, listed, limits), open: Stretch? = none
   var correction = Correction { text: "", changes: [], close_calls: [] }
   for start in 0..=scan.size {

@@ -1,0 +1,80 @@
+// Checks a finished correction against the rules that must always hold. It looks only at the
+// answer, and repeats some of the search's work on purpose, so that one slip can't fool both.
+
+import ./changes { Change }
+import ./confusions { Confusion }
+import ./corrections { Correction }
+import ./digits { lines_up, swaps_digits }
+import ./pieces { Piece }
+
+// Whether the changes are in order, and account for every difference between the scan and the text.
+pub fn is_explained(scan: Str, correction: Correction) -> Bool {
+  var rest = correction.text[..], at = 0
+  for change in correction.changes {
+    kept = scan.slice(at, change.start) else return false
+    if scan.slice(change.start, change.end) != change.seen { return false }
+    rest = rest.strip_prefix(kept)?.strip_prefix(change.reading) else return false
+    at = change.end
+  }
+
+  rest == scan[at..]
+}
+
+// Whether the edits are listed confusions, and account for every difference that the change makes.
+pub fn is_made_of(change: Change, listed: Set<Confusion>) -> Bool {
+  var seen = change.seen[..], reading = change.reading[..]
+  for step in change.edits {
+    if not listed.has(step.confusion) { return false }
+    done = change.seen.size - seen.size
+    kept = seen.slice(0, step.at - change.start - done) else return false
+    seen = seen[kept.size..].strip_prefix(step.confusion.seen) else return false
+    reading = reading.strip_prefix(kept)?.strip_prefix(step.confusion.meant) else return false
+  }
+
+  seen == reading
+}
+
+pub fn is_within_limit(change: Change, max_cost: Int) -> Bool {
+  change.cost == change.edits.sum(step => step.confusion.cost) and change.cost <= max_cost
+}
+
+// Either digits only appear, or they only disappear, or every character keeps its place.
+pub fn keeps_digits(change: Change) -> Bool {
+  not swaps_digits(change.seen, change.reading) or lines_up(change.seen, change.reading)
+}
+
+// Whether the change covers a broken piece, and a broken neighbor of each known piece that it
+// edits.
+pub fn spares_known_pieces(change: Change, pieces: [Piece]) -> Bool {
+  from_start = pieces[pieces.partition_point(piece => piece.end < change.start)..]
+  covered = from_start[..from_start.partition_point(piece => piece.start <= change.end)]
+  for at, piece in covered {
+    if piece.start < change.start or change.end < piece.end { return false }
+    if covered[max(at - 1, 0)..].first_items(min(at, 1) + 2).any(near => near.is_broken) {
+      continue
+    }
+
+    if change.edits.any(
+      step => step.at <= piece.end and piece.start <= step.at + step.confusion.seen.size
+    ) {
+      return false
+    }
+  }
+
+  covered.any(piece => piece.is_broken)
+}
+
+// Whether a close call is marked as tied exactly when its best readings cost the same, and no
+// change reaches into one that is. The changes have to be in order.
+pub fn leaves_ties_alone(correction: Correction) -> Bool {
+  for call in correction.close_calls {
+    [best, second, ..] = call.readings else return false
+    if (best.cost == second.cost) != (call.outcome == :tied) { return false }
+
+    next = correction.changes.partition_point(change => change.end <= call.start)
+    is_changed = correction.changes.get(next) is some(change) and change.start < call.end
+    if is_changed and call.outcome == :tied { return false }
+  }
+
+  true
+}

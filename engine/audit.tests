@@ -1,0 +1,93 @@
+// Each check is tried on a right answer and on wrong ones, since nothing proves the checks.
+
+import ./changes { Edit }
+import ./corrections { CloseCall, Outcome, Reading }
+
+const rn = Confusion { seen: "rn", meant: "m", cost: 2 }
+const scan = "a rnan!"
+
+const man = Change {
+  start: 2,
+  end: 6,
+  seen: "rnan",
+  reading: "man",
+  cost: 2,
+  edits: [Edit { at: 2, confusion: rn }],
+}
+
+test "the text may differ from the scan only by the changes" {
+  right = Correction { text: "a man!", changes: [man], close_calls: [] }
+  expect is_explained(scan, right)
+  expect not is_explained(scan, Correction {
+    ..right,
+    text: each("a man", "A man!", "a men!", "a man!!"),
+  })
+
+  expect not is_explained(scan, Correction { ..right, changes: [] })
+  expect not is_explained(scan, Correction { ..right, changes: [man, man] })
+  expect not is_explained(scan, Correction { ..right, changes: [Change { ..man, seen: "man" }] })
+}
+
+test "a reading may differ from what was seen only by listed confusions" {
+  listed = Set.of([rn])
+  expect is_made_of(man, listed)
+  expect not is_made_of(man, Set.of([Confusion { ..rn, cost: 3 }]))
+  expect not is_made_of(Change { ..man, reading: each("men", "nan", "many") }, listed)
+  expect not is_made_of(Change { ..man, edits: [] }, listed)
+  expect not is_made_of(
+    Change { ..man, edits: [Edit { at: each(1, 3, 9), confusion: rn }] },
+    listed,
+  )
+}
+
+test "the cost has to be the true one, and within the limit" {
+  expect is_within_limit(man, 2) and not is_within_limit(man, 1)
+  expect not is_within_limit(Change { ..man, cost: 1 }, 2)
+}
+
+fn has_digits_kept(seen: Str, reading: Str) -> Bool {
+  keeps_digits(Change { ..man, seen, reading })
+}
+
+test has_digits_kept {
+  "1O 5", "105"        => true
+  "c1ose", "dose"      => true
+  "0RD-1S5", "ORD-155" => true
+  "A1-1", "A7-1"       => false
+  "A12", "A21"         => false
+  "x1", "7"            => false
+}
+
+test "a known piece may be edited only beside a broken one" {
+  known = Piece { start: 2, end: 6, is_broken: false }
+  gap = Piece { start: 7, end: 8, is_broken: false }
+  broken = Piece { start: 9, end: 10, is_broken: true }
+  expect spares_known_pieces(man, [Piece { ..known, is_broken: true }])
+  expect spares_known_pieces(Change { ..man, end: 10 }, [known, broken])
+  expect spares_known_pieces(Change { ..man, start: 0 }, [
+    Piece { ..broken, start: 0, end: 1 },
+    known,
+  ])
+  expect not spares_known_pieces(man, [known, broken])
+  expect not spares_known_pieces(Change { ..man, end: 10 }, [known, gap, broken])
+  expect not spares_known_pieces(man, [Piece { start: 2, end: 7, is_broken: true }])
+}
+
+fn with_call(changes: List<Change>, second_cost: Int, outcome: Outcome) -> Correction {
+  readings: List<Reading> = [
+    Reading { text: "man", cost: 2 },
+    Reading { text: "ran", cost: second_cost },
+  ]
+  Correction {
+    text: "",
+    changes,
+    close_calls: [CloseCall { start: 2, end: 6, seen: "rnan", readings, outcome }],
+  }
+}
+
+test "a tie has to be marked, and left alone" {
+  expect leaves_ties_alone(with_call([], 2, :tied))
+    and leaves_ties_alone(with_call([man], 3, :corrected))
+  expect not leaves_ties_alone(with_call([man], 2, each(Outcome.all)))
+  expect not leaves_ties_alone(with_call([], 3, :tied))
+}

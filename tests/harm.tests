@@ -1,0 +1,89 @@
+// What must never happen, on messier input than the model's. Every call is also audited, so these
+// fail if the search ever offers a change that the audit refuses.
+
+import random
+import scanfix { Confusion, Corrector, Limits, Pattern }
+
+const words: List<Str> = ["a", "é", "aé", "a'a", "a a", "a.", ".a", "&", "ß", "a1", "字"]
+const patterns: List<Pattern> = [:code("@#+"), :code("#[.-]#?"), :code("a? ?#"), :date("D/M")]
+
+const fragments: List<Str> = [
+  "",
+  "a",
+  "A",
+  "é",
+  "e\u{301}",
+  "s",
+  "字",
+  "1",
+  "7",
+  "٣",
+  " ",
+  "\n",
+  "\u{a0}",
+  ".",
+  ",",
+  "'",
+  "-",
+  "/",
+  "&",
+]
+
+fn some_text(edit rng: random.Rng, max_fragments: Int) -> Text {
+  List.filled_by(1 + rng.below(max_fragments), _ => fragments[rng.below(fragments.size)]).join("")
+}
+
+fn some_corrector(edit rng: random.Rng) -> Corrector {
+  var confusions = List<Confusion>()
+  for _ in 0..40 {
+    confusion = Confusion {
+      seen: some_text(edit rng, 2),
+      meant: some_text(edit rng, 2),
+      cost: 1 + rng.below(3),
+    }
+
+    _ = Corrector.new([], [], [confusion], Limits { max_cost: 0, margin: 0 }) catch _ { continue }
+    confusions.push(confusion)
+  }
+
+  Corrector.new(words, patterns, confusions, Limits {
+    max_cost: rng.below(6),
+    margin: rng.below(3),
+  })
+}
+
+test "any text gets an answer that passes the audit" (seed: u64, scan: Text) {
+  var rng = random.new(seed)
+  corrector = some_corrector(edit rng)
+  expect corrector.correct(scan) succeeds
+  for _ in 0..20 {
+    messy = some_text(edit rng, 12)
+    correction = corrector.correct(messy)
+    expect (correction.text == messy) == correction.changes.is_empty()
+  }
+}
+
+test "a text with nothing wrong comes back untouched" (seed: u64) {
+  var rng = random.new(seed), scan = ""
+  sound = words + ["A17", "1-7", "7/1", "71", "1,117.71", "AÉ"]
+  gaps = [" ", ", ", "\n", " - ", ") ("]
+  for _ in 0..20 {
+    scan.add(sound[rng.below(sound.size)] + gaps[rng.below(gaps.size)])
+  }
+
+  correction = some_corrector(edit rng).correct(scan)
+  expect correction.text == scan and correction.close_calls.is_empty()
+}
+
+test "no mix of confusions turns one account number into another" (costs: [u8; 6]) {
+  pairs = [("1", ""), ("", "7"), ("1", "-"), ("-", "7"), ("-", ""), ("", "-")]
+  confusions = List.filled_by(6, at => Confusion {
+    seen: pairs[at].0,
+    meant: pairs[at].1,
+    cost: 1 + costs[at] % 4,
+  })
+
+  corrector = Corrector.new([], [:code("A-72-7")], confusions, Limits { max_cost: 30, margin: 0 })
+  scan = each("A-12-7", "A-72-1", "A-12-1")
+  expect corrector.correct(scan).text == scan
+}
