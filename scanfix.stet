@@ -45,6 +45,11 @@ pub fn Corrector.new(
   confusions: [Confusion],
   limits: Limits,
 ) -> Corrector fails BadPattern | DigitSwap {
+  claim if succeeds { result.limits == limits }
+  claim if succeeds {
+    every confusion: Confusion { result.listed.has(confusion) == confusions.has(confusion) }
+  }
+
   Corrector {
     lexicon: Lexicon.new(words, patterns),
     index: Table.new(confusions),
@@ -56,6 +61,10 @@ pub fn Corrector.new(
 // Gives each doubtful stretch its cheapest believable reading, unless two of them tie.
 pub fn Corrector.correct(self, scan: Str) -> Correction {
   claim @follows_rules(scan, find_pieces(scan, @lexicon), result)
+  claim every change in result.changes {
+    change.edits.sum(step => step.confusion.cost) <= @limits.max_cost
+      and every step in change.edits { @listed.has(step.confusion) }
+  }
 
   pieces = find_pieces(scan, @lexicon)
   correction = corrections.correct(scan, pieces, @lexicon, @index, @limits)

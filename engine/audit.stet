@@ -22,6 +22,10 @@ pub fn is_explained(scan: Str, correction: Correction) -> Bool {
 
 // Whether the edits are listed confusions, and account for every difference that the change makes.
 pub fn is_made_of(change: Change, listed: Set<Confusion>) -> Bool {
+  claim if result {
+    every step in change.edits { listed.has(step.confusion) }
+  }
+
   var seen = change.seen[..], reading = change.reading[..]
   for step in change.edits {
     if not listed.has(step.confusion) { return false }

@@ -27,6 +27,8 @@ pub type Table {
 }
 
 pub fn Table.new(confusions: [Confusion]) -> Table fails DigitSwap {
+  claim fails == confusions.any(each => swaps_digits(each.seen, each.meant))
+
   var table = Table { entries: [], insertions: [], by_first_byte: List.filled(256, List<Size>()) }
   for confusion in confusions {
     Confusion { seen, meant, .. } = confusion

@@ -3,7 +3,7 @@
 import ./changes { Change, apply }
 import ./confusions { Table }
 import ./lexicon { Lexicon }
-import ./limits { Limits }
+import ./limits { Allowance, Limits }
 import ./pieces { Piece }
 import ./search { Search }
 import ./stretches { Plan, Stretch }
@@ -35,7 +35,10 @@ pub fn correct(
     }
 
     if open is some(stretch) and stretch.end == start {
-      correction.decide(scan, stretch, limits)
+      plans = stretch.best_plans(scan, limits.max_readings)
+
+      // allow(slow-guard): it checks the order of at most max_readings plans.
+      correction.decide(scan, stretch.start, stretch.end, plans, limits.margin)
       open = none
     }
   }
@@ -44,27 +47,38 @@ pub fn correct(
   correction
 }
 
-fn Correction.decide(edit self, scan: Str, stretch: Stretch, limits: Limits) {
-  (start, end) = (stretch.start, stretch.end)
-  plans = stretch.best_plans(scan, limits.max_readings)
-  winner = sole_cheapest(plans)
-  if winner is some(at) { @changes.extend(plans[at].changes) }
+// Makes the changes of a stretch's cheapest plan, unless it's tied, and reports a close call.
+fn Correction.decide(
+  edit self,
+  scan: Str,
+  start: Size,
+  end: Size,
+  plans: [Plan],
+  margin: Allowance,
+) {
+  require plans.size > 0, every plan in plans { plans[0].cost <= plan.cost }
 
-  close = plans.filter(plan => plan.cost - plans[0].cost <= limits.margin)
-  if close.size < 2 { return }
+  spec is_tie = any at in 1..plans.size { plans[at].cost == plans[0].cost }
+  spec is_close = any at in 1..plans.size { plans[at].cost <= plans[0].cost + margin }
 
-  readings =
-    close.map(plan => Reading { text: apply(scan, start, end, plan.changes), cost: plan.cost })
-  outcome: Outcome = if winner is none { :tied } else { :corrected }
-  @close_calls.push(CloseCall { start, end, seen: scan[start..end], readings, outcome })
-}
-
-// Returns the position of the plan that's cheaper than all the others, if there is one.
-fn sole_cheapest(plans: [Plan]) -> Size? {
-  cheapest = try plans.find_min_by(plan => plan.cost)
-  for at, plan in plans {
-    if at != cheapest and plan.cost == plans[cheapest].cost { return none }
+  claim @changes == if is_tie { old @changes } else { old @changes + plans[0].changes }
+  claim @close_calls.size == old @close_calls.size + if is_close { 1 } else { 0 }
+  claim @close_calls[..old @close_calls.size] == old @close_calls
+  claim if is_close {
+    @close_calls.last() is some(call)
+      and call.start == start
+      and call.end == end
+      and (call.outcome == :tied) == is_tie
   }
 
-  cheapest
+  best = plans[0]
+  is_tied = plans[1..].any(plan => plan.cost == best.cost)
+  if not is_tied { @changes.extend(best.changes) }
+  if plans[1..].all(plan => plan.cost - best.cost > margin) { return }
+
+  readings = plans
+    .filter(plan => plan.cost - best.cost <= margin)
+    .map(plan => Reading { text: apply(scan, start, end, plan.changes), cost: plan.cost })
+  outcome: Outcome = if is_tied { :tied } else { :corrected }
+  @close_calls.push(CloseCall { start, end, seen: scan[start..end], readings, outcome })
 }
