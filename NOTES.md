@@ -11,3 +11,19 @@
 4. A known word is left alone, unless it joins a broken neighbor.
 5. When the best readings tie, I'm told, and that text isn't changed.
 6. A doubtful stretch gets its cheapest believable reading, even one that crosses spaces.
+
+## Other rules
+- A *piece* is a listed word, a pattern's match, or else a run of letters and digits. It's *broken* unless it's listed, fits a pattern, is an amount, or is the s of a possessive.
+- Numbers linked by punctuation, such as 12|05|2024, are one broken piece if they aren't an amount and none of them is part of a pattern's match. So with the pattern `#+`, they're left alone.
+- A word that's listed with a capital, such as London, isn't known without it.
+- Straight and curly apostrophes, and composed and decomposed accents, match each other in the word list. Confusions and patterns match exactly.
+- A reading is believable if it's a listed word or a pattern's match, or several with spaces between them that were put inside a broken piece. So a known word is never split, and a letter is never read as punctuation outside a word or a pattern.
+- A known word that joins a broken neighbor may change too, as in "corn puter". It has to be right next to it, so "in form ation" isn't read as "information".
+- Letters alone are never read as digits alone, nor the other way: ISO doesn't become 150, and lO doesn't become 10.
+- A change can both remove and add digits only if each of its confusions keeps the number of characters, apart from spaces.
+- Punctuation around a word can be read as part of it, as in "wi||", but isn't dropped.
+- A change crosses a line break only by a confusion that lists it, such as "-\n" for nothing.
+- A *stretch* is the text that overlapping changes compete for. The readings that repair the most broken pieces come first, and cost decides among those. Only they can make a close call, and a tie leaves the whole stretch alone.
+- Two ways to reach the same text are one reading, at the lower cost. A reading over the limit never makes a close call.
+- A confusion that changes nothing is ignored.
+- Learning splits a difference of equal lengths into single characters. It leaves out any other that has more than three characters on a side, and any passage of over 1,000 characters in which no eight in a row agree.
