@@ -61,6 +61,30 @@ test fixed {
   "comp\nuter"                  => "comp\nuter"
 }
 
+test "numbers are joined into a date or a code, but not into another number" {
+  listed = [(" ", ""), ("-", ""), (".", "/"), ("|", "/"), ("5", "s"), ("l", "1")].map(
+    ((seen, meant)) => Confusion { seen, meant, cost: 1 }
+  )
+  patterns: List<Pattern> = [
+    :code("#+"),
+    :code("$#+"),
+    :code("REF-####"),
+    :date("M/D"),
+    :date("D MMM YYYY"),
+  ]
+  numbers = Corrector.new(["ref", "jan", "table", "tables"], patterns, listed, Limits {
+    max_cost: 5,
+    margin: 0,
+  })
+
+  expect numbers.correct("REF-12 34, REF-1 2 34 56").text == "REF-1234, REF-1234 56"
+  expect numbers.correct("100 12|25, 12 Jan 20 24").text == "100 12/25, 12 Jan 2024"
+  expect numbers.correct("$l5 20 30").text == "$15 20 30"
+
+  sound = each("10 20", "10-15", "3.14", "table 5 6")
+  expect numbers.correct(sound).text == sound
+}
+
 test "a change says where it is, and which confusions it's made of" {
   [change] = corrector().correct("é: c0rn puter").changes else panic("expected one change")
   expect (change.start, change.end, change.cost) == (4, 14, 5)

@@ -47,25 +47,34 @@ pub fn keeps_digits(change: Change) -> Bool {
   not swaps_digits(change.seen, change.reading) or lines_up(change.seen, change.reading)
 }
 
-// Whether the change covers a broken piece, and a broken neighbor of each known piece that it
-// edits.
+// Whether the change covers whole pieces, and a broken neighbor of each sound one that it edits. An
+// edit that lies between two numbers needs no such neighbor.
 pub fn spares_known_pieces(change: Change, pieces: [Piece]) -> Bool {
   from_start = pieces[pieces.partition_point(piece => piece.end < change.start)..]
   covered = from_start[..from_start.partition_point(piece => piece.start <= change.end)]
   for at, piece in covered {
     if piece.start < change.start or change.end < piece.end { return false }
-    if covered[max(at - 1, 0)..].first_items(min(at, 1) + 2).any(near => near.is_broken) {
-      continue
-    }
 
-    if change.edits.any(
-      step => step.at <= piece.end and piece.start <= step.at + step.confusion.seen.size
-    ) {
-      return false
+    nearby = covered[max(at - 1, 0)..min(at + 2, covered.size)]
+    if nearby.any(near => near.is_broken()) { continue }
+    for step in change.edits {
+      end = step.at + step.confusion.seen.size
+      is_touching = step.at <= piece.end and piece.start <= end
+      if is_touching and not is_between_numbers(step.at, end, nearby) { return false }
     }
   }
 
-  covered.any(piece => piece.is_broken)
+  true
+}
+
+fn is_between_numbers(start: Int, end: Int, pieces: [Piece]) -> Bool {
+  for at in 1..pieces.size {
+    (left, right) = (pieces[at - 1], pieces[at])
+    are_numbers = left.status == :number and right.status == :number
+    if are_numbers and left.end <= start and end <= right.start { return true }
+  }
+
+  false
 }
 
 // Whether a close call is marked as tied exactly when its best readings cost the same, and no

@@ -2,6 +2,7 @@
 
 import ./changes { Edit }
 import ./corrections { CloseCall, Outcome, Reading }
+import ./pieces { Status }
 
 const rn = Confusion { seen: "rn", meant: "m", cost: 2 }
 const scan = "a rnan!"
@@ -59,10 +60,10 @@ test has_digits_kept {
 }
 
 test "a known piece may be edited only beside a broken one" {
-  known = Piece { start: 2, end: 6, is_broken: false }
-  gap = Piece { start: 7, end: 8, is_broken: false }
-  broken = Piece { start: 9, end: 10, is_broken: true }
-  expect spares_known_pieces(man, [Piece { ..known, is_broken: true }])
+  known = Piece { start: 2, end: 6, status: :known }
+  gap = Piece { start: 7, end: 8, status: :known }
+  broken = Piece { start: 9, end: 10, status: :broken }
+  expect spares_known_pieces(man, [Piece { ..known, status: :broken }])
   expect spares_known_pieces(Change { ..man, end: 10 }, [known, broken])
   expect spares_known_pieces(Change { ..man, start: 0 }, [
     Piece { ..broken, start: 0, end: 1 },
@@ -70,7 +71,20 @@ test "a known piece may be edited only beside a broken one" {
   ])
   expect not spares_known_pieces(man, [known, broken])
   expect not spares_known_pieces(Change { ..man, end: 10 }, [known, gap, broken])
-  expect not spares_known_pieces(man, [Piece { start: 2, end: 7, is_broken: true }])
+  expect not spares_known_pieces(man, [Piece { start: 2, end: 7, status: :broken }])
+}
+
+test "the gap between two numbers may be edited, but not the one between two words" {
+  space = Edit { at: 2, confusion: Confusion { seen: " ", meant: "", cost: 1 } }
+  joined = Change { start: 0, end: 5, seen: "12 34", reading: "1234", cost: 1, edits: [space] }
+  left = Piece { start: 0, end: 2, status: each(Status.known, :number) }
+  right = Piece { start: 3, end: 5, status: each(Status.known, :number) }
+  expect spares_known_pieces(joined, [left, right])
+    == (left.status == :number and right.status == :number)
+  expect not spares_known_pieces(Change { ..joined, edits: [Edit { ..space, at: each(1, 3) }] }, [
+    left,
+    right,
+  ])
 }
 
 fn with_call(changes: List<Change>, second_cost: Int, outcome: Outcome) -> Correction {

@@ -1,13 +1,18 @@
-// Divides a scan into the pieces that are known and those that are broken. Only spaces and
+// Divides a scan into pieces, each of which is known, a number or broken. Only spaces and
 // punctuation lie between pieces, and at least one character always does.
 
 import unicode
 import ./lexicon { Lexicon }
 
-pub data Piece { start: Size, end: Size, is_broken: Bool }
+// A number is protected as a known word is, except that the gap between two numbers is doubtful.
+pub type Status = known | number | broken
+
+pub data Piece { start: Size, end: Size, status: Status }
+
+pub fn Piece.is_broken(self) -> Bool { @status == :broken }
 
 pub fn find_pieces(scan: Str, lexicon: Lexicon) -> List<Piece> {
-  join_numbers(scan, words_and_terms(scan, lexicon))
+  join_amounts(scan, words_and_terms(scan, lexicon))
 }
 
 // Letters, digits and accents make up words.
@@ -24,7 +29,7 @@ fn is_word_edge(scan: Str, at: Int) -> Bool {
 }
 
 // Returns a known piece for each term, with those that overlap or touch joined into one, and a
-// broken piece for each word that's left.
+// piece for each run of letters and digits that's left.
 fn words_and_terms(scan: Str, lexicon: Lexicon) -> List<Piece> {
   var pieces = List<Piece>(), is_after_word = false
   for (at, c) in unicode.char_indices(scan) {
@@ -36,10 +41,12 @@ fn words_and_terms(scan: Str, lexicon: Lexicon) -> List<Piece> {
     if end == at { continue }
 
     if edit pieces.last() is some(last) and at <= last.end {
-      last.end = max(last.end, end)
+      if end > last.end { last = Piece { start: last.start, end, status: :known } }
+    } else if is_digits(scan[at..end]) {
+      pieces.push(Piece { start: at, end, status: :number })
     } else {
-      is_broken = term is none and not is_possessive(scan, at, end)
-      pieces.push(Piece { start: at, end, is_broken })
+      is_known = term is not none or is_possessive(scan, at, end)
+      pieces.push(Piece { start: at, end, status: if is_known { :known } else { :broken } })
     }
   }
 
@@ -53,47 +60,28 @@ fn is_possessive(scan: Str, start: Size, end: Size) -> Bool {
   scan[start..end] is "s" | "S" and owner.next_back() is some(c) and is_word_char(c)
 }
 
-// Joins numbers that have one punctuation mark between them, and marks the amounts as known.
-fn join_numbers(scan: Str, pieces: [Piece]) -> List<Piece> {
+fn is_digits(text: Str) -> Bool { text.chars.all(c => unicode.is_digit(c)) }
+
+// Makes one number of an amount such as 3.14 or 1,000.50. The groups in the middle of an amount
+// have three digits, so 12.05,2024 stays as three numbers.
+fn join_amounts(scan: Str, pieces: [Piece]) -> List<Piece> {
   var joined = List<Piece>(), first = 0
-  while first < pieces.size {
-    if not is_loose_number(scan, pieces[first]) {
-      joined.push(pieces[first])
-      first += 1
-      continue
+  for last, piece in pieces {
+    if pieces.get(last + 1) is some(next) and is_linked(scan, piece, next) { continue }
+
+    middle = pieces[min(first + 1, last)..last]
+    if middle.all(group => scan[group.start..group.end].char_count() == 3) {
+      joined.push(Piece { ..pieces[first], end: piece.end })
+    } else {
+      joined.extend(pieces[first..last + 1])
     }
 
-    var last = first
-    while pieces.get(last + 1) is some(next)
-        and is_loose_number(scan, next)
-        and is_one_mark(scan[pieces[last].end..next.start]) {
-      last += 1
-    }
-
-    (start, end) = (pieces[first].start, pieces[last].end)
-    joined.push(Piece { start, end, is_broken: not is_amount(scan[start..end]) })
     first = last + 1
   }
 
   joined
 }
 
-// Whether a piece is a run of digits that isn't part of any term.
-fn is_loose_number(scan: Str, piece: Piece) -> Bool {
-  piece.is_broken and scan[piece.start..piece.end].chars.all(c => unicode.is_digit(c))
-}
-
-fn is_one_mark(gap: Str) -> Bool {
-  gap.char_count() == 1 and not gap.chars.any(c => c.is_space())
-}
-
-// Whether linked numbers are one amount, as 50, 3.14 and 1,000.50 are, and 12.05,2024 isn't.
-fn is_amount(numbers: Str) -> Bool {
-  groups = numbers.split_in(ascii_set(".,"))
-  for at, group in groups {
-    if not group.chars.all(c => unicode.is_digit(c)) { return false }
-    if 0 < at < groups.size - 1 and group.char_count() != 3 { return false }
-  }
-
-  true
+fn is_linked(scan: Str, left: Piece, right: Piece) -> Bool {
+  left.status == :number and right.status == :number and scan[left.end..right.start] is "." | ","
 }

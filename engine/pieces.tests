@@ -1,12 +1,17 @@
-// Puts each known piece in square brackets, and each broken one in angle brackets.
+// Marks each piece as [known], #number# or <broken>.
 fn marked(scan: Str) -> Text {
   words = ["the", "cat", "don't", "e.g.", "New York", "York Minster", "café"]
-  lexicon = Lexicon.new(words, [:date("D MMM YYYY"), :code("$#+")])
+  lexicon = Lexicon.new(words, [:date("D MMM YYYY"), :code("$#+"), :code("##")])
   var out = "", at = 0
   for piece in find_pieces(scan, lexicon) {
     text = scan[piece.start..piece.end]
     out.add(scan[at..piece.start])
-    out.add(if piece.is_broken { "<{text}>" } else { "[{text}]" })
+    out.add(match piece.status {
+      :known => "[{text}]"
+      :number => "#{text}#"
+      :broken => "<{text}>"
+    })
+
     at = piece.end
   }
 
@@ -25,9 +30,9 @@ test marked {
   "e.g.$5"                 => "[e.g.$5]"
   "cafe\u{301} cat\u{301}" => "[cafe\u{301}] <cat\u{301}>"
   "5 Jan 2024 $12 $1O"     => "[5 Jan 2024] [$12] $<1O>"
-  "50, 3.14 1,000.50."     => "[50], [3.14] [1,000.50]."
-  "12.05,2024 10-15"       => "<12.05,2024> <10-15>"
-  "12/05/2O24"             => "<12/05>/<2O24>"
+  "50, 3.14 1,000.50."     => "#50#, #3.14# #1,000.50#."
+  "12.05,2024 10-15"       => "#12#.#05#,#2024# #10#-#15#"
+  "12/05/2O24"             => "#12#/#05#/<2O24>"
 }
 
 test "pieces are in order, and never touch" (scan: Text) {

@@ -5,12 +5,13 @@ import ./confusions { Confusion }
 import ./pieces { Piece }
 
 // What a text is written in.
-pub data Kinds { has_letter: Bool = false, has_digit: Bool = false }
+pub data Kinds { has_letter: Bool = false, has_digit: Bool = false, has_non_digit: Bool = false }
 
 pub fn Kinds.plus(self, text: Str) -> Kinds {
   Kinds {
     has_letter: @has_letter or text.chars.any(c => unicode.is_letter(c)),
     has_digit: @has_digit or text.chars.any(c => unicode.is_digit(c)),
+    has_non_digit: @has_non_digit or text.chars.any(c => not unicode.is_digit(c)),
   }
 }
 
@@ -40,23 +41,41 @@ pub fn Span.repaired_up_to(self, end: Size, reading: Kinds) -> Int {
   var seen = @scan[@start..end]
   if not reading.overlaps(Kinds {}.plus(seen)) { return 0 }
   if seen.next_back() is some(c) and c.is_space() { return 0 }
-  @pieces[..covered].count(piece => piece.is_broken)
+
+  broken = @pieces[..covered].count(piece => piece.is_broken())
+  if broken > 0 { return broken }
+
+  // Numbers that make a date or a code together count as one repair, as in REF-12 34. But 10 20 is
+  // as believable as 1020.
+  for index in 1..covered {
+    if @follows_number(index) and reading.has_non_digit { return 1 }
+  }
+
+  0
+}
+
+// Whether the piece at `index` and the one before it are both numbers.
+fn Span.follows_number(self, index: Int) -> Bool {
+  @pieces.get(index - 1)?.status == :number and @pieces.get(index)?.status == :number
 }
 
 // Returns the offset that the change has to reach if it uses `confusion` at `at`, or none if it may
 // not use it there.
 pub fn Span.reach_for(self, at: Size, confusion: Confusion) -> Int? {
   end = at + confusion.seen.size
+  after = @count_ending_before(at + 1)
+  if @follows_number(after) and end <= @pieces[after].start { return @pieces[after].end }
+
   var reach = end, overlaps_piece = false
   for index in @count_ending_before(at)..@pieces.size {
     piece = @pieces[index]
     if piece.start > end { break }
     if piece.start < end and at < piece.end { overlaps_piece = true }
 
-    // A known piece may be touched only by a change that joins it to a broken neighbor.
-    if piece.is_broken or (index > 0 and @pieces[index - 1].is_broken) { continue }
+    // A known word or a number may be touched only by a change that joins it to a broken neighbor.
+    if piece.is_broken() or (index > 0 and @pieces[index - 1].is_broken()) { continue }
     neighbor = try @pieces.get(index + 1)
-    if not neighbor.is_broken { return none }
+    if not neighbor.is_broken() { return none }
     reach = max(reach, neighbor.end)
   }
 
@@ -74,7 +93,7 @@ pub fn Span.reach_for(self, at: Size, confusion: Confusion) -> Int? {
 pub fn Span.may_split(self, at: Size, confusion: Confusion, offset: Int) -> Bool {
   end = at + confusion.seen.size
   piece = @pieces.get(@count_ending_before(at)) else return false
-  piece.is_broken
+  piece.is_broken()
     and (piece.start < at or (piece.start == at and offset > 0))
     and (end < piece.end or (end == piece.end and offset < confusion.meant.size - 1))
 }

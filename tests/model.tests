@@ -6,7 +6,7 @@ import scanfix { Confusion }
 pub const words: List<Str> = ["a", "b", "ab", "ba", "bb", "aab", "abba", "b-a"]
 
 // `is_term` spells these out by hand.
-pub const shapes: List<Str> = ["a#", "#-#", "b #+"]
+pub const shapes: List<Str> = ["a#", "#-#", "b #+", "###"]
 
 fn is_digit(byte: u8) -> Bool { byte is '0'..='9' }
 fn is_letter(byte: u8) -> Bool { byte is 'a'..='z' }
@@ -19,12 +19,13 @@ fn is_term(text: Str) -> Bool {
   match text.bytes {
     ['a', last] if is_digit(last) => true
     [first, '-', last] if is_digit(first) and is_digit(last) => true
+    [_, _, _] if text.bytes.all(is_digit) => true
     ['b', ' ', _, ..] => text[2..].bytes.all(is_digit)
     else => words.has(text)
   }
 }
 
-pub data Piece { start: Int, end: Int, is_known: Bool }
+pub data Piece { start: Int, end: Int, is_known: Bool, is_number: Bool }
 
 // The world has no periods or commas, so an amount is a single run of digits.
 pub fn pieces_of(scan: Str) -> List<Piece> {
@@ -45,17 +46,8 @@ pub fn pieces_of(scan: Str) -> List<Piece> {
       continue
     }
 
-    is_number = not in_term[start] and scan[start..end].bytes.all(is_digit)
-    if is_number
-        and edit pieces.last() is some(last)
-        and last.end == start - 1
-        and scan[last.end] == '-'
-        and not in_term[last.start]
-        and not scan[last.start..last.end].bytes.any(is_letter) {
-      last = Piece { start: last.start, end, is_known: false }
-    } else {
-      pieces.push(Piece { start, end, is_known: in_term[start] or is_number })
-    }
+    is_number = scan[start..end].bytes.all(is_digit)
+    pieces.push(Piece { start, end, is_known: in_term[start] or is_number, is_number })
   }
 
   pieces
@@ -111,7 +103,17 @@ fn World.allows(self, draft: Draft) -> Bool {
   if not is_terms(draft, 0) { return false }
   seen = @scan[draft.start..draft.end]
   inside = @inside(draft)
-  if seen != seen.trim() or inside.all(piece => piece.is_known) { return false }
+  if seen != seen.trim() { return false }
+
+  var number_gaps = List<(Int, Int)>()
+  for at in 1..inside.size {
+    if inside[at - 1].is_number and inside[at].is_number {
+      number_gaps.push((inside[at - 1].end, inside[at].start))
+    }
+  }
+
+  joins_numbers = not number_gaps.is_empty() and not draft.text.bytes.all(is_digit)
+  if inside.all(piece => piece.is_known) and not joins_numbers { return false }
   if inside.any(piece => piece.start < draft.start or draft.end < piece.end) { return false }
 
   shares_letters = seen.bytes.any(is_letter) and draft.text.bytes.any(is_letter)
@@ -119,7 +121,9 @@ fn World.allows(self, draft: Draft) -> Bool {
   if not shares_letters and not shares_digits { return false }
 
   for at, piece in inside {
-    is_touched = draft.uses.any(use => use.start <= piece.end and piece.start <= use.end)
+    is_touched = draft.uses
+      .filter(use => not number_gaps.any(gap => gap.0 <= use.start and use.end <= gap.1))
+      .any(use => use.start <= piece.end and piece.start <= use.end)
     has_broken_neighbor = inside[max(at - 1, 0)..min(at + 2, inside.size)].any(p => not p.is_known)
     if is_touched and not has_broken_neighbor { return false }
   }
@@ -145,7 +149,7 @@ fn World.readings(self, drafts: [Draft], from: Int, earliest: Int, end: Int) -> 
       all.push(Ranked {
         text: "{@scan[from..draft.start]}{draft.text}{rest.text}",
         cost: draft.cost + rest.cost,
-        repaired: @inside(draft).count(piece => not piece.is_known) + rest.repaired,
+        repaired: max(1, @inside(draft).count(piece => not piece.is_known)) + rest.repaired,
       })
     }
   }
