@@ -170,3 +170,10 @@ test "confusions learned from samples correct other words" {
 
   expect taught.correct("rnoth er wi1l ORD-1O4O ORD-7O40").text == "mother will ORD-1040 ORD-7O40"
 }
+
+test "a refusal says what's wrong" {
+  expect "{DigitSwap { seen: "1", meant: "7" }}"
+    == `reading "1" as "7" would change one digit into another`
+  expect "{BadPattern { pattern: "(", flaw: :unbalanced }}"
+    == `can't use the pattern "(": its brackets don't match`
+}
