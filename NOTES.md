@@ -1,8 +1,7 @@
 # Notes
 
 ## Open questions
-- SPEC.md doesn't say what the cost limit applies to. Here it's each change by itself, so a page with many mistakes gets as many repairs as a page with one.
-- SPEC.md doesn't say whether a number counts as a known word. Here a number such as 50, 3.14 or 1,000.50 is protected like one, because turning 50 into "so" is worse than missing a repair. Only the gap between two numbers is doubtful.
+None.
 
 ## What must always hold
 1. Every change is made up of confusions that I listed, and the rest of my text comes back byte for byte.
@@ -13,6 +12,8 @@
 6. A doubtful stretch gets its cheapest believable reading, even one that crosses spaces.
 
 ## Other rules
+- The cost limit applies to each change by itself, so a page with many mistakes gets as many repairs as a page with one.
+- A number such as 50, 3.14 or 1,000.50 is protected like a known word. Only the gap between two numbers is doubtful.
 - A *piece* is a listed word, a pattern's match, or else a run of letters and digits. It's *broken* unless it's listed, fits a pattern, is a number, or is the s of a possessive.
 - The gap between two numbers is changed if that makes a date or a code with more than digits in it, as in REF-12 34 and 12|05|2024. That counts as repairing one broken piece. 10 20 never becomes 1020.
 - A word that's listed with a capital, such as London, isn't known without it.
