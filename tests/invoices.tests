@@ -1,0 +1,55 @@
+// Dates, amounts and quantities as they come on invoices.
+
+import scanfix { Confusion, Correction, Corrector, Cost, Limits, Pattern }
+
+data Setup {
+  more_words: List<Str> = [],
+  amount: Str = "$#+.##",
+  plain: List<Pattern> = [:code("#+")],
+  more_patterns: List<Pattern> = [],
+  more_costs: List<(Str, Str, Cost)> = [],
+  max_cost: Int = 10,
+  margin: Int = 2,
+}
+
+fn Setup.corrector(self) -> Corrector {
+  words: List<Str> = ["paid", "on", "ref", "total", "qty"]
+  patterns: List<Pattern> = [:date("DD/MM/YYYY"), :code("REF-####"), :code(@amount)]
+  costs: List<(Str, Str, Cost)> = [("O", "0", 2), ("l", "1", 2), ("S", "5", 2), (" ", "", 5)]
+  Corrector.new(
+    words + @more_words,
+    patterns + @plain + @more_patterns,
+    (costs + @more_costs).map(((seen, meant, cost)) => Confusion { seen, meant, cost }),
+    Limits { max_cost: @max_cost, margin: @margin },
+  )
+}
+
+// The corrected text, then the cost of each change, and then each close call.
+fn Setup.answer(self, scan: Str) -> Text {
+  Correction { text, changes, close_calls } = @corrector().correct(scan)
+  costs = changes.map(change => " [{change.cost}]")
+  calls = close_calls.map(call => {
+    " {call.outcome}: {call.readings.map(reading => reading.text).sorted().join(" or ")}"
+  })
+
+  text + costs.join("") + calls.join("")
+}
+
+test "a run of letters isn't read as a number, or joined to one" {
+  scan = each("qty lO 20", "3 O", "lO", "SOS")
+  expect Setup {}.answer(scan) == scan
+}
+
+test "a run of letters isn't split into a number, but may be a word" {
+  setup = Setup { more_words: ["I"], more_costs: [("l", "I", 2), ("", " ", 5)] }
+  expect setup.answer("qty lO") == "qty lO"
+  expect setup.answer("qtylO") == "qtylO"
+  expect setup.answer("l paid") == "I paid [2]"
+}
+
+test "letters beside a digit, or inside a date or a code, are still read as digits" {
+  expect Setup {}.answer("1O O") == "10 O [2]"
+  expect Setup { more_costs: [("", " ", 5)] }.answer("qty1O") == "qty 10 [7]"
+  expect Setup {}.answer("lO/01/2024") == "10/01/2024 [4]"
+  expect Setup {}.answer("REF-12 lO") == "REF-1210 [9]"
+}
