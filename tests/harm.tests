@@ -87,3 +87,40 @@ test "no mix of confusions turns one account number into another" (costs: [u8; 6
   scan = each("A-12-7", "A-72-1", "A-12-1")
   expect corrector.correct(scan).text == scan
 }
+
+// Only a run of letters has an O, an l or an S here, and only those give a 0, a 1 or a 5. So a
+// number with one of those digits was made from such a run.
+test "no run of letters ends up in a plain number" (seed: u64) {
+  runs = ["O", "l", "lO", "SOS", "SO", "qty", "qtyl", "Oqty", "lOqty", "2", "34", "7B", "qty7B"]
+  gaps = [" ", " ", "-", ", "]
+  pairs = [
+    ("O", "0"),
+    ("l", "1"),
+    ("S", "5"),
+    ("B", "8"),
+    ("l", "I"),
+    ("lO", "I 0"),
+    ("O ", "0"),
+    (" ", ""),
+    ("-", ""),
+    ("", " "),
+  ]
+
+  var rng = random.new(seed)
+  corrector = Corrector.new(
+    ["I", "so", "qty"],
+    [:code(each("#+", "###?"))],
+    pairs.map(((seen, meant)) => Confusion { seen, meant, cost: 1 + rng.below(3) }),
+    Limits { max_cost: 9, margin: 9 },
+  )
+
+  for _ in 0..20 {
+    scan = List.filled_by(4, _ => runs[rng.below(runs.size)] + gaps[rng.below(gaps.size)]).join("")
+    correction = corrector.correct(scan)
+    offered = correction.close_calls.flat_map(call => call.readings.map(reading => reading.text))
+    for text in offered + [correction.text] {
+      numbers = text.split_in(ascii_set(" ,-")).filter(run => run.bytes.all(c => c.is_digit()))
+      expect (scan, numbers.filter(run => run.bytes.any(c => c is '0' | '1' | '5'))) == (scan, [])
+    }
+  }
+}

@@ -55,8 +55,10 @@ pub fn pieces_of(scan: Str) -> List<Piece> {
 
 data Use { start: Int, end: Int, seen: Text, meant: Text }
 
-// `splits` has the offsets of the spaces in `text` that may separate terms.
-data Draft { start: Int, end: Int, text: Text, cost: Int, uses: List<Use>, splits: List<Int> }
+// A space at `offset` in a draft's text that may separate terms. It came from `at` in the scan.
+data Split { offset: Int, at: Int }
+
+data Draft { start: Int, end: Int, text: Text, cost: Int, uses: List<Use>, splits: List<Split> }
 
 data World { scan: Str, pieces: List<Piece>, confusions: [Confusion], max_cost: Int }
 
@@ -81,18 +83,37 @@ fn World.collect(self, draft: Draft, edit allowed: List<Draft>) {
           and (use.end < piece.end or offset < meant.size - 1)
       })
 
-      if byte == ' ' and is_inside { next.splits.push(draft.text.size + offset) }
+      if byte == ' ' and is_inside {
+        next.splits.push(Split { offset: draft.text.size + offset, at: use.start })
+      }
     }
 
     @collect(next, edit allowed)
   }
 }
 
-fn is_terms(draft: Draft, from: Int) -> Bool {
-  is_term(draft.text[from..])
-    or draft.splits.any(
-      at => at > from and is_term(draft.text[from..at]) and is_terms(draft, at + 1)
-    )
+fn World.is_in_letter_run(self, at: Int) -> Bool {
+  var start = at, end = at
+  while is_word_byte(@scan, start - 1) { start -= 1 }
+  while is_word_byte(@scan, end) { end += 1 }
+  start < end and @scan[start..end].bytes.all(is_letter)
+}
+
+// Whether the draft's text is terms from `offset` on, which is read from `at` on in the scan.
+fn World.is_terms(self, draft: Draft, offset: Int, at: Int) -> Bool {
+  for split in draft.splits + [Split { offset: draft.text.size, at: draft.end }] {
+    if split.offset <= offset { continue }
+    term = draft.text[offset..split.offset]
+    if not is_term(term) { continue }
+
+    is_from_letters = any place in at..split.at + 1 { @is_in_letter_run(place) }
+    if term.bytes.all(is_digit) and is_from_letters { continue }
+    if split.offset == draft.text.size or @is_terms(draft, split.offset + 1, split.at) {
+      return true
+    }
+  }
+
+  false
 }
 
 fn World.inside(self, draft: Draft) -> List<Piece> {
@@ -100,7 +121,7 @@ fn World.inside(self, draft: Draft) -> List<Piece> {
 }
 
 fn World.allows(self, draft: Draft) -> Bool {
-  if not is_terms(draft, 0) { return false }
+  if not @is_terms(draft, 0, draft.start) { return false }
   seen = @scan[draft.start..draft.end]
   inside = @inside(draft)
   if seen != seen.trim() { return false }
