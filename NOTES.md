@@ -10,6 +10,7 @@ None.
 4. A known word is left alone, unless it joins a broken neighbor.
 5. When the best readings tie, I'm told, and that text isn't changed.
 6. A doubtful stretch gets its cheapest believable reading, even one that crosses spaces.
+7. A run of letters never turns into a plain number, or into part of one.
 
 ## Other rules
 - The cost limit applies to each change by itself, so a page with many mistakes gets as many repairs as a page with one.
@@ -20,7 +21,8 @@ None.
 - Straight and curly apostrophes, and composed and decomposed accents, match each other in the word list. Confusions and patterns match exactly.
 - A reading is believable if it's a listed word or a pattern's match, or several with spaces between them that were put inside a broken piece. So a known word is never split, and a letter is never read as punctuation outside a word or a pattern.
 - A known word that joins a broken neighbor may change too, as in "corn puter". It has to be right next to it, so "in form ation" isn't read as "information".
-- Letters alone are never read as digits alone, nor the other way: ISO doesn't become 150, and lO doesn't become 10.
+- A plain number can't swallow a run of letters either, so "10 x 20" never becomes 1020. A code of digits and spaces, such as `### ###`, isn't a plain number.
+- Digits with no letter among them are never read as a word.
 - A change can both remove and add digits only if each of its confusions keeps the number of characters, apart from spaces.
 - Punctuation around a word can be read as part of it, as in "wi||", but isn't dropped.
 - A change crosses a line break only by a confusion that lists it, such as "-\n" for nothing.

@@ -7,12 +7,18 @@ import ./lexicon { Lexicon }
 // A number is protected as a known word is, except that the gap between two numbers is doubtful.
 pub type Status = known | number | broken
 
-pub data Piece { start: Size, end: Size, status: Status }
+// A letter run is a word with no digit in it. A known piece can hold several, as "New York" does.
+pub data Piece { start: Size, end: Size, status: Status, has_letter_run: Bool = false }
 
 pub fn Piece.is_broken(self) -> Bool { @status == :broken }
 
 pub fn find_pieces(scan: Str, lexicon: Lexicon) -> List<Piece> {
-  join_amounts(scan, words_and_terms(scan, lexicon))
+  var pieces = join_amounts(scan, words_and_terms(scan, lexicon))
+  for edit piece in pieces {
+    piece.has_letter_run = has_letter_run(scan[piece.start..piece.end])
+  }
+
+  pieces
 }
 
 // Letters, digits and accents make up words.
@@ -61,6 +67,17 @@ fn is_possessive(scan: Str, start: Size, end: Size) -> Bool {
 }
 
 fn is_digits(text: Str) -> Bool { text.chars.all(c => unicode.is_digit(c)) }
+
+fn has_letter_run(text: Str) -> Bool {
+  var rest = text
+  while not rest.is_empty() {
+    (run, after) = unicode.split_prefix_where(rest, is_word_char)
+    if not run.is_empty() and not run.chars.any(c => unicode.is_digit(c)) { return true }
+    rest = unicode.split_prefix_where(after, c => not is_word_char(c)).1
+  }
+
+  false
+}
 
 // Makes one number of an amount such as 3.14 or 1,000.50. The groups in the middle of an amount
 // have three digits, so 12.05,2024 stays as three numbers.

@@ -11,6 +11,7 @@ import ./lexicon { Lexicon, Spot }
 import ./limits { Limits }
 import ./pieces { Piece }
 import ./spans { Kinds, Span }
+import ./terms { Term }
 import ./trie { Trie }
 
 // `repaired` counts the broken pieces that the change covers.
@@ -18,7 +19,7 @@ pub data Candidate { change: Change, repaired: Int }
 
 // Everything that decides how a partial reading can go on. Only the cheapest few readings of each
 // state are followed, so a rule that looked at anything else could lose the best one.
-data State { at: Size, spot: Spot, must_reach: Int, effect: DigitEffect, kinds: Kinds }
+data State { at: Size, term: Term, must_reach: Int, effect: DigitEffect, kinds: Kinds }
 
 // A partial reading. `text` is its node in `Search.texts`, and `last_edit` is in `Search.trail`.
 data Label { state: State, text: Size, cost: Int, last_edit: Size? }
@@ -37,8 +38,9 @@ pub type Search {
   trail: List<TrailEdit> = [],
   followed: Quota<State> = Quota {},
   offered: Quota<Size> = Quota {},
+  terms: List<Term> = [],
+  next_terms: List<Term> = [],
   spots: List<Spot> = [],
-  next_spots: List<Spot> = [],
 }
 
 pub fn Search.new(
@@ -60,13 +62,13 @@ pub fn Search.candidates_from(edit self, start: Size) -> List<Candidate> {
   @offered.clear()
 
   var found = List<Candidate>()
-  first = State { at: start, spot: :start, must_reach: 0, effect: DigitEffect {}, kinds: Kinds {} }
+  first = State { at: start, term: Term {}, must_reach: 0, effect: DigitEffect {}, kinds: Kinds {} }
   @queue.push(Label { state: first, text: trie.root, cost: 0, last_edit: none }, is_cheaper)
   while @queue.pop(is_cheaper) is some(label) {
     state = label.state
     if not @followed.admit(state, label.text, @limits.max_readings) { continue }
 
-    if @lexicon.ends_term(state.spot) and state.at >= state.must_reach {
+    if state.term.may_end(@lexicon) and state.at >= state.must_reach {
       repaired = span.repaired_up_to(state.at, state.kinds)
       if repaired > 0 and @offered.admit(state.at, label.text, @limits.max_readings) {
         change = Change.of(@scan, start, state.at, @edits_of(label))
@@ -74,7 +76,7 @@ pub fn Search.candidates_from(edit self, start: Size) -> List<Candidate> {
       }
     }
 
-    @keep_character(label)
+    @keep_character(span, label)
     listed = @listed
     listed.each_match(@scan[state.at..], entry => @use_confusion(span, label, entry))
   }
@@ -84,11 +86,11 @@ pub fn Search.candidates_from(edit self, start: Size) -> List<Candidate> {
 
 fn is_cheaper(a: Label, b: Label) -> Bool { a.cost < b.cost }
 
-fn Search.keep_character(edit self, label: Label) {
+fn Search.keep_character(edit self, span: Span, label: Label) {
   at = label.state.at
   (_, size) = @scan.bytes.decode_char(at) else return
   kept = @scan[at..at + size]
-  if not @follow(label.state.spot, kept, _ => false) { return }
+  if not @follow(span, label.state, kept, kept, _ => false) { return }
   @enqueue(Label { ..label, state: State { ..label.state, at: at + size } }, kept)
 }
 
@@ -99,7 +101,9 @@ fn Search.use_confusion(edit self, span: Span, label: Label, entry: Size) {
 
   at = label.state.at
   if not @follow(
-    label.state.spot,
+    span,
+    label.state,
+    confusion.seen,
     confusion.meant,
     offset => span.may_split(at, confusion, offset),
   ) {
@@ -116,34 +120,44 @@ fn Search.use_confusion(edit self, span: Span, label: Label, entry: Size) {
   @enqueue(Label { ..label, state, cost, last_edit: @trail.size - 1 }, confusion.meant)
 }
 
-// Sets `spots` to where `text` leads from `from`, and returns whether it leads anywhere. A space
-// ends one term and starts another if `may_split` accepts its offset.
-fn Search.follow(edit self, from: Spot, text: Str, may_split: fn(Int) -> Bool) -> Bool {
-  @spots.clear()
-  @spots.push(from)
+// Sets `terms` to where it leads to read `seen` as `text` from `state`, and returns whether it
+// leads anywhere. A space ends one term and starts another if `may_split` accepts its offset.
+fn Search.follow(
+  edit self,
+  span: Span,
+  state: State,
+  seen: Str,
+  text: Str,
+  may_split: fn(Int) -> Bool,
+) -> Bool {
+  end = state.at + seen.size
+  @terms.clear()
+  @terms.push(state.term.drawing_on(() => span.touches_letter_run(state.at, end)))
   for (offset, c) in unicode.char_indices(text) {
-    @next_spots.clear()
-    for spot in @spots {
-      @lexicon.step(spot, c, edit @next_spots)
-      if c == ' ' and @lexicon.ends_term(spot) and may_split(offset) {
-        @next_spots.push_unique(:start)
+    @next_terms.clear()
+    for term in @terms {
+      @spots.clear()
+      @lexicon.step(term.spot, c, edit @spots)
+      for spot in @spots { @next_terms.push_unique(term.plus(c, spot)) }
+      if c == ' ' and term.may_end(@lexicon) and may_split(offset) {
+        @next_terms.push_unique(Term {}.drawing_on(() => span.touches_letter_run(state.at, end)))
       }
     }
 
-    if @next_spots.is_empty() { return false }
-    swap(edit @spots, edit @next_spots)
+    if @next_terms.is_empty() { return false }
+    swap(edit @terms, edit @next_terms)
   }
 
   true
 }
 
-// Adds `text` to the label's reading, and queues it at each of `spots`.
+// Adds `text` to the label's reading, and queues it at each of `terms`.
 fn Search.enqueue(edit self, take label: Label, text: Str) {
   label.text = @texts.extend(label.text, text)
   label.state.kinds = label.state.kinds.plus(text)
   if label.state.at >= label.state.must_reach { label.state.must_reach = 0 }
-  for spot in @spots {
-    label.state.spot = spot
+  for term in @terms {
+    label.state.term = term
     @queue.push(label, is_cheaper)
   }
 }

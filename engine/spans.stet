@@ -98,6 +98,16 @@ pub fn Span.may_split(self, at: Size, confusion: Confusion, offset: Int) -> Bool
     and (end < piece.end or (end == piece.end and offset < confusion.meant.size - 1))
 }
 
+// Whether bytes `start..end` of the scan overlap or touch a piece that has a run of letters alone.
+pub fn Span.touches_letter_run(self, start: Size, end: Size) -> Bool {
+  for piece in @pieces[@count_ending_before(start)..] {
+    if piece.start > end { break }
+    if piece.has_letter_run { return true }
+  }
+
+  false
+}
+
 fn Span.count_ending_before(self, at: Int) -> Int {
   @pieces.partition_point(piece => piece.end < at)
 }
