@@ -53,3 +53,30 @@ test "letters beside a digit, or inside a date or a code, are still read as digi
   expect Setup {}.answer("lO/01/2024") == "10/01/2024 [4]"
   expect Setup {}.answer("REF-12 lO") == "REF-1210 [9]"
 }
+
+test "an amount is repaired though all of its digits were misread" {
+  expect Setup {}.answer("total $1O.OO") == "total $10.00 [6]"
+  expect Setup {}.answer("total $lO.OO") == "total $10.00 [8]"
+  expect Setup {}.answer("$lO.OO 20") == "$10.00 20 [8]"
+  expect Setup {}.answer("$lOO.SO") == "$100.50 [10]"
+}
+
+test "so is a date, within the limit" {
+  short_years = Setup { more_patterns: [:date("DD/MM/YY")] }
+  expect Setup { ..short_years, max_cost: 12 }.answer("lO/lO/lO") == "10/10/10 [12]"
+  expect Setup { ..short_years, max_cost: 11 }.answer("lO/lO/lO") == "lO/lO/lO"
+}
+
+test "text with no digit needs a sign of a date or a code, as it was printed" {
+  setup = Setup {
+    more_words: ["1/5"],
+    more_patterns: [:code("## ##"), :code("#-#"), :code("#:#")],
+    more_costs: [("S", "$", 1), (",", ".", 1), ("l:", "1:", 1), ("", " ", 1)],
+  }
+
+  expect setup.answer("Sl.OO") == "$1.00 [7]"
+  expect setup.answer("l:O") == "1:0 [3]"
+  expect setup.answer("l-Ol-O") == "1-0 1-0 [9]"
+  unsigned = each("Sl,OO", "lO lO", "l/S", "lOlOl-O")
+  expect Setup { ..setup, max_cost: 20 }.answer(unsigned) == unsigned
+}
