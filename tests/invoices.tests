@@ -1,5 +1,6 @@
 // Dates, amounts and quantities as they come on invoices.
 
+import random
 import scanfix { Confusion, Correction, Corrector, Cost, Limits, Pattern }
 
 data Setup {
@@ -79,4 +80,31 @@ test "text with no digit needs a sign of a date or a code, as it was printed" {
   expect setup.answer("l-Ol-O") == "1-0 1-0 [9]"
   unsigned = each("Sl,OO", "lO lO", "l/S", "lOlOl-O")
   expect Setup { ..setup, max_cost: 20 }.answer(unsigned) == unsigned
+}
+
+// Each of these digits has a letter that it can be misread as.
+const round_values: List<Str> = ["$10.00", "$5.50", "$1150.05", "10/11/1505", "01/05/1551"]
+
+fn misread(digit: Char) -> Char {
+  match digit {
+    '0' => 'O'
+    '1' => 'l'
+    '5' => 'S'
+    else => digit
+  }
+}
+
+test "a date or an amount is repaired however many of its digits were misread" (seed: u64) {
+  var rng = random.new(seed), scan = "", cost = 0
+  value = round_values[rng.below(round_values.size)]
+  percent_misread = each(50, 100)
+  for c in value.chars {
+    seen = if rng.below(100) < percent_misread { misread(c) } else { c }
+    scan.push_char(seen)
+    if seen != c { cost += 2 }
+  }
+
+  correction = Setup { max_cost: cost }.corrector().correct("paid {scan} 20")
+  expect correction.text == "paid {value} 20" and correction.close_calls.is_empty()
+  expect correction.changes.sum(change => change.cost) == cost
 }

@@ -58,15 +58,26 @@ data Use { start: Int, end: Int, seen: Text, meant: Text }
 // A space at `offset` in a draft's text that may separate terms. It came from `at` in the scan.
 data Split { offset: Int, at: Int }
 
-data Draft { start: Int, end: Int, text: Text, cost: Int, uses: List<Use>, splits: List<Split> }
+// `signs` has the offsets in `text` of the hyphens that stand in the scan. They're the only signs.
+data Draft {
+  start: Int,
+  end: Int,
+  text: Text,
+  cost: Int,
+  uses: List<Use> = [],
+  splits: List<Split> = [],
+  signs: List<Int> = [],
+}
 
 data World { scan: Str, pieces: List<Piece>, confusions: [Confusion], max_cost: Int }
 
 fn World.collect(self, draft: Draft, edit allowed: List<Draft>) {
   if @allows(draft) { allowed.push(draft) }
   if draft.end < @scan.size {
-    text = draft.text + @scan[draft.end..draft.end + 1]
-    @collect(Draft { ..draft, end: draft.end + 1, text }, edit allowed)
+    kept = @scan[draft.end..draft.end + 1]
+    var next = Draft { ..draft, end: draft.end + 1, text: draft.text + kept }
+    if kept == "-" { next.signs.push(draft.text.size) }
+    @collect(next, edit allowed)
   }
 
   for Confusion { seen, meant, cost } in @confusions {
@@ -139,7 +150,12 @@ fn World.allows(self, draft: Draft) -> Bool {
 
   shares_letters = seen.bytes.any(is_letter) and draft.text.bytes.any(is_letter)
   shares_digits = seen.bytes.any(is_digit) and draft.text.bytes.any(is_digit)
-  if not shares_letters and not shares_digits { return false }
+
+  // The one code that has a sign and no letters has a single hyphen, and any space separates two.
+  is_signed_codes = not seen.bytes.any(is_digit)
+    and not draft.text.bytes.any(is_letter)
+    and draft.signs.size == draft.text.count(" ") + 1
+  if not shares_letters and not shares_digits and not is_signed_codes { return false }
 
   for at, piece in inside {
     is_touched = draft.uses
@@ -185,7 +201,7 @@ pub fn stretches_of(scan: Str, confusions: [Confusion], max_cost: Int) -> List<S
   world = World { scan, pieces: pieces_of(scan), confusions, max_cost }
   var drafts = List<Draft>(), stretches = List<Stretch>()
   for start in 0..scan.size {
-    world.collect(Draft { start, end: start, text: "", cost: 0, uses: [], splits: [] }, edit drafts)
+    world.collect(Draft { start, end: start, text: "", cost: 0 }, edit drafts)
   }
 
   // Many orders of edits give the same text, and one of the cheapest will do.
