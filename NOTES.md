@@ -23,6 +23,7 @@ None.
 - A known word that joins a broken neighbor may change too, as in "corn puter". It has to be right next to it, so "in form ation" isn't read as "information".
 - A plain number can't swallow a run of letters either, so "10 x 20" never becomes 1020. A code of digits and spaces, such as `### ###`, isn't a plain number.
 - Digits with no letter among them are never read as a word.
+- The sign that lets text with no digit be read as a date or a code may be inside a confusion that keeps it, such as "l." for "1.". If a piece is split into several codes, each needs its own. There still has to be a broken piece, so $||.|| stays, and so does $SO.SO if "so" is listed.
 - A change can both remove and add digits only if each of its confusions keeps the number of characters, apart from spaces.
 - Punctuation around a word can be read as part of it, as in "wi||", but isn't dropped.
 - A change crosses a line break only by a confusion that lists it, such as "-\n" for nothing.

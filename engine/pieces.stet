@@ -22,7 +22,7 @@ pub fn find_pieces(scan: Str, lexicon: Lexicon) -> List<Piece> {
 }
 
 // Letters, digits and accents make up words.
-fn is_word_char(c: Char) -> Bool {
+pub fn is_word_char(c: Char) -> Bool {
   unicode.is_letter(c)
     or unicode.is_digit(c)
     or unicode.category(c) is :nonspacing_mark | :spacing_mark | :enclosing_mark

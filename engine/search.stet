@@ -69,7 +69,7 @@ pub fn Search.candidates_from(edit self, start: Size) -> List<Candidate> {
     if not @followed.admit(state, label.text, @limits.max_readings) { continue }
 
     if state.term.may_end(@lexicon) and state.at >= state.must_reach {
-      repaired = span.repaired_up_to(state.at, state.kinds)
+      repaired = span.repaired_up_to(state.at, state.kinds, state.term.is_signed())
       if repaired > 0 and @offered.admit(state.at, label.text, @limits.max_readings) {
         change = Change.of(@scan, start, state.at, @edits_of(label))
         found.push(Candidate { change, repaired })
@@ -138,9 +138,11 @@ fn Search.follow(
     for term in @terms {
       @spots.clear()
       @lexicon.step(term.spot, c, edit @spots)
-      for spot in @spots { @next_terms.push_unique(term.plus(c, spot)) }
+      for spot in @spots { @next_terms.push_unique(term.plus(c, seen, spot)) }
       if c == ' ' and term.may_end(@lexicon) and may_split(offset) {
-        @next_terms.push_unique(Term {}.drawing_on(() => span.touches_letter_run(state.at, end)))
+        @next_terms.push_unique(
+          term.next().drawing_on(() => span.touches_letter_run(state.at, end))
+        )
       }
     }
 

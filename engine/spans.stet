@@ -15,9 +15,12 @@ pub fn Kinds.plus(self, text: Str) -> Kinds {
   }
 }
 
-// ISO is no more a misread 150 than 5-0 is a misread "so".
-fn Kinds.overlaps(self, other: Kinds) -> Bool {
-  (@has_letter and other.has_letter) or (@has_digit and other.has_digit)
+// A reading needs something in common with what was seen, so 5-0 isn't a misread "so". Where no
+// digit is left, that can be the printed sign of a date or a code that has no letters.
+fn Kinds.may_explain(self, seen: Kinds, is_signed: Bool) -> Bool {
+  (@has_letter and seen.has_letter)
+    or (@has_digit and seen.has_digit)
+    or (is_signed and not @has_letter and not seen.has_digit)
 }
 
 // A change whose end isn't settled yet. `pieces` has those from `start` on.
@@ -34,12 +37,12 @@ pub fn Span.starting_at(scan: Str, pieces: [Piece], start: Size) -> Span? {
 
 // Counts the broken pieces that a reading of these kinds would repair by ending at `end`. It's 0 if
 // the reading can't end there.
-pub fn Span.repaired_up_to(self, end: Size, reading: Kinds) -> Int {
+pub fn Span.repaired_up_to(self, end: Size, reading: Kinds, is_signed: Bool) -> Int {
   covered = @count_ending_before(end + 1)
   if @pieces.get(covered) is some(next) and next.start <= end { return 0 }
 
   var seen = @scan[@start..end]
-  if not reading.overlaps(Kinds {}.plus(seen)) { return 0 }
+  if not reading.may_explain(Kinds {}.plus(seen), is_signed) { return 0 }
   if seen.next_back() is some(c) and c.is_space() { return 0 }
 
   broken = @pieces[..covered].count(piece => piece.is_broken())
