@@ -108,3 +108,48 @@ test "a date or an amount is repaired however many of its digits were misread" (
   expect correction.text == "paid {value} 20" and correction.close_calls.is_empty()
   expect correction.changes.sum(change => change.cost) == cost
 }
+
+test "a date or a code with stray spaces and misread characters is mended whole" {
+  setup = Setup { margin: each(2, 5) }
+  expect setup.answer("paid on 31/O1/20 24") == "paid on 31/01/2024 [7]"
+  expect setup.answer("31/01/2O 24") == "31/01/2024 [7]"
+  expect setup.answer("27/0 7/20l7") == "27/07/2017 [7]"
+  expect setup.answer("REF-l2 34") == "REF-1234 [7]"
+  expect setup.answer("$4 83.O0") == "$483.00 [7]"
+}
+
+test "it's mended whole whatever else its pieces could be, and however the confusions are listed" {
+  words = Setup { more_words: ["I"], more_costs: [("l", "I", 1)] }
+  expect words.answer("REF-123 l") == "REF-1231 [7]"
+  expect Setup { more_costs: [("S", "$", 1)] }.answer("S4 83.00") == "$483.00 [6]"
+  expect Setup { more_costs: [("O ", "0", 3)] }.answer("31/01/2O 24") == "31/01/2024 [3]"
+  expect Setup { more_costs: [("|", "/", 1)] }.answer("31|O1|2024") == "31/01/2024 [4]"
+  expect Setup { more_costs: [("", " ", 1)] }.answer("on31/O1/20 24") == "on 31/01/2024 [8]"
+}
+
+test "two whole repairs are still each other's rivals" {
+  expect Setup { more_costs: [("l", "7", 2)] }.answer("REF-l2 34")
+    == "REF-l2 34 tied: REF-1234 or REF-7234"
+  expect Setup { more_costs: [("l", "7", 3)] }.answer("REF-l2 34")
+    == "REF-1234 [7] corrected: REF-1234 or REF-7234"
+}
+
+test "a part is mended if the whole is over the limit, or isn't a real date" {
+  expect Setup {}.answer("31/O2/20 24") == "31/02/20 24 [2]"
+  expect Setup { max_cost: 6 }.answer("31/O1/20 24") == "31/01/20 24 [2]"
+}
+
+test "a space stays if it would have stayed with nothing misread" {
+  expect Setup {}.answer("1O 20") == "10 20 [2]"
+  expect Setup {}.answer("REF- l234") == "REF- 1234 [2]"
+  expect Setup { more_patterns: [:date("D MMM YYYY")] }.answer("1 2 Jan 2O24") == "1 2 Jan 2024 [2]"
+}
+
+test "a date or a code that's complete doesn't take in the numbers after it" {
+  expect Setup {}.answer("REF-l234 56") == "REF-1234 56 [2]"
+  expect Setup { amount: "$#+" }.answer("$l5 20 30") == "$15 20 30 [2]"
+  expect Setup { more_patterns: [:date("DD/MM/YY")] }.answer("31/O1/20 24") == "31/01/20 24 [2]"
+
+  // Dropping the l would make room for the 5.
+  expect Setup { more_costs: [("l", "", 3)], plain: [] }.answer("REF-l234 5") == "REF-1234 5 [2]"
+}
