@@ -42,7 +42,7 @@ fn compare(
 ) {
   correction = corrector.correct(scan)
   var text = "", at = 0, calls = 0
-  for stretch in model.stretches_of(scan, confusions, limits.max_cost) {
+  for stretch in model.stretches_of(scan, confusions, limits.max_cost, limits.margin) {
     best = stretch.readings[0]
     is_tied = stretch.readings.count(reading => reading.cost == best.cost) > 1
     text.add(scan[at..stretch.start])

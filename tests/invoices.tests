@@ -123,6 +123,11 @@ test "it's mended whole whatever else its pieces could be, and however the confu
   expect words.answer("REF-123 l") == "REF-1231 [7]"
   expect Setup { more_costs: [("S", "$", 1)] }.answer("S4 83.00") == "$483.00 [6]"
   expect Setup { more_costs: [("O ", "0", 3)] }.answer("31/01/2O 24") == "31/01/2024 [3]"
+  expect Setup { more_costs: [(" ", ".", 4)] }.answer("$4 83.O0") == "$483.00 [7]"
+  expect Setup { more_costs: [("", "0", 3)], margin: 0 }.answer("$483.O 0") == "$483.00 [7]"
+  expect Setup { more_costs: [("", "0", 3)], max_cost: 20, margin: 0 }.answer("10/ll/ 1 SOS")
+    == "10/11/1505 [20]"
+  expect Setup {}.answer("R EF-12 05") == "REF-1205 [10]"
   expect Setup { more_costs: [("|", "/", 1)] }.answer("31|O1|2024") == "31/01/2024 [4]"
   expect Setup { more_costs: [("", " ", 1)] }.answer("on31/O1/20 24") == "on 31/01/2024 [8]"
 }
@@ -132,6 +137,13 @@ test "two whole repairs are still each other's rivals" {
     == "REF-l2 34 tied: REF-1234 or REF-7234"
   expect Setup { more_costs: [("l", "7", 3)] }.answer("REF-l2 34")
     == "REF-1234 [7] corrected: REF-1234 or REF-7234"
+  expect Setup { more_patterns: [:date("D MMM YYYY")], max_cost: 12, margin: 5 }.answer(
+    "1 5 Jan 2O 21"
+  ) == "1 5 Jan 2021 [7] corrected: 1 5 Jan 2021 or 15 Jan 2021"
+}
+
+test "a known word is left alone, even where that leaves an amount half mended" {
+  expect Setup { more_words: ["so"] }.answer("$11 SO.0S") == "$11 SO.05 [2]"
 }
 
 test "a part is mended if the whole is over the limit, or isn't a real date" {
@@ -142,6 +154,7 @@ test "a part is mended if the whole is over the limit, or isn't a real date" {
 test "a space stays if it would have stayed with nothing misread" {
   expect Setup {}.answer("1O 20") == "10 20 [2]"
   expect Setup {}.answer("REF- l234") == "REF- 1234 [2]"
+  expect Setup {}.answer("REF-12 3O.00") == "REF-12 30.00 [2]"
   expect Setup { more_patterns: [:date("D MMM YYYY")] }.answer("1 2 Jan 2O24") == "1 2 Jan 2024 [2]"
 }
 
@@ -152,4 +165,56 @@ test "a date or a code that's complete doesn't take in the numbers after it" {
 
   // Dropping the l would make room for the 5.
   expect Setup { more_costs: [("l", "", 3)], plain: [] }.answer("REF-l234 5") == "REF-1234 5 [2]"
+}
+
+// A value as it was printed, and as it was scanned with either kind of mistake and with both.
+data Damaged { value: Str, spaced: Text = "", misread: Text = "", both: Text = "", cost: Int = 0 }
+
+fn damage(value: Str, edit rng: random.Rng) -> Damaged {
+  var damaged = Damaged { value }
+  for c in value.chars {
+    if not damaged.both.is_empty() and rng.below(6) == 0 {
+      damaged.spaced.add(" ")
+      damaged.both.add(" ")
+      damaged.cost += 5
+    }
+
+    seen = if rng.below(4) > 0 { c } else if c == '/' { '|' } else { misread(c) }
+    damaged.spaced.push_char(c)
+    damaged.misread.push_char(seen)
+    damaged.both.push_char(seen)
+    if seen != c { damaged.cost += 2 }
+  }
+
+  damaged
+}
+
+test "a date or a code that can be mended whole is never left half mended" (seed: u64) {
+  set_time_limit(120s)
+  values = round_values + ["31/01/2024", "REF-1205", "REF-7341", "$483.00", "15 Jan 2021"]
+  rivals: List<(Str, Str, Cost)> = [("l", "I", 1), ("l", "", 3), ("O ", "0", 4), ("l O", "10", 4)]
+  var rng = random.new(seed)
+  setup = Setup {
+    more_words: if rng.below(2) == 0 { ["I"] } else { [] },
+    more_patterns: [:date("DD MMM YYYY")],
+    more_costs: rivals.filter(_ => rng.below(3) == 0) + [("|", "/", 2)],
+    margin: 20,
+  }
+
+  for _ in 0..20 {
+    Damaged { value, spaced, misread: only_misread, both, cost } =
+      damage(values[rng.below(values.size)], edit rng)
+    corrector = Setup { ..setup, max_cost: cost }.corrector()
+    correction = corrector.correct(both)
+    if [spaced, only_misread].all(scan => corrector.correct(scan).text == value) {
+      expect (both, correction.text) == (both, value)
+      expect correction.close_calls.all(
+        call => call.readings.all(each => each.text.size <= value.size)
+      )
+    }
+
+    // A second pass mustn't be what finishes the job.
+    again = corrector.correct(correction.text).text
+    if again == value { expect (both, correction.text) == (both, value) }
+  }
 }

@@ -53,7 +53,7 @@ pub fn pieces_of(scan: Str) -> List<Piece> {
   pieces
 }
 
-data Use { start: Int, end: Int, seen: Text, meant: Text }
+data Use { start: Int, end: Int, seen: Text, meant: Text, cost: Int }
 
 // A space at `offset` in a draft's text that may separate terms. It came from `at` in the scan.
 data Split { offset: Int, at: Int }
@@ -66,6 +66,7 @@ data Draft {
   cost: Int,
   uses: List<Use> = [],
   splits: List<Split> = [],
+  counts_as: Int? = none,
   signs: List<Int> = [],
 }
 
@@ -82,7 +83,7 @@ fn World.collect(self, draft: Draft, edit allowed: List<Draft>) {
 
   for Confusion { seen, meant, cost } in @confusions {
     if draft.cost + cost > @max_cost or not @scan[draft.end..].starts_with(seen) { continue }
-    use = Use { start: draft.end, end: draft.end + seen.size, seen, meant }
+    use = Use { start: draft.end, end: draft.end + seen.size, seen, meant, cost }
     var next = Draft { ..draft, end: use.end, text: draft.text + meant, cost: draft.cost + cost }
     next.uses.push(use)
     for offset, byte in meant.bytes {
@@ -186,7 +187,8 @@ fn World.readings(self, drafts: [Draft], from: Int, earliest: Int, end: Int) -> 
       all.push(Ranked {
         text: "{@scan[from..draft.start]}{draft.text}{rest.text}",
         cost: draft.cost + rest.cost,
-        repaired: max(1, @inside(draft).count(piece => not piece.is_known)) + rest.repaired,
+        repaired: (draft.counts_as else max(1, @inside(draft).count(piece => not piece.is_known)))
+          + rest.repaired,
       })
     }
   }
@@ -194,19 +196,115 @@ fn World.readings(self, drafts: [Draft], from: Int, earliest: Int, end: Int) -> 
   all
 }
 
+fn World.drafts(self) -> List<Draft> {
+  var drafts = List<Draft>()
+  for start in 0..@scan.size {
+    @collect(Draft { start, end: start, text: "", cost: 0 }, edit drafts)
+  }
+
+  drafts.sort_by(draft => (draft.start, draft.end, draft.text[..], draft.cost))
+  drafts
+}
+
+// Many orders of edits give the same text, and one of the cheapest will do.
+fn distinct(take drafts: List<Draft>) -> List<Draft> {
+  drafts.dedup_by(draft => (draft.start, draft.end, draft.text[..]))
+  drafts
+}
+
+fn is_code(text: Str) -> Bool {
+  is_term(text) and not words.has(text) and not text.bytes.all(is_digit)
+}
+
+fn has_code(text: Str) -> Bool {
+  pieces_of(text).any(piece => is_code(text[piece.start..piece.end]))
+}
+
+// Whether `text`, in the draft's place between the pieces beside it, would be read as the draft's
+// text or as another code, and as nothing else within the margin.
+fn World.mends(self, text: Str, draft: Draft, margin: Int) -> Bool {
+  from = @pieces.last_where(piece => piece.end < draft.start)?.start else draft.start
+  to = @pieces.first_where(piece => piece.start > draft.end)?.end else draft.end
+  scan = "{@scan[from..draft.start]}{text}{@scan[draft.end..to]}"
+  world = World { ..self, scan, pieces: pieces_of(scan) }
+
+  start = draft.start - from
+  all = world.readings(distinct(world.drafts()), start, start, start + text.size)
+  best = all.min_by(each => (-each.repaired, each.cost)) else panic("the text is a reading")
+  best.repaired > 0
+    and all
+      .filter(each => each.repaired == best.repaired and each.cost <= best.cost + margin)
+      .all(each => each.text == draft.text or is_code(each.text))
+}
+
+// Whether the draft has mistakes in its gaps and in its characters, and either kind would be mended
+// by itself. The gaps are its stray spaces, or else the spaces and hyphens between its digits.
+fn World.mends_each_kind(self, draft: Draft, between_digits: Bool) -> Bool {
+  var gaps_wrong = "", characters_wrong = "", mended = "", at = draft.start
+  for Use { start, end, seen, meant, .. } in draft.uses {
+    kept = @scan[at..start]
+    mended.add(kept)
+    is_in_gap = if between_digits {
+      mended.bytes.last_where(byte => byte is not ' ' | '-') is some('0'..='9')
+        and draft.text[mended.size..].trim_chars(ascii_set(" -")).get(0) is some('0'..='9')
+    } else {
+      seen.has(' ')
+    }
+
+    (first, second) = match (seen[..], meant[..]) {
+      (" ", _) | ("-", "") if is_in_gap => (seen[..], meant[..])
+      ("x ", "a") if is_in_gap => ("a ", "x")
+      else => (meant[..], seen[..])
+    }
+
+    gaps_wrong.add("{kept}{first}")
+    characters_wrong.add("{kept}{second}")
+    mended.add(meant)
+    at = end
+  }
+
+  [gaps_wrong, characters_wrong]
+    .map(half => half + @scan[at..draft.end])
+    .all(half => half != @scan[draft.start..draft.end] and @mends(half, draft, 0))
+}
+
+// Whether the cheapest code for a span would be mended with either kind of mistake alone, and
+// isn't complete before a gap that it changes.
+fn World.is_whole_repair(self, draft: Draft, codes: [Draft]) -> Bool {
+  same_start = codes.filter(other => other.start == draft.start)
+  same_start.all(other => other.end != draft.end or other.cost >= draft.cost)
+    and not same_start.any(other => {
+      draft.uses.any(use => use.start <= other.end < use.end)
+        and other.cost <= draft.uses.filter(use => use.start < other.end).sum(use => use.cost)
+    })
+    and [false, true].any(between_digits => @mends_each_kind(draft, between_digits))
+}
+
 // A stretch, with all the different readings that repair the most, cheapest first.
 pub data Stretch { start: Int, end: Int, readings: List<Ranked> }
 
-pub fn stretches_of(scan: Str, confusions: [Confusion], max_cost: Int) -> List<Stretch> {
+pub fn stretches_of(
+  scan: Str,
+  confusions: [Confusion],
+  max_cost: Int,
+  margin: Int,
+) -> List<Stretch> {
   world = World { scan, pieces: pieces_of(scan), confusions, max_cost }
-  var drafts = List<Draft>(), stretches = List<Stretch>()
-  for start in 0..scan.size {
-    world.collect(Draft { start, end: start, text: "", cost: 0 }, edit drafts)
+  every_way = world.drafts()
+  codes = every_way.filter(draft => has_code(draft.text))
+  wholes = codes.filter(draft => world.is_whole_repair(draft, codes))
+
+  var drafts = distinct(every_way), stretches = List<Stretch>()
+  for edit draft in drafts {
+    same_start = wholes.filter(whole => whole.start == draft.start)
+    longest = same_start.max_by(whole => whole.end) else continue
+    if longest.end != draft.end or not has_code(draft.text) { continue }
+    if not world.mends(scan[draft.start..draft.end], longest, margin) {
+      parts = world.readings(distinct(every_way), draft.start, draft.start, draft.end)
+      draft.counts_as = parts.map(each => each.repaired + 1).max()
+    }
   }
 
-  // Many orders of edits give the same text, and one of the cheapest will do.
-  drafts.sort_by(draft => (draft.start, draft.end, draft.text[..], draft.cost))
-  drafts.dedup_by(draft => (draft.start, draft.end, draft.text[..]))
   for draft in drafts {
     if edit stretches.last() is some(last) and draft.start <= last.end {
       last.end = max(last.end, draft.end)
