@@ -1,7 +1,7 @@
 # Notes
 
 ## Open questions
-None.
+- Should a stray space between a code's sign and its first digit be closed? Here it isn't, since "REF- 1234" and "$ 483.00" have nothing broken in them. So with `#+`, "REF- l234" becomes "REF- 1234", and rule 8 doesn't count that as half mended.
 
 ## What must always hold
 1. Every change is made up of confusions that I listed, and the rest of my text comes back byte for byte.
@@ -11,6 +11,7 @@ None.
 5. When the best readings tie, I'm told, and that text isn't changed.
 6. A doubtful stretch gets its cheapest believable reading, even one that crosses spaces.
 7. A run of letters never turns into a plain number, or into part of one.
+8. A date or a code that can be mended whole within my limit is never left half mended. Rule 4 comes first, so if "so" is listed, "$11 SO.0S" only becomes "$11 SO.05".
 
 ## Other rules
 - The cost limit applies to each change by itself, so a page with many mistakes gets as many repairs as a page with one.
@@ -28,6 +29,9 @@ None.
 - Punctuation around a word can be read as part of it, as in "wi||", but isn't dropped.
 - A change crosses a line break only by a confusion that lists it, such as "-\n" for nothing.
 - A *stretch* is the text that overlapping changes compete for. The readings that repair the most broken pieces come first, and cost decides among those. Only they can make a close call, and a tie leaves the whole stretch alone.
+- A date or a code *can be mended whole* if, where it stands, it would be with only its stray spaces, and also with only its misread characters. It then counts as one repair more than any reading of its parts. The spaces and misread signs between its digits may be taken as the first kind instead, so 31|O1|2024 and "R EF-12 05" are mended whole too.
+- A tie among whole repairs is still a tie.
+- A code is *complete* without the numbers after it if that's at least as cheap a way to read the text up to there. So "REF-l234 5" doesn't drop its l to make room for the 5.
 - Two ways to reach the same text are one reading, at the lower cost. A reading over the limit never makes a close call.
 - A confusion that changes nothing is ignored.
 - Learning splits a difference of equal lengths into single characters. It leaves out any other that has more than three characters on a side, and any passage of over 1,000 characters in which no eight in a row agree.

@@ -7,6 +7,7 @@ import ./limits { Allowance, Limits }
 import ./pieces { Piece }
 import ./search { Search }
 import ./stretches { Plan, Stretch }
+import ./wholes { Judge }
 
 // A way to read a whole stretch, and the total cost of its changes.
 pub data Reading { text: Text, cost: Int }
@@ -27,11 +28,14 @@ pub fn correct(
   listed: Table,
   limits: Limits,
 ) -> Correction {
+  judge = Judge { scan, pieces, lexicon, listed, limits }
   var search = Search.new(scan, pieces, lexicon, listed, limits), open: Stretch? = none
   var correction = Correction { text: "", changes: [], close_calls: [] }
   for start in 0..=scan.size {
-    for candidate in take search.candidates_from(start) {
-      if edit open is some(stretch) { stretch.add(candidate) } else { open = Stretch.of(candidate) }
+    var candidates = search.candidates_from(start)
+    if not candidates.is_empty() {
+      judge.promote_whole(edit candidates)
+      stretches.gather(edit open, candidates)
     }
 
     if open is some(stretch) and stretch.end == start {

@@ -83,6 +83,17 @@ pub fn Lexicon.ends_term(self, spot: Spot) -> Bool {
   }
 }
 
+pub fn Lexicon.fits_pattern(self, text: Str) -> Bool {
+  var spots: List<Spot> = [:shape(shapes.start)], next = List<Spot>()
+  for c in text.chars {
+    next.clear()
+    for spot in spots { @step(spot, c, edit next) }
+    swap(edit spots, edit next)
+  }
+
+  spots.any(spot => @ends_term(spot))
+}
+
 // Returns the size in bytes of the longest term that `text` begins with and whose size `may_end`
 // accepts.
 pub fn Lexicon.longest_term(self, text: Str, may_end: fn(Int) -> Bool) -> Int? {

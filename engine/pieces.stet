@@ -66,7 +66,7 @@ fn is_possessive(scan: Str, start: Size, end: Size) -> Bool {
   scan[start..end] is "s" | "S" and owner.next_back() is some(c) and is_word_char(c)
 }
 
-fn is_digits(text: Str) -> Bool { text.chars.all(c => unicode.is_digit(c)) }
+pub fn is_digits(text: Str) -> Bool { text.chars.all(c => unicode.is_digit(c)) }
 
 fn has_letter_run(text: Str) -> Bool {
   var rest = text

@@ -14,7 +14,7 @@ import ./spans { Kinds, Span }
 import ./terms { Term }
 import ./trie { Trie }
 
-// `repaired` counts the broken pieces that the change covers.
+// `repaired` counts the broken pieces that the change covers. The module wholes may raise it.
 pub data Candidate { change: Change, repaired: Int }
 
 // Everything that decides how a partial reading can go on. Only the cheapest few readings of each
@@ -37,7 +37,7 @@ pub type Search {
   texts: Trie = Trie.new(),
   trail: List<TrailEdit> = [],
   followed: Quota<State> = Quota {},
-  offered: Quota<Size> = Quota {},
+  offered: Quota<(Size, Bool)> = Quota {},
   terms: List<Term> = [],
   next_terms: List<Term> = [],
   spots: List<Spot> = [],
@@ -53,7 +53,8 @@ pub fn Search.new(
   Search { scan, pieces, lexicon, listed, limits }
 }
 
-// Returns the cheapest `max_readings` candidates for each span that begins at `start`.
+// Returns the cheapest `max_readings` candidates for each span that begins at `start`. Plain
+// numbers are counted separately, since a code that costs more may outrank them.
 pub fn Search.candidates_from(edit self, start: Size) -> List<Candidate> {
   span = Span.starting_at(@scan, @pieces, start) else return []
   @texts.clear()
@@ -70,7 +71,8 @@ pub fn Search.candidates_from(edit self, start: Size) -> List<Candidate> {
 
     if state.term.may_end(@lexicon) and state.at >= state.must_reach {
       repaired = span.repaired_up_to(state.at, state.kinds, state.term.is_signed())
-      if repaired > 0 and @offered.admit(state.at, label.text, @limits.max_readings) {
+      group = (state.at, state.kinds.has_non_digit)
+      if repaired > 0 and @offered.admit(group, label.text, @limits.max_readings) {
         change = Change.of(@scan, start, state.at, @edits_of(label))
         found.push(Candidate { change, repaired })
       }

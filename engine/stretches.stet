@@ -7,17 +7,24 @@ import ./trie { Trie }
 // Candidates in order of their starts, each of which overlaps or touches an earlier one.
 pub type Stretch { pub readonly start: Size, pub readonly end: Size, candidates: List<Candidate> }
 
-pub fn Stretch.of(take first: Candidate) -> Stretch {
+// Adds the candidates to the open stretch, or begins one with them.
+pub fn gather(edit open: Stretch?, take candidates: List<Candidate>) {
+  for candidate in take candidates {
+    if edit open is some(stretch) { stretch.add(candidate) } else { open = Stretch.of(candidate) }
+  }
+}
+
+fn Stretch.of(take first: Candidate) -> Stretch {
   Stretch { start: first.change.start, end: first.change.end, candidates: [first] }
 }
 
-pub fn Stretch.add(edit self, take candidate: Candidate) {
+fn Stretch.add(edit self, take candidate: Candidate) {
   @end = max(@end, candidate.change.end)
   @candidates.push(candidate)
 }
 
 // One way to read a whole stretch.
-pub data Plan { cost: Int, changes: List<Change> }
+pub data Plan { repaired: Int, cost: Int, changes: List<Change> }
 
 // A plan for the stretch up to some offset. `text` is its node in a trie of the readings so far,
 // and `last_link` is in a list of links.
@@ -93,5 +100,5 @@ fn Stretch.plan_of(self, partial: Partial, links: [Link]) -> Plan {
   }
 
   changes.reverse()
-  Plan { cost: partial.cost, changes }
+  Plan { repaired: partial.repaired, cost: partial.cost, changes }
 }

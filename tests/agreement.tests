@@ -42,7 +42,7 @@ fn compare(
 ) {
   correction = corrector.correct(scan)
   var text = "", at = 0, calls = 0
-  for stretch in model.stretches_of(scan, confusions, limits.max_cost, limits.margin) {
+  for stretch in model.stretches_of(scan, confusions, limits) {
     best = stretch.readings[0]
     is_tied = stretch.readings.count(reading => reading.cost == best.cost) > 1
     text.add(scan[at..stretch.start])
@@ -104,4 +104,17 @@ test "the comparison reaches every kind of outcome" {
     and tally.across_spaces > 20
     and tally.ties > 50
     and tally.near_misses > 20
+}
+
+test "a tie that's too long to list doesn't pass for a tie between codes" {
+  confusions = [("x", "1"), ("x", "7"), ("x", "b"), (" ", "-")].map(((seen, meant)) => Confusion {
+    seen,
+    meant,
+    cost: 2,
+  })
+
+  limits = Limits { max_cost: 4, margin: 0, max_readings: each(2, 3) }
+  corrector =
+    Corrector.new(model.words, model.shapes.map(shape => Pattern.code(shape)), confusions, limits)
+  expect corrector.correct("7 x").text == "7 b"
 }

@@ -1,7 +1,7 @@
 // A slow, plain corrector for a small world, written from SPEC.md and NOTES.md. It tries every way
 // to use the confusions on every span, and calls nothing of the package's.
 
-import scanfix { Confusion }
+import scanfix { Confusion, Limits }
 
 pub const words: List<Str> = ["a", "b", "ab", "ba", "bb", "aab", "abba", "b-a"]
 
@@ -70,7 +70,7 @@ data Draft {
   signs: List<Int> = [],
 }
 
-data World { scan: Str, pieces: List<Piece>, confusions: [Confusion], max_cost: Int }
+data World { scan: Str, pieces: List<Piece>, confusions: [Confusion], limits: Limits }
 
 fn World.collect(self, draft: Draft, edit allowed: List<Draft>) {
   if @allows(draft) { allowed.push(draft) }
@@ -82,7 +82,7 @@ fn World.collect(self, draft: Draft, edit allowed: List<Draft>) {
   }
 
   for Confusion { seen, meant, cost } in @confusions {
-    if draft.cost + cost > @max_cost or not @scan[draft.end..].starts_with(seen) { continue }
+    if draft.cost + cost > @limits.max_cost or not @scan[draft.end..].starts_with(seen) { continue }
     use = Use { start: draft.end, end: draft.end + seen.size, seen, meant, cost }
     var next = Draft { ..draft, end: use.end, text: draft.text + meant, cost: draft.cost + cost }
     next.uses.push(use)
@@ -221,7 +221,8 @@ fn has_code(text: Str) -> Bool {
 }
 
 // Whether `text`, in the draft's place between the pieces beside it, would be read as the draft's
-// text or as another code, and as nothing else within the margin.
+// text or as another code, and as nothing else within the margin. A close call has to list them
+// all.
 fn World.mends(self, text: Str, draft: Draft, margin: Int) -> Bool {
   from = @pieces.last_where(piece => piece.end < draft.start)?.start else draft.start
   to = @pieces.first_where(piece => piece.start > draft.end)?.end else draft.end
@@ -231,10 +232,12 @@ fn World.mends(self, text: Str, draft: Draft, margin: Int) -> Bool {
   start = draft.start - from
   all = world.readings(distinct(world.drafts()), start, start, start + text.size)
   best = all.min_by(each => (-each.repaired, each.cost)) else panic("the text is a reading")
+  close = all
+    .filter(each => each.repaired == best.repaired and each.cost <= best.cost + margin)
+    .map(each => each.text)
   best.repaired > 0
-    and all
-      .filter(each => each.repaired == best.repaired and each.cost <= best.cost + margin)
-      .all(each => each.text == draft.text or is_code(each.text))
+    and Set.of(close).size <= @limits.max_readings
+    and close.all(reading => reading == draft.text or is_code(reading))
 }
 
 // Whether the draft has mistakes in its gaps and in its characters, and either kind would be mended
@@ -283,13 +286,8 @@ fn World.is_whole_repair(self, draft: Draft, codes: [Draft]) -> Bool {
 // A stretch, with all the different readings that repair the most, cheapest first.
 pub data Stretch { start: Int, end: Int, readings: List<Ranked> }
 
-pub fn stretches_of(
-  scan: Str,
-  confusions: [Confusion],
-  max_cost: Int,
-  margin: Int,
-) -> List<Stretch> {
-  world = World { scan, pieces: pieces_of(scan), confusions, max_cost }
+pub fn stretches_of(scan: Str, confusions: [Confusion], limits: Limits) -> List<Stretch> {
+  world = World { scan, pieces: pieces_of(scan), confusions, limits }
   every_way = world.drafts()
   codes = every_way.filter(draft => has_code(draft.text))
   wholes = codes.filter(draft => world.is_whole_repair(draft, codes))
@@ -299,7 +297,7 @@ pub fn stretches_of(
     same_start = wholes.filter(whole => whole.start == draft.start)
     longest = same_start.max_by(whole => whole.end) else continue
     if longest.end != draft.end or not has_code(draft.text) { continue }
-    if not world.mends(scan[draft.start..draft.end], longest, margin) {
+    if not world.mends(scan[draft.start..draft.end], longest, limits.margin) {
       parts = world.readings(distinct(every_way), draft.start, draft.start, draft.end)
       draft.counts_as = parts.map(each => each.repaired + 1).max()
     }

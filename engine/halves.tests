@@ -1,0 +1,39 @@
+import ./changes { Edit }
+
+// Each part is what was seen and what was meant, and those that differ are the change's edits.
+fn halves(parts: [(Str, Str)], gaps: Gaps) -> [Text; 2] {
+  var scan = "", edits = List<Edit>()
+  for (seen, meant) in parts {
+    if seen != meant {
+      edits.push(Edit { at: scan.size, confusion: Confusion { seen, meant, cost: 1 } })
+    }
+
+    scan.add(seen)
+  }
+
+  reading = parts.map(part => part.1).join("")
+  change = Change { start: 0, end: scan.size, seen: scan, reading, cost: edits.size, edits }
+  halves_of(change, gaps)
+}
+
+test "a gap is any stray space, or any space or sign between digits" {
+  parts = [
+    ("R", "R"),
+    (" ", ""),
+    ("EF-", "EF-"),
+    ("l", "1"),
+    ("|", "/"),
+    ("3", "3"),
+    (" ", ""),
+    ("4", "4"),
+  ]
+  expect halves(parts, :spaces) == ["R EF-1/3 4", "REF-l|34"]
+  expect halves(parts, :between_digits) == ["REF-1|3 4", "R EF-l/34"]
+}
+
+test "a confusion with both kinds of mistake is divided" {
+  gaps = each(Gaps.all)
+  expect halves([("2", "2"), ("O ", "0"), ("24", "24")], gaps) == ["20 24", "2O24"]
+  expect halves([("2", "2"), ("l O", "10"), ("4", "4")], gaps) == ["21 04", "2lO4"]
+  expect halves([("2", "2"), ("l ", "1 "), ("4", "4")], gaps) == ["21 4", "2l 4"]
+}
