@@ -1,8 +1,8 @@
 // Corrects a book's worth of text against a dictionary's worth of words, with confusions learned
-// from another book, and then tries inputs that are one long doubtful stretch.
+// from another book, and then tries a long ledger and inputs that are one long doubtful stretch.
 
 import random
-import scanfix { Confusion, Corrector, Limits, Sample }
+import scanfix { Confusion, Corrector, Limits, Pattern, Sample }
 
 data Mismatch { what: Text }
 
@@ -88,6 +88,32 @@ fn correct_a_book() {
   if after * 100 > before { fail Mismatch { what: "the book" } }
 }
 
+// Every entry has two kinds of mistake, or no digit left, or letters beside a number.
+fn correct_a_ledger() {
+  listed = [("O", "0", 2), ("l", "1", 2), (" ", "", 5)].map(((seen, meant, cost)) => Confusion {
+    seen,
+    meant,
+    cost,
+  })
+
+  patterns: List<Pattern> = [:date("DD/MM/YYYY"), :code("REF-####"), :code("$#+.##"), :code("#+")]
+  corrector = Corrector.new(["ref", "qty"], patterns, listed, Limits { max_cost: 10, margin: 2 })
+  digits = "1".repeat(20_000)
+  cases = [
+    (
+      "a ledger",
+      "31/O1/20 24 REF-l2 34 qty lO 20 $lO.OO $4 83.O0\n".repeat(20_000),
+      "31/01/2024 REF-1234 qty lO 20 $10.00 $483.00\n".repeat(20_000),
+    ),
+    ("dates in one stretch", "3l/01/20 24 ".repeat(20_000), "31/01/2024 ".repeat(20_000)),
+    ("one amount", "${digits} 83.O0", "${digits}83.00"),
+  ]
+
+  for (what, scan, expected) in cases {
+    if timed(what, () => corrector.correct(scan)).text != expected { fail Mismatch { what } }
+  }
+}
+
 fn correct_long_stretches() {
   listed = [(" ", ""), ("", " "), ("O", "0"), ("0", "O")].map(((seen, meant)) => Confusion {
     seen,
@@ -111,5 +137,6 @@ fn correct_long_stretches() {
 
 fn main() {
   correct_a_book()
+  correct_a_ledger()
   correct_long_stretches()
 }
