@@ -20,7 +20,7 @@ pub fn Kinds.plus(self, text: Str) -> Kinds {
 fn Kinds.may_explain(self, seen: Kinds, is_signed: Bool) -> Bool {
   (@has_letter and seen.has_letter)
     or (@has_digit and seen.has_digit)
-    or (is_signed and not @has_letter and not seen.has_digit)
+    or (is_signed and not seen.has_digit)
 }
 
 // A change whose end isn't settled yet. `pieces` has those from `start` on.

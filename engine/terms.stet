@@ -7,14 +7,11 @@ import ./pieces { is_word_char }
 // What a term has in it so far. An empty one counts as digits.
 type Makeup = digits | digits_from_letters | other
 
-// A printed sign is one such as $ or / that the scan has too. `follows_unsigned` says that an
-// earlier term of the reading isn't a pattern's match with such a sign.
-pub data Term {
-  spot: Spot = :start,
-  makeup: Makeup = :digits,
-  has_printed_sign: Bool = false,
-  follows_unsigned: Bool = false,
-}
+// Whether a pattern's match has a sign such as $ or / that the scan has too. That's moot once a
+// digit is seen, a letter is read, or an earlier term has gone without one.
+type Sign = missing | printed | moot
+
+pub data Term { spot: Spot = :start, makeup: Makeup = :digits, sign: Sign = :missing }
 
 // The term after it has taken in more of the scan, which may be in a run of letters alone.
 pub fn Term.drawing_on(self, is_letter_run: fn() -> Bool) -> Term {
@@ -27,22 +24,25 @@ pub fn Term.drawing_on(self, is_letter_run: fn() -> Bool) -> Term {
 
 // The term after `c`, which was read from `seen`, has led it to `spot`.
 pub fn Term.plus(self, c: Char, seen: Str, spot: Spot) -> Term {
-  is_printed_sign = spot is :shape(_) and is_sign(c) and seen.chars.any(printed => printed == c)
-  Term {
-    ..self,
-    spot,
-    makeup: if unicode.is_digit(c) { @makeup } else { :other },
-    has_printed_sign: @has_printed_sign or is_printed_sign,
-  }
+  makeup: Makeup = if unicode.is_digit(c) { @makeup } else { :other }
+  Term { spot, makeup, sign: @sign.plus(c, seen, spot) }
 }
 
-fn is_sign(c: Char) -> Bool { not is_word_char(c) and not c.is_space() }
+fn Sign.plus(self, c: Char, seen: Str, spot: Spot) -> Sign {
+  if self == :moot or spot is :word(_) or unicode.is_letter(c) { return :moot }
+  if seen.chars.any(printed => unicode.is_digit(printed)) { return :moot }
+
+  is_sign = not is_word_char(c) and not c.is_space()
+  if is_sign and seen.chars.any(printed => printed == c) { :printed } else { self }
+}
 
 // The empty term that comes after this one and a space.
-pub fn Term.next(self) -> Term { Term { follows_unsigned: not @is_signed() } }
+pub fn Term.next(self) -> Term {
+  Term { sign: if @is_signed() { :missing } else { :moot } }
+}
 
-// Whether this term and each one before it is a pattern's match with a printed sign.
-pub fn Term.is_signed(self) -> Bool { @has_printed_sign and not @follows_unsigned }
+// Whether this term and each one before it is a code with no letters, and with a printed sign.
+pub fn Term.is_signed(self) -> Bool { @sign == :printed }
 
 // A scan can't settle whether a run of letters is a word or a number, so it's never a plain number
 // or a part of one.
