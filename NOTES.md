@@ -23,6 +23,7 @@
 - A reading is believable if it's a listed word or a pattern's match, or several with spaces between them that were put inside a broken piece. So a known word is never split, and a letter is never read as punctuation outside a word or a pattern.
 - A known word that joins a broken neighbor may change too, as in "corn puter". It has to be right next to it, so "in form ation" isn't read as "information".
 - A plain number can't swallow a run of letters either, so "10 x 20" never becomes 1020. A code of digits and spaces, such as `### ###`, isn't a plain number.
+- A pattern's match never begins or ends with a space. So `$? ?#+` fits "$ 10" and "10", but not " 10".
 - Digits with no letter among them are never read as a word.
 - The sign that lets text with no digit be read as a date or a code may be inside a confusion that keeps it, such as "l." for "1.". If a piece is split into several codes, each needs its own. There still has to be a broken piece, so $||.|| stays, and so does $SO.SO if "so" is listed.
 - A change can both remove and add digits only if each of its confusions keeps the number of characters, apart from spaces.

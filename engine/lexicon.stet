@@ -6,8 +6,9 @@ import ./dates
 import ./shapes { Shapes }
 import ./trie { Trie }
 
-// How far into a term the characters so far have led.
-pub type Spot = start | word(Size) | shape(Size)
+// How far into a term the characters so far have led. A gap is a node of a shape that was reached
+// by a space.
+pub type Spot = start | word(Size) | shape(Size) | gap(Size)
 
 // A date's format, such as DD/MM/YYYY, or a code's shape, such as INV-#####.
 pub type Pattern = date(Text) | code(Text)
@@ -66,18 +67,23 @@ pub fn Lexicon.step(self, spot: Spot, c: Char, edit next: List<Spot>) {
   (word, shape): (Size?, Size?) = match spot {
     :start => (trie.root, shapes.start)
     :word(node) => (node, none)
-    :shape(node) => (none, node)
+    :shape(node) | :gap(node) => (none, node)
   }
 
   if word is some(node) and @words.child(node, c) is some(child) { next.push_unique(:word(child)) }
-  if shape is some(node) {
+
+  // A match never begins or ends with a space, or `$? ?#+` would pass off " 10" as a code.
+  node = shape else return
+  if not c.is_space() {
     @shapes.each_next(node, c, found => next.push_unique(:shape(found)))
+  } else if node != shapes.start {
+    @shapes.each_next(node, c, found => next.push_unique(:gap(found)))
   }
 }
 
 pub fn Lexicon.ends_term(self, spot: Spot) -> Bool {
   match spot {
-    :start => false
+    :start | :gap(_) => false
     :word(node) => @ends_word[node]
     :shape(node) => @shapes.is_end(node)
   }

@@ -26,3 +26,12 @@ test "the longest term that may end is found" {
   expect lexicon.longest_term("ants", size => size < 3) == 2
   expect lexicon.longest_term("bants", _ => true) is none
 }
+
+fn fits_spaced(text: Str) -> Bool { Lexicon.new([], [:code("$? ?#+ ?(KG)?")]).fits_pattern(text) }
+
+test fits_spaced {
+  "$ 10 KG" => true
+  "10"      => true
+  " 10"     => false
+  "10 "     => false
+}

@@ -109,7 +109,7 @@ test "no run of letters ends up in a plain number" (seed: u64) {
   var rng = random.new(seed)
   corrector = Corrector.new(
     ["I", "so", "qty"],
-    [:code(each("#+", "###?"))],
+    [:code(each("#+", "###?", "$? ?#+", "#+ ?(KG)?"))],
     pairs.map(((seen, meant)) => Confusion { seen, meant, cost: 1 + rng.below(3) }),
     Limits { max_cost: 9, margin: 9 },
   )

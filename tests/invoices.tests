@@ -41,6 +41,17 @@ test "a run of letters isn't read as a number, or joined to one" {
   expect Setup {}.answer(scan) == scan
 }
 
+test "a space at the edge of a pattern doesn't make a code of a plain number" {
+  setup = Setup {
+    plain: [:code(each("$? ?#+", "#+ ?(KG|LB)?"))],
+    more_costs: [("", " ", 3), ("x", "", 1)],
+  }
+
+  scan = each("qty lO 20", "3 O", "x 7", "7 x")
+  expect setup.answer(scan) == scan
+  expect setup.answer("qty 1O") == "qty 10 [2]"
+}
+
 test "a run of letters isn't split into a number, but may be a word" {
   setup = Setup { more_words: ["I"], more_costs: [("l", "I", 2), ("", " ", 5)] }
   expect setup.answer("qty lO") == "qty lO"
