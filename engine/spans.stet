@@ -65,10 +65,22 @@ fn Span.follows_number(self, index: Int) -> Bool {
 // Returns the offset that the change has to reach if it uses `confusion` at `at`, or none if it may
 // not use it there.
 pub fn Span.reach_for(self, at: Size, confusion: Confusion) -> Int? {
-  end = at + confusion.seen.size
-  after = @count_ending_before(at + 1)
-  if @follows_number(after) and end <= @pieces[after].start { return @pieces[after].end }
+  reach = @reach_beside_broken(at, confusion)
 
+  // Anything between two numbers may be changed in joining them. But the | of 31/O1/202| needs no
+  // such excuse, so a number after it isn't drawn in. An insertion always does, or A-72-1 could
+  // be read as A-72-7 with a stray -1.
+  after = @count_ending_before(at + 1)
+  if @follows_number(after) and at + confusion.seen.size <= @pieces[after].start {
+    joined = @pieces[after].end
+    return if confusion.seen.is_empty() { joined } else { min(reach else joined, joined) }
+  }
+
+  reach
+}
+
+fn Span.reach_beside_broken(self, at: Size, confusion: Confusion) -> Int? {
+  end = at + confusion.seen.size
   var reach = end, overlaps_piece = false
   for index in @count_ending_before(at)..@pieces.size {
     piece = @pieces[index]

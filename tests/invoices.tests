@@ -178,6 +178,13 @@ test "a date or a code that's complete doesn't take in the numbers after it" {
   expect Setup { more_costs: [("l", "", 3)], plain: [] }.answer("REF-l234 5") == "REF-1234 5 [2]"
 }
 
+test "a misread sign at the end is mended, whatever comes after it" {
+  setup = Setup { amount: "$#+,###.##", plain: [], more_costs: [("|", "1", 2)] }
+  after = each("", " paid", " 20")
+  expect setup.answer("$1O,000.||{after}") == "$10,000.11{after} [6]"
+  expect setup.answer("31/O1/202|{after}") == "31/01/2021{after} [4]"
+}
+
 // A value as it was printed, and as it was scanned with either kind of mistake and with both.
 data Damaged { value: Str, spaced: Text = "", misread: Text = "", both: Text = "", cost: Int = 0 }
 
