@@ -1,48 +1,115 @@
 // Compares the package with the model, on short scans that are dense with doubt.
 
 import random
-import scanfix { Confusion, Corrector, Limits, Pattern }
-import ./model
+import scanfix { Confusion, Correction, Corrector, Limits }
+import ./model { Stretch }
 
-const fragments: List<Str> = ["a", "b", "ab", "x", "x", "1", "7", " ", " ", " ", "-"]
+// What scans are made of, and the confusions that may be listed. Random characters seldom come near
+// a date or an amount, so most themes start from whole ones, and then make mistakes in them.
+data Theme {
+  fragments: List<Str>,
+  max_fragments: Int = 3,
+  mistakes: Int = 3,
+  confusions: List<(Str, List<Str>)>,
+}
 
-const pairs: List<(Str, Str)> = [
-  ("x", "a"),
-  ("x", "b"),
-  ("x", "1"),
-  ("x", "7"),
-  ("x", ""),
-  ("x", " "),
-  ("x", "a b"),
-  ("xx", "b"),
-  ("a", "b"),
-  ("b", "1"),
-  ("ab", "b"),
-  ("1", "a"),
-  ("7", "b"),
-  ("1", ""),
-  ("", "7"),
-  ("", "a"),
-  ("", " "),
-  (" ", ""),
-  (" ", "-"),
-  ("-", ""),
-  ("-", "b"),
-  ("x ", "a"),
-]
+const lowercase = Theme {
+  fragments: ["a", "b", "ab", "x", "x", "1", "7", " ", " ", " ", "-"],
+  max_fragments: 7,
+  mistakes: 0,
+  confusions: [
+    ("x", ["a", "b", "1", "7", "", " ", "a b"]),
+    ("xx", ["b"]),
+    ("a", ["b"]),
+    ("b", ["1"]),
+    ("ab", ["b"]),
+    ("1", ["a"]),
+    ("7", ["b"]),
+    ("1", [""]),
+    ("", ["7", "a", " "]),
+    (" ", ["", "-"]),
+    ("-", ["", "b"]),
+    ("x ", ["a"]),
+  ],
+}
 
-data Tally { changes: Int = 0, across_spaces: Int = 0, ties: Int = 0, near_misses: Int = 0 }
+const capitals = Theme {
+  fragments: [
+    "a ", "B", "Ab ", "AB", "aB ", "A b", "B AB", "Bab ", "bab", "BAB", "ABBA", "AB1", " ",
+  ],
+  confusions: [
+    ("X", ["A", "B", "a", "b", "1", ""]),
+    ("a", ["A"]),
+    ("b", ["B"]),
+    ("B", ["b", "8"]),
+    ("1", ["A", "b"]),
+    ("", ["B", " "]),
+    (" ", ["", "B"]),
+  ],
+}
 
-fn compare(
-  corrector: Corrector,
-  confusions: [Confusion],
-  limits: Limits,
-  scan: Str,
-  edit tally: Tally,
-) {
-  correction = corrector.correct(scan)
+const possessives = Theme {
+  fragments: ["a's", "ab's ", "B'S", "b's ", "x's", "'s", "as", "ab", "5's", " "],
+  confusions: [
+    ("x", ["a", "b", "s", "'", ""]),
+    ("s", ["a", "b", "5"]),
+    ("S", ["B"]),
+    ("5", ["s"]),
+    ("'", ["", "b", " "]),
+    ("", ["'", " "]),
+    (" ", ["", "'"]),
+  ],
+}
+
+const amounts = Theme {
+  fragments: ["$1.7", "$17.1", "1.7", "1,7", "1,117.7", "1.7,1", "117", "7", ".", " ", " "],
+  confusions: [
+    ("x", ["1", "7", "$", "a", ""]),
+    ("x.", ["1."]),
+    ("$", ["5"]),
+    (",", [".", ""]),
+    (".", [",", ""]),
+    ("7", ["b"]),
+    ("", [".", "$", " "]),
+    (" ", ["", "."]),
+  ],
+}
+
+const dates = Theme {
+  fragments: ["31/1", "31/2", "29/02", "1/12", "0/1", "3 May", "31 MAY", "2", " ", " "],
+  confusions: [
+    ("x", ["0", "1", "2", "/", "a", "A", ""]),
+    ("|", ["/", "1"]),
+    ("/", ["1", ""]),
+    ("Y", ["y"]),
+    ("1", ["/"]),
+    ("", ["/", " "]),
+    (" ", ["", "/"]),
+  ],
+}
+
+data Tally {
+  scans: Int = 0,
+  uncertain: Int = 0,
+  changes: Int = 0,
+  across_spaces: Int = 0,
+  ties: Int = 0,
+  near_misses: Int = 0,
+}
+
+fn Tally.add(edit self, correction: Correction, is_uncertain: Bool) {
+  @scans += 1
+  @uncertain += Int(is_uncertain)
+  @changes += correction.changes.size
+  @across_spaces += correction.changes.count(change => change.seen.has(' '))
+  @ties += correction.close_calls.count(call => call.outcome == :tied)
+  @near_misses += correction.close_calls.count(call => call.outcome == :corrected)
+}
+
+// Says how a correction differs from what these stretches call for, if it does.
+fn difference(correction: Correction, stretches: [Stretch], scan: Str, limits: Limits) -> Text? {
   var text = "", at = 0, calls = 0
-  for stretch in model.stretches_of(scan, confusions, limits) {
+  for stretch in stretches {
     best = stretch.readings[0]
     is_tied = stretch.readings.count(reading => reading.cost == best.cost) > 1
     text.add(scan[at..stretch.start])
@@ -52,58 +119,103 @@ fn compare(
     close = stretch.readings.filter(reading => reading.cost <= best.cost + limits.margin)
     if close.size < 2 { continue }
 
-    call = correction.close_calls[calls]
+    call = correction.close_calls.get(calls) else return "no close call for {stretch}"
     calls += 1
-    expect (call.start, call.end, call.outcome == :tied) == (stretch.start, stretch.end, is_tied)
 
     // Where the list is cut short among equal costs, either reading may be the one that's left out.
-    expect call.readings.map(reading => reading.cost)
-      == close.first_items(limits.max_readings).map(reading => reading.cost)
-    expect Set.of(call.readings.map(reading => reading.text)).size == call.readings.size
-    for reading in call.readings {
-      expect close.any(other => other.text == reading.text and other.cost == reading.cost)
-    }
+    is_right = (call.start, call.end, call.outcome == :tied)
+        == (stretch.start, stretch.end, is_tied)
+      and call.readings.map(reading => reading.cost)
+        == close.first_items(limits.max_readings).map(reading => reading.cost)
+      and Set.of(call.readings.map(reading => reading.text)).size == call.readings.size
+      and call.readings.all(reading => {
+        close.any(other => other.text == reading.text and other.cost == reading.cost)
+      })
 
-    if is_tied { tally.ties += 1 } else { tally.near_misses += 1 }
+    if not is_right { return "{call} for {stretch}" }
   }
 
-  expect (scan, correction.text) == (scan, text + scan[at..])
-  expect correction.close_calls.size == calls
-  tally.changes += correction.changes.size
-  tally.across_spaces += correction.changes.count(change => change.seen.has(' '))
+  text.add(scan[at..])
+  if correction.text != text { return "\"{correction.text}\" for \"{text}\"" }
+  if correction.close_calls.size != calls { return "an extra close call" }
+  none
 }
 
-fn compare_at_random(seed: u64, edit tally: Tally) {
+// The mistakes are drawn from the listed confusions, which may or may not be able to undo them.
+fn Theme.some_scan(self, listed: [Confusion], edit rng: random.Rng) -> Text {
+  count = 1 + rng.below(@max_fragments)
+  var scan = List.filled_by(count, _ => @fragments[rng.below(@fragments.size)]).join("")
+  for _ in 0..@mistakes {
+    at = rng.below(scan.size + 1)
+    fitting = listed.filter(confusion => scan[at..].starts_with(confusion.meant))
+    mistake = rng.choice(fitting) else continue
+    scan = "{scan[..at]}{mistake.seen}{scan[at + mistake.meant.size..]}"
+  }
+
+  scan
+}
+
+fn Theme.compare_at_random(self, seed: u64, edit tally: Tally) {
   var rng = random.new(seed), confusions = List<Confusion>()
-  for (seen, meant) in pairs {
-    if rng.below(5) < 2 {
-      confusions.push(Confusion { seen, meant, cost: 1 + rng.below(3) })
+  for (seen, meanings) in @confusions {
+    for meant in meanings {
+      if rng.below(5) < 2 {
+        confusions.push(Confusion { seen, meant, cost: 1 + rng.below(3) })
+      }
     }
   }
 
   limits = Limits { max_cost: rng.below(5), margin: rng.below(3), max_readings: 2 + rng.below(3) }
-  patterns = model.shapes.map(shape => Pattern.code(shape))
-  corrector = Corrector.new(model.words, patterns, confusions, limits)
+  corrector = Corrector.new(model.words, model.patterns, confusions, limits)
   for _ in 0..5 {
-    scan = List.filled_by(1 + rng.below(7), _ => fragments[rng.below(fragments.size)]).join("")
-    compare(corrector, confusions, limits, scan, edit tally)
+    scan = @some_scan(confusions, edit rng)
+    correction = corrector.correct(scan)
+    answers = model.answers_for(scan, confusions, limits)
+    differences = answers.map(stretches => difference(correction, stretches, scan, limits))
+    expect (scan, if differences.has(none) { none } else { differences[0] }) == (scan, none)
+    tally.add(correction, is_uncertain: answers.size > 1)
   }
 }
 
 test "the package agrees with the model" (seed: u64) {
-  set_time_limit(120s)
+  set_time_limit(480s)
   var tally = Tally {}
-  compare_at_random(seed, edit tally)
+  each(lowercase, capitals, possessives, amounts, dates).compare_at_random(seed, edit tally)
 }
 
-test "the comparison reaches every kind of outcome" {
-  set_time_limit(120s)
+fn Theme.reach_every_outcome(self, seeds: Int) {
   var tally = Tally {}
-  for seed in 0..3000 { compare_at_random(u64(seed), edit tally) }
+  for seed in 0..seeds { @compare_at_random(u64(seed), edit tally) }
   expect tally.changes > 100
     and tally.across_spaces > 20
     and tally.ties > 50
     and tally.near_misses > 20
+  expect tally.uncertain * 100 < tally.scans
+}
+
+test "the comparison reaches every kind of outcome" {
+  set_time_limit(480s)
+  lowercase.reach_every_outcome(3000)
+}
+
+test "so does the one with capitals" {
+  set_time_limit(480s)
+  capitals.reach_every_outcome(1500)
+}
+
+test "so does the one with possessives" {
+  set_time_limit(480s)
+  possessives.reach_every_outcome(600)
+}
+
+test "so does the one with amounts" {
+  set_time_limit(480s)
+  amounts.reach_every_outcome(600)
+}
+
+test "so does the one with dates" {
+  set_time_limit(480s)
+  dates.reach_every_outcome(600)
 }
 
 test "a tie that's too long to list doesn't pass for a tie between codes" {
@@ -114,7 +226,6 @@ test "a tie that's too long to list doesn't pass for a tie between codes" {
   })
 
   limits = Limits { max_cost: 4, margin: 0, max_readings: each(2, 3) }
-  corrector =
-    Corrector.new(model.words, model.shapes.map(shape => Pattern.code(shape)), confusions, limits)
+  corrector = Corrector.new(model.words, model.patterns, confusions, limits)
   expect corrector.correct("7 x").text == "7 b"
 }

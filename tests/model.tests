@@ -1,39 +1,93 @@
 // A slow, plain corrector for a small world, written from SPEC.md and NOTES.md. It tries every way
 // to use the confusions on every span, and calls nothing of the package's.
 
-import scanfix { Confusion, Limits }
+import scanfix { Confusion, Limits, Pattern }
 
-pub const words: List<Str> = ["a", "b", "ab", "ba", "bb", "aab", "abba", "b-a"]
+pub const words: List<Str> = ["a", "b", "ab", "ba", "bb", "aab", "abba", "b-a", "Bab", "b's", "as"]
 
-// `is_term` spells these out by hand.
-pub const shapes: List<Str> = ["a#", "#-#", "b #+", "###"]
+// Each word as it's listed, capitalized and in capitals.
+const spellings: Set<Text> = Set.of(words.flat_map(word => [
+  copy word,
+  word[..1].upper_ascii() + word[1..],
+  word.upper_ascii(),
+]))
+
+// `fits_pattern` spells these out by hand.
+pub const patterns: List<Pattern> = [
+  :code("a#"),
+  :code("#-#"),
+  :code("b #+"),
+  :code("###"),
+  :code("@@#"),
+  :code("$#+.#"),
+  :code("#,#"),
+  :date("D/M"),
+  :date("D MMM"),
+]
+
+const months: List<(Str, Int)> = [
+  ("Jan", 31),
+  ("Feb", 29),
+  ("Mar", 31),
+  ("Apr", 30),
+  ("May", 31),
+  ("Jun", 30),
+  ("Jul", 31),
+  ("Aug", 31),
+  ("Sep", 30),
+  ("Oct", 31),
+  ("Nov", 30),
+  ("Dec", 31),
+]
 
 fn is_digit(byte: u8) -> Bool { byte is '0'..='9' }
-fn is_letter(byte: u8) -> Bool { byte is 'a'..='z' }
+fn is_letter(byte: u8) -> Bool { byte is 'a'..='z' | 'A'..='Z' }
+fn is_alphanumeric(byte: u8) -> Bool { is_digit(byte) or is_letter(byte) }
+fn is_sign(byte: u8) -> Bool { not is_alphanumeric(byte) and byte != ' ' }
 
-fn is_word_byte(text: Str, at: Int) -> Bool {
-  text.get(at) is some(byte) and (is_digit(byte) or is_letter(byte))
+fn is_word_byte(text: Str, at: Int) -> Bool { text.get(at) is some(byte) and is_alphanumeric(byte) }
+
+// The value of a day or a month, which may have a leading zero.
+fn field(text: Str) -> Int? {
+  if text.size <= 2 and text.bytes.all(is_digit) { text.to_int() } else { none }
 }
 
-fn is_term(text: Str) -> Bool {
+fn is_date(text: Str) -> Bool {
+  at = text.bytes.find_where(byte => byte is '/' | ' ') else return false
+  day = field(text[..at]) else return false
+  rest = text[at + 1..]
+  month = if text[at] == '/' {
+    months.get((field(rest) else 0) - 1)
+  } else {
+    months.first_where(((name, _)) => rest == name or rest == name.upper_ascii())
+  }
+
+  month is some((_, days)) and 1 <= day <= days
+}
+
+fn fits_pattern(text: Str) -> Bool {
   match text.bytes {
-    ['a', last] if is_digit(last) => true
-    [first, '-', last] if is_digit(first) and is_digit(last) => true
-    [_, _, _] if text.bytes.all(is_digit) => true
+    ['a', '0'..='9'] | ['0'..='9', '-' | ',', '0'..='9'] => true
+    ['0'..='9', '0'..='9', '0'..='9'] | ['A'..='Z', 'A'..='Z', '0'..='9'] => true
     ['b', ' ', _, ..] => text[2..].bytes.all(is_digit)
-    else => words.has(text)
+    ['$', _, .., '.', '0'..='9'] => text[1..text.size - 2].bytes.all(is_digit)
+    ['0'..='9', ..] => is_date(text)
+    else => false
   }
 }
 
+fn is_term(text: Str) -> Bool { spellings.has(text) or fits_pattern(text) }
+
 pub data Piece { start: Int, end: Int, is_known: Bool, is_number: Bool }
 
-// The world has no periods or commas, so an amount is a single run of digits.
 pub fn pieces_of(scan: Str) -> List<Piece> {
   var in_term = List.filled(scan.size, false)
   for start in 0..scan.size {
+    if is_word_byte(scan, start - 1) { continue }
     for end in start + 1..=scan.size {
-      is_apart = not is_word_byte(scan, start - 1) and not is_word_byte(scan, end)
-      if is_apart and is_term(scan[start..end]) { in_term[start..end].fill(true) }
+      if not is_word_byte(scan, end) and is_term(scan[start..end]) {
+        in_term[start..end].fill(true)
+      }
     }
   }
 
@@ -47,10 +101,32 @@ pub fn pieces_of(scan: Str) -> List<Piece> {
     }
 
     is_number = scan[start..end].bytes.all(is_digit)
-    pieces.push(Piece { start, end, is_known: in_term[start] or is_number, is_number })
+    is_possessive =
+      is_word_byte(scan, start - 2) and scan[start - 1] == '\'' and scan[start..end] is "s" | "S"
+    is_known = in_term[start] or is_number or is_possessive
+    pieces.push(Piece { start, end, is_known, is_number })
   }
 
-  pieces
+  with_amounts(scan, pieces)
+}
+
+// Numbers with just a point or a comma between them are one amount, if each group in the middle
+// has three digits.
+fn with_amounts(scan: Str, pieces: [Piece]) -> List<Piece> {
+  var chains = List<List<Piece>>()
+  for at, piece in pieces {
+    is_linked = pieces.get(at - 1) is some(left)
+      and left.is_number
+      and piece.is_number
+      and scan[left.end..piece.start] is "." | ","
+    if is_linked { chains[chains.size - 1].push(piece) } else { chains.push([piece]) }
+  }
+
+  chains.flat_map(chain => {
+    last = chain.size - 1
+    is_amount = every at in 1..last { chain[at].end - chain[at].start == 3 }
+    if is_amount { [Piece { ..chain[0], end: chain[last].end }] } else { copy chain }
+  })
 }
 
 data Use { start: Int, end: Int, seen: Text, meant: Text, cost: Int }
@@ -58,7 +134,7 @@ data Use { start: Int, end: Int, seen: Text, meant: Text, cost: Int }
 // A space at `offset` in a draft's text that may separate terms. It came from `at` in the scan.
 data Split { offset: Int, at: Int }
 
-// `signs` has the offsets in `text` of the hyphens that stand in the scan. They're the only signs.
+// `signs` has the offsets in `text` of the signs that stand in the scan as they were printed.
 data Draft {
   start: Int,
   end: Int,
@@ -77,7 +153,7 @@ fn World.collect(self, draft: Draft, edit allowed: List<Draft>) {
   if draft.end < @scan.size {
     kept = @scan[draft.end..draft.end + 1]
     var next = Draft { ..draft, end: draft.end + 1, text: draft.text + kept }
-    if kept == "-" { next.signs.push(draft.text.size) }
+    if is_sign(kept[0]) { next.signs.push(draft.text.size) }
     @collect(next, edit allowed)
   }
 
@@ -95,6 +171,7 @@ fn World.collect(self, draft: Draft, edit allowed: List<Draft>) {
           and (use.end < piece.end or offset < meant.size - 1)
       })
 
+      if is_sign(byte) and seen.has(byte) { next.signs.push(draft.text.size + offset) }
       if byte == ' ' and is_inside {
         next.splits.push(Split { offset: draft.text.size + offset, at: use.start })
       }
@@ -111,16 +188,21 @@ fn World.is_in_letter_run(self, at: Int) -> Bool {
   start < end and @scan[start..end].bytes.all(is_letter)
 }
 
-// Whether the draft's text is terms from `offset` on, which is read from `at` on in the scan.
-fn World.is_terms(self, draft: Draft, offset: Int, at: Int) -> Bool {
+// Whether the draft's text is terms from `offset` on, which is read from `at` on in the scan. If
+// they need signs, each has to have a printed one, and no letters.
+fn World.is_terms(self, draft: Draft, offset: Int, at: Int, needs_signs: Bool) -> Bool {
   for split in draft.splits + [Split { offset: draft.text.size, at: draft.end }] {
     if split.offset <= offset { continue }
     term = draft.text[offset..split.offset]
     if not is_term(term) { continue }
 
+    has_sign = draft.signs.any(sign => offset <= sign < split.offset)
+    if needs_signs and (term.bytes.any(is_letter) or not has_sign) { continue }
+
     is_from_letters = any place in at..split.at + 1 { @is_in_letter_run(place) }
     if term.bytes.all(is_digit) and is_from_letters { continue }
-    if split.offset == draft.text.size or @is_terms(draft, split.offset + 1, split.at) {
+    if split.offset == draft.text.size
+        or @is_terms(draft, split.offset + 1, split.at, needs_signs) {
       return true
     }
   }
@@ -133,7 +215,7 @@ fn World.inside(self, draft: Draft) -> List<Piece> {
 }
 
 fn World.allows(self, draft: Draft) -> Bool {
-  if not @is_terms(draft, 0, draft.start) { return false }
+  if not @is_terms(draft, 0, draft.start, needs_signs: false) { return false }
   seen = @scan[draft.start..draft.end]
   inside = @inside(draft)
   if seen != seen.trim() { return false }
@@ -151,11 +233,8 @@ fn World.allows(self, draft: Draft) -> Bool {
 
   shares_letters = seen.bytes.any(is_letter) and draft.text.bytes.any(is_letter)
   shares_digits = seen.bytes.any(is_digit) and draft.text.bytes.any(is_digit)
-
-  // The one code that has a sign and no letters has a single hyphen, and any space separates two.
-  is_signed_codes = not seen.bytes.any(is_digit)
-    and not draft.text.bytes.any(is_letter)
-    and draft.signs.size == draft.text.count(" ") + 1
+  is_signed_codes =
+    not seen.bytes.any(is_digit) and @is_terms(draft, 0, draft.start, needs_signs: true)
   if not shares_letters and not shares_digits and not is_signed_codes { return false }
 
   for at, piece in inside {
@@ -170,6 +249,13 @@ fn World.allows(self, draft: Draft) -> Bool {
     is_outside = inside.all(piece => use.end <= piece.start or piece.end <= use.start)
     is_at_edge = use.start == draft.start or use.end == draft.end
     if use.meant.is_empty() and is_outside and is_at_edge { return false }
+
+    left = @pieces.last_where(piece => piece.start < use.start) else continue
+    right = @pieces.first_where(piece => use.start <= piece.start) else continue
+    is_between_numbers = left.is_number and right.is_number and left.end <= use.start
+    if use.seen.is_empty() and is_between_numbers and inside.has(left) and not inside.has(right) {
+      return false
+    }
   }
 
   not (draft.uses.any(use => use.seen.bytes.any(is_digit))
@@ -212,9 +298,7 @@ fn distinct(take drafts: List<Draft>) -> List<Draft> {
   drafts
 }
 
-fn is_code(text: Str) -> Bool {
-  is_term(text) and not words.has(text) and not text.bytes.all(is_digit)
-}
+fn is_code(text: Str) -> Bool { fits_pattern(text) and not text.bytes.all(is_digit) }
 
 fn has_code(text: Str) -> Bool {
   pieces_of(text).any(piece => is_code(text[piece.start..piece.end]))
@@ -241,21 +325,23 @@ fn World.mends(self, text: Str, draft: Draft, margin: Int) -> Bool {
 }
 
 // Whether the draft has mistakes in its gaps and in its characters, and either kind would be mended
-// by itself. The gaps are its stray spaces, or else the spaces and hyphens between its digits.
+// by itself. The gaps are its stray spaces, or else the spaces and signs between its digits.
 fn World.mends_each_kind(self, draft: Draft, between_digits: Bool) -> Bool {
   var gaps_wrong = "", characters_wrong = "", mended = "", at = draft.start
   for Use { start, end, seen, meant, .. } in draft.uses {
     kept = @scan[at..start]
     mended.add(kept)
     is_in_gap = if between_digits {
-      mended.bytes.last_where(byte => byte is not ' ' | '-') is some('0'..='9')
-        and draft.text[mended.size..].trim_chars(ascii_set(" -")).get(0) is some('0'..='9')
+      mended.bytes.last_where(is_alphanumeric) is some('0'..='9')
+        and draft.text[mended.size..].bytes.first_where(is_alphanumeric) is some('0'..='9')
     } else {
       seen.has(' ')
     }
 
+    is_punctuation = not seen.is_empty() and not (seen + meant).bytes.any(is_alphanumeric)
     (first, second) = match (seen[..], meant[..]) {
-      (" ", _) | ("-", "") if is_in_gap => (seen[..], meant[..])
+      _ if is_in_gap and is_punctuation => (seen[..], meant[..])
+      (" ", "B") if is_in_gap => (" B", "")
       ("x ", "a") if is_in_gap => ("a ", "x")
       else => (meant[..], seen[..])
     }
@@ -286,19 +372,44 @@ fn World.is_whole_repair(self, draft: Draft, codes: [Draft]) -> Bool {
 // A stretch, with all the different readings that repair the most, cheapest first.
 pub data Stretch { start: Int, end: Int, readings: List<Ranked> }
 
-pub fn stretches_of(scan: Str, confusions: [Confusion], limits: Limits) -> List<Stretch> {
+// Whether the package is sure to see this whole repair. It follows one of the cheapest ways to each
+// text, and only `max_readings` texts for a span, so it may miss one that ties with a way that
+// isn't whole. NOTES.md has this as an open question.
+fn World.is_certain(self, whole: Draft, wholes: [Draft], every_way: [Draft]) -> Bool {
+  rivals = every_way.filter(other => {
+    (other.start, other.end) == (whole.start, whole.end) and other.cost <= whole.cost
+  })
+
+  is_listed = Set.of(rivals.map(other => other.text)).size <= @limits.max_readings
+  rivals.all(other => wholes.has(other) or (is_listed and other.text != whole.text))
+}
+
+// Returns the stretches of each right answer. There's only one, unless a whole repair is uncertain,
+// and the first counts them all as whole.
+pub fn answers_for(scan: Str, confusions: [Confusion], limits: Limits) -> List<List<Stretch>> {
   world = World { scan, pieces: pieces_of(scan), confusions, limits }
   every_way = world.drafts()
   codes = every_way.filter(draft => has_code(draft.text))
   wholes = codes.filter(draft => world.is_whole_repair(draft, codes))
 
-  var drafts = distinct(every_way), stretches = List<Stretch>()
+  var choices: List<List<Draft>> = [[]]
+  for same_span in wholes.chunks_by(whole => (whole.start, whole.end)) {
+    with_it = choices.map(chosen => chosen + same_span)
+    is_certain = same_span.any(whole => world.is_certain(whole, wholes, every_way))
+    choices = if is_certain { with_it } else { with_it + choices }
+  }
+
+  choices.map(chosen => world.stretches(every_way, chosen))
+}
+
+fn World.stretches(self, every_way: [Draft], wholes: [Draft]) -> List<Stretch> {
+  var drafts = distinct(copy every_way), stretches = List<Stretch>()
   for edit draft in drafts {
     same_start = wholes.filter(whole => whole.start == draft.start)
     longest = same_start.max_by(whole => whole.end) else continue
     if longest.end != draft.end or not has_code(draft.text) { continue }
-    if not world.mends(scan[draft.start..draft.end], longest, limits.margin) {
-      parts = world.readings(distinct(every_way), draft.start, draft.start, draft.end)
+    if not @mends(@scan[draft.start..draft.end], longest, @limits.margin) {
+      parts = @readings(distinct(copy every_way), draft.start, draft.start, draft.end)
       draft.counts_as = parts.map(each => each.repaired + 1).max()
     }
   }
@@ -312,7 +423,7 @@ pub fn stretches_of(scan: Str, confusions: [Confusion], limits: Limits) -> List<
   }
 
   for edit stretch in stretches {
-    all = world.readings(drafts, stretch.start, stretch.start, stretch.end)
+    all = @readings(drafts, stretch.start, stretch.start, stretch.end)
     for reading in all.sorted_by(each => (-each.repaired, each.cost)) {
       if stretch.readings.all(
         kept => kept.text != reading.text and kept.repaired == reading.repaired
