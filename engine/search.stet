@@ -37,7 +37,7 @@ pub type Search {
   texts: Trie = Trie.new(),
   trail: List<TrailEdit> = [],
   followed: Quota<State> = Quota {},
-  offered: Quota<(Size, Bool)> = Quota {},
+  offered: Quota<(Size, Bool, Bool)> = Quota {},
   terms: List<Term> = [],
   next_terms: List<Term> = [],
   spots: List<Spot> = [],
@@ -54,7 +54,8 @@ pub fn Search.new(
 }
 
 // Returns the cheapest `max_readings` candidates for each span that begins at `start`. Plain
-// numbers are counted separately, since a code that costs more may outrank them.
+// numbers, words and codes are counted separately, since a code that costs more may outrank the
+// others.
 pub fn Search.candidates_from(edit self, start: Size) -> List<Candidate> {
   span = Span.starting_at(@scan, @pieces, start) else return []
   @texts.clear()
@@ -71,7 +72,7 @@ pub fn Search.candidates_from(edit self, start: Size) -> List<Candidate> {
 
     if state.term.may_end(@lexicon) and state.at >= state.must_reach {
       repaired = span.repaired_up_to(state.at, state.kinds, state.term.is_signed())
-      group = (state.at, state.kinds.has_non_digit)
+      group = (state.at, state.kinds.has_non_digit, state.term.has_code())
       if repaired > 0 and @offered.admit(group, label.text, @limits.max_readings) {
         change = Change.of(@scan, start, state.at, @edits_of(label))
         found.push(Candidate { change, repaired })

@@ -11,7 +11,12 @@ type Makeup = digits | digits_from_letters | other
 // digit is seen, a letter is read, or an earlier term has gone without one.
 type Sign = missing | printed | moot
 
-pub data Term { spot: Spot = :start, makeup: Makeup = :digits, sign: Sign = :missing }
+pub data Term {
+  spot: Spot = :start,
+  makeup: Makeup = :digits,
+  sign: Sign = :missing,
+  follows_code: Bool = false,
+}
 
 // The term after it has taken in more of the scan, which may be in a run of letters alone.
 pub fn Term.drawing_on(self, is_letter_run: fn() -> Bool) -> Term {
@@ -25,7 +30,7 @@ pub fn Term.drawing_on(self, is_letter_run: fn() -> Bool) -> Term {
 // The term after `c`, which was read from `seen`, has led it to `spot`.
 pub fn Term.plus(self, c: Char, seen: Str, spot: Spot) -> Term {
   makeup: Makeup = if unicode.is_digit(c) { @makeup } else { :other }
-  Term { spot, makeup, sign: @sign.plus(c, seen, spot) }
+  Term { ..self, spot, makeup, sign: @sign.plus(c, seen, spot) }
 }
 
 fn Sign.plus(self, c: Char, seen: Str, spot: Spot) -> Sign {
@@ -38,8 +43,11 @@ fn Sign.plus(self, c: Char, seen: Str, spot: Spot) -> Sign {
 
 // The empty term that comes after this one and a space.
 pub fn Term.next(self) -> Term {
-  Term { sign: if @is_signed() { :missing } else { :moot } }
+  Term { sign: if @is_signed() { :missing } else { :moot }, follows_code: @has_code() }
 }
+
+// Whether this term or one before it is a date or a code, which a plain number isn't.
+pub fn Term.has_code(self) -> Bool { @follows_code or (@spot is :shape(_) and @makeup == :other) }
 
 // Whether this term and each one before it is a code with no letters, and with a printed sign.
 pub fn Term.is_signed(self) -> Bool { @sign == :printed }

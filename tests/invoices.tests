@@ -153,6 +153,22 @@ test "two whole repairs are still each other's rivals" {
   ) == "1 5 Jan 2021 [7] corrected: 1 5 Jan 2021 or 15 Jan 2021"
 }
 
+test "a cheaper word doesn't hide a tie between whole repairs, however few readings are listed" {
+  confusions = [("|", "O"), ("|", "1"), ("|", "7"), (" ", "")].map(((seen, meant)) => Confusion {
+    seen,
+    meant,
+    cost: 1,
+  })
+
+  limits = Limits { max_cost: 2, margin: 0, max_readings: each(2, 5) }
+  correction = Corrector.new(["to do"], [:code("@@@#")], confusions, limits).correct("TO D|")
+  expect correction.text == "TO D|"
+  expect correction.close_calls
+      .flat_map(call => call.readings.map(reading => reading.text))
+      .sorted()
+    == ["TOD1", "TOD7"]
+}
+
 test "a known word is left alone, even where that leaves an amount half mended" {
   expect Setup { more_words: ["so"] }.answer("$11 SO.0S") == "$11 SO.05 [2]"
 }

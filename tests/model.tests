@@ -373,10 +373,10 @@ fn World.is_whole_repair(self, draft: Draft, codes: [Draft]) -> Bool {
 pub data Stretch { start: Int, end: Int, readings: List<Ranked> }
 
 // Whether the package is sure to see this whole repair. It follows one of the cheapest ways to each
-// text, and only `max_readings` texts for a span, so it may miss one that ties with a way that
+// text, and only `max_readings` codes for a span, so it may miss one that ties with a way that
 // isn't whole. NOTES.md has this as an open question.
-fn World.is_certain(self, whole: Draft, wholes: [Draft], every_way: [Draft]) -> Bool {
-  rivals = every_way.filter(other => {
+fn World.is_certain(self, whole: Draft, wholes: [Draft], codes: [Draft]) -> Bool {
+  rivals = codes.filter(other => {
     (other.start, other.end) == (whole.start, whole.end) and other.cost <= whole.cost
   })
 
@@ -395,7 +395,7 @@ pub fn answers_for(scan: Str, confusions: [Confusion], limits: Limits) -> List<L
   var choices: List<List<Draft>> = [[]]
   for same_span in wholes.chunks_by(whole => (whole.start, whole.end)) {
     with_it = choices.map(chosen => chosen + same_span)
-    is_certain = same_span.any(whole => world.is_certain(whole, wholes, every_way))
+    is_certain = same_span.any(whole => world.is_certain(whole, wholes, codes))
     choices = if is_certain { with_it } else { with_it + choices }
   }
 
