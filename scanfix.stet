@@ -78,6 +78,7 @@ fn Corrector.follows_rules(self, scan: Str, pieces: [Piece], correction: Correct
     and correction.changes.all(change => audit.is_within_limit(change, @limits.max_cost))
     and correction.changes.all(change => audit.keeps_digits(change))
     and correction.changes.all(change => audit.spares_known_pieces(change, pieces))
+    and correction.changes.all(change => audit.keeps_letters_out_of_numbers(change, @lexicon))
     and audit.leaves_ties_alone(correction)
 }
 

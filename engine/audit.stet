@@ -1,11 +1,13 @@
 // Checks a finished correction against the rules that must always hold. It looks only at the
 // answer, and repeats some of the search's work on purpose, so that one slip can't fool both.
 
+import unicode
 import ./changes { Change }
 import ./confusions { Confusion }
 import ./corrections { Correction }
 import ./digits { lines_up, swaps_digits }
-import ./pieces { Piece }
+import ./lexicon { Lexicon }
+import ./pieces { Piece, find_pieces, is_word_char }
 
 // Whether the changes are in order, and account for every difference between the scan and the text.
 pub fn is_explained(scan: Str, correction: Correction) -> Bool {
@@ -75,6 +77,57 @@ fn is_between_numbers(start: Int, end: Int, pieces: [Piece]) -> Bool {
   }
 
   false
+}
+
+// Whether no plain number in the reading was made from a run of letters, or swallowed one. A number
+// comes from all that was seen between the spaces on either side of it. The edits have to account
+// for the reading.
+pub fn keeps_letters_out_of_numbers(change: Change, lexicon: Lexicon) -> Bool {
+  if not change.reading.chars.any(c => unicode.is_digit(c)) { return true }
+  runs = letter_runs(change.seen)
+  if runs.is_empty() { return true }
+
+  find_pieces(change.reading, lexicon).filter(piece => piece.status == :number).all(number => {
+    start = if number.start == 0 { 0 } else { source_of(change, number.start - 1).start }
+    end = if number.end == change.reading.size {
+      change.seen.size
+    } else {
+      source_of(change, number.end).end
+    }
+
+    runs.all(run => run.end <= start or end <= run.start)
+  })
+}
+
+data Range { start: Int, end: Int }
+
+// Returns where the text has a word with no digit in it.
+fn letter_runs(text: Str) -> List<Range> {
+  var runs = List<Range>(), start = 0, has_digit = false
+  for (at, c) in unicode.char_indices("{text} ") {
+    if is_word_char(c) {
+      if unicode.is_digit(c) { has_digit = true }
+    } else {
+      if start < at and not has_digit { runs.push(Range { start, end: at }) }
+      (start, has_digit) = (at + c.utf8_size(), false)
+    }
+  }
+
+  runs
+}
+
+// Returns the part of what was seen that byte `offset` of the reading came from.
+fn source_of(change: Change, offset: Int) -> Range {
+  var at = offset
+  for step in change.edits {
+    Confusion { seen, meant, .. } = step.confusion
+    start = step.at - change.start
+    if at < start { break }
+    if at < start + meant.size { return Range { start, end: start + seen.size } }
+    at += seen.size - meant.size
+  }
+
+  Range { start: at, end: at + 1 }
 }
 
 // Whether a close call is marked as tied exactly when its best readings cost the same, and no

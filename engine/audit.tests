@@ -87,6 +87,39 @@ test "the gap between two numbers may be edited, but not the one between two wor
   ])
 }
 
+// Each part is what was seen and what was meant, and those that differ are the change's edits.
+fn has_letters_kept_out(parts: [(Str, Str)]) -> Bool {
+  var text = "(", edits = List<Edit>()
+  for (seen, meant) in parts {
+    if seen != meant {
+      edits.push(Edit { at: text.size, confusion: Confusion { seen, meant, cost: 1 } })
+    }
+
+    text.add(seen)
+  }
+
+  lexicon = Lexicon.new(["qty", "I"], [:code("#+"), :code("## ##"), :code("$#+"), :code("#+ KG")])
+  keeps_letters_out_of_numbers(Change.of(text, 1, text.size, edits), lexicon)
+}
+
+test has_letters_kept_out {
+  [("l", "1"), ("O", "0")]                            => false
+  [("é", "٣")]                                        => false
+  [("3", "3"), (" ", ""), ("O", "0")]                 => false
+  [("x", ""), (" ", ""), ("7", "7")]                  => false
+  [("7", "7"), (" ", ""), ("x", "")]                  => false
+  [("10", "10"), (" x ", ""), ("20", "20")]           => false
+  [("qty", "qty"), ("", " "), ("lO", "10")]           => false
+  [("lO", "I 0")]                                     => false
+  [("1", "1"), ("O", "0")]                            => true
+  [("qty", "qty"), ("", " "), ("1", "1"), ("O", "0")] => true
+  [("q", "q"), ("   ", ""), ("ty", "ty"), ("", " "), ("7", "7")] => true
+  [("7", "7"), ("", " "), ("q", "q"), (" ", ""), ("ty", "ty")] => true
+  [("$", "$"), ("lO", "10")]                          => true
+  [("lO", "10"), (" 20", " 20")]                      => true
+  [("lO", "10"), (" KG", " KG")]                      => true
+}
+
 fn with_call(changes: List<Change>, second_cost: Int, outcome: Outcome) -> Correction {
   readings: List<Reading> = [
     Reading { text: "man", cost: 2 },

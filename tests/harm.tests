@@ -33,7 +33,7 @@ fn some_text(edit rng: random.Rng, max_fragments: Int) -> Text {
   List.filled_by(1 + rng.below(max_fragments), _ => fragments[rng.below(fragments.size)]).join("")
 }
 
-fn some_corrector(edit rng: random.Rng) -> Corrector {
+fn some_corrector(edit rng: random.Rng, more_patterns: [Pattern] = []) -> Corrector {
   var confusions = List<Confusion>()
   for _ in 0..40 {
     confusion = Confusion {
@@ -46,7 +46,7 @@ fn some_corrector(edit rng: random.Rng) -> Corrector {
     confusions.push(confusion)
   }
 
-  Corrector.new(words, patterns, confusions, Limits {
+  Corrector.new(words, patterns + more_patterns, confusions, Limits {
     max_cost: rng.below(6),
     margin: rng.below(3),
   })
@@ -61,6 +61,12 @@ test "any text gets an answer that passes the audit" (seed: u64, scan: Text) {
     correction = corrector.correct(messy)
     expect (correction.text == messy) == correction.changes.is_empty()
   }
+}
+
+test "so does one whose plain numbers may be repaired" (seed: u64) {
+  var rng = random.new(seed)
+  corrector = some_corrector(edit rng, [:code(each("[#٣]+", "#+ a?", "[# ]+"))])
+  for _ in 0..20 { expect corrector.correct(some_text(edit rng, 12)) succeeds }
 }
 
 test "a text with nothing wrong comes back untouched" (seed: u64) {
