@@ -13,6 +13,7 @@ import ./engine/learning
 import ./engine/lexicon { Lexicon }
 import ./engine/limits
 import ./engine/pieces { Piece, find_pieces }
+import ./engine/rules
 import ./engine/shapes
 
 pub type Confusion = confusions.Confusion
@@ -65,6 +66,8 @@ pub fn Corrector.correct(self, scan: Str) -> Correction {
     change.edits.sum(step => step.confusion.cost) <= @limits.max_cost
       and every step in change.edits { @listed.has(step.confusion) }
   }
+
+  claim every change in result.changes { rules.changes_no_digit(change.seen, change.reading) }
 
   pieces = find_pieces(scan, @lexicon)
   correction = corrections.correct(scan, pieces, @lexicon, @index, @limits)

@@ -8,6 +8,7 @@ import ./corrections { Correction }
 import ./digits { lines_up, swaps_digits }
 import ./lexicon { Lexicon }
 import ./pieces { Piece, find_pieces, is_word_char }
+import ./rules
 
 // Whether the changes are in order, and account for every difference between the scan and the text.
 pub fn is_explained(scan: Str, correction: Correction) -> Bool {
@@ -46,6 +47,8 @@ pub fn is_within_limit(change: Change, max_cost: Int) -> Bool {
 
 // Either digits only appear, or they only disappear, or every character keeps its place.
 pub fn keeps_digits(change: Change) -> Bool {
+  claim result == rules.changes_no_digit(change.seen, change.reading)
+
   not swaps_digits(change.seen, change.reading) or lines_up(change.seen, change.reading)
 }
 

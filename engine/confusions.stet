@@ -1,6 +1,7 @@
 // The caller's confusions, checked and indexed for the search.
 
 import ./digits { DigitEffect, swaps_digits }
+import ./rules
 
 // Nothing is free, so that the text as it stands is always its own cheapest reading. The upper
 // limit keeps a total over any text within an Int.
@@ -27,7 +28,7 @@ pub type Table {
 }
 
 pub fn Table.new(confusions: [Confusion]) -> Table fails DigitSwap {
-  claim fails == confusions.any(each => swaps_digits(each.seen, each.meant))
+  claim fails == confusions.any(each => not rules.only_adds_or_drops_digits(each.seen, each.meant))
 
   var table = Table { entries: [], insertions: [], by_first_byte: List.filled(256, List<Size>()) }
   for confusion in confusions {

@@ -1,12 +1,15 @@
 // What it means to change one digit into another.
 
 import unicode
+import ./rules
 
 fn digits_of(text: Str) -> List<Char> { text.char_list().filter(c => unicode.is_digit(c)) }
 
 // Whether the two texts match character for character, leaving out spaces, with no digit opposite
 // a different digit.
 pub fn lines_up(seen: Str, meant: Str) -> Bool {
+  claim result == rules.keeps_places(seen, meant)
+
   before = seen.char_list().filter(c => not c.is_space())
   after = meant.char_list().filter(c => not c.is_space())
   if before.size != after.size { return false }
@@ -19,14 +22,28 @@ pub fn lines_up(seen: Str, meant: Str) -> Bool {
 
 // Whether each text has a digit that the other lacks, or the same digits in another order.
 pub fn swaps_digits(seen: Str, meant: Str) -> Bool {
+  claim result == not rules.only_adds_or_drops_digits(seen, meant)
+
+  // With as many digits on each side, any difference at all is a swap.
+  claim if rules.digits_in(seen).size == rules.digits_in(meant).size {
+    result == (rules.digits_in(seen) != rules.digits_in(meant))
+  }
+
   before = digits_of(seen)
   after = digits_of(meant)
   not is_subsequence(before, after) and not is_subsequence(after, before)
 }
 
 fn is_subsequence(part: [Char], whole: [Char]) -> Bool {
+  claim result == rules.is_left_of(part, whole)
+
   var matched = 0
-  for c in whole {
+  for at, c in whole {
+    invariant 0 <= matched <= part.size
+    invariant every size in 0..=part.size {
+      rules.is_left_of(part[..size], whole[..at]) == (size <= matched)
+    }
+
     if matched < part.size and part[matched] == c { matched += 1 }
   }
 
