@@ -62,9 +62,15 @@ pub fn Corrector.new(
 // Gives each doubtful stretch its cheapest believable reading, unless two of them tie.
 pub fn Corrector.correct(self, scan: Str) -> Correction {
   claim @follows_rules(scan, find_pieces(scan, @lexicon), result)
+
+  // Rules 1, 2 and 3.
+  claim rules.explains(scan.bytes, result.changes, result.text.bytes)
   claim every change in result.changes {
-    change.edits.sum(step => step.confusion.cost) <= @limits.max_cost
-      and every step in change.edits { @listed.has(step.confusion) }
+    rules.is_its_edits(change) and every step in change.edits { @listed.has(step.confusion) }
+  }
+
+  claim every change in result.changes {
+    change.cost == change.edits.sum(step => step.confusion.cost) and change.cost <= @limits.max_cost
   }
 
   claim every change in result.changes { rules.changes_no_digit(change.seen, change.reading) }

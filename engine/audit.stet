@@ -12,8 +12,22 @@ import ./rules
 
 // Whether the changes are in order, and account for every difference between the scan and the text.
 pub fn is_explained(scan: Str, correction: Correction) -> Bool {
+  claim if result {
+    rules.explains(scan.bytes, correction.changes, correction.text.bytes)
+  }
+
   var rest = correction.text[..], at = 0
-  for change in correction.changes {
+  for index, change in correction.changes {
+    invariant 0 <= at <= scan.size
+    invariant at == if index == 0 { 0 } else { correction.changes[index - 1].end }
+    invariant rules.are_in_order(correction.changes[..index])
+    invariant every done in correction.changes[..index] {
+      done.start <= done.end <= at and done.seen.bytes == scan.bytes[done.start..done.end]
+    }
+
+    invariant correction.text.bytes
+      == rules.with_changes(scan.bytes, correction.changes[..index], at) + rest.bytes
+
     kept = scan.slice(at, change.start) else return false
     if scan.slice(change.start, change.end) != change.seen { return false }
     rest = rest.strip_prefix(kept)?.strip_prefix(change.reading) else return false
@@ -26,11 +40,27 @@ pub fn is_explained(scan: Str, correction: Correction) -> Bool {
 // Whether the edits are listed confusions, and account for every difference that the change makes.
 pub fn is_made_of(change: Change, listed: Set<Confusion>) -> Bool {
   claim if result {
-    every step in change.edits { listed.has(step.confusion) }
+    rules.is_its_edits(change) and every step in change.edits { listed.has(step.confusion) }
   }
 
   var seen = change.seen[..], reading = change.reading[..]
-  for step in change.edits {
+  for index, step in change.edits {
+    spec reached = change.start + change.seen.size - seen.size
+
+    invariant seen.size <= change.seen.size
+      and seen.bytes == change.seen.bytes[change.seen.size - seen.size..]
+    invariant reached
+      == if index == 0 { change.start } else { rules.end_of(change.edits[index - 1]) }
+    invariant every at in 1..index { rules.end_of(change.edits[at - 1]) <= change.edits[at].at }
+    invariant every made in change.edits[..index] {
+      change.start <= made.at
+        and rules.end_of(made) <= reached
+        and made.confusion.seen.bytes == rules.seen_in(change, made.at, rules.end_of(made))
+    }
+
+    invariant change.reading.bytes
+      == rules.with_edits(change, change.edits[..index], reached) + reading.bytes
+
     if not listed.has(step.confusion) { return false }
     done = change.seen.size - seen.size
     kept = seen.slice(0, step.at - change.start - done) else return false

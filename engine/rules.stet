@@ -2,6 +2,63 @@
 // slip in the code can't change what a rule means.
 
 import unicode
+import ./changes { Change, Edit }
+
+// Bytes `start..end` of the text, or nothing if it has no such range.
+pub spec fn bytes_in(text: [u8], start: Int, end: Int) -> [u8] {
+  if 0 <= start <= end <= text.size { text[start..end] } else { [] }
+}
+
+// The scan up to `end`, with each change's reading in its place.
+pub spec fn with_changes(scan: [u8], changes: [Change], end: Int) -> [u8] {
+  last = changes.last() else return bytes_in(scan, 0, end)
+  with_changes(scan, changes[..changes.size - 1], last.start)
+    + last.reading.bytes
+    + bytes_in(scan, last.end, end)
+}
+
+// Rule 1, for a whole text: the changes don't overlap, each says truly what it replaces, and the
+// rest of the scan comes back byte for byte.
+pub spec fn explains(scan: [u8], changes: [Change], text: [u8]) -> Bool {
+  text == with_changes(scan, changes, scan.size)
+    and are_in_order(changes)
+    and every change in changes {
+      change.start <= change.end <= scan.size
+        and change.seen.bytes == scan[change.start..change.end]
+    }
+}
+
+pub spec fn are_in_order(changes: [Change]) -> Bool {
+  every later in 0..changes.size {
+    changes[later].start <= changes[later].end
+      and every earlier in 0..later { changes[earlier].end <= changes[later].start }
+  }
+}
+
+pub spec fn end_of(step: Edit) -> Int { step.at + step.confusion.seen.size }
+
+// What a change saw, up to offset `end` of the scan, with these edits made.
+pub spec fn with_edits(change: Change, edits: [Edit], end: Int) -> [u8] {
+  last = edits.last() else return seen_in(change, change.start, end)
+  with_edits(change, edits[..edits.size - 1], last.at)
+    + last.confusion.meant.bytes
+    + seen_in(change, end_of(last), end)
+}
+
+pub spec fn seen_in(change: Change, start: Int, end: Int) -> [u8] {
+  bytes_in(change.seen.bytes, start - change.start, end - change.start)
+}
+
+// Rule 1, for one change: the same is true of its edits.
+pub spec fn is_its_edits(change: Change) -> Bool {
+  change.reading.bytes == with_edits(change, change.edits, change.start + change.seen.size)
+    and (every at in 1..change.edits.size { end_of(change.edits[at - 1]) <= change.edits[at].at })
+    and every step in change.edits {
+      change.start <= step.at
+        and end_of(step) <= change.start + change.seen.size
+        and step.confusion.seen.bytes == seen_in(change, step.at, end_of(step))
+    }
+}
 
 pub spec fn digits_in(text: Str) -> [Char] {
   text.chars.remaining().filter(c => unicode.is_digit(c))
