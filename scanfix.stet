@@ -75,8 +75,20 @@ pub fn Corrector.correct(self, scan: Str) -> Correction {
 
   claim every change in result.changes { rules.changes_no_digit(change.seen, change.reading) }
 
+  // Rule 5, and as much of rule 6 as follows from what the search found.
+  spec rankings = corrections.rank(scan, find_pieces(scan, @lexicon), @lexicon, @index, @limits)
+
+  claim result.changes == corrections.winning_changes(rankings)
+  claim corrections.reports_all(result.close_calls, rankings, @limits.margin)
+  claim every ranking in rankings {
+    if ranking.has_tie() {
+      every change in result.changes { change.end <= ranking.start or ranking.end <= change.start }
+    }
+  }
+
   pieces = find_pieces(scan, @lexicon)
-  correction = corrections.correct(scan, pieces, @lexicon, @index, @limits)
+  ranked = corrections.rank(scan, pieces, @lexicon, @index, @limits)
+  correction = corrections.decide(scan, ranked, @limits.margin)
   if not @follows_rules(scan, pieces, correction) { panic("the search broke one of its rules") }
   correction
 }

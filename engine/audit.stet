@@ -166,6 +166,14 @@ fn source_of(change: Change, offset: Int) -> Range {
 // Whether a close call is marked as tied exactly when its best readings cost the same, and no
 // change reaches into one that is. The changes have to be in order.
 pub fn leaves_ties_alone(correction: Correction) -> Bool {
+  claim if result and rules.are_in_order(correction.changes) {
+    every call in correction.close_calls {
+      if call.outcome == :tied {
+        every change in correction.changes { change.end <= call.start or call.end <= change.start }
+      }
+    }
+  }
+
   for call in correction.close_calls {
     [best, second, ..] = call.readings else return false
     if (best.cost == second.cost) != (call.outcome == :tied) { return false }

@@ -1,4 +1,4 @@
-// Decides each stretch of a scan, and collects the changes and close calls.
+// Ranks and decides each stretch of a scan, and collects the changes and close calls.
 
 import ./changes { Change, apply }
 import ./confusions { Table }
@@ -21,16 +21,49 @@ pub data CloseCall { start: Size, end: Size, seen: Text, readings: List<Reading>
 // The changes and the close calls are each in the order of the scan.
 pub data Correction { text: Text, changes: List<Change>, close_calls: List<CloseCall> }
 
-pub fn correct(
+// Bytes `start..end` of the scan, with the best plans that the search found for them.
+pub data Ranking { start: Size, end: Size, plans: List<Plan> }
+  where plans.size > 0 and every plan in plans { plans[0].cost <= plan.cost }
+
+pub spec fn Ranking.has_tie(self) -> Bool {
+  any at in 1..@plans.size { @plans[at].cost == @plans[0].cost }
+}
+
+pub spec fn Ranking.is_close(self, margin: Int) -> Bool {
+  any at in 1..@plans.size { @plans[at].cost <= @plans[0].cost + margin }
+}
+
+// The changes of each sole cheapest plan, and no others.
+pub spec fn winning_changes(rankings: [Ranking]) -> [Change] {
+  rankings.flat_map(ranking => if ranking.has_tie() { [] } else { ranking.plans[0].changes })
+}
+
+// Whether the call is about this stretch, and has its outcome and the costs within the margin.
+pub spec fn reports(call: CloseCall, ranking: Ranking, margin: Int) -> Bool {
+  close = ranking.plans.filter(plan => plan.cost <= ranking.plans[0].cost + margin)
+  call.start == ranking.start
+    and call.end == ranking.end
+    and (call.outcome == :tied) == ranking.has_tie()
+    and call.readings.map(reading => reading.cost) == close.map(plan => plan.cost)
+}
+
+// Whether there's one call for each close stretch, in order, and no others.
+pub spec fn reports_all(calls: [CloseCall], rankings: [Ranking], margin: Int) -> Bool {
+  close = rankings.filter(ranking => ranking.is_close(margin))
+  calls.size == close.size and every at in 0..calls.size { reports(calls[at], close[at], margin) }
+}
+
+// Returns each stretch that has a believable reading, in the order of the scan.
+pub fn rank(
   scan: Str,
   pieces: [Piece],
   lexicon: Lexicon,
   listed: Table,
   limits: Limits,
-) -> Correction {
+) -> List<Ranking> {
   judge = Judge { scan, pieces, lexicon, listed, limits }
   var search = Search.new(scan, pieces, lexicon, listed, limits), open: Stretch? = none
-  var correction = Correction { text: "", changes: [], close_calls: [] }
+  var rankings = List<Ranking>()
   for start in 0..=scan.size {
     var candidates = search.candidates_from(start)
     if not candidates.is_empty() {
@@ -42,47 +75,61 @@ pub fn correct(
       plans = stretch.best_plans(scan, limits.max_readings)
 
       // allow(slow-guard): it checks the order of at most max_readings plans.
-      correction.decide(scan, stretch.start, stretch.end, plans, limits.margin)
+      rankings.push(Ranking { start: stretch.start, end: stretch.end, plans })
       open = none
     }
   }
 
-  correction.text = apply(scan, 0, scan.size, correction.changes)
-  correction
+  rankings
 }
 
-// Makes the changes of a stretch's cheapest plan, unless it's tied, and reports a close call.
-fn Correction.decide(
-  edit self,
-  scan: Str,
-  start: Size,
-  end: Size,
-  plans: [Plan],
-  margin: Allowance,
-) {
-  require plans.size > 0, every plan in plans { plans[0].cost <= plan.cost }
-
-  spec is_tie = any at in 1..plans.size { plans[at].cost == plans[0].cost }
-  spec is_close = any at in 1..plans.size { plans[at].cost <= plans[0].cost + margin }
-
-  claim @changes == if is_tie { old @changes } else { old @changes + plans[0].changes }
-  claim @close_calls.size == old @close_calls.size + if is_close { 1 } else { 0 }
-  claim @close_calls[..old @close_calls.size] == old @close_calls
-  claim if is_close {
-    @close_calls.last() is some(call)
-      and call.start == start
-      and call.end == end
-      and (call.outcome == :tied) == is_tie
+// Makes the changes of each stretch's cheapest plan, unless it's tied, and reports the close calls.
+pub fn decide(scan: Str, rankings: [Ranking], margin: Allowance) -> Correction {
+  claim result.changes == winning_changes(rankings)
+  claim reports_all(result.close_calls, rankings, margin)
+  claim every ranking in rankings {
+    if ranking.has_tie() {
+      any call in result.close_calls {
+        call.start == ranking.start and call.end == ranking.end and call.outcome == :tied
+      }
+    }
   }
 
-  best = plans[0]
-  is_tied = plans[1..].any(plan => plan.cost == best.cost)
-  if not is_tied { @changes.extend(best.changes) }
-  if plans[1..].all(plan => plan.cost - best.cost > margin) { return }
+  var changes = List<Change>(), close_calls = List<CloseCall>()
+  for at, ranking in rankings {
+    invariant changes == winning_changes(rankings[..at])
+    invariant reports_all(close_calls, rankings[..at], margin)
+    invariant every done in rankings[..at] {
+      if done.has_tie() {
+        any call in close_calls {
+          call.start == done.start and call.end == done.end and call.outcome == :tied
+        }
+      }
+    }
 
-  readings = plans
+    if not ranking.is_tied() { changes.extend(ranking.plans[0].changes) }
+    if ranking.close_call(scan, margin) is some(call) { close_calls.push(call) }
+  }
+
+  Correction { text: apply(scan, 0, scan.size, changes), changes, close_calls }
+}
+
+fn Ranking.is_tied(self) -> Bool {
+  claim result == @has_tie()
+
+  @plans[1..].any(plan => plan.cost == @plans[0].cost)
+}
+
+fn Ranking.close_call(self, scan: Str, margin: Allowance) -> CloseCall? {
+  claim (result is not none) == @is_close(margin)
+  claim if result is some(call) { reports(call, self, margin) }
+
+  best = @plans[0]
+  if @plans[1..].all(plan => plan.cost - best.cost > margin) { return none }
+
+  readings = @plans
     .filter(plan => plan.cost - best.cost <= margin)
-    .map(plan => Reading { text: apply(scan, start, end, plan.changes), cost: plan.cost })
-  outcome: Outcome = if is_tied { :tied } else { :corrected }
-  @close_calls.push(CloseCall { start, end, seen: scan[start..end], readings, outcome })
+    .map(plan => Reading { text: apply(scan, @start, @end, plan.changes), cost: plan.cost })
+  outcome: Outcome = if @is_tied() { :tied } else { :corrected }
+  CloseCall { start: @start, end: @end, seen: scan[@start..@end], readings, outcome }
 }
