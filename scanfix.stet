@@ -5,6 +5,7 @@
 
 pub module
 
+import unicode
 import ./engine/audit
 import ./engine/changes
 import ./engine/confusions { Table }
@@ -46,7 +47,22 @@ pub fn Corrector.new(
   confusions: [Confusion],
   limits: Limits,
 ) -> Corrector fails BadPattern | DigitSwap {
+  claim if confusions.any(each => not rules.only_adds_or_drops_digits(each.seen, each.meant)) {
+    fails
+  }
+
+  claim if patterns.is_empty()
+      and confusions.all(each => rules.only_adds_or_drops_digits(each.seen, each.meant)) {
+    succeeds
+  }
+
   claim if succeeds { result.limits == limits }
+  claim if succeeds {
+    every line in words {
+      unicode.trim(line).is_empty() or result.lexicon.has_word(unicode.trim(line))
+    }
+  }
+
   claim if succeeds {
     every confusion: Confusion { result.listed.has(confusion) == confusions.has(confusion) }
   }

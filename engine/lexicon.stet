@@ -3,6 +3,7 @@
 
 import unicode
 import ./dates
+import ./lemmas { chars_join, first_char }
 import ./shapes { Shapes }
 import ./trie { Trie }
 
@@ -15,7 +16,21 @@ pub type Pattern = date(Text) | code(Text)
 
 pub type Lexicon { words: Trie, ends_word: List<Bool>, shapes: Shapes }
 
+pub spec fn Lexicon.has_word(self, word: Str) -> Bool { @spells(trie.root, word.chars.remaining()) }
+
+// Whether these characters lead from `node` to the end of a word.
+spec fn Lexicon.spells(self, node: Size, chars: [Char]) -> Bool {
+  @words.walk(node, chars) is some(end) and @ends_word.get(end) == true
+}
+
 pub fn Lexicon.new(words: [Str], patterns: [Pattern]) -> Lexicon {
+  claim if patterns.is_empty() { succeeds }
+  claim if succeeds {
+    every line in words {
+      unicode.trim(line).is_empty() or result.has_word(unicode.trim(line))
+    }
+  }
+
   var lexicon = Lexicon { words: Trie.new(), ends_word: [false], shapes: Shapes.new() }
   for pattern in patterns {
     match pattern {
@@ -24,10 +39,21 @@ pub fn Lexicon.new(words: [Str], patterns: [Pattern]) -> Lexicon {
     }
   }
 
-  for line in words {
+  for at, line in words {
+    invariant every done in words[..at] {
+      unicode.trim(done).is_empty() or lexicon.has_word(unicode.trim(done))
+    }
+
     word = unicode.trim(line)
     if word.is_empty() { continue }
-    for spelling in spellings(word) {
+    spec before = lexicon
+    for count, spelling in spellings(word) {
+      invariant every other: Str {
+        if before.has_word(other) { lexicon.has_word(other) }
+      }
+
+      invariant count == 0 or lexicon.has_word(word)
+
       lexicon.add_word(spelling)
       lexicon.add_word(capitalized(spelling))
       lexicon.add_word(unicode.upper(spelling))
@@ -39,6 +65,8 @@ pub fn Lexicon.new(words: [Str], patterns: [Pattern]) -> Lexicon {
 
 // Returns the ways to encode a word that look alike on a page.
 fn spellings(word: Str) -> List<Text> {
+  claim result.first() == word
+
   if word.is_ascii() and not word.has('\'') { return [word] }
 
   var found: List<Text> = [word]
@@ -57,6 +85,13 @@ fn capitalized(word: Str) -> Text {
 }
 
 fn Lexicon.add_word(edit self, word: Str) {
+  claim @has_word(word)
+  claim every other: Str {
+    if (old self).has_word(other) { @has_word(other) }
+  } by {
+    trie.walks_stay(@words, old @words, trie.root, other.chars.remaining())
+  }
+
   node = @words.extend(trie.root, word)
   @ends_word.grow_to(@words.node_count(), false)
   @ends_word[node] = true
@@ -64,6 +99,11 @@ fn Lexicon.add_word(edit self, word: Str) {
 
 // Adds each spot that `c` leads to from `spot`, unless `next` already has it.
 pub fn Lexicon.step(self, spot: Spot, c: Char, edit next: List<Spot>) {
+  claim every earlier in old next { next.has(earlier) }
+  claim if word_node(spot) is some(node) and @words.child(node, c) is some(child) {
+    next.has(:word(child))
+  }
+
   (word, shape): (Size?, Size?) = match spot {
     :start => (trie.root, shapes.start)
     :word(node) => (node, none)
@@ -100,17 +140,80 @@ pub fn Lexicon.fits_pattern(self, text: Str) -> Bool {
   spots.any(spot => @ends_term(spot))
 }
 
+spec fn word_node(spot: Spot) -> Size? {
+  match spot {
+    :start => trie.root
+    :word(node) => node
+    :shape(_) | :gap(_) => none
+  }
+}
+
 // Returns the size in bytes of the longest term that `text` begins with and whose size `may_end`
 // accepts.
 pub fn Lexicon.longest_term(self, text: Str, may_end: fn(Int) -> Bool) -> Int? {
-  var spots: List<Spot> = [:start], next = List<Spot>(), longest: Int? = none
-  for (at, c) in unicode.char_indices(text) {
+  claim if result is some(size) { 0 < size <= text.size and may_end(size) }
+  claim every end in 1..=text.size {
+    if text.slice(0, end) is some(word) and @has_word(word) and may_end(end) {
+      result is some(size) and end <= size
+    }
+  }
+
+  var spots: List<Spot> = [:start], next = List<Spot>(), longest: Int? = none, size = 0
+  for c in text.chars {
+    invariant 0 <= size <= text.size and _rest.bytes == text.bytes[size..]
+    invariant if longest is some(found) { 0 < found <= size and may_end(found) }
+    invariant text.is_boundary(size)
+    invariant if @words.walk(trie.root, text[..size].chars.remaining()) is some(node) {
+      any spot in spots { word_node(spot) == node }
+    }
+
+    invariant every end in 1..=size {
+      if text.slice(0, end) is some(word) and @has_word(word) and may_end(end) {
+        longest is some(found) and end <= found
+      }
+    }
+
+    spec after = size + c.utf8_size()
+    proof first_char(text, size, c)
+    proof trie.walks_begin(@words, trie.root, text[..size].chars.remaining(), [c])
+    proof trie.walks_on(@words, trie.root, text[..size].chars.remaining(), c)
+
     next.clear()
-    for spot in spots { @step(spot, c, edit next) }
-    if next.is_empty() { break }
+    for at, spot in spots {
+      invariant every done in spots[..at] {
+        if word_node(done) is some(node) and @words.child(node, c) is some(child) {
+          next.has(:word(child))
+        }
+      }
+
+      @step(spot, c, edit next)
+    }
+
+    prove if @words.walk(trie.root, text[..after].chars.remaining()) is some(node) {
+      next.has(:word(node))
+    }
+
+    if next.is_empty() {
+      prove every end in after..=text.size {
+        if text.slice(0, end) is some(word) { not @has_word(word) }
+      } by {
+        if text.is_boundary(end) {
+          chars_join(text[..end], after)
+          trie.walks_begin(
+            @words,
+            trie.root,
+            text[..end][..after].chars.remaining(),
+            text[..end][after..].chars.remaining(),
+          )
+        }
+      }
+
+      break
+    }
+
     swap(edit spots, edit next)
 
-    size = at + c.utf8_size()
+    size += c.utf8_size()
     if spots.any(spot => @ends_term(spot)) and may_end(size) { longest = size }
   }
 
