@@ -151,7 +151,7 @@ spec fn word_node(spot: Spot) -> Size? {
 // Returns the size in bytes of the longest term that `text` begins with and whose size `may_end`
 // accepts.
 pub fn Lexicon.longest_term(self, text: Str, may_end: fn(Int) -> Bool) -> Int? {
-  claim if result is some(size) { 0 < size <= text.size and may_end(size) }
+  claim if result is some(size) { size > 0 and text.is_boundary(size) and may_end(size) }
   claim every end in 1..=text.size {
     if text.slice(0, end) is some(word) and @has_word(word) and may_end(end) {
       result is some(size) and end <= size
@@ -161,7 +161,10 @@ pub fn Lexicon.longest_term(self, text: Str, may_end: fn(Int) -> Bool) -> Int? {
   var spots: List<Spot> = [:start], next = List<Spot>(), longest: Int? = none, size = 0
   for c in text.chars {
     invariant 0 <= size <= text.size and _rest.bytes == text.bytes[size..]
-    invariant if longest is some(found) { 0 < found <= size and may_end(found) }
+    invariant if longest is some(found) {
+      0 < found <= size and text.is_boundary(found) and may_end(found)
+    }
+
     invariant text.is_boundary(size)
     invariant if @words.walk(trie.root, text[..size].chars.remaining()) is some(node) {
       any spot in spots { word_node(spot) == node }

@@ -2,6 +2,7 @@
 // punctuation lie between pieces, and at least one character always does.
 
 import unicode
+import ./lemmas { chars_join, first_char }
 import ./lexicon { Lexicon }
 
 // A number is protected as a known word is, except that the gap between two numbers is doubtful.
@@ -12,7 +13,56 @@ pub data Piece { start: Size, end: Size, status: Status, has_letter_run: Bool = 
 
 pub fn Piece.is_broken(self) -> Bool { @status == :broken }
 
+// Whether the pieces are in order, and none is empty or touches another.
+pub spec fn are_apart(pieces: [Piece]) -> Bool {
+  every later in 0..pieces.size {
+    pieces[later].start < pieces[later].end
+      and every earlier in 0..later { pieces[earlier].end < pieces[later].start }
+  }
+}
+
+// Whether bytes `start..end` of the scan are a listed word, with no letter, digit or accent just
+// before or after it. One that's all digits counts as a number instead.
+pub spec fn has_word_at(scan: Str, lexicon: Lexicon, start: Int, end: Int) -> Bool {
+  scan.slice(start, end) is some(word)
+    and lexicon.has_word(word)
+    and word.chars.remaining().first() is some(first)
+    and not first.is_space()
+    and word.chars.remaining().any(c => not unicode.is_digit(c))
+    and not ends_in_word(scan[..start])
+    and not starts_in_word(scan[end..])
+}
+
+pub spec fn ends_in_word(text: Str) -> Bool {
+  text.chars.remaining().last() is some(c) and is_word_char(c)
+}
+
+pub spec fn starts_in_word(text: Str) -> Bool {
+  text.chars.remaining().first() is some(c) and is_word_char(c)
+}
+
+pub spec fn is_in_known(pieces: [Piece], start: Int, end: Int) -> Bool {
+  any piece in pieces {
+    piece.status == :known and piece.start <= start and end <= piece.end
+  }
+}
+
+// Whether each listed word that starts before `limit` lies inside a known piece.
+pub spec fn knows_words_before(limit: Int, scan: Str, lexicon: Lexicon, pieces: [Piece]) -> Bool {
+  every start in 0..limit {
+    every end in start..=scan.size {
+      if has_word_at(scan, lexicon, start, end) { is_in_known(pieces, start, end) }
+    }
+  }
+}
+
 pub fn find_pieces(scan: Str, lexicon: Lexicon) -> List<Piece> {
+  claim are_apart(result)
+  claim knows_words_before(scan.size, scan, lexicon, result)
+  claim every piece in result {
+    not piece.is_broken() or is_one_run(scan, piece.start, piece.end)
+  }
+
   var pieces = join_amounts(scan, words_and_terms(scan, lexicon))
   for edit piece in pieces {
     piece.has_letter_run = has_letter_run(scan[piece.start..piece.end])
@@ -28,35 +78,120 @@ pub fn is_word_char(c: Char) -> Bool {
     or unicode.category(c) is :nonspacing_mark | :spacing_mark | :enclosing_mark
 }
 
-fn word_at(scan: Str, at: Size) -> Str { unicode.split_prefix_where(scan[at..], is_word_char).0 }
+// Whether each character that begins in bytes `start..end` of the scan belongs in a word.
+pub spec fn is_one_run(scan: Str, start: Int, end: Int) -> Bool {
+  every at in start..end {
+    if scan.is_boundary(at) { starts_in_word(scan[at..]) }
+  }
+}
+
+// Returns where the run of letters and digits at `start` ends.
+fn word_end(scan: Str, start: Size) -> Size {
+  claim start <= result <= scan.size and scan.is_boundary(result)
+  claim is_one_run(scan, start, result) and not starts_in_word(scan[result..])
+
+  var end = start
+  for c in scan[start..].chars {
+    invariant start <= end <= scan.size
+      and scan.is_boundary(end)
+      and _rest.bytes == scan.bytes[end..]
+    invariant is_one_run(scan, start, end)
+
+    if not is_word_char(c) { break }
+    proof first_char(scan, end, c)
+    end += c.utf8_size()
+  }
+
+  end
+}
 
 fn is_word_edge(scan: Str, at: Int) -> Bool {
-  not (scan.bytes.decode_char(at) is some((c, _)) and is_word_char(c))
+  claim if scan.is_boundary(at) { result == not starts_in_word(scan[at..]) }
+
+  var rest = scan.slice(at, scan.size) else return true
+  not (rest.next_char() is some(c) and is_word_char(c))
 }
 
 // Returns a known piece for each term, with those that overlap or touch joined into one, and a
 // piece for each run of letters and digits that's left.
 fn words_and_terms(scan: Str, lexicon: Lexicon) -> List<Piece> {
-  var pieces = List<Piece>(), is_after_word = false
-  for (at, c) in unicode.char_indices(scan) {
+  claim are_apart(result)
+  claim knows_words_before(scan.size, scan, lexicon, result)
+  claim every piece in result {
+    not piece.is_broken() or is_one_run(scan, piece.start, piece.end)
+  }
+
+  var pieces = List<Piece>(), is_after_word = false, next = 0
+  for c in scan.chars {
+    invariant 0 <= next <= scan.size
+      and scan.is_boundary(next)
+      and _rest.bytes == scan.bytes[next..]
+    invariant is_after_word == ends_in_word(scan[..next])
+    invariant are_apart(pieces)
+    invariant every piece in pieces {
+      piece.status == :known or is_one_run(scan, piece.start, piece.end)
+    }
+
+    invariant if pieces.last() is some(last) {
+      last.start < next and (last.status == :known or last.end < next or is_after_word)
+    }
+
+    invariant knows_words_before(next, scan, lexicon, pieces)
+
+    at = next
+    proof first_char(scan, at, c)
+    next += c.utf8_size()
     was_after_word = replace(edit is_after_word, is_word_char(c))
     if was_after_word or c.is_space() { continue }
 
     term = lexicon.longest_term(scan[at..], size => is_word_edge(scan, at + size))
-    end = at + (term else word_at(scan, at).size)
+    end = if term is some(size) { at + size } else { word_end(scan, at) }
+    prove every word_ends in at..=scan.size {
+      if has_word_at(scan, lexicon, at, word_ends) {
+        term is not none and at < word_ends <= end and not is_digits(scan[at..end])
+      }
+    } by {
+      if has_word_at(scan, lexicon, at, word_ends) {
+        prove scan[at..].slice(0, word_ends - at) == scan[at..word_ends]
+        prove term is not none and at < word_ends <= end
+        chars_join(scan[at..end], word_ends - at)
+        prove scan[at..end][..word_ends - at] == scan[at..word_ends]
+      }
+    }
+
     if end == at { continue }
 
     if edit pieces.last() is some(last) and at <= last.end {
       if end > last.end { last = Piece { start: last.start, end, status: :known } }
     } else if is_digits(scan[at..end]) {
+      proof digits_are_a_run(scan, at, end)
       pieces.push(Piece { start: at, end, status: :number })
     } else {
       is_known = term is not none or is_possessive(scan, at, end)
       pieces.push(Piece { start: at, end, status: if is_known { :known } else { :broken } })
     }
+
+    prove knows_words_before(at, scan, lexicon, pieces)
+    prove every word_ends in at..=scan.size {
+      if has_word_at(scan, lexicon, at, word_ends) { is_in_known(pieces, at, word_ends) }
+    }
   }
 
+  prove next == scan.size
   pieces
+}
+
+proof fn digits_are_a_run(scan: Str, start: Int, end: Int) {
+  require scan.slice(start, end) is some(text) and is_digits(text)
+  claim every at in start..end {
+    if scan.is_boundary(at) { starts_in_word(scan[at..]) }
+  } by {
+    if scan.is_boundary(at) {
+      chars_join(scan[start..end], at - start)
+      chars_join(scan[at..], end - at)
+      prove scan[start..end][at - start..] == scan[at..][..end - at]
+    }
+  }
 }
 
 // Few word lists have every word's possessive, and its s isn't a misread word of its own.
@@ -82,8 +217,20 @@ fn has_letter_run(text: Str) -> Bool {
 // Makes one number of an amount such as 3.14 or 1,000.50. The groups in the middle of an amount
 // have three digits, so 12.05,2024 stays as three numbers.
 fn join_amounts(scan: Str, pieces: [Piece]) -> List<Piece> {
+  claim if are_apart(pieces) { are_apart(result) }
+  claim every piece in pieces { piece.status != :known or result.has(piece) }
+  claim every piece in result { piece.status == :number or pieces.has(piece) }
+
   var joined = List<Piece>(), first = 0
   for last, piece in pieces {
+    invariant 0 <= first <= last and (first == last or last < pieces.size)
+    invariant first == last or every at in first..=last { pieces[at].status == :number }
+    invariant every done in pieces[..first] { done.status != :known or joined.has(done) }
+    invariant every done in joined { done.status == :number or pieces.has(done) }
+    invariant if are_apart(pieces) {
+      are_apart(joined) and every done in joined { first > 0 and done.end <= pieces[first - 1].end }
+    }
+
     if pieces.get(last + 1) is some(next) and is_linked(scan, piece, next) { continue }
 
     middle = pieces[min(first + 1, last)..last]
