@@ -13,7 +13,7 @@ import ./engine/corrections
 import ./engine/learning
 import ./engine/lexicon { Lexicon }
 import ./engine/limits
-import ./engine/pieces { Piece, find_pieces }
+import ./engine/pieces { Piece, find_pieces, has_word_at }
 import ./engine/rules
 import ./engine/shapes
 
@@ -91,8 +91,22 @@ pub fn Corrector.correct(self, scan: Str) -> Correction {
 
   claim every change in result.changes { rules.changes_no_digit(change.seen, change.reading) }
 
+  // Rule 4, first by pieces, and then by the words that were listed.
+  spec scanned = find_pieces(scan, @lexicon)
+
+  claim every change in result.changes { rules.spares_known(change, scanned) }
+  claim every start in 0..scan.size {
+    every end in start..=scan.size {
+      every change in result.changes {
+        if has_word_at(scan, @lexicon, start, end) and rules.touches(change, start, end) {
+          any at in 0..scanned.size { rules.covers_broken(change, scanned, at) }
+        }
+      }
+    }
+  }
+
   // Rule 5, and as much of rule 6 as follows from what the search found.
-  spec rankings = corrections.rank(scan, find_pieces(scan, @lexicon), @lexicon, @index, @limits)
+  spec rankings = corrections.rank(scan, scanned, @lexicon, @index, @limits)
 
   claim result.changes == corrections.winning_changes(rankings)
   claim corrections.reports_all(result.close_calls, rankings, @limits.margin)

@@ -7,7 +7,7 @@ import ./confusions { Confusion }
 import ./corrections { Correction }
 import ./digits { lines_up, swaps_digits }
 import ./lexicon { Lexicon }
-import ./pieces { Piece, find_pieces, is_word_char }
+import ./pieces { Piece, are_apart, find_pieces, is_word_char }
 import ./rules
 
 // Whether the changes are in order, and account for every difference between the scan and the text.
@@ -85,9 +85,23 @@ pub fn keeps_digits(change: Change) -> Bool {
 // Whether the change covers whole pieces, and a broken neighbor of each sound one that it edits. An
 // edit that lies between two numbers needs no such neighbor.
 pub fn spares_known_pieces(change: Change, pieces: [Piece]) -> Bool {
+  claim if result
+      and are_apart(pieces)
+      and change.edits.all(step => change.start <= step.at and rules.end_of(step) <= change.end) {
+    rules.spares_known(change, pieces)
+  }
+
   from_start = pieces[pieces.partition_point(piece => piece.end < change.start)..]
   covered = from_start[..from_start.partition_point(piece => piece.start <= change.end)]
   for at, piece in covered {
+    invariant every done in covered[..at] { change.start <= done.start and done.end <= change.end }
+    invariant every done in 0..at {
+      if are_apart(pieces) and rules.edits_sound(change, covered[done]) {
+        (done > 0 and covered[done - 1].is_broken())
+          or (done + 1 < covered.size and covered[done + 1].is_broken())
+      }
+    }
+
     if piece.start < change.start or change.end < piece.end { return false }
 
     nearby = covered[max(at - 1, 0)..min(at + 2, covered.size)]
@@ -99,10 +113,24 @@ pub fn spares_known_pieces(change: Change, pieces: [Piece]) -> Bool {
     }
   }
 
+  spec skipped = pieces.size - from_start.size
+  prove every at, piece in pieces {
+    if are_apart(pieces) and change.start <= piece.end and piece.start <= change.end {
+      skipped <= at < skipped + covered.size and covered[at - skipped] == piece
+    }
+  }
+
   true
 }
 
 fn is_between_numbers(start: Int, end: Int, pieces: [Piece]) -> Bool {
+  claim result == any at in 1..pieces.size {
+    pieces[at - 1].status == :number
+      and pieces[at].status == :number
+      and pieces[at - 1].end <= start
+      and end <= pieces[at].start
+  }
+
   for at in 1..pieces.size {
     (left, right) = (pieces[at - 1], pieces[at])
     are_numbers = left.status == :number and right.status == :number

@@ -3,6 +3,7 @@
 
 import unicode
 import ./changes { Change, Edit }
+import ./pieces { Piece }
 
 // Bytes `start..end` of the text, or nothing if it has no such range.
 pub spec fn bytes_in(text: [u8], start: Int, end: Int) -> [u8] {
@@ -93,4 +94,34 @@ pub spec fn keeps_places(seen: Str, reading: Str) -> Bool {
 // Rule 3.
 pub spec fn changes_no_digit(seen: Str, reading: Str) -> Bool {
   only_adds_or_drops_digits(seen, reading) or keeps_places(seen, reading)
+}
+
+// Whether the change edits bytes `start..end` of the scan, or anything right beside them.
+pub spec fn touches(change: Change, start: Int, end: Int) -> Bool {
+  any step in change.edits { step.at <= end and start <= end_of(step) }
+}
+
+pub spec fn covers_broken(change: Change, pieces: [Piece], at: Int) -> Bool {
+  pieces.get(at) is some(piece)
+    and piece.status == :broken
+    and change.start <= piece.start
+    and piece.end <= change.end
+}
+
+// A number is protected too, but not the gaps beside it.
+pub spec fn edits_sound(change: Change, piece: Piece) -> Bool {
+  match piece.status {
+    :known => touches(change, piece.start, piece.end)
+    :number => touches(change, piece.start + 1, piece.end - 1)
+    :broken => false
+  }
+}
+
+// Rule 4.
+pub spec fn spares_known(change: Change, pieces: [Piece]) -> Bool {
+  every at, piece in pieces {
+    if edits_sound(change, piece) {
+      covers_broken(change, pieces, at - 1) or covers_broken(change, pieces, at + 1)
+    }
+  }
 }
