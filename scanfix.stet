@@ -116,6 +116,9 @@ pub fn Corrector.correct(self, scan: Str) -> Correction {
     }
   }
 
+  // Rule 7, as far as the audit's check of it is right.
+  claim every change in result.changes { audit.keeps_letters_out_of_numbers(change, @lexicon) }
+
   pieces = find_pieces(scan, @lexicon)
   ranked = corrections.rank(scan, pieces, @lexicon, @index, @limits)
   correction = corrections.decide(scan, ranked, @limits.margin)

@@ -1,4 +1,5 @@
-// Each check is tried on a right answer and on wrong ones, since nothing proves the checks.
+// Each check is tried on a right answer and on wrong ones, since a claim doesn't say that a
+// check accepts anything, and the one on runs of letters has no claim.
 
 import ./changes { Edit }
 import ./corrections { CloseCall, Outcome, Reading }
