@@ -18,12 +18,7 @@ pub fn is_explained(scan: Str, correction: Correction) -> Bool {
 
   var rest = correction.text[..], at = 0
   for index, change in correction.changes {
-    invariant 0 <= at <= scan.size
     invariant at == if index == 0 { 0 } else { correction.changes[index - 1].end }
-    invariant rules.are_in_order(correction.changes[..index])
-    invariant every done in correction.changes[..index] {
-      done.start <= done.end <= at and done.seen.bytes == scan.bytes[done.start..done.end]
-    }
 
     invariant correction.text.bytes
       == rules.with_changes(scan.bytes, correction.changes[..index], at) + rest.bytes
@@ -94,7 +89,6 @@ pub fn spares_known_pieces(change: Change, pieces: [Piece]) -> Bool {
   from_start = pieces[pieces.partition_point(piece => piece.end < change.start)..]
   covered = from_start[..from_start.partition_point(piece => piece.start <= change.end)]
   for at, piece in covered {
-    invariant every done in covered[..at] { change.start <= done.start and done.end <= change.end }
     invariant every done in 0..at {
       if are_apart(pieces) and rules.edits_sound(change, covered[done]) {
         (done > 0 and covered[done - 1].is_broken())
@@ -110,13 +104,6 @@ pub fn spares_known_pieces(change: Change, pieces: [Piece]) -> Bool {
       end = step.at + step.confusion.seen.size
       is_touching = step.at <= piece.end and piece.start <= end
       if is_touching and not is_between_numbers(step.at, end, nearby) { return false }
-    }
-  }
-
-  spec skipped = pieces.size - from_start.size
-  prove every at, piece in pieces {
-    if are_apart(pieces) and change.start <= piece.end and piece.start <= change.end {
-      skipped <= at < skipped + covered.size and covered[at - skipped] == piece
     }
   }
 

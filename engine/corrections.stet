@@ -96,17 +96,7 @@ pub fn decide(scan: Str, rankings: [Ranking], margin: Allowance) -> Correction {
   }
 
   var changes = List<Change>(), close_calls = List<CloseCall>()
-  for at, ranking in rankings {
-    invariant changes == winning_changes(rankings[..at])
-    invariant reports_all(close_calls, rankings[..at], margin)
-    invariant every done in rankings[..at] {
-      if done.has_tie() {
-        any call in close_calls {
-          call.start == done.start and call.end == done.end and call.outcome == :tied
-        }
-      }
-    }
-
+  for ranking in rankings {
     if not ranking.is_tied() { changes.extend(ranking.plans[0].changes) }
     if ranking.close_call(scan, margin) is some(call) { close_calls.push(call) }
   }

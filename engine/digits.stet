@@ -39,7 +39,6 @@ fn is_subsequence(part: [Char], whole: [Char]) -> Bool {
 
   var matched = 0
   for at, c in whole {
-    invariant 0 <= matched <= part.size
     invariant every size in 0..=part.size {
       rules.is_left_of(part[..size], whole[..at]) == (size <= matched)
     }

@@ -8,12 +8,8 @@ pub proof fn chars_join(text: Str, at: Int) {
   decreases text.size
 
   if at > 0 {
-    utf8_rest(text.bytes)
     width = utf8_width(text[0])
-    prove width <= at
     chars_join(text[width..], at - width)
-    prove text[..at][width..] == text[width..][..at - width]
-    prove text[width..][at - width..] == text[at..]
   }
 }
 

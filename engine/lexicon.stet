@@ -197,20 +197,7 @@ pub fn Lexicon.longest_term(self, text: Str, may_end: fn(Int) -> Bool) -> Int? {
     }
 
     if next.is_empty() {
-      prove every end in after..=text.size {
-        if text.slice(0, end) is some(word) { not @has_word(word) }
-      } by {
-        if text.is_boundary(end) {
-          chars_join(text[..end], after)
-          trie.walks_begin(
-            @words,
-            trie.root,
-            text[..end][..after].chars.remaining(),
-            text[..end][after..].chars.remaining(),
-          )
-        }
-      }
-
+      proof no_word_past(self, text, after)
       break
     }
 
@@ -221,4 +208,24 @@ pub fn Lexicon.longest_term(self, text: Str, may_end: fn(Int) -> Bool) -> Int? {
   }
 
   longest
+}
+
+// No word begins with text that leads nowhere in the trie.
+proof fn no_word_past(lexicon: Lexicon, text: Str, size: Int) {
+  require text.is_boundary(size),
+    lexicon.words.walk(trie.root, text[..size].chars.remaining()) is none
+  claim every end in size..=text.size {
+    if text.slice(0, end) is some(word) { not lexicon.has_word(word) }
+  } by {
+    if text.is_boundary(end) {
+      word = text[..end]
+      chars_join(word, size)
+      trie.walks_begin(
+        lexicon.words,
+        trie.root,
+        word[..size].chars.remaining(),
+        word[size..].chars.remaining(),
+      )
+    }
+  }
 }

@@ -95,10 +95,8 @@ fn word_end(scan: Str, start: Size) -> Size {
     invariant start <= end <= scan.size
       and scan.is_boundary(end)
       and _rest.bytes == scan.bytes[end..]
-    invariant is_one_run(scan, start, end)
 
     if not is_word_char(c) { break }
-    proof first_char(scan, end, c)
     end += c.utf8_size()
   }
 
@@ -146,16 +144,16 @@ fn words_and_terms(scan: Str, lexicon: Lexicon) -> List<Piece> {
 
     term = lexicon.longest_term(scan[at..], size => is_word_edge(scan, at + size))
     end = if term is some(size) { at + size } else { word_end(scan, at) }
-    prove every word_ends in at..=scan.size {
-      if has_word_at(scan, lexicon, at, word_ends) {
-        term is not none and at < word_ends <= end and not is_digits(scan[at..end])
+
+    // A listed word here makes a term at least as long, which isn't a number.
+    prove every stop in at..=scan.size {
+      if has_word_at(scan, lexicon, at, stop) {
+        term is not none and at < stop <= end and not is_digits(scan[at..end])
       }
     } by {
-      if has_word_at(scan, lexicon, at, word_ends) {
-        prove scan[at..].slice(0, word_ends - at) == scan[at..word_ends]
-        prove term is not none and at < word_ends <= end
-        chars_join(scan[at..end], word_ends - at)
-        prove scan[at..end][..word_ends - at] == scan[at..word_ends]
+      if has_word_at(scan, lexicon, at, stop) {
+        prove scan[at..].slice(0, stop - at) == scan[at..stop]
+        chars_join(scan[at..end], stop - at)
       }
     }
 
@@ -172,8 +170,8 @@ fn words_and_terms(scan: Str, lexicon: Lexicon) -> List<Piece> {
     }
 
     prove knows_words_before(at, scan, lexicon, pieces)
-    prove every word_ends in at..=scan.size {
-      if has_word_at(scan, lexicon, at, word_ends) { is_in_known(pieces, at, word_ends) }
+    prove every stop in at..=scan.size {
+      if has_word_at(scan, lexicon, at, stop) { is_in_known(pieces, at, stop) }
     }
   }
 
@@ -186,11 +184,7 @@ proof fn digits_are_a_run(scan: Str, start: Int, end: Int) {
   claim every at in start..end {
     if scan.is_boundary(at) { starts_in_word(scan[at..]) }
   } by {
-    if scan.is_boundary(at) {
-      chars_join(scan[start..end], at - start)
-      chars_join(scan[at..], end - at)
-      prove scan[start..end][at - start..] == scan[at..][..end - at]
-    }
+    if scan.is_boundary(at) { chars_join(scan[start..end], at - start) }
   }
 }
 
@@ -225,8 +219,6 @@ fn join_amounts(scan: Str, pieces: [Piece]) -> List<Piece> {
   for last, piece in pieces {
     invariant 0 <= first <= last and (first == last or last < pieces.size)
     invariant first == last or every at in first..=last { pieces[at].status == :number }
-    invariant every done in pieces[..first] { done.status != :known or joined.has(done) }
-    invariant every done in joined { done.status == :number or pieces.has(done) }
     invariant if are_apart(pieces) {
       are_apart(joined) and every done in joined { first > 0 and done.end <= pieces[first - 1].end }
     }
