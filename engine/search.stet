@@ -179,17 +179,24 @@ fn Search.edits_of(self, label: Label) -> List<Edit> {
   edits
 }
 
-// Admits the first few different texts that come for each key.
-type Quota<K: Key + Copy + Owned> { admitted: Set<(K, Size)> = Set(), counts: Map<K, Int> = Map() }
+// Admits the first few different texts that come for each key. Keys are numbered so that each is
+// hashed only once.
+type Quota<K: Key + Copy + Owned> {
+  admitted: Set<(Size, Size)> = Set(),
+  shares: Map<K, Share> = Map(),
+}
+
+data Share { id: Size, count: Int = 0 }
 
 fn Quota.admit(edit self, key: K, text: Size, limit: Int) -> Bool {
-  edit count = @counts.get_or_insert(key, 0)
-  if count == limit or not @admitted.add((key, text)) { return false }
-  count += 1
+  fresh = Share { id: @shares.size }
+  edit share = @shares.get_or_insert(key, fresh)
+  if share.count == limit or not @admitted.add((share.id, text)) { return false }
+  share.count += 1
   true
 }
 
 fn Quota.clear(edit self) {
   @admitted.clear()
-  @counts.clear()
+  @shares.clear()
 }
