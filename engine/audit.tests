@@ -100,7 +100,9 @@ fn has_letters_kept_out(parts: [(Str, Str)]) -> Bool {
   }
 
   lexicon = Lexicon.new(["qty", "I"], [:code("#+"), :code("## ##"), :code("$#+"), :code("#+ KG")])
-  keeps_letters_out_of_numbers(Change.of(text, 1, text.size, edits), lexicon)
+  reading = parts.map(part => part.1).join("")
+  change = Change { start: 1, end: text.size, seen: text[1..], reading, cost: edits.size, edits }
+  keeps_letters_out_of_numbers(change, lexicon)
 }
 
 test has_letters_kept_out {
