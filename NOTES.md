@@ -3,6 +3,7 @@
 ## Open questions
 - Should a stray space between a code's sign and its first digit be closed? Here it isn't, since "REF- 1234" and "$ 483.00" have nothing broken in them. So with `#+`, "REF- l234" becomes "REF- 1234", and rule 8 doesn't count that as half mended.
 - Rule 8 has to tell a scan's stray spaces from its misread characters. Which are they, if two ways to use the confusions cost the same? "21/x12" can lose its x, or lose its / and read the x as one. Here only one way to each text is looked at, and only `max_readings` codes for the same span. So where just some of the ways that tie would make it a whole repair, it may or may not count as one.
+- Does reading "1l" as "71" change a digit? Here it doesn't, since it can be seen as a 7 that was lost and an l that was added. So that confusion is accepted, and so is such a change. It's never learned.
 
 ## What must always hold
 1. Every change is made up of confusions that I listed, and the rest of my text comes back byte for byte.
