@@ -1,3 +1,4 @@
+import random
 import ./confusions { Table }
 
 fn learned(pairs: [(Str, Str)], min_count: Int = 1) -> Text {
@@ -32,4 +33,25 @@ expect learned([("a big cat", "a cat")]) == ""
 
 test "whatever is learned can be used" (samples: List<Sample>) {
   expect Table.new(learn(samples, 1)) succeeds
+}
+
+// Words of four to nine letters, which recur as they do in prose. Each has a space after it.
+fn prose(count: Int, edit rng: random.Rng) -> List<Text> {
+  letters = "eeettaaooiinnsshhrdllcummwfgypb"
+  vocabulary = List.filled_by(300, _ => {
+    places = List.filled_by(4 + rng.below(6), _ => rng.below(letters.size))
+    places.map(at => letters[at..at + 1]).join("") + " "
+  })
+
+  List.filled_by(count, _ => vocabulary[rng.below(vocabulary.size)])
+}
+
+test "a paragraph that the proofreader took out teaches nothing" {
+  var rng = random.new(1)
+  words = prose(1120, edit rng)
+  scanned = "the rnoon {words.join("")}"
+  corrected = "the moon {words[..500].join("")}{words[620..].join("")}"
+  confusions = learn([Sample { scanned, corrected }], 1)
+  expect confusions.size == 1
+  expect confusions[0].seen == "rn"
 }
