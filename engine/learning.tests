@@ -55,3 +55,22 @@ test "a paragraph that the proofreader took out teaches nothing" {
   expect confusions.size == 1
   expect confusions[0].seen == "rn"
 }
+
+test "only real mistakes are learned, whatever one of the texts lacks" (seed: u64) {
+  set_time_limit(120s)
+  var rng = random.new(seed), sample = Sample { scanned: "", corrected: "" }
+  mistakes = [("rn", "m"), ("1", "l"), ("0", "o")]
+  lacking = each(30, 120, 600)
+  is_scan_short = each(false, true)
+  from = rng.below(800)
+  for at, word in prose(800 + lacking, edit rng) {
+    (seen, meant) = mistakes[rng.below(mistakes.size)]
+    scanned = if rng.below(4) == 0 { word.replace_first(meant, seen) } else { word }
+    is_in_both = not (from <= at < from + lacking)
+    if is_in_both or not is_scan_short { sample.scanned.add(scanned) }
+    if is_in_both or is_scan_short { sample.corrected.add(word) }
+  }
+
+  expect learn([sample], 1).map(found => "{found.seen}>{found.meant}").sorted()
+    == ["0>o", "1>l", "rn>m"]
+}
