@@ -38,4 +38,4 @@
 - A code is *complete* without the numbers after it if that's at least as cheap a way to read the text up to there. So "REF-l234 5" doesn't drop its l to make room for the 5. Mending can also stop at a shorter date that needed a whole repair of its own, so with both D/M and DD/MM/YYYY, "31|O1/202 4" becomes "31/01/202 4".
 - Two ways to reach the same text are one reading, at the lower cost. A reading over the limit never makes a close call.
 - A confusion that changes nothing is ignored.
-- Learning splits a difference of equal lengths into single characters. It leaves out any other that has more than three characters on a side, and any passage of over 1,000 characters in which no eight in a row agree.
+- Learning splits a difference of equal lengths into single characters. It leaves out any other that has more than three characters on a side. It also leaves out a passage in which no eight characters in a row agree, if it has over 1,000 characters, or is well over twice as long in one text as in the other.

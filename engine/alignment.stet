@@ -12,11 +12,44 @@ const anchor_size = 8
 // take quadratic memory, and teach only coincidences.
 const max_passage_size = 1000
 
-// A diff finds the anchors quickly, but knows no substitutions: it may take he1lo for hello with
-// one character dropped and a later one inserted. So edit distance aligns what lies between them.
+// A long diff keeps in step by the items that each text has just once, and few characters are that
+// rare. So the texts are first cut at their landmarks, or one missing paragraph would throw it off.
 pub fn differences(scanned: Str, corrected: Str) -> List<Difference> {
   seen = scanned.char_list()
   meant = corrected.char_list()
+  seen_marks = landmarks(seen)
+  meant_marks = landmarks(meant)
+
+  var found = List<Difference>(), seen_from = 0, meant_from = 0
+  for item in diff.items(seen_marks.map(mark => mark.run), meant_marks.map(mark => mark.run)) {
+    :same(seen_mark, meant_mark) = item else continue
+    (seen_to, meant_to) = (seen_marks[seen_mark].middle, meant_marks[meant_mark].middle)
+    found.append(compare(seen[seen_from..seen_to], meant[meant_from..meant_to]))
+    (seen_from, meant_from) = (seen_to, meant_to)
+  }
+
+  found + compare(seen[seen_from..], meant[meant_from..])
+}
+
+// A run as long as an anchor, which its text has nowhere else.
+data Landmark { run: [Char], middle: Int }
+
+fn landmarks(chars: [Char]) -> List<Landmark> {
+  all = List.filled_by(max(0, chars.size - anchor_size + 1), at => Landmark {
+    run: chars[at..at + anchor_size],
+    middle: at + anchor_size / 2,
+  })
+
+  var counts = Map<[Char], Int>()
+  for mark in all { counts.increment(mark.run) }
+  all.filter(mark => counts.get(mark.run) == 1)
+}
+
+// A diff finds the anchors quickly, but knows no substitutions: it may take he1lo for hello with
+// one character dropped and a later one inserted. So edit distance aligns what lies between them.
+fn compare(seen: [Char], meant: [Char]) -> List<Difference> {
+  if seen == meant { return [] }
+
   var found = List<Difference>(), seen_from = 0, meant_from = 0, run = 0
   for item in diff.items(seen, meant) {
     :same(seen_at, meant_at) = item else {
@@ -37,7 +70,13 @@ pub fn differences(scanned: Str, corrected: Str) -> List<Difference> {
 
 // Returns the runs of differing characters, in an alignment with the fewest edits.
 fn align(seen: [Char], meant: [Char]) -> List<Difference> {
-  if max(seen.size, meant.size) > max_passage_size { return [] }
+  (shorter, longer) = (min(seen.size, meant.size), max(seen.size, meant.size))
+  if longer > max_passage_size { return [] }
+
+  // Most of this is in just one of the texts, and the little that's in both could match any of it.
+  if longer > 2 * shorter + anchor_size {
+    return [Difference { seen: text_of(seen), meant: text_of(meant) }]
+  }
 
   distance = distances(seen, meant)
   var found = List<Difference>(), row = seen.size, column = meant.size
