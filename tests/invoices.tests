@@ -201,6 +201,12 @@ test "a misread sign at the end is mended, whatever comes after it" {
   expect setup.answer("31/O1/202|{after}") == "31/01/2021{after} [4]"
 }
 
+test "a number further on doesn't settle a tie over where a digit was lost" {
+  setup = Setup { plain: [], more_costs: [("", "0", 3)], margin: 0 }
+  after = each("", " paid", " 20", "\n20")
+  expect setup.answer("$1O.5{after}") == "$1O.5{after} tied: $10.05 or $10.50"
+}
+
 // A value as it was printed, and as it was scanned with either kind of mistake and with both.
 data Damaged { value: Str, spaced: Text = "", misread: Text = "", both: Text = "", cost: Int = 0 }
 
