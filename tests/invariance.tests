@@ -1,0 +1,81 @@
+// What must make no difference to an answer. The model can't show this, since it may share a rule's
+// mistake, so these compare the package with itself.
+
+import random
+import scanfix { Confusion, Corrector, Limits, Pattern }
+
+const words: List<Str> = ["I", "on", "ref"]
+
+// Many of these fit a part of what another one does.
+const patterns: List<Pattern> = [
+  :date("DD/MM/YYYY"),
+  :date("MM/YYYY"),
+  :date("D/M"),
+  :code("REF-####"),
+  :code("$#+,###.##"),
+  :code("$#+.##"),
+  :code("#+.##"),
+  :code("$#+"),
+  :code("#+"),
+]
+
+const values: List<Str> = ["15/10/2018", "5/11", "REF-1811", "$1,150.50", "$10.50", "10.05", "20"]
+
+const mistakes: List<(Str, Str)> = [
+  ("O", "0"),
+  ("l", "1"),
+  ("l", "7"),
+  ("l", "I"),
+  ("S", "5"),
+  ("|", "/"),
+  ("|", "1"),
+  ("O ", "0"),
+  (" ", ""),
+  ("", "0"),
+]
+
+data Scanner { patterns: List<Pattern>, confusions: List<Confusion>, max_cost: Int }
+
+fn Scanner.at_random(edit rng: random.Rng) -> Scanner {
+  Scanner {
+    patterns: patterns.filter(_ => rng.below(2) == 0),
+    confusions: mistakes
+      .filter(_ => rng.below(4) > 0)
+      .map(((seen, meant)) => Confusion { seen, meant, cost: 1 + rng.below(3) }),
+    max_cost: 4 + rng.below(6),
+  }
+}
+
+fn Scanner.corrector(self) -> Corrector {
+  Corrector.new(words, @patterns, @confusions, Limits { max_cost: @max_cost, margin: 2 })
+}
+
+fn Scanner.some_scan(self, edit rng: random.Rng) -> Text {
+  var scan = copy values[rng.below(values.size)]
+  for _ in 0..5 {
+    at = rng.below(scan.size)
+    fitting = @confusions.filter(confusion => scan[at..].starts_with(confusion.meant))
+    mistake = rng.choice(fitting) else continue
+    scan = "{scan[..at]}{mistake.seen}{scan[at + mistake.meant.size..]}"
+  }
+
+  scan
+}
+
+// The corrected text, and each stretch that's tied.
+fn decisions(corrector: Corrector, scan: Str) -> (Text, List<Text>) {
+  correction = corrector.correct(scan)
+  ties = correction.close_calls.filter(call => call.outcome == :tied)
+  (correction.text, ties.map(call => call.seen))
+}
+
+test "a line is read the same whatever the other lines hold" (seed: u64) {
+  set_time_limit(120s)
+  var rng = random.new(seed)
+  scanner = Scanner.at_random(edit rng)
+  corrector = scanner.corrector()
+  lines = List.filled_by(20, _ => scanner.some_scan(edit rng))
+  alone = lines.map(line => decisions(corrector, line))
+  expect decisions(corrector, lines.join("\n"))
+    == (alone.map(each => each.0).join("\n"), alone.flat_map(each => each.1))
+}
