@@ -139,8 +139,7 @@ fn Corrector.follows_rules(self, scan: Str, pieces: [Piece], correction: Correct
 // Returns the mistakes that the samples make at least `min_count` times, cheapest first. If one
 // scanned rn in 10 should be m, that costs 10. One in 100 costs 20, and one in 1,000 costs 30.
 // A passage that one text lacks is left out, and so is a digit that was read as another, which no
-// change may undo. A rewording can't always be told from a misreading, so keep those out of
-// samples.
+// change may undo. A rewording can pass for a misreading, so keep those out of the samples.
 pub fn learn(samples: [Sample], min_count: Int = 1) -> List<Confusion> {
   learning.learn(samples, min_count)
 }

@@ -68,12 +68,14 @@ pub fn Span.reach_for(self, at: Size, confusion: Confusion) -> Int? {
   reach = @reach_beside_broken(at, confusion)
 
   // Anything between two numbers may be changed in joining them. But the | of 31/O1/202| needs no
-  // such excuse, so a number after it isn't drawn in. An insertion always does, or A-72-1 could
-  // be read as A-72-7 with a stray -1.
+  // such excuse, so a number after it isn't drawn in. An insertion does draw in one that no space
+  // sets apart, or A-72-1 could be read as A-72-7 with a stray -1.
   after = @count_ending_before(at + 1)
   if @follows_number(after) and at + confusion.seen.size <= @pieces[after].start {
     joined = @pieces[after].end
-    return if confusion.seen.is_empty() { joined } else { min(reach else joined, joined) }
+    is_drawn_in =
+      confusion.seen.is_empty() and not @scan[at..@pieces[after].start].chars.any(c => c.is_space())
+    return if is_drawn_in { joined } else { min(reach else joined, joined) }
   }
 
   reach

@@ -253,9 +253,9 @@ fn World.allows(self, draft: Draft) -> Bool {
     left = @pieces.last_where(piece => piece.start < use.start) else continue
     right = @pieces.first_where(piece => use.start <= piece.start) else continue
     is_between_numbers = left.is_number and right.is_number and left.end <= use.start
-    if use.seen.is_empty() and is_between_numbers and inside.has(left) and not inside.has(right) {
-      return false
-    }
+    is_cut_off =
+      inside.has(left) and not inside.has(right) and not @scan[use.start..right.start].has(' ')
+    if use.seen.is_empty() and is_between_numbers and is_cut_off { return false }
   }
 
   not (draft.uses.any(use => use.seen.bytes.any(is_digit))
