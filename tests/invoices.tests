@@ -258,3 +258,21 @@ test "a date or a code that can be mended whole is never left half mended" (seed
     if again == value { expect (both, correction.text) == (both, value) }
   }
 }
+
+fn with_lost_zeros(pattern: Pattern, zero_cost: Cost, limits: Limits) -> Corrector {
+  costs: List<(Str, Str, Cost)> = [("O", "0", 2), (" ", "", 1), ("", "0", zero_cost)]
+  confusions = costs.map(((seen, meant, cost)) => Confusion { seen, meant, cost })
+  Corrector.new([], [pattern], confusions, limits)
+}
+
+test "a wider margin doesn't put the cheapest reading out of the running" {
+  corrector = with_lost_zeros(:date("MM/YYYY"), 2, Limits { max_cost: 9, margin: each(0, 3) })
+  expect corrector.correct("10/20 1 8").text == "10/2018"
+}
+
+test "a tie is left alone, however many readings a close call may list" {
+  limits = Limits { max_cost: 8, margin: 2, max_readings: each(30, 5, 2) }
+  correction = with_lost_zeros(:code("#+.##"), 1, limits).correct("1O .0   5")
+  expect correction.text == "1O .0   5"
+  expect correction.close_calls.map(call => call.outcome) == [:tied]
+}
