@@ -46,8 +46,8 @@ fn Scanner.at_random(edit rng: random.Rng) -> Scanner {
   }
 }
 
-fn Scanner.corrector(self) -> Corrector {
-  Corrector.new(words, @patterns, @confusions, Limits { max_cost: @max_cost, margin: 2 })
+fn Scanner.corrector(self, margin: Int = 2, max_readings: Int = 5) -> Corrector {
+  Corrector.new(words, @patterns, @confusions, Limits { max_cost: @max_cost, margin, max_readings })
 }
 
 fn Scanner.some_scan(self, edit rng: random.Rng) -> Text {
@@ -78,4 +78,16 @@ test "a line is read the same whatever the other lines hold" (seed: u64) {
   alone = lines.map(line => decisions(corrector, line))
   expect decisions(corrector, lines.join("\n"))
     == (alone.map(each => each.0).join("\n"), alone.flat_map(each => each.1))
+}
+
+test "the margin and max_readings say only what's reported" (seed: u64) {
+  set_time_limit(120s)
+  var rng = random.new(seed)
+  scanner = Scanner.at_random(edit rng)
+  terse = scanner.corrector(margin: 0, max_readings: 2)
+  wordy = scanner.corrector(margin: 1 + rng.below(9), max_readings: 2 + rng.below(20))
+  for _ in 0..40 {
+    scan = scanner.some_scan(edit rng)
+    expect (scan, decisions(wordy, scan)) == (scan, decisions(terse, scan))
+  }
 }
