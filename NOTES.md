@@ -2,7 +2,7 @@
 
 ## Open questions
 - Should a stray space between a code's sign and its first digit be closed? Here it isn't, since "REF- 1234" and "$ 483.00" have nothing broken in them. So with `#+`, "REF- l234" becomes "REF- 1234", and rule 8 doesn't count that as half mended.
-- Rule 8 has to tell a scan's stray spaces from its misread characters. Which are they, if two ways to use the confusions cost the same? "21/x12" can lose its x, or lose its / and read the x as one. Here only one way to each text is looked at, and only `max_readings` codes for the same span. So where just some of the ways that tie would make it a whole repair, it may or may not count as one.
+- Rule 8 has to tell a scan's stray spaces from its misread characters. Which are they, if two ways to use the confusions cost the same? "21/x12" can lose its x, or lose its / and read the x as one. Here only one way to each text is looked at, and only six codes for the same span. So where just some of the ways that tie would make it a whole repair, it may or may not count as one.
 - Does reading "1l" as "71" change a digit? Here it doesn't, since it can be seen as a 7 that was lost and an l that was added. So that confusion is accepted, and so is such a change. It's never learned.
 
 ## What must always hold
@@ -34,7 +34,7 @@
 - A change crosses a line break only by a confusion that lists it, such as "-\n" for nothing.
 - A *stretch* is the text that overlapping changes compete for. The readings that repair the most broken pieces come first, and cost decides among those. Only they can make a close call, and a tie leaves the whole stretch alone.
 - A date or a code *can be mended whole* if, where it stands, it would be with only its stray spaces, and also with only its misread characters. It then counts as one repair more than any reading of its parts. The spaces and misread signs between its digits may be taken as the first kind instead, so 31|O1|2024 and "R EF-12 05" are mended whole too.
-- A tie among whole repairs is still a tie.
+- A tie among whole repairs is still a tie. But if one kind of mistake alone would make a tie among more than five codes, it doesn't count as one that can be mended whole.
 - A code is *complete* without the numbers after it if that's at least as cheap a way to read the text up to there. So "REF-l234 5" doesn't drop its l to make room for the 5. Mending can also stop at a shorter date that needed a whole repair of its own, so with both D/M and DD/MM/YYYY, "31|O1/202 4" becomes "31/01/202 4".
 - Two ways to reach the same text are one reading, at the lower cost. A reading over the limit never makes a close call.
 - A confusion that changes nothing is ignored.

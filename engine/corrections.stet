@@ -5,7 +5,6 @@ import ./confusions { Table }
 import ./lexicon { Lexicon }
 import ./limits { Allowance, Limits }
 import ./pieces { Piece }
-import ./search { Search }
 import ./stretches { Plan, Stretch }
 import ./wholes { Judge }
 
@@ -61,22 +60,17 @@ pub fn rank(
   listed: Table,
   limits: Limits,
 ) -> List<Ranking> {
-  judge = Judge { scan, pieces, lexicon, listed, limits }
-  var search = Search.new(scan, pieces, lexicon, listed, limits), open: Stretch? = none
+  judge = Judge { scan, pieces, lexicon, listed, max_cost: limits.max_cost }
+  var search = judge.search(), open: Stretch? = none
   var rankings = List<Ranking>()
   for start in 0..=scan.size {
-    var candidates = search.candidates_from(start)
-    if not candidates.is_empty() {
-      judge.promote_whole(edit candidates)
-      stretches.gather(edit open, candidates)
-    }
-
-    if open is some(stretch) and stretch.end == start {
-      plans = stretch.best_plans(scan, limits.max_readings)
+    stretches.gather(edit open, search.candidates_from(start))
+    if open?.end == start and open.take() is some(stretch) {
+      (first, end) = (stretch.start, stretch.end)
+      plans = judge.best_plans(stretch, limits.max_readings)
 
       // allow(slow-guard): it checks the order of at most max_readings plans.
-      rankings.push(Ranking { start: stretch.start, end: stretch.end, plans })
-      open = none
+      rankings.push(Ranking { start: first, end, plans })
     }
   }
 

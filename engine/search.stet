@@ -8,7 +8,7 @@ import ./changes { Change, Edit }
 import ./confusions { Table }
 import ./digits { DigitEffect }
 import ./lexicon { Lexicon, Spot }
-import ./limits { Limits }
+import ./limits { Allowance, ReadingCount }
 import ./pieces { Piece }
 import ./spans { Kinds, Span }
 import ./terms { Term }
@@ -32,7 +32,8 @@ pub type Search {
   pieces: [Piece],
   lexicon: read Lexicon,
   listed: read Table,
-  limits: Limits,
+  max_cost: Allowance,
+  max_readings: ReadingCount,
   queue: Heap<Label> = Heap(),
   texts: Trie = Trie.new(),
   trail: List<TrailEdit> = [],
@@ -48,9 +49,10 @@ pub fn Search.new(
   pieces: [Piece],
   lexicon: Lexicon,
   listed: Table,
-  limits: Limits,
+  max_cost: Allowance,
+  max_readings: ReadingCount,
 ) -> Search {
-  Search { scan, pieces, lexicon, listed, limits }
+  Search { scan, pieces, lexicon, listed, max_cost, max_readings }
 }
 
 // Returns the cheapest `max_readings` candidates for each span that begins at `start`. Plain
@@ -68,12 +70,12 @@ pub fn Search.candidates_from(edit self, start: Size) -> List<Candidate> {
   @queue.push(Label { state: first, text: trie.root, cost: 0, last_edit: none }, is_cheaper)
   while @queue.pop(is_cheaper) is some(label) {
     state = label.state
-    if not @followed.admit(state, label.text, @limits.max_readings) { continue }
+    if not @followed.admit(state, label.text, @max_readings) { continue }
 
     if state.term.may_end(@lexicon) and state.at >= state.must_reach {
       repaired = span.repaired_up_to(state.at, state.kinds, state.term.is_signed())
       group = (state.at, state.kinds.has_non_digit, state.term.has_code())
-      if repaired > 0 and @offered.admit(group, label.text, @limits.max_readings) {
+      if repaired > 0 and @offered.admit(group, label.text, @max_readings) {
         change = Change.of(@scan, start, state.at, @edits_of(label))
         found.push(Candidate { change, repaired })
       }
@@ -100,7 +102,7 @@ fn Search.keep_character(edit self, span: Span, label: Label) {
 fn Search.use_confusion(edit self, span: Span, label: Label, entry: Size) {
   listed = @listed
   confusion = listed.entries[entry].confusion
-  if confusion.cost > @limits.max_cost - label.cost { return }
+  if confusion.cost > @max_cost - label.cost { return }
 
   at = label.state.at
   if not @follow(

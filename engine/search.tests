@@ -28,7 +28,7 @@ fn candidates(scan: Str, shape: Str = "XX", max_cost: Int = 4) -> Text {
   lexicon = Lexicon.new(words, [:code(shape)])
   listed = Table.new(costs.map(((seen, meant, cost)) => Confusion { seen, meant, cost }))
   found_pieces = find_pieces(scan, lexicon)
-  var search = Search.new(scan, found_pieces, lexicon, listed, Limits { max_cost, margin: 0 })
+  var search = Search.new(scan, found_pieces, lexicon, listed, max_cost, 5)
   var found = List<Text>()
   for start in 0..scan.size {
     for Candidate { change, .. } in search.candidates_from(start) {

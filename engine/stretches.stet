@@ -23,8 +23,53 @@ fn Stretch.add(edit self, take candidate: Candidate) {
   @candidates.push(candidate)
 }
 
+// Returns each offset where a candidate starts, in order.
+pub fn Stretch.starts(self) -> List<Size> {
+  var starts = @candidates.map(candidate => candidate.change.start)
+  starts.dedup()
+  starts
+}
+
+pub fn Stretch.starting_at(self, start: Size) -> edit [Candidate] {
+  @candidates[@count_before(start)..@count_before(start + 1)]
+}
+
+// Returns the part that's inside bytes `start..end`. A candidate has to span those.
+pub fn Stretch.within(self, start: Size, end: Size) -> Stretch {
+  nearby = @candidates[@count_before(start)..@count_before(end)]
+  Stretch { start, end, candidates: nearby.filter(candidate => candidate.change.end <= end) }
+}
+
+// Drops each candidate that's a smaller part of one of these spans.
+pub fn Stretch.drop_parts_of(edit self, spans: [(Size, Size)]) {
+  var is_part = List.filled(@candidates.size, false)
+  for (start, end) in spans {
+    for at in @count_before(start)..@count_before(end) {
+      change = @candidates[at].change
+      if change.end <= end and (change.start, change.end) != (start, end) { is_part[at] = true }
+    }
+  }
+
+  var kept = List<Candidate>()
+  for at, candidate in replace(edit @candidates, []) {
+    if not is_part[at] { kept.push(candidate) }
+  }
+
+  @candidates = kept
+}
+
+fn Stretch.count_before(self, start: Int) -> Int {
+  @candidates.partition_point(candidate => candidate.change.start < start)
+}
+
 // One way to read a whole stretch.
 pub data Plan { repaired: Int, cost: Int, changes: List<Change> }
+
+// Whether one change takes in all of bytes `start..end`.
+pub fn Plan.covers(self, start: Size, end: Size) -> Bool {
+  next = @changes.partition_point(change => change.end < end)
+  @changes.get(next) is some(change) and change.start <= start
+}
 
 // A plan for the stretch up to some offset. `text` is its node in a trie of the readings so far,
 // and `last_link` is in a list of links.
@@ -35,9 +80,7 @@ data Link { candidate: Size, previous: Size? }
 // Returns the cheapest plans among those that repair the most broken pieces, cheapest first. No two
 // give the same text.
 pub fn Stretch.best_plans(self, scan: Str, max_plans: Int) -> List<Plan> {
-  var stops = @candidates.map(candidate => candidate.change.start)
-  stops.dedup()
-  stops.push(@end)
+  stops = @starts() + [@end]
   last = stops.size - 1
 
   var best = List.filled(stops.size, List<Partial>()), texts = Trie.new(), links = List<Link>()

@@ -8,41 +8,96 @@ import ./changes { Change, apply }
 import ./confusions { Table }
 import ./halves { Gaps, edits_a_gap, halves_of }
 import ./lexicon { Lexicon }
-import ./limits { Allowance, Limits }
+import ./limits { Allowance, ReadingCount }
 import ./pieces { Piece, find_pieces, is_digits }
 import ./search { Candidate, Search }
-import ./stretches { Stretch }
+import ./stretches { Plan, Stretch }
 
+// A tie among more codes than this doesn't count as mended, since any of the rest might not be one.
+const max_tied_codes = 5
+
+// How many readings of a span a judgment looks at.
+const breadth: ReadingCount = max_tied_codes + 1
+
+// It isn't given the caller's margin or max_readings, which mustn't affect what's changed.
 pub data Judge {
   scan: Str,
   pieces: [Piece],
   lexicon: read Lexicon,
   listed: read Table,
-  limits: Limits,
+  max_cost: Allowance,
 }
 
-// How some text would be read in a change's place: whether it's mended whole, and how many repairs
-// its best reading makes.
-data Trial { is_whole: Bool, repaired: Int }
+// A whole repair of bytes `start..end`. If it needs help to beat the readings of its parts,
+// `counts_as` has the number of repairs that it's ranked by.
+data Whole { start: Size, end: Size, counts_as: Int? }
 
-// Ranks the longest of these candidates that mends a code whole above every reading of its parts.
-// They all have the same start. Other codes for that span go up too, so they're still its rivals.
-pub fn Judge.promote_whole(self, edit candidates: [Candidate]) {
-  if not candidates.any(candidate => edits_a_gap(candidate.change)) { return }
+// Returns the search that a stretch has to come from, to be judged.
+pub fn Judge.search(self, max_readings: ReadingCount = breadth) -> Search {
+  Search.new(@scan, @pieces, @lexicon, @listed, @max_cost, max_readings)
+}
 
-  codes = candidates.map(candidate => candidate.change).filter(change => @has_code(change.reading))
-  longest_first = codes.sorted_by(code => -code.end)
-  whole = longest_first.first_where(code => @is_whole_repair(code, codes)) else return
+// Returns the stretch's best plans, cheapest first.
+pub fn Judge.best_plans(self, take stretch: Stretch, max_plans: ReadingCount) -> List<Plan> {
+  wholes = @find_wholes(stretch)
+  if max_plans > breadth {
+    stretch = @stretch_in(stretch.start, stretch.end, max_plans) else panic("it was found before")
+  }
 
-  // A code whose only rivals are other codes is left to compete with them by cost.
-  as_scanned = @trial(whole.seen, whole, @limits.margin)
-  if as_scanned.is_whole { return }
+  for whole in wholes { @promote(edit stretch, whole) }
+  plans = stretch.best_plans(@scan, max_plans)
+  if plans.size == 1 { return plans }
 
-  for edit candidate in candidates {
+  // A whole repair that's made has no half-mended rivals, even if it won with no help.
+  winners = plans.filter(plan => plan.cost == plans[0].cost)
+  made = wholes.filter(whole => winners.all(plan => plan.covers(whole.start, whole.end)))
+  if made.is_empty() { return plans }
+  stretch.drop_parts_of(made.map(whole => (whole.start, whole.end)))
+  stretch.best_plans(@scan, max_plans)
+}
+
+// Returns the candidates inside bytes `start..end` as one stretch, if there are any.
+fn Judge.stretch_in(self, start: Size, end: Size, max_readings: ReadingCount) -> Stretch? {
+  var search = @search(max_readings), found: Stretch? = none
+  for at in start..end {
+    inside = search.candidates_from(at).filter(candidate => candidate.change.end <= end)
+    stretches.gather(edit found, inside)
+  }
+
+  found
+}
+
+fn Judge.find_wholes(self, stretch: Stretch) -> List<Whole> {
+  var wholes = List<Whole>()
+  for start in stretch.starts() {
+    change = @longest_whole_repair(stretch.starting_at(start)) else continue
+    plans = stretch.within(start, change.end).best_plans(@scan, breadth)
+
+    // A code whose only rivals are other codes is left to compete with them by cost.
+    is_mended = @reads_as_code(start, change.end, plans, change.reading)
+    counts_as: Int? = if is_mended { none } else { plans[0].repaired + 1 }
+    wholes.push(Whole { start, end: change.end, counts_as })
+  }
+
+  wholes
+}
+
+// Other codes for the same span go up too, so they're still its rivals.
+fn Judge.promote(self, edit stretch: Stretch, whole: Whole) {
+  repaired = whole.counts_as else return
+  for edit candidate in stretch.starting_at(whole.start) {
     if candidate.change.end == whole.end and @has_code(candidate.change.reading) {
-      candidate.repaired = as_scanned.repaired + 1
+      candidate.repaired = repaired
     }
   }
+}
+
+// The candidates all have the same start.
+fn Judge.longest_whole_repair(self, candidates: [Candidate]) -> Change? {
+  if not candidates.any(candidate => edits_a_gap(candidate.change)) { return none }
+
+  codes = candidates.map(candidate => candidate.change).filter(change => @has_code(change.reading))
+  codes.sorted_by(code => -code.end).first_where(code => @is_whole_repair(code, codes))
 }
 
 // Whether this is the cheapest code for its span, has two kinds of mistake, and would be mended
@@ -52,7 +107,7 @@ fn Judge.is_whole_repair(self, code: Change, codes: [Change]) -> Bool {
     and not codes.any(shorter => overruns(code, shorter))
     and Gaps.all.any(gaps => {
       halves = halves_of(code, gaps)
-      not halves.has(code.seen) and halves.all(half => @trial(half, code, margin: 0).is_whole)
+      not halves.has(code.seen) and halves.all(half => @would_mend(half, code))
     })
 }
 
@@ -64,29 +119,24 @@ fn overruns(change: Change, shorter: Change) -> Bool {
       <= change.edits.filter(step => step.at < shorter.end).sum(step => step.confusion.cost)
 }
 
-// `text` is mended whole if each reading within `margin` of its best is the change's or another
-// code. If there are more than a close call can list, any of the rest might not be.
-fn Judge.trial(self, text: Str, change: Change, margin: Allowance) -> Trial {
+// Whether `text` would be mended whole, if it stood in the change's place.
+fn Judge.would_mend(self, text: Str, change: Change) -> Bool {
   (before, after) = @neighbors(change)
   scan = "{before}{text}{after}"
   (start, end) = (before.size, before.size + text.size)
 
   pieces = find_pieces(scan, @lexicon)
-  limits = Limits { ..@limits, max_readings: @limits.max_readings.saturating_add(1) }
-  var search = Search.new(scan, pieces, @lexicon, @listed, limits), found: Stretch? = none
-  for at in start..end {
-    inside = search.candidates_from(at).filter(candidate => candidate.change.end <= end)
-    stretches.gather(edit found, inside)
-  }
+  trial = Judge { ..self, scan, pieces }
+  stretch = trial.stretch_in(start, end, breadth) else return false
+  trial.reads_as_code(start, end, stretch.best_plans(scan, breadth), change.reading)
+}
 
-  stretch = found else return Trial { is_whole: false, repaired: 0 }
-  plans = stretch.best_plans(scan, limits.max_readings)
-  close = plans
-    .filter(plan => plan.cost - plans[0].cost <= margin)
-    .map(plan => apply(scan, start, end, plan.changes))
-  is_whole = close.size <= @limits.max_readings
-    and close.all(reading => reading == change.reading or @is_code(reading))
-  Trial { is_whole, repaired: plans[0].repaired }
+// Whether each of the cheapest plans reads bytes `start..end` as `reading` or as another code.
+fn Judge.reads_as_code(self, start: Size, end: Size, plans: [Plan], reading: Str) -> Bool {
+  cheapest = plans
+    .filter(plan => plan.cost == plans[0].cost)
+    .map(plan => apply(@scan, start, end, plan.changes))
+  cheapest.size <= max_tied_codes and cheapest.all(text => text == reading or @is_code(text))
 }
 
 // Returns the scan as far as the next piece on each side, which a half may form a term or an amount

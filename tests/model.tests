@@ -263,7 +263,8 @@ fn World.allows(self, draft: Draft) -> Bool {
     and draft.uses.any(use => use.seen.replace(" ", "").size != use.meant.replace(" ", "").size))
 }
 
-pub data Ranked { text: Text, cost: Int, repaired: Int }
+// `spans` has the start and end of each change.
+pub data Ranked { text: Text, cost: Int, repaired: Int, spans: List<(Int, Int)> = [] }
 
 // Lists every way to read `from..end` by drafts that don't touch each other.
 fn World.readings(self, drafts: [Draft], from: Int, earliest: Int, end: Int) -> List<Ranked> {
@@ -275,6 +276,7 @@ fn World.readings(self, drafts: [Draft], from: Int, earliest: Int, end: Int) -> 
         cost: draft.cost + rest.cost,
         repaired: (draft.counts_as else max(1, @inside(draft).count(piece => not piece.is_known)))
           + rest.repaired,
+        spans: rest.spans + [(draft.start, draft.end)],
       })
     }
   }
@@ -304,24 +306,31 @@ fn has_code(text: Str) -> Bool {
   pieces_of(text).any(piece => is_code(text[piece.start..piece.end]))
 }
 
-// Whether `text`, in the draft's place between the pieces beside it, would be read as the draft's
-// text or as another code, and as nothing else within the margin. A close call has to list them
-// all.
-fn World.mends(self, text: Str, draft: Draft, margin: Int) -> Bool {
+// Returns every way to reach the readings that come first.
+fn winners(all: [Ranked]) -> List<Ranked> {
+  best = all.min_by(each => (-each.repaired, each.cost)) else panic("the text is a reading")
+  all.filter(each => each.repaired == best.repaired and each.cost == best.cost)
+}
+
+const max_tied_codes = 5
+
+// Whether the best of these readings are the draft's text or other codes, and aren't too many.
+fn is_mended(all: [Ranked], draft: Draft) -> Bool {
+  best = winners(all)
+  best[0].repaired > 0
+    and Set.of(best.map(each => each.text)).size <= max_tied_codes
+    and best.all(each => each.text == draft.text or is_code(each.text))
+}
+
+// Whether `text` would be mended in the draft's place, between the pieces beside it.
+fn World.mends(self, text: Str, draft: Draft) -> Bool {
   from = @pieces.last_where(piece => piece.end < draft.start)?.start else draft.start
   to = @pieces.first_where(piece => piece.start > draft.end)?.end else draft.end
   scan = "{@scan[from..draft.start]}{text}{@scan[draft.end..to]}"
   world = World { ..self, scan, pieces: pieces_of(scan) }
 
   start = draft.start - from
-  all = world.readings(distinct(world.drafts()), start, start, start + text.size)
-  best = all.min_by(each => (-each.repaired, each.cost)) else panic("the text is a reading")
-  close = all
-    .filter(each => each.repaired == best.repaired and each.cost <= best.cost + margin)
-    .map(each => each.text)
-  best.repaired > 0
-    and Set.of(close).size <= @limits.max_readings
-    and close.all(reading => reading == draft.text or is_code(reading))
+  is_mended(world.readings(distinct(world.drafts()), start, start, start + text.size), draft)
 }
 
 // Whether the draft has mistakes in its gaps and in its characters, and either kind would be mended
@@ -354,7 +363,7 @@ fn World.mends_each_kind(self, draft: Draft, between_digits: Bool) -> Bool {
 
   [gaps_wrong, characters_wrong]
     .map(half => half + @scan[at..draft.end])
-    .all(half => half != @scan[draft.start..draft.end] and @mends(half, draft, 0))
+    .all(half => half != @scan[draft.start..draft.end] and @mends(half, draft))
 }
 
 // Whether the cheapest code for a span would be mended with either kind of mistake alone, and
@@ -373,14 +382,14 @@ fn World.is_whole_repair(self, draft: Draft, codes: [Draft]) -> Bool {
 pub data Stretch { start: Int, end: Int, readings: List<Ranked> }
 
 // Whether the package is sure to see this whole repair. It follows one of the cheapest ways to each
-// text, and only `max_readings` codes for a span, so it may miss one that ties with a way that
+// text, and only so many codes for a span, so it may miss one that ties with a way that
 // isn't whole. NOTES.md has this as an open question.
-fn World.is_certain(self, whole: Draft, wholes: [Draft], codes: [Draft]) -> Bool {
+fn is_certain(whole: Draft, wholes: [Draft], codes: [Draft]) -> Bool {
   rivals = codes.filter(other => {
     (other.start, other.end) == (whole.start, whole.end) and other.cost <= whole.cost
   })
 
-  is_listed = Set.of(rivals.map(other => other.text)).size <= @limits.max_readings
+  is_listed = Set.of(rivals.map(other => other.text)).size <= max_tied_codes
   rivals.all(other => wholes.has(other) or (is_listed and other.text != whole.text))
 }
 
@@ -395,22 +404,30 @@ pub fn answers_for(scan: Str, confusions: [Confusion], limits: Limits) -> List<L
   var choices: List<List<Draft>> = [[]]
   for same_span in wholes.chunks_by(whole => (whole.start, whole.end)) {
     with_it = choices.map(chosen => chosen + same_span)
-    is_certain = same_span.any(whole => world.is_certain(whole, wholes, codes))
-    choices = if is_certain { with_it } else { with_it + choices }
+    is_seen = same_span.any(whole => is_certain(whole, wholes, codes))
+    choices = if is_seen { with_it } else { with_it + choices }
   }
 
   choices.map(chosen => world.stretches(every_way, chosen))
 }
 
+fn Draft.is_part_of(self, whole: Draft) -> Bool {
+  whole.start <= @start and @end <= whole.end and @end - @start < whole.end - whole.start
+}
+
 fn World.stretches(self, every_way: [Draft], wholes: [Draft]) -> List<Stretch> {
   var drafts = distinct(copy every_way), stretches = List<Stretch>()
-  for edit draft in drafts {
-    same_start = wholes.filter(whole => whole.start == draft.start)
-    longest = same_start.max_by(whole => whole.end) else continue
-    if longest.end != draft.end or not has_code(draft.text) { continue }
-    if not @mends(@scan[draft.start..draft.end], longest, @limits.margin) {
-      parts = @readings(distinct(copy every_way), draft.start, draft.start, draft.end)
-      draft.counts_as = parts.map(each => each.repaired + 1).max()
+  longest = wholes.filter(whole => {
+    wholes.all(other => other.start != whole.start or other.end <= whole.end)
+  })
+
+  for whole in longest {
+    parts = @readings(distinct(copy every_way), whole.start, whole.start, whole.end)
+    if is_mended(parts, whole) { continue }
+    for edit draft in drafts {
+      if (draft.start, draft.end) == (whole.start, whole.end) and has_code(draft.text) {
+        draft.counts_as = winners(parts)[0].repaired + 1
+      }
     }
   }
 
@@ -423,7 +440,14 @@ fn World.stretches(self, every_way: [Draft], wholes: [Draft]) -> List<Stretch> {
   }
 
   for edit stretch in stretches {
-    all = @readings(drafts, stretch.start, stretch.start, stretch.end)
+    // No part of a whole repair that's made is a rival to it.
+    best = winners(@readings(drafts, stretch.start, stretch.start, stretch.end))
+    made = longest.filter(whole => best.all(one => best.any(way => {
+      way.text == one.text and way.spans.any(span => span.0 <= whole.start and whole.end <= span.1)
+    })))
+
+    rest = drafts.filter(draft => not made.any(whole => draft.is_part_of(whole)))
+    all = @readings(rest, stretch.start, stretch.start, stretch.end)
     for reading in all.sorted_by(each => (-each.repaired, each.cost)) {
       if stretch.readings.all(
         kept => kept.text != reading.text and kept.repaired == reading.repaired
