@@ -185,6 +185,12 @@ test "a space stays if it would have stayed with nothing misread" {
   expect Setup { more_patterns: [:date("D MMM YYYY")] }.answer("1 2 Jan 2O24") == "1 2 Jan 2024 [2]"
 }
 
+test "an amount is read the same at the very start of a text" {
+  setup = Setup { amount: "$#+", more_patterns: [:code("#+.##")] }
+  before = each("paid ", "")
+  expect setup.answer("{before}$48O .00") == "{before}$480 .00 [2]"
+}
+
 test "a date or a code that's complete doesn't take in the numbers after it" {
   expect Setup {}.answer("REF-l234 56") == "REF-1234 56 [2]"
   expect Setup { amount: "$#+" }.answer("$l5 20 30") == "$15 20 30 [2]"
