@@ -139,15 +139,12 @@ fn Judge.reads_as_code(self, start: Size, end: Size, plans: [Plan], reading: Str
   cheapest.size <= max_tied_codes and cheapest.all(text => text == reading or @is_code(text))
 }
 
-// Returns the scan as far as the next piece on each side, which a half may form a term or an amount
-// with, as in REF-12 30.00.
+// Returns the scan as far as the next piece on each side, or else to its edge. A half may form a
+// term or an amount with that, as in REF-12 30.00.
 fn Judge.neighbors(self, change: Change) -> (Str, Str) {
   previous = @pieces.get(@pieces.partition_point(piece => piece.end < change.start) - 1)
   next = @pieces.get(@pieces.partition_point(piece => piece.start < change.end))
-  (
-    @scan[(previous?.start else change.start)..change.start],
-    @scan[change.end..(next?.end else change.end)],
-  )
+  (@scan[(previous?.start else 0)..change.start], @scan[change.end..(next?.end else @scan.size)])
 }
 
 // Dates count as codes here, and plain numbers don't.

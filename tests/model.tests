@@ -324,8 +324,8 @@ fn is_mended(all: [Ranked], draft: Draft) -> Bool {
 
 // Whether `text` would be mended in the draft's place, between the pieces beside it.
 fn World.mends(self, text: Str, draft: Draft) -> Bool {
-  from = @pieces.last_where(piece => piece.end < draft.start)?.start else draft.start
-  to = @pieces.first_where(piece => piece.start > draft.end)?.end else draft.end
+  from = @pieces.last_where(piece => piece.end < draft.start)?.start else 0
+  to = @pieces.first_where(piece => piece.start > draft.end)?.end else @scan.size
   scan = "{@scan[from..draft.start]}{text}{@scan[draft.end..to]}"
   world = World { ..self, scan, pieces: pieces_of(scan) }
 
