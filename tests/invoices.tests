@@ -143,6 +143,19 @@ test "it's mended whole whatever else its pieces could be, and however the confu
   expect Setup { more_costs: [("", " ", 1)] }.answer("on31/O1/20 24") == "on 31/01/2024 [8]"
 }
 
+test "it's mended whole though a part of it fits a shorter pattern" {
+  setup = Setup {
+    amount: "$#+,###.##",
+    more_patterns: [:date("D/M"), :code("#+.##")],
+    more_costs: [("|", "/", 2)],
+    max_cost: 15,
+  }
+
+  expect setup.answer("31|O1/202 4") == "31/01/2024 [9]"
+  expect setup.answer("$l,l5O. 05") == "$1,150.05 [11]"
+  expect Setup { ..setup, plain: [] }.answer("31/0 1|2O24") == "31/01/2024 [9]"
+}
+
 test "two whole repairs are still each other's rivals" {
   expect Setup { more_costs: [("l", "7", 2)] }.answer("REF-l2 34")
     == "REF-l2 34 tied: REF-1234 or REF-7234"
