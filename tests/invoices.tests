@@ -2,6 +2,8 @@
 
 import random
 import scanfix { Confusion, Correction, Corrector, Cost, Limits, Pattern }
+import ../engine/lexicon { Lexicon }
+import ../engine/pieces { find_pieces }
 
 data Setup {
   more_words: List<Str> = [],
@@ -275,6 +277,32 @@ test "a date or a code that can be mended whole is never left half mended" (seed
     // A second pass mustn't be what finishes the job.
     again = corrector.correct(correction.text).text
     if again == value { expect (both, correction.text) == (both, value) }
+  }
+}
+
+test "nor is one whose parts fit shorter patterns" (seed: u64) {
+  set_time_limit(120s)
+  values = ["31/01/2024", "15/10/2015", "$1,150.05", "$15,010.50"]
+  shorter: List<Pattern> = [:date("D/M"), :date("MM/YYYY"), :code("#+.##"), :code("#+,###")]
+  var rng = random.new(seed)
+  setup = Setup {
+    amount: "$#+,###.##",
+    more_patterns: shorter.filter(_ => rng.below(3) > 0),
+    more_costs: [("|", "/", 2)],
+  }
+
+  parts = Lexicon.new([], setup.more_patterns)
+  for _ in 0..20 {
+    Damaged { value, spaced, misread: only_misread, both, cost } =
+      damage(values[rng.below(values.size)], edit rng)
+
+    // A part that fits its pattern as it stands is protected by rule 4, which comes first.
+    if find_pieces(both, parts).any(piece => piece.status == :known) { continue }
+
+    corrector = Setup { ..setup, max_cost: cost }.corrector()
+    if [spaced, only_misread].all(scan => corrector.correct(scan).text == value) {
+      expect (both, corrector.correct(both).text) == (both, value)
+    }
   }
 }
 
