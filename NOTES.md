@@ -35,7 +35,7 @@
 - A *stretch* is the text that overlapping changes compete for. The readings that repair the most broken pieces come first, and cost decides among those. Only they can make a close call, and a tie leaves the whole stretch alone.
 - A date or a code *can be mended whole* if, where it stands, it would be with only its stray spaces, and also with only its misread characters. It then counts as one repair more than any reading of its parts. The spaces and misread signs between its digits may be taken as the first kind instead, so 31|O1|2024 and "R EF-12 05" are mended whole too.
 - A tie among whole repairs is still a tie. But if one kind of mistake alone would make a tie among more than five codes, it doesn't count as one that can be mended whole.
-- A code is *complete* without the numbers after it if that's at least as cheap a way to read the text up to there. So "REF-l234 5" doesn't drop its l to make room for the 5. Mending can also stop at a shorter date that needed a whole repair of its own, so with both D/M and DD/MM/YYYY, "31|O1/202 4" becomes "31/01/202 4".
+- A code is *complete* without the numbers after it if that's at least as cheap a way to read the text up to there. So "REF-l234 5" doesn't drop its l to make room for the 5.
 - Two ways to reach the same text are one reading, at the lower cost. A reading over the limit never makes a close call.
 - A confusion that changes nothing is ignored.
 - Learning splits a difference of equal lengths into single characters. It leaves out any other that has more than three characters on a side. It also leaves out a passage in which no eight characters in a row agree, if it has over 1,000 characters, or is well over twice as long in one text as in the other.

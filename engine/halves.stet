@@ -57,7 +57,7 @@ fn divide(seen: Str, meant: Str) -> (Text, Text) {
   (spaced + rest, misread)
 }
 
-fn has_space(text: Str) -> Bool { text.chars.any(c => c.is_space()) }
+pub fn has_space(text: Str) -> Bool { text.chars.any(c => c.is_space()) }
 
 // Whether the nearest letter or digit on each side of `offset` is a digit.
 fn is_between_digits(text: Str, offset: Int) -> Bool {

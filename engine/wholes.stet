@@ -6,7 +6,7 @@
 
 import ./changes { Change, apply }
 import ./confusions { Table }
-import ./halves { Gaps, edits_a_gap, halves_of }
+import ./halves { Gaps, edits_a_gap, halves_of, has_space }
 import ./lexicon { Lexicon }
 import ./limits { Allowance, ReadingCount }
 import ./pieces { Piece, find_pieces, is_digits }
@@ -26,6 +26,10 @@ pub data Judge {
   lexicon: read Lexicon,
   listed: read Table,
   max_cost: Allowance,
+
+  // How many times the text may still be halved. A half such as 31|O1/2024 can have two kinds of
+  // mistake itself.
+  halvings: Int = 2,
 }
 
 // A whole repair of bytes `start..end`. If it needs help to beat the readings of its parts,
@@ -39,12 +43,12 @@ pub fn Judge.search(self, max_readings: ReadingCount = breadth) -> Search {
 
 // Returns the stretch's best plans, cheapest first.
 pub fn Judge.best_plans(self, take stretch: Stretch, max_plans: ReadingCount) -> List<Plan> {
-  wholes = @find_wholes(stretch)
+  wholes = @promote_wholes(edit stretch)
   if max_plans > breadth {
     stretch = @stretch_in(stretch.start, stretch.end, max_plans) else panic("it was found before")
+    for whole in wholes { @promote(edit stretch, whole) }
   }
 
-  for whole in wholes { @promote(edit stretch, whole) }
   plans = stretch.best_plans(@scan, max_plans)
   if plans.size == 1 { return plans }
 
@@ -67,16 +71,22 @@ fn Judge.stretch_in(self, start: Size, end: Size, max_readings: ReadingCount) ->
   found
 }
 
-fn Judge.find_wholes(self, stretch: Stretch) -> List<Whole> {
+// Returns the whole repairs, having ranked each above its parts. A part can be a whole repair too,
+// so the later ones go first.
+fn Judge.promote_wholes(self, edit stretch: Stretch) -> List<Whole> {
+  if @halvings == 0 { return [] }
+
   var wholes = List<Whole>()
-  for start in stretch.starts() {
+  for start in reverse stretch.starts() {
     change = @longest_whole_repair(stretch.starting_at(start)) else continue
     plans = stretch.within(start, change.end).best_plans(@scan, breadth)
 
     // A code whose only rivals are other codes is left to compete with them by cost.
     is_mended = @reads_as_code(start, change.end, plans, change.reading)
     counts_as: Int? = if is_mended { none } else { plans[0].repaired + 1 }
-    wholes.push(Whole { start, end: change.end, counts_as })
+    whole = Whole { start, end: change.end, counts_as }
+    @promote(edit stretch, whole)
+    wholes.push(whole)
   }
 
   wholes
@@ -103,18 +113,22 @@ fn Judge.longest_whole_repair(self, candidates: [Candidate]) -> Change? {
 // Whether this is the cheapest code for its span, has two kinds of mistake, and would be mended
 // with either kind alone.
 fn Judge.is_whole_repair(self, code: Change, codes: [Change]) -> Bool {
-  codes.all(other => other.end != code.end or other.cost >= code.cost)
-    and not codes.any(shorter => overruns(code, shorter))
-    and Gaps.all.any(gaps => {
-      halves = halves_of(code, gaps)
-      not halves.has(code.seen) and halves.all(half => @would_mend(half, code))
-    })
+  codes.all(other => other.end != code.end or other.cost >= code.cost) and Gaps.all.any(gaps => {
+    if codes.any(shorter => overruns(code, shorter, gaps)) { return false }
+    halves = halves_of(code, gaps)
+    not halves.has(code.seen) and halves.all(half => @would_mend(half, code))
+  })
 }
 
 // Whether the change closes the gap after a shorter code, which reads the text up to there at least
-// as cheaply. That code is complete without the rest.
-fn overruns(change: Change, shorter: Change) -> Bool {
-  change.edits.any(step => step.at <= shorter.end < step.at + step.confusion.seen.size)
+// as cheaply. That code is complete without the rest. Where only spaces are gaps, the | of
+// 31/0 1|2O24 isn't one.
+fn overruns(change: Change, shorter: Change, gaps: Gaps) -> Bool {
+  closing = change.edits.first_where(step => {
+    step.at <= shorter.end < step.at + step.confusion.seen.size
+  }) else return false
+
+  (gaps == :between_digits or has_space(closing.confusion.seen))
     and shorter.cost
       <= change.edits.filter(step => step.at < shorter.end).sum(step => step.confusion.cost)
 }
@@ -126,8 +140,9 @@ fn Judge.would_mend(self, text: Str, change: Change) -> Bool {
   (start, end) = (before.size, before.size + text.size)
 
   pieces = find_pieces(scan, @lexicon)
-  trial = Judge { ..self, scan, pieces }
-  stretch = trial.stretch_in(start, end, breadth) else return false
+  trial = Judge { ..self, scan, pieces, halvings: @halvings - 1 }
+  var stretch = trial.stretch_in(start, end, breadth) else return false
+  _ = trial.promote_wholes(edit stretch)
   trial.reads_as_code(start, end, stretch.best_plans(scan, breadth), change.reading)
 }
 

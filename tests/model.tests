@@ -146,7 +146,14 @@ data Draft {
   signs: List<Int> = [],
 }
 
-data World { scan: Str, pieces: List<Piece>, confusions: [Confusion], limits: Limits }
+// A half is judged as any text is, so it may be halved in its turn, but only `halvings` times.
+data World {
+  scan: Str,
+  pieces: List<Piece>,
+  confusions: [Confusion],
+  limits: Limits,
+  halvings: Int = 2,
+}
 
 fn World.collect(self, draft: Draft, edit allowed: List<Draft>) {
   if @allows(draft) { allowed.push(draft) }
@@ -327,10 +334,12 @@ fn World.mends(self, text: Str, draft: Draft) -> Bool {
   from = @pieces.last_where(piece => piece.end < draft.start)?.start else 0
   to = @pieces.first_where(piece => piece.start > draft.end)?.end else @scan.size
   scan = "{@scan[from..draft.start]}{text}{@scan[draft.end..to]}"
-  world = World { ..self, scan, pieces: pieces_of(scan) }
+  world = World { ..self, scan, pieces: pieces_of(scan), halvings: @halvings - 1 }
 
-  start = draft.start - from
-  is_mended(world.readings(distinct(world.drafts()), start, start, start + text.size), draft)
+  (start, end) = (draft.start - from, draft.start - from + text.size)
+  every_way = world.drafts().filter(way => start <= way.start and way.end <= end)
+  drafts = world.promoted(every_way, world.whole_repairs(codes_among(every_way)))
+  is_mended(world.readings(drafts, start, start, end), draft)
 }
 
 // Whether the draft has mistakes in its gaps and in its characters, and either kind would be mended
@@ -371,11 +380,43 @@ fn World.mends_each_kind(self, draft: Draft, between_digits: Bool) -> Bool {
 fn World.is_whole_repair(self, draft: Draft, codes: [Draft]) -> Bool {
   same_start = codes.filter(other => other.start == draft.start)
   same_start.all(other => other.end != draft.end or other.cost >= draft.cost)
-    and not same_start.any(other => {
-      draft.uses.any(use => use.start <= other.end < use.end)
-        and other.cost <= draft.uses.filter(use => use.start < other.end).sum(use => use.cost)
+    and [false, true].any(between_digits => {
+      gaps = draft.uses.filter(use => between_digits or use.seen.has(' '))
+      is_complete_sooner = same_start.any(other => {
+        gaps.any(use => use.start <= other.end < use.end)
+          and other.cost <= draft.uses.filter(use => use.start < other.end).sum(use => use.cost)
+      })
+
+      not is_complete_sooner and @mends_each_kind(draft, between_digits)
     })
-    and [false, true].any(between_digits => @mends_each_kind(draft, between_digits))
+}
+
+fn codes_among(drafts: [Draft]) -> List<Draft> { drafts.filter(draft => has_code(draft.text)) }
+
+fn World.whole_repairs(self, codes: [Draft]) -> List<Draft> {
+  codes.filter(draft => @halvings > 0 and @is_whole_repair(draft, codes))
+}
+
+// Of the whole repairs with the same start, only the longest count.
+fn longest(wholes: [Draft]) -> List<Draft> {
+  wholes.filter(whole => wholes.all(other => other.start != whole.start or other.end <= whole.end))
+}
+
+// Returns the different drafts, with each whole repair above its parts, which may be whole too.
+fn World.promoted(self, every_way: [Draft], wholes: [Draft]) -> List<Draft> {
+  var drafts = distinct(copy every_way), spans = longest(wholes)
+  spans.dedup_by(whole => whole.start)
+  for whole in spans.sorted_by(whole => whole.end - whole.start) {
+    parts = @readings(drafts, whole.start, whole.start, whole.end)
+    if is_mended(parts, whole) { continue }
+    for edit draft in drafts {
+      if (draft.start, draft.end) == (whole.start, whole.end) and has_code(draft.text) {
+        draft.counts_as = winners(parts)[0].repaired + 1
+      }
+    }
+  }
+
+  drafts
 }
 
 // A stretch, with all the different readings that repair the most, cheapest first.
@@ -398,8 +439,8 @@ fn is_certain(whole: Draft, wholes: [Draft], codes: [Draft]) -> Bool {
 pub fn answers_for(scan: Str, confusions: [Confusion], limits: Limits) -> List<List<Stretch>> {
   world = World { scan, pieces: pieces_of(scan), confusions, limits }
   every_way = world.drafts()
-  codes = every_way.filter(draft => has_code(draft.text))
-  wholes = codes.filter(draft => world.is_whole_repair(draft, codes))
+  codes = codes_among(every_way)
+  wholes = world.whole_repairs(codes)
 
   var choices: List<List<Draft>> = [[]]
   for same_span in wholes.chunks_by(whole => (whole.start, whole.end)) {
@@ -416,21 +457,8 @@ fn Draft.is_part_of(self, whole: Draft) -> Bool {
 }
 
 fn World.stretches(self, every_way: [Draft], wholes: [Draft]) -> List<Stretch> {
-  var drafts = distinct(copy every_way), stretches = List<Stretch>()
-  longest = wholes.filter(whole => {
-    wholes.all(other => other.start != whole.start or other.end <= whole.end)
-  })
-
-  for whole in longest {
-    parts = @readings(distinct(copy every_way), whole.start, whole.start, whole.end)
-    if is_mended(parts, whole) { continue }
-    for edit draft in drafts {
-      if (draft.start, draft.end) == (whole.start, whole.end) and has_code(draft.text) {
-        draft.counts_as = winners(parts)[0].repaired + 1
-      }
-    }
-  }
-
+  drafts = @promoted(every_way, wholes)
+  var stretches = List<Stretch>()
   for draft in drafts {
     if edit stretches.last() is some(last) and draft.start <= last.end {
       last.end = max(last.end, draft.end)
@@ -442,7 +470,7 @@ fn World.stretches(self, every_way: [Draft], wholes: [Draft]) -> List<Stretch> {
   for edit stretch in stretches {
     // No part of a whole repair that's made is a rival to it.
     best = winners(@readings(drafts, stretch.start, stretch.start, stretch.end))
-    made = longest.filter(whole => best.all(one => best.any(way => {
+    made = longest(wholes).filter(whole => best.all(one => best.any(way => {
       way.text == one.text and way.spans.any(span => span.0 <= whole.start and whole.end <= span.1)
     })))
 
