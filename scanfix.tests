@@ -85,6 +85,19 @@ test "numbers are joined into a date or a code, but not into another number" {
   expect numbers.correct(sound).text == sound
 }
 
+test "numbers are joined into a listed word only if there's a letter among them" {
+  listed =
+    [(" ", ""), (" ", "/"), ("-", "x")].map(((seen, meant)) => Confusion { seen, meant, cost: 1 })
+  numbers = Corrector.new(["24/7", "4x4", "COVID-19", "covid"], [], listed, Limits {
+    max_cost: 1,
+    margin: 0,
+  })
+
+  expect numbers.correct("COVID-1 9").text == "COVID-19"
+  sound = each("24 7", "4-4")
+  expect numbers.correct(sound).text == sound
+}
+
 test "a change says where it is, and which confusions it's made of" {
   [change] = corrector().correct("é: c0rn puter").changes else panic("expected one change")
   expect (change.start, change.end, change.cost) == (4, 14, 5)
