@@ -33,7 +33,7 @@ fn some_text(edit rng: random.Rng, max_fragments: Int) -> Text {
   List.filled_by(1 + rng.below(max_fragments), _ => fragments[rng.below(fragments.size)]).join("")
 }
 
-fn some_corrector(edit rng: random.Rng, more_patterns: [Pattern] = []) -> Corrector {
+fn some_confusions(edit rng: random.Rng) -> List<Confusion> {
   var confusions = List<Confusion>()
   for _ in 0..40 {
     confusion = Confusion {
@@ -46,7 +46,11 @@ fn some_corrector(edit rng: random.Rng, more_patterns: [Pattern] = []) -> Correc
     confusions.push(confusion)
   }
 
-  Corrector.new(words, patterns + more_patterns, confusions, Limits {
+  confusions
+}
+
+fn some_corrector(edit rng: random.Rng, more_patterns: [Pattern] = []) -> Corrector {
+  Corrector.new(words, patterns + more_patterns, some_confusions(edit rng), Limits {
     max_cost: rng.below(6),
     margin: rng.below(3),
   })
@@ -128,5 +132,22 @@ test "no run of letters ends up in a plain number" (seed: u64) {
       numbers = text.split_in(ascii_set(" ,-")).filter(run => run.bytes.all(c => c.is_digit()))
       expect (scan, numbers.filter(run => run.bytes.any(c => c is '0' | '1' | '5'))) == (scan, [])
     }
+  }
+}
+
+test "digits with no letter among them are never read as a word" (seed: u64) {
+  var rng = random.new(seed)
+  listed = List.filled_by(200, _ => some_text(edit rng, 4))
+  corrector = Corrector.new(listed.map(word => word[..]), [], some_confusions(edit rng), Limits {
+    max_cost: 6,
+    margin: 6,
+  })
+
+  figures = ["1", "7", "٣", "17"]
+  gaps = [" ", "-", "/", "\n", "&"]
+  for _ in 0..20 {
+    scan = List.filled_by(4, _ => figures[rng.below(4)] + gaps[rng.below(5)]).join("")
+    correction = corrector.correct(scan)
+    expect correction.text == scan and correction.close_calls.is_empty()
   }
 }
