@@ -19,7 +19,7 @@
 - The cost limit applies to each change by itself, so a page with many mistakes gets as many repairs as a page with one.
 - A number such as 50, 3.14 or 1,000.50 is protected like a known word. Only the gap between two numbers is doubtful.
 - A *piece* is a listed word, a pattern's match, or else a run of letters and digits. It's *broken* unless it's listed, fits a pattern, is a number, or is the s of a possessive.
-- The gap between two numbers is changed if that makes a date or a code with more than digits in it, as in REF-12 34 and 12|05|2024. That counts as repairing one broken piece. 10 20 never becomes 1020.
+- The gap between two numbers is changed if that makes a date or a code with more than digits in it, as in REF-12 34 and 12|05|2024. So is one in a listed word whose letters are there, as in "COVID-1 9". That counts as repairing one broken piece. 10 20 never becomes 1020.
 - Nothing is inserted between two numbers that no space sets apart, except by a change that takes in both. So with a lost 0, "$1O.5 20" is a tie between $10.05 and $10.50, but "$1O.5-20" can only be $10.05.
 - A word that's listed with a capital, such as London, isn't known without it.
 - Straight and curly apostrophes, and composed and decomposed accents, match each other in the word list. Confusions and patterns match exactly.

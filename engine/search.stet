@@ -73,7 +73,7 @@ pub fn Search.candidates_from(edit self, start: Size) -> List<Candidate> {
     if not @followed.admit(state, label.text, @max_readings) { continue }
 
     if state.term.may_end(@lexicon) and state.at >= state.must_reach {
-      repaired = span.repaired_up_to(state.at, state.kinds, state.term.is_signed())
+      repaired = span.repaired_up_to(state.at, state.kinds, state.term)
       group = (state.at, state.kinds.has_non_digit, state.term.has_code())
       if repaired > 0 and @offered.admit(group, label.text, @max_readings) {
         change = Change.of(@scan, start, state.at, @edits_of(label))

@@ -3,6 +3,7 @@
 import unicode
 import ./confusions { Confusion }
 import ./pieces { Piece }
+import ./terms { Term }
 
 // What a text is written in.
 pub data Kinds { has_letter: Bool = false, has_digit: Bool = false, has_non_digit: Bool = false }
@@ -35,23 +36,25 @@ pub fn Span.starting_at(scan: Str, pieces: [Piece], start: Size) -> Span? {
   Span { scan, pieces: ahead, start }
 }
 
-// Counts the broken pieces that a reading of these kinds would repair by ending at `end`. It's 0 if
-// the reading can't end there.
-pub fn Span.repaired_up_to(self, end: Size, reading: Kinds, is_signed: Bool) -> Int {
+// Counts the broken pieces that a reading of these kinds would repair by ending at `end`, in
+// `term`. It's 0 if the reading can't end there.
+pub fn Span.repaired_up_to(self, end: Size, reading: Kinds, term: Term) -> Int {
   covered = @count_ending_before(end + 1)
   if @pieces.get(covered) is some(next) and next.start <= end { return 0 }
 
   var seen = @scan[@start..end]
-  if not reading.may_explain(Kinds {}.plus(seen), is_signed) { return 0 }
+  scanned = Kinds {}.plus(seen)
+  if not reading.may_explain(scanned, term.is_signed()) { return 0 }
   if seen.next_back() is some(c) and c.is_space() { return 0 }
 
   broken = @pieces[..covered].count(piece => piece.is_broken())
   if broken > 0 { return broken }
 
   // Numbers that make a date or a code together count as one repair, as in REF-12 34. But 10 20 is
-  // as believable as 1020.
+  // as believable as 1020, and it takes a letter to suggest a word, as in COVID-1 9.
+  is_better = term.has_code() or (scanned.has_letter and reading.has_non_digit)
   for index in 1..covered {
-    if @follows_number(index) and reading.has_non_digit { return 1 }
+    if @follows_number(index) and is_better { return 1 }
   }
 
   0
