@@ -1,4 +1,4 @@
-// Ranks a date or a code that's mended whole above one that's half mended.
+// Ranks a stretch's readings, with a date or a code that's mended whole above one half mended.
 //
 // Reading the O1 of 31/O1/20 24 as the number 01 repairs its only broken piece, and costs less than
 // the whole date. So the whole counts as one repair more, if 31/01/20 24 and 31/O1/2024 would each
@@ -73,6 +73,7 @@ fn Judge.stretch_in(self, start: Size, end: Size, max_readings: ReadingCount) ->
 
 // Returns the whole repairs, having ranked each above its parts. A part can be a whole repair too,
 // so the later ones go first.
+// allow(may-not-terminate): it's called again only for a half, which has one halving fewer.
 fn Judge.promote_wholes(self, edit stretch: Stretch) -> List<Whole> {
   if @halvings == 0 { return [] }
 
@@ -113,7 +114,9 @@ fn Judge.longest_whole_repair(self, candidates: [Candidate]) -> Change? {
 // Whether this is the cheapest code for its span, has two kinds of mistake, and would be mended
 // with either kind alone.
 fn Judge.is_whole_repair(self, code: Change, codes: [Change]) -> Bool {
-  codes.all(other => other.end != code.end or other.cost >= code.cost) and Gaps.all.any(gaps => {
+  if codes.any(other => other.end == code.end and other.cost < code.cost) { return false }
+
+  Gaps.all.any(gaps => {
     if codes.any(shorter => overruns(code, shorter, gaps)) { return false }
     halves = halves_of(code, gaps)
     not halves.has(code.seen) and halves.all(half => @would_mend(half, code))
