@@ -323,3 +323,12 @@ test "a tie is left alone, however many readings a close call may list" {
   expect correction.text == "1O .0   5"
   expect correction.close_calls.map(call => call.outcome) == [:tied]
 }
+
+test "the next line doesn't choose between two equal ways to mend a date" {
+  confusions = [
+    Confusion { seen: " ", meant: "", cost: 3 },
+    Confusion { seen: "", meant: "0", cost: 2 },
+  ]
+  corrector = Corrector.new([], [:date("MM/YYYY")], confusions, Limits { max_cost: 8, margin: 2 })
+  expect corrector.correct("10/ 21 8\n20").text == corrector.correct("10/ 21 8").text + "\n20"
+}
