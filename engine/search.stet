@@ -22,7 +22,8 @@ pub data Candidate { change: Change, repaired: Int }
 data State { at: Size, term: Term, must_reach: Int, effect: DigitEffect, kinds: Kinds }
 
 // A partial reading. `text` is its node in `Search.texts`, and `last_edit` is in `Search.trail`.
-data Label { state: State, text: Size, cost: Int, last_edit: Size? }
+// `turn` numbers the labels in the order that they're queued.
+data Label { state: State, text: Size, cost: Int, last_edit: Size?, turn: Int = 0 }
 
 data TrailEdit { at: Size, entry: Size, previous: Size? }
 
@@ -35,6 +36,7 @@ pub type Search {
   max_cost: Allowance,
   max_readings: ReadingCount,
   queue: Heap<Label> = Heap(),
+  turns: Int = 0,
   texts: Trie = Trie.new(),
   trail: List<TrailEdit> = [],
   followed: Quota<State> = Quota {},
@@ -67,8 +69,8 @@ pub fn Search.candidates_from(edit self, start: Size) -> List<Candidate> {
 
   var found = List<Candidate>()
   first = State { at: start, term: Term {}, must_reach: 0, effect: DigitEffect {}, kinds: Kinds {} }
-  @queue.push(Label { state: first, text: trie.root, cost: 0, last_edit: none }, is_cheaper)
-  while @queue.pop(is_cheaper) is some(label) {
+  @queue.push(Label { state: first, text: trie.root, cost: 0, last_edit: none }, comes_first)
+  while @queue.pop(comes_first) is some(label) {
     state = label.state
     if not @followed.admit(state, label.text, @max_readings) { continue }
 
@@ -89,7 +91,9 @@ pub fn Search.candidates_from(edit self, start: Size) -> List<Candidate> {
   found
 }
 
-fn is_cheaper(a: Label, b: Label) -> Bool { a.cost < b.cost }
+// Of two ways to one text, only the first is followed. So equal costs take turns, or whatever else
+// happened to be in the queue would choose between them.
+fn comes_first(a: Label, b: Label) -> Bool { (a.cost, a.turn) < (b.cost, b.turn) }
 
 fn Search.keep_character(edit self, span: Span, label: Label) {
   at = label.state.at
@@ -164,8 +168,10 @@ fn Search.enqueue(edit self, take label: Label, text: Str) {
   label.state.kinds = label.state.kinds.plus(text)
   if label.state.at >= label.state.must_reach { label.state.must_reach = 0 }
   for term in @terms {
+    @turns += 1
+    label.turn = @turns
     label.state.term = term
-    @queue.push(label, is_cheaper)
+    @queue.push(label, comes_first)
   }
 }
 
