@@ -6,7 +6,7 @@
 - Should rule 8 hold against a different, cheaper code that takes part of the text? Here it doesn't. With `REF-####` and `@@#+`, "REF-12 OS 20" becomes "REF-12 OS20", though "REF-12OS 20" and "REF-12 05 20" each become "REF-1205 20". A cheaper word that takes part of it wins too.
 - Should a date with several stray spaces, and nothing misread, beat a shorter date? Here cost decides, so with both D/M and DD/MM/YYYY, "31/0 1/202 4" becomes "31/01/202 4".
 - Should a stray space between a code's sign and its first digit be closed? Here it isn't, since "REF- 1234" and "$ 483.00" have nothing broken in them. So with `#+`, "REF- l234" becomes "REF- 1234", and rule 8 doesn't count that as half mended.
-- Rule 8 has to tell a scan's stray spaces from its misread characters. Which are they, if two ways to use the confusions cost the same? "21/x12" can lose its x, or lose its / and read the x as one. Here only one way to each text is looked at, and only six codes for the same span. So where just some of the ways that tie would make it a whole repair, it may or may not count as one. The order of the patterns and confusions can then decide between a change and a tie, as for "10/0 5/18" with DD/MM/YYYY, MM/YYYY and a lost 0.
+- Rule 8 has to tell a scan's stray spaces from its misread characters. Which are they, if two ways to use the confusions cost the same? "21/x12" can lose its x, or lose its / and read the x as one. Here only one way to each text is looked at, and only six codes for the same span. So where just some of the ways that tie would make it a whole repair, it may or may not count as one. That can decide between a change and a tie.
 - Should one tie hold up the numbers around it? Here it does, if they could be joined within the limit, since they're then one stretch. With `#+` and a B that's as likely 8 as 3, nothing in "1O 2O 4B 5O" is mended. Such a row also makes just one close call, which may not have room for a rival to each number.
 - Does reading "1l" as "71" change a digit? Here it doesn't, since it can be seen as a 7 that was lost and an l that was added. So that confusion is accepted, and so is such a change. It's never learned.
 - Should learning try to tell a rewording from a misreading? Here it doesn't, since a figure can have every character misread. So a sample that corrects "dog" to "cat" teaches d for c, o for a and g for t, and a rewritten paragraph teaches many more.
