@@ -88,6 +88,18 @@ const dates = Theme {
   ],
 }
 
+const figures = Theme {
+  fragments: ["1/11", "11/1", "$11.1", "$1", "117", "1,1", "b 11", "a1", "17", " ", " ", " "],
+  confusions: [
+    ("x", ["1", "7", "a", ""]),
+    ("|", ["1", "/", ""]),
+    ("/", ["/1"]),
+    (".", ["1."]),
+    ("", ["1", "/", "."]),
+    (" ", ["", "1", "."]),
+  ],
+}
+
 data Tally {
   scans: Int = 0,
   uncertain: Int = 0,
@@ -180,7 +192,8 @@ fn Theme.compare_at_random(self, seed: u64, edit tally: Tally) {
 test "the package agrees with the model" (seed: u64) {
   set_time_limit(480s)
   var tally = Tally {}
-  each(lowercase, capitals, possessives, amounts, dates).compare_at_random(seed, edit tally)
+  each(lowercase, capitals, possessives, amounts, dates, figures)
+    .compare_at_random(seed, edit tally)
 }
 
 fn Theme.reach_every_outcome(self, seeds: Int) {
@@ -216,6 +229,11 @@ test "so does the one with amounts" {
 test "so does the one with dates" {
   set_time_limit(480s)
   dates.reach_every_outcome(600)
+}
+
+test "so does the one with figures" {
+  set_time_limit(480s)
+  figures.reach_every_outcome(600)
 }
 
 test "a tie that's too long to list doesn't pass for a tie between codes" {

@@ -151,3 +151,43 @@ test "digits with no letter among them are never read as a word" (seed: u64) {
     expect correction.text == scan and correction.close_calls.is_empty()
   }
 }
+
+// No scan here has a 1, or a mark that's read as one. Only a number has a 2, and only a broken
+// piece has an O.
+test "a digit that the scan has no mark for goes only to a broken piece" (seed: u64) {
+  set_time_limit(120s)
+  plain = [("O", "0"), ("|", "/"), (" ", ""), (" ", "/"), ("", "/"), ("", "."), ("/", "")]
+  hosts = [("", ""), (" ", ""), (" ", " "), ("/", "/"), ("2", "2"), ("|", "/"), ("O.", "0.")]
+  var rng = random.new(seed), confusions = List<Confusion>()
+  for (seen, meant) in plain.filter(_ => rng.below(3) > 0) {
+    confusions.push(Confusion { seen, meant, cost: 1 })
+  }
+
+  for (seen, meant) in hosts.filter(_ => rng.below(3) == 0) {
+    at = rng.below(meant.size + 1)
+    confusions.push(Confusion { seen, meant: "{meant[..at]}1{meant[at..]}", cost: 1 })
+  }
+
+  shapes: List<Pattern> = [:code("###"), :code("##/##"), :code("#+.##"), :code("#/#/#+")]
+  corrector = Corrector.new([], shapes.filter(_ => rng.below(3) > 0), confusions, Limits {
+    max_cost: 4,
+    margin: 4,
+  })
+
+  runs = ["2", "22", "O", "3O", "O3"]
+  gaps = [" ", "/", "|", ".", "/ ", "//"]
+  for _ in 0..20 {
+    scan = List.filled_by(3, _ => runs[rng.below(runs.size)] + gaps[rng.below(gaps.size)]).join("")
+    correction = corrector.correct(scan)
+    offered = correction.close_calls.flat_map(call => call.readings.map(reading => reading.text))
+    for text in offered + [correction.text] {
+      figures = text.split_in(ascii_set(" /|."))
+      expect (scan, figures.filter(figure => figure.has('1') and figure.has('2'))) == (scan, [])
+    }
+
+    for step in correction.changes.flat_map(change => change.edits) {
+      nearby = scan[max(step.at - 1, 0)..min(step.at + step.confusion.seen.size + 1, scan.size)]
+      if step.confusion.meant.has('1') { expect nearby.has('O') or nearby.has('3') }
+    }
+  }
+}

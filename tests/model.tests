@@ -131,10 +131,21 @@ fn with_amounts(scan: Str, pieces: [Piece]) -> List<Piece> {
 
 data Use { start: Int, end: Int, seen: Text, meant: Text, cost: Int }
 
+// The offset in `meant` of a digit that has no mark, and the part of the scan where it goes.
+fn Use.lost_digit(self) -> (Int, Int, Int)? {
+  match (@seen[..], @meant[..]) {
+    ("" | " ", "1" | "7") => (0, @start, @end)
+    ("/", "/1") => (1, @end, @end)
+    (".", "1.") => (0, @start, @start)
+    else => none
+  }
+}
+
 // A space at `offset` in a draft's text that may separate terms. It came from `at` in the scan.
 data Split { offset: Int, at: Int }
 
-// `signs` has the offsets in `text` of the signs that stand in the scan as they were printed.
+// `signs` has the offsets in `text` of the signs that stand in the scan as they were printed,
+// `sound` of what's kept from pieces that aren't broken, and `lost` of the digits with no mark.
 data Draft {
   start: Int,
   end: Int,
@@ -144,6 +155,8 @@ data Draft {
   splits: List<Split> = [],
   counts_as: Int? = none,
   signs: List<Int> = [],
+  sound: List<Int> = [],
+  lost: List<Int> = [],
 }
 
 // A half is judged as any text is, so it may be halved in its turn, but only `halvings` times.
@@ -161,6 +174,10 @@ fn World.collect(self, draft: Draft, edit allowed: List<Draft>) {
     kept = @scan[draft.end..draft.end + 1]
     var next = Draft { ..draft, end: draft.end + 1, text: draft.text + kept }
     if is_sign(kept[0]) { next.signs.push(draft.text.size) }
+    if @pieces.any(piece => piece.is_known and piece.start <= draft.end < piece.end) {
+      next.sound.push(draft.text.size)
+    }
+
     @collect(next, edit allowed)
   }
 
@@ -169,6 +186,14 @@ fn World.collect(self, draft: Draft, edit allowed: List<Draft>) {
     use = Use { start: draft.end, end: draft.end + seen.size, seen, meant, cost }
     var next = Draft { ..draft, end: use.end, text: draft.text + meant, cost: draft.cost + cost }
     next.uses.push(use)
+    if use.lost_digit() is some((offset, from, to)) {
+      if not @pieces.any(piece => not piece.is_known and piece.start <= to and from <= piece.end) {
+        continue
+      }
+
+      next.lost.push(draft.text.size + offset)
+    }
+
     for offset, byte in meant.bytes {
       is_inside = @pieces.any(piece => {
         not piece.is_known
@@ -226,6 +251,12 @@ fn World.allows(self, draft: Draft) -> Bool {
   seen = @scan[draft.start..draft.end]
   inside = @inside(draft)
   if seen != seen.trim() { return false }
+
+  lengthens_number = draft.lost.any(lost => draft.sound.any(sound => {
+    draft.text[min(lost, sound)..max(lost, sound) + 1].bytes.all(is_digit)
+  }))
+
+  if lengthens_number { return false }
 
   var number_gaps = List<(Int, Int)>()
   for at in 1..inside.size {
