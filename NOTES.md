@@ -1,7 +1,8 @@
 # Notes
 
 ## Open questions
-- Should a lost digit be put into a number that has nothing broken in or beside it? Here it is, if that makes a date or a code, since it counts as a change to the gap between two numbers. So with DD/MM/YYYY and a lost 1 listed, "15/1/2024" becomes "15/11/2024", with no close call. Forbidding it would also stop a lost 0 from making "15/2/2024" into "15/02/2024".
+- Can one mark stand for two digits, or for a digit and a sign? Here it stands for one character, and the other counts as lost. So neither | for "11" nor | for "/1" is used outside a broken piece.
+- May a lost digit touch a broken piece and also lengthen a number that's joined to it? Here it may not, since rule 9 comes first. So with a lost 1, "REF-l 34" doesn't become "REF-1134", though "REF-l34" does.
 - Should a code that's sound take in a broken piece after it? Here it does, as a known word would. So with `$#+` and no `#+`, "$15 2O" becomes "$1520", with no close call.
 - Should rule 8 hold against a different, cheaper code that takes part of the text? Here it doesn't. With `REF-####` and `@@#+`, "REF-12 OS 20" becomes "REF-12 OS20", though "REF-12OS 20" and "REF-12 05 20" each become "REF-1205 20". A cheaper word that takes part of it wins too.
 - Should a date with several stray spaces, and nothing misread, beat a shorter date? Here cost decides, so with both D/M and DD/MM/YYYY, "31/0 1/202 4" becomes "31/01/202 4".
@@ -20,13 +21,15 @@
 6. A doubtful stretch gets its cheapest believable reading, even one that crosses spaces.
 7. A run of letters never turns into a plain number, or into part of one.
 8. A date or a code that can be mended whole within my limit is never left half mended. Rule 4 comes first, so if "so" is listed, "$11 SO.0S" only becomes "$11 SO.05".
+9. A number never gains a digit that the scan has no mark for.
 
 ## Other rules
 - The cost limit applies to each change by itself, so a page with many mistakes gets as many repairs as a page with one.
 - A number such as 50, 3.14 or 1,000.50 is protected like a known word. Only the gap between two numbers is doubtful.
 - A *piece* is a listed word, a pattern's match, or else a run of letters and digits. It's *broken* unless it's listed, fits a pattern, is a number, or is the s of a possessive.
 - The gap between two numbers is changed if that makes a date or a code with more than digits in it, as in REF-12 34 and 12|05|2024. So is one in a listed word whose letters are there, as in "COVID-1 9". That counts as repairing one broken piece. 10 20 never becomes 1020.
-- Nothing is inserted between two numbers that no space sets apart, except by a change that takes in both. So with a lost 0, "$1O.5 20" is a tie between $10.05 and $10.50, but "$1O.5-20" can only be $10.05.
+- A digit that the scan has no mark for is put in only within a broken piece, or touching one, however the confusion is written. A space is no mark. It never ends up in one run of digits with a digit of a piece that isn't broken.
+- Nothing is inserted between two numbers that no space sets apart, except by a change that takes in both.
 - A word that's listed with a capital, such as London, isn't known without it.
 - Straight and curly apostrophes, and composed and decomposed accents, match each other in the word list. Confusions and patterns match exactly.
 - A reading is believable if it's a listed word or a pattern's match, or several with spaces between them that were put inside a broken piece. So a known word is never split, and a letter is never read as punctuation outside a word or a pattern.

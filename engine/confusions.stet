@@ -1,6 +1,7 @@
 // The caller's confusions, checked and indexed for the search.
 
 import ./digits { DigitEffect, swaps_digits }
+import ./marks { LostDigit, lost_digits }
 import ./rules
 
 // Nothing is free, so that the text as it stands is always its own cheapest reading. The upper
@@ -19,7 +20,7 @@ DigitSwap is Shown {
   }
 }
 
-pub data Entry { confusion: Confusion, effect: DigitEffect }
+pub data Entry { confusion: Confusion, effect: DigitEffect, lost: List<LostDigit> }
 
 pub type Table {
   pub readonly entries: List<Entry>,
@@ -37,7 +38,8 @@ pub fn Table.new(confusions: [Confusion]) -> Table fails DigitSwap {
     if seen == meant { continue }
 
     id = table.entries.size
-    table.entries.push(Entry { confusion, effect: DigitEffect.of(seen, meant) })
+    effect = DigitEffect.of(seen, meant)
+    table.entries.push(Entry { confusion, effect, lost: lost_digits(seen, meant) })
     if seen.is_empty() { table.insertions.push(id) } else { table.by_first_byte[seen[0]].push(id) }
   }
 

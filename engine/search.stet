@@ -10,7 +10,7 @@ import ./digits { DigitEffect }
 import ./lexicon { Lexicon, Spot }
 import ./limits { Allowance, ReadingCount }
 import ./pieces { Piece }
-import ./spans { Kinds, Span }
+import ./spans { Kinds, Run, Span }
 import ./terms { Term }
 import ./trie { Trie }
 
@@ -19,7 +19,14 @@ pub data Candidate { change: Change, repaired: Int }
 
 // Everything that decides how a partial reading can go on. Only the cheapest few readings of each
 // state are followed, so a rule that looked at anything else could lose the best one.
-data State { at: Size, term: Term, must_reach: Int, effect: DigitEffect, kinds: Kinds }
+data State {
+  at: Size,
+  term: Term,
+  must_reach: Int,
+  effect: DigitEffect,
+  kinds: Kinds,
+  run: Run = :neither,
+}
 
 // A partial reading. `text` is its node in `Search.texts`, and `last_edit` is in `Search.trail`.
 // `turn` numbers the labels in the order that they're queued.
@@ -100,7 +107,8 @@ fn Search.keep_character(edit self, span: Span, label: Label) {
   (_, size) = @scan.bytes.decode_char(at) else return
   kept = @scan[at..at + size]
   if not @follow(span, label.state, kept, kept, _ => false) { return }
-  @enqueue(Label { ..label, state: State { ..label.state, at: at + size } }, kept)
+  run = span.run_after(label.state.run, at, kept, kept, []) else return
+  @enqueue(Label { ..label, state: State { ..label.state, at: at + size, run } }, kept)
 }
 
 fn Search.use_confusion(edit self, span: Span, label: Label, entry: Size) {
@@ -122,9 +130,11 @@ fn Search.use_confusion(edit self, span: Span, label: Label, entry: Size) {
   effect = label.state.effect.plus(listed.entries[entry].effect)
   if not effect.is_safe() { return }
   must_reach = max(label.state.must_reach, span.reach_for(at, confusion) else return)
+  lost = listed.entries[entry].lost
+  run = span.run_after(label.state.run, at, confusion.seen, confusion.meant, lost) else return
 
   @trail.push(TrailEdit { at, entry, previous: label.last_edit })
-  state = State { ..label.state, at: at + confusion.seen.size, must_reach, effect }
+  state = State { ..label.state, at: at + confusion.seen.size, must_reach, effect, run }
   cost = label.cost + confusion.cost
   @enqueue(Label { ..label, state, cost, last_edit: @trail.size - 1 }, confusion.meant)
 }

@@ -2,6 +2,7 @@
 
 import unicode
 import ./confusions { Confusion }
+import ./marks { LostDigit }
 import ./pieces { Piece }
 import ./terms { Term }
 
@@ -72,7 +73,7 @@ pub fn Span.reach_for(self, at: Size, confusion: Confusion) -> Int? {
 
   // Anything between two numbers may be changed in joining them. But the | of 31/O1/202| needs no
   // such excuse, so a number after it isn't drawn in. An insertion does draw in one that no space
-  // sets apart, or A-72-1 could be read as A-72-7 with a stray -1.
+  // sets apart, or A-72-1 could be read as A-72-B with a stray -1.
   after = @count_ending_before(at + 1)
   if @follows_number(after) and at + confusion.seen.size <= @pieces[after].start {
     joined = @pieces[after].end
@@ -118,11 +119,50 @@ pub fn Span.may_split(self, at: Size, confusion: Confusion, offset: Int) -> Bool
     and (end < piece.end or (end == piece.end and offset < confusion.meant.size - 1))
 }
 
+// What the run of digits at the end of a reading holds: a digit of a piece that isn't broken, a
+// digit that the scan has no mark for, or neither.
+pub type Run = neither | sound | lost
+
+// Returns the run after `seen`, at `at`, is read as `text`, or none if that invents a digit. A lost
+// digit has to touch a broken piece, and mustn't lengthen a number that's joined to that piece.
+pub fn Span.run_after(self, run: Run, at: Size, seen: Str, text: Str, lost: [LostDigit]) -> Run? {
+  if not lost.all(digit => @touches_broken(at + digit.start, at + digit.end)) { return none }
+
+  var now = run
+  for (offset, c) in unicode.char_indices(text) {
+    if not unicode.is_digit(c) {
+      now = :neither
+    } else if lost.any(digit => digit.offset == offset) {
+      if now == :sound { return none }
+      now = :lost
+    } else if now != :sound and @has_sound(c, at, seen) {
+      if now == :lost { return none }
+      now = :sound
+    }
+  }
+
+  now
+}
+
+// Whether `seen`, at `at`, has this digit in a piece that isn't broken.
+fn Span.has_sound(self, digit: Char, at: Size, seen: Str) -> Bool {
+  unicode.char_indices(seen)
+    .any(((offset, c)) => { c == digit and not @touches_broken(at + offset, at + offset) })
+}
+
+fn Span.touches_broken(self, start: Int, end: Int) -> Bool {
+  @touches(start, end, piece => piece.is_broken())
+}
+
 // Whether bytes `start..end` of the scan overlap or touch a piece that has a run of letters alone.
 pub fn Span.touches_letter_run(self, start: Size, end: Size) -> Bool {
+  @touches(start, end, piece => piece.has_letter_run)
+}
+
+fn Span.touches(self, start: Int, end: Int, is_wanted: fn(Piece) -> Bool) -> Bool {
   for piece in @pieces[@count_ending_before(start)..] {
     if piece.start > end { break }
-    if piece.has_letter_run { return true }
+    if is_wanted(piece) { return true }
   }
 
   false

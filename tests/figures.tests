@@ -55,7 +55,8 @@ test "nor by a confusion that's written another way" {
 test "nor by way of a broken piece that the number is joined to" {
   setup = Setup {
     patterns: [:code("INV-####")],
-    more_costs: [("", "-", 1), ("", "0", 1), (" ", "1", 1)],
+    more_costs: [("", "-", 1), ("", "0", 6), (" ", "1", 6)],
+    max_cost: 13,
   }
 
   scan = each("INV 123", "INV-l 23", "INV-23 l")

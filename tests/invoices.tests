@@ -222,10 +222,12 @@ test "a misread sign at the end is mended, whatever comes after it" {
   expect setup.answer("31/O1/202|{after}") == "31/01/2021{after} [4]"
 }
 
-test "a number further on doesn't settle a tie over where a digit was lost" {
-  setup = Setup { plain: [], more_costs: [("", "0", 3)], margin: 0 }
+test "a number further on doesn't settle a tie over where a character was lost" {
+  setup = Setup { plain: [], more_costs: [("", "0", 3), ("", "X", 3)], margin: 0 }
   after = each("", " paid", " 20", "\n20")
-  expect setup.answer("$1O.5{after}") == "$1O.5{after} tied: $10.05 or $10.50"
+  expect setup.answer("$1O.5{after}") == "$1O.5{after}"
+  expect Setup { ..setup, amount: "$#+.[#X][#X]" }.answer("$1O.5{after}")
+    == "$1O.5{after} tied: $10.5X or $10.X5"
 }
 
 // A value as it was printed, and as it was scanned with either kind of mistake and with both.
@@ -306,20 +308,22 @@ test "nor is one whose parts fit shorter patterns" (seed: u64) {
   }
 }
 
-fn with_lost_zeros(pattern: Pattern, zero_cost: Cost, limits: Limits) -> Corrector {
-  costs: List<(Str, Str, Cost)> = [("O", "0", 2), (" ", "", 1), ("", "0", zero_cost)]
+fn with_lost(lost: Str, lost_cost: Cost, pattern: Pattern, limits: Limits) -> Corrector {
+  costs: List<(Str, Str, Cost)> = [("O", "0", 2), (" ", "", 1), ("", lost, lost_cost)]
   confusions = costs.map(((seen, meant, cost)) => Confusion { seen, meant, cost })
   Corrector.new([], [pattern], confusions, limits)
 }
 
 test "a wider margin doesn't put the cheapest reading out of the running" {
-  corrector = with_lost_zeros(:date("MM/YYYY"), 2, Limits { max_cost: 9, margin: each(0, 3) })
+  corrector = with_lost("0", 2, :date("MM/YYYY"), Limits { max_cost: 9, margin: each(0, 3) })
   expect corrector.correct("10/20 1 8").text == "10/2018"
 }
 
 test "a tie is left alone, however many readings a close call may list" {
   limits = Limits { max_cost: 8, margin: 2, max_readings: each(30, 5, 2) }
-  correction = with_lost_zeros(:code("#+.##"), 1, limits).correct("1O .0   5")
+  expect with_lost("0", 1, :code("#+.##"), limits).correct("1O .0   5").text == "10.05"
+
+  correction = with_lost("X", 1, :code("#[#X]+.[#X][#X]"), limits).correct("1O .0   5")
   expect correction.text == "1O .0   5"
   expect correction.close_calls.map(call => call.outcome) == [:tied]
 }
