@@ -10,6 +10,7 @@ data Theme {
   fragments: List<Str>,
   max_fragments: Int = 3,
   mistakes: Int = 3,
+  dearest: Int = 3,
   confusions: List<(Str, List<Str>)>,
 }
 
@@ -100,18 +101,24 @@ const figures = Theme {
   ],
 }
 
-data Tally {
-  scans: Int = 0,
-  uncertain: Int = 0,
-  changes: Int = 0,
-  across_spaces: Int = 0,
-  ties: Int = 0,
-  near_misses: Int = 0,
+// Any of these marks may be a sign, a digit or nothing, so many ways to one text cost the same.
+const equal_ways = Theme {
+  fragments: ["1/1", "21/2", "1/11", "$11.1"],
+  max_fragments: 1,
+  mistakes: 4,
+  dearest: 1,
+  confusions: [
+    ("x", ["/", "1", "a", ""]),
+    ("|", ["/", "1", ".", ""]),
+    ("/", ["1", ""]),
+    (" ", ["", "/"]),
+    ("", ["/"]),
+  ],
 }
 
-fn Tally.add(edit self, correction: Correction, is_uncertain: Bool) {
-  @scans += 1
-  @uncertain += Int(is_uncertain)
+data Tally { changes: Int = 0, across_spaces: Int = 0, ties: Int = 0, near_misses: Int = 0 }
+
+fn Tally.add(edit self, correction: Correction) {
   @changes += correction.changes.size
   @across_spaces += correction.changes.count(change => change.seen.has(' '))
   @ties += correction.close_calls.count(call => call.outcome == :tied)
@@ -172,7 +179,7 @@ fn Theme.compare_at_random(self, seed: u64, edit tally: Tally) {
   for (seen, meanings) in @confusions {
     for meant in meanings {
       if rng.below(5) < 2 {
-        confusions.push(Confusion { seen, meant, cost: 1 + rng.below(3) })
+        confusions.push(Confusion { seen, meant, cost: 1 + rng.below(@dearest) })
       }
     }
   }
@@ -182,17 +189,16 @@ fn Theme.compare_at_random(self, seed: u64, edit tally: Tally) {
   for _ in 0..5 {
     scan = @some_scan(confusions, edit rng)
     correction = corrector.correct(scan)
-    answers = model.answers_for(scan, confusions, limits)
-    differences = answers.map(stretches => difference(correction, stretches, scan, limits))
-    expect (scan, if differences.has(none) { none } else { differences[0] }) == (scan, none)
-    tally.add(correction, is_uncertain: answers.size > 1)
+    stretches = model.stretches_of(scan, confusions, limits)
+    expect (scan, difference(correction, stretches, scan, limits)) == (scan, none)
+    tally.add(correction)
   }
 }
 
 test "the package agrees with the model" (seed: u64) {
   set_time_limit(480s)
   var tally = Tally {}
-  each(lowercase, capitals, possessives, amounts, dates, figures)
+  each(lowercase, capitals, possessives, amounts, dates, figures, equal_ways)
     .compare_at_random(seed, edit tally)
 }
 
@@ -203,7 +209,6 @@ fn Theme.reach_every_outcome(self, seeds: Int) {
     and tally.across_spaces > 20
     and tally.ties > 50
     and tally.near_misses > 20
-  expect tally.uncertain * 100 < tally.scans
 }
 
 test "the comparison reaches every kind of outcome" {
@@ -234,6 +239,11 @@ test "so does the one with dates" {
 test "so does the one with figures" {
   set_time_limit(480s)
   figures.reach_every_outcome(600)
+}
+
+test "so does the one with equal ways to a text" {
+  set_time_limit(480s)
+  equal_ways.reach_every_outcome(600)
 }
 
 test "a tie that's too long to list doesn't pass for a tie between codes" {

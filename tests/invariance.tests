@@ -91,3 +91,21 @@ test "the margin and max_readings say only what's reported" (seed: u64) {
     expect (scan, decisions(wordy, scan)) == (scan, decisions(terse, scan))
   }
 }
+
+test "the order of the confusions makes no difference" (seed: u64) {
+  set_time_limit(120s)
+  var rng = random.new(seed), scanner = Scanner.at_random(edit rng)
+
+  // These give several ways to one text at the same cost.
+  for (seen, meant) in [("x", "/"), ("x", "."), ("x", ""), ("|", "/"), ("|", "")] {
+    scanner.confusions.push(Confusion { seen, meant, cost: 1 })
+  }
+
+  listed = scanner.corrector()
+  rng.shuffle(edit scanner.confusions)
+  shuffled = scanner.corrector()
+  for _ in 0..40 {
+    scan = scanner.some_scan(edit rng)
+    expect (scan, decisions(shuffled, scan)) == (scan, decisions(listed, scan))
+  }
+}

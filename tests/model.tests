@@ -406,11 +406,13 @@ fn World.mends_each_kind(self, draft: Draft, between_digits: Bool) -> Bool {
     .all(half => half != @scan[draft.start..draft.end] and @mends(half, draft))
 }
 
-// Whether the cheapest code for a span would be mended with either kind of mistake alone, and
-// isn't complete before a gap that it changes.
+// Whether one of the few cheapest codes for a span would be mended with either kind of mistake
+// alone, and isn't complete before a gap that it changes.
 fn World.is_whole_repair(self, draft: Draft, codes: [Draft]) -> Bool {
   same_start = codes.filter(other => other.start == draft.start)
-  same_start.all(other => other.end != draft.end or other.cost >= draft.cost)
+  rivals = same_start.filter(other => other.end == draft.end and other.cost <= draft.cost)
+  rivals.all(other => other.cost == draft.cost)
+    and Set.of(rivals.map(other => other.text)).size <= max_tied_codes
     and [false, true].any(between_digits => {
       gaps = draft.uses.filter(use => between_digits or use.seen.has(' '))
       is_complete_sooner = same_start.any(other => {
@@ -453,41 +455,17 @@ fn World.promoted(self, every_way: [Draft], wholes: [Draft]) -> List<Draft> {
 // A stretch, with all the different readings that repair the most, cheapest first.
 pub data Stretch { start: Int, end: Int, readings: List<Ranked> }
 
-// Whether the package is sure to see this whole repair. It follows one of the cheapest ways to each
-// text, and only so many codes for a span, so it may miss one that ties with a way that
-// isn't whole. NOTES.md has this as an open question.
-fn is_certain(whole: Draft, wholes: [Draft], codes: [Draft]) -> Bool {
-  rivals = codes.filter(other => {
-    (other.start, other.end) == (whole.start, whole.end) and other.cost <= whole.cost
-  })
-
-  is_listed = Set.of(rivals.map(other => other.text)).size <= max_tied_codes
-  rivals.all(other => wholes.has(other) or (is_listed and other.text != whole.text))
-}
-
-// Returns the stretches of each right answer. There's only one, unless a whole repair is uncertain,
-// and the first counts them all as whole.
-pub fn answers_for(scan: Str, confusions: [Confusion], limits: Limits) -> List<List<Stretch>> {
-  world = World { scan, pieces: pieces_of(scan), confusions, limits }
-  every_way = world.drafts()
-  codes = codes_among(every_way)
-  wholes = world.whole_repairs(codes)
-
-  var choices: List<List<Draft>> = [[]]
-  for same_span in wholes.chunks_by(whole => (whole.start, whole.end)) {
-    with_it = choices.map(chosen => chosen + same_span)
-    is_seen = same_span.any(whole => is_certain(whole, wholes, codes))
-    choices = if is_seen { with_it } else { with_it + choices }
-  }
-
-  choices.map(chosen => world.stretches(every_way, chosen))
-}
-
 fn Draft.is_part_of(self, whole: Draft) -> Bool {
   whole.start <= @start and @end <= whole.end and @end - @start < whole.end - whole.start
 }
 
-fn World.stretches(self, every_way: [Draft], wholes: [Draft]) -> List<Stretch> {
+pub fn stretches_of(scan: Str, confusions: [Confusion], limits: Limits) -> List<Stretch> {
+  World { scan, pieces: pieces_of(scan), confusions, limits }.stretches()
+}
+
+fn World.stretches(self) -> List<Stretch> {
+  every_way = @drafts()
+  wholes = @whole_repairs(codes_among(every_way))
   drafts = @promoted(every_way, wholes)
   var stretches = List<Stretch>()
   for draft in drafts {
