@@ -7,7 +7,6 @@
 - Should rule 8 hold against a different, cheaper code that takes part of the text? Here it doesn't. With `REF-####` and `@@#+`, "REF-12 OS 20" becomes "REF-12 OS20", though "REF-12OS 20" and "REF-12 05 20" each become "REF-1205 20". A cheaper word that takes part of it wins too.
 - Should a date with several stray spaces, and nothing misread, beat a shorter date? Here cost decides, so with both D/M and DD/MM/YYYY, "31/0 1/202 4" becomes "31/01/202 4".
 - Should a stray space between a code's sign and its first digit be closed? Here it isn't, since "REF- 1234" and "$ 483.00" have nothing broken in them. So with `#+`, "REF- l234" becomes "REF- 1234", and rule 8 doesn't count that as half mended.
-- Rule 8 has to tell a scan's stray spaces from its misread characters. Which are they, if two ways to use the confusions cost the same? "21/x12" can lose its x, or lose its / and read the x as one. Here only one way to each text is looked at, and only six codes for the same span. So where just some of the ways that tie would make it a whole repair, it may or may not count as one. That can decide between a change and a tie.
 - Should one tie hold up the numbers around it? Here it does, if they could be joined within the limit, since they're then one stretch. With `#+` and a B that's as likely 8 as 3, nothing in "1O 2O 4B 5O" is mended. Such a row also makes just one close call, which may not have room for a rival to each number.
 - Does reading "1l" as "71" change a digit? Here it doesn't, since it can be seen as a 7 that was lost and an l that was added. So that confusion is accepted, and so is such a change. It's never learned.
 - Should learning try to tell a rewording from a misreading? Here it doesn't, since a figure can have every character misread. So a sample that corrects "dog" to "cat" teaches d for c, o for a and g for t, and a rewritten paragraph teaches many more.
@@ -22,6 +21,7 @@
 7. A run of letters never turns into a plain number, or into part of one.
 8. A date or a code that can be mended whole within my limit is never left half mended. Rule 4 comes first, so if "so" is listed, "$11 SO.0S" only becomes "$11 SO.05".
 9. A number never gains a digit that the scan has no mark for.
+10. The order in which I list my confusions never changes the corrected text, or which stretches are tied.
 
 ## Other rules
 - The cost limit applies to each change by itself, so a page with many mistakes gets as many repairs as a page with one.
@@ -43,7 +43,8 @@
 - A change crosses a line break only by a confusion that lists it, such as "-\n" for nothing.
 - A *stretch* is the text that overlapping changes compete for. The readings that repair the most broken pieces come first, and cost decides among those. Only they can make a close call, and a tie leaves the whole stretch alone.
 - A date or a code *can be mended whole* if, where it stands, it would be with only its stray spaces, and also with only its misread characters. It then counts as one repair more than any reading of its parts. The spaces and misread signs between its digits may be taken as the first kind instead, so 31|O1|2024 and "R EF-12 05" are mended whole too.
-- A tie among whole repairs is still a tie. But if one kind of mistake alone would make a tie among more than five codes, it doesn't count as one that can be mended whole.
+- Where several ways to use the confusions reach one reading at its lowest cost, it's a whole repair if any of them makes it one. So "29|x02" becomes "29/02", whichever mark is stray.
+- A tie among whole repairs is still a tie. But if more than five codes tie as the cheapest for the same text, none of them is a whole repair. Nor is one for which either kind of mistake alone would make a tie among more than five codes.
 - A code is *complete* without the numbers after it if that's at least as cheap a way to read the text up to there. So "REF-l234 5" doesn't drop its l to make room for the 5.
 - Two ways to reach the same text are one reading, at the lower cost. A reading over the limit never makes a close call.
 - A confusion that changes nothing is ignored.

@@ -31,10 +31,15 @@ pub type Table {
 pub fn Table.new(confusions: [Confusion]) -> Table fails DigitSwap {
   claim fails == confusions.any(each => not rules.only_adds_or_drops_digits(each.seen, each.meant))
 
-  var table = Table { entries: [], insertions: [], by_first_byte: List.filled(256, List<Size>()) }
-  for confusion in confusions {
-    Confusion { seen, meant, .. } = confusion
+  for Confusion { seen, meant, .. } in confusions {
     if swaps_digits(seen, meant) { fail DigitSwap { seen, meant } }
+  }
+
+  // Where the search has room for only some of the readings that tie, it takes the first. So
+  // they're sorted, or the caller's order would choose.
+  var table = Table { entries: [], insertions: [], by_first_byte: List.filled(256, List<Size>()) }
+  for confusion in confusions.sorted_by(each => (each.meant[..], each.seen[..], each.cost)) {
+    Confusion { seen, meant, .. } = confusion
     if seen == meant { continue }
 
     id = table.entries.size

@@ -5,7 +5,7 @@
 
 import unicode
 import ./changes { Change, Edit }
-import ./confusions { Table }
+import ./confusions { Confusion, Table }
 import ./digits { DigitEffect }
 import ./lexicon { Lexicon, Spot }
 import ./limits { Allowance, ReadingCount }
@@ -15,7 +15,8 @@ import ./terms { Term }
 import ./trie { Trie }
 
 // `repaired` counts the broken pieces that the change covers. The module wholes may raise it.
-pub data Candidate { change: Change, repaired: Int }
+// `is_only_way` is true if it's sure that no other edits give the same reading.
+pub data Candidate { change: Change, repaired: Int, is_only_way: Bool = false }
 
 // Everything that decides how a partial reading can go on. Only the cheapest few readings of each
 // state are followed, so a rule that looked at anything else could lose the best one.
@@ -32,7 +33,10 @@ data State {
 // `turn` numbers the labels in the order that they're queued.
 data Label { state: State, text: Size, cost: Int, last_edit: Size?, turn: Int = 0 }
 
-data TrailEdit { at: Size, entry: Size, previous: Size? }
+// A use of the confusion at `entry`, on a reading that had this `text` and `cost` until then.
+data Use { at: Size, entry: Size, text: Size, cost: Int }
+
+data TrailEdit { use: Use, previous: Size? }
 
 // The inputs, and working space that's reused from one start to the next.
 pub type Search {
@@ -69,33 +73,85 @@ pub fn Search.new(
 // others.
 pub fn Search.candidates_from(edit self, start: Size) -> List<Candidate> {
   span = Span.starting_at(@scan, @pieces, start) else return []
-  @texts.clear()
-  @trail.clear()
+  @begin_at(start)
   @followed.clear()
   @offered.clear()
 
   var found = List<Candidate>()
-  first = State { at: start, term: Term {}, must_reach: 0, effect: DigitEffect {}, kinds: Kinds {} }
-  @queue.push(Label { state: first, text: trie.root, cost: 0, last_edit: none }, comes_first)
   while @queue.pop(comes_first) is some(label) {
     state = label.state
     if not @followed.admit(state, label.text, @max_readings) { continue }
 
-    if state.term.may_end(@lexicon) and state.at >= state.must_reach {
-      repaired = span.repaired_up_to(state.at, state.kinds, state.term)
-      group = (state.at, state.kinds.has_non_digit, state.term.has_code())
-      if repaired > 0 and @offered.admit(group, label.text, @max_readings) {
-        change = Change.of(@scan, start, state.at, @edits_of(label))
-        found.push(Candidate { change, repaired })
-      }
+    repaired = @repaired_at(span, state)
+    group = (state.at, state.kinds.has_non_digit, state.term.has_code())
+    if repaired > 0 and @offered.admit(group, label.text, @max_readings) {
+      found.push(Candidate { change: @change_of(start, label), repaired })
     }
 
-    @keep_character(span, label)
-    listed = @listed
-    listed.each_match(@scan[state.at..], entry => @use_confusion(span, label, entry))
+    @go_on(span, label)
   }
 
+  is_only_way = not @followed.has_refused and not @offered.has_refused
+  for edit candidate in found { candidate.is_only_way = is_only_way }
   found
+}
+
+// Whether `is_wanted` accepts the candidate's change, or another way to its reading at its cost. Of
+// ways that differ only in confusions that don't matter to it, it's asked about just one.
+pub fn Search.has_way(
+  edit self,
+  candidate: Candidate,
+  matters: fn(Confusion) -> Bool,
+  is_wanted: fn(Change) -> Bool,
+) -> Bool {
+  change = candidate.change
+  if is_wanted(change) { return true }
+  not candidate.is_only_way
+    and @ways_to(change, matters).any(way => way != change and is_wanted(way))
+}
+
+fn Search.ways_to(edit self, change: Change, matters: fn(Confusion) -> Bool) -> List<Change> {
+  span = Span.starting_at(@scan, @pieces, change.start) else return []
+  @begin_at(change.start)
+
+  // The trie has nothing else yet, so the nodes up to this one are the reading's prefixes.
+  goal = @texts.extend(trie.root, change.reading)
+
+  var ways = List<Change>(), finished = Set<List<Use>>()
+  var cheapest = Map<(State, Size), Int>(), followed = Set<(State, Size, List<Use>)>()
+  while @queue.pop(comes_first) is some(label) {
+    Label { state, text, cost, .. } = label
+    if text > goal or state.at > change.end or cost > change.cost { continue }
+    if cheapest.get_or_insert((state, text), cost) < cost { continue }
+
+    uses = @uses_of(label).filter(use => matters(@listed.entries[use.entry].confusion))
+    if not followed.add((state, text, uses)) { continue }
+
+    is_done = text == goal and state.at == change.end and @repaired_at(span, state) > 0
+    if is_done and finished.add(uses) { ways.push(@change_of(change.start, label)) }
+    @go_on(span, label)
+  }
+
+  ways
+}
+
+fn Search.begin_at(edit self, start: Size) {
+  @texts.clear()
+  @trail.clear()
+  first = State { at: start, term: Term {}, must_reach: 0, effect: DigitEffect {}, kinds: Kinds {} }
+  @queue.push(Label { state: first, text: trie.root, cost: 0, last_edit: none }, comes_first)
+}
+
+// Counts the broken pieces that a change would repair by ending in this state. It's 0 if none can.
+fn Search.repaired_at(self, span: Span, state: State) -> Int {
+  if not state.term.may_end(@lexicon) or state.at < state.must_reach { return 0 }
+  span.repaired_up_to(state.at, state.kinds, state.term)
+}
+
+fn Search.go_on(edit self, span: Span, label: Label) {
+  @keep_character(span, label)
+  listed = @listed
+  listed.each_match(@scan[label.state.at..], entry => @use_confusion(span, label, entry))
 }
 
 // Of two ways to one text, only the first is followed. So equal costs take turns, or whatever else
@@ -133,7 +189,8 @@ fn Search.use_confusion(edit self, span: Span, label: Label, entry: Size) {
   lost = listed.entries[entry].lost
   run = span.run_after(label.state.run, at, confusion.seen, confusion.meant, lost) else return
 
-  @trail.push(TrailEdit { at, entry, previous: label.last_edit })
+  use = Use { at, entry, text: label.text, cost: label.cost }
+  @trail.push(TrailEdit { use, previous: label.last_edit })
   state = State { ..label.state, at: at + confusion.seen.size, must_reach, effect, run }
   cost = label.cost + confusion.cost
   @enqueue(Label { ..label, state, cost, last_edit: @trail.size - 1 }, confusion.meant)
@@ -185,16 +242,21 @@ fn Search.enqueue(edit self, take label: Label, text: Str) {
   }
 }
 
-fn Search.edits_of(self, label: Label) -> List<Edit> {
-  var edits = List<Edit>(), next = label.last_edit
+fn Search.change_of(self, start: Size, label: Label) -> Change {
+  edits =
+    @uses_of(label).map(use => Edit { at: use.at, confusion: @listed.entries[use.entry].confusion })
+  Change.of(@scan, start, label.state.at, edits)
+}
+
+fn Search.uses_of(self, label: Label) -> List<Use> {
+  var uses = List<Use>(), next = label.last_edit
   while next is some(position) {
-    step = @trail[position]
-    edits.push(Edit { at: step.at, confusion: @listed.entries[step.entry].confusion })
-    next = step.previous
+    uses.push(@trail[position].use)
+    next = @trail[position].previous
   }
 
-  edits.reverse()
-  edits
+  uses.reverse()
+  uses
 }
 
 // Admits the first few different texts that come for each key. Keys are numbered so that each is
@@ -202,6 +264,7 @@ fn Search.edits_of(self, label: Label) -> List<Edit> {
 type Quota<K: Key + Copy + Owned> {
   admitted: Set<(Size, Size)> = Set(),
   shares: Map<K, Share> = Map(),
+  has_refused: Bool = false,
 }
 
 data Share { id: Size, count: Int = 0 }
@@ -209,7 +272,11 @@ data Share { id: Size, count: Int = 0 }
 fn Quota.admit(edit self, key: K, text: Size, limit: Int) -> Bool {
   fresh = Share { id: @shares.size }
   edit share = @shares.get_or_insert(key, fresh)
-  if share.count == limit or not @admitted.add((share.id, text)) { return false }
+  if share.count == limit or not @admitted.add((share.id, text)) {
+    @has_refused = true
+    return false
+  }
+
   share.count += 1
   true
 }
@@ -217,4 +284,5 @@ fn Quota.admit(edit self, key: K, text: Size, limit: Int) -> Bool {
 fn Quota.clear(edit self) {
   @admitted.clear()
   @shares.clear()
+  @has_refused = false
 }

@@ -6,14 +6,15 @@
 
 import ./changes { Change, apply }
 import ./confusions { Table }
-import ./halves { Gaps, edits_a_gap, halves_of, has_space }
+import ./halves { Gaps, edits_a_gap, halves_of, has_space, is_at_gap }
 import ./lexicon { Lexicon }
 import ./limits { Allowance, ReadingCount }
 import ./pieces { Piece, find_pieces, is_digits }
 import ./search { Candidate, Search }
 import ./stretches { Plan, Stretch }
 
-// A tie among more codes than this doesn't count as mended, since any of the rest might not be one.
+// A tie among more codes than this is no whole repair, and doesn't count as mended. The search may
+// have left some out, and any of those could change the answer.
 const max_tied_codes = 5
 
 // How many readings of a span a judgment looks at.
@@ -105,19 +106,30 @@ fn Judge.promote(self, edit stretch: Stretch, whole: Whole) {
 
 // The candidates all have the same start.
 fn Judge.longest_whole_repair(self, candidates: [Candidate]) -> Change? {
-  if not candidates.any(candidate => edits_a_gap(candidate.change)) { return none }
+  if candidates.all(each => each.is_only_way and not edits_a_gap(each.change)) { return none }
 
-  codes = candidates.map(candidate => candidate.change).filter(change => @has_code(change.reading))
-  codes.sorted_by(code => -code.end).first_where(code => @is_whole_repair(code, codes))
+  codes = candidates.filter(candidate => @has_code(candidate.change.reading))
+  longest_first = codes.sorted_by(code => (-code.change.end, code.change.reading[..]))
+  longest_first.first_where(code => @is_whole_repair(code, codes))?.change
 }
 
-// Whether this is the cheapest code for its span, has two kinds of mistake, and would be mended
-// with either kind alone.
-fn Judge.is_whole_repair(self, code: Change, codes: [Change]) -> Bool {
-  if codes.any(other => other.end == code.end and other.cost < code.cost) { return false }
+// Whether this is one of the few cheapest codes for its span, and some way to it mends it whole.
+fn Judge.is_whole_repair(self, code: Candidate, codes: [Candidate]) -> Bool {
+  Change { end, cost, .. } = code.change
+  var tied = Set<Str>()
+  for Candidate { change, .. } in codes {
+    if change.end == end and change.cost < cost { return false }
+    if change.end == end and change.cost == cost { tied.add(change.reading) }
+  }
 
+  var search = @search()
+  tied.size <= max_tied_codes and search.has_way(code, is_at_gap, way => @mends_whole(way, codes))
+}
+
+// Whether these edits undo two kinds of mistake, and the code would be mended with either alone.
+fn Judge.mends_whole(self, code: Change, codes: [Candidate]) -> Bool {
   Gaps.all.any(gaps => {
-    if codes.any(shorter => overruns(code, shorter, gaps)) { return false }
+    if codes.any(shorter => overruns(code, shorter.change, gaps)) { return false }
     halves = halves_of(code, gaps)
     not halves.has(code.seen) and halves.all(half => @would_mend(half, code))
   })

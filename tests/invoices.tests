@@ -168,6 +168,19 @@ test "two whole repairs are still each other's rivals" {
   ) == "1 5 Jan 2021 [7] corrected: 1 5 Jan 2021 or 15 Jan 2021"
 }
 
+test "up to five codes may tie as whole repairs" {
+  signs = ["/", "-", ":", ";", "+", "="]
+  count = each(5, 6)
+  setup = Setup {
+    more_patterns: [:code("##[/:;+=-]##")],
+    more_costs: signs[..count].map(sign => ("|", sign, 1)),
+    margin: 0,
+  }
+
+  // With more, the parts are mended by themselves.
+  expect setup.corrector().correct("12|3O").text == if count == 5 { "12|3O" } else { "12|30" }
+}
+
 test "a cheaper word doesn't hide a tie between whole repairs, however few readings are listed" {
   confusions = [("|", "O"), ("|", "1"), ("|", "7"), (" ", "")].map(((seen, meant)) => Confusion {
     seen,
