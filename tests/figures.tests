@@ -75,3 +75,74 @@ test "a mark is still read as a digit" {
   expect dates_with([("/|", "/1", 2)]).answer("15/|2/2024") == "15/12/2024 [2]"
   expect dates_with([(" |", "1", 2)]).answer("15/ |2/2024") == "15/12/2024 [2]"
 }
+
+const prices_and_weights: List<Pattern> = [:code("$#+"), :code("#+KG")]
+
+test "a misread character doesn't run a price and a quantity together" {
+  with_plain = Setup { patterns: prices_and_weights + [:code("#+")] }
+  expect with_plain.answer("$15 lO") == "$15 lO"
+  expect with_plain.answer("lO 15KG") == "lO 15KG"
+  expect with_plain.answer("$1S 2O") == "$15 20 [2] [2]"
+
+  without = Setup { patterns: prices_and_weights }
+  expect without.answer("$15 2O") == "$15 2O"
+  expect without.answer("2O 15KG") == "2O 15KG"
+  expect without.answer("$1S 2O") == "$15 2O [2]"
+}
+
+test "a space is closed only if it could be with nothing misread" {
+  setup = Setup { patterns: [:code("$#+(.##)?")] }
+  expect setup.answer("$15 20.00") == "$15 20.00"
+  expect setup.answer("$15 2O.00") == "$15 2O.00"
+  expect setup.answer("$15.0 0") == "$15.00 [5]"
+  expect setup.answer("$15.0 O") == "$15.00 [7]"
+}
+
+test "a stray space in a date or a code is still closed" {
+  setup = Setup { patterns: [:date("DD/MM/YYYY"), :code("REF-####"), :code("$#+.##"), :code("#+")] }
+
+  expect setup.answer("31/01/202 O") == "31/01/2020 [7]"
+  expect setup.answer("REF-12 O5") == "REF-1205 [7]"
+  expect setup.answer("$11 5O.O5") == "$1150.05 [9]"
+  expect Setup { ..setup, more_costs: [("-\n", "", 1)] }.answer("REF-1O-\n24") == "REF-1024 [3]"
+  expect Setup { ..setup, more_costs: [("", "1", 1)] }.answer("15/l/20 24") == "15/11/2024 [8]"
+}
+
+test "figures aren't run together by a confusion that's written another way" {
+  (seen, meant) = each((" 2O", "20"), ("5 ", "5"), (" ", "."), (" 2", "2 "))
+  setup = Setup { patterns: [:code("$#+(.##)?")], more_costs: [(seen, meant, 1), ("", " ", 9)] }
+  expect setup.answer("$15 2O") == "$15 2O"
+}
+
+test "nor across a point, or a line break" {
+  setup = Setup { patterns: [:code("$#+(.##)?")], more_costs: [("\n", "", 1)] }
+  scan = each("$15. 2O", "$15 .2O", "$15\n2O")
+  expect setup.answer(scan) == scan
+}
+
+test "nor with the start of a date that's sound once it's read right" {
+  setup = Setup { patterns: [:code("REF-####"), :date("DD/MM/YYYY"), :date("DD MMM YYYY")] }
+  rest = each("/02/2024", " Jan 2024")
+  expect setup.answer("REF-1O O1{rest}") == "REF-1O 01{rest} [2]"
+}
+
+test "figures that are run together are no rival in a close call" {
+  setup = Setup { patterns: prices_and_weights + [:code("#+")], margin: 10 }
+  expect setup.answer("$1S 2O") == "$15 20 [2] [2]"
+  expect setup.answer("1O 2O") == "10 20 [2] [2]"
+}
+
+test "they don't crowd out a believable reading of the same text" {
+  setup = Setup {
+    patterns: [:code("$#+(-###)?")],
+    more_costs: [("B", "8", 1), ("B", "3", 2), (" ", "-", 9)],
+    max_cost: 12,
+  }
+
+  expect setup.answer("$15 BBB") == "$15-888 [12]"
+}
+
+test "a tie still holds up a row of numbers" {
+  setup = Setup { patterns: [:code("#+")], more_costs: [("B", "8", 2), ("B", "3", 2)] }
+  expect setup.answer("1O 2O 4B 5O") == "1O 2O 4B 5O tied: 10 20 43 50 or 10 20 48 50"
+}
