@@ -191,3 +191,42 @@ test "a digit that the scan has no mark for goes only to a broken piece" (seed: 
     }
   }
 }
+
+test "figures that stay apart do so whichever of their digits are misread" (seed: u64) {
+  set_time_limit(120s)
+  shapes = ["$#+", "$#+(.##)?", "$#+.##", "#+KG", "#+", "#+.##", "REF-####", "REF-#+"]
+  formats = ["DD/MM/YYYY", "D/M", "D MMM YYYY"]
+  figures = [
+    "$15", "$10.50", "10", "5", "150", "20.05", "15KG", "REF-1015", "15/10/2015", "1/10",
+    "15 Jan 2015",
+  ]
+
+  var rng = random.new(seed)
+  all: List<Pattern> =
+    shapes.map(shape => Pattern.code(shape)) + formats.map(format => Pattern.date(format))
+  pairs = [("O", "0"), ("l", "1"), ("S", "5"), (" ", "")]
+  corrector = Corrector.new(
+    ["ref", "jan"],
+    all.filter(_ => rng.below(2) == 0),
+    pairs.map(((seen, meant)) => Confusion { seen, meant, cost: 1 + rng.below(3) }),
+    Limits { max_cost: 30, margin: 30 },
+  )
+
+  for _ in 0..20 {
+    printed = List.filled_by(3, _ => figures[rng.below(figures.size)]).join(" ")
+    sound = corrector.correct(printed)
+    if sound.text != printed or not sound.close_calls.is_empty() { continue }
+
+    var scan = ""
+    for c in printed.chars {
+      (seen, _) = pairs.first_where(pair => pair.1 == "{c}" and rng.below(3) == 0) else ("{c}", "")
+      scan.add(seen)
+    }
+
+    correction = corrector.correct(scan)
+    expect (scan, correction.text.count(" ")) == (scan, scan.count(" "))
+    for call in correction.close_calls {
+      expect (scan, call.readings.all(each => each.text.size == call.seen.size)) == (scan, true)
+    }
+  }
+}

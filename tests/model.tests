@@ -332,6 +332,50 @@ fn World.drafts(self) -> List<Draft> {
   drafts
 }
 
+// Whether a space stood at `start..end` of the text, between two digits of what's now one figure.
+fn is_in_figure(text: Str, start: Int, end: Int) -> Bool {
+  any first in 0..start {
+    any last in end..text.size {
+      is_digit(text[first])
+        and is_digit(text[last])
+        and text[first..last].bytes.all(byte => is_digit(byte) or byte is '.' | ',')
+    }
+  }
+}
+
+// Whether each space that the draft closes inside a figure could be closed, to give the same term,
+// if the scan had the draft's characters and its own stray spaces.
+fn World.may_close_spaces(self, draft: Draft) -> Bool {
+  var right = copy @scan[..draft.start], size = 0, at = draft.start, closed = List<(Int, Int)>()
+  for Use { start, end, seen, meant, .. } in draft.uses {
+    right.add(@scan[at..start])
+    size += start - at
+    if seen == " " and is_in_figure(draft.text, size, size + meant.size) {
+      closed.push((size, right.size))
+    }
+
+    right.add(if seen == " " { " " } else if seen == "x " { "a " } else { meant[..] })
+    size += meant.size
+    at = end
+  }
+
+  if closed.is_empty() { return true }
+  right.add(@scan[at..])
+  ways = World { ..self, scan: right, pieces: pieces_of(right) }.drafts()
+  closed.all(((offset, space)) => {
+    term = pieces_of(draft.text).first_where(piece => offset < piece.end) else panic("it has digits")
+    ways.any(way => way.start < space < way.end and way.text == draft.text[term.start..term.end])
+  })
+}
+
+// Returns the cheapest ways to each text, if any of them may close the spaces that it does.
+fn World.believable(self, drafts: [Draft]) -> List<Draft> {
+  drafts.chunks_by(draft => (draft.start, draft.end, draft.text[..])).flat_map(ways => {
+    cheapest = ways.filter(way => way.cost == ways[0].cost)
+    if cheapest.any(way => @may_close_spaces(way)) { cheapest } else { [] }
+  })
+}
+
 // Many orders of edits give the same text, and one of the cheapest will do.
 fn distinct(take drafts: List<Draft>) -> List<Draft> {
   drafts.dedup_by(draft => (draft.start, draft.end, draft.text[..]))
@@ -368,7 +412,7 @@ fn World.mends(self, text: Str, draft: Draft) -> Bool {
   world = World { ..self, scan, pieces: pieces_of(scan), halvings: @halvings - 1 }
 
   (start, end) = (draft.start - from, draft.start - from + text.size)
-  every_way = world.drafts().filter(way => start <= way.start and way.end <= end)
+  every_way = world.believable(world.drafts().filter(way => start <= way.start and way.end <= end))
   drafts = world.promoted(every_way, world.whole_repairs(codes_among(every_way)))
   is_mended(world.readings(drafts, start, start, end), draft)
 }
@@ -464,11 +508,14 @@ pub fn stretches_of(scan: Str, confusions: [Confusion], limits: Limits) -> List<
 }
 
 fn World.stretches(self) -> List<Stretch> {
-  every_way = @drafts()
+  possible = @drafts()
+  every_way = @believable(possible)
   wholes = @whole_repairs(codes_among(every_way))
   drafts = @promoted(every_way, wholes)
+
+  // Figures that could be joined within the limit are one stretch, even if that isn't believable.
   var stretches = List<Stretch>()
-  for draft in drafts {
+  for draft in possible {
     if edit stretches.last() is some(last) and draft.start <= last.end {
       last.end = max(last.end, draft.end)
     } else {
