@@ -3,7 +3,8 @@
 ## Open questions
 - Can one mark stand for two digits, or for a digit and a sign? Here it stands for one character, and the other counts as lost. So neither | for "11" nor | for "/1" is used outside a broken piece.
 - May a lost digit touch a broken piece and also lengthen a number that's joined to it? Here it may not, since rule 9 comes first. So with a lost 1, "REF-l 34" doesn't become "REF-1134", though "REF-l34" does.
-- Should a code that's sound take in a broken piece after it? Here it does, as a known word would. So with `$#+` and no `#+`, "$15 2O" becomes "$1520", with no close call.
+- Does a space beside a point or a comma count as between two digits? Here it does, since closing it makes one figure of two, and so does reading a space as a point. So with `$#+(.##)?`, "$15. 2O" stays, as "$15. 20" does. A space beside another sign, as in "31/01/ 2O24", doesn't count.
+- Should figures be one stretch if the only reading that joins them isn't believable? Here they are, so that a tie still holds up a row of numbers. Otherwise "1O 2O 4B 5O" would become "10 20 4B 50".
 - Should rule 8 hold against a different, cheaper code that takes part of the text? Here it doesn't. With `REF-####` and `@@#+`, "REF-12 OS 20" becomes "REF-12 OS20", though "REF-12OS 20" and "REF-12 05 20" each become "REF-1205 20". A cheaper word that takes part of it wins too.
 - Should a date with several stray spaces, and nothing misread, beat a shorter date? Here cost decides, so with both D/M and DD/MM/YYYY, "31/0 1/202 4" becomes "31/01/202 4".
 - Should a stray space between a code's sign and its first digit be closed? Here it isn't, since "REF- 1234" and "$ 483.00" have nothing broken in them. So with `#+`, "REF- l234" becomes "REF- 1234", and rule 8 doesn't count that as half mended.
@@ -22,6 +23,7 @@
 8. A date or a code that can be mended whole within my limit is never left half mended. Rule 4 comes first, so if "so" is listed, "$11 SO.0S" only becomes "$11 SO.05".
 9. A number never gains a digit that the scan has no mark for.
 10. The order in which I list my confusions never changes the corrected text, or which stretches are tied.
+11. A misread character never makes two figures run together that would have stayed apart without it.
 
 ## Other rules
 - The cost limit applies to each change by itself, so a page with many mistakes gets as many repairs as a page with one.
@@ -29,6 +31,7 @@
 - A *piece* is a listed word, a pattern's match, or else a run of letters and digits. It's *broken* unless it's listed, fits a pattern, is a number, or is the s of a possessive.
 - The gap between two numbers is changed if that makes a date or a code with more than digits in it, as in REF-12 34 and 12|05|2024. So is one in a listed word whose letters are there, as in "COVID-1 9". That counts as repairing one broken piece. 10 20 never becomes 1020.
 - A digit that the scan has no mark for is put in only within a broken piece, or touching one, however the confusion is written. A space is no mark. It never ends up in one run of digits with a digit of a piece that isn't broken.
+- A space between two digits is closed only if the same date, code or word could be read from the text with its characters right. Those are the characters that the change itself reads, lost ones too, and the text around it is taken as it was scanned. A reading that fails this by each of its cheapest ways isn't believable. Once 100 readings of the same text have failed it, cheapest first, no more are tried.
 - Nothing is inserted between two numbers that no space sets apart, except by a change that takes in both.
 - A word that's listed with a capital, such as London, isn't known without it.
 - Straight and curly apostrophes, and composed and decomposed accents, match each other in the word list. Confusions and patterns match exactly.

@@ -106,29 +106,42 @@ pub fn Search.has_way(
 ) -> Bool {
   change = candidate.change
   if is_wanted(change) { return true }
-  not candidate.is_only_way
-    and @ways_to(change, matters).any(way => way != change and is_wanted(way))
+  if candidate.is_only_way { return false }
+  ways = @ways_to(change.start, change.end, change.reading, change.cost, matters)
+  ways.any(way => way != change and is_wanted(way))
 }
 
-fn Search.ways_to(edit self, change: Change, matters: fn(Confusion) -> Bool) -> List<Change> {
-  span = Span.starting_at(@scan, @pieces, change.start) else return []
-  @begin_at(change.start)
+// Whether one change could read bytes `start..end` as `reading`, however many others cost less.
+pub fn Search.can_read(edit self, start: Size, end: Size, reading: Str) -> Bool {
+  not @ways_to(start, end, reading, @max_cost, _ => false).is_empty()
+}
+
+fn Search.ways_to(
+  edit self,
+  start: Size,
+  end: Size,
+  reading: Str,
+  max_cost: Int,
+  matters: fn(Confusion) -> Bool,
+) -> List<Change> {
+  span = Span.starting_at(@scan, @pieces, start) else return []
+  @begin_at(start)
 
   // The trie has nothing else yet, so the nodes up to this one are the reading's prefixes.
-  goal = @texts.extend(trie.root, change.reading)
+  goal = @texts.extend(trie.root, reading)
 
   var ways = List<Change>(), finished = Set<List<Use>>()
   var cheapest = Map<(State, Size), Int>(), followed = Set<(State, Size, List<Use>)>()
   while @queue.pop(comes_first) is some(label) {
     Label { state, text, cost, .. } = label
-    if text > goal or state.at > change.end or cost > change.cost { continue }
+    if text > goal or state.at > end or cost > max_cost { continue }
     if cheapest.get_or_insert((state, text), cost) < cost { continue }
 
     uses = @uses_of(label).filter(use => matters(@listed.entries[use.entry].confusion))
     if not followed.add((state, text, uses)) { continue }
 
-    is_done = text == goal and state.at == change.end and @repaired_at(span, state) > 0
-    if is_done and finished.add(uses) { ways.push(@change_of(change.start, label)) }
+    is_done = text == goal and state.at == end and @repaired_at(span, state) > 0
+    if is_done and finished.add(uses) { ways.push(@change_of(start, label)) }
     @go_on(span, label)
   }
 

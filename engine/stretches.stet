@@ -4,8 +4,13 @@ import ./changes { Change }
 import ./search { Candidate }
 import ./trie { Trie }
 
-// Candidates in order of their starts, each of which overlaps or touches an earlier one.
-pub type Stretch { pub readonly start: Size, pub readonly end: Size, candidates: List<Candidate> }
+// Candidates in order of their starts. As they're gathered, each overlaps or touches an earlier
+// one.
+pub type Stretch {
+  pub readonly start: Size,
+  pub readonly end: Size,
+  pub readonly candidates: List<Candidate>,
+}
 
 // Adds the candidates to the open stretch, or begins one with them.
 pub fn gather(edit open: Stretch?, take candidates: List<Candidate>) {
@@ -21,6 +26,11 @@ fn Stretch.of(take first: Candidate) -> Stretch {
 fn Stretch.add(edit self, take candidate: Candidate) {
   @end = max(@end, candidate.change.end)
   @candidates.push(candidate)
+}
+
+// They have to be in order, and inside the stretch.
+pub fn Stretch.set_candidates(edit self, take candidates: List<Candidate>) {
+  @candidates = candidates
 }
 
 // Returns each offset where a candidate starts, in order.

@@ -7,6 +7,7 @@
 import ./changes { Change, apply }
 import ./confusions { Table }
 import ./halves { Gaps, edits_a_gap, halves_of, has_space, is_at_gap }
+import ./joins { drop_false_joins }
 import ./lexicon { Lexicon }
 import ./limits { Allowance, ReadingCount }
 import ./pieces { Piece, find_pieces, is_digits }
@@ -44,6 +45,7 @@ pub fn Judge.search(self, max_readings: ReadingCount = breadth) -> Search {
 
 // Returns the stretch's best plans, cheapest first.
 pub fn Judge.best_plans(self, take stretch: Stretch, max_plans: ReadingCount) -> List<Plan> {
+  drop_false_joins(self, edit stretch, breadth)
   wholes = @promote_wholes(edit stretch)
   if max_plans > breadth {
     stretch = @stretch_in(stretch.start, stretch.end, max_plans) else panic("it was found before")
@@ -61,7 +63,7 @@ pub fn Judge.best_plans(self, take stretch: Stretch, max_plans: ReadingCount) ->
   stretch.best_plans(@scan, max_plans)
 }
 
-// Returns the candidates inside bytes `start..end` as one stretch, if there are any.
+// Returns the believable candidates inside bytes `start..end` as one stretch, if any were found.
 fn Judge.stretch_in(self, start: Size, end: Size, max_readings: ReadingCount) -> Stretch? {
   var search = @search(max_readings), found: Stretch? = none
   for at in start..end {
@@ -69,6 +71,7 @@ fn Judge.stretch_in(self, start: Size, end: Size, max_readings: ReadingCount) ->
     stretches.gather(edit found, inside)
   }
 
+  if edit found is some(stretch) { drop_false_joins(self, edit stretch, max_readings) }
   found
 }
 
@@ -150,13 +153,15 @@ fn overruns(change: Change, shorter: Change, gaps: Gaps) -> Bool {
 
 // Whether `text` would be mended whole, if it stood in the change's place.
 fn Judge.would_mend(self, text: Str, change: Change) -> Bool {
-  (before, after) = @neighbors(change)
-  scan = "{before}{text}{after}"
+  (from, to) = @with_neighbors(change.start, change.end)
+  before = @scan[from..change.start]
+  scan = "{before}{text}{@scan[change.end..to]}"
   (start, end) = (before.size, before.size + text.size)
 
   pieces = find_pieces(scan, @lexicon)
   trial = Judge { ..self, scan, pieces, halvings: @halvings - 1 }
   var stretch = trial.stretch_in(start, end, breadth) else return false
+  if stretch.candidates.is_empty() { return false }
   _ = trial.promote_wholes(edit stretch)
   trial.reads_as_code(start, end, stretch.best_plans(scan, breadth), change.reading)
 }
@@ -169,12 +174,12 @@ fn Judge.reads_as_code(self, start: Size, end: Size, plans: [Plan], reading: Str
   cheapest.size <= max_tied_codes and cheapest.all(text => text == reading or @is_code(text))
 }
 
-// Returns the scan as far as the next piece on each side, or else to its edge. A half may form a
-// term or an amount with that, as in REF-12 30.00.
-fn Judge.neighbors(self, change: Change) -> (Str, Str) {
-  previous = @pieces.get(@pieces.partition_point(piece => piece.end < change.start) - 1)
-  next = @pieces.get(@pieces.partition_point(piece => piece.start < change.end))
-  (@scan[(previous?.start else 0)..change.start], @scan[change.end..(next?.end else @scan.size)])
+// Widens bytes `start..end` to take in the next piece on each side, or else the scan's edge. Text
+// that's tried in their place may form a term or an amount with that, as in REF-12 30.00.
+pub fn Judge.with_neighbors(self, start: Size, end: Size) -> (Size, Size) {
+  previous = @pieces.get(@pieces.partition_point(piece => piece.end < start) - 1)
+  next = @pieces.get(@pieces.partition_point(piece => piece.start < end))
+  (previous?.start else 0, next?.end else @scan.size)
 }
 
 // Dates count as codes here, and plain numbers don't.

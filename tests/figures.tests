@@ -126,6 +126,13 @@ test "nor with the start of a date that's sound once it's read right" {
   expect setup.answer("REF-1O O1{rest}") == "REF-1O 01{rest} [2]"
 }
 
+test "whether a space could be closed is judged with all of the figure beside it" {
+  setup = Setup { patterns: [:code("A-##")], more_costs: [("x", "A", 1)] }
+  expect setup.answer("x-1 2.17") == "x-1 2.17"
+  expect setup.answer("x-1 2.17.7") == "A-12.17.7 [6]"
+  expect setup.answer("A-l 2.17.7") == "A-12.17.7 [7]"
+}
+
 test "figures that are run together are no rival in a close call" {
   setup = Setup { patterns: prices_and_weights + [:code("#+")], margin: 10 }
   expect setup.answer("$1S 2O") == "$15 20 [2] [2]"
@@ -140,6 +147,11 @@ test "they don't crowd out a believable reading of the same text" {
   }
 
   expect setup.answer("$15 BBB") == "$15-888 [12]"
+}
+
+test "the search for one comes to an end, whatever the limit" {
+  setup = Setup { patterns: [:code("$#+")], more_costs: [("", "0", 1)], max_cost: Int.max_value() }
+  expect setup.corrector().correct("$1O 2O").text == "$10 2O"
 }
 
 test "a tie still holds up a row of numbers" {

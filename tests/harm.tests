@@ -225,8 +225,6 @@ test "figures that stay apart do so whichever of their digits are misread" (seed
 
     correction = corrector.correct(scan)
     expect (scan, correction.text.count(" ")) == (scan, scan.count(" "))
-    for call in correction.close_calls {
-      expect (scan, call.readings.all(each => each.text.size == call.seen.size)) == (scan, true)
-    }
+    expect (scan, correction.close_calls) == (scan, [])
   }
 }

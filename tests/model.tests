@@ -363,7 +363,8 @@ fn World.may_close_spaces(self, draft: Draft) -> Bool {
   right.add(@scan[at..])
   ways = World { ..self, scan: right, pieces: pieces_of(right) }.drafts()
   closed.all(((offset, space)) => {
-    term = pieces_of(draft.text).first_where(piece => offset < piece.end) else panic("it has digits")
+    term =
+      pieces_of(draft.text).first_where(piece => offset < piece.end) else panic("it has digits")
     ways.any(way => way.start < space < way.end and way.text == draft.text[term.start..term.end])
   })
 }
@@ -435,6 +436,7 @@ fn World.mends_each_kind(self, draft: Draft, between_digits: Bool) -> Bool {
     (first, second) = match (seen[..], meant[..]) {
       _ if is_in_gap and is_punctuation => (seen[..], meant[..])
       (" ", "B") if is_in_gap => (" B", "")
+      (" ", "1") if is_in_gap => (" 1", "")
       ("x ", "a") if is_in_gap => ("a ", "x")
       else => (meant[..], seen[..])
     }

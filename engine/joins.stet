@@ -1,0 +1,175 @@
+// Drops the readings that run two figures together only because something was misread.
+//
+// A broken piece lets a change take in its neighbor, so the search offers $1520 for $15 2O. That's
+// believable only if $15 20 could be read so too, and the search itself is asked whether it could.
+
+import unicode
+import ./changes { Change }
+import ./confusions { Confusion }
+import ./halves { has_space }
+import ./limits { ReadingCount }
+import ./pieces { find_pieces, is_digits, is_word_char }
+import ./search { Candidate }
+import ./stretches { Stretch }
+import ./wholes { Judge }
+
+// A span's readings are tried, cheapest first, until this many are refused. With a lost digit and a
+// pattern such as `$#+`, there may be no end to them.
+const max_refused = 100
+
+// A stretch's candidates. `reach` has the furthest end among those up to each one.
+data Rivals { judge: Judge, candidates: [Candidate], reach: List<Size> }
+
+// The stretch has to come from a search for `max_readings`. It keeps its start and its end.
+pub fn drop_false_joins(judge: Judge, edit stretch: Stretch, max_readings: ReadingCount) {
+  if not stretch.candidates.any(candidate => has_space(candidate.change.seen)) { return }
+
+  var reach = List<Size>(), kept = List<Candidate>()
+  for candidate in stretch.candidates { reach.push(max(reach.last() else 0, candidate.change.end)) }
+  rivals = Rivals { judge, candidates: stretch.candidates, reach }
+  for same_start in stretch.candidates.chunks_by(candidate => candidate.change.start) {
+    (believable, refused) = rivals.sift(same_start)
+
+    // The search stopped at `max_readings`, so those that were refused may have crowded others out.
+    // A plain number crowds out only other plain numbers, which would be refused too.
+    is_crowded = refused.any((end, _) => {
+      same_start.count(each => each.change.end == end and not is_digits(each.change.reading))
+        >= max_readings
+    })
+
+    if is_crowded {
+      var wider = judge.search(max_readings.saturating_add(max_refused))
+      more = wider.candidates_from(same_start[0].change.start)
+      kept.append(rivals.sift(more.filter(candidate => candidate.change.end <= stretch.end)).0)
+    } else {
+      kept.append(believable)
+    }
+  }
+
+  stretch.set_candidates(kept)
+}
+
+// Returns the believable candidates, and how many were refused at each end. They all have the same
+// start, and come cheapest first.
+fn Rivals.sift(self, candidates: [Candidate]) -> (List<Candidate>, Map<Size, Int>) {
+  var search = @judge.search(), believable = List<Candidate>(), refused = Map<Size, Int>()
+  for candidate in candidates {
+    if refused.get(candidate.change.end) == max_refused { continue }
+    if search.has_way(candidate, each => has_space(each.seen), way => @may_close_spaces(way)) {
+      believable.push(candidate)
+    } else {
+      refused.increment(candidate.change.end)
+    }
+  }
+
+  (believable, refused)
+}
+
+// Whether each term in which the change runs figures together could be read from the same text with
+// its characters right.
+fn Rivals.may_close_spaces(self, change: Change) -> Bool {
+  reading = change.reading
+  strays = strays_in(change)
+  joins = strays.filter(stray => stray.is_in_figure(reading))
+  if joins.is_empty() { return true }
+
+  // With nothing misread, 10 20 never becomes 1020.
+  if is_digits(reading) { return false }
+
+  right = with_strays(reading, strays)
+  if right == change.seen { return true }
+
+  (before, after) = @surroundings(change)
+  scan = "{before}{right}{after}"
+  pieces = find_pieces(scan, @judge.lexicon)
+  var search = Judge { ..@judge, scan, pieces }.search()
+  find_pieces(reading, @judge.lexicon).all(term => {
+    if not joins.any(join => term.start < join.start < term.end) { return true }
+    start = before.size + term.start + size_added(strays.filter(each => each.end <= term.start))
+    end = before.size + term.end + size_added(strays.filter(each => each.start < term.end))
+    search.can_read(start, end, reading[term.start..term.end])
+  })
+}
+
+// Returns the scan on each side, past every rival that overlaps the change. A rival may be sound
+// once the change's characters are right, as the date in REF-1O O1 Jan 2024 is.
+fn Rivals.surroundings(self, change: Change) -> (Str, Str) {
+  first = @reach.partition_point(end => end < change.start)
+  last = @candidates.partition_point(candidate => candidate.change.start <= change.end) - 1
+  (start, end) = @judge.with_neighbors(@candidates[first].change.start, @reach[last])
+
+  // It goes on to a space, since all of 1.17.7 is needed to see that 1.17 isn't an amount there.
+  scan = @judge.scan
+  var before = scan[..start], from = start
+  while before.next_back() is some(c) and not c.is_space() { from = before.size }
+  to = end + unicode.split_prefix_where(scan[end..], c => not c.is_space()).0.size
+  (scan[from..change.start], scan[change.end..to])
+}
+
+// A space of the scan, with any signs that its confusion takes along. The reading has bytes
+// `start..end` in its place.
+data Stray { start: Int, end: Int, seen: Text }
+
+fn strays_in(change: Change) -> List<Stray> {
+  var strays = List<Stray>(), shift = -change.start
+  for step in change.edits {
+    strays.append(strays_of(step.confusion, step.at + shift))
+    shift += step.confusion.meant.size - step.confusion.seen.size
+  }
+
+  strays
+}
+
+// The confusion's `meant` is at `offset` in the reading.
+fn strays_of(confusion: Confusion, offset: Int) -> List<Stray> {
+  Confusion { seen, meant, .. } = confusion
+  if not has_space(seen) { return [] }
+
+  is_bare = seen.chars.all(c => c.is_space()) or not "{seen}{meant}".chars.any(c => is_word_char(c))
+  if is_bare and not has_space(meant) {
+    return [Stray { start: offset, end: offset + meant.size, seen }]
+  }
+
+  // Characters are matched in order, which can't place a space that's kept if their number differs.
+  if count_spaces(seen) == count_spaces(meant) and seen.char_count() != meant.char_count() {
+    return []
+  }
+
+  var strays = List<Stray>(), at = 0
+  for c in seen.chars {
+    if meant.bytes.decode_char(at) is some((next, size)) and next.is_space() == c.is_space() {
+      at += size
+    } else if c.is_space() {
+      strays.push(Stray { start: offset + at, end: offset + at, seen: "{c}" })
+    }
+  }
+
+  strays
+}
+
+fn count_spaces(text: Str) -> Int { text.char_list().count(c => c.is_space()) }
+
+// Whether it stood between two digits that now have nothing but digits, points or commas between.
+fn Stray.is_in_figure(self, reading: Str) -> Bool {
+  var before = reading[..@start].trim_end_chars(points)
+  var after = reading[@end..].trim_start_chars(points)
+  before.next_back() is some(last)
+    and after.next_char() is some(next)
+    and is_digits("{last}{reading[@start..@end].trim_chars(points)}{next}")
+}
+
+const points = ascii_set(".,")
+
+fn with_strays(reading: Str, strays: [Stray]) -> Text {
+  var text = "", at = 0
+  for stray in strays {
+    text.add("{reading[at..stray.start]}{stray.seen}")
+    at = stray.end
+  }
+
+  text + reading[at..]
+}
+
+fn size_added(strays: [Stray]) -> Int {
+  strays.sum(stray => stray.seen.size - (stray.end - stray.start))
+}
