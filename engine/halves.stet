@@ -10,11 +10,8 @@ import ./pieces { is_word_char }
 pub type Gaps = spaces | between_digits
 
 // A change that edits only letters and digits has no halves but itself.
-pub fn edits_a_gap(change: Change) -> Bool { change.edits.any(step => is_at_gap(step.confusion)) }
-
-// Any other confusion is a misread character, so it doesn't matter to the halves which is used.
-pub fn is_at_gap(confusion: Confusion) -> Bool {
-  confusion.seen.chars.any(c => not is_word_char(c))
+pub fn edits_a_gap(change: Change) -> Bool {
+  change.edits.any(step => step.confusion.seen.chars.any(c => not is_word_char(c)))
 }
 
 // Returns the change's text with only its gaps wrong, and with only its characters wrong.

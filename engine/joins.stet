@@ -55,7 +55,7 @@ fn Rivals.sift(self, candidates: [Candidate]) -> (List<Candidate>, Map<Size, Int
   var search = @judge.search(), believable = List<Candidate>(), refused = Map<Size, Int>()
   for candidate in candidates {
     if refused.get(candidate.change.end) == max_refused { continue }
-    if search.has_way(candidate, each => has_space(each.seen), way => @may_close_spaces(way)) {
+    if search.has_way(candidate, read_right, way => @may_close_spaces(way)) {
       believable.push(candidate)
     } else {
       refused.increment(candidate.change.end)
@@ -76,7 +76,7 @@ fn Rivals.may_close_spaces(self, change: Change) -> Bool {
   // With nothing misread, 10 20 never becomes 1020.
   if is_digits(reading) { return false }
 
-  right = with_strays(reading, strays)
+  right = read_right(change)
   if right == change.seen { return true }
 
   (before, after) = @surroundings(change)
@@ -160,14 +160,15 @@ fn Stray.is_in_figure(self, reading: Str) -> Bool {
 
 const points = ascii_set(".,")
 
-fn with_strays(reading: Str, strays: [Stray]) -> Text {
+// Returns what the change saw, with its characters read right and its stray spaces still in.
+fn read_right(change: Change) -> Text {
   var text = "", at = 0
-  for stray in strays {
-    text.add("{reading[at..stray.start]}{stray.seen}")
+  for stray in strays_in(change) {
+    text.add("{change.reading[at..stray.start]}{stray.seen}")
     at = stray.end
   }
 
-  text + reading[at..]
+  text + change.reading[at..]
 }
 
 fn size_added(strays: [Stray]) -> Int {

@@ -5,7 +5,7 @@
 
 import unicode
 import ./changes { Change, Edit }
-import ./confusions { Confusion, Table }
+import ./confusions { Table }
 import ./digits { DigitEffect }
 import ./lexicon { Lexicon, Spot }
 import ./limits { Allowance, ReadingCount }
@@ -33,10 +33,7 @@ data State {
 // `turn` numbers the labels in the order that they're queued.
 data Label { state: State, text: Size, cost: Int, last_edit: Size?, turn: Int = 0 }
 
-// A use of the confusion at `entry`, on a reading that had this `text` and `cost` until then.
-data Use { at: Size, entry: Size, text: Size, cost: Int }
-
-data TrailEdit { use: Use, previous: Size? }
+data TrailEdit { at: Size, entry: Size, previous: Size? }
 
 // The inputs, and working space that's reused from one start to the next.
 pub type Search {
@@ -85,7 +82,8 @@ pub fn Search.candidates_from(edit self, start: Size) -> List<Candidate> {
     repaired = @repaired_at(span, state)
     group = (state.at, state.kinds.has_non_digit, state.term.has_code())
     if repaired > 0 and @offered.admit(group, label.text, @max_readings) {
-      found.push(Candidate { change: @change_of(start, label), repaired })
+      change = Change.of(@scan, start, state.at, @edits_of(label))
+      found.push(Candidate { change, repaired })
     }
 
     @go_on(span, label)
@@ -96,52 +94,56 @@ pub fn Search.candidates_from(edit self, start: Size) -> List<Candidate> {
   found
 }
 
-// Whether `is_wanted` accepts the candidate's change, or another way to its reading at its cost. Of
-// ways that differ only in confusions that don't matter to it, it's asked about just one.
-pub fn Search.has_way(
+// Whether `is_wanted` accepts the candidate's change, or another way to its reading at its cost.
+// There can be millions, so `outline` says what the answer depends on, and ways that it can't tell
+// apart count as one. It's also given changes that have only their first few edits.
+pub fn Search.has_way<K: Key + Copy + Owned>(
   edit self,
   candidate: Candidate,
-  matters: fn(Confusion) -> Bool,
+  outline: fn(Change) -> K,
   is_wanted: fn(Change) -> Bool,
 ) -> Bool {
   change = candidate.change
   if is_wanted(change) { return true }
-  if candidate.is_only_way { return false }
-  ways = @ways_to(change.start, change.end, change.reading, change.cost, matters)
-  ways.any(way => way != change and is_wanted(way))
+  not candidate.is_only_way
+    and @ways_to(change, outline).any(way => way != change and is_wanted(way))
 }
 
 // Whether one change could read bytes `start..end` as `reading`, however many others cost less.
 pub fn Search.can_read(edit self, start: Size, end: Size, reading: Str) -> Bool {
-  not @ways_to(start, end, reading, @max_cost, _ => false).is_empty()
+  goal = Change { start, end, seen: @scan[start..end], reading, cost: @max_cost, edits: [] }
+  not @ways_to(goal, _ => true).is_empty()
 }
 
-fn Search.ways_to(
+// Returns the ways to read the goal's span as it does, at no more than its cost.
+fn Search.ways_to<K: Key + Copy + Owned>(
   edit self,
-  start: Size,
-  end: Size,
-  reading: Str,
-  max_cost: Int,
-  matters: fn(Confusion) -> Bool,
+  goal: Change,
+  outline: fn(Change) -> K,
 ) -> List<Change> {
-  span = Span.starting_at(@scan, @pieces, start) else return []
-  @begin_at(start)
+  span = Span.starting_at(@scan, @pieces, goal.start) else return []
+  @begin_at(goal.start)
 
   // The trie has nothing else yet, so the nodes up to this one are the reading's prefixes.
-  goal = @texts.extend(trie.root, reading)
+  full_text = @texts.extend(trie.root, goal.reading)
 
-  var ways = List<Change>(), finished = Set<List<Use>>()
-  var cheapest = Map<(State, Size), Int>(), followed = Set<(State, Size, List<Use>)>()
+  var ids = Map<K, Size>(), id_after = Map<Size?, Size>()
+  var cheapest = Map<(State, Size), Int>(), followed = Set<(State, Size, Size)>()
+  var ways = List<Change>(), finished = Set<Size>()
   while @queue.pop(comes_first) is some(label) {
     Label { state, text, cost, .. } = label
-    if text > goal or state.at > end or cost > max_cost { continue }
+    if text > full_text or state.at > goal.end or cost > goal.cost { continue }
     if cheapest.get_or_insert((state, text), cost) < cost { continue }
 
-    uses = @uses_of(label).filter(use => matters(@listed.entries[use.entry].confusion))
-    if not followed.add((state, text, uses)) { continue }
+    id = id_after.get_or_insert_by(label.last_edit, () => {
+      fresh = ids.size
+      ids.get_or_insert(outline(Change { ..goal, edits: @edits_of(label) }), fresh)
+    })
 
-    is_done = text == goal and state.at == end and @repaired_at(span, state) > 0
-    if is_done and finished.add(uses) { ways.push(@change_of(start, label)) }
+    if not followed.add((state, text, id)) { continue }
+
+    is_done = text == full_text and state.at == goal.end and @repaired_at(span, state) > 0
+    if is_done and finished.add(id) { ways.push(Change { ..goal, cost, edits: @edits_of(label) }) }
     @go_on(span, label)
   }
 
@@ -202,8 +204,7 @@ fn Search.use_confusion(edit self, span: Span, label: Label, entry: Size) {
   lost = listed.entries[entry].lost
   run = span.run_after(label.state.run, at, confusion.seen, confusion.meant, lost) else return
 
-  use = Use { at, entry, text: label.text, cost: label.cost }
-  @trail.push(TrailEdit { use, previous: label.last_edit })
+  @trail.push(TrailEdit { at, entry, previous: label.last_edit })
   state = State { ..label.state, at: at + confusion.seen.size, must_reach, effect, run }
   cost = label.cost + confusion.cost
   @enqueue(Label { ..label, state, cost, last_edit: @trail.size - 1 }, confusion.meant)
@@ -255,21 +256,16 @@ fn Search.enqueue(edit self, take label: Label, text: Str) {
   }
 }
 
-fn Search.change_of(self, start: Size, label: Label) -> Change {
-  edits =
-    @uses_of(label).map(use => Edit { at: use.at, confusion: @listed.entries[use.entry].confusion })
-  Change.of(@scan, start, label.state.at, edits)
-}
-
-fn Search.uses_of(self, label: Label) -> List<Use> {
-  var uses = List<Use>(), next = label.last_edit
+fn Search.edits_of(self, label: Label) -> List<Edit> {
+  var edits = List<Edit>(), next = label.last_edit
   while next is some(position) {
-    uses.push(@trail[position].use)
-    next = @trail[position].previous
+    step = @trail[position]
+    edits.push(Edit { at: step.at, confusion: @listed.entries[step.entry].confusion })
+    next = step.previous
   }
 
-  uses.reverse()
-  uses
+  edits.reverse()
+  edits
 }
 
 // Admits the first few different texts that come for each key. Keys are numbered so that each is

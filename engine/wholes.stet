@@ -6,7 +6,7 @@
 
 import ./changes { Change, apply }
 import ./confusions { Table }
-import ./halves { Gaps, edits_a_gap, halves_of, has_space, is_at_gap }
+import ./halves { Gaps, edits_a_gap, halves_of, has_space }
 import ./joins { drop_false_joins }
 import ./lexicon { Lexicon }
 import ./limits { Allowance, ReadingCount }
@@ -116,7 +116,8 @@ fn Judge.longest_whole_repair(self, candidates: [Candidate]) -> Change? {
   longest_first.first_where(code => @is_whole_repair(code, codes))?.change
 }
 
-// Whether this is one of the few cheapest codes for its span, and some way to it mends it whole.
+// Whether this is one of the few cheapest codes for its span, and some way to it undoes two kinds
+// of mistake, with either of which alone it would be mended.
 fn Judge.is_whole_repair(self, code: Candidate, codes: [Candidate]) -> Bool {
   Change { end, cost, .. } = code.change
   var tied = Set<Str>()
@@ -125,16 +126,25 @@ fn Judge.is_whole_repair(self, code: Candidate, codes: [Candidate]) -> Bool {
     if change.end == end and change.cost == cost { tied.add(change.reading) }
   }
 
+  if tied.size > max_tied_codes { return false }
+
   var search = @search()
-  tied.size <= max_tied_codes and search.has_way(code, is_at_gap, way => @mends_whole(way, codes))
+  search.has_way(
+    code,
+    way => halvings_of(way, codes),
+    way => {
+      halvings_of(way, codes).any(halves => {
+        halves is some(both) and not both.has(way.seen) and both.all(half => @would_mend(half, way))
+      })
+    },
+  )
 }
 
-// Whether these edits undo two kinds of mistake, and the code would be mended with either alone.
-fn Judge.mends_whole(self, code: Change, codes: [Candidate]) -> Bool {
-  Gaps.all.any(gaps => {
-    if codes.any(shorter => overruns(code, shorter.change, gaps)) { return false }
-    halves = halves_of(code, gaps)
-    not halves.has(code.seen) and halves.all(half => @would_mend(half, code))
+// Returns the halves for each kind of gap, or none where a shorter code is complete before one.
+fn halvings_of(change: Change, codes: [Candidate]) -> List<[Text; 2]?> {
+  Gaps.all.map(gaps => {
+    is_too_long = codes.any(shorter => overruns(change, shorter.change, gaps))
+    if is_too_long { none } else { halves_of(change, gaps) }
   })
 }
 

@@ -154,6 +154,18 @@ test "the search for one comes to an end, whatever the limit" {
   expect setup.corrector().correct("$1O 2O").text == "$10 2O"
 }
 
+test "millions of ways to drop the same spaces are judged as one" {
+  setup = Setup {
+    patterns: [:code("REF-####"), :code("$#+")],
+    more_costs: [("  ", "", 10)],
+    max_cost: 300,
+  }
+
+  spaces = " ".repeat(50)
+  expect setup.answer("REF-12{spaces}34") == "REF-1234 [250]"
+  expect setup.answer("$15{spaces}2O") == "$15{spaces}2O"
+}
+
 test "a tie still holds up a row of numbers" {
   setup = Setup { patterns: [:code("#+")], more_costs: [("B", "8", 2), ("B", "3", 2)] }
   expect setup.answer("1O 2O 4B 5O") == "1O 2O 4B 5O tied: 10 20 43 50 or 10 20 48 50"
