@@ -126,6 +126,14 @@ test "nor with the start of a date that's sound once it's read right" {
   expect setup.answer("REF-1O O1{rest}") == "REF-1O 01{rest} [2]"
 }
 
+test "nor by a misread character further on in one of them" {
+  setup = Setup { patterns: [:code("REF-####"), :code("#+"), :date("DD MMM YYYY")] }
+  expect setup.answer("REF-12 30.50") == "REF-12 30.50"
+  expect setup.answer("REF-12 30.5O") == "REF-12 30.50 [2]"
+  expect setup.answer("REF-12 3O.5O") == "REF-12 30.50 [2] [2]"
+  expect setup.answer("REF-lO O1 Jan 2O24") == "REF-lO 01 Jan 2024 [4]"
+}
+
 test "whether a space could be closed is judged with all of the figure beside it" {
   setup = Setup { patterns: [:code("A-##")], more_costs: [("x", "A", 1)] }
   expect setup.answer("x-1 2.17") == "x-1 2.17"
