@@ -228,3 +228,30 @@ test "figures that stay apart do so whichever of their digits are misread" (seed
     expect (scan, correction.close_calls) == (scan, [])
   }
 }
+
+// Each run keeps its first digit, since a run of letters alone can't be known for a number.
+test "a code that's cut short doesn't take in part of the figure after it" (seed: u64) {
+  short = ["REF-10", "15/10/20", "$10."]
+  figures = ["10.50", "15,000", "15.10", "10/10/2015", "15 Jan 2015"]
+  kinds: List<Pattern> = [
+    :code("REF-####"),
+    :code("$#+.##"),
+    :code("#+"),
+    :date("DD/MM/YYYY"),
+    :date("DD MMM YYYY"),
+  ]
+
+  var rng = random.new(seed), scan = ""
+  pairs = [("O", "0"), ("S", "5"), (" ", "")]
+  confusions = pairs.map(((seen, meant)) => Confusion { seen, meant, cost: 1 + rng.below(3) })
+  corrector = Corrector.new([], kinds, confusions, Limits { max_cost: 30, margin: 30 })
+  printed = "{short[rng.below(short.size)]} {figures[rng.below(figures.size)]}"
+  for at, c in printed.char_list() {
+    is_misread = at > 0 and printed[at - 1].is_digit() and rng.below(2) == 0
+    scan.add(pairs.first_where(pair => is_misread and pair.1 == "{c}")?.0 else "{c}")
+  }
+
+  expect corrector.correct(printed).text == printed
+  correction = corrector.correct(scan)
+  expect (scan, correction.text, correction.close_calls) == (scan, printed, [])
+}

@@ -129,7 +129,7 @@ fn with_amounts(scan: Str, pieces: [Piece]) -> List<Piece> {
   })
 }
 
-data Use { start: Int, end: Int, seen: Text, meant: Text, cost: Int }
+pub data Use { start: Int, end: Int, seen: Text, meant: Text, cost: Int }
 
 // The offset in `meant` of a digit that has no mark, and the part of the scan where it goes.
 fn Use.lost_digit(self) -> (Int, Int, Int)? {
@@ -302,7 +302,13 @@ fn World.allows(self, draft: Draft) -> Bool {
 }
 
 // `spans` has the start and end of each change.
-pub data Ranked { text: Text, cost: Int, repaired: Int, spans: List<(Int, Int)> = [] }
+pub data Ranked {
+  text: Text,
+  cost: Int,
+  repaired: Int,
+  spans: List<(Int, Int)> = [],
+  uses: List<Use> = [],
+}
 
 // Lists every way to read `from..end` by drafts that don't touch each other.
 fn World.readings(self, drafts: [Draft], from: Int, earliest: Int, end: Int) -> List<Ranked> {
@@ -315,6 +321,7 @@ fn World.readings(self, drafts: [Draft], from: Int, earliest: Int, end: Int) -> 
         repaired: (draft.counts_as else max(1, @inside(draft).count(piece => not piece.is_known)))
           + rest.repaired,
         spans: rest.spans + [(draft.start, draft.end)],
+        uses: draft.uses + rest.uses,
       })
     }
   }
@@ -343,10 +350,38 @@ fn is_in_figure(text: Str, start: Int, end: Int) -> Bool {
   }
 }
 
+// Returns the scan before and after the draft, for each best way to read it that closes no space.
+// That's done over the rivals that overlap the draft and close none, and on to the next spaces.
+fn World.around(self, draft: Draft, drafts: [Draft]) -> List<(Text, Text)> {
+  rivals =
+    distinct(drafts.filter(way => way.text.count(" ") >= @scan[way.start..way.end].count(" ")))
+  var start = draft.start, end = draft.end
+  for rival in rivals.filter(rival => rival.start <= draft.end and draft.start <= rival.end) {
+    (start, end) = (min(start, rival.start), max(end, rival.end))
+  }
+
+  while start > 0 and @scan[start - 1] != ' ' { start -= 1 }
+  while end < @scan.size and @scan[end] != ' ' { end += 1 }
+  winners(@readings(rivals, start, start, end)).map(best => {
+    var before = copy @scan[..draft.start], after = copy @scan[draft.end..]
+    for Use { start: from, end: to, meant, .. } in reverse best.uses {
+      if from < draft.start and to <= draft.start {
+        before = "{before[..from]}{meant}{before[to..]}"
+      }
+
+      if from >= draft.end and to > draft.end {
+        after = "{after[..from - draft.end]}{meant}{after[to - draft.end..]}"
+      }
+    }
+
+    (before, after)
+  })
+}
+
 // Whether each space that the draft closes inside a figure could be closed, to give the same term,
-// if the scan had the draft's characters and its own stray spaces.
-fn World.may_close_spaces(self, draft: Draft) -> Bool {
-  var right = copy @scan[..draft.start], size = 0, at = draft.start, closed = List<(Int, Int)>()
+// if the scan had its characters right and its own stray spaces.
+fn World.may_close_spaces(self, draft: Draft, drafts: [Draft]) -> Bool {
+  var right = "", size = 0, at = draft.start, closed = List<(Int, Int)>()
   for Use { start, end, seen, meant, .. } in draft.uses {
     right.add(@scan[at..start])
     size += start - at
@@ -359,13 +394,16 @@ fn World.may_close_spaces(self, draft: Draft) -> Bool {
     at = end
   }
 
-  if closed.is_empty() { return true }
-  right.add(@scan[at..])
-  ways = World { ..self, scan: right, pieces: pieces_of(right) }.drafts()
-  closed.all(((offset, space)) => {
-    term =
-      pieces_of(draft.text).first_where(piece => offset < piece.end) else panic("it has digits")
-    ways.any(way => way.start < space < way.end and way.text == draft.text[term.start..term.end])
+  closed.is_empty() or @around(draft, drafts).all(((before, after)) => {
+    scan = "{before}{right}{@scan[at..draft.end]}{after}"
+    ways = World { ..self, scan, pieces: pieces_of(scan) }.drafts()
+    closed.all(((offset, space)) => {
+      term =
+        pieces_of(draft.text).first_where(piece => offset < piece.end) else panic("it has digits")
+      ways.any(way => {
+        way.start < before.size + space < way.end and way.text == draft.text[term.start..term.end]
+      })
+    })
   })
 }
 
@@ -373,7 +411,7 @@ fn World.may_close_spaces(self, draft: Draft) -> Bool {
 fn World.believable(self, drafts: [Draft]) -> List<Draft> {
   drafts.chunks_by(draft => (draft.start, draft.end, draft.text[..])).flat_map(ways => {
     cheapest = ways.filter(way => way.cost == ways[0].cost)
-    if cheapest.any(way => @may_close_spaces(way)) { cheapest } else { [] }
+    if cheapest.any(way => @may_close_spaces(way, drafts)) { cheapest } else { [] }
   })
 }
 
@@ -413,7 +451,7 @@ fn World.mends(self, text: Str, draft: Draft) -> Bool {
   world = World { ..self, scan, pieces: pieces_of(scan), halvings: @halvings - 1 }
 
   (start, end) = (draft.start - from, draft.start - from + text.size)
-  every_way = world.believable(world.drafts().filter(way => start <= way.start and way.end <= end))
+  every_way = world.believable(world.drafts()).filter(way => start <= way.start and way.end <= end)
   drafts = world.promoted(every_way, world.whole_repairs(codes_among(every_way)))
   is_mended(world.readings(drafts, start, start, end), draft)
 }
