@@ -4,6 +4,7 @@
 - Can one mark stand for two digits, or for a digit and a sign? Here it stands for one character, and the other counts as lost. So neither | for "11" nor | for "/1" is used outside a broken piece.
 - May a lost digit touch a broken piece and also lengthen a number that's joined to it? Here it may not, since rule 9 comes first. So with a lost 1, "REF-l 34" doesn't become "REF-1134", though "REF-l34" does.
 - Does a space beside a point or a comma count as between two digits? Here it does, since closing it makes one figure of two, and so does reading a space as a point. So with `$#+(.##)?`, "$15. 2O" stays, as "$15. 20" does. A space beside another sign, as in "31/01/ 2O24", doesn't count.
+- What are a text's right characters, where the package can't mend them? Here they're as scanned, which is a gap in rule 11. With no pattern that reads "30.OO" as an amount, "REF-12 30.OO" becomes "REF-1230.OO", as "REF-12 30.xx" would, though "REF-12 30.00" stays.
 - Should figures be one stretch if the only reading that joins them isn't believable? Here they are, so that a tie still holds up a row of numbers. Otherwise "1O 2O 4B 5O" would become "10 20 4B 50".
 - Should rule 8 hold against a different, cheaper code that takes part of the text? Here it doesn't. With `REF-####` and `@@#+`, "REF-12 OS 20" becomes "REF-12 OS20", though "REF-12OS 20" and "REF-12 05 20" each become "REF-1205 20". A cheaper word that takes part of it wins too.
 - Should a date with several stray spaces, and nothing misread, beat a shorter date? Here cost decides, so with both D/M and DD/MM/YYYY, "31/0 1/202 4" becomes "31/01/202 4".
@@ -31,7 +32,7 @@
 - A *piece* is a listed word, a pattern's match, or else a run of letters and digits. It's *broken* unless it's listed, fits a pattern, is a number, or is the s of a possessive.
 - The gap between two numbers is changed if that makes a date or a code with more than digits in it, as in REF-12 34 and 12|05|2024. So is one in a listed word whose letters are there, as in "COVID-1 9". That counts as repairing one broken piece. 10 20 never becomes 1020.
 - A digit that the scan has no mark for is put in only within a broken piece, or touching one, however the confusion is written. A space is no mark. It never ends up in one run of digits with a digit of a piece that isn't broken.
-- A space between two digits is closed only if the same date, code or word could be read from the text with its characters right. Those are the characters that the change itself reads, lost ones too, and the text around it is taken as it was scanned. A reading that fails this by each of its cheapest ways isn't believable. Once 100 readings of the same text have failed it, cheapest first, no more are tried.
+- A space between two digits is closed only if the same date, code or word could be read from the text with its characters right. Those are the characters that the change itself reads, lost ones too, and around it those of the best reading that closes no space, or of each if several tie. So with `#+`, "REF-12 30.5O" becomes "REF-12 30.50". A reading that fails this by each of its cheapest ways isn't believable. Once 100 readings of the same text have failed it, cheapest first, no more are tried.
 - Nothing is inserted between two numbers that no space sets apart, except by a change that takes in both.
 - A word that's listed with a capital, such as London, isn't known without it.
 - Straight and curly apostrophes, and composed and decomposed accents, match each other in the word list. Confusions and patterns match exactly.

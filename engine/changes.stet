@@ -5,6 +5,8 @@ import ./confusions { Confusion }
 // One use of a confusion, whose `seen` text begins at byte `at` of the scan.
 pub data Edit { at: Size, confusion: Confusion }
 
+pub fn Edit.end(self) -> Int { @at + @confusion.seen.size }
+
 // Replaces `seen`, which is bytes `start..end` of the scan, with `reading`.
 pub data Change { start: Size, end: Size, seen: Text, reading: Text, cost: Int, edits: List<Edit> }
 

@@ -4,29 +4,35 @@
 // believable only if $15 20 could be read so too, and the search itself is asked whether it could.
 
 import unicode
-import ./changes { Change }
+import ./changes { Change, Edit }
 import ./confusions { Confusion }
 import ./halves { has_space }
 import ./limits { ReadingCount }
 import ./pieces { find_pieces, is_digits, is_word_char }
 import ./search { Candidate }
 import ./stretches { Stretch }
-import ./wholes { Judge }
+import ./wholes { Judge, breadth }
 
 // A span's readings are tried, cheapest first, until this many are refused. With a lost digit and a
 // pattern such as `$#+`, there may be no end to them.
 const max_refused = 100
 
-// A stretch's candidates. `reach` has the furthest end among those up to each one.
-data Rivals { judge: Judge, candidates: [Candidate], reach: List<Size> }
+// `spans` has the start of each candidate of a stretch that closes no space, and the furthest end
+// among those up to it.
+data Rivals { judge: Judge, spans: List<(Size, Size)> }
 
 // The stretch has to come from a search for `max_readings`. It keeps its start and its end.
 pub fn drop_false_joins(judge: Judge, edit stretch: Stretch, max_readings: ReadingCount) {
   if not stretch.candidates.any(candidate => has_space(candidate.change.seen)) { return }
 
-  var reach = List<Size>(), kept = List<Candidate>()
-  for candidate in stretch.candidates { reach.push(max(reach.last() else 0, candidate.change.end)) }
-  rivals = Rivals { judge, candidates: stretch.candidates, reach }
+  var spans = List<(Size, Size)>(), kept = List<Candidate>()
+  for Candidate { change, .. } in stretch.candidates {
+    if keeps_spaces(change) {
+      spans.push((change.start, max(spans.last()?.1 else 0, change.end)))
+    }
+  }
+
+  rivals = Rivals { judge, spans }
   for same_start in stretch.candidates.chunks_by(candidate => candidate.change.start) {
     (believable, refused) = rivals.sift(same_start)
 
@@ -76,34 +82,69 @@ fn Rivals.may_close_spaces(self, change: Change) -> Bool {
   // With nothing misread, 10 20 never becomes 1020.
   if is_digits(reading) { return false }
 
-  right = read_right(change)
-  if right == change.seen { return true }
-
-  (before, after) = @surroundings(change)
-  scan = "{before}{right}{after}"
-  pieces = find_pieces(scan, @judge.lexicon)
-  var search = Judge { ..@judge, scan, pieces }.search()
-  find_pieces(reading, @judge.lexicon).all(term => {
-    if not joins.any(join => term.start < join.start < term.end) { return true }
-    start = before.size + term.start + size_added(strays.filter(each => each.end <= term.start))
-    end = before.size + term.end + size_added(strays.filter(each => each.start < term.end))
-    search.can_read(start, end, reading[term.start..term.end])
+  lexicon = @judge.lexicon
+  @trials(change).all(((scan, offset)) => {
+    pieces = find_pieces(scan, lexicon)
+    var search = Judge { ..@judge, scan, pieces }.search()
+    find_pieces(reading, lexicon).all(term => {
+      if not joins.any(join => term.start < join.start < term.end) { return true }
+      start = offset + term.start + size_added(strays.filter(each => each.end <= term.start))
+      end = offset + term.end + size_added(strays.filter(each => each.start < term.end))
+      search.can_read(start, end, reading[term.start..term.end])
+    })
   })
 }
 
-// Returns the scan on each side, past every rival that overlaps the change. A rival may be sound
-// once the change's characters are right, as the date in REF-1O O1 Jan 2024 is.
-fn Rivals.surroundings(self, change: Change) -> (Str, Str) {
-  first = @reach.partition_point(end => end < change.start)
-  last = @candidates.partition_point(candidate => candidate.change.start <= change.end) - 1
-  (start, end) = @judge.with_neighbors(@candidates[first].change.start, @reach[last])
-
-  // It goes on to a space, since all of 1.17.7 is needed to see that 1.17 isn't an amount there.
+// Returns the text around the change with its characters right, and where the change starts in it.
+// Outside the change they come from each best reading that closes no space, which may make a figure
+// of part of it, as in REF-12 30.5O. Text that's the same as the scan needs no trial.
+fn Rivals.trials(self, change: Change) -> List<(Text, Int)> {
   scan = @judge.scan
+  (start, end) = @contested(change)
+  (previous, next) = @judge.with_neighbors(start, end)
+  (from, to) = up_to_spaces(scan, previous, next)
+
+  is_alone = (start, end) == (change.start, change.end)
+  plans: List<List<Edit>> = if is_alone { [[]] } else { @best_edits(start, end) }
+  trials = plans.map(edits => {
+    earlier = edits.filter(step => step.at < change.start and step.end() <= change.start)
+    later = edits.filter(step => step.at >= change.end and step.end() > change.end)
+    before = Change.of(scan, from, change.start, earlier).reading
+    after = Change.of(scan, change.end, to, later).reading
+    ("{before}{read_right(change)}{after}", before.size)
+  })
+
+  trials.filter(trial => trial.0 != scan[from..to])
+}
+
+// Returns the change's span, widened to take in each rival that overlaps it and closes no space, as
+// the date in REF-lO O1 Jan 2O24 does, and then as far as a space on each side.
+fn Rivals.contested(self, change: Change) -> (Size, Size) {
+  earlier = @spans[..@spans.partition_point(span => span.0 <= change.end)]
+  overlapping = earlier[earlier.partition_point(span => span.1 < change.start)..]
+  start = min(overlapping.first()?.0 else change.start, change.start)
+  end = max(overlapping.last()?.1 else change.end, change.end)
+  up_to_spaces(@judge.scan, start, end)
+}
+
+// Returns the edits of each best way to read bytes `start..end` that closes no space.
+fn Rivals.best_edits(self, start: Size, end: Size) -> List<List<Edit>> {
+  stretch = @judge.candidates_in(start, end, breadth, keeps_spaces) else return [[]]
+  plans = stretch.best_plans(@judge.scan, breadth)
+  plans
+    .filter(plan => plan.cost == plans[0].cost)
+    .map(plan => plan.changes.flat_map(change => change.edits))
+}
+
+fn keeps_spaces(change: Change) -> Bool {
+  count_spaces(change.reading) >= count_spaces(change.seen)
+}
+
+// It takes all of 1.17.7 to see that 1.17 isn't an amount there.
+fn up_to_spaces(scan: Str, start: Size, end: Size) -> (Size, Size) {
   var before = scan[..start], from = start
   while before.next_back() is some(c) and not c.is_space() { from = before.size }
-  to = end + unicode.split_prefix_where(scan[end..], c => not c.is_space()).0.size
-  (scan[from..change.start], scan[change.end..to])
+  (from, end + unicode.split_prefix_where(scan[end..], c => not c.is_space()).0.size)
 }
 
 // A space of the scan, with any signs that its confusion takes along. The reading has bytes

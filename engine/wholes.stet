@@ -19,7 +19,7 @@ import ./stretches { Plan, Stretch }
 const max_tied_codes = 5
 
 // How many readings of a span a judgment looks at.
-const breadth: ReadingCount = max_tied_codes + 1
+pub const breadth: ReadingCount = max_tied_codes + 1
 
 // It isn't given the caller's margin or max_readings, which mustn't affect what's changed.
 pub data Judge {
@@ -65,19 +65,30 @@ pub fn Judge.best_plans(self, take stretch: Stretch, max_plans: ReadingCount) ->
 
 // Returns the believable candidates inside bytes `start..end` as one stretch, if any were found.
 fn Judge.stretch_in(self, start: Size, end: Size, max_readings: ReadingCount) -> Stretch? {
+  var stretch = try @candidates_in(start, end, max_readings, _ => true)
+  drop_false_joins(self, edit stretch, max_readings)
+  stretch
+}
+
+pub fn Judge.candidates_in(
+  self,
+  start: Size,
+  end: Size,
+  max_readings: ReadingCount,
+  is_wanted: fn(Change) -> Bool,
+) -> Stretch? {
   var search = @search(max_readings), found: Stretch? = none
   for at in start..end {
-    inside = search.candidates_from(at).filter(candidate => candidate.change.end <= end)
+    inside =
+      search.candidates_from(at).filter(each => each.change.end <= end and is_wanted(each.change))
     stretches.gather(edit found, inside)
   }
 
-  if edit found is some(stretch) { drop_false_joins(self, edit stretch, max_readings) }
   found
 }
 
 // Returns the whole repairs, having ranked each above its parts. A part can be a whole repair too,
 // so the later ones go first.
-// allow(may-not-terminate): it's called again only for a half, which has one halving fewer.
 fn Judge.promote_wholes(self, edit stretch: Stretch) -> List<Whole> {
   if @halvings == 0 { return [] }
 
@@ -116,8 +127,7 @@ fn Judge.longest_whole_repair(self, candidates: [Candidate]) -> Change? {
   longest_first.first_where(code => @is_whole_repair(code, codes))?.change
 }
 
-// Whether this is one of the few cheapest codes for its span, and some way to it undoes two kinds
-// of mistake, with either of which alone it would be mended.
+// Whether this is one of the few cheapest codes for its span, and some way to it mends it whole.
 fn Judge.is_whole_repair(self, code: Candidate, codes: [Candidate]) -> Bool {
   Change { end, cost, .. } = code.change
   var tied = Set<Str>()
@@ -129,15 +139,18 @@ fn Judge.is_whole_repair(self, code: Candidate, codes: [Candidate]) -> Bool {
   if tied.size > max_tied_codes { return false }
 
   var search = @search()
-  search.has_way(
-    code,
-    way => halvings_of(way, codes),
-    way => {
-      halvings_of(way, codes).any(halves => {
-        halves is some(both) and not both.has(way.seen) and both.all(half => @would_mend(half, way))
-      })
-    },
-  )
+  search.has_way(code, way => halvings_of(way, codes), way => @mends_whole(way, codes))
+}
+
+// Whether these edits undo two kinds of mistake, and the code would be mended with either alone.
+// allow(may-not-terminate): it's called again only for a half, which has one halving fewer.
+fn Judge.mends_whole(self, code: Change, codes: [Candidate]) -> Bool {
+  for halving in halvings_of(code, codes) {
+    halves = halving else continue
+    if not halves.has(code.seen) and halves.all(half => @would_mend(half, code)) { return true }
+  }
+
+  false
 }
 
 // Returns the halves for each kind of gap, or none where a shorter code is complete before one.

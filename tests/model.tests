@@ -350,19 +350,22 @@ fn is_in_figure(text: Str, start: Int, end: Int) -> Bool {
   }
 }
 
+fn World.closing_no_space(self, drafts: [Draft]) -> List<Draft> {
+  distinct(drafts.filter(way => way.text.count(" ") >= @scan[way.start..way.end].count(" ")))
+}
+
 // Returns the scan before and after the draft, for each best way to read it that closes no space.
 // That's done over the rivals that overlap the draft and close none, and on to the next spaces.
 fn World.around(self, draft: Draft, drafts: [Draft]) -> List<(Text, Text)> {
-  rivals =
-    distinct(drafts.filter(way => way.text.count(" ") >= @scan[way.start..way.end].count(" ")))
   var start = draft.start, end = draft.end
-  for rival in rivals.filter(rival => rival.start <= draft.end and draft.start <= rival.end) {
+  for rival in @closing_no_space(drafts) {
+    if rival.end < draft.start or draft.end < rival.start { continue }
     (start, end) = (min(start, rival.start), max(end, rival.end))
   }
 
   while start > 0 and @scan[start - 1] != ' ' { start -= 1 }
   while end < @scan.size and @scan[end] != ' ' { end += 1 }
-  winners(@readings(rivals, start, start, end)).map(best => {
+  winners(@readings(@closing_no_space(@drafts()), start, start, end)).map(best => {
     var before = copy @scan[..draft.start], after = copy @scan[draft.end..]
     for Use { start: from, end: to, meant, .. } in reverse best.uses {
       if from < draft.start and to <= draft.start {
@@ -451,7 +454,7 @@ fn World.mends(self, text: Str, draft: Draft) -> Bool {
   world = World { ..self, scan, pieces: pieces_of(scan), halvings: @halvings - 1 }
 
   (start, end) = (draft.start - from, draft.start - from + text.size)
-  every_way = world.believable(world.drafts()).filter(way => start <= way.start and way.end <= end)
+  every_way = world.believable(world.drafts().filter(way => start <= way.start and way.end <= end))
   drafts = world.promoted(every_way, world.whole_repairs(codes_among(every_way)))
   is_mended(world.readings(drafts, start, start, end), draft)
 }
