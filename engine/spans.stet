@@ -168,6 +168,7 @@ fn Span.touches(self, start: Int, end: Int, is_wanted: fn(Piece) -> Bool) -> Boo
   false
 }
 
+// No piece is empty, so only the first few can end that soon.
 fn Span.count_ending_before(self, at: Int) -> Int {
-  @pieces.partition_point(piece => piece.end < at)
+  @pieces.first_items(at - @start).partition_point(piece => piece.end < at)
 }
