@@ -1,6 +1,6 @@
 // A figure must never change its value without a word.
 
-import scanfix { Confusion, Correction, Corrector, Cost, Limits, Pattern }
+import scanfix { Confusion, Correction, Corrector, Cost, DigitSwap, Limits, Pattern }
 
 const usual: List<(Str, Str, Cost)> = [("O", "0", 2), ("l", "1", 2), ("S", "5", 2), (" ", "", 5)]
 
@@ -177,4 +177,23 @@ test "millions of ways to drop the same spaces are judged as one" {
 test "a tie still holds up a row of numbers" {
   setup = Setup { patterns: [:code("#+")], more_costs: [("B", "8", 2), ("B", "3", 2)] }
   expect setup.answer("1O 2O 4B 5O") == "1O 2O 4B 5O tied: 10 20 43 50 or 10 20 48 50"
+}
+
+fn corrector_with(seen: Str, meant: Str) -> Corrector {
+  Setup { patterns: [:code("A-##")], more_costs: [(seen, meant, 1)] }.corrector()
+}
+
+test "a confusion that puts a different digit in a digit's place is refused" {
+  (seen, meant) = each(("1l", "71"), ("1 l", "71"), ("O1", "10"))
+  expect corrector_with(seen, meant) fails DigitSwap { .. }
+}
+
+test "one that doesn't is accepted" {
+  (seen, meant) = each(("1l", "11"), ("l1", "1"), ("l", "71"))
+  expect corrector_with(seen, meant) succeeds
+}
+
+test "a lost digit and a stray letter may still be used together" {
+  setup = Setup { patterns: [:code("A-7#")], more_costs: [("", "7", 1), ("x", "", 1)] }
+  expect setup.answer("A-1x") == "A-71 [2]"
 }
