@@ -47,12 +47,9 @@ pub fn Corrector.new(
   confusions: [Confusion],
   limits: Limits,
 ) -> Corrector fails BadPattern | DigitSwap {
-  claim if confusions.any(each => not rules.only_adds_or_drops_digits(each.seen, each.meant)) {
-    fails
-  }
-
+  claim if confusions.any(each => rules.is_digit_swap(each.seen, each.meant)) { fails }
   claim if patterns.is_empty()
-      and confusions.all(each => rules.only_adds_or_drops_digits(each.seen, each.meant)) {
+      and confusions.all(each => not rules.is_digit_swap(each.seen, each.meant)) {
     succeeds
   }
 
@@ -141,5 +138,7 @@ fn Corrector.follows_rules(self, scan: Str, pieces: [Piece], correction: Correct
 // A passage that one text lacks is left out, and so is a digit that was read as another, which no
 // change may undo. A rewording can pass for a misreading, so keep those out of the samples.
 pub fn learn(samples: [Sample], min_count: Int = 1) -> List<Confusion> {
+  claim every each in result { not rules.is_digit_swap(each.seen, each.meant) }
+
   learning.learn(samples, min_count)
 }

@@ -29,7 +29,7 @@ pub type Table {
 }
 
 pub fn Table.new(confusions: [Confusion]) -> Table fails DigitSwap {
-  claim fails == confusions.any(each => not rules.only_adds_or_drops_digits(each.seen, each.meant))
+  claim fails == confusions.any(each => rules.is_digit_swap(each.seen, each.meant))
 
   for Confusion { seen, meant, .. } in confusions {
     if swaps_digits(seen, meant) { fail DigitSwap { seen, meant } }

@@ -3,6 +3,7 @@
 import ./alignment { Difference, differences }
 import ./confusions { Confusion, Cost }
 import ./digits { swaps_digits }
+import ./rules
 
 // The same passage as it was scanned and as it should read. It can be a word or many pages.
 pub data Sample { scanned: Text, corrected: Text }
@@ -11,6 +12,8 @@ pub data Sample { scanned: Text, corrected: Text }
 const max_confusion_chars = 3
 
 pub fn learn(samples: [Sample], min_count: Int) -> List<Confusion> {
+  claim every each in result { not rules.is_digit_swap(each.seen, each.meant) }
+
   var counts = Map<Difference, Int>()
   for sample in samples {
     for difference in differences(sample.scanned, sample.corrected) {

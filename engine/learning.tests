@@ -35,6 +35,16 @@ test "whatever is learned can be used" (samples: List<Sample>) {
   expect Table.new(learn(samples, 1)) succeeds
 }
 
+test "so can what's learned from any short mistake among digits, letters and spaces" {
+  parts = ["", "1", "7", "l", " "]
+  sides = parts.flat_map(a => parts.flat_map(b => parts.map(c => "{a}{b}{c}")))
+  samples = sides.flat_map(seen => {
+    sides.map(meant => Sample { scanned: "A-{seen}.", corrected: "A-{meant}." })
+  })
+
+  expect Table.new(learn(samples, 1)) succeeds
+}
+
 // Words of four to nine letters, which recur as they do in prose. Each has a space after it.
 fn prose(count: Int, edit rng: random.Rng) -> List<Text> {
   letters = "eeettaaooiinnsshhrdllcummwfgypb"

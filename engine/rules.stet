@@ -91,7 +91,21 @@ pub spec fn keeps_places(seen: Str, reading: Str) -> Bool {
   }
 }
 
-// Rule 3.
+// Whether the texts have as many characters, apart from spaces, and some digit's place has another.
+pub spec fn replaces_a_digit(seen: Str, meant: Str) -> Bool {
+  before = seen.chars.remaining().filter(c => not c.is_space())
+  after = meant.chars.remaining().filter(c => not c.is_space())
+  before.size == after.size and any at in 0..before.size {
+    unicode.is_digit(before[at]) and unicode.is_digit(after[at]) and before[at] != after[at]
+  }
+}
+
+// Rule 3, for one confusion.
+pub spec fn is_digit_swap(seen: Str, meant: Str) -> Bool {
+  not only_adds_or_drops_digits(seen, meant) or replaces_a_digit(seen, meant)
+}
+
+// Rule 3, for a whole change.
 pub spec fn changes_no_digit(seen: Str, reading: Str) -> Bool {
   only_adds_or_drops_digits(seen, reading) or keeps_places(seen, reading)
 }
