@@ -10,7 +10,6 @@
 - Should a date with several stray spaces, and nothing misread, beat a shorter date? Here cost decides, so with both D/M and DD/MM/YYYY, "31/0 1/202 4" becomes "31/01/202 4".
 - Should a stray space between a code's sign and its first digit be closed? Here it isn't, since "REF- 1234" and "$ 483.00" have nothing broken in them. So with `#+`, "REF- l234" becomes "REF- 1234", and rule 8 doesn't count that as half mended.
 - Should one tie hold up the numbers around it? Here it does, if they could be joined within the limit, since they're then one stretch. With `#+` and a B that's as likely 8 as 3, nothing in "1O 2O 4B 5O" is mended. Such a row also makes just one close call, which may not have room for a rival to each number.
-- Does reading "1l" as "71" change a digit? Here it doesn't, since it can be seen as a 7 that was lost and an l that was added. So that confusion is accepted, and so is such a change. It's never learned.
 - Should learning try to tell a rewording from a misreading? Here it doesn't, since a figure can have every character misread. So a sample that corrects "dog" to "cat" teaches d for c, o for a and g for t, and a rewritten paragraph teaches many more.
 
 ## What must always hold
@@ -51,5 +50,6 @@
 - A tie among whole repairs is still a tie. But if more than five codes tie as the cheapest for the same text, none of them is a whole repair. Nor is one for which either kind of mistake alone would make a tie among more than five codes.
 - A code is *complete* without the numbers after it if that's at least as cheap a way to read the text up to there. So "REF-l234 5" doesn't drop its l to make room for the 5.
 - Two ways to reach the same text are one reading, at the lower cost. A reading over the limit never makes a close call.
+- A confusion is refused if it does more to digits than add some or drop some, or if it has as many characters on each side, spaces aside, and a different digit in some digit's place. A lost digit and a stray letter may still be used together, as two confusions.
 - A confusion that changes nothing is ignored.
 - Learning splits a difference of equal lengths into single characters. It leaves out any other that has more than three characters on a side. It also leaves out a passage in which no eight characters in a row agree, if it has over 1,000 characters, or is well over twice as long in one text as in the other.

@@ -1,6 +1,6 @@
 // The caller's confusions, checked and indexed for the search.
 
-import ./digits { DigitEffect, swaps_digits }
+import ./digits { DigitEffect, is_digit_swap }
 import ./marks { LostDigit, lost_digits }
 import ./rules
 
@@ -32,7 +32,7 @@ pub fn Table.new(confusions: [Confusion]) -> Table fails DigitSwap {
   claim fails == confusions.any(each => rules.is_digit_swap(each.seen, each.meant))
 
   for Confusion { seen, meant, .. } in confusions {
-    if swaps_digits(seen, meant) { fail DigitSwap { seen, meant } }
+    if is_digit_swap(seen, meant) { fail DigitSwap { seen, meant } }
   }
 
   // Where the search has room for only some of the readings that tie, it takes the first. So

@@ -5,19 +5,30 @@ import ./rules
 
 fn digits_of(text: Str) -> List<Char> { text.char_list().filter(c => unicode.is_digit(c)) }
 
+fn without_spaces(text: Str) -> List<Char> { text.char_list().filter(c => not c.is_space()) }
+
 // Whether the two texts match character for character, leaving out spaces, with no digit opposite
 // a different digit.
 pub fn lines_up(seen: Str, meant: Str) -> Bool {
   claim result == rules.keeps_places(seen, meant)
 
-  before = seen.char_list().filter(c => not c.is_space())
-  after = meant.char_list().filter(c => not c.is_space())
+  before = without_spaces(seen)
+  after = without_spaces(meant)
   if before.size != after.size { return false }
   for at, c in before {
     if c != after[at] and unicode.is_digit(c) and unicode.is_digit(after[at]) { return false }
   }
 
   true
+}
+
+// Whether a confusion has to be refused. Only a whole change may shift a digit to another's place,
+// as when a lost 7 and a stray l make 71 of 1l.
+pub fn is_digit_swap(seen: Str, meant: Str) -> Bool {
+  claim result == rules.is_digit_swap(seen, meant)
+
+  is_same_size = without_spaces(seen).size == without_spaces(meant).size
+  swaps_digits(seen, meant) or (is_same_size and not lines_up(seen, meant))
 }
 
 // Whether each text has a digit that the other lacks, or the same digits in another order.

@@ -2,7 +2,7 @@
 
 import ./alignment { Difference, differences }
 import ./confusions { Confusion, Cost }
-import ./digits { swaps_digits }
+import ./digits { is_digit_swap }
 import ./rules
 
 // The same passage as it was scanned and as it should read. It can be a word or many pages.
@@ -23,7 +23,7 @@ pub fn learn(samples: [Sample], min_count: Int) -> List<Confusion> {
 
   var learned = List<Confusion>(), chances = Map<Text, Int>()
   for Difference { seen, meant }, count in counts {
-    if count < min_count or swaps_digits(seen, meant) { continue }
+    if count < min_count or is_digit_swap(seen, meant) { continue }
     chance_count = chances.get_or_insert_by(seen, () => times_scanned(samples, seen))
     learned.push(Confusion { seen, meant, cost: cost_of(count, chance_count) })
   }
