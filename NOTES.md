@@ -10,7 +10,6 @@
 - Should a date with several stray spaces, and nothing misread, beat a shorter date? Here cost decides, so with both D/M and DD/MM/YYYY, "31/0 1/202 4" becomes "31/01/202 4".
 - Should a stray space between a code's sign and its first digit be closed? Here it isn't, since "REF- 1234" and "$ 483.00" have nothing broken in them. So with `#+`, "REF- l234" becomes "REF- 1234", and rule 8 doesn't count that as half mended.
 - Should one tie hold up the numbers around it? Here it does, if they could be joined within the limit, since they're then one stretch. With `#+` and a B that's as likely 8 as 3, nothing in "1O 2O 4B 5O" is mended. Such a row also makes just one close call, which may not have room for a rival to each number.
-- Should learning try to tell a rewording from a misreading? Here it doesn't, since a figure can have every character misread. So a sample that corrects "dog" to "cat" teaches d for c, o for a and g for t, and a rewritten paragraph teaches many more.
 
 ## What must always hold
 1. Every change is made up of confusions that I listed, and the rest of my text comes back byte for byte.
@@ -45,11 +44,16 @@
 - Punctuation around a word can be read as part of it, as in "wi||", but isn't dropped.
 - A change crosses a line break only by a confusion that lists it, such as "-\n" for nothing.
 - A *stretch* is the text that overlapping changes compete for. The readings that repair the most broken pieces come first, and cost decides among those. Only they can make a close call, and a tie leaves the whole stretch alone.
+- A tie holds up its whole stretch, even a row of numbers, which is one stretch if they could be joined within the limit. With `#+` and a B that's as likely 8 as 3, nothing in "1O 2O 4B 5O" is mended. Such a row makes just one close call.
 - A date or a code *can be mended whole* if, where it stands, it would be with only its stray spaces, and also with only its misread characters. It then counts as one repair more than any reading of its parts. The spaces and misread signs between its digits may be taken as the first kind instead, so 31|O1|2024 and "R EF-12 05" are mended whole too.
 - Where several ways to use the confusions reach one reading at its lowest cost, it's a whole repair if any of them makes it one. So "29|x02" becomes "29/02", whichever mark is stray.
+- A cheaper code or word that overlaps may beat a whole repair, in spite of rule 8. With `REF-####` and `@@#+`, "REF-12 OS 20" becomes "REF-12 OS20".
+- Cost decides between dates that have only stray spaces. With both D/M and DD/MM/YYYY, "31/0 1/202 4" becomes "31/01/202 4".
+- "REF- 1234" and "$ 483.00" stay, since they have nothing broken in them. So with `#+`, "REF- l234" becomes "REF- 1234", which doesn't count as half mended.
 - A tie among whole repairs is still a tie. But if more than five codes tie as the cheapest for the same text, none of them is a whole repair. Nor is one for which either kind of mistake alone would make a tie among more than five codes.
 - A code is *complete* without the numbers after it if that's at least as cheap a way to read the text up to there. So "REF-l234 5" doesn't drop its l to make room for the 5.
 - Two ways to reach the same text are one reading, at the lower cost. A reading over the limit never makes a close call.
 - A confusion is refused if it does more to digits than add some or drop some, or if it has as many characters on each side, spaces aside, and a different digit in some digit's place. A lost digit and a stray letter may still be used together, as two confusions.
 - A confusion that changes nothing is ignored.
+- Learning takes a rewording for misreadings. A sample that corrects "dog" to "cat" teaches d for c, o for a and g for t.
 - Learning splits a difference of equal lengths into single characters. It leaves out any other that has more than three characters on a side. It also leaves out a passage in which no eight characters in a row agree, if it has over 1,000 characters, or is well over twice as long in one text as in the other.

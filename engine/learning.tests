@@ -29,6 +29,7 @@ expect learned([]) == ""
 expect learned([("he11o", "hello")]) == "1>l 2"
 expect learned([("mo on", "moon"), ("ofthe", "of the")]) == " > 3, >  11"
 expect learned([("1O5", "705")]) == "O>0 3"
+expect learned([("dog", "cat")]) == "d>c 3, g>t 3, o>a 3"
 expect learned([("a big cat", "a cat")]) == ""
 
 test "whatever is learned can be used" (samples: List<Sample>) {

@@ -201,6 +201,20 @@ test "a known word is left alone, even where that leaves an amount half mended" 
   expect Setup { more_words: ["so"] }.answer("$11 SO.0S") == "$11 SO.05 [2]"
 }
 
+test "a cheaper code that overlaps may beat a whole repair" {
+  setup = Setup { more_patterns: [:code("@@#+")] }
+  expect setup.corrector().correct("REF-12 OS 20").text == "REF-12 OS20"
+}
+
+test "cost decides between dates that have only stray spaces" {
+  expect Setup { more_patterns: [:date("D/M")] }.answer("31/0 1/202 4") == "31/01/202 4 [5]"
+}
+
+test "a space after a code's sign stays if nothing there is broken" {
+  scan = each("REF- 1234", "$ 483.00")
+  expect Setup {}.answer(scan) == scan
+}
+
 test "a part is mended if the whole is over the limit, or isn't a real date" {
   expect Setup {}.answer("31/O2/20 24") == "31/02/20 24 [2]"
   expect Setup { max_cost: 6 }.answer("31/O1/20 24") == "31/01/20 24 [2]"
