@@ -106,6 +106,7 @@ fn correct_a_ledger() {
       "31/01/2024 REF-1234 qty lO 20 $10.00 $483.00\n".repeat(20_000),
     ),
     ("dates in one stretch", "3l/01/20 24 ".repeat(20_000), "31/01/2024 ".repeat(20_000)),
+    ("a row of figures", "$1O.OO 2O 3l ".repeat(20_000), "$10.00 20 31 ".repeat(20_000)),
     ("one amount", "${digits} 83.O0", "${digits}83.00"),
   ]
 
