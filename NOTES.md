@@ -1,15 +1,11 @@
 # Notes
 
 ## Open questions
-- Can one mark stand for two digits, or for a digit and a sign? Here it stands for one character, and the other counts as lost. So neither | for "11" nor | for "/1" is used outside a broken piece.
+- Can one mark stand for two digits, or for a digit and a sign? Here it stands for one character, and the other counts as lost. So | for "11" doesn't mend "15/|/2024", and | for "/1" doesn't mend "15|1/2024".
 - May a lost digit touch a broken piece and also lengthen a number that's joined to it? Here it may not, since rule 9 comes first. So with a lost 1, "REF-l 34" doesn't become "REF-1134", though "REF-l34" does.
 - Does a space beside a point or a comma count as between two digits? Here it does, since closing it makes one figure of two, and so does reading a space as a point. So with `$#+(.##)?`, "$15. 2O" stays, as "$15. 20" does. A space beside another sign, as in "31/01/ 2O24", doesn't count.
 - What are a text's right characters, where the package can't mend them? Here they're as scanned, which is a gap in rule 11. With no pattern that reads "30.OO" as an amount, "REF-12 30.OO" becomes "REF-1230.OO", as "REF-12 30.xx" would, though "REF-12 30.00" stays.
 - Should figures be one stretch if the only reading that joins them isn't believable? Here they are, so that a tie still holds up a row of numbers. Otherwise "1O 2O 4B 5O" would become "10 20 4B 50".
-- Should rule 8 hold against a different, cheaper code that takes part of the text? Here it doesn't. With `REF-####` and `@@#+`, "REF-12 OS 20" becomes "REF-12 OS20", though "REF-12OS 20" and "REF-12 05 20" each become "REF-1205 20". A cheaper word that takes part of it wins too.
-- Should a date with several stray spaces, and nothing misread, beat a shorter date? Here cost decides, so with both D/M and DD/MM/YYYY, "31/0 1/202 4" becomes "31/01/202 4".
-- Should a stray space between a code's sign and its first digit be closed? Here it isn't, since "REF- 1234" and "$ 483.00" have nothing broken in them. So with `#+`, "REF- l234" becomes "REF- 1234", and rule 8 doesn't count that as half mended.
-- Should one tie hold up the numbers around it? Here it does, if they could be joined within the limit, since they're then one stretch. With `#+` and a B that's as likely 8 as 3, nothing in "1O 2O 4B 5O" is mended. Such a row also makes just one close call, which may not have room for a rival to each number.
 
 ## What must always hold
 1. Every change is made up of confusions that I listed, and the rest of my text comes back byte for byte.
