@@ -341,8 +341,15 @@ fn with_lost(lost: Str, lost_cost: Cost, pattern: Pattern, limits: Limits) -> Co
   Corrector.new([], [pattern], confusions, limits)
 }
 
+// A number can gain a lost letter, though not a lost digit, so the code's readings have more
+// rivals.
+fn some_loss() -> (Str, Pattern) {
+  each(("0", Pattern.date("MM/YYYY")), ("X", Pattern.code("##/[#X][#X][#X][#X]")))
+}
+
 test "a wider margin doesn't put the cheapest reading out of the running" {
-  corrector = with_lost("0", 2, :date("MM/YYYY"), Limits { max_cost: 9, margin: each(0, 3) })
+  (lost, pattern) = some_loss()
+  corrector = with_lost(lost, 2, pattern, Limits { max_cost: 9, margin: each(0, 3) })
   expect corrector.correct("10/20 1 8").text == "10/2018"
 }
 
@@ -356,10 +363,11 @@ test "a tie is left alone, however many readings a close call may list" {
 }
 
 test "the next line doesn't choose between two equal ways to mend a date" {
+  (lost, pattern) = some_loss()
   confusions = [
     Confusion { seen: " ", meant: "", cost: 3 },
-    Confusion { seen: "", meant: "0", cost: 2 },
+    Confusion { seen: "", meant: lost, cost: 2 },
   ]
-  corrector = Corrector.new([], [:date("MM/YYYY")], confusions, Limits { max_cost: 8, margin: 2 })
+  corrector = Corrector.new([], [pattern], confusions, Limits { max_cost: 8, margin: 2 })
   expect corrector.correct("10/ 21 8\n20").text == corrector.correct("10/ 21 8").text + "\n20"
 }
