@@ -2,7 +2,7 @@
 
 ## Open questions
 - Can one mark stand for two digits, or for a digit and a sign? Here it stands for one character, and the other counts as lost. So | for "11" doesn't mend "15/|/2024", and | for "/1" doesn't mend "15|1/2024".
-- May a lost digit touch a broken piece and also lengthen a number that's joined to it? Here it may not, since rule 9 comes first. So with a lost 1, "REF-l 34" doesn't become "REF-1134", though "REF-l34" does.
+- May a lost digit touch a broken piece and also lengthen a number that's joined to it? Here it may not, since rule 9 comes first. So with a lost 1, "REF-l 11" doesn't become "REF-1111", though "REF-l11" does.
 - Does a space beside a point or a comma count as between two digits? Here it does, since closing it makes one figure of two, and so does reading a space as a point. So with `$#+(.##)?`, "$15. 2O" stays, as "$15. 20" does. A space beside another sign, as in "31/01/ 2O24", doesn't count.
 - What are a text's right characters, where the package can't mend them? Here they're as scanned, which is a gap in rule 11. With no pattern that reads "30.OO" as an amount, "REF-12 30.OO" becomes "REF-1230.OO", as "REF-12 30.xx" would, though "REF-12 30.00" stays.
 - Should figures be one stretch if the only reading that joins them isn't believable? Here they are, so that a tie still holds up a row of numbers. Otherwise "1O 2O 4B 5O" would become "10 20 4B 50".
