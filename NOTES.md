@@ -1,11 +1,9 @@
 # Notes
 
 ## Open questions
-- Can one mark stand for two digits, or for a digit and a sign? Here it stands for one character, and the other counts as lost. So | for "11" doesn't mend "15/|/2024", and | for "/1" doesn't mend "15|1/2024".
-- May a lost digit touch a broken piece and also lengthen a number that's joined to it? Here it may not, since rule 9 comes first. So with a lost 1, "REF-l 11" doesn't become "REF-1111", though "REF-l11" does.
-- Does a space beside a point or a comma count as between two digits? Here it does, since closing it makes one figure of two, and so does reading a space as a point. So with `$#+(.##)?`, "$15. 2O" stays, as "$15. 20" does. A space beside another sign, as in "31/01/ 2O24", doesn't count.
-- What are a text's right characters, where the package can't mend them? Here they're as scanned, which is a gap in rule 11. With no pattern that reads "30.OO" as an amount, "REF-12 30.OO" becomes "REF-1230.OO", as "REF-12 30.xx" would, though "REF-12 30.00" stays.
-- Should figures be one stretch if the only reading that joins them isn't believable? Here they are, so that a tie still holds up a row of numbers. Otherwise "1O 2O 4B 5O" would become "10 20 4B 50".
+- Is text that fits one of my codes still an impossible date? Here it is, since only a real date excuses it. So with DD-MM-YY and `##-##-##`, "40-47-84" is a doubt.
+- What does a suggestion have in the rest of a doubt that's wider than its reading? Here it keeps the changes that the reading doesn't overlap, and its cost includes theirs. A change that it overlaps in part goes back to the scan.
+- Can text with no letter or digit in it be a near miss? Here it can't, since it isn't protection that keeps $||.|| from being read. So that isn't in the list at all.
 
 ## What must always hold
 1. Every change is made up of confusions that I listed, and the rest of my text comes back byte for byte.
@@ -18,15 +16,24 @@
 8. A date or a code that can be mended whole within my limit is never left half mended. Rule 4 comes first, so if "so" is listed, "$11 SO.0S" only becomes "$11 SO.05".
 9. A number never gains a digit that the scan has no mark for.
 10. The order in which I list my confusions never changes the corrected text, or which stretches are tied.
-11. A misread character never makes two figures run together that would have stayed apart without it.
+11. A misread character that the package can mend never makes two figures run together that would have stayed apart without it.
+12. Every close call, and every broken piece of the corrected text, lies within exactly one doubt.
+13. Settling touches only the doubts that I decided. The rest of the corrected text comes back byte for byte.
+14. Asking for the list never alters the corrected text, the changes or the close calls.
+15. A suggestion is made of my confusions, never turns one digit into another, and isn't applied unless I choose it.
+
+Rules 1 to 11 are about correcting. They don't bind what I choose or type in settling.
 
 ## Other rules
 - The cost limit applies to each change by itself, so a page with many mistakes gets as many repairs as a page with one.
 - A number such as 50, 3.14 or 1,000.50 is protected like a known word. Only the gap between two numbers is doubtful.
 - A *piece* is a listed word, a pattern's match, or else a run of letters and digits. It's *broken* unless it's listed, fits a pattern, is a number, or is the s of a possessive.
 - The gap between two numbers is changed if that makes a date or a code with more than digits in it, as in REF-12 34 and 12|05|2024. So is one in a listed word whose letters are there, as in "COVID-1 9". That counts as repairing one broken piece. 10 20 never becomes 1020.
-- A digit that the scan has no mark for is put in only within a broken piece, or touching one, however the confusion is written. A space is no mark. It never ends up in one run of digits with a digit of a piece that isn't broken.
+- A digit that the scan has no mark for is put in only within a broken piece, or touching one, however the confusion is written. A space is no mark. It never ends up in one run of digits with a digit of a piece that isn't broken, even if it touches a broken one. So with a lost 1, "REF-l 11" doesn't become "REF-1111", though "REF-l11" does.
+- A mark stands for one character, and any other digit that's read from it counts as lost. So | for "11" doesn't mend "15/|/2024", and | for "/1" doesn't mend "15|1/2024".
 - A space between two digits is closed only if the same date, code or word could be read from the text with its characters right. Those are the characters that the change itself reads, lost ones too, and around it those of the best reading that closes no space, or of each if several tie. So with `#+`, "REF-12 30.5O" becomes "REF-12 30.50". A reading that fails this by each of its cheapest ways isn't believable. Once 100 readings of the same text have failed it, cheapest first, no more are tried.
+- Characters that the package can't mend are taken as scanned, so rule 11 doesn't cover them. With no pattern that reads "30.OO" as an amount, "REF-12 30.OO" becomes "REF-1230.OO", as "REF-12 30.xx" would, though "REF-12 30.00" stays.
+- A space beside a point or a comma counts as between two digits, and reading a space as a point counts as closing it. So with `$#+(.##)?`, "$15. 2O" stays, as "$15. 20" does. A space beside another sign, as in "31/01/ 2O24", doesn't count.
 - Nothing is inserted between two numbers that no space sets apart, except by a change that takes in both.
 - A word that's listed with a capital, such as London, isn't known without it.
 - Straight and curly apostrophes, and composed and decomposed accents, match each other in the word list. Confusions and patterns match exactly.
@@ -40,7 +47,7 @@
 - Punctuation around a word can be read as part of it, as in "wi||", but isn't dropped.
 - A change crosses a line break only by a confusion that lists it, such as "-\n" for nothing.
 - A *stretch* is the text that overlapping changes compete for. The readings that repair the most broken pieces come first, and cost decides among those. Only they can make a close call, and a tie leaves the whole stretch alone.
-- A tie holds up its whole stretch, even a row of numbers, which is one stretch if they could be joined within the limit. With `#+` and a B that's as likely 8 as 3, nothing in "1O 2O 4B 5O" is mended. Such a row makes just one close call.
+- A tie holds up its whole stretch, even a row of numbers, which is one stretch if they could be joined within the limit, even by a reading that isn't believable. With `#+` and a B that's as likely 8 as 3, nothing in "1O 2O 4B 5O" is mended. Such a row makes just one close call.
 - A date or a code *can be mended whole* if, where it stands, it would be with only its stray spaces, and also with only its misread characters. It then counts as one repair more than any reading of its parts. The spaces and misread signs between its digits may be taken as the first kind instead, so 31|O1|2024 and "R EF-12 05" are mended whole too.
 - Where several ways to use the confusions reach one reading at its lowest cost, it's a whole repair if any of them makes it one. So "29|x02" becomes "29/02", whichever mark is stray.
 - A cheaper code or word that overlaps may beat a whole repair, in spite of rule 8. With `REF-####` and `@@#+`, "REF-12 OS 20" becomes "REF-12 OS20".
@@ -53,3 +60,10 @@
 - A confusion that changes nothing is ignored.
 - Learning takes a rewording for misreadings. A sample that corrects "dog" to "cat" teaches d for c, o for a and g for t.
 - Learning splits a difference of equal lengths into single characters. It leaves out any other that has more than three characters on a side. It also leaves out a passage in which no eight characters in a row agree, if it has over 1,000 characters, or is well over twice as long in one text as in the other.
+- Doubts that only touch stay apart. A doubt's line goes by the line feeds before it.
+- A change that makes one listed phrase or one match, as "NewYork" to "New York" does, is no split.
+- A date's *form* has any digits in its fields, one or two for `D` and `M`, and a real month's name for `MMM` and `MMMM`. No letter or digit may touch it. Text that is a real date in another of my formats, or lies within one, isn't impossible.
+- A near miss covers whole pieces, and every reading of it within the limit is suggested, whatever the margin. Whether a space is between digits goes by the reading, so "$15 SO" doesn't suggest "$1550".
+- A plain number is suggested only if it fits a pattern. It's made from one run of letters, with any punctuation around it, so "|O" may suggest "10".
+- A plain number that fits a pattern is a match like any other. So with `#+`, "31012024" is no near miss, even with a lost slash.
+- If several decisions of a set are wrong, the error is about the first in the order that I gave them.
