@@ -1,7 +1,8 @@
 // Repairs character recognition mistakes, such as rn for m and 0 for O, by weighted confusions, a
 // word list and the expected shapes of dates and codes.
 //
-// Build a Corrector once, and call `correct` for each text. Every offset counts bytes of the scan.
+// Build a Corrector once, and call `correct` for each text, or `review` to get its doubts too.
+// Every offset counts bytes, of the scan unless its name says otherwise.
 
 pub module
 
@@ -10,10 +11,12 @@ import ./engine/audit
 import ./engine/changes
 import ./engine/confusions { Table }
 import ./engine/corrections
+import ./engine/doubts
 import ./engine/learning
 import ./engine/lexicon { Lexicon }
 import ./engine/limits
 import ./engine/pieces { Piece, find_pieces, has_word_at }
+import ./engine/reviews
 import ./engine/rules
 import ./engine/shapes
 
@@ -31,6 +34,10 @@ pub type Edit = changes.Edit
 pub type CloseCall = corrections.CloseCall
 pub type Outcome = corrections.Outcome
 pub type Reading = corrections.Reading
+
+pub type Review = reviews.Review
+pub type Doubt = doubts.Doubt
+pub type Reason = doubts.Reason
 
 pub type DigitSwap = confusions.DigitSwap
 pub type BadPattern = shapes.BadPattern
@@ -131,6 +138,12 @@ fn Corrector.follows_rules(self, scan: Str, pieces: [Piece], correction: Correct
     and correction.changes.all(change => audit.spares_known_pieces(change, pieces))
     and correction.changes.all(change => audit.keeps_letters_out_of_numbers(change, @lexicon))
     and audit.leaves_ties_alone(correction)
+}
+
+// Returns what `correct` does, together with the parts of it that a proofreader should look at.
+pub fn Corrector.review(self, scan: Str) -> Review {
+  correction = @correct(scan)
+  Review { doubts: doubts.find_doubts(scan, correction, @lexicon), correction }
 }
 
 // Returns the mistakes that the samples make at least `min_count` times, cheapest first. If one

@@ -1,0 +1,76 @@
+// The list of doubts, as a proofreader of invoices sees it.
+
+import scanfix { Confusion, Corrector, Cost, Limits, Pattern, Review }
+
+const words: List<Str> = ["the", "cat", "eat", "out", "side", "I", "so", "qty", "total", "modern"]
+
+const usual: List<(Str, Str, Cost)> = [
+  ("O", "0", 2),
+  ("l", "1", 2),
+  ("l", "I", 2),
+  ("S", "5", 2),
+  ("rn", "m", 3),
+  (",", ".", 3),
+  ("o", "c", 4),
+  ("o", "e", 4),
+  (" ", "", 5),
+  ("", " ", 6),
+]
+
+pub data Setup {
+  more_words: List<Str> = [],
+  patterns: List<Pattern> = [:date("DD/MM/YYYY"), :code("$#+.##"), :code("#+")],
+  more_patterns: List<Pattern> = [],
+  more_costs: List<(Str, Str, Cost)> = [],
+  limits: Limits = Limits { max_cost: 10, margin: 2 },
+}
+
+pub fn Setup.review(self, scan: Str) -> Review {
+  confusions = (usual + @more_costs).map(((seen, meant, cost)) => Confusion { seen, meant, cost })
+  Corrector.new(words + @more_words, @patterns + @more_patterns, confusions, @limits).review(scan)
+}
+
+// The corrected text, and then what each doubt saw, with its reasons.
+fn Setup.answer(self, scan: Str) -> Text {
+  review = @review(scan)
+  doubts = review.doubts.map(doubt => {
+    " [{doubt.seen}: {doubt.reasons.map(reason => reason.name).join(" ")}]"
+  })
+
+  review.correction.text + doubts.join("")
+}
+
+test "a scan that's mended with no rival has no doubts" {
+  expect Setup {}.answer("the rnodern cat, 31/O1/2024, $lO.OO, 10 20")
+    == "the modern cat, 31/01/2024, $10.00, 10 20"
+  expect Setup {}.answer("") == ""
+}
+
+test "a doubt says where it is in the scan and in the corrected text" {
+  [name, tie] = Setup {}.review("the rnodern Zaphod\nthe oat").doubts else panic("expected two")
+  expect name.reasons == [:broken] and name.seen == "Zaphod" and name.corrected == "Zaphod"
+  expect (name.line, name.start, name.end, name.corrected_start, name.corrected_end)
+    == (1, 12, 18, 11, 17)
+  expect tie.reasons == [:close_call, :broken] and tie.seen == "oat" and tie.corrected == "oat"
+  expect (tie.line, tie.start, tie.end, tie.corrected_start, tie.corrected_end)
+    == (2, 23, 26, 22, 25)
+}
+
+test "a close call is a doubt even if it was corrected" {
+  setup = Setup { more_words: ["modem"], more_costs: [("rn", "m", 1)] }
+  [doubt] = setup.review("é→ rnodern").doubts[1..] else panic("expected one after the é")
+  expect doubt.reasons == [:close_call] and doubt.seen == "rnodern" and doubt.corrected == "modern"
+  expect (doubt.start, doubt.end, doubt.corrected_start, doubt.corrected_end) == (6, 13, 6, 12)
+}
+
+test "lines are counted in the scan, even where a change joins them" {
+  review = Setup { more_costs: [("-\n", "", 1)] }.review("x\r\n\nmod-\nern y\no-\nat z")
+  expect review.correction.text == "x\r\n\nmodern y\no-\nat z"
+  expect review.doubts.map(doubt => doubt.line) == [1, 4, 5, 6]
+}
+
+test "doubts that overlap are one, with all their reasons" {
+  setup = Setup { more_words: ["on", "moon", "only"] }
+  expect setup.answer("x mo on ly y")
+    == "x mo on ly y [x: broken] [mo on ly: close_call broken] [y: broken]"
+}
