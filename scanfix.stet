@@ -143,7 +143,10 @@ fn Corrector.follows_rules(self, scan: Str, pieces: [Piece], correction: Correct
 // Returns what `correct` does, together with the parts of it that a proofreader should look at.
 pub fn Corrector.review(self, scan: Str) -> Review {
   correction = @correct(scan)
-  Review { doubts: doubts.find_doubts(scan, correction, @lexicon), correction }
+  Review {
+    doubts: doubts.find_doubts(scan, correction, @lexicon, @limits.max_readings),
+    correction,
+  }
 }
 
 // Returns the mistakes that the samples make at least `min_count` times, cheapest first. If one

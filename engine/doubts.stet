@@ -1,9 +1,11 @@
 // Lists the parts of a correction that a proofreader should look at.
 
-import ./corrections { Correction }
+import ./corrections { Correction, Reading }
 import ./lexicon { Lexicon }
+import ./limits { ReadingCount }
 import ./mappings { Mapping, Range }
 import ./pieces { find_pieces }
+import ./suggestions { Offer }
 
 pub type Reason = close_call | broken
 
@@ -21,16 +23,24 @@ pub data Doubt {
 
   // One or more, in the order that Reason has them.
   reasons: List<Reason>,
+
+  // Other texts for the whole doubt, with their costs from the scan, cheapest first.
+  suggestions: List<Reading>,
 }
 
-// One reason to doubt a part of the scan.
-data Flag { range: Range, reason: Reason }
+// One reason to doubt a part of the scan, with any ways to read that part.
+data Flag { range: Range, reason: Reason, readings: List<Reading> = [] }
 
 // A scan and its correction, with the mappings between their offsets.
 data Texts { scan: Str, correction: read Correction, forward: Mapping, back: Mapping }
 
 // Returns the doubts in the order of the scan.
-pub fn find_doubts(scan: Str, correction: Correction, lexicon: Lexicon) -> List<Doubt> {
+pub fn find_doubts(
+  scan: Str,
+  correction: Correction,
+  lexicon: Lexicon,
+  max_suggestions: ReadingCount,
+) -> List<Doubt> {
   forward = Mapping.new(correction.changes.map(change => {
     (Range { start: change.start, end: change.end }, change.reading.size)
   }))
@@ -41,6 +51,7 @@ pub fn find_doubts(scan: Str, correction: Correction, lexicon: Lexicon) -> List<
   for group in texts.grouped(texts.flags(lexicon)) {
     Range { start, end } = texts.back.image(group.range)
     line += scan[(doubts.last()?.start else 0)..start].count("\n")
+    corrected = correction.text[group.range.start..group.range.end]
     doubts.push(Doubt {
       start,
       end,
@@ -48,8 +59,9 @@ pub fn find_doubts(scan: Str, correction: Correction, lexicon: Lexicon) -> List<
       line,
       corrected_start: group.range.start,
       corrected_end: group.range.end,
-      corrected: correction.text[group.range.start..group.range.end],
+      corrected,
       reasons: Reason.all.filter(reason => group.flags.any(flag => flag.reason == reason)),
+      suggestions: suggestions.best_of(texts.offers(group), corrected, max_suggestions),
     })
   }
 
@@ -59,7 +71,8 @@ pub fn find_doubts(scan: Str, correction: Correction, lexicon: Lexicon) -> List<
 fn Texts.flags(self, lexicon: Lexicon) -> List<Flag> {
   var flags = List<Flag>()
   for call in @correction.close_calls {
-    flags.push(Flag { range: Range { start: call.start, end: call.end }, reason: :close_call })
+    range = Range { start: call.start, end: call.end }
+    flags.push(Flag { range, reason: :close_call, readings: call.readings })
   }
 
   for piece in find_pieces(@correction.text, lexicon) {
@@ -90,4 +103,28 @@ fn Texts.grouped(self, take flags: List<Flag>) -> List<Group> {
   }
 
   groups
+}
+
+// A reading takes the place of the changes that it overlaps, and the doubt's other changes stay.
+fn Texts.offers(self, group: Group) -> List<Offer> {
+  whole_cost = @cost_in(@back.image(group.range))
+  group.flags.flat_map(flag => {
+    replaced = @forward.image(flag.range)
+    undone = @back.image(replaced)
+    before = @scan[undone.start..flag.range.start]
+    after = @scan[flag.range.end..undone.end]
+    other_costs = whole_cost - @cost_in(undone)
+    flag.readings.map(reading => Offer {
+      start: replaced.start - group.range.start,
+      end: replaced.end - group.range.start,
+      text: "{before}{reading.text}{after}",
+      cost: other_costs + reading.cost,
+    })
+  })
+}
+
+// The cost of the changes that overlap this part of the scan.
+fn Texts.cost_in(self, range: Range) -> Int {
+  (first, last) = @forward.overlapping(range)
+  @correction.changes[first..last].sum(change => change.cost)
 }

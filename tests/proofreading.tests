@@ -30,11 +30,13 @@ pub fn Setup.review(self, scan: Str) -> Review {
   Corrector.new(words + @more_words, @patterns + @more_patterns, confusions, @limits).review(scan)
 }
 
-// The corrected text, and then what each doubt saw, with its reasons.
+// The corrected text, and then what each doubt saw, with its reasons and its suggestions.
 fn Setup.answer(self, scan: Str) -> Text {
   review = @review(scan)
   doubts = review.doubts.map(doubt => {
-    " [{doubt.seen}: {doubt.reasons.map(reason => reason.name).join(" ")}]"
+    reasons = doubt.reasons.map(reason => reason.name).join(" ")
+    suggestions = doubt.suggestions.map(reading => "; {reading.text} at {reading.cost}").join("")
+    " [{doubt.seen}: {reasons}{suggestions}]"
   })
 
   review.correction.text + doubts.join("")
@@ -71,6 +73,18 @@ test "lines are counted in the scan, even where a change joins them" {
 
 test "doubts that overlap are one, with all their reasons" {
   setup = Setup { more_words: ["on", "moon", "only"] }
-  expect setup.answer("x mo on ly y")
-    == "x mo on ly y [x: broken] [mo on ly: close_call broken] [y: broken]"
+  expect setup.answer("x mo on ly")
+    == "x mo on ly [x: broken] [mo on ly: close_call broken; mo only at 5; moon ly at 5]"
+}
+
+test "a close call suggests its readings, cheapest first and then in byte order" {
+  expect Setup {}.answer("the rnodern Zaphod\nthe oat")
+    == "the modern Zaphod\nthe oat [Zaphod: broken] [oat: close_call broken; cat at 4; eat at 4]"
+  expect Setup { more_words: ["bat"], more_costs: [("o", "b", 5)] }.answer("oat")
+    == "oat [oat: close_call broken; cat at 4; eat at 4; bat at 5]"
+}
+
+test "what the corrected text already has isn't suggested" {
+  setup = Setup { more_words: ["modem"], more_costs: [("rn", "m", 1)] }
+  expect setup.answer("rnodern") == "modern [rnodern: close_call; modem at 2]"
 }
