@@ -1,8 +1,6 @@
 import ./lexicon { Lexicon }
 
-fn Lexicon.accepts(self, text: Str) -> Bool { @longest_term(text, _ => true) == text.size }
-
-fn fits(format: Str, text: Str) -> Bool { Lexicon.new([], [:date(format)]).accepts(text) }
+fn fits(format: Str, text: Str) -> Bool { Lexicon.new([], [:date(format)]).is_term(text) }
 
 test fits {
   "D MMM YYYY", "5 Jan 2024"        => true
@@ -28,7 +26,7 @@ test "a day and a month fit exactly when the calendar has them" {
     for month in 0..=13 {
       for day in 0..=32 {
         text = "{year}-{month.zero_pad(2)}-{day.zero_pad(2)}"
-        expect lexicon.accepts(text) == (time.Date.of(year, month, day) is not none)
+        expect lexicon.is_term(text) == (time.Date.of(year, month, day) is not none)
       }
     }
   }
@@ -37,6 +35,6 @@ test "a day and a month fit exactly when the calendar has them" {
 test "February 29 fits exactly in leap years" {
   lexicon = Lexicon.new([], [:date("DD/MM/YYYY")])
   for year in 0..=9999 {
-    expect lexicon.accepts("29/02/{year.zero_pad(4)}") == (time.Date.of(year, 2, 29) is not none)
+    expect lexicon.is_term("29/02/{year.zero_pad(4)}") == (time.Date.of(year, 2, 29) is not none)
   }
 }

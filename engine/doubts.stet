@@ -7,7 +7,7 @@ import ./mappings { Mapping, Range }
 import ./pieces { find_pieces }
 import ./suggestions { Offer }
 
-pub type Reason = close_call | broken
+pub type Reason = close_call | broken | split
 
 pub data Doubt {
   // `seen` is bytes `start..end` of the scan, and begins on this line, counted from 1.
@@ -79,6 +79,12 @@ fn Texts.flags(self, lexicon: Lexicon) -> List<Flag> {
     if not piece.is_broken() { continue }
     range = @back.image(Range { start: piece.start, end: piece.end })
     flags.push(Flag { range, reason: :broken })
+  }
+
+  // A reading has several terms only if a space was put inside a piece.
+  for change in @correction.changes {
+    if lexicon.is_term(change.reading) { continue }
+    flags.push(Flag { range: Range { start: change.start, end: change.end }, reason: :split })
   }
 
   flags

@@ -129,6 +129,8 @@ pub fn Lexicon.ends_term(self, spot: Spot) -> Bool {
   }
 }
 
+pub fn Lexicon.is_term(self, text: Str) -> Bool { @longest_term(text, _ => true) == text.size }
+
 pub fn Lexicon.fits_pattern(self, text: Str) -> Bool {
   var spots: List<Spot> = [:shape(shapes.start)], next = List<Spot>()
   for c in text.chars {

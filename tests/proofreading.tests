@@ -88,3 +88,15 @@ test "what the corrected text already has isn't suggested" {
   setup = Setup { more_words: ["modem"], more_costs: [("rn", "m", 1)] }
   expect setup.answer("rnodern") == "modern [rnodern: close_call; modem at 2]"
 }
+
+test "a change that makes several words or codes of one piece is a split" {
+  expect Setup {}.answer("outside") == "out side [outside: split]"
+  expect Setup {}.answer("qty1O") == "qty 10 [qty1O: split]"
+  expect Setup { limits: Limits { max_cost: 11, margin: 2 } }.answer("th ecat")
+    == "the cat [th ecat: split]"
+}
+
+test "one that makes a listed phrase or a date isn't" {
+  setup = Setup { more_words: ["New York"], more_patterns: [:date("D MMM YYYY")] }
+  expect setup.answer("NewYork, 1Jan 2024") == "New York, 1 Jan 2024"
+}
