@@ -15,6 +15,7 @@ import ./engine/doubts
 import ./engine/learning
 import ./engine/lexicon { Lexicon }
 import ./engine/limits
+import ./engine/matches { Patterns }
 import ./engine/pieces { Piece, find_pieces, has_word_at }
 import ./engine/reviews
 import ./engine/rules
@@ -44,7 +45,13 @@ pub type BadPattern = shapes.BadPattern
 pub type Flaw = shapes.Flaw
 
 // `listed` is the confusions as they were given, which the audit trusts over the search's index.
-pub type Corrector { lexicon: Lexicon, index: Table, listed: Set<Confusion>, limits: Limits }
+pub type Corrector {
+  lexicon: Lexicon,
+  patterns: Patterns,
+  index: Table,
+  listed: Set<Confusion>,
+  limits: Limits,
+}
 
 // Each word is also known capitalized and in capitals. Spaces around a word and blank words are
 // ignored, so the lines of a file will do.
@@ -73,6 +80,7 @@ pub fn Corrector.new(
 
   Corrector {
     lexicon: Lexicon.new(words, patterns),
+    patterns: Patterns.new(patterns),
     index: Table.new(confusions),
     listed: Set.of(confusions),
     limits,
@@ -144,7 +152,7 @@ fn Corrector.follows_rules(self, scan: Str, pieces: [Piece], correction: Correct
 pub fn Corrector.review(self, scan: Str) -> Review {
   correction = @correct(scan)
   Review {
-    doubts: doubts.find_doubts(scan, correction, @lexicon, @limits.max_readings),
+    doubts: doubts.find_doubts(scan, correction, @lexicon, @patterns, @limits.max_readings),
     correction,
   }
 }

@@ -1,4 +1,4 @@
-// Turns a date format such as DD/MM/YYYY into a shape that only real dates fit.
+// Turns a date format such as DD/MM/YYYY into a shape that only real dates fit, or into its form.
 
 import time
 import ./shapes { BadPattern }
@@ -21,17 +21,26 @@ pub fn shape_of(format: Str) -> Text fails BadPattern {
     fail BadPattern { pattern: format, flaw: :blank_edge }
   }
 
-  seasons.map(season => season.shape(format)).join("|")
+  seasons.map(season => with_fields(format, field => season.choices(field))).join("|")
 }
 
-fn Season.shape(self, format: Str) -> Text fails BadPattern {
+// Returns a shape that has any digits in the fields, whether or not there's such a day.
+pub fn form_of(format: Str) -> Text fails BadPattern {
+  with_fields(format, field => match field {
+    "D" | "M" => ["##?"]
+    "DD" | "MM" => ["##"]
+    else => seasons[0].choices(field)  // That season has every month and every year.
+  })
+}
+
+fn with_fields(format: Str, choices_for: fn(Str) -> List<Text>?) -> Text fails BadPattern {
   var shape = "", rest = format
   loop {
     var after = rest
     c = after.next_char() else return shape
     if c is 'a'..='z' | 'A'..='Z' {
       size = rest.bytes.find_where(byte => byte != rest[0]) else rest.size
-      choices = @choices(rest[..size]) else fail BadPattern { pattern: format, flaw: :bad_field }
+      choices = choices_for(rest[..size]) else fail BadPattern { pattern: format, flaw: :bad_field }
       shape.add("({choices.join("|")})")
       rest = rest[size..]
     } else {

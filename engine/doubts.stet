@@ -4,10 +4,11 @@ import ./corrections { Correction, Reading }
 import ./lexicon { Lexicon }
 import ./limits { ReadingCount }
 import ./mappings { Mapping, Range }
+import ./matches { Patterns }
 import ./pieces { find_pieces }
 import ./suggestions { Offer }
 
-pub type Reason = close_call | broken | split
+pub type Reason = close_call | broken | split | impossible_date
 
 pub data Doubt {
   // `seen` is bytes `start..end` of the scan, and begins on this line, counted from 1.
@@ -39,6 +40,7 @@ pub fn find_doubts(
   scan: Str,
   correction: Correction,
   lexicon: Lexicon,
+  patterns: Patterns,
   max_suggestions: ReadingCount,
 ) -> List<Doubt> {
   forward = Mapping.new(correction.changes.map(change => {
@@ -48,7 +50,7 @@ pub fn find_doubts(
   texts = Texts { scan, correction, back: forward.inverse(), forward }
 
   var doubts = List<Doubt>(), line = 1
-  for group in texts.grouped(texts.flags(lexicon)) {
+  for group in texts.grouped(texts.flags(lexicon, patterns)) {
     Range { start, end } = texts.back.image(group.range)
     line += scan[(doubts.last()?.start else 0)..start].count("\n")
     corrected = correction.text[group.range.start..group.range.end]
@@ -68,7 +70,7 @@ pub fn find_doubts(
   doubts
 }
 
-fn Texts.flags(self, lexicon: Lexicon) -> List<Flag> {
+fn Texts.flags(self, lexicon: Lexicon, patterns: Patterns) -> List<Flag> {
   var flags = List<Flag>()
   for call in @correction.close_calls {
     range = Range { start: call.start, end: call.end }
@@ -85,6 +87,10 @@ fn Texts.flags(self, lexicon: Lexicon) -> List<Flag> {
   for change in @correction.changes {
     if lexicon.is_term(change.reading) { continue }
     flags.push(Flag { range: Range { start: change.start, end: change.end }, reason: :split })
+  }
+
+  for date in patterns.impossible_dates(@correction.text) {
+    flags.push(Flag { range: @back.image(date), reason: :impossible_date })
   }
 
   flags

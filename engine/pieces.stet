@@ -103,7 +103,7 @@ fn word_end(scan: Str, start: Size) -> Size {
   end
 }
 
-fn is_word_edge(scan: Str, at: Int) -> Bool {
+pub fn is_word_edge(scan: Str, at: Int) -> Bool {
   claim if scan.is_boundary(at) { result == not starts_in_word(scan[at..]) }
 
   var rest = scan.slice(at, scan.size) else return true

@@ -100,3 +100,38 @@ test "one that makes a listed phrase or a date isn't" {
   setup = Setup { more_words: ["New York"], more_patterns: [:date("D MMM YYYY")] }
   expect setup.answer("NewYork, 1Jan 2024") == "New York, 1 Jan 2024"
 }
+
+test "a date with no such day is impossible, whether or not it was corrected" {
+  expect Setup {}.answer("31/O2/2024") == "31/02/2024 [31/O2/2024: impossible_date]"
+  scan = each("29/02/2023", "00/01/2024", "99/99/9999")
+  expect Setup {}.answer(scan) == "{scan} [{scan}: impossible_date]"
+}
+
+test "a real date isn't, and nor is text of another form" {
+  scan = each("29/02/2024", "31/2/2024", "131/02/2024", "31/02/20245", "31-02-2024")
+  expect Setup {}.answer(scan) == scan
+}
+
+test "a date's form may have short fields, or a month's name" {
+  setup = Setup { more_words: ["feb"], more_patterns: [:date("D MMM YY"), :date("YYYY.M.D")] }
+  scan = each("30 Feb 24", "0 FEB 24", "2023.2.29", "2023.13.1")
+  expect setup.answer("({scan})") == "({scan}) [{scan}: impossible_date]"
+}
+
+test "a real date in another format excuses an impossible one, but a code doesn't" {
+  setup = Setup { more_patterns: [:date("MM/DD/YYYY"), :date("MM/YY"), :code("##/##/####")] }
+  scan = each("12/31/2024", "31/12/2024")
+  expect setup.answer(scan) == scan
+  expect setup.answer("31/31/2024") == "31/31/2024 [31/31/2024: impossible_date]"
+}
+
+test "a doubt takes in the whole of a change that it overlaps" {
+  expect Setup {}.answer("the31/02/2024") == "the 31/02/2024 [the31/02/2024: split impossible_date]"
+  expect Setup { more_patterns: [:code("REF-##")] }.answer("REF-3l/02/2024")
+    == "REF-31/02/2024 [REF-3l/02/2024: impossible_date]"
+}
+
+test "doubts that only touch stay apart" {
+  expect Setup { patterns: [:date("(DD)")] }.answer("(32)(33)")
+    == "(32)(33) [(32): impossible_date] [(33): impossible_date]"
+}
