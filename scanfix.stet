@@ -39,10 +39,14 @@ pub type Reading = corrections.Reading
 pub type Review = reviews.Review
 pub type Doubt = doubts.Doubt
 pub type Reason = doubts.Reason
+pub type Decision = reviews.Decision
+pub type Choice = reviews.Choice
 
 pub type DigitSwap = confusions.DigitSwap
 pub type BadPattern = shapes.BadPattern
 pub type Flaw = shapes.Flaw
+pub type BadDecision = reviews.BadDecision
+pub type Fault = reviews.Fault
 
 // `listed` is the confusions as they were given, which the audit trusts over the search's index.
 pub type Corrector {
@@ -149,6 +153,7 @@ fn Corrector.follows_rules(self, scan: Str, pieces: [Piece], correction: Correct
 }
 
 // Returns what `correct` does, together with the parts of it that a proofreader should look at.
+// The review's `settle` takes their decisions.
 pub fn Corrector.review(self, scan: Str) -> Review {
   correction = @correct(scan)
   Review {

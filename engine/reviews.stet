@@ -1,7 +1,60 @@
-// A correction with its doubts, for a proofreader to settle.
+// A correction with its doubts, and the final text that a proofreader's decisions make of it.
 
 import ./corrections { Correction }
 import ./doubts { Doubt }
 
 // The doubts are in the order of the scan, and don't overlap.
 pub data Review { correction: Correction, doubts: List<Doubt> }
+
+// One of the doubt's suggestions, by its position from 0, or what was scanned, or any other text.
+pub type Choice = suggestion(Int) | scanned | typed(Text)
+
+// `doubt` is a position in the review's doubts, from 0.
+pub data Decision { doubt: Int, choice: Choice }
+
+pub table Fault      | message: Str {
+  no_such_doubt      | "there's no such doubt"
+  no_such_suggestion | "its doubt has no such suggestion"
+  already_decided    | "an earlier one is for the same doubt"
+}
+
+// `position` is that of the first wrong decision among those that were given, from 0.
+pub data BadDecision { position: Size, fault: Fault }
+
+BadDecision is Shown {
+  fn text(self) -> Text {
+    "can't use the decision at position {@position}: {@fault.message}"
+  }
+}
+
+// Returns the corrected text, with exactly what was chosen in the place of each doubt that has a
+// decision. The decisions may come in any order.
+pub fn Review.settle(self, decisions: [Decision]) -> Text fails BadDecision {
+  chosen = @chosen_texts(decisions)
+  var text = "", at = 0
+  for index, doubt in @doubts {
+    choice = chosen.get(index) else continue
+    text.add(@correction.text[at..doubt.corrected_start])
+    text.add(choice)
+    at = doubt.corrected_end
+  }
+
+  text + @correction.text[at..]
+}
+
+// Returns the text for each doubt that has a decision, by the doubt's position.
+fn Review.chosen_texts(self, decisions: [Decision]) -> Map<Int, Text> fails BadDecision {
+  var chosen = Map<Int, Text>()
+  for position, decision in decisions {
+    doubt = @doubts.get(decision.doubt) else fail BadDecision { position, fault: :no_such_doubt }
+    if chosen.has(decision.doubt) { fail BadDecision { position, fault: :already_decided } }
+    chosen[decision.doubt] = match decision.choice {
+      :suggestion(at) => doubt.suggestions.get(at)?.text
+        else fail BadDecision { position, fault: :no_such_suggestion }
+      :scanned => doubt.seen
+      :typed(text) => text
+    }
+  }
+
+  chosen
+}

@@ -1,0 +1,54 @@
+// From a proofreader's decisions to the final text.
+
+import scanfix { BadDecision, Choice, Decision, Review }
+import ./proofreading { Setup }
+
+fn invoice() -> Review {
+  Setup {}.review("the rnodern oat, outside, 31/O2/2024, total $880,O0")
+}
+
+fn settled(decisions: [(Int, Choice)]) -> Text {
+  invoice().settle(decisions.map(((doubt, choice)) => Decision { doubt, choice }))
+}
+
+test "with no decisions, the final text is the corrected one" {
+  expect settled([]) == "the modern oat, out side, 31/02/2024, total $880,00"
+  expect Setup {}.review("").settle([]) == ""
+}
+
+test "decisions come in any order, and touch only their own doubts" {
+  expect settled([(2, :typed("21/02/2024")), (0, :suggestion(1)), (1, :scanned)])
+    == "the modern eat, outside, 21/02/2024, total $880,00"
+}
+
+test "what's typed goes in as it is, and may be empty" {
+  expect settled([(0, :typed("")), (1, :typed(" rnodern\né "))])
+    == "the modern ,  rnodern\né , 31/02/2024, total $880,00"
+}
+
+test "a decision for a doubt that doesn't exist refuses the set" {
+  expect settled([(0, :scanned), (each(4, -1, Int.max_value()), :scanned)]) fails BadDecision {
+    position: 1,
+    fault: :no_such_doubt,
+  }
+}
+
+test "so does one for a suggestion that doesn't exist" {
+  (doubt, suggestion) = each((0, 2), (0, -1), (1, 0))
+  expect settled([(doubt, :suggestion(suggestion))]) fails BadDecision {
+    position: 0,
+    fault: :no_such_suggestion,
+  }
+}
+
+test "so does a second one for a doubt, even if they agree" {
+  expect settled([
+    (0, :suggestion(1)),
+    (1, :scanned),
+    (0, :suggestion(each(0, 1))),
+    (9, :scanned),
+  ]) fails BadDecision { position: 2, fault: :already_decided }
+}
+
+expect "{BadDecision { position: 2, fault: :no_such_doubt }}"
+  == "can't use the decision at position 2: there's no such doubt"
