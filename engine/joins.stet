@@ -201,6 +201,32 @@ fn Stray.is_in_figure(self, reading: Str) -> Bool {
 
 const points = ascii_set(".,")
 
+// Returns each offset in the confusion's `meant` at which it closes a space.
+pub fn closed_spaces(confusion: Confusion) -> List<Int> {
+  strays_of(confusion, 0).map(stray => stray.start)
+}
+
+// For a reading that isn't finished: whether it ends in a digit, points and commas aside, and if so
+// whether a space has been closed since.
+pub type Figure = outside | inside | after_space
+
+// Returns the figure after `text`, in which a space was closed at each offset of `closed`, or none
+// if that joins two digits.
+pub fn Figure.plus(self, text: Str, closed: [Int]) -> Figure? {
+  var now = self
+  for (offset, c) in unicode.char_indices(text) {
+    if now == :inside and closed.has(offset) { now = :after_space }
+    if unicode.is_digit(c) {
+      if now == :after_space { return none }
+      now = :inside
+    } else if not points.has(text[offset]) {
+      now = :outside
+    }
+  }
+
+  if now == :inside and closed.has(text.size) { :after_space } else { now }
+}
+
 // Returns what the change saw, with its characters read right and its stray spaces still in.
 fn read_right(change: Change) -> Text {
   var text = "", at = 0

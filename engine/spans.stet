@@ -19,14 +19,14 @@ pub fn Kinds.plus(self, text: Str) -> Kinds {
 
 // A reading needs something in common with what was seen, so 5-0 isn't a misread "so". Where no
 // digit is left, that can be the printed sign of a date or a code that has no letters.
-fn Kinds.may_explain(self, seen: Kinds, is_signed: Bool) -> Bool {
+pub fn Kinds.may_explain(self, seen: Kinds, is_signed: Bool) -> Bool {
   (@has_letter and seen.has_letter)
     or (@has_digit and seen.has_digit)
     or (is_signed and not seen.has_digit)
 }
 
 // A change whose end isn't settled yet. `pieces` has those from `start` on.
-pub type Span { scan: Str, pieces: [Piece], start: Size }
+pub type Span { scan: Str, pieces: [Piece], pub readonly start: Size, is_protected: Bool = true }
 
 // A change covers whole pieces, and doesn't touch the ones outside it. It may take in the
 // punctuation around them, since a | may be a misread l.
@@ -37,24 +37,33 @@ pub fn Span.starting_at(scan: Str, pieces: [Piece], start: Size) -> Span? {
   Span { scan, pieces: ahead, start }
 }
 
+// Returns a span in which known words and numbers may be edited as freely as broken pieces.
+pub fn Span.unprotected(self) -> Span { Span { ..self, is_protected: false } }
+
+// Returns the pieces that a change would cover by ending at `end`, or none if it can't end there.
+pub fn Span.pieces_up_to(self, end: Size) -> [Piece]? {
+  count = @count_ending_before(end + 1)
+  if @pieces.get(count) is some(next) and next.start <= end { return none }
+
+  var seen = @scan[@start..end]
+  if seen.next_back() is some(c) and c.is_space() { return none }
+  @pieces[..count]
+}
+
 // Counts the broken pieces that a reading of these kinds would repair by ending at `end`, in
 // `term`. It's 0 if the reading can't end there.
 pub fn Span.repaired_up_to(self, end: Size, reading: Kinds, term: Term) -> Int {
-  covered = @count_ending_before(end + 1)
-  if @pieces.get(covered) is some(next) and next.start <= end { return 0 }
-
-  var seen = @scan[@start..end]
-  scanned = Kinds {}.plus(seen)
+  covered = @pieces_up_to(end) else return 0
+  scanned = Kinds {}.plus(@scan[@start..end])
   if not reading.may_explain(scanned, term.is_signed()) { return 0 }
-  if seen.next_back() is some(c) and c.is_space() { return 0 }
 
-  broken = @pieces[..covered].count(piece => piece.is_broken())
+  broken = covered.count(piece => piece.is_broken())
   if broken > 0 { return broken }
 
   // Numbers that make a date or a code together count as one repair, as in REF-12 34. But 10 20 is
   // as believable as 1020, and it takes a letter to suggest a word, as in COVID-1 9.
   is_better = term.has_code() or (scanned.has_letter and reading.has_non_digit)
-  for index in 1..covered {
+  for index in 1..covered.size {
     if @follows_number(index) and is_better { return 1 }
   }
 
@@ -92,6 +101,7 @@ fn Span.reach_beside_broken(self, at: Size, confusion: Confusion) -> Int? {
     piece = @pieces[index]
     if piece.start > end { break }
     if piece.start < end and at < piece.end { overlaps_piece = true }
+    if not @is_protected { continue }
 
     // A known word or a number may be touched only by a change that joins it to a broken neighbor.
     if piece.is_broken() or (index > 0 and @pieces[index - 1].is_broken()) { continue }

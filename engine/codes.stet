@@ -1,0 +1,153 @@
+// Finds the dates and codes that the confusions could make of a text, if known words and numbers
+// weren't protected.
+//
+// It walks as the module search does, but reads just one term, never puts in a lost digit or closes
+// a space in a figure, and breaks ties by byte order, as the suggestions do.
+
+import ./confusions { Entry, Table }
+import ./corrections { Reading }
+import ./digits { DigitEffect }
+import ./joins { Figure, closed_spaces }
+import ./lexicon { Lexicon, Spot }
+import ./limits { Limits }
+import ./mappings { Range }
+import ./spans { Kinds, Span }
+import ./terms { Term }
+import ./trie { Trie }
+
+// A way to read this part of the scan.
+pub data Code { range: Range, reading: Reading }
+
+// Everything that decides how a partial reading can go on.
+data State {
+  at: Size,
+  term: Term = Term {},
+  must_reach: Int = 0,
+  effect: DigitEffect = DigitEffect {},
+  kinds: Kinds = Kinds {},
+  figure: Figure = :outside,
+}
+
+// A partial reading. `text` is its node in `CodeSearch.texts`.
+data Label { state: State, text: Size, cost: Int }
+
+// The inputs, and working space that's reused from one start to the next. The lexicon has no words.
+pub type CodeSearch {
+  scan: Str,
+  lexicon: read Lexicon,
+  listed: read Table,
+  limits: Limits,
+  queue: Heap<Label> = Heap(),
+  texts: Trie = Trie.new(),
+  followed: Map<State, List<Label>> = Map(),
+}
+
+pub fn CodeSearch.new(scan: Str, lexicon: Lexicon, listed: Table, limits: Limits) -> CodeSearch {
+  CodeSearch { scan, lexicon, listed, limits }
+}
+
+// Returns readings that begin where the span does, and aren't the text as it stands. For each end
+// they include the first `max_readings`, by cost and then byte order, whatever text comes after.
+pub fn CodeSearch.codes_from(edit self, protected: Span) -> List<Code> {
+  span = protected.unprotected()
+  @texts.clear()
+  @followed.clear()
+  @enqueue(Label { state: State { at: span.start }, text: trie.root, cost: 0 })
+
+  var codes = List<Code>(), offered = Set<(Size, Size)>()
+  while @queue.pop((a, b) => comes_first(a, b, @texts)) is some(label) {
+    if not @admit(label) { continue }
+
+    end = label.state.at
+    if @may_end(span, label.state) and offered.add((end, label.text)) and label.cost > 0 {
+      reading = Reading { text: @texts.spelling(label.text), cost: label.cost }
+      codes.push(Code { range: Range { start: span.start, end }, reading })
+    }
+
+    @keep_character(label)
+    listed = @listed
+    listed.each_match(@scan[end..], id => @use_confusion(span, label, listed.entries[id]))
+  }
+
+  codes
+}
+
+// Each step raises the cost or the offset, so a state's labels are all queued before any that costs
+// as much is taken.
+fn comes_first(a: Label, b: Label, texts: Trie) -> Bool {
+  if (a.cost, a.state.at) != (b.cost, b.state.at) {
+    return (a.cost, a.state.at) < (b.cost, b.state.at)
+  }
+
+  texts.precedes(a.text, b.text)
+}
+
+// A label is followed unless enough others are sure to stay ahead of it, which 1 isn't of 11, since
+// 12 comes after 112. There's room for one more than is listed, as one may be the scan itself.
+fn CodeSearch.admit(edit self, label: Label) -> Bool {
+  edit earlier = @followed.get_or_insert(label.state, [])
+  if earlier.any(other => other.text == label.text) { return false }
+
+  ahead =
+    earlier.count(other => other.cost < label.cost or not @texts.is_prefix(other.text, label.text))
+  if ahead > @limits.max_readings { return false }
+  earlier.push(label)
+  true
+}
+
+fn CodeSearch.may_end(self, span: Span, state: State) -> Bool {
+  State { at, term, must_reach, kinds, .. } = state
+  if not term.may_end(@lexicon) or at < must_reach { return false }
+
+  covered = span.pieces_up_to(at) else return false
+  term.has_code()
+    and not covered.is_empty()
+    and kinds.may_explain(Kinds {}.plus(@scan[span.start..at]), term.is_signed())
+}
+
+fn CodeSearch.keep_character(edit self, label: Label) {
+  at = label.state.at
+  (_, size) = @scan.bytes.decode_char(at) else return
+  @follow(label, @scan[at..at + size], @scan[at..at + size], [])
+}
+
+fn CodeSearch.use_confusion(edit self, span: Span, label: Label, entry: Entry) {
+  Entry { confusion, effect, lost } = entry
+  if confusion.cost > @limits.max_cost - label.cost or not lost.is_empty() { return }
+
+  var next = Label { ..label, cost: label.cost + confusion.cost }
+  next.state.effect = label.state.effect.plus(effect)
+  if not next.state.effect.is_safe() { return }
+
+  reach = span.reach_for(label.state.at, confusion) else return
+  next.state.must_reach = max(label.state.must_reach, reach)
+  @follow(next, confusion.seen, confusion.meant, closed_spaces(confusion))
+}
+
+// Reads `seen` as `text`, in which a space was closed at each offset of `closed`, and queues the
+// label wherever that leads.
+fn CodeSearch.follow(edit self, take label: Label, seen: Str, text: Str, closed: [Int]) {
+  var terms: List<Term> = [label.state.term]
+  for c in text.chars {
+    terms = terms.flat_map(term => {
+      var spots = List<Spot>()
+      @lexicon.step(term.spot, c, edit spots)
+      spots.map(spot => term.plus(c, seen, spot))
+    })
+  }
+
+  if terms.is_empty() { return }
+  label.state.figure = label.state.figure.plus(text, closed) else return
+  label.state.at += seen.size
+  label.state.kinds = label.state.kinds.plus(text)
+  if label.state.at >= label.state.must_reach { label.state.must_reach = 0 }
+  label.text = @texts.extend(label.text, text)
+  for term in terms {
+    label.state.term = term
+    @enqueue(label)
+  }
+}
+
+fn CodeSearch.enqueue(edit self, label: Label) {
+  @queue.push(label, (a, b) => comes_first(a, b, @texts))
+}

@@ -1,0 +1,63 @@
+import ./confusions { Confusion }
+import ./pieces { find_pieces }
+
+const costs: List<(Str, Str, Int)> = [
+  ("S", "5", 1),
+  ("O", "0", 1),
+  ("5", "S", 1),
+  ("|", "1", 1),
+  (",", ".", 1),
+  (" ", "", 1),
+  (" ", ".", 2),
+  (" ", "/", 2),
+  ("!", "", 1),
+  ("", "1", 1),
+  ("7", "", 1),
+  ("", "-B", 1),
+]
+
+fn codes(shape: Str, scan: Str) -> Text {
+  pieces = find_pieces(scan, Lexicon.new(["so"], [:code(shape)]))
+  lexicon = Lexicon.new([], [:code(shape)])
+  listed = Table.new(costs.map(((seen, meant, cost)) => Confusion { seen, meant, cost }))
+  var search = CodeSearch.new(scan, lexicon, listed, Limits { max_cost: 4, margin: 0 })
+  var found = List<Text>()
+  for start in 0..scan.size {
+    span = Span.starting_at(scan, pieces, start) else continue
+    for Code { range, reading } in search.codes_from(span) {
+      found.push("{scan[range.start..range.end]}={reading.text} {reading.cost}")
+    }
+  }
+
+  found.join("; ")
+}
+
+test "known words and numbers aren't protected" {
+  expect codes("$#+.##", "$15,SO") == "$15,SO=$15.50 3"
+  expect codes("$#+.##", "$SO.SO") == "$SO.SO=$50.50 4"
+  expect codes("$#+.##", "$ 48.00, $48.00") == "$ 48.00=$48.00 1"
+  expect codes("##/##", "12 SO") == "12 SO=12/50 4"
+}
+
+test "no digit is put in without a mark" {
+  expect codes("$#+.##", "$15.0") == ""
+  expect codes("$#+.##", "$15.0|") == "$15.0|=$15.01 1"
+}
+
+test "no space is closed between digits, or beside their point" {
+  expect codes("$#+(.##)?", each("$15 20", "$15 SO", "$15. 20", "$15 .20", "$15 !20")) == ""
+}
+
+// The other rules for readings still hold.
+test codes {
+  "$#.#", "$1.25"    => ""
+  "$#.#", "a$1,2"    => ""
+  "$#.#", "$1.2! "   => ""
+  "$#.#", "!$1.2"    => ""
+  "$#.#", "$|.|"     => ""
+  "#/#", "S O"       => ""
+  "@-@", "5-5"       => ""
+  "$#", "$7S"        => ""
+  "A-#-B", "A-2-2"   => ""
+  "A-#-B", "A-2 - 2" => "A-2=A-2-B 1"
+}
