@@ -11,11 +11,12 @@ import ./engine/audit
 import ./engine/changes
 import ./engine/confusions { Table }
 import ./engine/corrections
-import ./engine/doubts
+import ./engine/doubts { find_doubts }
 import ./engine/learning
 import ./engine/lexicon { Lexicon }
 import ./engine/limits
 import ./engine/matches { Patterns }
+import ./engine/near_misses { find_near_misses }
 import ./engine/pieces { Piece, find_pieces, has_word_at }
 import ./engine/reviews
 import ./engine/rules
@@ -156,10 +157,10 @@ fn Corrector.follows_rules(self, scan: Str, pieces: [Piece], correction: Correct
 // The review's `settle` takes their decisions.
 pub fn Corrector.review(self, scan: Str) -> Review {
   correction = @correct(scan)
-  Review {
-    doubts: doubts.find_doubts(scan, correction, @lexicon, @patterns, @limits.max_readings),
-    correction,
-  }
+  pieces = find_pieces(scan, @lexicon)
+  near_misses = find_near_misses(scan, pieces, correction, @patterns.all, @index, @limits)
+  doubts = find_doubts(scan, correction, near_misses, @lexicon, @patterns, @limits.max_readings)
+  Review { correction, doubts }
 }
 
 // Returns the mistakes that the samples make at least `min_count` times, cheapest first. If one

@@ -1,5 +1,6 @@
 // Lists the parts of a correction that a proofreader should look at.
 
+import ./codes { Code }
 import ./corrections { Correction, Reading }
 import ./lexicon { Lexicon }
 import ./limits { ReadingCount }
@@ -8,7 +9,7 @@ import ./matches { Patterns }
 import ./pieces { find_pieces }
 import ./suggestions { Offer }
 
-pub type Reason = close_call | broken | split | impossible_date
+pub type Reason = close_call | broken | split | impossible_date | near_miss
 
 pub data Doubt {
   // `seen` is bytes `start..end` of the scan, and begins on this line, counted from 1.
@@ -39,6 +40,7 @@ data Texts { scan: Str, correction: read Correction, forward: Mapping, back: Map
 pub fn find_doubts(
   scan: Str,
   correction: Correction,
+  near_misses: [Code],
   lexicon: Lexicon,
   patterns: Patterns,
   max_suggestions: ReadingCount,
@@ -50,7 +52,7 @@ pub fn find_doubts(
   texts = Texts { scan, correction, back: forward.inverse(), forward }
 
   var doubts = List<Doubt>(), line = 1
-  for group in texts.grouped(texts.flags(lexicon, patterns)) {
+  for group in texts.grouped(texts.flags(near_misses, lexicon, patterns)) {
     Range { start, end } = texts.back.image(group.range)
     line += scan[(doubts.last()?.start else 0)..start].count("\n")
     corrected = correction.text[group.range.start..group.range.end]
@@ -70,7 +72,7 @@ pub fn find_doubts(
   doubts
 }
 
-fn Texts.flags(self, lexicon: Lexicon, patterns: Patterns) -> List<Flag> {
+fn Texts.flags(self, near_misses: [Code], lexicon: Lexicon, patterns: Patterns) -> List<Flag> {
   var flags = List<Flag>()
   for call in @correction.close_calls {
     range = Range { start: call.start, end: call.end }
@@ -91,6 +93,10 @@ fn Texts.flags(self, lexicon: Lexicon, patterns: Patterns) -> List<Flag> {
 
   for date in patterns.impossible_dates(@correction.text) {
     flags.push(Flag { range: @back.image(date), reason: :impossible_date })
+  }
+
+  for Code { range, reading } in near_misses {
+    flags.push(Flag { range, reason: :near_miss, readings: [reading] })
   }
 
   flags

@@ -7,7 +7,7 @@ import ./mappings { Range }
 import ./pieces { is_word_char, is_word_edge }
 
 // None of these lexicons has words.
-pub type Patterns { real_dates: Lexicon, date_forms: Lexicon }
+pub type Patterns { pub readonly all: Lexicon, real_dates: Lexicon, date_forms: Lexicon }
 
 pub fn Patterns.new(patterns: [Pattern]) -> Patterns {
   var real_dates = List<Pattern>(), date_forms = List<Pattern>()
@@ -17,7 +17,11 @@ pub fn Patterns.new(patterns: [Pattern]) -> Patterns {
     date_forms.push(:code(dates.form_of(format)))
   }
 
-  Patterns { real_dates: Lexicon.new([], real_dates), date_forms: Lexicon.new([], date_forms) }
+  Patterns {
+    all: Lexicon.new([], patterns),
+    real_dates: Lexicon.new([], real_dates),
+    date_forms: Lexicon.new([], date_forms),
+  }
 }
 
 // Returns each part of the text that has a date's form, and isn't within a real date of any format.
@@ -29,7 +33,7 @@ pub fn Patterns.impossible_dates(self, text: Str) -> List<Range> {
 // The matches that no letter or digit touches, in order. None lies within another.
 pub type Matches { ranges: List<Range> }
 
-fn Matches.find(text: Str, lexicon: Lexicon) -> Matches {
+pub fn Matches.find(text: Str, lexicon: Lexicon) -> Matches {
   var ranges = List<Range>(), is_after_word = false
   for (start, c) in unicode.char_indices(text) {
     if replace(edit is_after_word, is_word_char(c)) or c.is_space() { continue }

@@ -135,3 +135,76 @@ test "doubts that only touch stay apart" {
   expect Setup { patterns: [:date("(DD)")] }.answer("(32)(33)")
     == "(32)(33) [(32): impossible_date] [(33): impossible_date]"
 }
+
+test "an amount that protection keeps from being mended is a near miss" {
+  expect Setup {}.answer("$880,00") == "$880,00 [$880,00: near_miss; $880.00 at 3]"
+  expect Setup {}.answer("$880,O0") == "$880,00 [$880,O0: near_miss; $880.00 at 5]"
+  expect Setup {}.answer("$15.SO") == "$15.SO [$15.SO: near_miss; $15.50 at 4]"
+  expect Setup {}.answer("$ 483.00") == "$ 483.00 [$ 483.00: near_miss; $483.00 at 5]"
+}
+
+test "a near miss has to be within the limit" {
+  expect Setup {}.answer("$ 15,S0") == "$ 15,50 [$ 15,S0: near_miss; $15.50 at 10]"
+  expect Setup {}.answer("$ 15,SO") == "$ 15,SO"
+}
+
+test "it never closes a space between digits, or puts in a digit with no mark" {
+  setup = Setup { more_patterns: [:code("$#+")], more_costs: [("", "1", 6)] }
+  scan = each("$15 20", "15/1/2024", "$15 SO")
+  expect setup.answer(scan) == scan
+}
+
+test "text that's a match once corrected, or lies within one, is no near miss" {
+  expect Setup { more_patterns: [:date("MM/YYYY")] }.answer("31/O1/2024") == "31/01/2024"
+  expect Setup { more_costs: [("", "/", 1)] }.answer("31012024") == "31012024"
+  expect Setup { more_patterns: [:code("$#+,##")] }.answer("$8,0O") == "$8,00"
+}
+
+test "that goes for a match that's only a part of a change" {
+  setup = Setup { more_patterns: [:date("MM/YYYY")] }
+  expect setup.answer("the31/O1/2024") == "the 31/01/2024 [the31/O1/2024: split]"
+}
+
+test "text that only overlaps a match can be one" {
+  expect Setup { more_patterns: [:code("$#+")] }.answer("$880,00")
+    == "$880,00 [$880,00: near_miss; $880.00 at 3]"
+}
+
+test "a suggestion keeps the doubt's other changes, and counts their cost" {
+  setup = Setup {
+    more_patterns: [:code("#+KG")],
+    more_words: ["kg"],
+    limits: Limits { max_cost: 7, margin: 0 },
+  }
+
+  expect setup.answer("$ 1O.50 KG")
+    == "$ 10.50 KG [$ 1O.50 KG: near_miss; $ 10.50KG at 7; $10.50 KG at 7]"
+}
+
+test "one that overlaps a part of a change puts the rest of that back" {
+  setup = Setup { more_patterns: [:code("$#+-@")], more_costs: [("o", "Q", 1)] }
+  expect setup.answer("$5-o ut") == "$5-out [$5-o ut: near_miss; $5-Q ut at 1]"
+}
+
+test "a suggestion that's both a close call's and a near miss's is given once" {
+  setup = Setup { more_costs: [("B", "8", 2), ("B", "3", 2)] }
+  expect setup.answer("$1B.00")
+    == "$1B.00 [$1B.00: close_call broken near_miss; $13.00 at 2; $18.00 at 2]"
+}
+
+test "of more suggestions than may be listed, the first in byte order are" {
+  setup = Setup {
+    more_words: ["xxx"],
+    patterns: [:code("$#+.#")],
+    more_costs: [("x", "7", 1), ("x", "1", 1), ("x", "", 1)],
+    limits: Limits { max_cost: 3, margin: 0, max_readings: 3 },
+  }
+
+  expect setup.answer("$xxx.5") == "$xxx.5 [$xxx.5: near_miss; $1.5 at 3; $11.5 at 3; $111.5 at 3]"
+}
+
+test "no limit is too large for the list" {
+  huge = Limits { max_cost: Int.max_value(), margin: Int.max_value(), max_readings: 2 }
+  setup = Setup { more_patterns: [:code("#-[a-z]+")], more_costs: [("", "a", 1)], limits: huge }
+  expect setup.answer("1 -") == "1 - [1 -: near_miss; 1-a at 6; 1-aa at 7]"
+}

@@ -12,6 +12,7 @@ fn settled(decisions: [(Int, Choice)]) -> Text {
 }
 
 test "with no decisions, the final text is the corrected one" {
+  expect invoice().doubts.map(doubt => doubt.seen) == ["oat", "outside", "31/O2/2024", "$880,O0"]
   expect settled([]) == "the modern oat, out side, 31/02/2024, total $880,00"
   expect Setup {}.review("").settle([]) == ""
 }
@@ -19,6 +20,7 @@ test "with no decisions, the final text is the corrected one" {
 test "decisions come in any order, and touch only their own doubts" {
   expect settled([(2, :typed("21/02/2024")), (0, :suggestion(1)), (1, :scanned)])
     == "the modern eat, outside, 21/02/2024, total $880,00"
+  expect settled([(3, :scanned)]) == "the modern oat, out side, 31/02/2024, total $880,O0"
 }
 
 test "what's typed goes in as it is, and may be empty" {

@@ -1,0 +1,38 @@
+// Finds the dates and codes that a correction passed over, though the confusions could make them.
+
+import ./codes { Code, CodeSearch }
+import ./confusions { Table }
+import ./corrections { Correction }
+import ./limits { Limits }
+import ./mappings { Mapping, Range }
+import ./matches { Matches }
+import ./lexicon { Lexicon }
+import ./pieces { Piece }
+import ./spans { Span }
+
+// `pieces` are the scan's, and `patterns` has no words.
+pub fn find_near_misses(
+  scan: Str,
+  pieces: [Piece],
+  correction: Correction,
+  patterns: Lexicon,
+  listed: Table,
+  limits: Limits,
+) -> List<Code> {
+  matches = Matches.find(correction.text, patterns)
+
+  // This goes by edits, since a part of a change may lie within a match that the rest doesn't.
+  corrected = Mapping.new(correction.changes.flat_map(change => change.edits.map(step => {
+    (Range { start: step.at, end: step.end() }, step.confusion.meant.size)
+  })))
+
+  var search = CodeSearch.new(scan, patterns, listed, limits), found = List<Code>()
+  for start in 0..scan.size {
+    span = Span.starting_at(scan, pieces, start) else continue
+    for code in search.codes_from(span) {
+      if not matches.has_around(corrected.image(code.range)) { found.push(code) }
+    }
+  }
+
+  found
+}
