@@ -100,8 +100,13 @@ fn CodeSearch.may_end(self, span: Span, state: State) -> Bool {
   if not term.may_end(@lexicon) or at < must_reach { return false }
 
   covered = span.pieces_up_to(at) else return false
-  term.has_code()
-    and not covered.is_empty()
+
+  // Only a broken run of letters may be a plain number, and it needs no digit or sign to show it.
+  if not term.has_code() {
+    return covered is [piece] and piece.is_broken() and piece.has_letter_run
+  }
+
+  not covered.is_empty()
     and kinds.may_explain(Kinds {}.plus(@scan[span.start..at]), term.is_signed())
 }
 

@@ -1,5 +1,6 @@
 // Finds the dates and codes that a correction passed over, though the confusions could make them.
 
+import ./changes { Change }
 import ./codes { Code, CodeSearch }
 import ./confusions { Table }
 import ./corrections { Correction }
@@ -7,7 +8,7 @@ import ./limits { Limits }
 import ./mappings { Mapping, Range }
 import ./matches { Matches }
 import ./lexicon { Lexicon }
-import ./pieces { Piece }
+import ./pieces { Piece, is_digits }
 import ./spans { Span }
 
 // `pieces` are the scan's, and `patterns` has no words.
@@ -30,9 +31,22 @@ pub fn find_near_misses(
   for start in 0..scan.size {
     span = Span.starting_at(scan, pieces, start) else continue
     for code in search.codes_from(span) {
-      if not matches.has_around(corrected.image(code.range)) { found.push(code) }
+      if matches.has_around(corrected.image(code.range)) { continue }
+      if is_digits(code.reading.text) and is_joined(start, pieces, correction.changes) { continue }
+      found.push(code)
     }
   }
 
   found
+}
+
+// Whether the first piece from `start` on was corrected together with another.
+fn is_joined(start: Size, pieces: [Piece], changes: [Change]) -> Bool {
+  at = pieces.partition_point(piece => piece.start < start)
+  next = changes.partition_point(change => change.end <= pieces[at].start)
+  change = changes.get(next) else return false
+  change.start <= pieces[at].start
+    and pieces[max(at - 1, 0)..].first_items(3)
+        .count(piece => change.start <= piece.start and piece.end <= change.end)
+      > 1
 }

@@ -208,3 +208,27 @@ test "no limit is too large for the list" {
   setup = Setup { more_patterns: [:code("#-[a-z]+")], more_costs: [("", "a", 1)], limits: huge }
   expect setup.answer("1 -") == "1 - [1 -: near_miss; 1-a at 6; 1-aa at 7]"
 }
+
+test "a broken run of letters that's left alone, or corrected by itself, may be a plain number" {
+  expect Setup {}.answer("qty l") == "qty I [l: near_miss; 1 at 2]"
+  expect Setup {}.answer("qty lO") == "qty lO [lO: broken near_miss; 10 at 4]"
+  expect Setup {}.answer("3 O rnodern") == "3 O modern [O: broken near_miss; 0 at 2]"
+  expect Setup { more_costs: [("|", "1", 1)] }.answer("|O")
+    == "|O [|O: broken near_miss; |0 at 2; 10 at 3]"
+}
+
+test "a known word may not, nor a run that's corrected with another piece" {
+  expect Setup {}.answer("qty SO") == "qty SO"
+  expect Setup {}.answer("tota l") == "total"
+  expect Setup { more_words: ["lot"] }.answer("l ot") == "lot"
+}
+
+test "nor may numbers, or a run that's part of a match once corrected" {
+  expect Setup { more_costs: [("|", "1", 1)] }.answer("1|0 |5") == "1|0 |5"
+  expect Setup { more_patterns: [:code("$#+")] }.answer("$lO") == "$10"
+}
+
+test "a plain number has to fit a pattern" {
+  expect Setup { patterns: [:code("###")] }.answer("qty l lO lOO")
+    == "qty I lO lOO [lO: broken] [lOO: broken near_miss; 100 at 6]"
+}
