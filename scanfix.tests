@@ -119,7 +119,7 @@ test "a tie is reported, and the text around it is still corrected" {
     == ["cat 2", "eat 2"]
 }
 
-test "a near miss is corrected, and reported if it's within the margin" {
+test "a reading with a rival is used, and reported if that's within the margin" {
   correction = corrector().correct("c1ose 0f")
   expect correction.text == "close of"
   readings: List<Reading> = [Reading { text: "of", cost: 1 }, Reading { text: "Of", cost: 2 }]

@@ -1,7 +1,8 @@
 // Compares the package with the model, on short scans that are dense with doubt.
 
 import random
-import scanfix { Confusion, Correction, Corrector, Limits }
+import scanfix { Confusion, Correction, Corrector, Limits, Reason }
+import ./doubt_model
 import ./model { Stretch }
 
 // What scans are made of, and the confusions that may be listed. Random characters seldom come near
@@ -116,13 +117,13 @@ const equal_ways = Theme {
   ],
 }
 
-data Tally { changes: Int = 0, across_spaces: Int = 0, ties: Int = 0, near_misses: Int = 0 }
+data Tally { changes: Int = 0, across_spaces: Int = 0, ties: Int = 0, corrected_calls: Int = 0 }
 
 fn Tally.add(edit self, correction: Correction) {
   @changes += correction.changes.size
   @across_spaces += correction.changes.count(change => change.seen.has(' '))
   @ties += correction.close_calls.count(call => call.outcome == :tied)
-  @near_misses += correction.close_calls.count(call => call.outcome == :corrected)
+  @corrected_calls += correction.close_calls.count(call => call.outcome == :corrected)
 }
 
 // Says how a correction differs from what these stretches call for, if it does.
@@ -174,8 +175,8 @@ fn Theme.some_scan(self, listed: [Confusion], edit rng: random.Rng) -> Text {
   scan
 }
 
-fn Theme.compare_at_random(self, seed: u64, edit tally: Tally) {
-  var rng = random.new(seed), confusions = List<Confusion>()
+fn Theme.some_confusions(self, edit rng: random.Rng) -> List<Confusion> {
+  var confusions = List<Confusion>()
   for (seen, meanings) in @confusions {
     for meant in meanings {
       if rng.below(5) < 2 {
@@ -184,7 +185,17 @@ fn Theme.compare_at_random(self, seed: u64, edit tally: Tally) {
     }
   }
 
-  limits = Limits { max_cost: rng.below(5), margin: rng.below(3), max_readings: 2 + rng.below(3) }
+  confusions
+}
+
+fn some_limits(edit rng: random.Rng) -> Limits {
+  Limits { max_cost: rng.below(5), margin: rng.below(3), max_readings: 2 + rng.below(3) }
+}
+
+fn Theme.compare_at_random(self, seed: u64, edit tally: Tally) {
+  var rng = random.new(seed)
+  confusions = @some_confusions(edit rng)
+  limits = some_limits(edit rng)
   corrector = Corrector.new(model.words, model.patterns, confusions, limits)
   for _ in 0..5 {
     scan = @some_scan(confusions, edit rng)
@@ -208,7 +219,7 @@ fn Theme.reach_every_outcome(self, seeds: Int) {
   expect tally.changes > 100
     and tally.across_spaces > 20
     and tally.ties > 50
-    and tally.near_misses > 20
+    and tally.corrected_calls > 20
 }
 
 test "the comparison reaches every kind of outcome" {
@@ -256,4 +267,54 @@ test "a tie that's too long to list doesn't pass for a tie between codes" {
   limits = Limits { max_cost: 4, margin: 0, max_readings: each(2, 3) }
   corrector = Corrector.new(model.words, model.patterns, confusions, limits)
   expect corrector.correct("7 x").text == "7 b"
+}
+
+// Much of this is sound as scanned, or a run of letters, so that only the list has it.
+const near_misses = Theme {
+  fragments: ["$1.7", "$17.1", "117", "1-7", "a1", "AB1", "1 May", "ab", "b", "-", " ", " "],
+  dearest: 2,
+  confusions: [
+    ("a", ["1", "7", ""]),
+    ("b", ["1", "7", "a"]),
+    ("x", ["1", "7", "b", ""]),
+    ("|", ["1", "-"]),
+    (",", [".", "-"]),
+    ("1", ["a", ""]),
+    ("", ["1", "$", " "]),
+    (" ", ["", ".", "-"]),
+  ],
+}
+
+// Returns the reasons of all the doubts.
+fn Theme.compare_doubts(self, seed: u64) -> List<Reason> {
+  var rng = random.new(seed), reasons = List<Reason>()
+  confusions = @some_confusions(edit rng)
+  limits = some_limits(edit rng)
+  corrector = Corrector.new(model.words, model.patterns, confusions, limits)
+  for _ in 0..5 {
+    scan = @some_scan(confusions, edit rng)
+    review = corrector.review(scan)
+    expect (scan, review.doubts)
+      == (scan, doubt_model.doubts_of(scan, review.correction, confusions, limits))
+    reasons.append(review.doubts.flat_map(doubt => doubt.reasons))
+  }
+
+  reasons
+}
+
+const themes = [lowercase, capitals, possessives, amounts, dates, figures, equal_ways, near_misses]
+
+test "the list of doubts agrees with the model" (seed: u64) {
+  set_time_limit(480s)
+  for theme in themes { _ = theme.compare_doubts(seed) }
+}
+
+test "that comparison reaches every reason" {
+  set_time_limit(480s)
+  var reasons = List<Reason>()
+  for seed in 0..150 {
+    for theme in themes { reasons.append(theme.compare_doubts(u64(seed))) }
+  }
+
+  for reason in Reason.all { expect reasons.count(each => each == reason) > 30 }
 }

@@ -45,14 +45,23 @@ fn is_letter(byte: u8) -> Bool { byte is 'a'..='z' | 'A'..='Z' }
 fn is_alphanumeric(byte: u8) -> Bool { is_digit(byte) or is_letter(byte) }
 fn is_sign(byte: u8) -> Bool { not is_alphanumeric(byte) and byte != ' ' }
 
-fn is_word_byte(text: Str, at: Int) -> Bool { text.get(at) is some(byte) and is_alphanumeric(byte) }
+pub fn is_word_byte(text: Str, at: Int) -> Bool {
+  text.get(at) is some(byte) and is_alphanumeric(byte)
+}
 
 // The value of a day or a month, which may have a leading zero.
 fn field(text: Str) -> Int? {
   if text.size <= 2 and text.bytes.all(is_digit) { text.to_int() } else { none }
 }
 
-fn is_date(text: Str) -> Bool {
+// Whether the text has a date's form, with any digits in its fields.
+pub fn has_date_form(text: Str) -> Bool {
+  at = text.bytes.find_where(byte => byte is '/' | ' ') else return false
+  month = if text[at] == '/' and field(text[at + 1..]) is not none { "/1" } else { text[at..] }
+  field(text[..at]) is not none and is_date("1{month}")
+}
+
+pub fn is_date(text: Str) -> Bool {
   at = text.bytes.find_where(byte => byte is '/' | ' ') else return false
   day = field(text[..at]) else return false
   rest = text[at + 1..]
@@ -65,7 +74,7 @@ fn is_date(text: Str) -> Bool {
   month is some((_, days)) and 1 <= day <= days
 }
 
-fn fits_pattern(text: Str) -> Bool {
+pub fn fits_pattern(text: Str) -> Bool {
   match text.bytes {
     ['a', '0'..='9'] | ['0'..='9', '-' | ',', '0'..='9'] => true
     ['0'..='9', '0'..='9', '0'..='9'] | ['A'..='Z', 'A'..='Z', '0'..='9'] => true
@@ -76,7 +85,7 @@ fn fits_pattern(text: Str) -> Bool {
   }
 }
 
-fn is_term(text: Str) -> Bool { spellings.has(text) or fits_pattern(text) }
+pub fn is_term(text: Str) -> Bool { spellings.has(text) or fits_pattern(text) }
 
 pub data Piece { start: Int, end: Int, is_known: Bool, is_number: Bool }
 
@@ -166,6 +175,7 @@ data World {
   confusions: [Confusion],
   limits: Limits,
   halvings: Int = 2,
+  letters_may_be_numbers: Bool = false,
 }
 
 fn World.collect(self, draft: Draft, edit allowed: List<Draft>) {
@@ -232,7 +242,7 @@ fn World.is_terms(self, draft: Draft, offset: Int, at: Int, needs_signs: Bool) -
     if needs_signs and (term.bytes.any(is_letter) or not has_sign) { continue }
 
     is_from_letters = any place in at..split.at + 1 { @is_in_letter_run(place) }
-    if term.bytes.all(is_digit) and is_from_letters { continue }
+    if term.bytes.all(is_digit) and is_from_letters and not @letters_may_be_numbers { continue }
     if split.offset == draft.text.size
         or @is_terms(draft, split.offset + 1, split.at, needs_signs) {
       return true
@@ -273,7 +283,10 @@ fn World.allows(self, draft: Draft) -> Bool {
   shares_digits = seen.bytes.any(is_digit) and draft.text.bytes.any(is_digit)
   is_signed_codes =
     not seen.bytes.any(is_digit) and @is_terms(draft, 0, draft.start, needs_signs: true)
-  if not shares_letters and not shares_digits and not is_signed_codes { return false }
+  is_number = @letters_may_be_numbers and draft.text.bytes.all(is_digit)
+  if not shares_letters and not shares_digits and not is_signed_codes and not is_number {
+    return false
+  }
 
   for at, piece in inside {
     is_touched = draft.uses
@@ -585,4 +598,37 @@ fn World.stretches(self) -> List<Stretch> {
   }
 
   stretches
+}
+
+// A way to read `start..end` of the scan.
+pub data Alternative { start: Int, end: Int, text: Text, cost: Int }
+
+fn Draft.closes_space_in_figure(self) -> Bool {
+  var shift = -@start
+  for Use { start, seen, meant, .. } in @uses {
+    at = start + shift
+    if seen == " " and is_in_figure(@text, at, at + meant.size) { return true }
+    shift += meant.size - seen.size
+  }
+
+  false
+}
+
+// Returns every way to make one pattern's match of some text if no piece were protected, with no
+// lost digit and no space closed in a figure. It has plain numbers, whatever they're made from.
+pub fn unprotected_matches(
+  scan: Str,
+  confusions: [Confusion],
+  limits: Limits,
+) -> List<Alternative> {
+  pieces = pieces_of(scan).map(piece => Piece { ..piece, is_known: false })
+  World { scan, pieces, confusions, limits, letters_may_be_numbers: true }.drafts()
+    .filter(draft => fits_pattern(draft.text) and draft.text != scan[draft.start..draft.end])
+    .filter(draft => draft.lost.is_empty() and not draft.closes_space_in_figure())
+    .map(draft => Alternative {
+      start: draft.start,
+      end: draft.end,
+      text: draft.text,
+      cost: draft.cost,
+    })
 }

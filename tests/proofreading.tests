@@ -195,12 +195,13 @@ test "a suggestion that's both a close call's and a near miss's is given once" {
 test "of more suggestions than may be listed, the first in byte order are" {
   setup = Setup {
     more_words: ["xxx"],
-    patterns: [:code("$#+.#")],
+    patterns: [:code("$#+[.:]#")],
     more_costs: [("x", "7", 1), ("x", "1", 1), ("x", "", 1)],
-    limits: Limits { max_cost: 3, margin: 0, max_readings: 3 },
+    limits: Limits { max_cost: 3, margin: 0, max_readings: 2 },
   }
 
-  expect setup.answer("$xxx.5") == "$xxx.5 [$xxx.5: near_miss; $1.5 at 3; $11.5 at 3; $111.5 at 3]"
+  expect setup.answer("$xxx.5") == "$xxx.5 [$xxx.5: near_miss; $1.5 at 3; $11.5 at 3]"
+  expect setup.answer("$xxx:5") == "$xxx:5 [$xxx:5: near_miss; $111:5 at 3; $117:5 at 3]"
 }
 
 test "no limit is too large for the list" {
