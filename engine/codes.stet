@@ -131,7 +131,7 @@ fn CodeSearch.use_confusion(edit self, span: Span, label: Label, entry: Entry) {
 
 // Reads `seen` as `text`, in which a space was closed at each offset of `closed`, and queues the
 // label wherever that leads.
-fn CodeSearch.follow(edit self, take label: Label, seen: Str, text: Str, closed: [Int]) {
+fn CodeSearch.follow(edit self, label: Label, seen: Str, text: Str, closed: [Int]) {
   var terms: List<Term> = [label.state.term]
   for c in text.chars {
     terms = terms.flat_map(term => {
@@ -142,14 +142,15 @@ fn CodeSearch.follow(edit self, take label: Label, seen: Str, text: Str, closed:
   }
 
   if terms.is_empty() { return }
-  label.state.figure = label.state.figure.plus(text, closed) else return
-  label.state.at += seen.size
-  label.state.kinds = label.state.kinds.plus(text)
-  if label.state.at >= label.state.must_reach { label.state.must_reach = 0 }
-  label.text = @texts.extend(label.text, text)
+
+  var state = label.state
+  state.figure = state.figure.plus(text, closed) else return
+  state.at += seen.size
+  state.kinds = state.kinds.plus(text)
+  if state.at >= state.must_reach { state.must_reach = 0 }
+  node = @texts.extend(label.text, text)
   for term in terms {
-    label.state.term = term
-    @enqueue(label)
+    @enqueue(Label { ..label, state: State { ..state, term }, text: node })
   }
 }
 

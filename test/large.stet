@@ -1,8 +1,9 @@
 // Corrects a book's worth of text against a dictionary's worth of words, with confusions learned
 // from another book, and then tries a long ledger and inputs that are one long doubtful stretch.
+// Each is also reviewed and settled.
 
 import random
-import scanfix { Confusion, Corrector, Limits, Pattern, Sample }
+import scanfix { Confusion, Corrector, Decision, Limits, Pattern, Sample }
 
 data Mismatch { what: Text }
 
@@ -56,6 +57,19 @@ fn timed<T: Owned>(what: Str, work: fn() -> T) -> T {
   answer
 }
 
+// Lists the doubts, and settles each by its first suggestion, or else as scanned.
+fn proofread(corrector: Corrector, scan: Str, corrected: Str) -> Text {
+  review = timed("  listing its doubts", () => corrector.review(scan))
+  if review.correction.text != corrected { fail Mismatch { what: "the text under review" } }
+
+  decisions = List.filled_by(review.doubts.size, doubt => Decision {
+    doubt,
+    choice: if review.doubts[doubt].suggestions.is_empty() { :scanned } else { :suggestion(0) },
+  })
+
+  timed("  settling {decisions.size}", () => review.settle(decisions) catch e { panic("{e}") })
+}
+
 fn wrong_lines(text: Str, corrected: Str) -> Int {
   expected = corrected.lines()
   var wrong = 0
@@ -86,6 +100,7 @@ fn correct_a_book() {
   after = wrong_lines(correction.text, scan.corrected)
   Console.print("wrong lines: {before} before, and {after} after")
   if after * 100 > before { fail Mismatch { what: "the book" } }
+  _ = proofread(corrector, scan.scanned, correction.text)
 }
 
 // Every entry has two kinds of mistake, or no digit left, or letters beside a number.
@@ -112,6 +127,30 @@ fn correct_a_ledger() {
 
   for (what, scan, expected) in cases {
     if timed(what, () => corrector.correct(scan)).text != expected { fail Mismatch { what } }
+    _ = proofread(corrector, scan, expected)
+  }
+}
+
+// A doubt in every entry, and then single doubts with a great many suggestions to choose from.
+fn proofread_a_ledger() {
+  costs = [("O", "0", 2), ("l", "1", 2), (",", ".", 3), (" ", "", 5), ("", ".", 6)]
+  listed = costs.map(((seen, meant, cost)) => Confusion { seen, meant, cost })
+  patterns: List<Pattern> = [:date("DD/MM/YYYY"), :code("$#+.##"), :code("A#|#A"), :code("#+")]
+  corrector = Corrector.new(["qty", "a"], patterns, listed, Limits { max_cost: 10, margin: 2 })
+  digits = "1".repeat(200_000)
+  cases = [
+    (
+      "a doubtful ledger",
+      "31/O2/2024 qty lO $880,O0 $ 483.00\n".repeat(30_000),
+      "31/O2/2024 qty 10 $880.00 $483.00\n".repeat(30_000),
+    ),
+    ("a chain of near misses", "A 1 ".repeat(100_000), "{"A 1 ".repeat(99_999)}A1 "),
+    ("one amount with no point", "${digits}", "${digits[2..]}.11"),
+  ]
+
+  for (what, scan, expected) in cases {
+    corrected = timed(what, () => corrector.correct(scan)).text
+    if proofread(corrector, scan, corrected) != expected { fail Mismatch { what } }
   }
 }
 
@@ -133,11 +172,13 @@ fn correct_long_stretches() {
 
   for (what, scan, expected) in cases {
     if timed(what, () => corrector.correct(scan)).text != expected { fail Mismatch { what } }
+    _ = proofread(corrector, scan, expected)
   }
 }
 
 fn main() {
   correct_a_book()
   correct_a_ledger()
+  proofread_a_ledger()
   correct_long_stretches()
 }
