@@ -2,6 +2,7 @@
 
 import ./corrections { Correction }
 import ./doubts { Doubt }
+import ./rules
 
 // The doubts are in the order of the scan, and don't overlap.
 pub data Review { correction: Correction, doubts: List<Doubt> }
@@ -30,9 +31,23 @@ BadDecision is Shown {
 // Returns the corrected text, with exactly what was chosen in the place of each doubt that has a
 // decision. The decisions may come in any order.
 pub fn Review.settle(self, decisions: [Decision]) -> Text fails BadDecision {
+  claim succeeds == every at in 0..decisions.size { rules.fault_at(@doubts, decisions, at) is none }
+  claim if fails BadDecision { position, fault } {
+    rules.fault_at(@doubts, decisions, position) == fault
+      and every at in 0..position { rules.fault_at(@doubts, decisions, at) is none }
+  }
+
+  claim if succeeds {
+    result.bytes == rules.settled(self, decisions, @doubts.size, @correction.text.size)
+  }
+
   chosen = @chosen_texts(decisions)
   var text = "", at = 0
   for index, doubt in @doubts {
+    invariant every end in at..=@correction.text.size {
+      rules.settled(self, decisions, index, end) == text.bytes + @correction.text.bytes[at..end]
+    }
+
     choice = chosen.get(index) else continue
     text.add(@correction.text[at..doubt.corrected_start])
     text.add(choice)
@@ -46,6 +61,17 @@ pub fn Review.settle(self, decisions: [Decision]) -> Text fails BadDecision {
 fn Review.chosen_texts(self, decisions: [Decision]) -> Map<Int, Text> fails BadDecision {
   var chosen = Map<Int, Text>()
   for position, decision in decisions {
+    invariant every at in 0..position { rules.fault_at(@doubts, decisions, at) is none }
+    invariant every index: Int {
+      chosen.has(index) == any at in 0..position { decisions[at].doubt == index }
+    }
+
+    invariant every at in 0..position {
+      chosen.get(decisions[at].doubt) is some(text)
+        and @doubts.get(decisions[at].doubt) is some(decided)
+        and text.bytes == rules.text_of(decisions[at].choice, decided)
+    }
+
     doubt = @doubts.get(decision.doubt) else fail BadDecision { position, fault: :no_such_doubt }
     if chosen.has(decision.doubt) { fail BadDecision { position, fault: :already_decided } }
     chosen[decision.doubt] = match decision.choice {

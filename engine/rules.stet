@@ -3,7 +3,9 @@
 
 import unicode
 import ./changes { Change, Edit }
+import ./doubts { Doubt }
 import ./pieces { Piece }
+import ./reviews { Choice, Decision, Fault, Review }
 
 // Bytes `start..end` of the text, or nothing if it has no such range.
 pub spec fn bytes_in(text: [u8], start: Int, end: Int) -> [u8] {
@@ -138,4 +140,40 @@ pub spec fn spares_known(change: Change, pieces: [Piece]) -> Bool {
       covers_broken(change, pieces, at - 1) or covers_broken(change, pieces, at + 1)
     }
   }
+}
+
+// Why the decision at this position refuses its set, if it does.
+pub spec fn fault_at(doubts: [Doubt], decisions: [Decision], position: Int) -> Fault? {
+  decision = try decisions.get(position)
+  doubt = doubts.get(decision.doubt) else return :no_such_doubt
+  if any earlier in 0..position { decisions[earlier].doubt == decision.doubt } {
+    return :already_decided
+  }
+
+  is_missing = decision.choice is :suggestion(at) and not 0 <= at < doubt.suggestions.size
+  if is_missing { :no_such_suggestion } else { none }
+}
+
+pub spec fn text_of(choice: Choice, doubt: Doubt) -> [u8] {
+  match choice {
+    :suggestion(at) => if doubt.suggestions.get(at) is some(reading) {
+      reading.text.bytes
+    } else {
+      []
+    }
+    :scanned => doubt.seen.bytes
+    :typed(text) => text.bytes
+  }
+}
+
+// Rule 13: the corrected text up to `end`, with what was chosen in the place of each of the first
+// `count` doubts that has a decision.
+pub spec fn settled(review: Review, decisions: [Decision], count: Int, end: Int) -> [u8] {
+  text = review.correction.text.bytes
+  doubt = review.doubts.get(count - 1) else return bytes_in(text, 0, end)
+  decision = decisions.first_where(each => each.doubt == count - 1)
+    else return settled(review, decisions, count - 1, end)
+  settled(review, decisions, count - 1, doubt.corrected_start)
+    + text_of(decision.choice, doubt)
+    + bytes_in(text, doubt.corrected_end, end)
 }
