@@ -156,11 +156,34 @@ fn Corrector.follows_rules(self, scan: Str, pieces: [Piece], correction: Correct
 // Returns what `correct` does, together with the parts of it that a proofreader should look at.
 // The review's `settle` takes their decisions.
 pub fn Corrector.review(self, scan: Str) -> Review {
+  // Rule 14.
+  claim result.correction == @correct(scan)
+
+  // Rule 12.
+  claim rules.places_doubts(scan, result.correction.text, result.doubts)
+  claim every call in result.correction.close_calls {
+    rules.has_one_doubt_in_scan(result.doubts, call.start, call.end)
+  }
+
+  claim every piece in find_pieces(result.correction.text, @lexicon) {
+    if piece.is_broken() {
+      rules.has_one_doubt_in_text(result.doubts, piece.start, piece.end)
+    }
+  }
+
   correction = @correct(scan)
   pieces = find_pieces(scan, @lexicon)
   near_misses = find_near_misses(scan, pieces, correction, @patterns.all, @index, @limits)
   doubts = find_doubts(scan, correction, near_misses, @lexicon, @patterns, @limits.max_readings)
+  if not @lists_all(scan, correction, doubts) { panic("the list of doubts broke one of its rules") }
   Review { correction, doubts }
+}
+
+fn Corrector.lists_all(self, scan: Str, correction: Correction, doubts: [Doubt]) -> Bool {
+  audit.places_doubts(scan, correction.text, doubts)
+    and correction.close_calls.all(call => audit.lists_close_call(doubts, call))
+    and find_pieces(correction.text, @lexicon)
+      .all(piece => not piece.is_broken() or audit.lists_piece(doubts, piece))
 }
 
 // Returns the mistakes that the samples make at least `min_count` times, cheapest first. If one

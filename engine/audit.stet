@@ -1,11 +1,12 @@
-// Checks a finished correction against the rules that must always hold. It looks only at the
-// answer, and repeats some of the search's work on purpose, so that one slip can't fool both.
+// Checks a finished correction or review against the rules that must always hold. It looks only at
+// the answer, and repeats some of the search's work on purpose, so that one slip can't fool both.
 
 import unicode
 import ./changes { Change }
 import ./confusions { Confusion }
-import ./corrections { Correction }
+import ./corrections { CloseCall, Correction }
 import ./digits { lines_up, swaps_digits }
+import ./doubts { Doubt }
 import ./lexicon { Lexicon }
 import ./pieces { Piece, are_apart, find_pieces, is_word_char }
 import ./rules
@@ -199,4 +200,45 @@ pub fn leaves_ties_alone(correction: Correction) -> Bool {
   }
 
   true
+}
+
+// Whether each doubt says truly what stands at its place in both texts, and they're in order.
+pub fn places_doubts(scan: Str, text: Str, doubts: [Doubt]) -> Bool {
+  claim if result { rules.places_doubts(scan, text, doubts) }
+
+  var end = 0, corrected_end = 0
+  for at, doubt in doubts {
+    invariant rules.places_doubts(scan, text, doubts[..at])
+    invariant every done in doubts[..at] { done.end <= end and done.corrected_end <= corrected_end }
+
+    if doubt.start < end or doubt.corrected_start < corrected_end { return false }
+    if scan.slice(doubt.start, doubt.end) != doubt.seen { return false }
+    if text.slice(doubt.corrected_start, doubt.corrected_end) != doubt.corrected { return false }
+    (end, corrected_end) = (doubt.end, doubt.corrected_end)
+  }
+
+  true
+}
+
+// Whether the close call lies within a doubt. The doubts have to be in order.
+pub fn lists_close_call(doubts: [Doubt], call: CloseCall) -> Bool {
+  claim if result {
+    any doubt in doubts { doubt.start <= call.start < call.end <= doubt.end }
+  }
+
+  next = doubts.partition_point(doubt => doubt.end < call.end)
+  doubts.get(next) is some(doubt) and doubt.start <= call.start < call.end <= doubt.end
+}
+
+// Whether this piece of the corrected text lies within a doubt. The doubts have to be in order.
+pub fn lists_piece(doubts: [Doubt], piece: Piece) -> Bool {
+  claim if result {
+    any doubt in doubts {
+      doubt.corrected_start <= piece.start < piece.end <= doubt.corrected_end
+    }
+  }
+
+  next = doubts.partition_point(doubt => doubt.corrected_end < piece.end)
+  doubts.get(next) is some(doubt)
+    and doubt.corrected_start <= piece.start < piece.end <= doubt.corrected_end
 }

@@ -141,3 +141,35 @@ test "a tie has to be marked, and left alone" {
   expect not leaves_ties_alone(with_call([man], 2, each(Outcome.all)))
   expect not leaves_ties_alone(with_call([], 3, :tied))
 }
+
+const rnan = Doubt {
+  start: 2,
+  end: 6,
+  seen: "rnan",
+  line: 1,
+  corrected_start: 2,
+  corrected_end: 5,
+  corrected: "man",
+  reasons: [:close_call],
+  suggestions: [],
+}
+
+test "doubts have to be in order, and say what stands in each text" {
+  expect places_doubts(scan, "a man!", [rnan])
+  expect not places_doubts(scan, "a man!", [rnan, rnan])
+  expect not places_doubts(scan, "a man!", [Doubt { ..rnan, end: each(5, 7, 9) }])
+  expect not places_doubts(scan, "a men!", [rnan])
+}
+
+test "a close call or a piece has to lie within a doubt" {
+  call = CloseCall { start: 2, end: 6, seen: "rnan", readings: [], outcome: :corrected }
+  expect lists_close_call([rnan], call) and not lists_close_call([], call)
+  expect not lists_close_call(
+    [rnan],
+    each(CloseCall { ..call, start: 1 }, CloseCall { ..call, end: 7 }),
+  )
+
+  piece = Piece { start: 2, end: 5, status: :broken }
+  expect lists_piece([rnan], piece) and not lists_piece([], piece)
+  expect not lists_piece([rnan], each(Piece { ..piece, start: 1 }, Piece { ..piece, end: 6 }))
+}

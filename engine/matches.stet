@@ -10,6 +10,8 @@ import ./pieces { is_word_char, is_word_edge }
 pub type Patterns { pub readonly all: Lexicon, real_dates: Lexicon, date_forms: Lexicon }
 
 pub fn Patterns.new(patterns: [Pattern]) -> Patterns {
+  claim if patterns.is_empty() { succeeds }
+
   var real_dates = List<Pattern>(), date_forms = List<Pattern>()
   for pattern in patterns {
     :date(format) = pattern else continue

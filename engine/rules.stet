@@ -142,6 +142,33 @@ pub spec fn spares_known(change: Change, pieces: [Piece]) -> Bool {
   }
 }
 
+// Whether each doubt says truly what stands at its place in both texts, and they're in order.
+pub spec fn places_doubts(scan: Str, text: Str, doubts: [Doubt]) -> Bool {
+  every later, doubt in doubts {
+    scan.slice(doubt.start, doubt.end) == doubt.seen
+      and text.slice(doubt.corrected_start, doubt.corrected_end) == doubt.corrected
+      and every earlier in doubts[..later] {
+        earlier.end <= doubt.start and earlier.corrected_end <= doubt.corrected_start
+      }
+  }
+}
+
+// Rule 12, for bytes `start..end` of the scan.
+pub spec fn has_one_doubt_in_scan(doubts: [Doubt], start: Int, end: Int) -> Bool {
+  any only in 0..doubts.size {
+    every at, doubt in doubts { (doubt.start <= start and end <= doubt.end) == (at == only) }
+  }
+}
+
+// Rule 12, for bytes `start..end` of the corrected text.
+pub spec fn has_one_doubt_in_text(doubts: [Doubt], start: Int, end: Int) -> Bool {
+  any only in 0..doubts.size {
+    every at, doubt in doubts {
+      (doubt.corrected_start <= start and end <= doubt.corrected_end) == (at == only)
+    }
+  }
+}
+
 // Why the decision at this position refuses its set, if it does.
 pub spec fn fault_at(doubts: [Doubt], decisions: [Decision], position: Int) -> Fault? {
   decision = try decisions.get(position)
