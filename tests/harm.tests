@@ -2,7 +2,8 @@
 // fail if the search ever offers a change that the audit refuses.
 
 import random
-import scanfix { Confusion, Corrector, Limits, Pattern }
+import scanfix { Confusion, Corrector, Decision, Limits, Pattern }
+import ../engine/digits { lines_up, swaps_digits }
 
 const words: List<Str> = ["a", "é", "aé", "a'a", "a a", "a.", ".a", "&", "ß", "a1", "字"]
 const patterns: List<Pattern> = [:code("@#+"), :code("#[.-]#?"), :code("a? ?#"), :date("D/M")]
@@ -254,4 +255,79 @@ test "a code that's cut short doesn't take in part of the figure after it" (seed
   expect corrector.correct(printed).text == printed
   correction = corrector.correct(scan)
   expect (scan, correction.text, correction.close_calls) == (scan, printed, [])
+}
+
+// Whether the confusions can read `seen` as `reading` at exactly this cost.
+fn can_read(seen: Str, reading: Str, cost: Int, confusions: [Confusion]) -> Bool {
+  var reached = Set<(Int, Int, Int)>(), waiting: List<(Int, Int, Int)> = [(0, 0, 0)]
+  while waiting.pop() is some((from, to, spent)) {
+    if spent > cost or not reached.add((from, to, spent)) { continue }
+    if seen.get(from) is some(byte) and reading.get(to) == byte {
+      waiting.push((from + 1, to + 1, spent))
+    }
+
+    for each in confusions {
+      if seen.bytes[from..].starts_with(each.seen) and reading.bytes[to..].starts_with(each.meant) {
+        waiting.push((from + each.seen.size, to + each.meant.size, spent + each.cost))
+      }
+    }
+  }
+
+  reached.has((seen.size, reading.size, cost))
+}
+
+test "a suggestion is made of listed confusions at its cost, and changes no digit" (seed: u64) {
+  set_time_limit(120s)
+  var rng = random.new(seed)
+  confusions = some_confusions(edit rng)
+  limits = Limits { max_cost: rng.below(6), margin: rng.below(3) }
+  corrector = Corrector.new(words, patterns + [:code("[#٣]+")], confusions, limits)
+  for _ in 0..20 {
+    scan = some_text(edit rng, 12)
+    for doubt in corrector.review(scan).doubts {
+      expect doubt.line == 1 + scan[..doubt.start].count("\n")
+      for suggestion in doubt.suggestions {
+        expect can_read(doubt.seen, suggestion.text, suggestion.cost, confusions)
+
+        // Elsewhere a suggestion may hold several changes, of which one adds a digit and one drops.
+        if doubt.seen != doubt.corrected or doubt.reasons.has(:close_call) { continue }
+        expect not swaps_digits(doubt.seen, suggestion.text)
+          or lines_up(doubt.seen, suggestion.text)
+        expect suggestion.cost <= limits.max_cost
+      }
+    }
+  }
+}
+
+test "no mix of confusions suggests another account number" {
+  pairs = [("1", ""), ("", "7"), ("1", "-"), ("-", "7"), ("-", ""), ("", "-")]
+  confusions = pairs.map(((seen, meant)) => Confusion { seen, meant, cost: 1 })
+  corrector =
+    Corrector.new(["a"], [:code("A-72-7")], confusions, Limits { max_cost: 30, margin: 0 })
+  expect corrector.review(each("A-12-7", "A-72-1", "A-12-1")).doubts == []
+}
+
+test "putting every doubt back leaves just the changes that weren't doubted" (
+  seed: u64,
+  odd: Text,
+) {
+  set_time_limit(120s)
+  var rng = random.new(seed)
+  corrector = some_corrector(edit rng, [:code("[#٣]+")])
+  for scan in List.filled_by(20, _ => some_text(edit rng, 12)) + [odd] {
+    review = corrector.review(scan)
+    expect review.correction == corrector.correct(scan)
+
+    var expected = copy scan
+    for change in reverse review.correction.changes {
+      if review.doubts.any(doubt => doubt.start < change.end and change.start < doubt.end) {
+        continue
+      }
+
+      expected = "{expected[..change.start]}{change.reading}{expected[change.end..]}"
+    }
+
+    decisions = List.filled_by(review.doubts.size, doubt => Decision { doubt, choice: :scanned })
+    expect (scan, review.settle(decisions)) == (scan, expected)
+  }
 }
