@@ -174,6 +174,18 @@ test "millions of ways to drop the same spaces are judged as one" {
   expect setup.answer("$15{spaces}2O") == "$15{spaces}2O"
 }
 
+test "characters that can't be mended are taken as scanned, and may let figures join" {
+  setup = Setup { patterns: [:code("REF-####")] }
+  expect setup.answer("REF-12 30.OO") == "REF-1230.OO [5]"
+  expect setup.answer("REF-12 30.00") == "REF-12 30.00"
+}
+
+test "a lost digit that touches a broken piece doesn't lengthen a number that's joined to it" {
+  setup = Setup { patterns: [:code("REF-####")], more_costs: [("", "1", 3)] }
+  expect setup.answer("REF-l 11") == "REF-l 11"
+  expect setup.answer("REF-l11") == "REF-1111 [5]"
+}
+
 test "a tie still holds up a row of numbers" {
   setup = Setup { patterns: [:code("#+")], more_costs: [("B", "8", 2), ("B", "3", 2)] }
   expect setup.answer("1O 2O 4B 5O") == "1O 2O 4B 5O tied: 10 20 43 50 or 10 20 48 50"
