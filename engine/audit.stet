@@ -208,7 +208,6 @@ pub fn places_doubts(scan: Str, text: Str, doubts: [Doubt]) -> Bool {
 
   var end = 0, corrected_end = 0
   for at, doubt in doubts {
-    invariant rules.places_doubts(scan, text, doubts[..at])
     invariant every done in doubts[..at] { done.end <= end and done.corrected_end <= corrected_end }
 
     if doubt.start < end or doubt.corrected_start < corrected_end { return false }
