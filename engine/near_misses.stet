@@ -4,10 +4,10 @@ import ./changes { Change }
 import ./codes { Code, CodeSearch }
 import ./confusions { Table }
 import ./corrections { Correction }
+import ./lexicon { Lexicon }
 import ./limits { Limits }
 import ./mappings { Mapping, Range }
 import ./matches { Matches }
-import ./lexicon { Lexicon }
 import ./pieces { Piece, is_digits }
 import ./spans { Span }
 
@@ -45,8 +45,7 @@ fn is_joined(start: Size, pieces: [Piece], changes: [Change]) -> Bool {
   at = pieces.partition_point(piece => piece.start < start)
   next = changes.partition_point(change => change.end <= pieces[at].start)
   change = changes.get(next) else return false
-  change.start <= pieces[at].start
-    and pieces[max(at - 1, 0)..].first_items(3)
-        .count(piece => change.start <= piece.start and piece.end <= change.end)
-      > 1
+  nearby = pieces[max(at - 1, 0)..min(at + 2, pieces.size)]
+  covered = nearby.filter(piece => change.start <= piece.start and piece.end <= change.end)
+  covered.size > 1 and covered.has(pieces[at])
 }
