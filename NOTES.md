@@ -1,9 +1,7 @@
 # Notes
 
 ## Open questions
-- Is text that fits one of my codes still an impossible date? Here it is, since only a real date excuses it. So with DD-MM-YY and `##-##-##`, "40-47-84" is a doubt.
-- What does a suggestion have in the rest of a doubt that's wider than its reading? Here it keeps the changes that the reading doesn't overlap, and its cost includes theirs. A change that it overlaps in part goes back to the scan.
-- Can text with no letter or digit in it be a near miss? Here it can't, since it isn't protection that keeps $||.|| from being read. So that isn't in the list at all.
+- Should a decision made throughout also change text that isn't a doubt of its own? The ticket says "every other place", but rule 13 says that settling touches only doubts, and the ticket doesn't lift it. So here it reaches only the doubts that have the same scanned text. With "1" for "l" throughout, "tota l" still ends as "total" and not "tota 1", and the l in the wider doubt "$ l,00" is left to that doubt.
 
 ## What must always hold
 1. Every change is made up of confusions that I listed, and the rest of my text comes back byte for byte.
@@ -18,9 +16,12 @@
 10. The order in which I list my confusions never changes the corrected text, or which stretches are tied.
 11. A misread character that the package can mend never makes two figures run together that would have stayed apart without it.
 12. Every close call, and every broken piece of the corrected text, lies within exactly one doubt.
-13. Settling touches only the doubts that I decided. The rest of the corrected text comes back byte for byte.
+13. Settling touches only the doubts that I decided, one by one or throughout. The rest of the corrected text comes back byte for byte.
 14. Asking for the list never alters the corrected text, the changes or the close calls.
 15. A suggestion is made of my confusions, never turns one digit into another, and isn't applied unless I choose it.
+16. The order of my decisions never changes the final text, or whether the set is refused.
+17. An ordinary decision always gets exactly what it chose, whatever I decided throughout.
+18. A set with no marked decision settles exactly as it did before decisions could be marked.
 
 Rules 1 to 11 are about correcting. They don't bind what I choose or type in settling.
 
@@ -62,8 +63,13 @@ Rules 1 to 11 are about correcting. They don't bind what I choose or type in set
 - Learning splits a difference of equal lengths into single characters. It leaves out any other that has more than three characters on a side. It also leaves out a passage in which no eight characters in a row agree, if it has over 1,000 characters, or is well over twice as long in one text as in the other.
 - Doubts that only touch stay apart. A doubt's line goes by the line feeds before it.
 - A change that makes one listed phrase or one match, as "NewYork" to "New York" does, is no split.
-- A date's *form* has any digits in its fields, one or two for `D` and `M`, and a real month's name for `MMM` and `MMMM`. No letter or digit may touch it. Text that is a real date in another of my formats, or lies within one, isn't impossible.
+- A date's *form* has any digits in its fields, one or two for `D` and `M`, and a real month's name for `MMM` and `MMMM`. No letter or digit may touch it. Text that is a real date in another of my formats, or lies within one, isn't impossible. Fitting one of my codes is no excuse, so with DD-MM-YY and `##-##-##`, "40-47-84" is a doubt.
+- Where a doubt is wider than a reading, the suggestion keeps the changes that the reading doesn't overlap, and its cost includes theirs, so it may be over my limit. A change that it overlaps in part goes back to the scan.
+- Text with no letter or digit in it is no near miss, so $||.|| isn't in the list at all.
 - A near miss covers whole pieces, and every reading of it within the limit is suggested, whatever the margin. Whether a space is between digits goes by the reading, so "$15 SO" doesn't suggest "$1550".
 - A plain number is suggested only if it fits a pattern. It's made from one run of letters, with any punctuation around it, so "|O" may suggest "10".
 - A plain number that fits a pattern is a match like any other. So with `#+`, "31012024" is no near miss, even with a lost slash.
 - If several decisions of a set are wrong, the error is about the first in the order that I gave them.
+- A decision made *throughout* gives its own doubt's text to every other doubt whose scanned text is the same byte for byte, whatever that doubt's corrected text and suggestions are. What goes in isn't looked at again.
+- It skips a doubt that has an ordinary decision, and one that a letter, a digit or an accent touches in the scan. Its own doubt gets the text even if that one is touched.
+- Two decisions made throughout for the same scanned text refuse the set, even if they agree, and the error names the later one. If that one also names a doubt that's already decided, or a missing suggestion, the error gives that reason instead.
