@@ -170,6 +170,10 @@ test "text that only overlaps a match can be one" {
     == "$880,00 [$880,00: near_miss; $880.00 at 3]"
 }
 
+test "text with no letter or digit can't" {
+  expect Setup { more_costs: [("|", "1", 1)] }.answer("$||.||") == "$||.||"
+}
+
 test "a suggestion keeps the doubt's other changes, and counts their cost" {
   setup = Setup {
     more_patterns: [:code("#+KG")],
@@ -179,6 +183,11 @@ test "a suggestion keeps the doubt's other changes, and counts their cost" {
 
   expect setup.answer("$ 1O.50 KG")
     == "$ 10.50 KG [$ 1O.50 KG: near_miss; $ 10.50KG at 7; $10.50 KG at 7]"
+}
+
+test "so its cost may be over the limit" {
+  [doubt] = Setup {}.review("$ 1O,31/02/2O24").doubts else panic("expected one")
+  expect doubt.suggestions.map(each => "{each.text} at {each.cost}") == ["$10.31/02/2024 at 12"]
 }
 
 test "one that overlaps a part of a change puts the rest of that back" {
