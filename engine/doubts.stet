@@ -6,7 +6,7 @@ import ./lexicon { Lexicon }
 import ./limits { ReadingCount }
 import ./mappings { Mapping, Range }
 import ./matches { Patterns }
-import ./pieces { find_pieces }
+import ./pieces { find_pieces, is_touched }
 import ./suggestions { Offer }
 
 pub type Reason = close_call | broken | split | impossible_date | near_miss
@@ -17,6 +17,9 @@ pub data Doubt {
   end: Size,
   seen: Text,
   line: Int,
+
+  // Whether a letter or a digit stands right before or after it in the scan.
+  is_touched: Bool = false,
 
   // `corrected` is bytes `corrected_start..corrected_end` of the corrected text.
   corrected_start: Size,
@@ -61,6 +64,7 @@ pub fn find_doubts(
       end,
       seen: scan[start..end],
       line,
+      is_touched: is_touched(scan, start, end),
       corrected_start: group.range.start,
       corrected_end: group.range.end,
       corrected,

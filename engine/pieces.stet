@@ -110,6 +110,12 @@ pub fn is_word_edge(scan: Str, at: Int) -> Bool {
   not (rest.next_char() is some(c) and is_word_char(c))
 }
 
+// Whether a letter, a digit or an accent stands right before or after bytes `start..end`.
+pub fn is_touched(scan: Str, start: Size, end: Size) -> Bool {
+  var before = scan[..start]
+  (before.next_back() is some(c) and is_word_char(c)) or not is_word_edge(scan, end)
+}
+
 // Returns a known piece for each term, with those that overlap or touch joined into one, and a
 // piece for each run of letters and digits that's left.
 fn words_and_terms(scan: Str, lexicon: Lexicon) -> List<Piece> {

@@ -147,6 +147,9 @@ pub fn doubts_of(
       end,
       seen: scan[start..end],
       line: 1,
+      is_touched: [start - 1, end].any(at => {
+        scan.get(at) is some(byte) and (byte.is_letter() or byte.is_digit())
+      }),
       corrected_start: page.moved(start),
       corrected_end: page.moved(end),
       corrected,

@@ -136,6 +136,18 @@ test "doubts that only touch stay apart" {
     == "(32)(33) [(32): impossible_date] [(33): impossible_date]"
 }
 
+test "a doubt says whether a letter or a digit touches it in the scan" {
+  mark = each("C", "7", "é", "\u{301}")
+  setup = Setup {
+    patterns: [:date("(DD)")],
+    more_costs: [("{mark}x", "(", 1), ("x{mark}", ")", 1)],
+  }
+
+  review = setup.review("(32) (32){mark}x12) (12x{mark}(32) (32)")
+  expect review.correction.text == "(32) (32)(12) (12)(32) (32)"
+  expect review.doubts.map(doubt => doubt.is_touched) == [false, true, true, false]
+}
+
 test "an amount that protection keeps from being mended is a near miss" {
   expect Setup {}.answer("$880,00") == "$880,00 [$880,00: near_miss; $880.00 at 3]"
   expect Setup {}.answer("$880,O0") == "$880,00 [$880,O0: near_miss; $880.00 at 5]"
