@@ -10,13 +10,16 @@ pub data Review { correction: Correction, doubts: List<Doubt> }
 // One of the doubt's suggestions, by its position from 0, or what was scanned, or any other text.
 pub type Choice = suggestion(Int) | scanned | typed(Text)
 
-// `doubt` is a position in the review's doubts, from 0.
-pub data Decision { doubt: Int, choice: Choice }
+// `doubt` is a position in the review's doubts, from 0. A decision that's made throughout also
+// gives its text to each other doubt with the same `seen`, unless that one has a decision of its
+// own, or `is_touched`.
+pub data Decision { doubt: Int, choice: Choice, is_throughout: Bool = false }
 
 pub table Fault      | message: Str {
   no_such_doubt      | "there's no such doubt"
   no_such_suggestion | "its doubt has no such suggestion"
   already_decided    | "an earlier one is for the same doubt"
+  already_throughout | "an earlier one is made throughout for the same scanned text"
 }
 
 // `position` is that of the first wrong decision among those that were given, from 0.
@@ -28,8 +31,8 @@ BadDecision is Shown {
   }
 }
 
-// Returns the corrected text, with exactly what was chosen in the place of each doubt that has a
-// decision. The decisions may come in any order.
+// Returns the corrected text, with exactly what was chosen in the place of each doubt that a
+// decision is for, or reaches throughout. The decisions may come in any order.
 pub fn Review.settle(self, decisions: [Decision]) -> Text fails BadDecision {
   claim succeeds == every at in 0..decisions.size { rules.fault_at(@doubts, decisions, at) is none }
   claim if fails BadDecision { position, fault } {
@@ -48,7 +51,7 @@ pub fn Review.settle(self, decisions: [Decision]) -> Text fails BadDecision {
       rules.settled(self, decisions, index, end) == text.bytes + @correction.text.bytes[at..end]
     }
 
-    choice = chosen.get(index) else continue
+    choice = chosen.text_for(index, doubt) else continue
     text.add(@correction.text[at..doubt.corrected_start])
     text.add(choice)
     at = doubt.corrected_end
@@ -57,30 +60,45 @@ pub fn Review.settle(self, decisions: [Decision]) -> Text fails BadDecision {
   text + @correction.text[at..]
 }
 
-// Returns the text for each doubt that has a decision, by the doubt's position.
-fn Review.chosen_texts(self, decisions: [Decision]) -> Map<Int, Text> fails BadDecision {
-  var chosen = Map<Int, Text>()
+// The text of every decision by its doubt's position, and of those made throughout by its `seen`.
+data Chosen { by_doubt: Map<Int, Text>, by_seen: Map<Text, Text> }
+
+fn Chosen.text_for(self, index: Int, doubt: Doubt) -> Str? {
+  if @by_doubt.get(index) is some(text) { return text[..] }
+  if doubt.is_touched { return none }
+  (try @by_seen.get(doubt.seen))[..]
+}
+
+fn Review.chosen_texts(self, decisions: [Decision]) -> Chosen fails BadDecision {
+  var by_doubt = Map<Int, Text>(), by_seen = Map<Text, Text>()
   for position, decision in decisions {
     invariant every at in 0..position { rules.fault_at(@doubts, decisions, at) is none }
     invariant every index: Int {
-      chosen.has(index) == any at in 0..position { decisions[at].doubt == index }
+      by_doubt.has(index) == any at in 0..position { decisions[at].doubt == index }
     }
 
     invariant every at in 0..position {
-      chosen.get(decisions[at].doubt) is some(text)
+      by_doubt.get(decisions[at].doubt) is some(text)
         and @doubts.get(decisions[at].doubt) is some(decided)
         and text.bytes == rules.text_of(decisions[at].choice, decided)
     }
 
     doubt = @doubts.get(decision.doubt) else fail BadDecision { position, fault: :no_such_doubt }
-    if chosen.has(decision.doubt) { fail BadDecision { position, fault: :already_decided } }
-    chosen[decision.doubt] = match decision.choice {
+    if by_doubt.has(decision.doubt) { fail BadDecision { position, fault: :already_decided } }
+    chosen = match decision.choice {
       :suggestion(at) => doubt.suggestions.get(at)?.text
         else fail BadDecision { position, fault: :no_such_suggestion }
       :scanned => doubt.seen
       :typed(text) => text
     }
+
+    if decision.is_throughout {
+      if by_seen.has(doubt.seen) { fail BadDecision { position, fault: :already_throughout } }
+      by_seen[doubt.seen] = chosen
+    }
+
+    by_doubt[decision.doubt] = chosen
   }
 
-  chosen
+  Chosen { by_doubt, by_seen }
 }

@@ -169,6 +169,11 @@ pub spec fn has_one_doubt_in_text(doubts: [Doubt], start: Int, end: Int) -> Bool
   }
 }
 
+// Whether the decision is made throughout for this scanned text.
+pub spec fn is_throughout_for(decision: Decision, doubts: [Doubt], seen: Str) -> Bool {
+  decision.is_throughout and doubts.get(decision.doubt) is some(own) and own.seen == seen
+}
+
 // Why the decision at this position refuses its set, if it does.
 pub spec fn fault_at(doubts: [Doubt], decisions: [Decision], position: Int) -> Fault? {
   decision = try decisions.get(position)
@@ -178,7 +183,11 @@ pub spec fn fault_at(doubts: [Doubt], decisions: [Decision], position: Int) -> F
   }
 
   is_missing = decision.choice is :suggestion(at) and not 0 <= at < doubt.suggestions.size
-  if is_missing { :no_such_suggestion } else { none }
+  if is_missing { return :no_such_suggestion }
+
+  is_second = decision.is_throughout
+    and any earlier in 0..position { is_throughout_for(decisions[earlier], doubts, doubt.seen) }
+  if is_second { :already_throughout } else { none }
 }
 
 pub spec fn text_of(choice: Choice, doubt: Doubt) -> [u8] {
@@ -193,14 +202,28 @@ pub spec fn text_of(choice: Choice, doubt: Doubt) -> [u8] {
   }
 }
 
+// The decision that settles the doubt at `index`: its own, or else one that reaches it throughout.
+pub spec fn decision_for(doubts: [Doubt], decisions: [Decision], index: Int) -> Decision? {
+  doubt = try doubts.get(index)
+  if decisions.first_where(each => each.doubt == index) is some(own) { return own }
+  if doubt.is_touched { return none }
+  decisions.first_where(each => is_throughout_for(each, doubts, doubt.seen))
+}
+
+// What that decision gives for the doubt that it names.
+pub spec fn text_for(doubts: [Doubt], decisions: [Decision], index: Int) -> [u8]? {
+  decision = try decision_for(doubts, decisions, index)
+  text_of(decision.choice, try doubts.get(decision.doubt))
+}
+
 // Rule 13: the corrected text up to `end`, with what was chosen in the place of each of the first
-// `count` doubts that has a decision.
+// `count` doubts that's decided.
 pub spec fn settled(review: Review, decisions: [Decision], count: Int, end: Int) -> [u8] {
   text = review.correction.text.bytes
   doubt = review.doubts.get(count - 1) else return bytes_in(text, 0, end)
-  decision = decisions.first_where(each => each.doubt == count - 1)
+  chosen = text_for(review.doubts, decisions, count - 1)
     else return settled(review, decisions, count - 1, end)
   settled(review, decisions, count - 1, doubt.corrected_start)
-    + text_of(decision.choice, doubt)
+    + chosen
     + bytes_in(text, doubt.corrected_end, end)
 }
