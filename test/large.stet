@@ -1,9 +1,9 @@
 // Corrects a book's worth of text against a dictionary's worth of words, with confusions learned
 // from another book, and then tries a long ledger and inputs that are one long doubtful stretch.
-// Each is also reviewed and settled.
+// Each is also reviewed and settled, doubt by doubt and throughout.
 
 import random
-import scanfix { Confusion, Corrector, Decision, Limits, Pattern, Sample }
+import scanfix { Confusion, Corrector, Decision, Limits, Pattern, Review, Sample }
 
 data Mismatch { what: Text }
 
@@ -62,12 +62,27 @@ fn proofread(corrector: Corrector, scan: Str, corrected: Str) -> Text {
   review = timed("  listing its doubts", () => corrector.review(scan))
   if review.correction.text != corrected { fail Mismatch { what: "the text under review" } }
 
+  settle_throughout(review)
   decisions = List.filled_by(review.doubts.size, doubt => Decision {
     doubt,
     choice: if review.doubts[doubt].suggestions.is_empty() { :scanned } else { :suggestion(0) },
   })
 
   timed("  settling {decisions.size}", () => review.settle(decisions) catch e { panic("{e}") })
+}
+
+// Deciding each scanned text once has to give what deciding every doubt does.
+fn settle_throughout(review: Review) {
+  var once = List<Decision>(), each_time = List<Decision>(), decided = Set<Text>()
+  for at, doubt in review.doubts {
+    decision = Decision { doubt: at, choice: :typed("<{doubt.seen}>") }
+    each_time.push(decision)
+    if decided.add(doubt.seen) { once.push(Decision { ..decision, is_throughout: true }) }
+  }
+
+  text =
+    timed("  settling {once.size} throughout", () => review.settle(once) catch e { panic("{e}") })
+  if text != review.settle(each_time) { fail Mismatch { what: "the text settled throughout" } }
 }
 
 fn wrong_lines(text: Str, corrected: Str) -> Int {
@@ -154,6 +169,16 @@ fn proofread_a_ledger() {
   }
 }
 
+// Tens of thousands of names that aren't listed, most of them several times.
+fn proofread_a_directory() {
+  var rng = random.new(2)
+  names = List.filled_by(50_000, _ => made_up_word(edit rng))
+  scan = List.filled_by(200_000, _ => names[rng.below(names.size)]).join("\n")
+  corrector = Corrector.new([], [], [], Limits { max_cost: 10, margin: 2 })
+  Console.print("a directory of {scan.size} bytes")
+  if proofread(corrector, scan, scan) != scan { fail Mismatch { what: "the directory" } }
+}
+
 fn correct_long_stretches() {
   listed = [(" ", ""), ("", " "), ("O", "0"), ("0", "O")].map(((seen, meant)) => Confusion {
     seen,
@@ -180,5 +205,6 @@ fn main() {
   correct_a_book()
   correct_a_ledger()
   proofread_a_ledger()
+  proofread_a_directory()
   correct_long_stretches()
 }
