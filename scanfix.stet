@@ -171,6 +171,9 @@ pub fn Corrector.review(self, scan: Str) -> Review {
     }
   }
 
+  // A decision made throughout goes by this.
+  claim every doubt in result.doubts { rules.tells_touch(scan, doubt) }
+
   correction = @correct(scan)
   pieces = find_pieces(scan, @lexicon)
   near_misses = find_near_misses(scan, pieces, correction, @patterns.all, @index, @limits)

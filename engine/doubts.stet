@@ -7,6 +7,7 @@ import ./limits { ReadingCount }
 import ./mappings { Mapping, Range }
 import ./matches { Patterns }
 import ./pieces { find_pieces, is_touched }
+import ./rules
 import ./suggestions { Offer }
 
 pub type Reason = close_call | broken | split | impossible_date | near_miss
@@ -48,6 +49,8 @@ pub fn find_doubts(
   patterns: Patterns,
   max_suggestions: ReadingCount,
 ) -> List<Doubt> {
+  claim every doubt in result { rules.tells_touch(scan, doubt) }
+
   forward = Mapping.new(correction.changes.map(change => {
     (Range { start: change.start, end: change.end }, change.reading.size)
   }))

@@ -23,3 +23,14 @@ pub proof fn first_char(text: Str, at: Int, c: Char) {
   utf8_rest(text[at..].bytes)
   chars_join(text[..after], at)
 }
+
+// Reading one character from the end finds the text's last.
+pub proof fn last_char(text: Str, at: Int, c: Char) {
+  require 0 <= at < text.size, text.is_boundary(at), at + utf8_width(text[at]) == text.size
+  require Int(c) == utf8_point(text, at)
+
+  claim text.chars.remaining().last() == c
+
+  chars_join(text, at)
+  prove text[at..].chars.remaining() == [c]
+}

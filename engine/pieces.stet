@@ -2,7 +2,7 @@
 // punctuation lie between pieces, and at least one character always does.
 
 import unicode
-import ./lemmas { chars_join, first_char }
+import ./lemmas { chars_join, first_char, last_char }
 import ./lexicon { Lexicon }
 
 // A number is protected as a known word is, except that the gap between two numbers is doubtful.
@@ -112,8 +112,16 @@ pub fn is_word_edge(scan: Str, at: Int) -> Bool {
 
 // Whether a letter, a digit or an accent stands right before or after bytes `start..end`.
 pub fn is_touched(scan: Str, start: Size, end: Size) -> Bool {
+  require scan.is_boundary(start), scan.is_boundary(end)
+  claim result == (ends_in_word(scan[..start]) or starts_in_word(scan[end..]))
+
   var before = scan[..start]
-  (before.next_back() is some(c) and is_word_char(c)) or not is_word_edge(scan, end)
+  if before.next_back() is some(c) {
+    proof last_char(scan[..start], before.size, c)
+    if is_word_char(c) { return true }
+  }
+
+  not is_word_edge(scan, end)
 }
 
 // Returns a known piece for each term, with those that overlap or touch joined into one, and a

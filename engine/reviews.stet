@@ -83,6 +83,18 @@ fn Review.chosen_texts(self, decisions: [Decision]) -> Chosen fails BadDecision 
         and text.bytes == rules.text_of(decisions[at].choice, decided)
     }
 
+    invariant every seen: Text {
+      by_seen.has(seen)
+        == any at in 0..position { rules.is_throughout_for(decisions[at], @doubts, seen) }
+    }
+
+    invariant every at in 0..position {
+      if decisions[at].is_throughout and @doubts.get(decisions[at].doubt) is some(decided) {
+        by_seen.get(decided.seen) is some(text)
+          and text.bytes == rules.text_of(decisions[at].choice, decided)
+      }
+    }
+
     doubt = @doubts.get(decision.doubt) else fail BadDecision { position, fault: :no_such_doubt }
     if by_doubt.has(decision.doubt) { fail BadDecision { position, fault: :already_decided } }
     chosen = match decision.choice {

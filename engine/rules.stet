@@ -4,7 +4,7 @@
 import unicode
 import ./changes { Change, Edit }
 import ./doubts { Doubt }
-import ./pieces { Piece }
+import ./pieces { Piece, ends_in_word, starts_in_word }
 import ./reviews { Choice, Decision, Fault, Review }
 
 // Bytes `start..end` of the text, or nothing if it has no such range.
@@ -151,6 +151,13 @@ pub spec fn places_doubts(scan: Str, text: Str, doubts: [Doubt]) -> Bool {
         earlier.end <= doubt.start and earlier.corrected_end <= doubt.corrected_start
       }
   }
+}
+
+// Whether the doubt says truly if a letter, a digit or an accent touches it in the scan.
+pub spec fn tells_touch(scan: Str, doubt: Doubt) -> Bool {
+  scan.is_boundary(doubt.start)
+    and scan.is_boundary(doubt.end)
+    and doubt.is_touched == (ends_in_word(scan[..doubt.start]) or starts_in_word(scan[doubt.end..]))
 }
 
 // Rule 12, for bytes `start..end` of the scan.
