@@ -1,0 +1,104 @@
+// Rules 16 to 18, which are about settling. Each function returns true if its rule held, and is
+// proved to. No code calls them.
+
+import ./engine/doubts { Doubt }
+import ./engine/reviews { Decision, Review }
+import ./engine/rules
+
+fn final_text(review: Review, decisions: [Decision]) -> Text? {
+  review.settle(decisions) catch _ { return none }
+}
+
+// Rule 16.
+pub fn order_changes_nothing(review: Review, first: [Decision], second: [Decision]) -> Bool {
+  proved require is_permutation(first, second)
+  claim result
+
+  proof accepted_alike(review.doubts, first, second)
+  proof accepted_alike(review.doubts, second, first)
+  proof settled_alike(review, first, second, review.doubts.size, review.correction.text.size)
+  final_text(review, first) == final_text(review, second)
+}
+
+// Rule 17. `settle` claims to put `text_for` in the place of each doubt.
+pub proof fn own_decision_wins(doubts: [Doubt], decisions: [Decision], at: Int) {
+  require is_accepted(doubts, decisions), 0 <= at < decisions.size
+
+  spec own = decisions[at]
+  claim doubts.get(own.doubt) is some(doubt)
+    and rules.text_for(doubts, decisions, own.doubt) == rules.text_of(own.choice, doubt)
+}
+
+// Rule 18: only the doubts that are named are settled, and only the old faults refuse the set.
+pub proof fn unmarked_reach_no_further(doubts: [Doubt], decisions: [Decision]) {
+  require every decision in decisions { not decision.is_throughout }
+
+  claim every index in 0..doubts.size {
+    rules.decision_for(doubts, decisions, index)
+      == decisions.first_where(each => each.doubt == index)
+  }
+
+  claim every at in 0..decisions.size {
+    rules.fault_at(doubts, decisions, at) != :already_throughout
+  }
+}
+
+spec fn is_accepted(doubts: [Doubt], decisions: [Decision]) -> Bool {
+  every at in 0..decisions.size { rules.fault_at(doubts, decisions, at) is none }
+}
+
+spec fn is_usable(doubts: [Doubt], decision: Decision) -> Bool {
+  rules.fault_at(doubts, [decision], 0) is none
+}
+
+spec fn clash(doubts: [Doubt], a: Decision, b: Decision) -> Bool {
+  a.doubt == b.doubt
+    or (a.is_throughout
+      and doubts.get(a.doubt) is some(own)
+      and rules.is_throughout_for(b, doubts, own.seen))
+}
+
+// Whether a set is accepted can be said without its order.
+proof fn accepted_in_pairs(doubts: [Doubt], decisions: [Decision]) {
+  claim is_accepted(doubts, decisions)
+    == (decisions.all(each => is_usable(doubts, each)) and every i in 0..decisions.size {
+      every j in 0..decisions.size { i == j or not clash(doubts, decisions[i], decisions[j]) }
+    })
+}
+
+proof fn accepted_alike(doubts: [Doubt], first: [Decision], second: [Decision]) {
+  require is_permutation(first, second)
+  claim if is_accepted(doubts, first) { is_accepted(doubts, second) }
+
+  accepted_in_pairs(doubts, first)
+  accepted_in_pairs(doubts, second)
+  permutation_has_same_items(first, second)
+  permutation_all_pairs(first, second, (a, b) => not clash(doubts, a, b))
+}
+
+proof fn decided_alike(doubts: [Doubt], first: [Decision], second: [Decision], index: Int) {
+  require is_permutation(first, second), is_accepted(doubts, first)
+  claim rules.decision_for(doubts, first, index) == rules.decision_for(doubts, second, index)
+
+  accepted_in_pairs(doubts, first)
+  permutation_has_same_items(first, second)
+}
+
+proof fn settled_alike(
+  review: Review,
+  first: [Decision],
+  second: [Decision],
+  count: Int,
+  end: Int,
+) {
+  require is_permutation(first, second)
+  claim if is_accepted(review.doubts, first) {
+    rules.settled(review, first, count, end) == rules.settled(review, second, count, end)
+  }
+
+  if is_accepted(review.doubts, first) and review.doubts.get(count - 1) is some(doubt) {
+    decided_alike(review.doubts, first, second, count - 1)
+    settled_alike(review, first, second, count - 1, end)
+    settled_alike(review, first, second, count - 1, doubt.corrected_start)
+  }
+}
