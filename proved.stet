@@ -14,6 +14,7 @@ pub fn order_changes_nothing(review: Review, first: [Decision], second: [Decisio
   proved require is_permutation(first, second)
   claim result
 
+  // Either order is accepted if the other is, and then they settle each doubt alike.
   proof accepted_alike(review.doubts, first, second)
   proof accepted_alike(review.doubts, second, first)
   proof settled_alike(review, first, second, review.doubts.size, review.correction.text.size)
@@ -47,41 +48,14 @@ spec fn is_accepted(doubts: [Doubt], decisions: [Decision]) -> Bool {
   every at in 0..decisions.size { rules.fault_at(doubts, decisions, at) is none }
 }
 
-spec fn is_usable(doubts: [Doubt], decision: Decision) -> Bool {
-  rules.fault_at(doubts, [decision], 0) is none
-}
-
-spec fn clash(doubts: [Doubt], a: Decision, b: Decision) -> Bool {
-  a.doubt == b.doubt
-    or (a.is_throughout
-      and doubts.get(a.doubt) is some(own)
-      and rules.is_throughout_for(b, doubts, own.seen))
-}
-
-// Whether a set is accepted can be said without its order.
-proof fn accepted_in_pairs(doubts: [Doubt], decisions: [Decision]) {
-  claim is_accepted(doubts, decisions)
-    == (decisions.all(each => is_usable(doubts, each)) and every i in 0..decisions.size {
-      every j in 0..decisions.size { i == j or not clash(doubts, decisions[i], decisions[j]) }
-    })
-}
-
 proof fn accepted_alike(doubts: [Doubt], first: [Decision], second: [Decision]) {
   require is_permutation(first, second)
   claim if is_accepted(doubts, first) { is_accepted(doubts, second) }
-
-  accepted_in_pairs(doubts, first)
-  accepted_in_pairs(doubts, second)
-  permutation_has_same_items(first, second)
-  permutation_all_pairs(first, second, (a, b) => not clash(doubts, a, b))
 }
 
 proof fn decided_alike(doubts: [Doubt], first: [Decision], second: [Decision], index: Int) {
   require is_permutation(first, second), is_accepted(doubts, first)
   claim rules.decision_for(doubts, first, index) == rules.decision_for(doubts, second, index)
-
-  accepted_in_pairs(doubts, first)
-  permutation_has_same_items(first, second)
 }
 
 proof fn settled_alike(

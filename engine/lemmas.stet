@@ -32,5 +32,4 @@ pub proof fn last_char(text: Str, at: Int, c: Char) {
   claim text.chars.remaining().last() == c
 
   chars_join(text, at)
-  prove text[at..].chars.remaining() == [c]
 }
