@@ -2,6 +2,7 @@
 
 ## Open questions
 - Should a decision made throughout also change text that isn't a doubt of its own? The ticket says "every other place", but rule 13 says that settling touches only doubts, and the ticket doesn't lift it. So here it reaches only the doubts that have the same scanned text. With "1" for "l" throughout, "tota l" still ends as "total" and not "tota 1", and the l in the wider doubt "$ l,00" is left to that doubt.
+- Does "programs that settle today work unchanged" cover one that lists every `Fault` in a match, or every field of a `Decision` or a `Doubt` in a pattern? Here it doesn't, since the mark and the new reason have to go somewhere. The compiler asks such a program for one more arm, or for a `..`.
 
 ## What must always hold
 1. Every change is made up of confusions that I listed, and the rest of my text comes back byte for byte.
