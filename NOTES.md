@@ -1,9 +1,5 @@
 # Notes
 
-## Open questions
-- Should a decision made throughout also change text that isn't a doubt of its own? The ticket says "every other place", but rule 13 says that settling touches only doubts, and the ticket doesn't lift it. So here it reaches only the doubts that have the same scanned text. With "1" for "l" throughout, "tota l" still ends as "total" and not "tota 1", and the l in the wider doubt "$ l,00" is left to that doubt.
-- Does "programs that settle today work unchanged" cover one that lists every `Fault` in a match, or every field of a `Decision` or a `Doubt` in a pattern? Here it doesn't, since the mark and the new reason have to go somewhere. The compiler asks such a program for one more arm, or for a `..`.
-
 ## What must always hold
 1. Every change is made up of confusions that I listed, and the rest of my text comes back byte for byte.
 2. No change costs more than my limit.
@@ -72,5 +68,7 @@ Rules 1 to 11 are about correcting. They don't bind what I choose or type in set
 - A plain number that fits a pattern is a match like any other. So with `#+`, "31012024" is no near miss, even with a lost slash.
 - If several decisions of a set are wrong, the error is about the first in the order that I gave them.
 - A decision made *throughout* gives its own doubt's text to every other doubt whose scanned text is the same byte for byte, whatever that doubt's corrected text and suggestions are. What goes in isn't looked at again.
+- It reaches only whole doubts. With "1" for "l" throughout, "tota l" still ends as "total" and not "tota 1", and an l in a wider doubt is left to that doubt.
 - It skips a doubt that has an ordinary decision, and one that a letter, a digit or an accent touches in the scan. Its own doubt gets the text even if that one is touched.
 - Two decisions made throughout for the same scanned text refuse the set, even if they agree, and the error names the later one. If that one also names a doubt that's already decided, or a missing suggestion, the error gives that reason instead.
+- `Fault` may gain a case, and `Decision` and `Doubt` a field with a default. A program that lists them all in a match or a pattern then needs one more arm, or a `..`.
