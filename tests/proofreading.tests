@@ -31,7 +31,7 @@ pub fn Setup.review(self, scan: Str) -> Review {
 }
 
 // The corrected text, and then what each doubt saw, with its reasons and its suggestions.
-fn Setup.answer(self, scan: Str) -> Text {
+pub fn Setup.answer(self, scan: Str) -> Text {
   review = @review(scan)
   doubts = review.doubts.map(doubt => {
     reasons = doubt.reasons.map(reason => reason.name).join(" ")
