@@ -257,6 +257,44 @@ test "a code that's cut short doesn't take in part of the figure after it" (seed
   expect (scan, correction.text, correction.close_calls) == (scan, printed, [])
 }
 
+// The confusions here can drop a sign or a space, but can't change one or put one in.
+test "figures that a sign keeps apart stay so whichever of their digits are misread" (seed: u64) {
+  set_time_limit(120s)
+  shapes = ["$#+", "$#+(.##)?", "$#+.##", "#+KG", "#+.##", "REF-####", "REF-#+"]
+  figures = ["$15", "$10.50", "10", "150", "20.50", "15KG", "REF-1015", "REF-10"]
+  gaps = [".", ",", "-", "|", "/", "·", "--", "-\n", ". "]
+
+  var rng = random.new(seed), pairs: List<(Text, Text)> = [("O", "0"), ("S", "5"), (" ", "")]
+  for gap in gaps {
+    spellings: List<(Text, Text)> = [(gap, ""), ("5{gap}", "5"), ("O{gap}", "0"), ("{gap}1", "1")]
+    pairs.append(spellings.filter(_ => rng.below(2) == 0))
+  }
+
+  corrector = Corrector.new(
+    ["ref"],
+    (shapes.filter(_ => rng.below(2) == 0) + ["#+"]).map(shape => Pattern.code(shape)),
+    pairs.map(((seen, meant)) => Confusion { seen, meant, cost: 1 + rng.below(3) }),
+    Limits { max_cost: 30, margin: 30 },
+  )
+
+  for _ in 0..20 {
+    printed =
+      List.filled_by(2, _ => figures[rng.below(figures.size)]).join(gaps[rng.below(gaps.size)])
+    sound = corrector.correct(printed)
+    if sound.text != printed or not sound.close_calls.is_empty() { continue }
+
+    var scan = ""
+    chars = printed.char_list()
+    for at, c in chars {
+      is_misread = at > 0 and chars[at - 1].is_digit() and rng.below(2) == 0
+      scan.add(pairs[..2].first_where(pair => is_misread and pair.1 == "{c}")?.0 else "{c}")
+    }
+
+    correction = corrector.correct(scan)
+    expect (scan, correction.text, correction.close_calls) == (scan, printed, [])
+  }
+}
+
 // Whether the confusions can read `seen` as `reading` at exactly this cost.
 fn can_read(seen: Str, reading: Str, cost: Int, confusions: [Confusion]) -> Bool {
   var reached = Set<(Int, Int, Int)>(), waiting: List<(Int, Int, Int)> = [(0, 0, 0)]

@@ -352,7 +352,7 @@ fn World.drafts(self) -> List<Draft> {
   drafts
 }
 
-// Whether a space stood at `start..end` of the text, between two digits of what's now one figure.
+// Whether `start..end` of the text is between two digits of what's now one figure.
 fn is_in_figure(text: Str, start: Int, end: Int) -> Bool {
   any first in 0..start {
     any last in end..text.size {
@@ -363,22 +363,44 @@ fn is_in_figure(text: Str, start: Int, end: Int) -> Bool {
   }
 }
 
-fn World.closing_no_space(self, drafts: [Draft]) -> List<Draft> {
-  distinct(drafts.filter(way => way.text.count(" ") >= @scan[way.start..way.end].count(" ")))
+// Whether the use drops a sign from inside a figure. What's left of it is at `offset` in the text.
+fn Use.drops_sign(self, text: Str, offset: Int) -> Bool {
+  @meant.is_empty() and is_sign(@seen[0]) and is_in_figure(text, offset, offset)
 }
 
-// Returns the scan before and after the draft, for each best way to read it that closes no space.
+// Each use, with the offset in the draft's text of what it gives.
+fn Draft.placed_uses(self) -> List<(Use, Int)> {
+  var placed = List<(Use, Int)>(), shift = -@start
+  for use in @uses {
+    placed.push((use, use.start + shift))
+    shift += use.meant.size - use.seen.size
+  }
+
+  placed
+}
+
+fn Draft.drops_sign(self) -> Bool { @placed_uses().any(((use, at)) => use.drops_sign(@text, at)) }
+
+// The gaps are the spaces, and may be the signs inside figures too.
+fn World.closing_no_gap(self, drafts: [Draft], with_signs: Bool) -> List<Draft> {
+  distinct(cheapest_where(drafts, way => {
+    way.text.count(" ") >= @scan[way.start..way.end].count(" ")
+      and not (with_signs and way.drops_sign())
+  }))
+}
+
+// Returns the scan before and after the draft, for each best way to read it that closes no gap.
 // That's done over the rivals that overlap the draft and close none, and on to the next spaces.
-fn World.around(self, draft: Draft, drafts: [Draft]) -> List<(Text, Text)> {
+fn World.around(self, draft: Draft, drafts: [Draft], with_signs: Bool) -> List<(Text, Text)> {
   var start = draft.start, end = draft.end
-  for rival in @closing_no_space(drafts) {
+  for rival in @closing_no_gap(drafts, with_signs) {
     if rival.end < draft.start or draft.end < rival.start { continue }
     (start, end) = (min(start, rival.start), max(end, rival.end))
   }
 
   while start > 0 and @scan[start - 1] != ' ' { start -= 1 }
   while end < @scan.size and @scan[end] != ' ' { end += 1 }
-  winners(@readings(@closing_no_space(@drafts()), start, start, end)).map(best => {
+  winners(@readings(@closing_no_gap(@drafts(), with_signs), start, start, end)).map(best => {
     var before = copy @scan[..draft.start], after = copy @scan[draft.end..]
     for Use { start: from, end: to, meant, .. } in reverse best.uses {
       if from < draft.start and to <= draft.start {
@@ -394,41 +416,49 @@ fn World.around(self, draft: Draft, drafts: [Draft]) -> List<(Text, Text)> {
   })
 }
 
-// Whether each space that the draft closes inside a figure could be closed, to give the same term,
-// if the scan had its characters right and its own stray spaces.
-fn World.may_close_spaces(self, draft: Draft, drafts: [Draft]) -> Bool {
+// Whether each gap that the draft closes inside a figure could be closed, to give the same term,
+// if the scan had its characters right and its own stray gaps.
+fn World.may_close_gaps(self, draft: Draft, drafts: [Draft], with_signs: Bool) -> Bool {
+  if with_signs and not draft.drops_sign() { return true }
+
   var right = "", size = 0, at = draft.start, closed = List<(Int, Int)>()
-  for Use { start, end, seen, meant, .. } in draft.uses {
+  for use in draft.uses {
+    Use { start, end, seen, meant, .. } = use
     right.add(@scan[at..start])
     size += start - at
-    if seen == " " and is_in_figure(draft.text, size, size + meant.size) {
+    is_gap = seen == " " or (with_signs and use.drops_sign(draft.text, size))
+    if is_gap and is_in_figure(draft.text, size, size + meant.size) {
       closed.push((size, right.size))
     }
 
-    right.add(if seen == " " { " " } else if seen == "x " { "a " } else { meant[..] })
+    right.add(if is_gap { seen[..] } else if seen == "x " { "a " } else { meant[..] })
     size += meant.size
     at = end
   }
 
-  closed.is_empty() or @around(draft, drafts).all(((before, after)) => {
+  closed.is_empty() or @around(draft, drafts, with_signs).all(((before, after)) => {
     scan = "{before}{right}{@scan[at..draft.end]}{after}"
     ways = World { ..self, scan, pieces: pieces_of(scan) }.drafts()
-    closed.all(((offset, space)) => {
+    closed.all(((offset, gap)) => {
       term =
         pieces_of(draft.text).first_where(piece => offset < piece.end) else panic("it has digits")
       ways.any(way => {
-        way.start < before.size + space < way.end and way.text == draft.text[term.start..term.end]
+        way.start < before.size + gap < way.end and way.text == draft.text[term.start..term.end]
       })
     })
   })
 }
 
-// Returns the cheapest ways to each text, if any of them may close the spaces that it does.
-fn World.believable(self, drafts: [Draft]) -> List<Draft> {
+// Returns the cheapest ways to each text, if any of them is wanted.
+fn cheapest_where(drafts: [Draft], is_wanted: fn(Draft) -> Bool) -> List<Draft> {
   drafts.chunks_by(draft => (draft.start, draft.end, draft.text[..])).flat_map(ways => {
     cheapest = ways.filter(way => way.cost == ways[0].cost)
-    if cheapest.any(way => @may_close_spaces(way, drafts)) { cheapest } else { [] }
+    if cheapest.any(is_wanted) { cheapest } else { [] }
   })
+}
+
+fn World.believable(self, drafts: [Draft]) -> List<Draft> {
+  cheapest_where(drafts, way => [false, true].all(signs => @may_close_gaps(way, drafts, signs)))
 }
 
 // Many orders of edits give the same text, and one of the cheapest will do.
@@ -604,14 +634,8 @@ fn World.stretches(self) -> List<Stretch> {
 pub data Alternative { start: Int, end: Int, text: Text, cost: Int }
 
 fn Draft.closes_space_in_figure(self) -> Bool {
-  var shift = -@start
-  for Use { start, seen, meant, .. } in @uses {
-    at = start + shift
-    if seen == " " and is_in_figure(@text, at, at + meant.size) { return true }
-    shift += meant.size - seen.size
-  }
-
-  false
+  @placed_uses()
+    .any(((use, at)) => use.seen == " " and is_in_figure(@text, at, at + use.meant.size))
 }
 
 // Returns every way to make one pattern's match of some text if no piece were protected, with no
