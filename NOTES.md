@@ -1,5 +1,8 @@
 # Notes
 
+## Open questions
+- Does rule 11 cover a sign that's read as a digit or as another sign? The ticket speaks only of dropping one, so here it doesn't, and such a sign is a misread character. With `$#+` and | for 1, "$1|O" becomes "$110", though "$1|0" stays as a near miss.
+
 ## What must always hold
 1. Every change is made up of confusions that I listed, and the rest of my text comes back byte for byte.
 2. No change costs more than my limit.
@@ -11,7 +14,7 @@
 8. A date or a code that can be mended whole within my limit is never left half mended. Rule 4 comes first, so if "so" is listed, "$11 SO.0S" only becomes "$11 SO.05".
 9. A number never gains a digit that the scan has no mark for.
 10. The order in which I list my confusions never changes the corrected text, or which stretches are tied.
-11. A misread character that the package can mend never makes two figures run together that would have stayed apart without it.
+11. A misread character that the package can mend never makes two figures run together, across a space or a sign, that would have stayed apart without it.
 12. Every close call, and every broken piece of the corrected text, lies within exactly one doubt.
 13. Settling touches only the doubts that I decided, one by one or throughout. The rest of the corrected text comes back byte for byte.
 14. Asking for the list never alters the corrected text, the changes or the close calls.
@@ -32,6 +35,7 @@ Rules 1 to 11 are about correcting. They don't bind what I choose or type in set
 - A space between two digits is closed only if the same date, code or word could be read from the text with its characters right. Those are the characters that the change itself reads, lost ones too, and around it those of the best reading that closes no space, or of each if several tie. So with `#+`, "REF-12 30.5O" becomes "REF-12 30.50". A reading that fails this by each of its cheapest ways isn't believable. Once 100 readings of the same text have failed it, cheapest first, no more are tried.
 - Characters that the package can't mend are taken as scanned, so rule 11 doesn't cover them. With no pattern that reads "30.OO" as an amount, "REF-12 30.OO" becomes "REF-1230.OO", as "REF-12 30.xx" would, though "REF-12 30.00" stays.
 - A space beside a point or a comma counts as between two digits, and reading a space as a point counts as closing it. So with `$#+(.##)?`, "$15. 2O" stays, as "$15. 20" does. A space beside another sign, as in "31/01/ 2O24", doesn't count.
+- A sign between two digits is dropped on the same terms as a space is closed, and the reading around it mustn't drop one either. That goes for a sign beside a point or a comma, and for one inside a longer confusion, such as ".O" for "0". A sign that's read as another sign or as a digit isn't dropped, and nor are the parts of a digit, as in "()" for "0".
 - Nothing is inserted between two numbers that no space sets apart, except by a change that takes in both.
 - A word that's listed with a capital, such as London, isn't known without it.
 - Straight and curly apostrophes, and composed and decomposed accents, match each other in the word list. Confusions and patterns match exactly.

@@ -2,14 +2,16 @@
 //
 // A broken piece lets a change take in its neighbor, so the search offers $1520 for $15 2O. That's
 // believable only if $15 20 could be read so too, and the search itself is asked whether it could.
+// The same goes for $15.OO and a stray point.
 
 import unicode
 import ./changes { Change, Edit }
 import ./confusions { Confusion }
-import ./halves { has_space }
+import ./halves { edits_a_gap, has_space }
 import ./limits { ReadingCount }
 import ./pieces { find_pieces, is_digits, is_word_char }
-import ./search { Candidate }
+import ./search { Candidate, Search }
+import ./signs { count_signs, is_sign, pairs_of }
 import ./stretches { Stretch }
 import ./wholes { Judge, breadth }
 
@@ -17,24 +19,34 @@ import ./wholes { Judge, breadth }
 // pattern such as `$#+`, there may be no end to them.
 const max_refused = 100
 
-// `spans` has the start of each candidate of a stretch that closes no space, and the furthest end
-// among those up to it.
-data Rivals { judge: Judge, spans: List<(Size, Size)> }
+// The gaps that a trial leaves open. Where only the spaces are, a stray sign is read right as any
+// other character is.
+type Open = spaces | spaces_and_signs
 
-// The stretch has to come from a search for `max_readings`. It keeps its start and its end.
-pub fn drop_false_joins(judge: Judge, edit stretch: Stretch, max_readings: ReadingCount) {
-  if not stretch.candidates.any(candidate => has_space(candidate.change.seen)) { return }
+// `spans` has the start of each candidate of a stretch that closes none of those gaps, and the
+// furthest end among those up to it.
+data Rivals { judge: Judge, open: Open, spans: List<(Size, Size)> }
 
-  var spans = List<(Size, Size)>(), kept = List<Candidate>()
-  for Candidate { change, .. } in stretch.candidates {
-    if keeps_spaces(change) {
-      spans.push((change.start, max(spans.last()?.1 else 0, change.end)))
+fn Rivals.new(judge: Judge, stretch: Stretch, open: Open) -> Rivals {
+  var search = judge.search(), spans = List<(Size, Size)>()
+  for candidate in stretch.candidates {
+    Change { start, end, .. } = candidate.change
+    if keeps_gaps(edit search, candidate, open) {
+      spans.push((start, max(spans.last()?.1 else 0, end)))
     }
   }
 
-  rivals = Rivals { judge, spans }
+  Rivals { judge, open, spans }
+}
+
+// The stretch has to come from a search for `max_readings`. It keeps its start and its end.
+pub fn drop_false_joins(judge: Judge, edit stretch: Stretch, max_readings: ReadingCount) {
+  if not stretch.candidates.any(candidate => edits_a_gap(candidate.change)) { return }
+
+  sieve = Sieve { judge, rivals: Open.all.map(open => Rivals.new(judge, stretch, open)) }
+  var kept = List<Candidate>()
   for same_start in stretch.candidates.chunks_by(candidate => candidate.change.start) {
-    (believable, refused) = rivals.sift(same_start)
+    (believable, refused) = sieve.sift(same_start)
 
     // The search stopped at `max_readings`, so those that were refused may have crowded others out.
     // A plain number crowds out only other plain numbers, which would be refused too.
@@ -46,7 +58,7 @@ pub fn drop_false_joins(judge: Judge, edit stretch: Stretch, max_readings: Readi
     if is_crowded {
       var wider = judge.search(max_readings.saturating_add(max_refused))
       more = wider.candidates_from(same_start[0].change.start)
-      kept.append(rivals.sift(more.filter(candidate => candidate.change.end <= stretch.end)).0)
+      kept.append(sieve.sift(more.filter(candidate => candidate.change.end <= stretch.end)).0)
     } else {
       kept.append(believable)
     }
@@ -55,13 +67,15 @@ pub fn drop_false_joins(judge: Judge, edit stretch: Stretch, max_readings: Readi
   stretch.set_candidates(kept)
 }
 
+data Sieve { judge: Judge, rivals: List<Rivals> }
+
 // Returns the believable candidates, and how many were refused at each end. They all have the same
 // start, and come cheapest first.
-fn Rivals.sift(self, candidates: [Candidate]) -> (List<Candidate>, Map<Size, Int>) {
+fn Sieve.sift(self, candidates: [Candidate]) -> (List<Candidate>, Map<Size, Int>) {
   var search = @judge.search(), believable = List<Candidate>(), refused = Map<Size, Int>()
   for candidate in candidates {
     if refused.get(candidate.change.end) == max_refused { continue }
-    if search.has_way(candidate, read_right, way => @may_close_spaces(way)) {
+    if search.has_way(candidate, outline, way => @is_believable(way)) {
       believable.push(candidate)
     } else {
       refused.increment(candidate.change.end)
@@ -71,13 +85,20 @@ fn Rivals.sift(self, candidates: [Candidate]) -> (List<Candidate>, Map<Size, Int
   (believable, refused)
 }
 
+fn Sieve.is_believable(self, change: Change) -> Bool {
+  @rivals.all(rivals => rivals.may_close_gaps(change))
+}
+
+// All that `is_believable` needs to know of a change's edits.
+fn outline(change: Change) -> List<Text> { Open.all.map(open => read_right(change, open)) }
+
 // Whether each term in which the change runs figures together could be read from the same text with
 // its characters right.
-fn Rivals.may_close_spaces(self, change: Change) -> Bool {
+fn Rivals.may_close_gaps(self, change: Change) -> Bool {
   reading = change.reading
-  strays = strays_in(change)
+  strays = strays_in(change, @open)
   joins = strays.filter(stray => stray.is_in_figure(reading))
-  if joins.is_empty() { return true }
+  if not joins.any(join => @open == :spaces or join.is_sign) { return true }
 
   // With nothing misread, 10 20 never becomes 1020.
   if is_digits(reading) { return false }
@@ -96,7 +117,7 @@ fn Rivals.may_close_spaces(self, change: Change) -> Bool {
 }
 
 // Returns the text around the change with its characters right, and where the change starts in it.
-// Outside the change they come from each best reading that closes no space, which may make a figure
+// Outside the change they come from each best reading that closes no gap, which may make a figure
 // of part of it, as in REF-12 30.5O. Text that's the same as the scan needs no trial.
 fn Rivals.trials(self, change: Change) -> List<(Text, Int)> {
   scan = @judge.scan
@@ -111,13 +132,13 @@ fn Rivals.trials(self, change: Change) -> List<(Text, Int)> {
     later = edits.filter(step => step.at >= change.end and step.end() > change.end)
     before = Change.of(scan, from, change.start, earlier).reading
     after = Change.of(scan, change.end, to, later).reading
-    ("{before}{read_right(change)}{after}", before.size)
+    ("{before}{read_right(change, @open)}{after}", before.size)
   })
 
   trials.filter(trial => trial.0 != scan[from..to])
 }
 
-// Returns the change's span, widened to take in each rival that overlaps it and closes no space, as
+// Returns the change's span, widened to take in each rival that overlaps it and closes no gap, as
 // the date in REF-lO O1 Jan 2O24 does, and then as far as a space on each side.
 fn Rivals.contested(self, change: Change) -> (Size, Size) {
   earlier = @spans[..@spans.partition_point(span => span.0 <= change.end)]
@@ -127,17 +148,24 @@ fn Rivals.contested(self, change: Change) -> (Size, Size) {
   up_to_spaces(@judge.scan, start, end)
 }
 
-// Returns the edits of each best way to read bytes `start..end` that closes no space.
+// Returns the edits of each best way to read bytes `start..end` that closes no gap.
 fn Rivals.best_edits(self, start: Size, end: Size) -> List<List<Edit>> {
-  stretch = @judge.candidates_in(start, end, breadth, keeps_spaces) else return [[]]
+  var search = @judge.search()
+  stretch = @judge.candidates_in(start, end, breadth, each => keeps_gaps(edit search, each, @open))
+    else return [[]]
   plans = stretch.best_plans(@judge.scan, breadth)
   plans
     .filter(plan => plan.cost == plans[0].cost)
     .map(plan => plan.changes.flat_map(change => change.edits))
 }
 
-fn keeps_spaces(change: Change) -> Bool {
-  count_spaces(change.reading) >= count_spaces(change.seen)
+fn keeps_gaps(edit search: Search, candidate: Candidate, open: Open) -> Bool {
+  count_spaces(candidate.change.reading) >= count_spaces(candidate.change.seen)
+    and (open == :spaces or search.has_way(candidate, drops_a_sign, way => not drops_a_sign(way)))
+}
+
+fn drops_a_sign(change: Change) -> Bool {
+  strays_in(change, :spaces_and_signs).any(stray => stray.is_sign)
 }
 
 // It takes all of 1.17.7 to see that 1.17 isn't an amount there.
@@ -147,14 +175,18 @@ fn up_to_spaces(scan: Str, start: Size, end: Size) -> (Size, Size) {
   (from, end + unicode.split_prefix_where(scan[end..], c => not c.is_space()).0.size)
 }
 
-// A space of the scan, with any signs that its confusion takes along. The reading has bytes
-// `start..end` in its place.
-data Stray { start: Int, end: Int, seen: Text }
+// A space or a dropped sign of the scan, with any other signs that its confusion takes along. The
+// reading has bytes `start..end` in its place.
+data Stray { start: Int, end: Int, seen: Text, is_sign: Bool = false }
 
-fn strays_in(change: Change) -> List<Stray> {
+// A sign is a gap only inside a figure.
+fn strays_in(change: Change, open: Open) -> List<Stray> {
   var strays = List<Stray>(), shift = -change.start
   for step in change.edits {
-    strays.append(strays_of(step.confusion, step.at + shift))
+    offset = step.at + shift
+    with_signs = if open == :spaces { [] } else { stray_signs(step.confusion, offset) }
+    is_gap = with_signs.any(stray => stray.is_sign and stray.is_in_figure(change.reading))
+    strays.append(if is_gap { with_signs } else { stray_spaces(step.confusion, offset) })
     shift += step.confusion.meant.size - step.confusion.seen.size
   }
 
@@ -162,7 +194,7 @@ fn strays_in(change: Change) -> List<Stray> {
 }
 
 // The confusion's `meant` is at `offset` in the reading.
-fn strays_of(confusion: Confusion, offset: Int) -> List<Stray> {
+fn stray_spaces(confusion: Confusion, offset: Int) -> List<Stray> {
   Confusion { seen, meant, .. } = confusion
   if not has_space(seen) { return [] }
 
@@ -188,6 +220,30 @@ fn strays_of(confusion: Confusion, offset: Int) -> List<Stray> {
   strays
 }
 
+// Returns the signs that the confusion drops, in order with the spaces that it drops beside them.
+fn stray_signs(confusion: Confusion, offset: Int) -> List<Stray> {
+  Confusion { seen, meant, .. } = confusion
+  if not seen.chars.any(is_sign) or count_signs(seen) <= count_signs(meant) { return [] }
+  if not "{seen}{meant}".chars.any(is_word_char) {
+    return [Stray { start: offset, end: offset + meant.size, seen, is_sign: true }]
+  }
+
+  // Signs can be the parts of one character, as in () for 0, but a point or a comma isn't taken so.
+  are_parts = meant.char_list().count(is_word_char) > seen.char_list().count(is_word_char)
+
+  var strays = List<Stray>(), at = offset
+  for pair in pairs_of(seen, meant) {
+    if pair.meant is some(c) {
+      at += c.utf8_size()
+    } else if pair.seen is some(c) and not is_word_char(c) {
+      if are_parts and is_sign(c) and c is not '.' | ',' { continue }
+      strays.push(Stray { start: at, end: at, seen: "{c}", is_sign: is_sign(c) })
+    }
+  }
+
+  strays
+}
+
 fn count_spaces(text: Str) -> Int { text.char_list().count(c => c.is_space()) }
 
 // Whether it stood between two digits that now have nothing but digits, points or commas between.
@@ -203,7 +259,7 @@ const points = ascii_set(".,")
 
 // Returns each offset in the confusion's `meant` at which it closes a space.
 pub fn closed_spaces(confusion: Confusion) -> List<Int> {
-  strays_of(confusion, 0).map(stray => stray.start)
+  stray_spaces(confusion, 0).map(stray => stray.start)
 }
 
 // For a reading that isn't finished: whether it ends in a digit, points and commas aside, and if so
@@ -227,10 +283,10 @@ pub fn Figure.plus(self, text: Str, closed: [Int]) -> Figure? {
   if now == :inside and closed.has(text.size) { :after_space } else { now }
 }
 
-// Returns what the change saw, with its characters read right and its stray spaces still in.
-fn read_right(change: Change) -> Text {
+// Returns what the change saw, with its characters read right and its stray gaps still in.
+fn read_right(change: Change, open: Open) -> Text {
   var text = "", at = 0
-  for stray in strays_in(change) {
+  for stray in strays_in(change, open) {
     text.add("{change.reading[at..stray.start]}{stray.seen}")
     at = stray.end
   }

@@ -75,12 +75,11 @@ pub fn Judge.candidates_in(
   start: Size,
   end: Size,
   max_readings: ReadingCount,
-  is_wanted: fn(Change) -> Bool,
+  is_wanted: fn(Candidate) -> Bool,
 ) -> Stretch? {
   var search = @search(max_readings), found: Stretch? = none
   for at in start..end {
-    inside =
-      search.candidates_from(at).filter(each => each.change.end <= end and is_wanted(each.change))
+    inside = search.candidates_from(at).filter(each => each.change.end <= end and is_wanted(each))
     stretches.gather(edit found, inside)
   }
 

@@ -3,6 +3,7 @@
 
 import random
 import scanfix { Confusion, Corrector, Decision, Limits, Pattern }
+import unicode
 import ../engine/digits { lines_up, swaps_digits }
 
 const words: List<Str> = ["a", "é", "aé", "a'a", "a a", "a.", ".a", "&", "ß", "a1", "字"]
@@ -257,6 +258,15 @@ test "a code that's cut short doesn't take in part of the figure after it" (seed
   expect (scan, correction.text, correction.close_calls) == (scan, printed, [])
 }
 
+// The runs of digits in the text, once each O and S is read right.
+fn digit_runs(text: Str) -> List<Text> {
+  right = text.replace("O", "0").replace("S", "5")
+  unicode
+    .split_where(right, c => not c.is_digit())
+    .filter(run => not run.is_empty())
+    .map(run => copy run)
+}
+
 // The confusions here can drop a sign or a space, but can't change one or put one in.
 test "figures that a sign keeps apart stay so whichever of their digits are misread" (seed: u64) {
   set_time_limit(120s)
@@ -291,7 +301,10 @@ test "figures that a sign keeps apart stay so whichever of their digits are misr
     }
 
     correction = corrector.correct(scan)
-    expect (scan, correction.text, correction.close_calls) == (scan, printed, [])
+    expect (scan, digit_runs(correction.text)) == (scan, digit_runs(printed))
+    for call in correction.close_calls {
+      expect call.readings.filter(each => digit_runs(each.text) != digit_runs(call.seen)) == []
+    }
   }
 }
 

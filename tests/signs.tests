@@ -23,3 +23,13 @@ test "a sign is still dropped if it would be with nothing misread" {
   setup = with_specks(["$#+", "#+", "REF-####"])
   expect setup.answer(each("REF-12|30", "REF-12|3O")) == "REF-1230"
 }
+
+test "that goes by all of the figure after it, once that's read right" {
+  setup = with_specks(["#+", "REF-####"])
+  expect setup.review(each("REF-12|30.50", "REF-12|30.5O")).correction.text == "REF-12|30.50"
+}
+
+test "signs that are read as a digit or as another sign aren't dropped" {
+  setup = Setup { patterns: [:code("$#+(.##)?")], more_costs: [("|", "1", 2), ("()", "0", 2)] }
+  expect setup.answer("$1|O $1()O $15,OO") == "$110 $100 $15.00"
+}
