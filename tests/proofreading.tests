@@ -30,6 +30,8 @@ pub fn Setup.review(self, scan: Str) -> Review {
   Corrector.new(words + @more_words, @patterns + @more_patterns, confusions, @limits).review(scan)
 }
 
+pub fn Setup.text(self, scan: Str) -> Text { @review(scan).correction.text }
+
 // The corrected text, and then what each doubt saw, with its reasons and its suggestions.
 pub fn Setup.answer(self, scan: Str) -> Text {
   review = @review(scan)

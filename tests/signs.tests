@@ -1,12 +1,12 @@
 // Figures that have points, commas, hyphens and other signs in them.
 
-import scanfix { Cost }
+import scanfix { Cost, Pattern }
 import ./proofreading { Setup }
 
 const strays: List<(Str, Str, Cost)> = [(".", "", 4), (",", "", 4), ("-", "", 4), ("|", "", 4)]
 
 fn with_specks(shapes: [Str]) -> Setup {
-  Setup { patterns: shapes.map(shape => scanfix.Pattern.code(shape)), more_costs: strays }
+  Setup { patterns: shapes.map(shape => Pattern.code(shape)), more_costs: strays }
 }
 
 test "a misread character doesn't run two figures together across a sign" {
@@ -26,10 +26,54 @@ test "a sign is still dropped if it would be with nothing misread" {
 
 test "that goes by all of the figure after it, once that's read right" {
   setup = with_specks(["#+", "REF-####"])
-  expect setup.review(each("REF-12|30.50", "REF-12|30.5O")).correction.text == "REF-12|30.50"
+  expect setup.text(each("REF-12|30.50", "REF-12|30.5O")) == "REF-12|30.50"
 }
 
 test "signs that are read as a digit or as another sign aren't dropped" {
   setup = Setup { patterns: [:code("$#+(.##)?")], more_costs: [("|", "1", 2), ("()", "0", 2)] }
   expect setup.answer("$1|O $1()O $15,OO") == "$110 $100 $15.00"
+}
+
+test "a comma isn't changed to make an amount of part of a figure" {
+  scan = each("total $12,34,567.00", "$1,00,000.00", "$12,34.50")
+  expect Setup {}.answer(scan) == scan
+  expect Setup {}.answer("$12,3O,567.00") == "$12,30,567.00"
+  expect Setup {}.answer("$880,00") == "$880,00 [$880,00: near_miss; $880.00 at 3]"
+}
+
+test "nor a point, so an impossible date stays in the list" {
+  setup = Setup {
+    patterns: [:date("DD.MM.YYYY"), :code("#+,##"), :code("#+")],
+    more_costs: [(".", ",", 3)],
+  }
+
+  scan = each("31.02.2024", "12.13.2024", "31.O2.2024")
+  expect setup.answer(scan) == "{scan.replace("O", "0")} [{scan}: impossible_date]"
+  expect setup.answer("1.10.2024") == "1.10.2024"
+}
+
+fn with_hyphens(take more_patterns: List<Pattern> = []) -> Setup {
+  Setup {
+    patterns: [:date("DD-MM-YYYY"), :code("#+.##")],
+    more_patterns,
+    more_costs: [("-", ".", 3)],
+  }
+}
+
+test "nor a hyphen" {
+  expect with_hyphens().answer("31-02-2024") == "31-02-2024 [31-02-2024: impossible_date]"
+  expect with_hyphens().answer("10-20") == "10.20"
+}
+
+test "the further digit may be misread" {
+  expect with_hyphens([:code("#+")]).text("31-02-l999") == "31-02-1999"
+  expect with_hyphens([:code("#+KG")]).text("10-20-lOKG") == "10-20-10KG"
+  expect with_hyphens([:code("A##")]).text("A1O-20-30") == "A10-20-30"
+  expect with_hyphens().text("31-02-l999") == "31-02-l999"
+  expect Setup {}.text("$1,OO,OOO.OO") == "$1,OO,OOO.OO"
+}
+
+test "a sign is still changed if a word comes next, or another sign joins the digit" {
+  rest = each("-SO", "-Sam", ",5", "/5", "- 5")
+  expect with_hyphens().text("10-2O{rest}") == "10.20{rest}"
 }
