@@ -102,6 +102,20 @@ const figures = Theme {
   ],
 }
 
+// Figures that signs join to each other, as in a comma-separated row.
+const rows = Theme {
+  fragments: ["1/11,", "17,", "$1.7,", "1.", "17-", "1-7", "21/1", "117", "17", "a1,", "b 11"],
+  confusions: [
+    ("x", ["1", "7", "a", ""]),
+    ("|", ["/", "1", ""]),
+    (",", [".", "-", ""]),
+    (".", [",", "/", ""]),
+    ("-", [".", "/", ""]),
+    ("", ["/", " "]),
+    (" ", [""]),
+  ],
+}
+
 // Any of these marks may be a sign, a digit or nothing, so many ways to one text cost the same.
 const equal_ways = Theme {
   fragments: ["1/1", "21/2", "1/11", "$11.1"],
@@ -209,7 +223,7 @@ fn Theme.compare_at_random(self, seed: u64, edit tally: Tally) {
 test "the package agrees with the model" (seed: u64) {
   set_time_limit(480s)
   var tally = Tally {}
-  each(lowercase, capitals, possessives, amounts, dates, figures, equal_ways)
+  each(lowercase, capitals, possessives, amounts, dates, figures, rows, equal_ways)
     .compare_at_random(seed, edit tally)
 }
 
@@ -250,6 +264,11 @@ test "so does the one with dates" {
 test "so does the one with figures" {
   set_time_limit(480s)
   figures.reach_every_outcome(600)
+}
+
+test "so does the one with rows" {
+  set_time_limit(480s)
+  rows.reach_every_outcome(1000)
 }
 
 test "so does the one with equal ways to a text" {
@@ -302,7 +321,17 @@ fn Theme.compare_doubts(self, seed: u64) -> List<Reason> {
   reasons
 }
 
-const themes = [lowercase, capitals, possessives, amounts, dates, figures, equal_ways, near_misses]
+const themes = [
+  lowercase,
+  capitals,
+  possessives,
+  amounts,
+  dates,
+  figures,
+  rows,
+  equal_ways,
+  near_misses,
+]
 
 test "the list of doubts agrees with the model" (seed: u64) {
   set_time_limit(480s)

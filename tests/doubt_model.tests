@@ -88,18 +88,20 @@ fn Page.flags(self, near_misses: [Alternative]) -> List<(Span, Reason)> {
   flags + near_misses.map(way => ((way.start, way.end), Reason.near_miss))
 }
 
+fn Page.changes(self) -> List<Alternative> {
+  @correction.changes.map(each => Alternative {
+    start: each.start,
+    end: each.end,
+    text: each.reading,
+    cost: each.cost,
+  })
+}
+
 // The doubt's text with one way to read a part of it, and with the changes that don't overlap that.
 fn Page.suggestion(self, doubt: Span, way: Alternative) -> Reading {
-  kept = @correction.changes
+  kept = @changes()
     .filter(change => is_within((change.start, change.end), doubt))
     .filter(change => not overlaps((change.start, change.end), (way.start, way.end)))
-    .map(each => Alternative {
-      start: each.start,
-      end: each.end,
-      text: each.reading,
-      cost: each.cost,
-    })
-
   var text = copy @scan[doubt.0..doubt.1]
   for part in (kept + [way]).sorted_by(part => -part.start) {
     text = "{text[..part.start - doubt.0]}{part.text}{text[part.end - doubt.0..]}"
@@ -116,7 +118,7 @@ pub fn doubts_of(
 ) -> List<Doubt> {
   page = Page { scan, correction }
   matches = spans_where(correction.text, model.fits_pattern)
-  near_misses = model.unprotected_matches(scan, confusions, limits)
+  near_misses = model.unprotected_matches(scan, confusions, limits, page.changes())
     .filter(way => page.is_near_miss(way, matches))
   flags = page.flags(near_misses)
   ways = near_misses + correction.close_calls.flat_map(call => call.readings.map(reading => {

@@ -258,9 +258,10 @@ test "a code that's cut short doesn't take in part of the figure after it" (seed
   expect (scan, correction.text, correction.close_calls) == (scan, printed, [])
 }
 
-// The runs of digits in the text, once each O and S is read right.
+fn read_right(text: Str) -> Text { text.replace("O", "0").replace("S", "5") }
+
 fn digit_runs(text: Str) -> List<Text> {
-  right = text.replace("O", "0").replace("S", "5")
+  right = read_right(text)
   unicode
     .split_where(right, c => not c.is_digit())
     .filter(run => not run.is_empty())
@@ -304,6 +305,47 @@ test "figures that a sign keeps apart stay so whichever of their digits are misr
     expect (scan, digit_runs(correction.text)) == (scan, digit_runs(printed))
     for call in correction.close_calls {
       expect call.readings.filter(each => digit_runs(each.text) != digit_runs(call.seen)) == []
+    }
+  }
+}
+
+// Each figure has six digits or more, and no pattern has more than four.
+test "no sign of a figure is changed to make a code of only a part of it" (seed: u64) {
+  set_time_limit(120s)
+  var rng = random.new(seed), pairs: List<(Text, Text)> = [("O", "0"), ("S", "5")]
+  sign = each(".", ",", "-")
+  var shapes: List<Text> = ["#+", "$####", "A##", "##KG"]
+  for other in [".", ",", "-", "/", "–", ""] {
+    shapes.extend(["##{other}##", "$##{other}##"])
+    spellings: List<(Text, Text)> = [
+      (sign, other),
+      ("O{sign}", "0{other}"),
+      ("{sign}5", "{other}5"),
+      ("", other),
+    ]
+    pairs.append(spellings.filter(_ => rng.below(3) == 0))
+  }
+
+  corrector = Corrector.new(
+    [],
+    shapes.filter(_ => rng.below(3) == 0).map(shape => Pattern.code(shape)),
+    pairs.map(((seen, meant)) => Confusion { seen, meant, cost: 1 + rng.below(3) }),
+    Limits { max_cost: 12, margin: 12 },
+  )
+
+  for _ in 0..10 {
+    groups = List.filled_by(3 + rng.below(2), _ => ["10", "55", "1O", "S0", "SO"][rng.below(5)])
+    scan = "{["", "$", "A"][rng.below(3)]}{groups.join(sign)}{["", "KG"][rng.below(2)]}"
+
+    // An end that has letters of its own is part of the figure only if it can be mended.
+    ends = [scan.cut_text(sign).0, scan.last_bytes(4)]
+    if ends.any(end => corrector.correct(end).text is "A1O" | "ASO" | "S0KG" | "SOKG") { continue }
+
+    review = corrector.review(scan)
+    expect (scan, read_right(review.correction.text)) == (scan, read_right(scan))
+    for doubt in review.doubts {
+      wrong = doubt.suggestions.filter(each => read_right(each.text) != read_right(doubt.seen))
+      expect (scan, wrong) == (scan, [])
     }
   }
 }

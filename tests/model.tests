@@ -176,6 +176,9 @@ data World {
   limits: Limits,
   halvings: Int = 2,
   letters_may_be_numbers: Bool = false,
+
+  // The readings that may make a digit of a character that's joined to a code.
+  mendings: List<Alternative> = [],
 }
 
 fn World.collect(self, draft: Draft, edit allowed: List<Draft>) {
@@ -386,6 +389,7 @@ fn World.closing_no_gap(self, drafts: [Draft], with_signs: Bool) -> List<Draft> 
   distinct(cheapest_where(drafts, way => {
     way.text.count(" ") >= @scan[way.start..way.end].count(" ")
       and not (with_signs and way.drops_sign())
+      and not @cuts_figure(way)
   }))
 }
 
@@ -457,8 +461,89 @@ fn cheapest_where(drafts: [Draft], is_wanted: fn(Draft) -> Bool) -> List<Draft> 
   })
 }
 
+fn World.could_be_digits(self, text: Str) -> Bool {
+  text.is_empty()
+    or (is_digit(text[0]) and @could_be_digits(text[1..]))
+    or @confusions.any(each => {
+      not each.seen.is_empty()
+        and not each.meant.is_empty()
+        and each.meant.bytes.all(is_digit)
+        and text.strip_prefix(each.seen) is some(rest)
+        and @could_be_digits(rest)
+    })
+}
+
+// Returns the sign at `at`, if there's a digit one step beyond it, scanned or mended.
+fn World.joining_sign(self, at: Int, step: Int) -> u8? {
+  (sign, further) = (try @scan.get(at), try @scan.get(at + step))
+  is_mended = @mendings.any(way => {
+    if step > 0 {
+      way.start == at + 1 and is_digit(way.text[0])
+    } else {
+      way.end == at and is_digit(way.text[way.text.size - 1])
+    }
+  })
+
+  is_joined = is_sign(sign)
+    and (is_digit(further) or is_mended or pieces_of(@scan).any(piece => {
+      piece.start <= at + step < piece.end
+        and not piece.is_known
+        and @could_be_digits(@scan[piece.start..piece.end])
+    }))
+
+  if is_joined { sign } else { none }
+}
+
+// Returns the draft's characters, each as it was seen and as it's read. Either may be empty.
+fn World.columns(self, draft: Draft) -> List<(Text, Text)> {
+  var columns = List<(Text, Text)>(), at = draft.start
+  for Use { start, end, seen, meant, .. } in draft.uses {
+    for c in @scan[at..start].chars { columns.push(("{c}", "{c}")) }
+    for i in 0..max(seen.size, meant.size) {
+      place = if (seen[..], meant[..]) == (".", "1.") { i - 1 } else { i }
+      columns.push((seen.slice(place, place + 1) else "", meant.slice(i, i + 1) else ""))
+    }
+
+    at = end
+  }
+
+  for c in @scan[at..draft.end].chars { columns.push(("{c}", "{c}")) }
+  columns
+}
+
+// Whether the draft changes a point, a comma or a hyphen between two digits, in a code that's
+// joined to a further digit by that sign or by the one that it becomes.
+fn World.cuts_figure(self, draft: Draft) -> Bool {
+  if not draft.uses.any(use => use.seen is "." | "," | "-") { return false }
+
+  columns = @columns(draft)
+  has_digit = columns.map(((seen, meant)) => (seen + meant).bytes.any(is_digit))
+  for at, (seen, meant) in columns {
+    if seen is not "." | "," | "-" or seen == meant { continue }
+    first = has_digit[..at].find_last_where(found => found) else continue
+    last = at + 1 + (has_digit[at + 1..].find(true) else continue)
+
+    // Whatever else stands between those digits has to be a mistake in the same gap.
+    others = columns[first + 1..at] + columns[at + 1..last]
+    if others.any(other => other.0 == other.1 or other.1.bytes.any(is_letter)) { continue }
+
+    signs = seen + columns[first + 1..last].map(column => column.1).join("")
+
+    offset = columns[..at].sum(column => column.1.size)
+    term = pieces_of(draft.text).first_where(piece => offset <= piece.end) else continue
+    if not is_code(draft.text[term.start..term.end]) { continue }
+    before = if term.start == 0 { @joining_sign(draft.start - 1, -1) } else { none }
+    after = if term.end == draft.text.size { @joining_sign(draft.end, 1) } else { none }
+    if [before, after].any(joining => joining is some(sign) and signs.has(sign)) { return true }
+  }
+
+  false
+}
+
 fn World.believable(self, drafts: [Draft]) -> List<Draft> {
-  cheapest_where(drafts, way => [false, true].all(signs => @may_close_gaps(way, drafts, signs)))
+  cheapest_where(drafts, way => {
+    not @cuts_figure(way) and [false, true].all(signs => @may_close_gaps(way, drafts, signs))
+  })
 }
 
 // Many orders of edits give the same text, and one of the cheapest will do.
@@ -494,7 +579,7 @@ fn World.mends(self, text: Str, draft: Draft) -> Bool {
   from = @pieces.last_where(piece => piece.end < draft.start)?.start else 0
   to = @pieces.first_where(piece => piece.start > draft.end)?.end else @scan.size
   scan = "{@scan[from..draft.start]}{text}{@scan[draft.end..to]}"
-  world = World { ..self, scan, pieces: pieces_of(scan), halvings: @halvings - 1 }
+  world = World { ..self, scan, pieces: pieces_of(scan), halvings: @halvings - 1, mendings: [] }
 
   (start, end) = (draft.start - from, draft.start - from + text.size)
   every_way = world.believable(world.drafts().filter(way => start <= way.start and way.end <= end))
@@ -590,11 +675,12 @@ fn Draft.is_part_of(self, whole: Draft) -> Bool {
 }
 
 pub fn stretches_of(scan: Str, confusions: [Confusion], limits: Limits) -> List<Stretch> {
-  World { scan, pieces: pieces_of(scan), confusions, limits }.stretches()
+  world = World { scan, pieces: pieces_of(scan), confusions, limits }
+  possible = world.drafts()
+  World { ..world, mendings: possible.map(draft => draft.alternative()) }.stretches(possible)
 }
 
-fn World.stretches(self) -> List<Stretch> {
-  possible = @drafts()
+fn World.stretches(self, possible: [Draft]) -> List<Stretch> {
   every_way = @believable(possible)
   wholes = @whole_repairs(codes_among(every_way))
   drafts = @promoted(every_way, wholes)
@@ -633,26 +719,29 @@ fn World.stretches(self) -> List<Stretch> {
 // A way to read `start..end` of the scan.
 pub data Alternative { start: Int, end: Int, text: Text, cost: Int }
 
+fn Draft.alternative(self) -> Alternative {
+  Alternative { start: @start, end: @end, text: @text, cost: @cost }
+}
+
 fn Draft.closes_space_in_figure(self) -> Bool {
   @placed_uses()
     .any(((use, at)) => use.seen == " " and is_in_figure(@text, at, at + use.meant.size))
 }
 
 // Returns every way to make one pattern's match of some text if no piece were protected, with no
-// lost digit and no space closed in a figure. It has plain numbers, whatever they're made from.
+// lost digit, no space closed in a figure and no figure cut. It has plain numbers, whatever they're
+// made from.
 pub fn unprotected_matches(
   scan: Str,
   confusions: [Confusion],
   limits: Limits,
+  take mendings: List<Alternative>,
 ) -> List<Alternative> {
   pieces = pieces_of(scan).map(piece => Piece { ..piece, is_known: false })
-  World { scan, pieces, confusions, limits, letters_may_be_numbers: true }.drafts()
+  world = World { scan, pieces, confusions, limits, letters_may_be_numbers: true, mendings }
+  world.drafts()
     .filter(draft => fits_pattern(draft.text) and draft.text != scan[draft.start..draft.end])
     .filter(draft => draft.lost.is_empty() and not draft.closes_space_in_figure())
-    .map(draft => Alternative {
-      start: draft.start,
-      end: draft.end,
-      text: draft.text,
-      cost: draft.cost,
-    })
+    .filter(draft => not world.cuts_figure(draft))
+    .map(draft => draft.alternative())
 }
