@@ -22,8 +22,9 @@
 16. The order of my decisions never changes the final text, or whether the set is refused.
 17. An ordinary decision always gets exactly what it chose, whatever I decided throughout.
 18. A set with no marked decision settles exactly as it did before decisions could be marked.
+19. A point, comma or hyphen within a figure is never changed to make a date or a code of only part of it.
 
-Rules 1 to 11 are about correcting. They don't bind what I choose or type in settling.
+Rules 1 to 11 and 19 are about correcting. They don't bind what I choose or type in settling.
 
 ## Other rules
 - The cost limit applies to each change by itself, so a page with many mistakes gets as many repairs as a page with one.
@@ -36,6 +37,8 @@ Rules 1 to 11 are about correcting. They don't bind what I choose or type in set
 - Characters that the package can't mend are taken as scanned, so rule 11 doesn't cover them. With no pattern that reads "30.OO" as an amount, "REF-12 30.OO" becomes "REF-1230.OO", as "REF-12 30.xx" would, though "REF-12 30.00" stays.
 - A space beside a point or a comma counts as between two digits, and reading a space as a point counts as closing it. So with `$#+(.##)?`, "$15. 2O" stays, as "$15. 20" does. A space beside another sign, as in "31/01/ 2O24", doesn't count.
 - A sign between two digits is dropped on the same terms as a space is closed, and the reading around it mustn't drop one either. That goes for a sign beside a point or a comma, and for one inside a longer confusion, such as ".O" for "0". A sign that's read as another sign or as a digit isn't dropped, and nor are the parts of a digit, as in "()" for "0".
+- For rule 19, dropping a sign changes it, and so does dropping it and putting in another. The joining sign needn't be next to one of the code's own digits, so "7,$1O,OO" doesn't become "7,$10.00".
+- The further digit counts as mended if any reading within the limit has a digit there, or if it's in a broken piece that the confusions could read as digits alone. So "$1,OO,OOO.OO" stays. A near miss goes by the changes that were made, and not by every reading.
 - Nothing is inserted between two numbers that no space sets apart, except by a change that takes in both.
 - A word that's listed with a capital, such as London, isn't known without it.
 - Straight and curly apostrophes, and composed and decomposed accents, match each other in the word list. Confusions and patterns match exactly.

@@ -8,9 +8,11 @@ import ./confusions { Entry, Table }
 import ./corrections { Reading }
 import ./digits { DigitEffect }
 import ./joins { Figure, closed_spaces }
+import ./joints { Gap }
 import ./lexicon { Lexicon, Spot }
 import ./limits { Limits }
 import ./mappings { Range }
+import ./signs { pairs_of }
 import ./spans { Kinds, Span }
 import ./terms { Term }
 import ./trie { Trie }
@@ -26,6 +28,7 @@ data State {
   effect: DigitEffect = DigitEffect {},
   kinds: Kinds = Kinds {},
   figure: Figure = :outside,
+  gap: Gap = Gap {},
 }
 
 // A partial reading. `text` is its node in `CodeSearch.texts`.
@@ -37,6 +40,7 @@ pub type CodeSearch {
   lexicon: read Lexicon,
   listed: read Table,
   limits: Limits,
+  joints: List<Char> = [],
   queue: Heap<Label> = Heap(),
   texts: Trie = Trie.new(),
   followed: Map<State, List<Label>> = Map(),
@@ -48,8 +52,14 @@ pub fn CodeSearch.new(scan: Str, lexicon: Lexicon, listed: Table, limits: Limits
 
 // Returns readings that begin where the span does, and aren't the text as it stands. For each end
 // they include the first `max_readings`, by cost and then byte order, whatever text comes after.
-pub fn CodeSearch.codes_from(edit self, protected: Span) -> List<Code> {
+// None of them would cut a figure if it had these joints.
+pub fn CodeSearch.codes_from(
+  edit self,
+  protected: Span,
+  take joints: List<Char> = [],
+) -> List<Code> {
   span = protected.unprotected()
+  @joints = joints
   @texts.clear()
   @followed.clear()
   @enqueue(Label { state: State { at: span.start }, text: trie.root, cost: 0 })
@@ -145,6 +155,10 @@ fn CodeSearch.follow(edit self, label: Label, seen: Str, text: Str, closed: [Int
 
   var state = label.state
   state.figure = state.figure.plus(text, closed) else return
+  if not @joints.is_empty() {
+    state.gap = state.gap.plus(pairs_of(seen, text), @joints) else return
+  }
+
   state.at += seen.size
   state.kinds = state.kinds.plus(text)
   if state.at >= state.must_reach { state.must_reach = 0 }

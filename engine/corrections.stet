@@ -2,11 +2,13 @@
 
 import ./changes { Change, apply }
 import ./confusions { Table }
+import ./joints { Joints }
 import ./lexicon { Lexicon }
 import ./limits { Allowance, Limits }
 import ./pieces { Piece }
+import ./search { Search }
 import ./stretches { Plan, Stretch }
-import ./wholes { Judge }
+import ./wholes { Judge, breadth }
 
 // A way to read a whole stretch, and the total cost of its changes.
 pub data Reading { text: Text, cost: Int }
@@ -60,18 +62,25 @@ pub fn rank(
   listed: Table,
   limits: Limits,
 ) -> List<Ranking> {
-  judge = Judge { scan, pieces, lexicon, listed, max_cost: limits.max_cost }
-  var search = judge.search(), open: Stretch? = none
-  var rankings = List<Ranking>()
+  var search = Search.new(scan, pieces, lexicon, listed, limits.max_cost, breadth)
+  var joints = Joints.new(scan, pieces, listed), found = List<Stretch>(), open: Stretch? = none
   for start in 0..=scan.size {
     stretches.gather(edit open, search.candidates_from(start))
     if open?.end == start and open.take() is some(stretch) {
-      (first, end) = (stretch.start, stretch.end)
-      plans = judge.best_plans(stretch, limits.max_readings)
-
-      // allow(slow-guard): it checks the order of at most max_readings plans.
-      rankings.push(Ranking { start: first, end, plans })
+      for candidate in stretch.candidates { joints.add_mended(candidate.change) }
+      found.push(stretch)
     }
+  }
+
+  // A stretch may be joined to a digit that the next one mends, so none is judged until now.
+  judge = Judge { scan, pieces, joints, lexicon, listed, max_cost: limits.max_cost }
+  var rankings = List<Ranking>()
+  for stretch in take found {
+    (start, end) = (stretch.start, stretch.end)
+    plans = judge.best_plans(stretch, limits.max_readings)
+
+    // allow(slow-guard): it checks the order of at most max_readings plans.
+    rankings.push(Ranking { start, end, plans })
   }
 
   rankings

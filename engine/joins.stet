@@ -1,4 +1,4 @@
-// Drops the readings that run two figures together only because something was misread.
+// Finds the readings that run two figures together only because something was misread.
 //
 // A broken piece lets a change take in its neighbor, so the search offers $1520 for $15 2O. That's
 // believable only if $15 20 could be read so too, and the search itself is asked whether it could.
@@ -7,31 +7,26 @@
 import unicode
 import ./changes { Change, Edit }
 import ./confusions { Confusion }
-import ./halves { edits_a_gap, has_space }
-import ./limits { ReadingCount }
+import ./halves { has_space }
 import ./pieces { find_pieces, is_digits, is_word_char }
 import ./search { Candidate, Search }
 import ./signs { count_signs, is_sign, pairs_of }
 import ./stretches { Stretch }
 import ./wholes { Judge, breadth }
 
-// A span's readings are tried, cheapest first, until this many are refused. With a lost digit and a
-// pattern such as `$#+`, there may be no end to them.
-const max_refused = 100
-
 // The gaps that a trial leaves open. Where only the spaces are, a stray sign is read right as any
 // other character is.
-type Open = spaces | spaces_and_signs
+pub type Open = spaces | spaces_and_signs
 
 // `spans` has the start of each candidate of a stretch that closes none of those gaps, and the
 // furthest end among those up to it.
-data Rivals { judge: Judge, open: Open, spans: List<(Size, Size)> }
+pub type Rivals { judge: Judge, open: Open, spans: List<(Size, Size)> }
 
-fn Rivals.new(judge: Judge, stretch: Stretch, open: Open) -> Rivals {
+pub fn Rivals.new(judge: Judge, stretch: Stretch, open: Open) -> Rivals {
   var search = judge.search(), spans = List<(Size, Size)>()
   for candidate in stretch.candidates {
     Change { start, end, .. } = candidate.change
-    if keeps_gaps(edit search, candidate, open) {
+    if is_rival(judge, edit search, candidate, open) {
       spans.push((start, max(spans.last()?.1 else 0, end)))
     }
   }
@@ -39,62 +34,9 @@ fn Rivals.new(judge: Judge, stretch: Stretch, open: Open) -> Rivals {
   Rivals { judge, open, spans }
 }
 
-// The stretch has to come from a search for `max_readings`. It keeps its start and its end.
-pub fn drop_false_joins(judge: Judge, edit stretch: Stretch, max_readings: ReadingCount) {
-  if not stretch.candidates.any(candidate => edits_a_gap(candidate.change)) { return }
-
-  sieve = Sieve { judge, rivals: Open.all.map(open => Rivals.new(judge, stretch, open)) }
-  var kept = List<Candidate>()
-  for same_start in stretch.candidates.chunks_by(candidate => candidate.change.start) {
-    (believable, refused) = sieve.sift(same_start)
-
-    // The search stopped at `max_readings`, so those that were refused may have crowded others out.
-    // A plain number crowds out only other plain numbers, which would be refused too.
-    is_crowded = refused.any((end, _) => {
-      same_start.count(each => each.change.end == end and not is_digits(each.change.reading))
-        >= max_readings
-    })
-
-    if is_crowded {
-      var wider = judge.search(max_readings.saturating_add(max_refused))
-      more = wider.candidates_from(same_start[0].change.start)
-      kept.append(sieve.sift(more.filter(candidate => candidate.change.end <= stretch.end)).0)
-    } else {
-      kept.append(believable)
-    }
-  }
-
-  stretch.set_candidates(kept)
-}
-
-data Sieve { judge: Judge, rivals: List<Rivals> }
-
-// Returns the believable candidates, and how many were refused at each end. They all have the same
-// start, and come cheapest first.
-fn Sieve.sift(self, candidates: [Candidate]) -> (List<Candidate>, Map<Size, Int>) {
-  var search = @judge.search(), believable = List<Candidate>(), refused = Map<Size, Int>()
-  for candidate in candidates {
-    if refused.get(candidate.change.end) == max_refused { continue }
-    if search.has_way(candidate, outline, way => @is_believable(way)) {
-      believable.push(candidate)
-    } else {
-      refused.increment(candidate.change.end)
-    }
-  }
-
-  (believable, refused)
-}
-
-fn Sieve.is_believable(self, change: Change) -> Bool {
-  @rivals.all(rivals => rivals.may_close_gaps(change))
-}
-
-// All that `is_believable` needs to know of a change's edits.
-fn outline(change: Change) -> List<Text> { Open.all.map(open => read_right(change, open)) }
-
 // Whether each term in which the change runs figures together could be read from the same text with
 // its characters right.
-fn Rivals.may_close_gaps(self, change: Change) -> Bool {
+pub fn Rivals.may_close_gaps(self, change: Change) -> Bool {
   reading = change.reading
   strays = strays_in(change, @open)
   joins = strays.filter(stray => stray.is_in_figure(reading))
@@ -106,7 +48,7 @@ fn Rivals.may_close_gaps(self, change: Change) -> Bool {
   lexicon = @judge.lexicon
   @trials(change).all(((scan, offset)) => {
     pieces = find_pieces(scan, lexicon)
-    var search = Judge { ..@judge, scan, pieces }.search()
+    var search = Search.new(scan, pieces, lexicon, @judge.listed, @judge.max_cost, breadth)
     find_pieces(reading, lexicon).all(term => {
       if not joins.any(join => term.start < join.start < term.end) { return true }
       start = offset + term.start + size_added(strays.filter(each => each.end <= term.start))
@@ -151,21 +93,30 @@ fn Rivals.contested(self, change: Change) -> (Size, Size) {
 // Returns the edits of each best way to read bytes `start..end` that closes no gap.
 fn Rivals.best_edits(self, start: Size, end: Size) -> List<List<Edit>> {
   var search = @judge.search()
-  stretch = @judge.candidates_in(start, end, breadth, each => keeps_gaps(edit search, each, @open))
-    else return [[]]
+  stretch = @judge.candidates_in(
+    start,
+    end,
+    breadth,
+    each => is_rival(@judge, edit search, each, @open),
+  ) else return [[]]
   plans = stretch.best_plans(@judge.scan, breadth)
   plans
     .filter(plan => plan.cost == plans[0].cost)
     .map(plan => plan.changes.flat_map(change => change.edits))
 }
 
-fn keeps_gaps(edit search: Search, candidate: Candidate, open: Open) -> Bool {
+// Whether the candidate closes none of the open gaps, and cuts no figure.
+fn is_rival(judge: Judge, edit search: Search, candidate: Candidate, open: Open) -> Bool {
   count_spaces(candidate.change.reading) >= count_spaces(candidate.change.seen)
-    and (open == :spaces or search.has_way(candidate, drops_a_sign, way => not drops_a_sign(way)))
+    and search.has_way(
+      candidate,
+      way => (drops_a_sign(way, open), judge.joints.outline(way)),
+      way => not drops_a_sign(way, open) and not judge.joints.are_cut_by(way, judge.lexicon),
+    )
 }
 
-fn drops_a_sign(change: Change) -> Bool {
-  strays_in(change, :spaces_and_signs).any(stray => stray.is_sign)
+fn drops_a_sign(change: Change, open: Open) -> Bool {
+  strays_in(change, open).any(stray => stray.is_sign)
 }
 
 // It takes all of 1.17.7 to see that 1.17 isn't an amount there.
@@ -284,7 +235,7 @@ pub fn Figure.plus(self, text: Str, closed: [Int]) -> Figure? {
 }
 
 // Returns what the change saw, with its characters read right and its stray gaps still in.
-fn read_right(change: Change, open: Open) -> Text {
+pub fn read_right(change: Change, open: Open) -> Text {
   var text = "", at = 0
   for stray in strays_in(change, open) {
     text.add("{change.reading[at..stray.start]}{stray.seen}")

@@ -4,6 +4,7 @@ import ./changes { Change }
 import ./codes { Code, CodeSearch }
 import ./confusions { Table }
 import ./corrections { Correction }
+import ./joints { Joints }
 import ./lexicon { Lexicon }
 import ./limits { Limits }
 import ./mappings { Mapping, Range }
@@ -27,17 +28,46 @@ pub fn find_near_misses(
     (Range { start: step.at, end: step.end() }, step.confusion.meant.size)
   })))
 
+  var joints = Joints.new(scan, pieces, listed)
+  for change in correction.changes { joints.add_mended(change) }
+
   var search = CodeSearch.new(scan, patterns, listed, limits), found = List<Code>()
   for start in 0..scan.size {
     span = Span.starting_at(scan, pieces, start) else continue
-    for code in search.codes_from(span) {
-      if matches.has_around(corrected.image(code.range)) { continue }
+    codes =
+      search.codes_from(span).filter(code => not matches.has_around(corrected.image(code.range)))
+    for code in keep_figures_whole(codes, edit search, span, joints) {
       if is_digits(code.reading.text) and is_joined(start, pieces, correction.changes) { continue }
       found.push(code)
     }
   }
 
   found
+}
+
+// Returns the readings of the codes' ranges that cut no figure. A range that has joints is searched
+// again, since the readings that cut one may have crowded others out.
+fn keep_figures_whole(
+  codes: [Code],
+  edit search: CodeSearch,
+  span: Span,
+  joints: Joints,
+) -> List<Code> {
+  var kept = List<Code>(), ends_by_joints = Map<List<Char>, Set<Size>>()
+  for code in codes {
+    signs = joints.around(code.range.start, code.range.end)
+    if signs.is_empty() {
+      kept.push(code)
+    } else {
+      ends_by_joints.get_or_insert(signs, Set()).add(code.range.end)
+    }
+  }
+
+  for signs, ends in ends_by_joints {
+    kept.append(search.codes_from(span, signs).filter(code => ends.has(code.range.end)))
+  }
+
+  kept
 }
 
 // Whether the first piece from `start` on was corrected together with another.

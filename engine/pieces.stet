@@ -211,6 +211,11 @@ fn is_possessive(scan: Str, start: Size, end: Size) -> Bool {
 
 pub fn is_digits(text: Str) -> Bool { text.chars.all(c => unicode.is_digit(c)) }
 
+// Dates count as codes here, and plain numbers don't.
+pub fn is_code(text: Str, lexicon: Lexicon) -> Bool {
+  lexicon.fits_pattern(text) and not is_digits(text)
+}
+
 fn has_letter_run(text: Str) -> Bool {
   var rest = text
   while not rest.is_empty() {

@@ -1,6 +1,7 @@
 // Says what a confusion does to the signs in it. A sign is any character that's neither a space nor
 // a part of a word.
 
+import ./changes { Change }
 import ./pieces { is_word_char }
 
 pub fn is_sign(c: Char) -> Bool { not c.is_space() and not is_word_char(c) }
@@ -21,6 +22,19 @@ pub fn pairs_of(seen: Str, meant: Str) -> List<Pair> {
   }
 
   pairs
+}
+
+// Lines up all that the change saw with what its edits make of that.
+pub fn pairs_in(change: Change) -> List<Pair> {
+  var pairs = List<Pair>(), at = 0
+  for step in change.edits {
+    kept = change.seen[at..step.at - change.start]
+    pairs.append(pairs_of(kept, kept))
+    pairs.append(pairs_of(step.confusion.seen, step.confusion.meant))
+    at = step.end() - change.start
+  }
+
+  pairs + pairs_of(change.seen[at..], change.seen[at..])
 }
 
 // Two characters that aren't alike are paired only if neither side has one to spare.

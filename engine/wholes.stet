@@ -7,11 +7,12 @@
 import ./changes { Change, apply }
 import ./confusions { Table }
 import ./halves { Gaps, edits_a_gap, halves_of, has_space }
-import ./joins { drop_false_joins }
+import ./joints { Joints }
 import ./lexicon { Lexicon }
 import ./limits { Allowance, ReadingCount }
-import ./pieces { Piece, find_pieces, is_digits }
+import ./pieces { Piece, find_pieces, is_code }
 import ./search { Candidate, Search }
+import ./sieve { drop_unbelievable }
 import ./stretches { Plan, Stretch }
 
 // A tie among more codes than this is no whole repair, and doesn't count as mended. The search may
@@ -25,6 +26,7 @@ pub const breadth: ReadingCount = max_tied_codes + 1
 pub data Judge {
   scan: Str,
   pieces: [Piece],
+  joints: read Joints,
   lexicon: read Lexicon,
   listed: read Table,
   max_cost: Allowance,
@@ -45,7 +47,7 @@ pub fn Judge.search(self, max_readings: ReadingCount = breadth) -> Search {
 
 // Returns the stretch's best plans, cheapest first.
 pub fn Judge.best_plans(self, take stretch: Stretch, max_plans: ReadingCount) -> List<Plan> {
-  drop_false_joins(self, edit stretch, breadth)
+  drop_unbelievable(self, edit stretch, breadth)
   wholes = @promote_wholes(edit stretch)
   if max_plans > breadth {
     stretch = @stretch_in(stretch.start, stretch.end, max_plans) else panic("it was found before")
@@ -66,7 +68,7 @@ pub fn Judge.best_plans(self, take stretch: Stretch, max_plans: ReadingCount) ->
 // Returns the believable candidates inside bytes `start..end` as one stretch, if any were found.
 fn Judge.stretch_in(self, start: Size, end: Size, max_readings: ReadingCount) -> Stretch? {
   var stretch = try @candidates_in(start, end, max_readings, _ => true)
-  drop_false_joins(self, edit stretch, max_readings)
+  drop_unbelievable(self, edit stretch, max_readings)
   stretch
 }
 
@@ -181,7 +183,8 @@ fn Judge.would_mend(self, text: Str, change: Change) -> Bool {
   (start, end) = (before.size, before.size + text.size)
 
   pieces = find_pieces(scan, @lexicon)
-  trial = Judge { ..self, scan, pieces, halvings: @halvings - 1 }
+  joints = Joints.new(scan, pieces, @listed)
+  trial = Judge { ..self, scan, pieces, joints, halvings: @halvings - 1 }
   var stretch = trial.stretch_in(start, end, breadth) else return false
   if stretch.candidates.is_empty() { return false }
   _ = trial.promote_wholes(edit stretch)
@@ -193,7 +196,8 @@ fn Judge.reads_as_code(self, start: Size, end: Size, plans: [Plan], reading: Str
   cheapest = plans
     .filter(plan => plan.cost == plans[0].cost)
     .map(plan => apply(@scan, start, end, plan.changes))
-  cheapest.size <= max_tied_codes and cheapest.all(text => text == reading or @is_code(text))
+  cheapest.size <= max_tied_codes
+    and cheapest.all(text => text == reading or is_code(text, @lexicon))
 }
 
 // Widens bytes `start..end` to take in the next piece on each side, or else the scan's edge. Text
@@ -204,9 +208,6 @@ pub fn Judge.with_neighbors(self, start: Size, end: Size) -> (Size, Size) {
   (previous?.start else 0, next?.end else @scan.size)
 }
 
-// Dates count as codes here, and plain numbers don't.
-fn Judge.is_code(self, text: Str) -> Bool { @lexicon.fits_pattern(text) and not is_digits(text) }
-
 fn Judge.has_code(self, text: Str) -> Bool {
-  find_pieces(text, @lexicon).any(piece => @is_code(text[piece.start..piece.end]))
+  find_pieces(text, @lexicon).any(piece => is_code(text[piece.start..piece.end], @lexicon))
 }
