@@ -77,3 +77,22 @@ test "a sign is still changed if a word comes next, or another sign joins the di
   rest = each("-SO", "-Sam", ",5", "/5", "- 5")
   expect with_hyphens().text("10-2O{rest}") == "10.20{rest}"
 }
+
+test "a lone letter that a sign joins to a digit isn't read as a word" {
+  expect Setup {}.answer("$l.00") == "$1.00"
+  scan = each("$l,250.00", "3.l", "15/l/2024")
+  expect Setup {}.answer(scan) == "{scan} [l: broken near_miss; 1 at 2]"
+}
+
+test "it's still mended as a part of a code or of a longer word" {
+  setup = Setup { patterns: [:code("$#,###.##")] }
+  expect setup.answer("$l,250.00") == "$1,250.00"
+  expect setup.answer("$l,6 54.03") == "$1,654.03"
+  expect Setup {}.answer("tota l,12") == "total,12"
+}
+
+test "longer words, and other lone letters, are mended as ever" {
+  expect Setup {}.answer("rnodern,12") == "modern,12"
+  scan = each("so l eat", "3. l", "3..l", "3-l", "l,cat")
+  expect Setup {}.text(scan) == scan.replace("l", "I")
+}
