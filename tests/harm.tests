@@ -350,6 +350,31 @@ test "no sign of a figure is changed to make a code of only a part of it" (seed:
   }
 }
 
+test "a lone letter becomes a word unless a point, a comma or a slash joins it to a digit" {
+  letter = each("l", "é", "e\u{301}")
+  word = each("I", "in", "I in")
+  confusions = [Confusion { seen: letter, meant: word, cost: 1 }]
+  corrector = Corrector.new(["I", "in"], [], confusions, Limits { max_cost: 1, margin: 0 })
+
+  // Each has the text before the letter, the like of that after it, and whether it joins them.
+  var sides: List<(Text, Text, Bool)> = [("", "", false)]
+  for gap in [".", ",", "/", "-", ":", " ", "..", ", "] {
+    for beyond in ["7", "٣", "in", ""] {
+      sides.push((beyond + gap, gap + beyond, gap is "." | "," | "/" and beyond is "7" | "٣"))
+    }
+  }
+
+  for (before, _, is_joined_before) in sides {
+    for (_, after, is_joined_after) in sides {
+      review = corrector.review("{before}{letter}{after}")
+      is_joined = is_joined_before or is_joined_after
+      expect review.correction.text == "{before}{if is_joined { letter } else { word }}{after}"
+      expect review.doubts.count(doubt => doubt.seen == letter and doubt.reasons == [:broken])
+        == Int(is_joined)
+    }
+  }
+}
+
 // Whether the confusions can read `seen` as `reading` at exactly this cost.
 fn can_read(seen: Str, reading: Str, cost: Int, confusions: [Confusion]) -> Bool {
   var reached = Set<(Int, Int, Int)>(), waiting: List<(Int, Int, Int)> = [(0, 0, 0)]

@@ -265,6 +265,19 @@ fn World.allows(self, draft: Draft) -> Bool {
   inside = @inside(draft)
   if seen != seen.trim() { return false }
 
+  is_lone_letter = seen.size == 1 and is_letter(seen[0])
+  is_joined_to_digit = [-1, 1].any(step => {
+    @scan.get(draft.start + step) is some('.' | ',' | '/')
+      and @scan.get(draft.start + 2 * step) is some('0'..='9')
+  })
+
+  if is_lone_letter
+      and is_joined_to_digit
+      and not fits_pattern(draft.text)
+      and not has_code(draft.text) {
+    return false
+  }
+
   lengthens_number = draft.lost.any(lost => draft.sound.any(sound => {
     draft.text[min(lost, sound)..max(lost, sound) + 1].bytes.all(is_digit)
   }))
