@@ -56,6 +56,7 @@ pub fn Span.repaired_up_to(self, end: Size, reading: Kinds, term: Term) -> Int {
   covered = @pieces_up_to(end) else return 0
   scanned = Kinds {}.plus(@scan[@start..end])
   if not reading.may_explain(scanned, term.is_signed()) { return 0 }
+  if not term.has_code() and @is_letter_in_figure(end) { return 0 }
 
   broken = covered.count(piece => piece.is_broken())
   if broken > 0 { return broken }
@@ -68,6 +69,21 @@ pub fn Span.repaired_up_to(self, end: Size, reading: Kinds, term: Term) -> Int {
   }
 
   0
+}
+
+// Whether all that's seen up to `end` is one letter, which a point, a comma or a slash joins to a
+// digit. The l of $l,250.00 is no word.
+fn Span.is_letter_in_figure(self, end: Size) -> Bool {
+  var before = @scan[..@start], after = @scan[end..]
+  seen = @scan[@start..end]
+  (joins_digit(before.next_back(), before.next_back())
+      or joins_digit(after.next_char(), after.next_char()))
+    and unicode.grapheme_count(seen) == 1
+    and seen.chars.any(c => unicode.is_letter(c))
+}
+
+fn joins_digit(sign: Char?, beyond: Char?) -> Bool {
+  sign is some('.' | ',' | '/') and beyond is some(c) and unicode.is_digit(c)
 }
 
 // Whether the piece at `index` and the one before it are both numbers.

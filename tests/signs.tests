@@ -79,7 +79,7 @@ test "a sign is still changed if a word comes next, or another sign joins the di
 }
 
 test "a lone letter that a sign joins to a digit isn't read as a word" {
-  expect Setup {}.answer("$l.00") == "$1.00"
+  expect Setup {}.answer(each("$l.00", "$ l,00")) == "$1.00"
   scan = each("$l,250.00", "3.l", "15/l/2024")
   expect Setup {}.answer(scan) == "{scan} [l: broken near_miss; 1 at 2]"
 }

@@ -98,7 +98,7 @@ test "a doubt that a letter touches in the scan is skipped, unless it's the one 
 
 // Rule 13.
 test "the same text is left alone where it's no doubt, or only a part of one" {
-  scan = "qty l\ntota l\n$l.OO\n$ l,00\nqty l"
-  expect Setup {}.review(scan).doubts.map(doubt => doubt.seen) == ["l", "$ l,00", "l"]
-  expect settled(scan, [throughout(0, :typed("7"))]) == "qty 7\ntotal\n$1.00\n$ I,00\nqty 7"
+  scan = "qty l\ntota l\n$l.OO\n$l,O0\nqty l"
+  expect Setup {}.review(scan).doubts.map(doubt => doubt.seen) == ["l", "$l,O0", "l"]
+  expect settled(scan, [throughout(0, :typed("7"))]) == "qty 7\ntotal\n$1.00\n$I,00\nqty 7"
 }
