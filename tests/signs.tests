@@ -96,3 +96,40 @@ test "longer words, and other lone letters, are mended as ever" {
   scan = each("so l eat", "3. l", "3..l", "3-l", "l,cat")
   expect Setup {}.text(scan) == scan.replace("l", "I")
 }
+
+test "a date that a comma joins to a number is mended" {
+  setup = Setup { more_costs: [("|", "/", 3)] }
+  expect setup.answer(each("31/O1/20 24,10:30", "31/01/20 24,10:30")) == "31/01/2024,10:30"
+  expect setup.answer("7,31|O1/2024") == "7,31/01/2024"
+  expect setup.answer("12|05|2024,10:30") == "12/05/2024,10:30"
+  expect setup.answer("12|05|2024|17") == "12/05/2024|17"
+}
+
+test "so is an amount, and with no pattern for plain numbers" {
+  setup = Setup { patterns: [:date("DD/MM/YYYY"), :code("$#+.##")] }
+  expect setup.answer("31/O1/2024,10:30") == "31/01/2024,10:30"
+  expect setup.answer("7,31/O1/2024,$1O.50,3") == "7,31/01/2024,$10.50,3"
+}
+
+test "one that a known word holds up is a near miss" {
+  expect Setup {}.answer("$SO.50,3") == "$SO.50,3 [$SO.50: near_miss; $50.50 at 4]"
+}
+
+test "a comma still holds before three digits, or within a match" {
+  setup = Setup { more_costs: [("|", "/", 3)] }
+  expect setup.answer("12|05|2024,250") == "12|05|2024,250"
+  expect Setup { ..setup, more_patterns: [:code("#+,##")] }.answer("12|05|2024,10")
+    == "12|05|2024,10"
+}
+
+test "no space is closed to make a code of a part of what may be an amount" {
+  setup = Setup { patterns: [:code("REF-####"), :code("#+.##"), :code("#+"), :code("####-#")] }
+  scan =
+    each("REF-12 34,50", "REF-12 3O,50", "REF-12 34,5O", "12,50 3.00", "1,234 5.00", "7,12 34-5")
+  expect setup.text(scan) == scan.replace("O", "0")
+}
+
+test "the rules on dropping and changing signs come first" {
+  expect with_specks(["$#+"]).text("$1O.50,3") == "$10.50,3"
+  expect with_specks(["REF-####"]).text("REF-1O,34,5") == "REF-1O,34,5"
+}
