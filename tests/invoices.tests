@@ -335,6 +335,30 @@ test "nor is one whose parts fit shorter patterns" (seed: u64) {
   }
 }
 
+test "a date or a code between commas is mended as it is with a space after each" (seed: u64) {
+  set_time_limit(120s)
+  values = round_values + ["31/01/2024", "REF-1205", "$483.00", "15 Jan 2021"]
+  var rng = random.new(seed)
+  corrector = Setup {
+    plain: if rng.below(2) == 0 { [] } else { [:code("#+")] },
+    more_patterns: [:date("DD MMM YYYY")],
+    more_costs: [("|", "/", 2)],
+    max_cost: 15,
+  }.corrector()
+
+  for _ in 0..20 {
+    damaged = damage(values[rng.below(values.size)], edit rng)
+
+    // Only a date may have its stray spaces closed there.
+    scan = if damaged.value[0].is_digit() { damaged.both } else { damaged.misread }
+    row = ["", "7,", "2.50,", "10:30,"][rng.below(4)]
+      + scan
+      + ["", ",3", ",10:30", ",1250"][rng.below(4)]
+    spaced = corrector.correct(row.replace(",", ", ")).text
+    expect (row, corrector.correct(row).text) == (row, spaced.replace(", ", ","))
+  }
+}
+
 fn with_lost(lost: Str, lost_cost: Cost, pattern: Pattern, limits: Limits) -> Corrector {
   costs: List<(Str, Str, Cost)> = [("O", "0", 2), (" ", "", 1), ("", lost, lost_cost)]
   confusions = costs.map(((seen, meant, cost)) => Confusion { seen, meant, cost })

@@ -241,6 +241,10 @@ fn World.is_terms(self, draft: Draft, offset: Int, at: Int, needs_signs: Bool) -
     term = draft.text[offset..split.offset]
     if not is_term(term) { continue }
 
+    parts_number = (offset == 0 and @is_in_piece(draft.start))
+      or (split.offset == draft.text.size and @is_in_piece(draft.end))
+    if parts_number and not is_code(term) { continue }
+
     has_sign = draft.signs.any(sign => offset <= sign < split.offset)
     if needs_signs and (term.bytes.any(is_letter) or not has_sign) { continue }
 
@@ -253,6 +257,16 @@ fn World.is_terms(self, draft: Draft, offset: Int, at: Int, needs_signs: Bool) -
   }
 
   false
+}
+
+fn World.is_in_piece(self, at: Int) -> Bool { @pieces.any(piece => piece.start < at < piece.end) }
+
+// Whether a number has a comma here, with more or fewer than three digits after it.
+fn World.is_loose_comma(self, at: Int) -> Bool {
+  rest = @scan[at + 1..]
+  @scan[at] == ','
+    and @pieces.any(piece => piece.is_number and piece.start < at < piece.end)
+    and (rest.bytes.find_where(byte => not is_digit(byte)) else rest.size) != 3
 }
 
 fn World.inside(self, draft: Draft) -> List<Piece> {
@@ -293,7 +307,9 @@ fn World.allows(self, draft: Draft) -> Bool {
 
   joins_numbers = not number_gaps.is_empty() and not draft.text.bytes.all(is_digit)
   if inside.all(piece => piece.is_known) and not joins_numbers { return false }
-  if inside.any(piece => piece.start < draft.start or draft.end < piece.end) { return false }
+  if @is_in_piece(draft.start) and not @is_loose_comma(draft.start - 1) { return false }
+  if @is_in_piece(draft.end) and not @is_loose_comma(draft.end) { return false }
+  if inside.any(piece => piece.end == draft.start or piece.start == draft.end) { return false }
 
   shares_letters = seen.bytes.any(is_letter) and draft.text.bytes.any(is_letter)
   shares_digits = seen.bytes.any(is_digit) and draft.text.bytes.any(is_digit)
@@ -438,14 +454,14 @@ fn World.around(self, draft: Draft, drafts: [Draft], with_signs: Bool) -> List<(
 fn World.may_close_gaps(self, draft: Draft, drafts: [Draft], with_signs: Bool) -> Bool {
   if with_signs and not draft.drops_sign() { return true }
 
-  var right = "", size = 0, at = draft.start, closed = List<(Int, Int)>()
+  var right = "", size = 0, at = draft.start, closed = List<(Int, Int, Bool)>()
   for use in draft.uses {
     Use { start, end, seen, meant, .. } = use
     right.add(@scan[at..start])
     size += start - at
     is_gap = seen == " " or (with_signs and use.drops_sign(draft.text, size))
     if is_gap and is_in_figure(draft.text, size, size + meant.size) {
-      closed.push((size, right.size))
+      closed.push((size, right.size, seen == " "))
     }
 
     right.add(if is_gap { seen[..] } else if seen == "x " { "a " } else { meant[..] })
@@ -455,12 +471,20 @@ fn World.may_close_gaps(self, draft: Draft, drafts: [Draft], with_signs: Bool) -
 
   closed.is_empty() or @around(draft, drafts, with_signs).all(((before, after)) => {
     scan = "{before}{right}{@scan[at..draft.end]}{after}"
-    ways = World { ..self, scan, pieces: pieces_of(scan) }.drafts()
-    closed.all(((offset, gap)) => {
+    trial = World { ..self, scan, pieces: pieces_of(scan) }
+    ways = trial.drafts()
+    closed.all(((offset, gap, is_space)) => {
       term =
         pieces_of(draft.text).first_where(piece => offset < piece.end) else panic("it has digits")
+      text = draft.text[term.start..term.end]
       ways.any(way => {
-        way.start < before.size + gap < way.end and way.text == draft.text[term.start..term.end]
+        parts_number = trial.is_in_piece(way.start)
+          or trial.is_in_piece(way.end)
+          or (term.start == 0 and @is_in_piece(draft.start))
+          or (term.end == draft.text.size and @is_in_piece(draft.end))
+        way.start < before.size + gap < way.end
+          and way.text == text
+          and not (is_space and parts_number and not is_date(text))
       })
     })
   })
