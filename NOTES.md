@@ -29,6 +29,8 @@ Rules 1 to 11 and 19 are about correcting. They don't bind what I choose or type
 ## Other rules
 - The cost limit applies to each change by itself, so a page with many mistakes gets as many repairs as a page with one.
 - A number such as 50, 3.14 or 1,000.50 is protected like a known word. Only the gap between two numbers is doubtful.
+- A number's comma is *loose* unless exactly three digits follow it. A date or a code may begin or end there, though a word or a plain number may not. The comma itself is still protected, so "$880,00" stays.
+- A comma beside a broken piece may still be misread, and that reading competes by cost with a date that ends there. With `#+.##` and no `#+`, "12|05|2O24,10" may become "12|05|2024.10", with the date as a near miss.
 - A *piece* is a listed word, a pattern's match, or else a run of letters and digits. It's *broken* unless it's listed, fits a pattern, is a number, or is the s of a possessive.
 - The gap between two numbers is changed if that makes a date or a code with more than digits in it, as in REF-12 34 and 12|05|2024. So is one in a listed word whose letters are there, as in "COVID-1 9". That counts as repairing one broken piece. 10 20 never becomes 1020.
 - A digit that the scan has no mark for is put in only within a broken piece, or touching one, however the confusion is written. A space is no mark. It never ends up in one run of digits with a digit of a piece that isn't broken, even if it touches a broken one. So with a lost 1, "REF-l 11" doesn't become "REF-1111", though "REF-l11" does.
@@ -70,7 +72,7 @@ Rules 1 to 11 and 19 are about correcting. They don't bind what I choose or type
 - A date's *form* has any digits in its fields, one or two for `D` and `M`, and a real month's name for `MMM` and `MMMM`. No letter or digit may touch it. Text that is a real date in another of my formats, or lies within one, isn't impossible. Fitting one of my codes is no excuse, so with DD-MM-YY and `##-##-##`, "40-47-84" is a doubt.
 - Where a doubt is wider than a reading, the suggestion keeps the changes that the reading doesn't overlap, and its cost includes theirs, so it may be over my limit. A change that it overlaps in part goes back to the scan.
 - Text with no letter or digit in it is no near miss, so $||.|| isn't in the list at all.
-- A near miss covers whole pieces, and every reading of it within the limit is suggested, whatever the margin. Whether a space is between digits goes by the reading, so "$15 SO" doesn't suggest "$1550".
+- A near miss covers whole pieces, or stops at a loose comma, and every reading of it within the limit is suggested, whatever the margin. Whether a space is between digits goes by the reading, so "$15 SO" doesn't suggest "$1550".
 - A plain number is suggested only if it fits a pattern. It's made from one run of letters, with any punctuation around it, so "|O" may suggest "10".
 - A plain number that fits a pattern is a match like any other. So with `#+`, "31012024" is no near miss, even with a lost slash.
 - If several decisions of a set are wrong, the error is about the first in the order that I gave them.

@@ -123,7 +123,7 @@ pub fn Corrector.correct(self, scan: Str) -> Correction {
   }
 
   // Rule 5, and as much of rule 6 as follows from what the search found.
-  spec rankings = corrections.rank(scan, scanned, @lexicon, @index, @limits)
+  spec rankings = corrections.rank(scan, scanned, @lexicon, @patterns, @index, @limits)
 
   claim result.changes == corrections.winning_changes(rankings)
   claim corrections.reports_all(result.close_calls, rankings, @limits.margin)
@@ -137,7 +137,7 @@ pub fn Corrector.correct(self, scan: Str) -> Correction {
   claim every change in result.changes { audit.keeps_letters_out_of_numbers(change, @lexicon) }
 
   pieces = find_pieces(scan, @lexicon)
-  ranked = corrections.rank(scan, pieces, @lexicon, @index, @limits)
+  ranked = corrections.rank(scan, pieces, @lexicon, @patterns, @index, @limits)
   correction = corrections.decide(scan, ranked, @limits.margin)
   if not @follows_rules(scan, pieces, correction) { panic("the search broke one of its rules") }
   correction

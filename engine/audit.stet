@@ -78,8 +78,8 @@ pub fn keeps_digits(change: Change) -> Bool {
   not swaps_digits(change.seen, change.reading) or lines_up(change.seen, change.reading)
 }
 
-// Whether the change covers whole pieces, and a broken neighbor of each sound one that it edits. An
-// edit that lies between two numbers needs no such neighbor.
+// Whether the change covers whole pieces, or stops at a loose comma, and covers a broken neighbor
+// of each sound one that it edits. An edit that lies between two numbers needs no such neighbor.
 pub fn spares_known_pieces(change: Change, pieces: [Piece]) -> Bool {
   claim if result
       and are_apart(pieces)
@@ -97,7 +97,8 @@ pub fn spares_known_pieces(change: Change, pieces: [Piece]) -> Bool {
       }
     }
 
-    if piece.start < change.start or change.end < piece.end { return false }
+    if piece.start < change.start and piece.loose_comma != change.start - 1 { return false }
+    if change.end < piece.end and piece.loose_comma != change.end { return false }
 
     nearby = covered[max(at - 1, 0)..min(at + 2, covered.size)]
     if nearby.any(near => near.is_broken()) { continue }

@@ -88,6 +88,14 @@ test "the gap between two numbers may be edited, but not the one between two wor
   ])
 }
 
+test "a change may cover a part of a piece only as far as its loose comma" {
+  broken = Piece { start: 2, end: 6, status: :broken }
+  comma = each(0..8)
+  expect spares_known_pieces(man, [Piece { ..broken, start: 0, loose_comma: comma }])
+    == (comma == 1)
+  expect spares_known_pieces(man, [Piece { ..broken, end: 8, loose_comma: comma }]) == (comma == 6)
+}
+
 // Each part is what was seen and what was meant, and those that differ are the change's edits.
 fn has_letters_kept_out(parts: [(Str, Str)]) -> Bool {
   var text = "(", edits = List<Edit>()

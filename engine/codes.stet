@@ -109,7 +109,7 @@ fn CodeSearch.may_end(self, span: Span, state: State) -> Bool {
   State { at, term, must_reach, kinds, .. } = state
   if not term.may_end(@lexicon) or at < must_reach { return false }
 
-  covered = span.pieces_up_to(at) else return false
+  covered = span.pieces_up_to(at, term) else return false
 
   // Only a broken run of letters may be a plain number, and it needs no digit or sign to show it.
   if not term.has_code() {

@@ -5,6 +5,7 @@ import ./confusions { Table }
 import ./joints { Joints }
 import ./lexicon { Lexicon }
 import ./limits { Allowance, Limits }
+import ./matches { Patterns }
 import ./pieces { Piece }
 import ./search { Search }
 import ./stretches { Plan, Stretch }
@@ -59,6 +60,7 @@ pub fn rank(
   scan: Str,
   pieces: [Piece],
   lexicon: Lexicon,
+  patterns: Patterns,
   listed: Table,
   limits: Limits,
 ) -> List<Ranking> {
@@ -73,7 +75,7 @@ pub fn rank(
   }
 
   // A stretch may be joined to a digit that the next one mends, so none is judged until now.
-  judge = Judge { scan, pieces, joints, lexicon, listed, max_cost: limits.max_cost }
+  judge = Judge { scan, pieces, joints, lexicon, patterns, listed, max_cost: limits.max_cost }
   var rankings = List<Ranking>()
   for stretch in take found {
     (start, end) = (stretch.start, stretch.end)

@@ -8,7 +8,7 @@ import unicode
 import ./changes { Change, Edit }
 import ./confusions { Confusion }
 import ./halves { has_space }
-import ./pieces { find_pieces, is_digits, is_word_char }
+import ./pieces { Piece, find_pieces, is_digits, is_inside_piece, is_word_char }
 import ./search { Candidate, Search }
 import ./signs { count_signs, is_sign, pairs_of }
 import ./stretches { Stretch }
@@ -46,16 +46,32 @@ pub fn Rivals.may_close_gaps(self, change: Change) -> Bool {
   if is_digits(reading) { return false }
 
   lexicon = @judge.lexicon
+  terms = find_pieces(reading, lexicon)
+    .filter(term => joins.any(join => term.start < join.start < term.end))
+
+  for term in terms {
+    parts_number = (term.start == 0 and is_inside_piece(@judge.pieces, change.start))
+      or (term.end == reading.size and is_inside_piece(@judge.pieces, change.end))
+    if parts_number and not @may_part_number(reading[term.start..term.end]) { return false }
+  }
+
   @trials(change).all(((scan, offset)) => {
     pieces = find_pieces(scan, lexicon)
     var search = Search.new(scan, pieces, lexicon, @judge.listed, @judge.max_cost, breadth)
-    find_pieces(reading, lexicon).all(term => {
-      if not joins.any(join => term.start < join.start < term.end) { return true }
+    terms.all(term => {
       start = offset + term.start + size_added(strays.filter(each => each.end <= term.start))
       end = offset + term.end + size_added(strays.filter(each => each.start < term.end))
-      search.can_read(start, end, reading[term.start..term.end])
+      parts_number = is_inside_piece(pieces, start) or is_inside_piece(pieces, end)
+      text = reading[term.start..term.end]
+      (not parts_number or @may_part_number(text)) and search.can_read(start, end, text)
     })
   })
+}
+
+// Whether a term that closes a gap may also stop at a loose comma. The 34,50 of REF-12 34,50 may be
+// an amount, so where the gap is a space, only a date may.
+fn Rivals.may_part_number(self, term: Str) -> Bool {
+  @open != :spaces or @judge.patterns.is_date(term)
 }
 
 // Returns the text around the change with its characters right, and where the change starts in it.

@@ -26,6 +26,8 @@ pub fn Patterns.new(patterns: [Pattern]) -> Patterns {
   }
 }
 
+pub fn Patterns.is_date(self, text: Str) -> Bool { @real_dates.fits_pattern(text) }
+
 // Returns each part of the text that has a date's form, and isn't within a real date of any format.
 pub fn Patterns.impossible_dates(self, text: Str) -> List<Range> {
   real = Matches.find(text, @real_dates)

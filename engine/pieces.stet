@@ -9,9 +9,21 @@ import ./lexicon { Lexicon }
 pub type Status = known | number | broken
 
 // A letter run is a word with no digit in it. A known piece can hold several, as "New York" does.
-pub data Piece { start: Size, end: Size, status: Status, has_letter_run: Bool = false }
+// A number's `loose_comma` is the offset of one that may only set two figures apart, as in 7,31.
+pub data Piece {
+  start: Size,
+  end: Size,
+  status: Status,
+  has_letter_run: Bool = false,
+  loose_comma: Size? = none,
+}
 
 pub fn Piece.is_broken(self) -> Bool { @status == :broken }
+
+// Whether a piece has bytes on both sides of this offset.
+pub fn is_inside_piece(pieces: [Piece], at: Int) -> Bool {
+  pieces.get(pieces.partition_point(piece => piece.end <= at)) is some(next) and next.start < at
+}
 
 // Whether the pieces are in order, and none is empty or touches another.
 pub spec fn are_apart(pieces: [Piece]) -> Bool {
@@ -66,9 +78,17 @@ pub fn find_pieces(scan: Str, lexicon: Lexicon) -> List<Piece> {
   var pieces = join_amounts(scan, words_and_terms(scan, lexicon))
   for edit piece in pieces {
     piece.has_letter_run = has_letter_run(scan[piece.start..piece.end])
+    if piece.status == :number { piece.loose_comma = find_loose_comma(scan, piece) }
   }
 
   pieces
+}
+
+// A comma is loose unless just three digits follow it, so only an amount's last one can be.
+fn find_loose_comma(scan: Str, number: Piece) -> Size? {
+  (before, after) = scan[number.start..number.end].cut_last(',')
+  group = try after
+  if is_digits(group) and group.char_count() != 3 { number.start + before.size } else { none }
 }
 
 // Letters, digits and accents make up words.

@@ -229,7 +229,7 @@ fn Search.follow(
       @spots.clear()
       @lexicon.step(term.spot, c, edit @spots)
       for spot in @spots { @next_terms.push_unique(term.plus(c, seen, spot)) }
-      if c == ' ' and term.may_end(@lexicon) and may_split(offset) {
+      if c == ' ' and term.may_end(@lexicon) and may_split(offset) and span.may_have(term) {
         @next_terms.push_unique(
           term.next().drawing_on(() => span.touches_letter_run(state.at, end))
         )

@@ -29,21 +29,31 @@ pub fn Kinds.may_explain(self, seen: Kinds, is_signed: Bool) -> Bool {
 pub type Span { scan: Str, pieces: [Piece], pub readonly start: Size, is_protected: Bool = true }
 
 // A change covers whole pieces, and doesn't touch the ones outside it. It may take in the
-// punctuation around them, since a | may be a misread l.
+// punctuation around them, since a | may be a misread l. A date or a code may also stop short at a
+// number's loose comma.
 pub fn Span.starting_at(scan: Str, pieces: [Piece], start: Size) -> Span? {
   (c, _) = try scan.bytes.decode_char(start)
   ahead = pieces[pieces.partition_point(piece => piece.end < start)..]
-  if c.is_space() or (try ahead.first()).start < start { return none }
+  first = try ahead.first()
+  if c.is_space() or (first.start < start and first.loose_comma != start - 1) { return none }
   Span { scan, pieces: ahead, start }
 }
 
 // Returns a span in which known words and numbers may be edited as freely as broken pieces.
 pub fn Span.unprotected(self) -> Span { Span { ..self, is_protected: false } }
 
-// Returns the pieces that a change would cover by ending at `end`, or none if it can't end there.
-pub fn Span.pieces_up_to(self, end: Size) -> [Piece]? {
+// Whether the reading may have this finished term. Inside a number, it has to begin with a code.
+pub fn Span.may_have(self, term: Term) -> Bool { term.has_code() or @start <= @pieces[0].start }
+
+// Returns the pieces that a change would cover by ending at `end`, in `term`, or none if it can't
+// end there.
+pub fn Span.pieces_up_to(self, end: Size, term: Term) -> [Piece]? {
+  if not @may_have(term) { return none }
+
   count = @count_ending_before(end + 1)
-  if @pieces.get(count) is some(next) and next.start <= end { return none }
+  if @pieces.get(count) is some(next) and next.start <= end {
+    return if next.loose_comma == end and term.is_code() { @pieces[..count + 1] } else { none }
+  }
 
   var seen = @scan[@start..end]
   if seen.next_back() is some(c) and c.is_space() { return none }
@@ -53,7 +63,7 @@ pub fn Span.pieces_up_to(self, end: Size) -> [Piece]? {
 // Counts the broken pieces that a reading of these kinds would repair by ending at `end`, in
 // `term`. It's 0 if the reading can't end there.
 pub fn Span.repaired_up_to(self, end: Size, reading: Kinds, term: Term) -> Int {
-  covered = @pieces_up_to(end) else return 0
+  covered = @pieces_up_to(end, term) else return 0
   scanned = Kinds {}.plus(@scan[@start..end])
   if not reading.may_explain(scanned, term.is_signed()) { return 0 }
   if not term.has_code() and @is_letter_in_figure(end) { return 0 }
@@ -101,7 +111,7 @@ pub fn Span.reach_for(self, at: Size, confusion: Confusion) -> Int? {
   // sets apart, or A-72-1 could be read as A-72-B with a stray -1.
   after = @count_ending_before(at + 1)
   if @follows_number(after) and at + confusion.seen.size <= @pieces[after].start {
-    joined = @pieces[after].end
+    joined = @pieces[after].loose_comma else @pieces[after].end
     is_drawn_in =
       confusion.seen.is_empty() and not @scan[at..@pieces[after].start].chars.any(c => c.is_space())
     return if is_drawn_in { joined } else { min(reach else joined, joined) }

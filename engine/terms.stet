@@ -46,8 +46,11 @@ pub fn Term.next(self) -> Term {
   Term { sign: if @is_signed() { :missing } else { :moot }, follows_code: @has_code() }
 }
 
-// Whether this term or one before it is a date or a code, which a plain number isn't.
-pub fn Term.has_code(self) -> Bool { @follows_code or (@spot is :shape(_) and @makeup == :other) }
+// Whether this term is a date or a code, which a plain number isn't.
+pub fn Term.is_code(self) -> Bool { @spot is :shape(_) and @makeup == :other }
+
+// Whether this term or one before it is.
+pub fn Term.has_code(self) -> Bool { @follows_code or @is_code() }
 
 // Whether this term and each one before it is a code with no letters, and with a printed sign.
 pub fn Term.is_signed(self) -> Bool { @sign == :printed }

@@ -10,6 +10,7 @@ import ./halves { Gaps, edits_a_gap, halves_of, has_space }
 import ./joints { Joints }
 import ./lexicon { Lexicon }
 import ./limits { Allowance, ReadingCount }
+import ./matches { Patterns }
 import ./pieces { Piece, find_pieces, is_code }
 import ./search { Candidate, Search }
 import ./sieve { drop_unbelievable }
@@ -28,6 +29,7 @@ pub data Judge {
   pieces: [Piece],
   joints: read Joints,
   lexicon: read Lexicon,
+  patterns: read Patterns,
   listed: read Table,
   max_cost: Allowance,
 
