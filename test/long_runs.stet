@@ -1,0 +1,49 @@
+// Times lines that a pattern's + can match from end to end. Each has to be reviewed, which includes
+// correcting it, in under ten seconds.
+
+import scanfix { Confusion, Corrector, Cost, Limits }
+
+data Mismatch { what: Text }
+data TooSlow { what: Text }
+
+const learned: List<(Str, Str, Cost)> = [
+  ("rn", "m", 2),
+  ("1", "l", 3),
+  ("O", "0", 3),
+  ("l", "1", 7),
+  ("o", "c", 10),
+  ("o", "e", 10),
+  (" ", "", 12),
+  ("-", "", 12),
+  ("", " ", 20),
+]
+
+fn check(what: Str, shape: Str, scan: Str, expected: Str) {
+  confusions = learned.map(((seen, meant, cost)) => Confusion { seen, meant, cost })
+  corrector =
+    Corrector.new(["the", "cat"], [:code(shape)], confusions, Limits { max_cost: 40, margin: 3 })
+
+  start = Clock.monotonic()
+  review = corrector.review(scan)
+  time = Clock.monotonic() - start
+  Console.print("{scan.size} bytes of {what}, with {shape}: {time.ms()} ms")
+  if review.correction.text != expected { fail Mismatch { what } }
+  if time > 10s { fail TooSlow { what } }
+}
+
+fn main() {
+  for words in ["ZAPHOD TRILLIAN FORD ", "THE CAT "] {
+    line = words.repeat(16_000 / words.size)
+    check("capitals", "[@ ]+ LTD", line, line)
+
+    name = words.repeat(500 / words.size)
+    check("one name", "[@ ]+ LTD", "{name}L TD", "{name}LTD")
+  }
+
+  for shape in ["#[# -]+", "[# -]+", "#[# -]+#", `(\+## )?#[# -]+`] {
+    for gap in [" ", "-", " - "] {
+      row = List.filled_by(100, at => "{at + 1}").join(gap)
+      check("numbers", shape, row.replace("0", "O"), row)
+    }
+  }
+}
