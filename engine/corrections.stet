@@ -79,7 +79,7 @@ pub fn rank(
   var rankings = List<Ranking>()
   for stretch in take found {
     (start, end) = (stretch.start, stretch.end)
-    plans = judge.best_plans(stretch, limits.max_readings)
+    plans = judge.best_plans(stretch, limits.max_readings, limits.margin)
 
     // allow(slow-guard): it checks the order of at most max_readings plans.
     rankings.push(Ranking { start, end, plans })

@@ -3,8 +3,8 @@
 import ./changes { Change }
 import ./halves { edits_a_gap }
 import ./joins { Open, Rivals, read_right }
-import ./limits { ReadingCount }
-import ./pieces { is_digits }
+import ./limits { Allowance, ReadingCount }
+import ./pieces { is_code, is_digits }
 import ./search { Candidate }
 import ./signs { Pair }
 import ./stretches { Stretch }
@@ -14,19 +14,25 @@ import ./wholes { Judge }
 // pattern such as `$#+`, there may be no end to them.
 const max_refused = 100
 
-// The stretch has to come from a search for `max_readings`. It keeps its start and its end.
-pub fn drop_unbelievable(judge: Judge, edit stretch: Stretch, max_readings: ReadingCount) {
+// The stretch has to come from a search for `max_readings`. It keeps its start and its end. It may
+// also lose candidates that no plan within `margin` of the cheapest could use.
+pub fn drop_unbelievable(
+  judge: Judge,
+  edit stretch: Stretch,
+  max_readings: ReadingCount,
+  margin: Allowance,
+) {
   if not stretch.candidates.any(candidate => edits_a_gap(candidate.change)) { return }
 
-  sieve = Sieve { judge, rivals: Open.all.map(open => Rivals.new(judge, stretch, open)) }
+  sieve = Sieve { judge, margin, rivals: Open.all.map(open => Rivals.new(judge, stretch, open)) }
   var kept = List<Candidate>()
   for same_start in stretch.candidates.chunks_by(candidate => candidate.change.start) {
     (believable, refused) = sieve.sift(same_start)
 
     // The search stopped at `max_readings`, so those that were refused may have crowded others out.
     // A plain number crowds out only other plain numbers, which would be refused too.
-    is_crowded = refused.any((end, _) => {
-      same_start.count(each => each.change.end == end and not is_digits(each.change.reading))
+    is_crowded = refused.any(each => {
+      count_ending_at(believable, each.change.end) + count_ending_at(refused, each.change.end)
         >= max_readings
     })
 
@@ -42,18 +48,30 @@ pub fn drop_unbelievable(judge: Judge, edit stretch: Stretch, max_readings: Read
   stretch.set_candidates(kept)
 }
 
-data Sieve { judge: Judge, rivals: List<Rivals> }
+fn count_ending_at(candidates: [Candidate], end: Size) -> Int {
+  candidates.count(each => each.change.end == end and not is_digits(each.change.reading))
+}
 
-// Returns the believable candidates, and how many were refused at each end. They all have the same
-// start, and come cheapest first.
-fn Sieve.sift(self, candidates: [Candidate]) -> (List<Candidate>, Map<Size, Int>) {
-  var search = @judge.search(), believable = List<Candidate>(), refused = Map<Size, Int>()
+data Sieve { judge: Judge, margin: Allowance, rivals: List<Rivals> }
+
+// Returns the believable candidates and the refused ones. They all have the same start, and come
+// cheapest first.
+fn Sieve.sift(self, candidates: [Candidate]) -> (List<Candidate>, List<Candidate>) {
+  var search = @judge.search(), believable = List<Candidate>(), refused = List<Candidate>()
+  var refusals = Map<Size, Int>(), code_costs = Map<Size, Int>()
   for candidate in candidates {
-    if refused.get(candidate.change.end) == max_refused { continue }
+    Change { end, cost, reading, .. } = candidate.change
+    if refusals.get(end) == max_refused { continue }
+
+    // No reading of a span outranks a cheaper code, so one that's beyond the margin needs no trial.
+    if code_costs.get(end) is some(cheapest) and cost - cheapest > @margin { continue }
+
     if search.has_way(candidate, way => @outline(way), way => @is_believable(way)) {
+      if not code_costs.has(end) and is_code(reading, @judge.lexicon) { code_costs[end] = cost }
       believable.push(candidate)
     } else {
-      refused.increment(candidate.change.end)
+      refusals.increment(end)
+      refused.push(candidate)
     }
   }
 

@@ -47,12 +47,18 @@ pub fn Judge.search(self, max_readings: ReadingCount = breadth) -> Search {
   Search.new(@scan, @pieces, @lexicon, @listed, @max_cost, max_readings)
 }
 
-// Returns the stretch's best plans, cheapest first.
-pub fn Judge.best_plans(self, take stretch: Stretch, max_plans: ReadingCount) -> List<Plan> {
-  drop_unbelievable(self, edit stretch, breadth)
+// Returns the stretch's best plans, cheapest first. Those beyond the margin may be left out.
+pub fn Judge.best_plans(
+  self,
+  take stretch: Stretch,
+  max_plans: ReadingCount,
+  margin: Allowance,
+) -> List<Plan> {
+  drop_unbelievable(self, edit stretch, breadth, margin)
   wholes = @promote_wholes(edit stretch)
   if max_plans > breadth {
-    stretch = @stretch_in(stretch.start, stretch.end, max_plans) else panic("it was found before")
+    stretch =
+      @stretch_in(stretch.start, stretch.end, max_plans, margin) else panic("it was found before")
     for whole in wholes { @promote(edit stretch, whole) }
   }
 
@@ -68,9 +74,15 @@ pub fn Judge.best_plans(self, take stretch: Stretch, max_plans: ReadingCount) ->
 }
 
 // Returns the believable candidates inside bytes `start..end` as one stretch, if any were found.
-fn Judge.stretch_in(self, start: Size, end: Size, max_readings: ReadingCount) -> Stretch? {
+fn Judge.stretch_in(
+  self,
+  start: Size,
+  end: Size,
+  max_readings: ReadingCount,
+  margin: Allowance,
+) -> Stretch? {
   var stretch = try @candidates_in(start, end, max_readings, _ => true)
-  drop_unbelievable(self, edit stretch, max_readings)
+  drop_unbelievable(self, edit stretch, max_readings, margin)
   stretch
 }
 
@@ -187,7 +199,7 @@ fn Judge.would_mend(self, text: Str, change: Change) -> Bool {
   pieces = find_pieces(scan, @lexicon)
   joints = Joints.new(scan, pieces, @listed)
   trial = Judge { ..self, scan, pieces, joints, halvings: @halvings - 1 }
-  var stretch = trial.stretch_in(start, end, breadth) else return false
+  var stretch = trial.stretch_in(start, end, breadth, margin: 0) else return false
   if stretch.candidates.is_empty() { return false }
   _ = trial.promote_wholes(edit stretch)
   trial.reads_as_code(start, end, stretch.best_plans(scan, breadth), change.reading)
@@ -211,5 +223,7 @@ pub fn Judge.with_neighbors(self, start: Size, end: Size) -> (Size, Size) {
 }
 
 fn Judge.has_code(self, text: Str) -> Bool {
+  // Finding the pieces of a long code takes time that grows with the square of its length.
+  if is_code(text, @lexicon) { return true }
   find_pieces(text, @lexicon).any(piece => is_code(text[piece.start..piece.end], @lexicon))
 }
