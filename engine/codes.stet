@@ -6,6 +6,7 @@
 
 import ./confusions { Entry, Table }
 import ./corrections { Reading }
+import ./dead_ends { DeadEnds }
 import ./digits { DigitEffect }
 import ./joins { Figure, closed_spaces }
 import ./joints { Gap }
@@ -44,6 +45,7 @@ pub type CodeSearch {
   queue: Heap<Label> = Heap(),
   texts: Trie = Trie.new(),
   followed: Map<State, List<Label>> = Map(),
+  dead_ends: DeadEnds<State> = DeadEnds.new(),
 }
 
 pub fn CodeSearch.new(scan: Str, lexicon: Lexicon, listed: Table, limits: Limits) -> CodeSearch {
@@ -59,6 +61,7 @@ pub fn CodeSearch.codes_from(
   take joints: List<Char> = [],
 ) -> List<Code> {
   span = protected.unprotected()
+  @dead_ends.begin_at(span.start, is_restricted: not joints.is_empty())
   @joints = joints
   @texts.clear()
   @followed.clear()
@@ -69,6 +72,9 @@ pub fn CodeSearch.codes_from(
     if not @admit(label) { continue }
 
     end = label.state.at
+    if not @dead_ends.visit(label.state, end, label.cost) { continue }
+    if label.state.term.may_end(@lexicon) { @dead_ends.finish_term(end) }
+
     if @may_end(span, label.state) and offered.add((end, label.text)) and label.cost > 0 {
       reading = Reading { text: @texts.spelling(label.text), cost: label.cost }
       codes.push(Code { range: Range { start: span.start, end }, reading })

@@ -6,6 +6,7 @@
 import unicode
 import ./changes { Change, Edit }
 import ./confusions { Table }
+import ./dead_ends { DeadEnds }
 import ./digits { DigitEffect }
 import ./lexicon { Lexicon, Spot }
 import ./limits { Allowance, ReadingCount }
@@ -49,6 +50,7 @@ pub type Search {
   trail: List<TrailEdit> = [],
   followed: Quota<State> = Quota {},
   offered: Quota<(Size, Bool, Bool)> = Quota {},
+  dead_ends: DeadEnds<State> = DeadEnds.new(),
   terms: List<Term> = [],
   next_terms: List<Term> = [],
   spots: List<Spot> = [],
@@ -71,6 +73,7 @@ pub fn Search.new(
 pub fn Search.candidates_from(edit self, start: Size) -> List<Candidate> {
   span = Span.starting_at(@scan, @pieces, start) else return []
   @begin_at(start)
+  @dead_ends.begin_at(start, is_restricted: span.starts_in_number())
   @followed.clear()
   @offered.clear()
 
@@ -78,6 +81,8 @@ pub fn Search.candidates_from(edit self, start: Size) -> List<Candidate> {
   while @queue.pop(comes_first) is some(label) {
     state = label.state
     if not @followed.admit(state, label.text, @max_readings) { continue }
+    if not @dead_ends.visit(state, state.at, label.cost) { continue }
+    if state.term.may_end(@lexicon) { @dead_ends.finish_term(state.at) }
 
     repaired = @repaired_at(span, state)
     group = (state.at, state.kinds.has_non_digit, state.term.has_code())

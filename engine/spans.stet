@@ -42,8 +42,10 @@ pub fn Span.starting_at(scan: Str, pieces: [Piece], start: Size) -> Span? {
 // Returns a span in which known words and numbers may be edited as freely as broken pieces.
 pub fn Span.unprotected(self) -> Span { Span { ..self, is_protected: false } }
 
+pub fn Span.starts_in_number(self) -> Bool { @pieces[0].start < @start }
+
 // Whether the reading may have this finished term. Inside a number, it has to begin with a code.
-pub fn Span.may_have(self, term: Term) -> Bool { term.has_code() or @start <= @pieces[0].start }
+pub fn Span.may_have(self, term: Term) -> Bool { term.has_code() or not @starts_in_number() }
 
 // Returns the pieces that a change would cover by ending at `end`, in `term`, or none if it can't
 // end there.
