@@ -19,8 +19,13 @@ import ./wholes { Judge, breadth }
 pub type Open = spaces | spaces_and_signs
 
 // `spans` has the start of each candidate of a stretch that closes none of those gaps, and the
-// furthest end among those up to it.
-pub type Rivals { judge: Judge, open: Open, spans: List<(Size, Size)> }
+// furthest end among those up to it. `best` keeps the answers of `best_edits`.
+pub type Rivals {
+  judge: Judge,
+  open: Open,
+  spans: List<(Size, Size)>,
+  best: Map<(Size, Size), List<List<Edit>>> = Map(),
+}
 
 pub fn Rivals.new(judge: Judge, stretch: Stretch, open: Open) -> Rivals {
   var search = judge.search(), spans = List<(Size, Size)>()
@@ -36,16 +41,17 @@ pub fn Rivals.new(judge: Judge, stretch: Stretch, open: Open) -> Rivals {
 
 // Whether each term in which the change runs figures together could be read from the same text with
 // its characters right.
-pub fn Rivals.may_close_gaps(self, change: Change) -> Bool {
+pub fn Rivals.may_close_gaps(edit self, change: Change) -> Bool {
   reading = change.reading
   strays = strays_in(change, @open)
   joins = strays.filter(stray => stray.is_in_figure(reading))
   if not joins.any(join => @open == :spaces or join.is_sign) { return true }
 
-  // With nothing misread, 10 20 never becomes 1020.
-  if is_digits(reading) { return false }
-
+  // With nothing misread, 10 20 never becomes 1020, and a term that has the gaps in it is left
+  // alone.
   lexicon = @judge.lexicon
+  if is_digits(reading) or lexicon.is_term(read_right(change, @open)) { return false }
+
   terms = find_pieces(reading, lexicon)
     .filter(term => joins.any(join => term.start < join.start < term.end))
 
@@ -77,14 +83,14 @@ fn Rivals.may_part_number(self, term: Str) -> Bool {
 // Returns the text around the change with its characters right, and where the change starts in it.
 // Outside the change they come from each best reading that closes no gap, which may make a figure
 // of part of it, as in REF-12 30.5O. Text that's the same as the scan needs no trial.
-fn Rivals.trials(self, change: Change) -> List<(Text, Int)> {
+fn Rivals.trials(edit self, change: Change) -> List<(Text, Int)> {
   scan = @judge.scan
   (start, end) = @contested(change)
   (previous, next) = @judge.with_neighbors(start, end)
   (from, to) = up_to_spaces(scan, previous, next)
 
   is_alone = (start, end) == (change.start, change.end)
-  plans: List<List<Edit>> = if is_alone { [[]] } else { @best_edits(start, end) }
+  plans: List<List<Edit>> = if is_alone { [[]] } else { @best_edits_once(start, end) }
   trials = plans.map(edits => {
     earlier = edits.filter(step => step.at < change.start and step.end() <= change.start)
     later = edits.filter(step => step.at >= change.end and step.end() > change.end)
@@ -104,6 +110,13 @@ fn Rivals.contested(self, change: Change) -> (Size, Size) {
   start = min(overlapping.first()?.0 else change.start, change.start)
   end = max(overlapping.last()?.1 else change.end, change.end)
   up_to_spaces(@judge.scan, start, end)
+}
+
+fn Rivals.best_edits_once(edit self, start: Size, end: Size) -> List<List<Edit>> {
+  if @best.get((start, end)) is some(plans) { return plans }
+  plans = @best_edits(start, end)
+  @best[(start, end)] = plans
+  plans
 }
 
 // Returns the edits of each best way to read bytes `start..end` that closes no gap.

@@ -132,28 +132,34 @@ fn Search.ways_to<K: Key + Copy + Owned>(
   // The trie has nothing else yet, so the nodes up to this one are the reading's prefixes.
   full_text = @texts.extend(trie.root, goal.reading)
 
-  var ids = Map<K, Size>(), id_after = Map<Size?, Size>()
-  var cheapest = Map<(State, Size), Int>(), followed = Set<(State, Size, Size)>()
-  var ways = List<Change>(), finished = Set<Size>()
+  // An outline takes time, so none is made until a second way comes to the same place.
+  var arrivals = Map<(State, Size), Arrivals<K>>(), ways = List<Change>()
   while @queue.pop(comes_first) is some(label) {
     Label { state, text, cost, .. } = label
     if text > full_text or state.at > goal.end or cost > goal.cost { continue }
-    if cheapest.get_or_insert((state, text), cost) < cost { continue }
 
-    id = id_after.get_or_insert_by(label.last_edit, () => {
-      fresh = ids.size
-      ids.get_or_insert(outline(Change { ..goal, edits: @edits_of(label) }), fresh)
-    })
+    edit here = arrivals.get_or_insert((state, text), Arrivals { first: label })
+    if here.first.cost < cost { continue }
+    if here.first.turn != label.turn {
+      if here.outlines.is_empty() {
+        here.outlines.add(outline(Change { ..goal, edits: @edits_of(here.first) }))
+      }
 
-    if not followed.add((state, text, id)) { continue }
+      if not here.outlines.add(outline(Change { ..goal, edits: @edits_of(label) })) { continue }
+    }
 
-    is_done = text == full_text and state.at == goal.end and @repaired_at(span, state) > 0
-    if is_done and finished.add(id) { ways.push(Change { ..goal, cost, edits: @edits_of(label) }) }
+    if text == full_text and state.at == goal.end and @repaired_at(span, state) > 0 {
+      ways.push(Change { ..goal, cost, edits: @edits_of(label) })
+    }
+
     @go_on(span, label)
   }
 
   ways
 }
+
+// The ways that have reached one state with one text.
+data Arrivals<K: Key + Copy + Owned> { first: Label, outlines: Set<K> = Set() }
 
 fn Search.begin_at(edit self, start: Size) {
   @texts.clear()

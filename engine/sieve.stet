@@ -24,7 +24,12 @@ pub fn drop_unbelievable(
 ) {
   if not stretch.candidates.any(candidate => edits_a_gap(candidate.change)) { return }
 
-  sieve = Sieve { judge, margin, rivals: Open.all.map(open => Rivals.new(judge, stretch, open)) }
+  var sieve = Sieve {
+    judge,
+    margin,
+    rivals: Open.all.map(open => Rivals.new(judge, stretch, open)),
+  }
+
   var kept = List<Candidate>()
   for same_start in stretch.candidates.chunks_by(candidate => candidate.change.start) {
     (believable, refused) = sieve.sift(same_start)
@@ -56,8 +61,9 @@ data Sieve { judge: Judge, margin: Allowance, rivals: List<Rivals> }
 
 // Returns the believable candidates and the refused ones. They all have the same start, and come
 // cheapest first.
-fn Sieve.sift(self, candidates: [Candidate]) -> (List<Candidate>, List<Candidate>) {
-  var search = @judge.search(), believable = List<Candidate>(), refused = List<Candidate>()
+fn Sieve.sift(edit self, candidates: [Candidate]) -> (List<Candidate>, List<Candidate>) {
+  judge = @judge
+  var search = judge.search(), believable = List<Candidate>(), refused = List<Candidate>()
   var refusals = Map<Size, Int>(), code_costs = Map<Size, Int>()
   for candidate in candidates {
     Change { end, cost, reading, .. } = candidate.change
@@ -66,7 +72,7 @@ fn Sieve.sift(self, candidates: [Candidate]) -> (List<Candidate>, List<Candidate
     // No reading of a span outranks a cheaper code, so one that's beyond the margin needs no trial.
     if code_costs.get(end) is some(cheapest) and cost - cheapest > @margin { continue }
 
-    if search.has_way(candidate, way => @outline(way), way => @is_believable(way)) {
+    if search.has_way(candidate, way => outline(way, judge), way => @is_believable(way)) {
       if not code_costs.has(end) and is_code(reading, @judge.lexicon) { code_costs[end] = cost }
       believable.push(candidate)
     } else {
@@ -78,12 +84,16 @@ fn Sieve.sift(self, candidates: [Candidate]) -> (List<Candidate>, List<Candidate
   (believable, refused)
 }
 
-fn Sieve.is_believable(self, change: Change) -> Bool {
-  not @judge.joints.are_cut_by(change, @judge.lexicon)
-    and @rivals.all(rivals => rivals.may_close_gaps(change))
+fn Sieve.is_believable(edit self, change: Change) -> Bool {
+  if @judge.joints.are_cut_by(change, @judge.lexicon) { return false }
+  for edit rivals in @rivals {
+    if not rivals.may_close_gaps(change) { return false }
+  }
+
+  true
 }
 
 // All that `is_believable` needs to know of a change's edits.
-fn Sieve.outline(self, change: Change) -> (List<Pair>, List<Text>) {
-  (@judge.joints.outline(change), Open.all.map(open => read_right(change, open)))
+fn outline(change: Change, judge: Judge) -> (List<Pair>, List<Text>) {
+  (judge.joints.outline(change), Open.all.map(open => read_right(change, open)))
 }

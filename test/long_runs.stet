@@ -15,13 +15,14 @@ const learned: List<(Str, Str, Cost)> = [
   ("o", "e", 10),
   (" ", "", 12),
   ("-", "", 12),
+  (".", "", 12),
   ("", " ", 20),
 ]
 
-fn check(what: Str, shape: Str, scan: Str, expected: Str) {
+fn check(what: Str, shape: Str, scan: Str, expected: Str, margin: Int = 3) {
   confusions = learned.map(((seen, meant, cost)) => Confusion { seen, meant, cost })
   corrector =
-    Corrector.new(["the", "cat"], [:code(shape)], confusions, Limits { max_cost: 40, margin: 3 })
+    Corrector.new(["the", "cat"], [:code(shape)], confusions, Limits { max_cost: 40, margin })
 
   start = Clock.monotonic()
   review = corrector.review(scan)
@@ -46,4 +47,10 @@ fn main() {
       check("numbers", shape, row.replace("0", "O"), row)
     }
   }
+
+  // Here thousands of readings that run figures together have to be tried, and refused.
+  row = List.filled_by(100, at => "{at + 1}").join(" ")
+  check("numbers and a wide margin", "#[# -]+", row.replace("0", "O"), row, margin: 12)
+  pointed = row.replace("50 ", "50.")
+  check("numbers and a point", "#[# -]+", pointed.replace("0", "O"), pointed)
 }
