@@ -16,7 +16,8 @@ import ./mappings { Range }
 import ./signs { pairs_of }
 import ./spans { Kinds, Span }
 import ./terms { Term }
-import ./trie { Trie }
+import ./texts { Texts }
+import ./trie
 
 // A way to read this part of the scan.
 pub data Code { range: Range, reading: Reading }
@@ -43,7 +44,7 @@ pub type CodeSearch {
   limits: Limits,
   joints: List<Char> = [],
   queue: Heap<Label> = Heap(),
-  texts: Trie = Trie.new(),
+  texts: Texts = Texts.new(),
   followed: Map<State, List<Label>> = Map(),
   dead_ends: DeadEnds<State> = DeadEnds.new(),
 }
@@ -90,7 +91,7 @@ pub fn CodeSearch.codes_from(
 
 // Each step raises the cost or the offset, so a state's labels are all queued before any that costs
 // as much is taken.
-fn comes_first(a: Label, b: Label, texts: Trie) -> Bool {
+fn comes_first(a: Label, b: Label, texts: Texts) -> Bool {
   if (a.cost, a.state.at) != (b.cost, b.state.at) {
     return (a.cost, a.state.at) < (b.cost, b.state.at)
   }

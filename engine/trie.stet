@@ -66,40 +66,7 @@ pub fn Trie.extend(edit self, node: Size, text: Str) -> Size {
   at
 }
 
-// Returns the prefix that a node stands for.
-pub fn Trie.spelling(self, node: Size) -> Text {
-  var chars = List<Char>(), at = node
-  while at != root {
-    (parent, c) = @step_to(at)
-    chars.push(c)
-    at = parent
-  }
-
-  var text = ""
-  for c in reverse chars { text.push_char(c) }
-  text
-}
-
-// Whether the first node's text comes before the second's, in byte order.
-pub fn Trie.precedes(self, first: Size, second: Size) -> Bool {
-  (mine, theirs) = @fork(first, second)
-  theirs is some(later) and (mine is none or mine is some(c) and c < later)
-}
-
-pub fn Trie.is_prefix(self, first: Size, second: Size) -> Bool { @fork(first, second).0 is none }
-
-// Returns the character that each text has after their common prefix, unless it ends there.
-fn Trie.fork(self, first: Size, second: Size) -> (Char?, Char?) {
-  var left = first, right = second, after_left: Char? = none, after_right: Char? = none
-  while left != right {
-    (parent, c) = @step_to(max(left, right))
-    if left > right { (left, after_left) = (parent, c) } else { (right, after_right) = (parent, c) }
-  }
-
-  (after_left, after_right)
-}
-
-// Nodes are numbered as they're added, so a parent's number is the smaller.
-fn Trie.step_to(self, node: Size) -> (Size, Char) { @children.key_at(node - 1) }
+// Returns a node's parent and its last character. Nodes are numbered as they're added.
+pub fn Trie.step_to(self, node: Size) -> (Size, Char) { @children.key_at(node - 1) }
 
 pub fn Trie.clear(edit self) { @children.clear() }

@@ -53,4 +53,8 @@ fn main() {
   check("numbers and a wide margin", "#[# -]+", row.replace("0", "O"), row, margin: 12)
   pointed = row.replace("50 ", "50.")
   check("numbers and a point", "#[# -]+", pointed.replace("0", "O"), pointed)
+
+  // Here the search for near misses has to put long texts in order.
+  sound = List.filled_by(2000, at => "{at + 1}").join(" ")
+  check("numbers that were scanned right", "#[# -]+", sound, sound)
 }
