@@ -18,25 +18,17 @@ import ./wholes { Judge, breadth }
 // other character is.
 pub type Open = spaces | spaces_and_signs
 
-// `spans` has the start of each candidate of a stretch that closes none of those gaps, and the
-// furthest end among those up to it. `best` keeps the answers of `best_edits`.
+// A stretch's candidates, with what `find_spans` and `find_best_edits` have said of them so far.
 pub type Rivals {
   judge: Judge,
   open: Open,
-  spans: List<(Size, Size)>,
+  candidates: [Candidate],
+  spans: List<(Size, Size)>? = none,
   best: Map<(Size, Size), List<List<Edit>>> = Map(),
 }
 
-pub fn Rivals.new(judge: Judge, stretch: Stretch, open: Open) -> Rivals {
-  var search = judge.search(), spans = List<(Size, Size)>()
-  for candidate in stretch.candidates {
-    Change { start, end, .. } = candidate.change
-    if is_rival(judge, edit search, candidate, open) {
-      spans.push((start, max(spans.last()?.1 else 0, end)))
-    }
-  }
-
-  Rivals { judge, open, spans }
+pub fn Rivals.new(judge: Judge, open: Open, candidates: [Candidate]) -> Rivals {
+  Rivals { judge, open, candidates }
 }
 
 // Whether each term in which the change runs figures together could be read from the same text with
@@ -90,7 +82,7 @@ fn Rivals.trials(edit self, change: Change) -> List<(Text, Int)> {
   (from, to) = up_to_spaces(scan, previous, next)
 
   is_alone = (start, end) == (change.start, change.end)
-  plans: List<List<Edit>> = if is_alone { [[]] } else { @best_edits_once(start, end) }
+  plans: List<List<Edit>> = if is_alone { [[]] } else { @best_edits(start, end) }
   trials = plans.map(edits => {
     earlier = edits.filter(step => step.at < change.start and step.end() <= change.start)
     later = edits.filter(step => step.at >= change.end and step.end() > change.end)
@@ -104,30 +96,39 @@ fn Rivals.trials(edit self, change: Change) -> List<(Text, Int)> {
 
 // Returns the change's span, widened to take in each rival that overlaps it and closes no gap, as
 // the date in REF-lO O1 Jan 2O24 does, and then as far as a space on each side.
-fn Rivals.contested(self, change: Change) -> (Size, Size) {
-  earlier = @spans[..@spans.partition_point(span => span.0 <= change.end)]
+fn Rivals.contested(edit self, change: Change) -> (Size, Size) {
+  if @spans is none { @spans = @find_spans() }
+  spans = @spans else panic("they were just found")
+  earlier = spans[..spans.partition_point(span => span.0 <= change.end)]
   overlapping = earlier[earlier.partition_point(span => span.1 < change.start)..]
   start = min(overlapping.first()?.0 else change.start, change.start)
   end = max(overlapping.last()?.1 else change.end, change.end)
   up_to_spaces(@judge.scan, start, end)
 }
 
-fn Rivals.best_edits_once(edit self, start: Size, end: Size) -> List<List<Edit>> {
+// Returns the start of each rival, and the furthest end among those up to it.
+fn Rivals.find_spans(self) -> List<(Size, Size)> {
+  var search = @judge.search(), spans = List<(Size, Size)>()
+  for candidate in @candidates {
+    Change { start, end, .. } = candidate.change
+    if @is_rival(edit search, candidate) { spans.push((start, max(spans.last()?.1 else 0, end))) }
+  }
+
+  spans
+}
+
+fn Rivals.best_edits(edit self, start: Size, end: Size) -> List<List<Edit>> {
   if @best.get((start, end)) is some(plans) { return plans }
-  plans = @best_edits(start, end)
+  plans = @find_best_edits(start, end)
   @best[(start, end)] = plans
   plans
 }
 
 // Returns the edits of each best way to read bytes `start..end` that closes no gap.
-fn Rivals.best_edits(self, start: Size, end: Size) -> List<List<Edit>> {
+fn Rivals.find_best_edits(self, start: Size, end: Size) -> List<List<Edit>> {
   var search = @judge.search()
-  stretch = @judge.candidates_in(
-    start,
-    end,
-    breadth,
-    each => is_rival(@judge, edit search, each, @open),
-  ) else return [[]]
+  stretch =
+    @judge.candidates_in(start, end, breadth, each => @is_rival(edit search, each)) else return [[]]
   plans = stretch.best_plans(@judge.scan, breadth)
   plans
     .filter(plan => plan.cost == plans[0].cost)
@@ -135,17 +136,18 @@ fn Rivals.best_edits(self, start: Size, end: Size) -> List<List<Edit>> {
 }
 
 // Whether the candidate closes none of the open gaps, and cuts no figure.
-fn is_rival(judge: Judge, edit search: Search, candidate: Candidate, open: Open) -> Bool {
+fn Rivals.is_rival(self, edit search: Search, candidate: Candidate) -> Bool {
+  joints = @judge.joints
   count_spaces(candidate.change.reading) >= count_spaces(candidate.change.seen)
     and search.has_way(
       candidate,
-      way => (drops_a_sign(way, open), judge.joints.outline(way)),
-      way => not drops_a_sign(way, open) and not judge.joints.are_cut_by(way, judge.lexicon),
+      way => (@drops_a_sign(way), joints.outline(way)),
+      way => not @drops_a_sign(way) and not joints.are_cut_by(way, @judge.lexicon),
     )
 }
 
-fn drops_a_sign(change: Change, open: Open) -> Bool {
-  strays_in(change, open).any(stray => stray.is_sign)
+fn Rivals.drops_a_sign(self, change: Change) -> Bool {
+  strays_in(change, @open).any(stray => stray.is_sign)
 }
 
 // It takes all of 1.17.7 to see that 1.17 isn't an amount there.

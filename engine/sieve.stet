@@ -27,7 +27,7 @@ pub fn drop_unbelievable(
   var sieve = Sieve {
     judge,
     margin,
-    rivals: Open.all.map(open => Rivals.new(judge, stretch, open)),
+    rivals: Open.all.map(open => Rivals.new(judge, open, stretch.candidates)),
   }
 
   var kept = List<Candidate>()

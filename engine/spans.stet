@@ -33,6 +33,10 @@ pub type Span { scan: Str, pieces: [Piece], pub readonly start: Size, is_protect
 // number's loose comma.
 pub fn Span.starting_at(scan: Str, pieces: [Piece], start: Size) -> Span? {
   (c, _) = try scan.bytes.decode_char(start)
+
+  // Most offsets are inside a word, and need no search of the pieces.
+  if scan.get(start - 1) is some('a'..='z' | 'A'..='Z' | '0'..='9') { return none }
+
   ahead = pieces[pieces.partition_point(piece => piece.end < start)..]
   first = try ahead.first()
   if c.is_space() or (first.start < start and first.loose_comma != start - 1) { return none }
