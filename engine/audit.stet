@@ -97,8 +97,9 @@ pub fn spares_known_pieces(change: Change, pieces: [Piece]) -> Bool {
       }
     }
 
-    if piece.start < change.start and piece.loose_comma != change.start - 1 { return false }
-    if change.end < piece.end and piece.loose_comma != change.end { return false }
+    comma: Size? = if piece.status == :number { piece.loose_comma } else { none }
+    if piece.start < change.start and comma != change.start - 1 { return false }
+    if change.end < piece.end and comma != change.end { return false }
 
     nearby = covered[max(at - 1, 0)..min(at + 2, covered.size)]
     if nearby.any(near => near.is_broken()) { continue }

@@ -88,12 +88,14 @@ test "the gap between two numbers may be edited, but not the one between two wor
   ])
 }
 
-test "a change may cover a part of a piece only as far as its loose comma" {
-  broken = Piece { start: 2, end: 6, status: :broken }
-  comma = each(0..8)
-  expect spares_known_pieces(man, [Piece { ..broken, start: 0, loose_comma: comma }])
-    == (comma == 1)
-  expect spares_known_pieces(man, [Piece { ..broken, end: 8, loose_comma: comma }]) == (comma == 6)
+test "a change may cover a part of a piece only as far as a number's loose comma" {
+  broken = Piece { start: 4, end: 5, status: :broken }
+  comma = each(0..10)
+  part = Piece { start: 0, end: 3, status: each(Status.all), loose_comma: comma }
+  is_number = part.status == :number
+  expect spares_known_pieces(man, [part, broken]) == (is_number and comma == 1)
+  expect spares_known_pieces(Change { ..man, end: 7 }, [broken, Piece { ..part, start: 6, end: 9 }])
+    == (is_number and comma == 7)
 }
 
 // Each part is what was seen and what was meant, and those that differ are the change's edits.
