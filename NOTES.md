@@ -1,8 +1,5 @@
 # Notes
 
-## Open questions
-- Does rule 11 cover a sign that's read as a digit or as another sign? The ticket speaks only of dropping one, so here it doesn't, and such a sign is a misread character. With `$#+` and | for 1, "$1|O" becomes "$110", though "$1|0" stays as a near miss.
-
 ## What must always hold
 1. Every change is made up of confusions that I listed, and the rest of my text comes back byte for byte.
 2. No change costs more than my limit.
@@ -38,7 +35,8 @@ Rules 1 to 11 and 19 are about correcting. They don't bind what I choose or type
 - A space between two digits is closed only if the same date, code or word could be read from the text with its characters right. Those are the characters that the change itself reads, lost ones too, and around it those of the best reading that closes no space, or of each if several tie. So with `#+`, "REF-12 30.5O" becomes "REF-12 30.50". A reading that fails this by each of its cheapest ways isn't believable. Once 100 readings of the same text have failed it, cheapest first, no more are tried.
 - Characters that the package can't mend are taken as scanned, so rule 11 doesn't cover them. With no pattern that reads "30.OO" as an amount, "REF-12 30.OO" becomes "REF-1230.OO", as "REF-12 30.xx" would, though "REF-12 30.00" stays.
 - A space beside a point or a comma counts as between two digits, and reading a space as a point counts as closing it. So with `$#+(.##)?`, "$15. 2O" stays, as "$15. 20" does. A space beside another sign, as in "31/01/ 2O24", doesn't count.
-- A sign between two digits is dropped on the same terms as a space is closed, and the reading around it mustn't drop one either. That goes for a sign beside a point or a comma, and for one inside a longer confusion, such as ".O" for "0". A sign that's read as another sign or as a digit isn't dropped, and nor are the parts of a digit, as in "()" for "0".
+- A sign between two digits is dropped on the same terms as a space is closed, and the reading around it mustn't drop one either. That goes for a sign beside a point or a comma, and for one inside a longer confusion, such as ".O" for "0". The parts of a digit, as in "()" for "0", aren't dropped.
+- A sign that's read as a digit or as another sign is a misread character, and isn't dropped. With `$#+` and | for 1, "$1|O" becomes "$110", though "$1|0" stays as a near miss.
 - For rule 19, dropping a sign changes it, and so does dropping it and putting in another. The joining sign needn't be next to one of the code's own digits, so "7,$1O,OO" doesn't become "7,$10.00".
 - The further digit counts as mended if any reading within the limit has a digit there, or if it's in a broken piece that the confusions could read as digits alone. So "$1,OO,OOO.OO" stays. A near miss goes by the changes that were made, and not by every reading.
 - Nothing is inserted between two numbers that no space sets apart, except by a change that takes in both.
