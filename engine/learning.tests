@@ -32,6 +32,11 @@ expect learned([("1O5", "705")]) == "O>0 3"
 expect learned([("dog", "cat")]) == "d>c 3, g>t 3, o>a 3"
 expect learned([("a big cat", "a cat")]) == ""
 
+test "a doubled mistake isn't learned, and a short line that's left out is" {
+  expect learned([("surnrner", "summer")]) == ""
+  expect learned([("cat\n12\nwill", "cat\nwill")]) == "\n12> 3"
+}
+
 test "whatever is learned can be used" (samples: List<Sample>) {
   expect Table.new(learn(samples, 1)) succeeds
 }

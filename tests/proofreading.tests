@@ -256,3 +256,15 @@ test "a plain number has to fit a pattern" {
   expect Setup { patterns: [:code("###")] }.answer("qty l lO lOO")
     == "qty I lO lOO [lO: broken] [lOO: broken near_miss; 100 at 6]"
 }
+
+test "no doubt shows a number that became part of a word, or a word that was misread as one" {
+  setup = Setup {
+    more_words: ["soft", "we", "we'll"],
+    more_costs: [("5", "s", 2), ("0", "o", 2), ("1", "l", 2)],
+  }
+
+  expect setup.answer("total 50 ft") == "total soft"
+  expect setup.answer("we'11") == "we'11"
+  expect Setup { ..setup, more_words: setup.more_words + ["ft"] }.text("total 50 ft")
+    == "total 50 ft"
+}

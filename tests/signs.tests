@@ -1,6 +1,6 @@
 // Figures that have points, commas, hyphens and other signs in them.
 
-import scanfix { Cost, Pattern }
+import scanfix { Cost, Limits, Pattern }
 import ./proofreading { Setup }
 
 const strays: List<(Str, Str, Cost)> = [(".", "", 4), (",", "", 4), ("-", "", 4), ("|", "", 4)]
@@ -132,4 +132,32 @@ test "no space is closed to make a code of a part of what may be an amount" {
 test "the rules on dropping and changing signs come first" {
   expect with_specks(["$#+"]).text("$1O.50,3") == "$10.50,3"
   expect with_specks(["REF-####"]).text("REF-1O,34,5") == "REF-1O,34,5"
+}
+
+test "a sign that's read as a digit mends a broken piece, but only suggests joining numbers" {
+  setup = Setup { patterns: [:code("$#+")], more_costs: [("|", "1", 2)] }
+  expect setup.answer("$1|O") == "$110"
+  expect setup.answer("$1|0") == "$1|0 [$1|0: near_miss; $110 at 2]"
+}
+
+test "sound numbers are joined, with no doubt, if that makes an amount or a date" {
+  expect Setup {}.answer("$15 20.00") == "$1520.00"
+  expect Setup {}.answer("2 1/01/2024") == "21/01/2024"
+}
+
+test "a lone letter may become a word if the digit beyond its comma was misread too" {
+  expect Setup {}.answer("$l,S50.00") == "$I,550.00 [l: near_miss; 1 at 2]"
+}
+
+test "a comma isn't read as a point if another one joins the amount to a digit before it" {
+  expect Setup {}.answer("$1O,OO") == "$10.00"
+  expect Setup {}.answer("7,$1O,OO") == "7,$10,OO [OO: broken near_miss; 00 at 4]"
+}
+
+test "a comma beside a broken piece may be read as a point, at less cost than a date before it" {
+  setup = Setup { patterns: [:date("DD/MM/YYYY"), :code("#+.##")], more_costs: [("|", "/", 3)] }
+  expect setup.answer("12|05|2O24,10")
+    == "12|05|2024.10 [12|05|2O24,10: near_miss; 12/05/2024,10 at 8]"
+  expect Setup { ..setup, limits: Limits { max_cost: 10, margin: 5 } }.answer("12|05|2O24,10")
+    == "12|05|2024.10 [12|05|2O24,10: close_call near_miss; 12/05/2024,10 at 8]"
 }
