@@ -3,12 +3,13 @@
 
 import unicode
 import ./changes { Change }
+import ./characters { is_word_char }
 import ./confusions { Confusion }
 import ./corrections { CloseCall, Correction }
 import ./digits { lines_up, swaps_digits }
 import ./doubts { Doubt }
 import ./lexicon { Lexicon }
-import ./pieces { Piece, are_apart, find_pieces, is_word_char }
+import ./pieces { Piece, are_apart, find_pieces }
 import ./rules
 
 // Whether the changes are in order, and account for every difference between the scan and the text.

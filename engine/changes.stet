@@ -16,12 +16,35 @@ pub fn Change.of(scan: Str, start: Size, end: Size, take edits: List<Edit>) -> C
   for step in edits {
     reading.add(scan[at..step.at])
     reading.add(step.confusion.meant)
-    at = step.at + step.confusion.seen.size
+    at = step.end()
   }
 
   reading.add(scan[at..end])
   cost = edits.sum(step => step.confusion.cost)
   Change { start, end, seen: scan[start..end], reading, cost, edits }
+}
+
+// What one edit of a change saw and what it means, or else text that the change keeps, which is the
+// same on both sides. `meant` begins at byte `offset` of the reading.
+pub data Part { seen: Str, meant: Str, offset: Int = 0 }
+
+pub fn Part.is_kept(self) -> Bool { @seen == @meant }
+
+// Calls `visit` with each part of the change, in order.
+internal fn Change.each_part(self, visit: fn(Part)) {
+  var at = @start, offset = 0
+  for step in @edits {
+    kept = @seen[at - @start..step.at - @start]
+    if not kept.is_empty() { visit(Part { seen: kept, meant: kept, offset }) }
+    offset += kept.size
+
+    Confusion { seen, meant, .. } = step.confusion
+    visit(Part { seen, meant, offset })
+    (at, offset) = (step.end(), offset + meant.size)
+  }
+
+  rest = @seen[at - @start..]
+  if not rest.is_empty() { visit(Part { seen: rest, meant: rest, offset }) }
 }
 
 // Returns bytes `start..end` of the scan with the changes made. They have to be in order, and

@@ -1,9 +1,8 @@
 // Separates a change's two kinds of mistake: those in the gaps, and misread characters.
 
 import unicode
-import ./changes { Change }
-import ./confusions { Confusion }
-import ./pieces { is_word_char }
+import ./changes { Change, Part }
+import ./characters { has_space, has_word_char, is_word_char }
 
 // Which mistakes count as being in the gaps: every stray space, or the spaces and misread signs
 // that stand between two digits, as in 31|O1/20 24. The rest go with the misread characters.
@@ -16,32 +15,31 @@ pub fn edits_a_gap(change: Change) -> Bool {
 
 // Returns the change's text with only its gaps wrong, and with only its characters wrong.
 pub fn halves_of(change: Change, gaps: Gaps) -> [Text; 2] {
-  var gaps_wrong = "", characters_wrong = "", at = change.start, offset = 0
-  for step in change.edits {
-    Confusion { seen, meant, .. } = step.confusion
-    kept = change.seen[at - change.start..step.at - change.start]
-    offset += kept.size
-
-    is_in_gap = match gaps {
+  var gaps_wrong = "", characters_wrong = ""
+  change.each_part(part => {
+    Part { seen, meant, offset } = part
+    is_in_gap = not part.is_kept() and match gaps {
       :spaces => has_space(seen)
       :between_digits => not seen.is_empty() and is_between_digits(change.reading, offset)
     }
 
-    (first, second) = if is_in_gap { divide(seen, meant) } else { (copy meant, copy seen) }
-    gaps_wrong.add("{kept}{first}")
-    characters_wrong.add("{kept}{second}")
-    at = step.at + seen.size
-    offset += meant.size
-  }
+    if is_in_gap {
+      (first, second) = divide(seen, meant)
+      gaps_wrong.add(first)
+      characters_wrong.add(second)
+    } else {
+      gaps_wrong.add(meant)
+      characters_wrong.add(seen)
+    }
+  })
 
-  rest = change.seen[at - change.start..]
-  [gaps_wrong + rest, characters_wrong + rest]
+  [gaps_wrong, characters_wrong]
 }
 
 // Returns what each half has for a confusion at a gap. One confusion can hold both kinds of
 // mistake, so the halves of "O " for "0" are "0 " and "O".
 fn divide(seen: Str, meant: Str) -> (Text, Text) {
-  if not "{seen}{meant}".chars.any(c => is_word_char(c)) { return (seen, meant) }
+  if not has_word_char(seen) and not has_word_char(meant) { return (seen, meant) }
   if has_space(meant) { return (meant, seen) }
 
   var spaced = "", misread = "", rest = meant
@@ -56,8 +54,6 @@ fn divide(seen: Str, meant: Str) -> (Text, Text) {
 
   (spaced + rest, misread)
 }
-
-pub fn has_space(text: Str) -> Bool { text.chars.any(c => c.is_space()) }
 
 // Whether the nearest letter or digit on each side of `offset` is a digit.
 fn is_between_digits(text: Str, offset: Int) -> Bool {

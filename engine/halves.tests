@@ -1,4 +1,5 @@
 import ./changes { Edit }
+import ./confusions { Confusion }
 
 // Each part is what was seen and what was meant, and those that differ are the change's edits.
 fn halves(parts: [(Str, Str)], gaps: Gaps) -> [Text; 2] {

@@ -5,13 +5,14 @@
 // The same goes for $15.OO and a stray point.
 
 import unicode
-import ./changes { Change, Edit }
+import ./changes { Change, Edit, Part }
+import ./characters {
+  count_spaces, count_where, has_space, has_word_char, is_digits, is_sign, is_word_char,
+}
 import ./confusions { Confusion }
-import ./halves { has_space }
-import ./pieces { Piece, find_pieces, is_digits, is_inside_piece, is_word_char }
+import ./pieces { find_pieces, is_inside_piece }
 import ./search { Candidate, Search }
-import ./signs { count_signs, is_sign, pairs_of }
-import ./stretches { Stretch }
+import ./signs { pairs_of }
 import ./wholes { Judge, breadth }
 
 // The gaps that a trial leaves open. Where only the spaces are, a stray sign is read right as any
@@ -163,24 +164,22 @@ data Stray { start: Int, end: Int, seen: Text, is_sign: Bool = false }
 
 // A sign is a gap only inside a figure.
 fn strays_in(change: Change, open: Open) -> List<Stray> {
-  var strays = List<Stray>(), shift = -change.start
-  for step in change.edits {
-    offset = step.at + shift
-    with_signs = if open == :spaces { [] } else { stray_signs(step.confusion, offset) }
+  var strays = List<Stray>()
+  change.each_part(part => {
+    if part.is_kept() { return }
+    with_signs = if open == :spaces { [] } else { stray_signs(part) }
     is_gap = with_signs.any(stray => stray.is_sign and stray.is_in_figure(change.reading))
-    strays.append(if is_gap { with_signs } else { stray_spaces(step.confusion, offset) })
-    shift += step.confusion.meant.size - step.confusion.seen.size
-  }
+    strays.append(if is_gap { with_signs } else { stray_spaces(part) })
+  })
 
   strays
 }
 
-// The confusion's `meant` is at `offset` in the reading.
-fn stray_spaces(confusion: Confusion, offset: Int) -> List<Stray> {
-  Confusion { seen, meant, .. } = confusion
+fn stray_spaces(part: Part) -> List<Stray> {
+  Part { seen, meant, offset } = part
   if not has_space(seen) { return [] }
 
-  is_bare = seen.chars.all(c => c.is_space()) or not "{seen}{meant}".chars.any(c => is_word_char(c))
+  is_bare = seen.chars.all(c => c.is_space()) or not (has_word_char(seen) or has_word_char(meant))
   if is_bare and not has_space(meant) {
     return [Stray { start: offset, end: offset + meant.size, seen }]
   }
@@ -203,15 +202,15 @@ fn stray_spaces(confusion: Confusion, offset: Int) -> List<Stray> {
 }
 
 // Returns the signs that the confusion drops, in order with the spaces that it drops beside them.
-fn stray_signs(confusion: Confusion, offset: Int) -> List<Stray> {
-  Confusion { seen, meant, .. } = confusion
-  if not seen.chars.any(is_sign) or count_signs(seen) <= count_signs(meant) { return [] }
-  if not "{seen}{meant}".chars.any(is_word_char) {
+fn stray_signs(part: Part) -> List<Stray> {
+  Part { seen, meant, offset } = part
+  if count_where(seen, is_sign) <= count_where(meant, is_sign) { return [] }
+  if not has_word_char(seen) and not has_word_char(meant) {
     return [Stray { start: offset, end: offset + meant.size, seen, is_sign: true }]
   }
 
   // Signs can be the parts of one character, as in () for 0, but a point or a comma isn't taken so.
-  are_parts = meant.char_list().count(is_word_char) > seen.char_list().count(is_word_char)
+  are_parts = count_where(meant, is_word_char) > count_where(seen, is_word_char)
 
   var strays = List<Stray>(), at = offset
   for pair in pairs_of(seen, meant) {
@@ -226,8 +225,6 @@ fn stray_signs(confusion: Confusion, offset: Int) -> List<Stray> {
   strays
 }
 
-fn count_spaces(text: Str) -> Int { text.char_list().count(c => c.is_space()) }
-
 // Whether it stood between two digits that now have nothing but digits, points or commas between.
 fn Stray.is_in_figure(self, reading: Str) -> Bool {
   var before = reading[..@start].trim_end_chars(points)
@@ -241,7 +238,8 @@ const points = ascii_set(".,")
 
 // Returns each offset in the confusion's `meant` at which it closes a space.
 pub fn closed_spaces(confusion: Confusion) -> List<Int> {
-  stray_spaces(confusion, 0).map(stray => stray.start)
+  stray_spaces(Part { seen: confusion.seen, meant: confusion.meant, offset: 0 })
+    .map(stray => stray.start)
 }
 
 // For a reading that isn't finished: whether it ends in a digit, points and commas aside, and if so

@@ -6,10 +6,11 @@
 
 import unicode
 import ./changes { Change }
+import ./characters { is_digits, is_sign, is_word_char }
 import ./confusions { Confusion, Table }
 import ./lexicon { Lexicon }
-import ./pieces { Piece, find_pieces, is_code, is_digits, is_word_char }
-import ./signs { Pair, is_sign, pairs_in }
+import ./pieces { Piece, find_pieces, is_code }
+import ./signs { Pair, pairs_in }
 
 // The sets have the offsets at which a change begins with a digit, and those at which one ends so.
 pub type Joints {

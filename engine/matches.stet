@@ -1,10 +1,11 @@
 // Finds where a text matches the caller's patterns, whatever words are listed.
 
 import unicode
+import ./characters { is_word_char }
 import ./dates
 import ./lexicon { Lexicon, Pattern }
 import ./mappings { Range }
-import ./pieces { is_word_char, is_word_edge }
+import ./pieces { is_word_edge }
 
 // None of these lexicons has words.
 pub type Patterns { pub readonly all: Lexicon, real_dates: Lexicon, date_forms: Lexicon }

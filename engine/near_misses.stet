@@ -1,6 +1,7 @@
 // Finds the dates and codes that a correction passed over, though the confusions could make them.
 
 import ./changes { Change }
+import ./characters { is_digits }
 import ./codes { Code, CodeSearch }
 import ./confusions { Table }
 import ./corrections { Correction }
@@ -9,7 +10,7 @@ import ./lexicon { Lexicon }
 import ./limits { Limits }
 import ./mappings { Mapping, Range }
 import ./matches { Matches }
-import ./pieces { Piece, is_digits }
+import ./pieces { Piece }
 import ./spans { Span }
 
 // `pieces` are the scan's, and `patterns` has no words.

@@ -2,6 +2,7 @@
 // punctuation lie between pieces, and at least one character always does.
 
 import unicode
+import ./characters { is_digits, is_word_char }
 import ./lemmas { chars_join, first_char, last_char }
 import ./lexicon { Lexicon }
 
@@ -89,13 +90,6 @@ fn find_loose_comma(scan: Str, number: Piece) -> Size? {
   (before, after) = scan[number.start..number.end].cut_last(',')
   group = try after
   if is_digits(group) and group.char_count() != 3 { number.start + before.size } else { none }
-}
-
-// Letters, digits and accents make up words.
-pub fn is_word_char(c: Char) -> Bool {
-  unicode.is_letter(c)
-    or unicode.is_digit(c)
-    or unicode.category(c) is :nonspacing_mark | :spacing_mark | :enclosing_mark
 }
 
 // Whether each character that begins in bytes `start..end` of the scan belongs in a word.
@@ -228,8 +222,6 @@ fn is_possessive(scan: Str, start: Size, end: Size) -> Bool {
   var owner = before.strip_suffix("'") else before.strip_suffix("’") else return false
   scan[start..end] is "s" | "S" and owner.next_back() is some(c) and is_word_char(c)
 }
-
-pub fn is_digits(text: Str) -> Bool { text.chars.all(c => unicode.is_digit(c)) }
 
 // Dates count as codes here, and plain numbers don't.
 pub fn is_code(text: Str, lexicon: Lexicon) -> Bool {

@@ -1,10 +1,11 @@
 // Drops the candidates that aren't believable, because they run two figures together or cut one.
 
 import ./changes { Change }
+import ./characters { is_digits }
 import ./halves { edits_a_gap }
 import ./joins { Open, Rivals, read_right }
 import ./limits { Allowance, ReadingCount }
-import ./pieces { is_code, is_digits }
+import ./pieces { is_code }
 import ./search { Candidate }
 import ./signs { Pair }
 import ./stretches { Stretch }

@@ -1,12 +1,7 @@
-// Says what a confusion does to the signs in it. A sign is any character that's neither a space nor
-// a part of a word.
+// Says what a confusion does to the signs in it.
 
 import ./changes { Change }
-import ./pieces { is_word_char }
-
-pub fn is_sign(c: Char) -> Bool { not c.is_space() and not is_word_char(c) }
-
-pub fn count_signs(text: Str) -> Int { text.char_list().count(is_sign) }
+import ./characters { count_where, is_sign }
 
 // A character of the scan, and what it's read as. One side is none if it's dropped or put in.
 pub data Pair { seen: Char?, meant: Char? }
@@ -26,15 +21,9 @@ pub fn pairs_of(seen: Str, meant: Str) -> List<Pair> {
 
 // Lines up all that the change saw with what its edits make of that.
 pub fn pairs_in(change: Change) -> List<Pair> {
-  var pairs = List<Pair>(), at = 0
-  for step in change.edits {
-    kept = change.seen[at..step.at - change.start]
-    pairs.append(pairs_of(kept, kept))
-    pairs.append(pairs_of(step.confusion.seen, step.confusion.meant))
-    at = step.end() - change.start
-  }
-
-  pairs + pairs_of(change.seen[at..], change.seen[at..])
+  var pairs = List<Pair>()
+  change.each_part(part => pairs.append(pairs_of(part.seen, part.meant)))
+  pairs
 }
 
 // Two characters that aren't alike are paired only if neither side has one to spare.
@@ -56,4 +45,4 @@ fn first_pair(from: Str, to: Str) -> Pair {
   Pair { seen, meant }
 }
 
-fn count_marks(text: Str) -> Int { text.char_list().count(c => not c.is_space()) }
+fn count_marks(text: Str) -> Int { count_where(text, c => not c.is_space()) }

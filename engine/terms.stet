@@ -1,8 +1,8 @@
 // Follows one term of a reading, which is a word or a pattern's match, as the search spells it out.
 
 import unicode
+import ./characters { is_sign }
 import ./lexicon { Lexicon, Spot }
-import ./pieces { is_word_char }
 
 // What a term has in it so far. An empty one counts as digits.
 type Makeup = digits | digits_from_letters | other
@@ -37,8 +37,7 @@ fn Sign.plus(self, c: Char, seen: Str, spot: Spot) -> Sign {
   if self == :moot or spot is :word(_) or unicode.is_letter(c) { return :moot }
   if seen.chars.any(printed => unicode.is_digit(printed)) { return :moot }
 
-  is_sign = not is_word_char(c) and not c.is_space()
-  if is_sign and seen.chars.any(printed => printed == c) { :printed } else { self }
+  if is_sign(c) and seen.chars.any(printed => printed == c) { :printed } else { self }
 }
 
 // The empty term that comes after this one and a space.

@@ -5,8 +5,9 @@
 // be mended. The search itself is asked about those halves, so that its rules aren't repeated here.
 
 import ./changes { Change, apply }
+import ./characters { has_space }
 import ./confusions { Table }
-import ./halves { Gaps, edits_a_gap, halves_of, has_space }
+import ./halves { Gaps, edits_a_gap, halves_of }
 import ./joints { Joints }
 import ./lexicon { Lexicon }
 import ./limits { Allowance, ReadingCount }
@@ -180,9 +181,7 @@ fn halvings_of(change: Change, codes: [Candidate]) -> List<[Text; 2]?> {
 // as cheaply. That code is complete without the rest. Where only spaces are gaps, the | of
 // 31/0 1|2O24 isn't one.
 fn overruns(change: Change, shorter: Change, gaps: Gaps) -> Bool {
-  closing = change.edits.first_where(step => {
-    step.at <= shorter.end < step.at + step.confusion.seen.size
-  }) else return false
+  closing = change.edits.first_where(step => step.at <= shorter.end < step.end()) else return false
 
   (gaps == :between_digits or has_space(closing.confusion.seen))
     and shorter.cost
