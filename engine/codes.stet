@@ -12,8 +12,8 @@ import ./joins { Figure, closed_spaces }
 import ./joints { Gap }
 import ./lexicon { Lexicon, Spot }
 import ./limits { Limits }
+import ./lineups { pairs_by_likeness }
 import ./mappings { Range }
-import ./signs { pairs_of }
 import ./spans { Kinds, Span }
 import ./terms { Term }
 import ./texts { Texts }
@@ -163,7 +163,7 @@ fn CodeSearch.follow(edit self, label: Label, seen: Str, text: Str, closed: [Int
   var state = label.state
   state.figure = state.figure.plus(text, closed) else return
   if not @joints.is_empty() {
-    state.gap = state.gap.plus(pairs_of(seen, text), @joints) else return
+    state.gap = state.gap.plus(pairs_by_likeness(seen, text), @joints) else return
   }
 
   state.at += seen.size

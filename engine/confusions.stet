@@ -1,7 +1,7 @@
 // The caller's confusions, checked and indexed for the search.
 
 import ./digits { DigitEffect, is_digit_swap }
-import ./marks { LostDigit, lost_digits }
+import ./lineups { LostDigit, lost_digits }
 import ./rules
 
 // Nothing is free, so that the text as it stands is always its own cheapest reading. The upper

@@ -3,6 +3,7 @@
 import unicode
 import ./changes { Change, Part }
 import ./characters { has_space, has_word_char, is_word_char }
+import ./lineups { pairs_in_order }
 
 // Which mistakes count as being in the gaps: every stray space, or the spaces and misread signs
 // that stand between two digits, as in 31|O1/20 24. The rest go with the misread characters.
@@ -42,17 +43,16 @@ fn divide(seen: Str, meant: Str) -> (Text, Text) {
   if not has_word_char(seen) and not has_word_char(meant) { return (seen, meant) }
   if has_space(meant) { return (meant, seen) }
 
-  var spaced = "", misread = "", rest = meant
-  for c in seen.chars {
-    if c.is_space() {
-      spaced.push_char(c)
-    } else {
-      misread.push_char(c)
-      if rest.next_char() is some(mended) { spaced.push_char(mended) }
+  var spaced = "", misread = ""
+  for pair in pairs_in_order(seen, meant) {
+    if pair.seen is some(c) {
+      if c.is_space() { spaced.push_char(c) } else { misread.push_char(c) }
     }
+
+    if pair.meant is some(c) { spaced.push_char(c) }
   }
 
-  (spaced + rest, misread)
+  (spaced, misread)
 }
 
 // Whether the nearest letter or digit on each side of `offset` is a digit.

@@ -10,9 +10,9 @@ import ./characters {
   count_spaces, count_where, has_space, has_word_char, is_digits, is_sign, is_word_char,
 }
 import ./confusions { Confusion }
+import ./lineups { Pair, pairs_by_likeness, pairs_in_order }
 import ./pieces { find_pieces, is_inside_piece }
 import ./search { Candidate, Search }
-import ./signs { pairs_of }
 import ./wholes { Judge, breadth }
 
 // The gaps that a trial leaves open. Where only the spaces are, a stray sign is read right as any
@@ -189,16 +189,7 @@ fn stray_spaces(part: Part) -> List<Stray> {
     return []
   }
 
-  var strays = List<Stray>(), at = 0
-  for c in seen.chars {
-    if meant.bytes.decode_char(at) is some((next, size)) and next.is_space() == c.is_space() {
-      at += size
-    } else if c.is_space() {
-      strays.push(Stray { start: offset + at, end: offset + at, seen: "{c}" })
-    }
-  }
-
-  strays
+  strays_among(pairs_in_order(seen, meant), offset, c => c.is_space())
 }
 
 // Returns the signs that the confusion drops, in order with the spaces that it drops beside them.
@@ -212,12 +203,17 @@ fn stray_signs(part: Part) -> List<Stray> {
   // Signs can be the parts of one character, as in () for 0, but a point or a comma isn't taken so.
   are_parts = count_where(meant, is_word_char) > count_where(seen, is_word_char)
 
+  strays_among(pairs_by_likeness(seen, meant), offset, c => {
+    c.is_space() or c is '.' | ',' or (is_sign(c) and not are_parts)
+  })
+}
+
+fn strays_among(pairs: [Pair], offset: Int, is_stray: fn(Char) -> Bool) -> List<Stray> {
   var strays = List<Stray>(), at = offset
-  for pair in pairs_of(seen, meant) {
+  for pair in pairs {
     if pair.meant is some(c) {
       at += c.utf8_size()
-    } else if pair.seen is some(c) and not is_word_char(c) {
-      if are_parts and is_sign(c) and c is not '.' | ',' { continue }
+    } else if pair.seen is some(c) and is_stray(c) {
       strays.push(Stray { start: at, end: at, seen: "{c}", is_sign: is_sign(c) })
     }
   }

@@ -9,8 +9,8 @@ import ./changes { Change }
 import ./characters { is_digits, is_sign, is_word_char }
 import ./confusions { Confusion, Table }
 import ./lexicon { Lexicon }
+import ./lineups { Pair, pairs_by_likeness }
 import ./pieces { Piece, find_pieces, is_code }
-import ./signs { Pair, pairs_in }
 
 // The sets have the offsets at which a change begins with a digit, and those at which one ends so.
 pub type Joints {
@@ -107,6 +107,13 @@ fn pairs_within(change: Change, term: Piece) -> List<Pair> {
   }
 
   within
+}
+
+// Lines up all that the change saw with what its edits make of that.
+fn pairs_in(change: Change) -> List<Pair> {
+  var pairs = List<Pair>()
+  change.each_part(part => pairs.append(pairs_by_likeness(part.seen, part.meant)))
+  pairs
 }
 
 // What a reading has done since its last digit, as long as it has kept no character and read no

@@ -5,9 +5,9 @@ import ./characters { is_digits }
 import ./halves { edits_a_gap }
 import ./joins { Open, Rivals, read_right }
 import ./limits { Allowance, ReadingCount }
+import ./lineups { Pair }
 import ./pieces { is_code }
 import ./search { Candidate }
-import ./signs { Pair }
 import ./stretches { Stretch }
 import ./wholes { Judge }
 

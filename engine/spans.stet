@@ -2,7 +2,7 @@
 
 import unicode
 import ./confusions { Confusion }
-import ./marks { LostDigit }
+import ./lineups { LostDigit }
 import ./pieces { Piece }
 import ./terms { Term }
 
