@@ -1,5 +1,6 @@
 // A change to a scan, with the confusions that it's made of.
 
+import ./characters { has_word_char }
 import ./confusions { Confusion }
 
 // One use of a confusion, whose `seen` text begins at byte `at` of the scan.
@@ -29,6 +30,8 @@ pub fn Change.of(scan: Str, start: Size, end: Size, take edits: List<Edit>) -> C
 pub data Part { seen: Str, meant: Str, offset: Int = 0 }
 
 pub fn Part.is_kept(self) -> Bool { @seen == @meant }
+
+pub fn Part.has_word_char(self) -> Bool { has_word_char(@seen) or has_word_char(@meant) }
 
 // Calls `visit` with each part of the change, in order.
 internal fn Change.each_part(self, visit: fn(Part)) {

@@ -4,12 +4,14 @@
 // It walks as the module search does, but reads just one term, never puts in a lost digit or closes
 // a space in a figure, and breaks ties by byte order, as the suggestions do.
 
-import ./confusions { Entry, Table }
+import unicode
+import ./changes { Part }
+import ./confusions { Confusion, Entry, Table }
 import ./corrections { Reading }
+import ./cut_figures { SinceDigit }
 import ./dead_ends { DeadEnds }
 import ./digits { DigitEffect }
-import ./joins { Figure, closed_spaces }
-import ./joints { Gap }
+import ./gaps { Gap, dropped_spaces, points }
 import ./lexicon { Lexicon, Spot }
 import ./limits { Limits }
 import ./lineups { pairs_by_likeness }
@@ -30,7 +32,7 @@ data State {
   effect: DigitEffect = DigitEffect {},
   kinds: Kinds = Kinds {},
   figure: Figure = :outside,
-  gap: Gap = Gap {},
+  since_digit: SinceDigit = SinceDigit {},
 }
 
 // A partial reading. `text` is its node in `CodeSearch.texts`.
@@ -143,12 +145,13 @@ fn CodeSearch.use_confusion(edit self, span: Span, label: Label, entry: Entry) {
 
   reach = span.reach_for(label.state.at, confusion) else return
   next.state.must_reach = max(label.state.must_reach, reach)
-  @follow(next, confusion.seen, confusion.meant, closed_spaces(confusion))
+  Confusion { seen, meant, .. } = confusion
+  @follow(next, seen, meant, dropped_spaces(Part { seen, meant }))
 }
 
-// Reads `seen` as `text`, in which a space was closed at each offset of `closed`, and queues the
-// label wherever that leads.
-fn CodeSearch.follow(edit self, label: Label, seen: Str, text: Str, closed: [Int]) {
+// Reads `seen` as `text`, in which these spaces were closed, and queues the label wherever that
+// leads.
+fn CodeSearch.follow(edit self, label: Label, seen: Str, text: Str, closed: [Gap]) {
   var terms: List<Term> = [label.state.term]
   for c in text.chars {
     terms = terms.flat_map(term => {
@@ -163,7 +166,7 @@ fn CodeSearch.follow(edit self, label: Label, seen: Str, text: Str, closed: [Int
   var state = label.state
   state.figure = state.figure.plus(text, closed) else return
   if not @joints.is_empty() {
-    state.gap = state.gap.plus(pairs_by_likeness(seen, text), @joints) else return
+    state.since_digit = state.since_digit.plus(pairs_by_likeness(seen, text), @joints) else return
   }
 
   state.at += seen.size
@@ -177,4 +180,25 @@ fn CodeSearch.follow(edit self, label: Label, seen: Str, text: Str, closed: [Int
 
 fn CodeSearch.enqueue(edit self, label: Label) {
   @queue.push(label, (a, b) => comes_first(a, b, @texts))
+}
+
+// For a reading that isn't finished: whether it ends in a digit, points and commas aside, and if so
+// whether a space has been closed since.
+type Figure = outside | inside | after_space
+
+// Returns the figure after `text`, in which these spaces were closed, or none if that joins two
+// digits.
+fn Figure.plus(self, text: Str, closed: [Gap]) -> Figure? {
+  var now = self
+  for (offset, c) in unicode.char_indices(text) {
+    if now == :inside and closed.any(gap => gap.start == offset) { now = :after_space }
+    if unicode.is_digit(c) {
+      if now == :after_space { return none }
+      now = :inside
+    } else if not points.has(text[offset]) {
+      now = :outside
+    }
+  }
+
+  if now == :inside and closed.any(gap => gap.start == text.size) { :after_space } else { now }
 }

@@ -2,7 +2,7 @@
 
 import ./changes { Change, apply }
 import ./confusions { Table }
-import ./joints { Joints }
+import ./cut_figures { Joints }
 import ./lexicon { Lexicon }
 import ./limits { Allowance, Limits }
 import ./matches { Patterns }

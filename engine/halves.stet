@@ -2,12 +2,12 @@
 
 import unicode
 import ./changes { Change, Part }
-import ./characters { has_space, has_word_char, is_word_char }
+import ./characters { has_space, is_word_char }
 import ./lineups { pairs_in_order }
 
-// Which mistakes count as being in the gaps: every stray space, or the spaces and misread signs
-// that stand between two digits, as in 31|O1/20 24. The rest go with the misread characters.
-pub type Gaps = spaces | between_digits
+// Which mistakes go in the first half, with the gaps: every stray space, or the spaces and misread
+// signs that stand between two digits, as in 31|O1/20 24. The rest go with the misread characters.
+pub type Halving = spaces | between_digits
 
 // A change that edits only letters and digits has no halves but itself.
 pub fn edits_a_gap(change: Change) -> Bool {
@@ -15,17 +15,17 @@ pub fn edits_a_gap(change: Change) -> Bool {
 }
 
 // Returns the change's text with only its gaps wrong, and with only its characters wrong.
-pub fn halves_of(change: Change, gaps: Gaps) -> [Text; 2] {
+pub fn halves_of(change: Change, halving: Halving) -> [Text; 2] {
   var gaps_wrong = "", characters_wrong = ""
   change.each_part(part => {
     Part { seen, meant, offset } = part
-    is_in_gap = not part.is_kept() and match gaps {
+    is_in_gap = not part.is_kept() and match halving {
       :spaces => has_space(seen)
       :between_digits => not seen.is_empty() and is_between_digits(change.reading, offset)
     }
 
     if is_in_gap {
-      (first, second) = divide(seen, meant)
+      (first, second) = divide(part)
       gaps_wrong.add(first)
       characters_wrong.add(second)
     } else {
@@ -39,8 +39,9 @@ pub fn halves_of(change: Change, gaps: Gaps) -> [Text; 2] {
 
 // Returns what each half has for a confusion at a gap. One confusion can hold both kinds of
 // mistake, so the halves of "O " for "0" are "0 " and "O".
-fn divide(seen: Str, meant: Str) -> (Text, Text) {
-  if not has_word_char(seen) and not has_word_char(meant) { return (seen, meant) }
+fn divide(part: Part) -> (Text, Text) {
+  Part { seen, meant, .. } = part
+  if not part.has_word_char() { return (seen, meant) }
   if has_space(meant) { return (meant, seen) }
 
   var spaced = "", misread = ""

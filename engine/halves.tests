@@ -2,7 +2,7 @@ import ./changes { Edit }
 import ./confusions { Confusion }
 
 // Each part is what was seen and what was meant, and those that differ are the change's edits.
-fn halves(parts: [(Str, Str)], gaps: Gaps) -> [Text; 2] {
+fn halves(parts: [(Str, Str)], halving: Halving) -> [Text; 2] {
   var scan = "", edits = List<Edit>()
   for (seen, meant) in parts {
     if seen != meant {
@@ -14,7 +14,7 @@ fn halves(parts: [(Str, Str)], gaps: Gaps) -> [Text; 2] {
 
   reading = parts.map(part => part.1).join("")
   change = Change { start: 0, end: scan.size, seen: scan, reading, cost: edits.size, edits }
-  halves_of(change, gaps)
+  halves_of(change, halving)
 }
 
 test "a gap is any stray space, or any space or sign between digits" {
@@ -33,8 +33,8 @@ test "a gap is any stray space, or any space or sign between digits" {
 }
 
 test "a confusion with both kinds of mistake is divided" {
-  gaps = each(Gaps.all)
-  expect halves([("2", "2"), ("O ", "0"), ("24", "24")], gaps) == ["20 24", "2O24"]
-  expect halves([("2", "2"), ("l O", "10"), ("4", "4")], gaps) == ["21 04", "2lO4"]
-  expect halves([("2", "2"), ("l ", "1 "), ("4", "4")], gaps) == ["21 4", "2l 4"]
+  halving = each(Halving.all)
+  expect halves([("2", "2"), ("O ", "0"), ("24", "24")], halving) == ["20 24", "2O24"]
+  expect halves([("2", "2"), ("l O", "10"), ("4", "4")], halving) == ["21 04", "2lO4"]
+  expect halves([("2", "2"), ("l ", "1 "), ("4", "4")], halving) == ["21 4", "2l 4"]
 }

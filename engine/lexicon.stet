@@ -7,9 +7,9 @@ import ./lemmas { chars_join, first_char }
 import ./shapes { Shapes }
 import ./trie { Trie }
 
-// How far into a term the characters so far have led. A gap is a node of a shape that was reached
-// by a space.
-pub type Spot = start | word(Size) | shape(Size) | gap(Size)
+// How far into a term the characters so far have led. `after_space` has a node of a shape that was
+// reached by a space.
+pub type Spot = start | word(Size) | shape(Size) | after_space(Size)
 
 // A date's format, such as DD/MM/YYYY, or a code's shape, such as INV-#####.
 pub type Pattern = date(Text) | code(Text)
@@ -107,7 +107,7 @@ pub fn Lexicon.step(self, spot: Spot, c: Char, edit next: List<Spot>) {
   (word, shape): (Size?, Size?) = match spot {
     :start => (trie.root, shapes.start)
     :word(node) => (node, none)
-    :shape(node) | :gap(node) => (none, node)
+    :shape(node) | :after_space(node) => (none, node)
   }
 
   if word is some(node) and @words.child(node, c) is some(child) { next.push_unique(:word(child)) }
@@ -117,13 +117,13 @@ pub fn Lexicon.step(self, spot: Spot, c: Char, edit next: List<Spot>) {
   if not c.is_space() {
     @shapes.each_next(node, c, found => next.push_unique(:shape(found)))
   } else if node != shapes.start {
-    @shapes.each_next(node, c, found => next.push_unique(:gap(found)))
+    @shapes.each_next(node, c, found => next.push_unique(:after_space(found)))
   }
 }
 
 pub fn Lexicon.ends_term(self, spot: Spot) -> Bool {
   match spot {
-    :start | :gap(_) => false
+    :start | :after_space(_) => false
     :word(node) => @ends_word[node]
     :shape(node) => @shapes.is_end(node)
   }
@@ -146,7 +146,7 @@ spec fn word_node(spot: Spot) -> Size? {
   match spot {
     :start => trie.root
     :word(node) => node
-    :shape(_) | :gap(_) => none
+    :shape(_) | :after_space(_) => none
   }
 }
 

@@ -5,7 +5,7 @@ import ./characters { is_digits }
 import ./codes { Code, CodeSearch }
 import ./confusions { Table }
 import ./corrections { Correction }
-import ./joints { Joints }
+import ./cut_figures { Joints }
 import ./lexicon { Lexicon }
 import ./limits { Limits }
 import ./mappings { Mapping, Range }

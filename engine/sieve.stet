@@ -2,10 +2,11 @@
 
 import ./changes { Change }
 import ./characters { is_digits }
+import ./gaps { GapKind, gaps_in, reopened }
 import ./halves { edits_a_gap }
-import ./joins { Open, Rivals, read_right }
 import ./limits { Allowance, ReadingCount }
 import ./lineups { Pair }
+import ./merged_figures { GapTrials }
 import ./pieces { is_code }
 import ./search { Candidate }
 import ./stretches { Stretch }
@@ -28,7 +29,7 @@ pub fn drop_unbelievable(
   var sieve = Sieve {
     judge,
     margin,
-    rivals: Open.all.map(open => Rivals.new(judge, open, stretch.candidates)),
+    trials: GapKind.all.map(kind => GapTrials.new(judge, kind, stretch.candidates)),
   }
 
   var kept = List<Candidate>()
@@ -58,7 +59,7 @@ fn count_ending_at(candidates: [Candidate], end: Size) -> Int {
   candidates.count(each => each.change.end == end and not is_digits(each.change.reading))
 }
 
-data Sieve { judge: Judge, margin: Allowance, rivals: List<Rivals> }
+data Sieve { judge: Judge, margin: Allowance, trials: List<GapTrials> }
 
 // Returns the believable candidates and the refused ones. They all have the same start, and come
 // cheapest first.
@@ -87,8 +88,8 @@ fn Sieve.sift(edit self, candidates: [Candidate]) -> (List<Candidate>, List<Cand
 
 fn Sieve.is_believable(edit self, change: Change) -> Bool {
   if @judge.joints.are_cut_by(change, @judge.lexicon) { return false }
-  for edit rivals in @rivals {
-    if not rivals.may_close_gaps(change) { return false }
+  for edit trials in @trials {
+    if not trials.may_close_gaps(change) { return false }
   }
 
   true
@@ -96,5 +97,6 @@ fn Sieve.is_believable(edit self, change: Change) -> Bool {
 
 // All that `is_believable` needs to know of a change's edits.
 fn outline(change: Change, judge: Judge) -> (List<Pair>, List<Text>) {
-  (judge.joints.outline(change), Open.all.map(open => read_right(change, open)))
+  read_right = GapKind.all.map(kind => reopened(change.reading, gaps_in(change, kind)))
+  (judge.joints.outline(change), read_right)
 }

@@ -7,8 +7,8 @@
 import ./changes { Change, apply }
 import ./characters { has_space }
 import ./confusions { Table }
-import ./halves { Gaps, edits_a_gap, halves_of }
-import ./joints { Joints }
+import ./cut_figures { Joints }
+import ./halves { Halving, edits_a_gap, halves_of }
 import ./lexicon { Lexicon }
 import ./limits { Allowance, ReadingCount }
 import ./matches { Patterns }
@@ -161,29 +161,29 @@ fn Judge.is_whole_repair(self, code: Candidate, codes: [Candidate]) -> Bool {
 // Whether these edits undo two kinds of mistake, and the code would be mended with either alone.
 // allow(may-not-terminate): it's called again only for a half, which has one halving fewer.
 fn Judge.mends_whole(self, code: Change, codes: [Candidate]) -> Bool {
-  for halving in halvings_of(code, codes) {
-    halves = halving else continue
+  for halved in halvings_of(code, codes) {
+    halves = halved else continue
     if not halves.has(code.seen) and halves.all(half => @would_mend(half, code)) { return true }
   }
 
   false
 }
 
-// Returns the halves for each kind of gap, or none where a shorter code is complete before one.
+// Returns the halves by each halving, or none where a shorter code is complete before a gap.
 fn halvings_of(change: Change, codes: [Candidate]) -> List<[Text; 2]?> {
-  Gaps.all.map(gaps => {
-    is_too_long = codes.any(shorter => overruns(change, shorter.change, gaps))
-    if is_too_long { none } else { halves_of(change, gaps) }
+  Halving.all.map(halving => {
+    is_too_long = codes.any(shorter => overruns(change, shorter.change, halving))
+    if is_too_long { none } else { halves_of(change, halving) }
   })
 }
 
 // Whether the change closes the gap after a shorter code, which reads the text up to there at least
 // as cheaply. That code is complete without the rest. Where only spaces are gaps, the | of
 // 31/0 1|2O24 isn't one.
-fn overruns(change: Change, shorter: Change, gaps: Gaps) -> Bool {
+fn overruns(change: Change, shorter: Change, halving: Halving) -> Bool {
   closing = change.edits.first_where(step => step.at <= shorter.end < step.end()) else return false
 
-  (gaps == :between_digits or has_space(closing.confusion.seen))
+  (halving == :between_digits or has_space(closing.confusion.seen))
     and shorter.cost
       <= change.edits.filter(step => step.at < shorter.end).sum(step => step.confusion.cost)
 }

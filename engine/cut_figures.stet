@@ -1,5 +1,5 @@
 // Keeps a sign inside a figure from being changed to make a date or a code of only a part of it, as
-// $12.34 is of $12,34,567.00.
+// $12.34 is of $12,34,567.00 (rule 19).
 //
 // A joint is a sign that joins a reading to a further digit. No point, comma or hyphen between two
 // of the reading's digits may be changed from a joint's sign, or into it.
@@ -89,7 +89,7 @@ pub fn Joints.are_cut_by(self, change: Change, lexicon: Lexicon) -> Bool {
   ends.any(((term, joint)) => {
     joint is some(sign)
       and is_code(change.reading[term.start..term.end], lexicon)
-      and Gap {}.plus(pairs_within(change, term), [sign]) is none
+      and SinceDigit {}.plus(pairs_within(change, term), [sign]) is none
   })
 }
 
@@ -119,26 +119,30 @@ fn pairs_in(change: Change) -> List<Pair> {
 // What a reading has done since its last digit, as long as it has kept no character and read no
 // letter: whether it changed a point, a comma or a hyphen, and whether it lost or gained a joint's
 // sign.
-pub data Gap { follows_digit: Bool = false, is_changed: Bool = false, has_joint: Bool = false }
+pub data SinceDigit {
+  follows_digit: Bool = false,
+  is_changed: Bool = false,
+  has_joint: Bool = false,
+}
 
-// Returns the gap after these pairs, or none if they break the rule.
-pub fn Gap.plus(self, pairs: [Pair], joints: [Char]) -> Gap? {
-  var gap = self
+// Returns what it has done after these pairs, or none if they break the rule.
+pub fn SinceDigit.plus(self, pairs: [Pair], joints: [Char]) -> SinceDigit? {
+  var now = self
   for Pair { seen, meant } in pairs {
     has_digit = is_digit(seen) or is_digit(meant)
-    if has_digit and gap.is_changed and gap.has_joint { return none }
+    if has_digit and now.is_changed and now.has_joint { return none }
 
-    if gap.follows_digit and is_separator(seen) and seen != meant {
-      gap.is_changed = true
-      if joints.any(joint => seen == joint or meant == joint) { gap.has_joint = true }
+    if now.follows_digit and is_separator(seen) and seen != meant {
+      now.is_changed = true
+      if joints.any(joint => seen == joint or meant == joint) { now.has_joint = true }
     } else if has_digit or seen == meant or (meant is some(c) and is_word_char(c)) {
-      gap = Gap { follows_digit: has_digit }
-    } else if gap.follows_digit and joints.any(joint => meant == joint) {
-      gap.has_joint = true
+      now = SinceDigit { follows_digit: has_digit }
+    } else if now.follows_digit and joints.any(joint => meant == joint) {
+      now.has_joint = true
     }
   }
 
-  gap
+  now
 }
 
 fn is_separator(c: Char?) -> Bool { c is some('.' | ',' | '-') }
