@@ -9,7 +9,8 @@ pub module
 import unicode
 import ./engine/audit
 import ./engine/changes
-import ./engine/confusions { Table }
+import ./engine/confusions { ConfusionIndex }
+import ./engine/contexts { Context }
 import ./engine/corrections
 import ./engine/doubts { find_doubts }
 import ./engine/learning
@@ -53,7 +54,7 @@ pub type Fault = reviews.Fault
 pub type Corrector {
   lexicon: Lexicon,
   patterns: Patterns,
-  index: Table,
+  index: ConfusionIndex,
   listed: Set<Confusion>,
   limits: Limits,
 }
@@ -86,7 +87,7 @@ pub fn Corrector.new(
   Corrector {
     lexicon: Lexicon.new(words, patterns),
     patterns: Patterns.new(patterns),
-    index: Table.new(confusions),
+    index: ConfusionIndex.new(confusions),
     listed: Set.of(confusions),
     limits,
   }
@@ -123,7 +124,7 @@ pub fn Corrector.correct(self, scan: Str) -> Correction {
   }
 
   // Rule 5, and as much of rule 6 as follows from what the search found.
-  spec rankings = corrections.rank(scan, scanned, @lexicon, @patterns, @index, @limits)
+  spec rankings = corrections.rank(@context(scan, scanned), @limits.margin, @limits.max_readings)
 
   claim result.changes == corrections.winning_changes(rankings)
   claim corrections.reports_all(result.close_calls, rankings, @limits.margin)
@@ -137,10 +138,21 @@ pub fn Corrector.correct(self, scan: Str) -> Correction {
   claim every change in result.changes { audit.keeps_letters_out_of_numbers(change, @lexicon) }
 
   pieces = find_pieces(scan, @lexicon)
-  ranked = corrections.rank(scan, pieces, @lexicon, @patterns, @index, @limits)
+  ranked = corrections.rank(@context(scan, pieces), @limits.margin, @limits.max_readings)
   correction = corrections.decide(scan, ranked, @limits.margin)
   if not @follows_rules(scan, pieces, correction) { panic("the search broke one of its rules") }
   correction
+}
+
+fn Corrector.context(self, scan: Str, pieces: [Piece]) -> Context {
+  Context {
+    scan,
+    pieces,
+    lexicon: @lexicon,
+    patterns: @patterns,
+    index: @index,
+    max_cost: @limits.max_cost,
+  }
 }
 
 fn Corrector.follows_rules(self, scan: Str, pieces: [Piece], correction: Correction) -> Bool {
@@ -176,7 +188,7 @@ pub fn Corrector.review(self, scan: Str) -> Review {
 
   correction = @correct(scan)
   pieces = find_pieces(scan, @lexicon)
-  near_misses = find_near_misses(scan, pieces, correction, @patterns.all, @index, @limits)
+  near_misses = find_near_misses(@context(scan, pieces), correction, @limits.max_readings)
   doubts = find_doubts(scan, correction, near_misses, @lexicon, @patterns, @limits.max_readings)
   if not @lists_all(scan, correction, doubts) { panic("the list of doubts broke one of its rules") }
   Review { correction, doubts }

@@ -6,14 +6,15 @@
 
 import unicode
 import ./changes { Part }
-import ./confusions { Confusion, Entry, Table }
+import ./confusions { Confusion, Entry }
+import ./contexts { Context }
 import ./corrections { Reading }
 import ./cut_figures { SinceDigit }
 import ./dead_ends { DeadEnds }
 import ./digits { DigitEffect }
 import ./gaps { Gap, dropped_spaces, points }
-import ./lexicon { Lexicon, Spot }
-import ./limits { Limits }
+import ./lexicon { Spot }
+import ./limits { ReadingCount }
 import ./lineups { pairs_by_likeness }
 import ./mappings { Range }
 import ./spans { Kinds, Span }
@@ -38,12 +39,10 @@ data State {
 // A partial reading. `text` is its node in `CodeSearch.texts`.
 data Label { state: State, text: Size, cost: Int }
 
-// The inputs, and working space that's reused from one start to the next. The lexicon has no words.
+// The inputs, and working space that's reused from one start to the next.
 pub type CodeSearch {
-  scan: Str,
-  lexicon: read Lexicon,
-  listed: read Table,
-  limits: Limits,
+  context: Context,
+  max_readings: ReadingCount,
   joints: List<Char> = [],
   queue: Heap<Label> = Heap(),
   texts: Texts = Texts.new(),
@@ -51,8 +50,8 @@ pub type CodeSearch {
   dead_ends: DeadEnds<State> = DeadEnds.new(),
 }
 
-pub fn CodeSearch.new(scan: Str, lexicon: Lexicon, listed: Table, limits: Limits) -> CodeSearch {
-  CodeSearch { scan, lexicon, listed, limits }
+pub fn CodeSearch.new(context: Context, max_readings: ReadingCount) -> CodeSearch {
+  CodeSearch { context, max_readings }
 }
 
 // Returns readings that begin where the span does, and aren't the text as it stands. For each end
@@ -76,7 +75,7 @@ pub fn CodeSearch.codes_from(
 
     end = label.state.at
     if not @dead_ends.visit(label.state, end, label.cost) { continue }
-    if label.state.term.may_end(@lexicon) { @dead_ends.finish_term(end) }
+    if label.state.term.may_end(@context.patterns.all) { @dead_ends.finish_term(end) }
 
     if @may_end(span, label.state) and offered.add((end, label.text)) and label.cost > 0 {
       reading = Reading { text: @texts.spelling(label.text), cost: label.cost }
@@ -84,8 +83,8 @@ pub fn CodeSearch.codes_from(
     }
 
     @keep_character(label)
-    listed = @listed
-    listed.each_match(@scan[end..], id => @use_confusion(span, label, listed.entries[id]))
+    index = @context.index
+    index.each_match(@context.scan[end..], id => @use_confusion(span, label, index.entries[id]))
   }
 
   codes
@@ -109,14 +108,14 @@ fn CodeSearch.admit(edit self, label: Label) -> Bool {
 
   ahead =
     earlier.count(other => other.cost < label.cost or not @texts.is_prefix(other.text, label.text))
-  if ahead > @limits.max_readings { return false }
+  if ahead > @max_readings { return false }
   earlier.push(label)
   true
 }
 
 fn CodeSearch.may_end(self, span: Span, state: State) -> Bool {
   State { at, term, must_reach, kinds, .. } = state
-  if not term.may_end(@lexicon) or at < must_reach { return false }
+  if not term.may_end(@context.patterns.all) or at < must_reach { return false }
 
   covered = span.pieces_up_to(at, term) else return false
 
@@ -126,18 +125,18 @@ fn CodeSearch.may_end(self, span: Span, state: State) -> Bool {
   }
 
   not covered.is_empty()
-    and kinds.may_explain(Kinds {}.plus(@scan[span.start..at]), term.is_signed())
+    and kinds.may_explain(Kinds {}.plus(@context.scan[span.start..at]), term.is_signed())
 }
 
 fn CodeSearch.keep_character(edit self, label: Label) {
   at = label.state.at
-  (_, size) = @scan.bytes.decode_char(at) else return
-  @follow(label, @scan[at..at + size], @scan[at..at + size], [])
+  (_, size) = @context.scan.bytes.decode_char(at) else return
+  @follow(label, @context.scan[at..at + size], @context.scan[at..at + size], [])
 }
 
 fn CodeSearch.use_confusion(edit self, span: Span, label: Label, entry: Entry) {
   Entry { confusion, effect, lost } = entry
-  if confusion.cost > @limits.max_cost - label.cost or not lost.is_empty() { return }
+  if confusion.cost > @context.max_cost - label.cost or not lost.is_empty() { return }
 
   var next = Label { ..label, cost: label.cost + confusion.cost }
   next.state.effect = label.state.effect.plus(effect)
@@ -156,7 +155,7 @@ fn CodeSearch.follow(edit self, label: Label, seen: Str, text: Str, closed: [Gap
   for c in text.chars {
     terms = terms.flat_map(term => {
       var spots = List<Spot>()
-      @lexicon.step(term.spot, c, edit spots)
+      @context.patterns.all.step(term.spot, c, edit spots)
       spots.map(spot => term.plus(c, seen, spot))
     })
   }

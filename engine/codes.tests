@@ -1,4 +1,6 @@
-import ./confusions { Confusion }
+import ./confusions { Confusion, ConfusionIndex }
+import ./lexicon { Lexicon }
+import ./matches { Patterns }
 import ./pieces { find_pieces }
 
 const costs: List<(Str, Str, Int)> = [
@@ -17,10 +19,11 @@ const costs: List<(Str, Str, Int)> = [
 ]
 
 fn codes(shape: Str, scan: Str) -> Text {
-  pieces = find_pieces(scan, Lexicon.new(["so"], [:code(shape)]))
-  lexicon = Lexicon.new([], [:code(shape)])
-  listed = Table.new(costs.map(((seen, meant, cost)) => Confusion { seen, meant, cost }))
-  var search = CodeSearch.new(scan, lexicon, listed, Limits { max_cost: 4, margin: 0 })
+  lexicon = Lexicon.new(["so"], [:code(shape)])
+  patterns = Patterns.new([:code(shape)])
+  pieces = find_pieces(scan, lexicon)
+  index = ConfusionIndex.new(costs.map(((seen, meant, cost)) => Confusion { seen, meant, cost }))
+  var search = CodeSearch.new(Context { scan, pieces, lexicon, patterns, index, max_cost: 4 }, 5)
   var found = List<Text>()
   for start in 0..scan.size {
     span = Span.starting_at(scan, pieces, start) else continue

@@ -22,13 +22,13 @@ DigitSwap is Shown {
 
 pub data Entry { confusion: Confusion, effect: DigitEffect, lost: List<LostDigit> }
 
-pub type Table {
+pub type ConfusionIndex {
   pub readonly entries: List<Entry>,
   insertions: List<Size>,
   by_first_byte: List<List<Size>>,
 }
 
-pub fn Table.new(confusions: [Confusion]) -> Table fails DigitSwap {
+pub fn ConfusionIndex.new(confusions: [Confusion]) -> ConfusionIndex fails DigitSwap {
   claim fails == confusions.any(each => rules.is_digit_swap(each.seen, each.meant))
 
   for Confusion { seen, meant, .. } in confusions {
@@ -37,23 +37,28 @@ pub fn Table.new(confusions: [Confusion]) -> Table fails DigitSwap {
 
   // Where the search has room for only some of the readings that tie, it takes the first. So
   // they're sorted, or the caller's order would choose.
-  var table = Table { entries: [], insertions: [], by_first_byte: List.filled(256, List<Size>()) }
+  var index = ConfusionIndex {
+    entries: [],
+    insertions: [],
+    by_first_byte: List.filled(256, List<Size>()),
+  }
+
   for confusion in confusions.sorted_by(each => (each.meant[..], each.seen[..], each.cost)) {
     Confusion { seen, meant, .. } = confusion
     if seen == meant { continue }
 
-    id = table.entries.size
+    id = index.entries.size
     effect = DigitEffect.of(seen, meant)
-    table.entries.push(Entry { confusion, effect, lost: lost_digits(seen, meant) })
-    if seen.is_empty() { table.insertions.push(id) } else { table.by_first_byte[seen[0]].push(id) }
+    index.entries.push(Entry { confusion, effect, lost: lost_digits(seen, meant) })
+    if seen.is_empty() { index.insertions.push(id) } else { index.by_first_byte[seen[0]].push(id) }
   }
 
-  table
+  index
 }
 
 // Calls `visit` with the position in `entries` of each confusion that could explain how `rest`
 // begins.
-pub fn Table.each_match(self, rest: Str, visit: fn(Size)) {
+pub fn ConfusionIndex.each_match(self, rest: Str, visit: fn(Size)) {
   for id in @insertions { visit(id) }
   first = rest.get(0) else return
   for id in @by_first_byte[first] {

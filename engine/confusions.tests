@@ -1,7 +1,7 @@
 fn matches(pairs: [(Str, Str)], rest: Str) -> List<Text> {
-  listed = Table.new(pairs.map(((seen, meant)) => Confusion { seen, meant, cost: 1 }))
+  index = ConfusionIndex.new(pairs.map(((seen, meant)) => Confusion { seen, meant, cost: 1 }))
   var found = List<Text>()
-  listed.each_match(rest, id => found.push(listed.entries[id].confusion.meant))
+  index.each_match(rest, id => found.push(index.entries[id].confusion.meant))
   found
 }
 

@@ -1,12 +1,9 @@
 // Ranks and decides each stretch of a scan, and collects the changes and close calls.
 
 import ./changes { Change, apply }
-import ./confusions { Table }
+import ./contexts { Context }
 import ./cut_figures { Joints }
-import ./lexicon { Lexicon }
-import ./limits { Allowance, Limits }
-import ./matches { Patterns }
-import ./pieces { Piece }
+import ./limits { Allowance, ReadingCount }
 import ./search { Search }
 import ./stretches { Plan, Stretch }
 import ./wholes { Judge, breadth }
@@ -56,17 +53,10 @@ pub spec fn reports_all(calls: [CloseCall], rankings: [Ranking], margin: Int) ->
 }
 
 // Returns each stretch that has a believable reading, in the order of the scan.
-pub fn rank(
-  scan: Str,
-  pieces: [Piece],
-  lexicon: Lexicon,
-  patterns: Patterns,
-  listed: Table,
-  limits: Limits,
-) -> List<Ranking> {
-  var search = Search.new(scan, pieces, lexicon, listed, limits.max_cost, breadth)
-  var joints = Joints.new(scan, pieces, listed), found = List<Stretch>(), open: Stretch? = none
-  for start in 0..=scan.size {
+pub fn rank(context: Context, margin: Allowance, max_readings: ReadingCount) -> List<Ranking> {
+  var search = Search.new(context, breadth)
+  var joints = Joints.new(context), found = List<Stretch>(), open: Stretch? = none
+  for start in 0..=context.scan.size {
     stretches.gather(edit open, search.candidates_from(start))
     if open?.end == start and open.take() is some(stretch) {
       for candidate in stretch.candidates { joints.add_mended(candidate.change) }
@@ -75,11 +65,11 @@ pub fn rank(
   }
 
   // A stretch may be joined to a digit that the next one mends, so none is judged until now.
-  judge = Judge { scan, pieces, joints, lexicon, patterns, listed, max_cost: limits.max_cost }
+  judge = Judge { context, joints }
   var rankings = List<Ranking>()
   for stretch in take found {
     (start, end) = (stretch.start, stretch.end)
-    plans = judge.best_plans(stretch, limits.max_readings, limits.margin)
+    plans = judge.best_plans(stretch, max_readings, margin)
 
     // allow(slow-guard): it checks the order of at most max_readings plans.
     rankings.push(Ranking { start, end, plans })

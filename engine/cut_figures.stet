@@ -7,23 +7,15 @@
 import unicode
 import ./changes { Change }
 import ./characters { is_digits, is_sign, is_word_char }
-import ./confusions { Confusion, Table }
-import ./lexicon { Lexicon }
+import ./confusions { Confusion }
+import ./contexts { Context }
 import ./lineups { Pair, pairs_by_likeness }
 import ./pieces { Piece, find_pieces, is_code }
 
 // The sets have the offsets at which a change begins with a digit, and those at which one ends so.
-pub type Joints {
-  scan: Str,
-  pieces: [Piece],
-  listed: read Table,
-  digit_starts: Set<Int> = Set(),
-  digit_ends: Set<Int> = Set(),
-}
+pub type Joints { context: Context, digit_starts: Set<Int> = Set(), digit_ends: Set<Int> = Set() }
 
-pub fn Joints.new(scan: Str, pieces: [Piece], listed: Table) -> Joints {
-  Joints { scan, pieces, listed }
-}
+pub fn Joints.new(context: Context) -> Joints { Joints { context } }
 
 // Counts a digit at either end of the change's reading as if it had been scanned.
 pub fn Joints.add_mended(edit self, change: Change) {
@@ -38,7 +30,7 @@ pub fn Joints.around(self, start: Size, end: Size) -> List<Char> {
 }
 
 fn Joints.before(self, start: Size) -> Char? {
-  var rest = @scan[..start]
+  var rest = @context.scan[..start]
   sign = try rest.next_back()
   edge = rest.size
   is_joint = is_sign(sign)
@@ -47,10 +39,10 @@ fn Joints.before(self, start: Size) -> Char? {
 }
 
 fn Joints.after(self, end: Size) -> Char? {
-  (sign, size) = try @scan.bytes.decode_char(end)
+  (sign, size) = try @context.scan.bytes.decode_char(end)
   edge = end + size
   is_joint = is_sign(sign)
-    and (is_digit(@scan[edge..].chars.first())
+    and (is_digit(@context.scan[edge..].chars.first())
       or @digit_starts.has(edge)
       or @is_in_misread_number(edge))
   if is_joint { sign } else { none }
@@ -59,16 +51,17 @@ fn Joints.after(self, end: Size) -> Char? {
 // Whether this byte is in a broken piece that the confusions could read as digits alone. The OOO of
 // $1,OO,OOO is part of the figure, though it's never mended by itself.
 fn Joints.is_in_misread_number(self, at: Int) -> Bool {
-  piece = @pieces.get(@pieces.partition_point(each => each.end <= at)) else return false
+  Context { scan, pieces, index, .. } = @context
+  piece = pieces.get(pieces.partition_point(each => each.end <= at)) else return false
   if at < piece.start or not piece.is_broken() { return false }
 
-  run = @scan[piece.start..piece.end]
+  run = scan[piece.start..piece.end]
   var reached = Set<Int>.of([0])
   for (offset, c) in unicode.char_indices(run) {
     if not reached.has(offset) { continue }
     if unicode.is_digit(c) { reached.add(offset + c.utf8_size()) }
-    @listed.each_match(run[offset..], id => {
-      Confusion { seen, meant, .. } = @listed.entries[id].confusion
+    index.each_match(run[offset..], id => {
+      Confusion { seen, meant, .. } = index.entries[id].confusion
       if not meant.is_empty() and is_digits(meant) { reached.add(offset + seen.size) }
     })
   }
@@ -77,13 +70,14 @@ fn Joints.is_in_misread_number(self, at: Int) -> Bool {
 }
 
 // Whether the change breaks the rule, in its first term or its last.
-pub fn Joints.are_cut_by(self, change: Change, lexicon: Lexicon) -> Bool {
+pub fn Joints.are_cut_by(self, change: Change) -> Bool {
   if not change.edits.any(step => step.confusion.seen.chars.any(c => is_separator(c))) {
     return false
   }
 
   if @around(change.start, change.end).is_empty() { return false }
 
+  lexicon = @context.lexicon
   terms = find_pieces(change.reading, lexicon)
   ends = [(terms[0], @before(change.start)), (terms[terms.size - 1], @after(change.end))]
   ends.any(((term, joint)) => {

@@ -1,8 +1,8 @@
 import random
 import ./codes { CodeSearch }
-import ./confusions { Confusion, Table }
-import ./lexicon { Lexicon }
-import ./limits { Limits }
+import ./confusions { Confusion, ConfusionIndex }
+import ./contexts { Context }
+import ./matches { Patterns }
 import ./pieces { find_pieces }
 import ./search { Search }
 import ./spans { Span }
@@ -17,14 +17,19 @@ test "a search that remembers its dead ends finds what a new one does" (seed: u6
   var rng = random.new(seed)
   scan = List.filled_by(12, _ => fragments[rng.below(1 + rng.below(fragments.size))]).join("")
   pairs = [("0", "O"), ("0", "D"), ("O", "0"), (" ", ""), ("-", " ")]
-  listed =
-    Table.new(pairs.map(((seen, meant)) => Confusion { seen, meant, cost: 1 + rng.below(2) }))
-  lexicon = Lexicon.new([], [:code("[@ ]+ LTD"), :code("[@# ]+KG")])
-  pieces = find_pieces(scan, lexicon)
-  limits = Limits { max_cost: 1 + rng.below(3), margin: 0, max_readings: 2 }
+  index = ConfusionIndex.new(pairs.map(((seen, meant)) => Confusion {
+    seen,
+    meant,
+    cost: 1 + rng.below(2),
+  }))
 
-  new_search = Search.new(scan, pieces, lexicon, listed, limits.max_cost, 2)
-  new_codes = CodeSearch.new(scan, lexicon, listed, limits)
+  patterns = Patterns.new([:code("[@ ]+ LTD"), :code("[@# ]+KG")])
+  lexicon = patterns.all
+  pieces = find_pieces(scan, lexicon)
+  context = Context { scan, pieces, lexicon, patterns, index, max_cost: 1 + rng.below(3) }
+
+  new_search = Search.new(context, 2)
+  new_codes = CodeSearch.new(context, 2)
   var search = copy new_search, codes = copy new_codes
   for start in 0..scan.size {
     span = Span.starting_at(scan, pieces, start) else continue

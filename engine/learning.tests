@@ -1,5 +1,5 @@
 import random
-import ./confusions { Table }
+import ./confusions { ConfusionIndex }
 
 fn learned(pairs: [(Str, Str)], min_count: Int = 1) -> Text {
   samples = pairs.map(((scanned, corrected)) => Sample { scanned, corrected })
@@ -38,7 +38,7 @@ test "a doubled mistake isn't learned, and a short line that's left out is" {
 }
 
 test "whatever is learned can be used" (samples: List<Sample>) {
-  expect Table.new(learn(samples, 1)) succeeds
+  expect ConfusionIndex.new(learn(samples, 1)) succeeds
 }
 
 test "so can what's learned from any short mistake among digits, letters and spaces" {
@@ -48,7 +48,7 @@ test "so can what's learned from any short mistake among digits, letters and spa
     sides.map(meant => Sample { scanned: "A-{seen}.", corrected: "A-{meant}." })
   })
 
-  expect Table.new(learn(samples, 1)) succeeds
+  expect ConfusionIndex.new(learn(samples, 1)) succeeds
 }
 
 // Words of four to nine letters, which recur as they do in prose. Each has a space after it.

@@ -7,6 +7,7 @@
 import unicode
 import ./changes { Change, Edit }
 import ./characters { count_spaces, is_digits }
+import ./contexts { Context }
 import ./gaps { GapKind, gaps_in, reopened, size_added }
 import ./pieces { find_pieces, is_inside_piece }
 import ./search { Candidate, Search }
@@ -36,23 +37,23 @@ pub fn GapTrials.may_close_gaps(edit self, change: Change) -> Bool {
 
   // With nothing misread, 10 20 never becomes 1020, and a term that has the gaps in it is left
   // alone.
-  lexicon = @judge.lexicon
+  context = @judge.context
   if is_digits(reading) { return false }
   read_right = reopened(reading, gaps)
-  if lexicon.is_term(read_right) { return false }
+  if context.lexicon.is_term(read_right) { return false }
 
-  terms = find_pieces(reading, lexicon)
+  terms = find_pieces(reading, context.lexicon)
     .filter(term => in_figures.any(gap => term.start < gap.start < term.end))
 
   for term in terms {
-    parts_number = (term.start == 0 and is_inside_piece(@judge.pieces, change.start))
-      or (term.end == reading.size and is_inside_piece(@judge.pieces, change.end))
+    parts_number = (term.start == 0 and is_inside_piece(context.pieces, change.start))
+      or (term.end == reading.size and is_inside_piece(context.pieces, change.end))
     if parts_number and not @may_part_number(reading[term.start..term.end]) { return false }
   }
 
   @trials(change, read_right).all(((scan, offset)) => {
-    pieces = find_pieces(scan, lexicon)
-    var search = Search.new(scan, pieces, lexicon, @judge.listed, @judge.max_cost, breadth)
+    pieces = find_pieces(scan, context.lexicon)
+    var search = Search.new(Context { ..context, scan, pieces }, breadth)
     terms.all(term => {
       start = offset + term.start + size_added(gaps.filter(gap => gap.end <= term.start))
       end = offset + term.end + size_added(gaps.filter(gap => gap.start < term.end))
@@ -65,16 +66,16 @@ pub fn GapTrials.may_close_gaps(edit self, change: Change) -> Bool {
 
 // Whether a term that closes a gap may also stop at a loose comma.
 fn GapTrials.may_part_number(self, term: Str) -> Bool {
-  @kind.lets_any_code_part_number or @judge.patterns.is_date(term)
+  @kind.lets_any_code_part_number or @judge.context.patterns.is_date(term)
 }
 
 // Returns the text around the change with its characters right, and where the change starts in it.
 // Outside the change they come from each best reading that closes no gap, which may make a figure
 // of part of it, as in REF-12 30.5O. Text that's the same as the scan needs no trial.
 fn GapTrials.trials(edit self, change: Change, read_right: Str) -> List<(Text, Int)> {
-  scan = @judge.scan
+  scan = @judge.context.scan
   (start, end) = @contested(change)
-  (previous, next) = @judge.with_neighbors(start, end)
+  (previous, next) = @judge.context.with_neighbors(start, end)
   (from, to) = up_to_spaces(scan, previous, next)
 
   is_alone = (start, end) == (change.start, change.end)
@@ -99,7 +100,7 @@ fn GapTrials.contested(edit self, change: Change) -> (Size, Size) {
   overlapping = earlier[earlier.partition_point(span => span.1 < change.start)..]
   start = min(overlapping.first()?.0 else change.start, change.start)
   end = max(overlapping.last()?.1 else change.end, change.end)
-  up_to_spaces(@judge.scan, start, end)
+  up_to_spaces(@judge.context.scan, start, end)
 }
 
 // Returns the start of each rival, and the furthest end among those up to it.
@@ -125,7 +126,7 @@ fn GapTrials.find_best_edits(self, start: Size, end: Size) -> List<List<Edit>> {
   var search = @judge.search()
   stretch =
     @judge.candidates_in(start, end, breadth, each => @is_rival(edit search, each)) else return [[]]
-  plans = stretch.best_plans(@judge.scan, breadth)
+  plans = stretch.best_plans(@judge.context.scan, breadth)
   plans
     .filter(plan => plan.cost == plans[0].cost)
     .map(plan => plan.changes.flat_map(change => change.edits))
@@ -138,7 +139,7 @@ fn GapTrials.is_rival(self, edit search: Search, candidate: Candidate) -> Bool {
     and search.has_way(
       candidate,
       way => (@drops_a_sign(way), joints.outline(way)),
-      way => not @drops_a_sign(way) and not joints.are_cut_by(way, @judge.lexicon),
+      way => not @drops_a_sign(way) and not joints.are_cut_by(way),
     )
 }
 

@@ -3,36 +3,32 @@
 import ./changes { Change }
 import ./characters { is_digits }
 import ./codes { Code, CodeSearch }
-import ./confusions { Table }
+import ./contexts { Context }
 import ./corrections { Correction }
 import ./cut_figures { Joints }
-import ./lexicon { Lexicon }
-import ./limits { Limits }
+import ./limits { ReadingCount }
 import ./mappings { Mapping, Range }
 import ./matches { Matches }
 import ./pieces { Piece }
 import ./spans { Span }
 
-// `pieces` are the scan's, and `patterns` has no words.
 pub fn find_near_misses(
-  scan: Str,
-  pieces: [Piece],
+  context: Context,
   correction: Correction,
-  patterns: Lexicon,
-  listed: Table,
-  limits: Limits,
+  max_readings: ReadingCount,
 ) -> List<Code> {
-  matches = Matches.find(correction.text, patterns)
+  Context { scan, pieces, patterns, .. } = context
+  matches = Matches.find(correction.text, patterns.all)
 
   // This goes by edits, since a part of a change may lie within a match that the rest doesn't.
   corrected = Mapping.new(correction.changes.flat_map(change => change.edits.map(step => {
     (Range { start: step.at, end: step.end() }, step.confusion.meant.size)
   })))
 
-  var joints = Joints.new(scan, pieces, listed)
+  var joints = Joints.new(context)
   for change in correction.changes { joints.add_mended(change) }
 
-  var search = CodeSearch.new(scan, patterns, listed, limits), found = List<Code>()
+  var search = CodeSearch.new(context, max_readings), found = List<Code>()
   for start in 0..scan.size {
     span = Span.starting_at(scan, pieces, start) else continue
     codes =

@@ -5,12 +5,11 @@
 
 import unicode
 import ./changes { Change, Edit }
-import ./confusions { Table }
+import ./contexts { Context }
 import ./dead_ends { DeadEnds }
 import ./digits { DigitEffect }
-import ./lexicon { Lexicon, Spot }
-import ./limits { Allowance, ReadingCount }
-import ./pieces { Piece }
+import ./lexicon { Spot }
+import ./limits { ReadingCount }
 import ./spans { Kinds, Run, Span }
 import ./terms { Term }
 import ./trie { Trie }
@@ -38,11 +37,7 @@ data TrailEdit { at: Size, entry: Size, previous: Size? }
 
 // The inputs, and working space that's reused from one start to the next.
 pub type Search {
-  scan: Str,
-  pieces: [Piece],
-  lexicon: read Lexicon,
-  listed: read Table,
-  max_cost: Allowance,
+  context: Context,
   max_readings: ReadingCount,
   queue: Heap<Label> = Heap(),
   turns: Int = 0,
@@ -56,22 +51,15 @@ pub type Search {
   spots: List<Spot> = [],
 }
 
-pub fn Search.new(
-  scan: Str,
-  pieces: [Piece],
-  lexicon: Lexicon,
-  listed: Table,
-  max_cost: Allowance,
-  max_readings: ReadingCount,
-) -> Search {
-  Search { scan, pieces, lexicon, listed, max_cost, max_readings }
+pub fn Search.new(context: Context, max_readings: ReadingCount) -> Search {
+  Search { context, max_readings }
 }
 
 // Returns the cheapest `max_readings` candidates for each span that begins at `start`. Plain
 // numbers, words and codes are counted separately, since a code that costs more may outrank the
 // others.
 pub fn Search.candidates_from(edit self, start: Size) -> List<Candidate> {
-  span = Span.starting_at(@scan, @pieces, start) else return []
+  span = Span.starting_at(@context.scan, @context.pieces, start) else return []
   @begin_at(start)
   @dead_ends.begin_at(start, is_restricted: span.starts_in_number())
   @followed.clear()
@@ -82,12 +70,12 @@ pub fn Search.candidates_from(edit self, start: Size) -> List<Candidate> {
     state = label.state
     if not @followed.admit(state, label.text, @max_readings) { continue }
     if not @dead_ends.visit(state, state.at, label.cost) { continue }
-    if state.term.may_end(@lexicon) { @dead_ends.finish_term(state.at) }
+    if state.term.may_end(@context.lexicon) { @dead_ends.finish_term(state.at) }
 
     repaired = @repaired_at(span, state)
     group = (state.at, state.kinds.has_non_digit, state.term.has_code())
     if repaired > 0 and @offered.admit(group, label.text, @max_readings) {
-      change = Change.of(@scan, start, state.at, @edits_of(label))
+      change = Change.of(@context.scan, start, state.at, @edits_of(label))
       found.push(Candidate { change, repaired })
     }
 
@@ -116,7 +104,15 @@ pub fn Search.has_way<K: Key + Copy + Owned>(
 
 // Whether one change could read bytes `start..end` as `reading`, however many others cost less.
 pub fn Search.can_read(edit self, start: Size, end: Size, reading: Str) -> Bool {
-  goal = Change { start, end, seen: @scan[start..end], reading, cost: @max_cost, edits: [] }
+  goal = Change {
+    start,
+    end,
+    seen: @context.scan[start..end],
+    reading,
+    cost: @context.max_cost,
+    edits: [],
+  }
+
   not @ways_to(goal, _ => true).is_empty()
 }
 
@@ -126,7 +122,7 @@ fn Search.ways_to<K: Key + Copy + Owned>(
   goal: Change,
   outline: fn(Change) -> K,
 ) -> List<Change> {
-  span = Span.starting_at(@scan, @pieces, goal.start) else return []
+  span = Span.starting_at(@context.scan, @context.pieces, goal.start) else return []
   @begin_at(goal.start)
 
   // The trie has nothing else yet, so the nodes up to this one are the reading's prefixes.
@@ -170,14 +166,14 @@ fn Search.begin_at(edit self, start: Size) {
 
 // Counts the broken pieces that a change would repair by ending in this state. It's 0 if none can.
 fn Search.repaired_at(self, span: Span, state: State) -> Int {
-  if not state.term.may_end(@lexicon) or state.at < state.must_reach { return 0 }
+  if not state.term.may_end(@context.lexicon) or state.at < state.must_reach { return 0 }
   span.repaired_up_to(state.at, state.kinds, state.term)
 }
 
 fn Search.go_on(edit self, span: Span, label: Label) {
   @keep_character(span, label)
-  listed = @listed
-  listed.each_match(@scan[label.state.at..], entry => @use_confusion(span, label, entry))
+  index = @context.index
+  index.each_match(@context.scan[label.state.at..], entry => @use_confusion(span, label, entry))
 }
 
 // Of two ways to one text, only the first is followed. So equal costs take turns, or whatever else
@@ -186,17 +182,17 @@ fn comes_first(a: Label, b: Label) -> Bool { (a.cost, a.turn) < (b.cost, b.turn)
 
 fn Search.keep_character(edit self, span: Span, label: Label) {
   at = label.state.at
-  (_, size) = @scan.bytes.decode_char(at) else return
-  kept = @scan[at..at + size]
+  (_, size) = @context.scan.bytes.decode_char(at) else return
+  kept = @context.scan[at..at + size]
   if not @follow(span, label.state, kept, kept, _ => false) { return }
   run = span.run_after(label.state.run, at, kept, kept, []) else return
   @enqueue(Label { ..label, state: State { ..label.state, at: at + size, run } }, kept)
 }
 
 fn Search.use_confusion(edit self, span: Span, label: Label, entry: Size) {
-  listed = @listed
-  confusion = listed.entries[entry].confusion
-  if confusion.cost > @max_cost - label.cost { return }
+  index = @context.index
+  confusion = index.entries[entry].confusion
+  if confusion.cost > @context.max_cost - label.cost { return }
 
   at = label.state.at
   if not @follow(
@@ -209,10 +205,10 @@ fn Search.use_confusion(edit self, span: Span, label: Label, entry: Size) {
     return
   }
 
-  effect = label.state.effect.plus(listed.entries[entry].effect)
+  effect = label.state.effect.plus(index.entries[entry].effect)
   if not effect.is_safe() { return }
   must_reach = max(label.state.must_reach, span.reach_for(at, confusion) else return)
-  lost = listed.entries[entry].lost
+  lost = index.entries[entry].lost
   run = span.run_after(label.state.run, at, confusion.seen, confusion.meant, lost) else return
 
   @trail.push(TrailEdit { at, entry, previous: label.last_edit })
@@ -238,9 +234,9 @@ fn Search.follow(
     @next_terms.clear()
     for term in @terms {
       @spots.clear()
-      @lexicon.step(term.spot, c, edit @spots)
+      @context.lexicon.step(term.spot, c, edit @spots)
       for spot in @spots { @next_terms.push_unique(term.plus(c, seen, spot)) }
-      if c == ' ' and term.may_end(@lexicon) and may_split(offset) and span.may_have(term) {
+      if c == ' ' and term.may_end(@context.lexicon) and may_split(offset) and span.may_have(term) {
         @next_terms.push_unique(
           term.next().drawing_on(() => span.touches_letter_run(state.at, end))
         )
@@ -271,7 +267,7 @@ fn Search.edits_of(self, label: Label) -> List<Edit> {
   var edits = List<Edit>(), next = label.last_edit
   while next is some(position) {
     step = @trail[position]
-    edits.push(Edit { at: step.at, confusion: @listed.entries[step.entry].confusion })
+    edits.push(Edit { at: step.at, confusion: @context.index.entries[step.entry].confusion })
     next = step.previous
   }
 

@@ -1,4 +1,6 @@
-import ./confusions { Confusion }
+import ./confusions { Confusion, ConfusionIndex }
+import ./lexicon { Lexicon }
+import ./matches { Patterns }
 import ./pieces { find_pieces }
 
 const words: List<Str> = [
@@ -26,9 +28,11 @@ const costs: List<(Str, Str, Int)> = [
 
 fn candidates(scan: Str, shape: Str = "XX", max_cost: Int = 4) -> Text {
   lexicon = Lexicon.new(words, [:code(shape)])
-  listed = Table.new(costs.map(((seen, meant, cost)) => Confusion { seen, meant, cost }))
+  index = ConfusionIndex.new(costs.map(((seen, meant, cost)) => Confusion { seen, meant, cost }))
   found_pieces = find_pieces(scan, lexicon)
-  var search = Search.new(scan, found_pieces, lexicon, listed, max_cost, 5)
+  patterns = Patterns.new([:code(shape)])
+  context = Context { scan, pieces: found_pieces, lexicon, patterns, index, max_cost }
+  var search = Search.new(context, 5)
   var found = List<Text>()
   for start in 0..scan.size {
     for Candidate { change, .. } in search.candidates_from(start) {

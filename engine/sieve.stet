@@ -75,7 +75,10 @@ fn Sieve.sift(edit self, candidates: [Candidate]) -> (List<Candidate>, List<Cand
     if code_costs.get(end) is some(cheapest) and cost - cheapest > @margin { continue }
 
     if search.has_way(candidate, way => outline(way, judge), way => @is_believable(way)) {
-      if not code_costs.has(end) and is_code(reading, @judge.lexicon) { code_costs[end] = cost }
+      if not code_costs.has(end) and is_code(reading, @judge.context.lexicon) {
+        code_costs[end] = cost
+      }
+
       believable.push(candidate)
     } else {
       refusals.increment(end)
@@ -87,7 +90,7 @@ fn Sieve.sift(edit self, candidates: [Candidate]) -> (List<Candidate>, List<Cand
 }
 
 fn Sieve.is_believable(edit self, change: Change) -> Bool {
-  if @judge.joints.are_cut_by(change, @judge.lexicon) { return false }
+  if @judge.joints.are_cut_by(change) { return false }
   for edit trials in @trials {
     if not trials.may_close_gaps(change) { return false }
   }

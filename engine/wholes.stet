@@ -6,13 +6,11 @@
 
 import ./changes { Change, apply }
 import ./characters { has_space }
-import ./confusions { Table }
+import ./contexts { Context }
 import ./cut_figures { Joints }
 import ./halves { Halving, edits_a_gap, halves_of }
-import ./lexicon { Lexicon }
 import ./limits { Allowance, ReadingCount }
-import ./matches { Patterns }
-import ./pieces { Piece, find_pieces, is_code }
+import ./pieces { find_pieces, is_code }
 import ./search { Candidate, Search }
 import ./sieve { drop_unbelievable }
 import ./stretches { Plan, Stretch }
@@ -24,15 +22,9 @@ const max_tied_codes = 5
 // How many readings of a span a judgment looks at.
 pub const breadth: ReadingCount = max_tied_codes + 1
 
-// It isn't given the caller's margin or max_readings, which mustn't affect what's changed.
 pub data Judge {
-  scan: Str,
-  pieces: [Piece],
+  context: Context,
   joints: read Joints,
-  lexicon: read Lexicon,
-  patterns: read Patterns,
-  listed: read Table,
-  max_cost: Allowance,
 
   // How many times the text may still be halved. A half such as 31|O1/2024 can have two kinds of
   // mistake itself.
@@ -45,7 +37,7 @@ data Whole { start: Size, end: Size, counts_as: Int? }
 
 // Returns the search that a stretch has to come from, to be judged.
 pub fn Judge.search(self, max_readings: ReadingCount = breadth) -> Search {
-  Search.new(@scan, @pieces, @lexicon, @listed, @max_cost, max_readings)
+  Search.new(@context, max_readings)
 }
 
 // Returns the stretch's best plans, cheapest first. Those beyond the margin may be left out.
@@ -63,7 +55,7 @@ pub fn Judge.best_plans(
     for whole in wholes { @promote(edit stretch, whole) }
   }
 
-  plans = stretch.best_plans(@scan, max_plans)
+  plans = stretch.best_plans(@context.scan, max_plans)
   if plans.size == 1 { return plans }
 
   // A whole repair that's made has no half-mended rivals, even if it won with no help.
@@ -71,7 +63,7 @@ pub fn Judge.best_plans(
   made = wholes.filter(whole => winners.all(plan => plan.covers(whole.start, whole.end)))
   if made.is_empty() { return plans }
   stretch.drop_parts_of(made.map(whole => (whole.start, whole.end)))
-  stretch.best_plans(@scan, max_plans)
+  stretch.best_plans(@context.scan, max_plans)
 }
 
 // Returns the believable candidates inside bytes `start..end` as one stretch, if any were found.
@@ -111,7 +103,7 @@ fn Judge.promote_wholes(self, edit stretch: Stretch) -> List<Whole> {
   var wholes = List<Whole>()
   for start in reverse stretch.starts() {
     change = @longest_whole_repair(stretch.starting_at(start)) else continue
-    plans = stretch.within(start, change.end).best_plans(@scan, breadth)
+    plans = stretch.within(start, change.end).best_plans(@context.scan, breadth)
 
     // A code whose only rivals are other codes is left to compete with them by cost.
     is_mended = @reads_as_code(start, change.end, plans, change.reading)
@@ -190,14 +182,15 @@ fn overruns(change: Change, shorter: Change, halving: Halving) -> Bool {
 
 // Whether `text` would be mended whole, if it stood in the change's place.
 fn Judge.would_mend(self, text: Str, change: Change) -> Bool {
-  (from, to) = @with_neighbors(change.start, change.end)
-  before = @scan[from..change.start]
-  scan = "{before}{text}{@scan[change.end..to]}"
+  (from, to) = @context.with_neighbors(change.start, change.end)
+  before = @context.scan[from..change.start]
+  scan = "{before}{text}{@context.scan[change.end..to]}"
   (start, end) = (before.size, before.size + text.size)
 
-  pieces = find_pieces(scan, @lexicon)
-  joints = Joints.new(scan, pieces, @listed)
-  trial = Judge { ..self, scan, pieces, joints, halvings: @halvings - 1 }
+  pieces = find_pieces(scan, @context.lexicon)
+  context = Context { ..@context, scan, pieces }
+  joints = Joints.new(context)
+  trial = Judge { context, joints, halvings: @halvings - 1 }
   var stretch = trial.stretch_in(start, end, breadth, margin: 0) else return false
   if stretch.candidates.is_empty() { return false }
   _ = trial.promote_wholes(edit stretch)
@@ -208,21 +201,14 @@ fn Judge.would_mend(self, text: Str, change: Change) -> Bool {
 fn Judge.reads_as_code(self, start: Size, end: Size, plans: [Plan], reading: Str) -> Bool {
   cheapest = plans
     .filter(plan => plan.cost == plans[0].cost)
-    .map(plan => apply(@scan, start, end, plan.changes))
+    .map(plan => apply(@context.scan, start, end, plan.changes))
   cheapest.size <= max_tied_codes
-    and cheapest.all(text => text == reading or is_code(text, @lexicon))
-}
-
-// Widens bytes `start..end` to take in the next piece on each side, or else the scan's edge. Text
-// that's tried in their place may form a term or an amount with that, as in REF-12 30.00.
-pub fn Judge.with_neighbors(self, start: Size, end: Size) -> (Size, Size) {
-  previous = @pieces.get(@pieces.partition_point(piece => piece.end < start) - 1)
-  next = @pieces.get(@pieces.partition_point(piece => piece.start < end))
-  (previous?.start else 0, next?.end else @scan.size)
+    and cheapest.all(text => text == reading or is_code(text, @context.lexicon))
 }
 
 fn Judge.has_code(self, text: Str) -> Bool {
   // Finding the pieces of a long code takes time that grows with the square of its length.
-  if is_code(text, @lexicon) { return true }
-  find_pieces(text, @lexicon).any(piece => is_code(text[piece.start..piece.end], @lexicon))
+  if is_code(text, @context.lexicon) { return true }
+  find_pieces(text, @context.lexicon)
+    .any(piece => is_code(text[piece.start..piece.end], @context.lexicon))
 }
