@@ -19,6 +19,7 @@ import ./engine/limits
 import ./engine/matches { Patterns }
 import ./engine/near_misses { find_near_misses }
 import ./engine/pieces { Piece, find_pieces, has_word_at }
+import ./engine/rankings { rank }
 import ./engine/reviews
 import ./engine/rules
 import ./engine/shapes
@@ -124,7 +125,7 @@ pub fn Corrector.correct(self, scan: Str) -> Correction {
   }
 
   // Rule 5, and as much of rule 6 as follows from what the search found.
-  spec rankings = corrections.rank(@context(scan, scanned), @limits.margin, @limits.max_readings)
+  spec rankings = rank(@context(scan, scanned), @limits.margin, @limits.max_readings)
 
   claim result.changes == corrections.winning_changes(rankings)
   claim corrections.reports_all(result.close_calls, rankings, @limits.margin)
@@ -138,7 +139,7 @@ pub fn Corrector.correct(self, scan: Str) -> Correction {
   claim every change in result.changes { audit.keeps_letters_out_of_numbers(change, @lexicon) }
 
   pieces = find_pieces(scan, @lexicon)
-  ranked = corrections.rank(@context(scan, pieces), @limits.margin, @limits.max_readings)
+  ranked = rank(@context(scan, pieces), @limits.margin, @limits.max_readings)
   correction = corrections.decide(scan, ranked, @limits.margin)
   if not @follows_rules(scan, pieces, correction) { panic("the search broke one of its rules") }
   correction

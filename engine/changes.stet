@@ -1,6 +1,6 @@
 // A change to a scan, with the confusions that it's made of.
 
-import ./characters { has_word_char }
+import ./characters { has_word_char, is_word_char }
 import ./confusions { Confusion }
 
 // One use of a confusion, whose `seen` text begins at byte `at` of the scan.
@@ -23,6 +23,11 @@ pub fn Change.of(scan: Str, start: Size, end: Size, take edits: List<Edit>) -> C
   reading.add(scan[at..end])
   cost = edits.sum(step => step.confusion.cost)
   Change { start, end, seen: scan[start..end], reading, cost, edits }
+}
+
+// A change that edits only letters and digits closes no gap, cuts no figure and has no halves.
+internal fn Change.edits_space_or_sign(self) -> Bool {
+  @edits.any(step => step.confusion.seen.chars.any(c => not is_word_char(c)))
 }
 
 // What one edit of a change saw and what it means, or else text that the change keeps, which is the

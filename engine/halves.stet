@@ -9,11 +9,6 @@ import ./lineups { pairs_in_order }
 // signs that stand between two digits, as in 31|O1/20 24. The rest go with the misread characters.
 pub type Halving = spaces | between_digits
 
-// A change that edits only letters and digits has no halves but itself.
-pub fn edits_a_gap(change: Change) -> Bool {
-  change.edits.any(step => step.confusion.seen.chars.any(c => not is_word_char(c)))
-}
-
 // Returns the change's text with only its gaps wrong, and with only its characters wrong.
 pub fn halves_of(change: Change, halving: Halving) -> [Text; 2] {
   var gaps_wrong = "", characters_wrong = ""

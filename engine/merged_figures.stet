@@ -9,9 +9,9 @@ import ./changes { Change, Edit }
 import ./characters { count_spaces, is_digits }
 import ./contexts { Context }
 import ./gaps { GapKind, gaps_in, reopened, size_added }
+import ./judges { Judge, breadth }
 import ./pieces { find_pieces, is_inside_piece }
 import ./search { Candidate, Search }
-import ./wholes { Judge, breadth }
 
 // Tries the gaps of one kind that a stretch's candidates close. A rival is a candidate that leaves
 // them open. `spans` and `best` keep what `find_spans` and `find_best_edits` have said so far.

@@ -3,14 +3,13 @@
 import ./changes { Change }
 import ./characters { is_digits }
 import ./gaps { GapKind, gaps_in, reopened }
-import ./halves { edits_a_gap }
+import ./judges { Judge }
 import ./limits { Allowance, ReadingCount }
 import ./lineups { Pair }
 import ./merged_figures { GapTrials }
 import ./pieces { is_code }
 import ./search { Candidate }
 import ./stretches { Stretch }
-import ./wholes { Judge }
 
 // A span's readings are tried, cheapest first, until this many are refused. With a lost digit and a
 // pattern such as `$#+`, there may be no end to them.
@@ -24,7 +23,7 @@ pub fn drop_unbelievable(
   max_readings: ReadingCount,
   margin: Allowance,
 ) {
-  if not stretch.candidates.any(candidate => edits_a_gap(candidate.change)) { return }
+  if not stretch.candidates.any(candidate => candidate.change.edits_space_or_sign()) { return }
 
   var sieve = Sieve {
     judge,
