@@ -1,11 +1,11 @@
 import random
-import ./codes { CodeSearch }
+import ./near_miss_search { NearMissSearch }
 import ./confusions { Confusion, ConfusionIndex }
 import ./contexts { Context }
 import ./matches { Patterns }
 import ./pieces { find_pieces }
 import ./search { Search }
-import ./spans { Span }
+import ./scopes { Scope }
 
 const fragments: List<Str> = [
   "ZAPHOD BEEBLEBROX ", "THE CAT ", "F0RD ", "A-", "L TD", "LT0 ", "LTD ", "7,11 22 33 44 ", "1O ",
@@ -29,13 +29,13 @@ test "a search that remembers its dead ends finds what a new one does" (seed: u6
   context = Context { scan, pieces, lexicon, patterns, index, max_cost: 1 + rng.below(3) }
 
   new_search = Search.new(context, 2)
-  new_codes = CodeSearch.new(context, 2)
-  var search = copy new_search, codes = copy new_codes
+  new_misses = NearMissSearch.new(context, 2)
+  var search = copy new_search, misses = copy new_misses
   for start in 0..scan.size {
-    span = Span.starting_at(scan, pieces, start) else continue
-    var fresh_search = copy new_search, fresh_codes = copy new_codes
+    scope = Scope.starting_at(scan, pieces, start) else continue
+    var fresh_search = copy new_search, fresh_misses = copy new_misses
     expect search.candidates_from(start).map(each => each.change)
       == fresh_search.candidates_from(start).map(each => each.change)
-    expect codes.codes_from(span) == fresh_codes.codes_from(span)
+    expect misses.misses_from(scope) == fresh_misses.misses_from(scope)
   }
 }

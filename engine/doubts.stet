@@ -1,11 +1,11 @@
 // Lists the parts of a correction that a proofreader should look at.
 
-import ./codes { Code }
 import ./corrections { Correction, Reading }
 import ./lexicon { Lexicon }
 import ./limits { ReadingCount }
 import ./mappings { Mapping, Range }
 import ./matches { Patterns }
+import ./near_miss_search { NearMiss }
 import ./pieces { find_pieces, is_touched }
 import ./rules
 import ./suggestions { Offer }
@@ -38,13 +38,13 @@ pub data Doubt {
 data Flag { range: Range, reason: Reason, readings: List<Reading> = [] }
 
 // A scan and its correction, with the mappings between their offsets.
-data Texts { scan: Str, correction: read Correction, forward: Mapping, back: Mapping }
+data MappedCorrection { scan: Str, correction: read Correction, forward: Mapping, back: Mapping }
 
 // Returns the doubts in the order of the scan.
 pub fn find_doubts(
   scan: Str,
   correction: Correction,
-  near_misses: [Code],
+  near_misses: [NearMiss],
   lexicon: Lexicon,
   patterns: Patterns,
   max_suggestions: ReadingCount,
@@ -55,11 +55,11 @@ pub fn find_doubts(
     (Range { start: change.start, end: change.end }, change.reading.size)
   }))
 
-  texts = Texts { scan, correction, back: forward.inverse(), forward }
+  mapped = MappedCorrection { scan, correction, back: forward.inverse(), forward }
 
   var doubts = List<Doubt>(), line = 1
-  for group in texts.grouped(texts.flags(near_misses, lexicon, patterns)) {
-    Range { start, end } = texts.back.image(group.range)
+  for group in mapped.grouped(mapped.flags(near_misses, lexicon, patterns)) {
+    Range { start, end } = mapped.back.image(group.range)
     line += scan[(doubts.last()?.start else 0)..start].count("\n")
     corrected = correction.text[group.range.start..group.range.end]
     doubts.push(Doubt {
@@ -72,14 +72,19 @@ pub fn find_doubts(
       corrected_end: group.range.end,
       corrected,
       reasons: Reason.all.filter(reason => group.flags.any(flag => flag.reason == reason)),
-      suggestions: suggestions.best_of(texts.offers(group), corrected, max_suggestions),
+      suggestions: suggestions.best_of(mapped.offers(group), corrected, max_suggestions),
     })
   }
 
   doubts
 }
 
-fn Texts.flags(self, near_misses: [Code], lexicon: Lexicon, patterns: Patterns) -> List<Flag> {
+fn MappedCorrection.flags(
+  self,
+  near_misses: [NearMiss],
+  lexicon: Lexicon,
+  patterns: Patterns,
+) -> List<Flag> {
   var flags = List<Flag>()
   for call in @correction.close_calls {
     range = Range { start: call.start, end: call.end }
@@ -102,7 +107,7 @@ fn Texts.flags(self, near_misses: [Code], lexicon: Lexicon, patterns: Patterns) 
     flags.push(Flag { range: @back.image(date), reason: :impossible_date })
   }
 
-  for Code { range, reading } in near_misses {
+  for NearMiss { range, reading } in near_misses {
     flags.push(Flag { range, reason: :near_miss, readings: [reading] })
   }
 
@@ -113,7 +118,7 @@ fn Texts.flags(self, near_misses: [Code], lexicon: Lexicon, patterns: Patterns) 
 data Group { range: Range, flags: List<Flag> }
 
 // Each flag takes in the changes that it overlaps, and then those that overlap make one group.
-fn Texts.grouped(self, take flags: List<Flag>) -> List<Group> {
+fn MappedCorrection.grouped(self, take flags: List<Flag>) -> List<Group> {
   flags.sort_by(flag => flag.range.start)
 
   var groups = List<Group>()
@@ -131,7 +136,7 @@ fn Texts.grouped(self, take flags: List<Flag>) -> List<Group> {
 }
 
 // A reading takes the place of the changes that it overlaps, and the doubt's other changes stay.
-fn Texts.offers(self, group: Group) -> List<Offer> {
+fn MappedCorrection.offers(self, group: Group) -> List<Offer> {
   whole_cost = @cost_in(@back.image(group.range))
   group.flags.flat_map(flag => {
     replaced = @forward.image(flag.range)
@@ -149,7 +154,7 @@ fn Texts.offers(self, group: Group) -> List<Offer> {
 }
 
 // The cost of the changes that overlap this part of the scan.
-fn Texts.cost_in(self, range: Range) -> Int {
+fn MappedCorrection.cost_in(self, range: Range) -> Int {
   (first, last) = @forward.overlapping(range)
   @correction.changes[first..last].sum(change => change.cost)
 }

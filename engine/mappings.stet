@@ -4,42 +4,42 @@
 pub data Range { start: Size, end: Size }
 
 // A part that was replaced, and what took its place.
-data Pair { from: Range, to: Range }
+data Replacement { from: Range, to: Range }
 
-pub type Mapping { pairs: List<Pair> }
+pub type Mapping { replacements: List<Replacement> }
 
 // Takes each part that was replaced, in order, with the size of what took its place.
 pub fn Mapping.new(replaced: [(Range, Size)]) -> Mapping {
-  var mapping = Mapping { pairs: [] }
+  var mapping = Mapping { replacements: [] }
   for count, (from, size) in replaced {
     start = mapping.shifted(from.start, count)
-    mapping.pairs.push(Pair { from, to: Range { start, end: start + size } })
+    mapping.replacements.push(Replacement { from, to: Range { start, end: start + size } })
   }
 
   mapping
 }
 
 pub fn Mapping.inverse(self) -> Mapping {
-  Mapping { pairs: @pairs.map(pair => Pair { from: pair.to, to: pair.from }) }
+  Mapping { replacements: @replacements.map(each => Replacement { from: each.to, to: each.from }) }
 }
 
 // Returns what became of the range, with the whole of each replacement that it overlaps. What's
 // inserted at either end is left out. The range can't be empty.
 pub fn Mapping.image(self, range: Range) -> Range {
   (first, last) = @overlapping(range)
-  start = min(range.start, @pairs.get(first)?.from.start else range.start)
-  end = max(range.end, @pairs.get(last - 1)?.from.end else range.end)
+  start = min(range.start, @replacements.get(first)?.from.start else range.start)
+  end = max(range.end, @replacements.get(last - 1)?.from.end else range.end)
   Range { start: @shifted(start, first), end: @shifted(end, last) }
 }
 
 // Returns the positions, as `first..last`, of the replacements that the range overlaps.
 pub fn Mapping.overlapping(self, range: Range) -> (Size, Size) {
-  first = @pairs.partition_point(pair => pair.from.end <= range.start)
-  (first, @pairs.partition_point(pair => pair.from.start < range.end))
+  first = @replacements.partition_point(each => each.from.end <= range.start)
+  (first, @replacements.partition_point(each => each.from.start < range.end))
 }
 
 // Where an offset ends up that has `count` replacements before it.
 fn Mapping.shifted(self, at: Size, count: Size) -> Size {
-  previous = @pairs.get(count - 1) else return at
+  previous = @replacements.get(count - 1) else return at
   previous.to.end + (at - previous.from.end)
 }

@@ -2,21 +2,21 @@
 
 import ./changes { Change }
 import ./characters { is_digits }
-import ./codes { Code, CodeSearch }
 import ./contexts { Context }
 import ./corrections { Correction }
 import ./cut_figures { Joints }
 import ./limits { ReadingCount }
 import ./mappings { Mapping, Range }
 import ./matches { Matches }
+import ./near_miss_search { NearMiss, NearMissSearch }
 import ./pieces { Piece }
-import ./spans { Span }
+import ./scopes { Scope }
 
 pub fn find_near_misses(
   context: Context,
   correction: Correction,
   max_readings: ReadingCount,
-) -> List<Code> {
+) -> List<NearMiss> {
   Context { scan, pieces, patterns, .. } = context
   matches = Matches.find(correction.text, patterns.all)
 
@@ -28,40 +28,40 @@ pub fn find_near_misses(
   var joints = Joints.new(context)
   for change in correction.changes { joints.add_mended(change) }
 
-  var search = CodeSearch.new(context, max_readings), found = List<Code>()
+  var search = NearMissSearch.new(context, max_readings), found = List<NearMiss>()
   for start in 0..scan.size {
-    span = Span.starting_at(scan, pieces, start) else continue
-    codes =
-      search.codes_from(span).filter(code => not matches.has_around(corrected.image(code.range)))
-    for code in keep_figures_whole(codes, edit search, span, joints) {
-      if is_digits(code.reading.text) and is_joined(start, pieces, correction.changes) { continue }
-      found.push(code)
+    scope = Scope.starting_at(scan, pieces, start) else continue
+    misses =
+      search.misses_from(scope).filter(miss => not matches.has_around(corrected.image(miss.range)))
+    for miss in keep_figures_whole(misses, edit search, scope, joints) {
+      if is_digits(miss.reading.text) and is_joined(start, pieces, correction.changes) { continue }
+      found.push(miss)
     }
   }
 
   found
 }
 
-// Returns the readings of the codes' ranges that cut no figure. A range that has joints is searched
-// again, since the readings that cut one may have crowded others out.
+// Returns the readings of the near misses' ranges that cut no figure. A range that has joints is
+// searched again, since the readings that cut one may have crowded others out.
 fn keep_figures_whole(
-  codes: [Code],
-  edit search: CodeSearch,
-  span: Span,
+  misses: [NearMiss],
+  edit search: NearMissSearch,
+  scope: Scope,
   joints: Joints,
-) -> List<Code> {
-  var kept = List<Code>(), ends_by_joints = Map<List<Char>, Set<Size>>()
-  for code in codes {
-    signs = joints.around(code.range.start, code.range.end)
+) -> List<NearMiss> {
+  var kept = List<NearMiss>(), ends_by_joints = Map<List<Char>, Set<Size>>()
+  for miss in misses {
+    signs = joints.around(miss.range.start, miss.range.end)
     if signs.is_empty() {
-      kept.push(code)
+      kept.push(miss)
     } else {
-      ends_by_joints.get_or_insert(signs, Set()).add(code.range.end)
+      ends_by_joints.get_or_insert(signs, Set()).add(miss.range.end)
     }
   }
 
   for signs, ends in ends_by_joints {
-    kept.append(search.codes_from(span, signs).filter(code => ends.has(code.range.end)))
+    kept.append(search.misses_from(scope, signs).filter(miss => ends.has(miss.range.end)))
   }
 
   kept

@@ -10,7 +10,7 @@ import ./dead_ends { DeadEnds }
 import ./digits { DigitEffect }
 import ./lexicon { Spot }
 import ./limits { ReadingCount }
-import ./spans { Kinds, Run, Span }
+import ./scopes { Kinds, Run, Scope }
 import ./terms { Term }
 import ./trie { Trie }
 
@@ -55,13 +55,13 @@ pub fn Search.new(context: Context, max_readings: ReadingCount) -> Search {
   Search { context, max_readings }
 }
 
-// Returns the cheapest `max_readings` candidates for each span that begins at `start`. Plain
+// Returns the cheapest `max_readings` candidates for each range that begins at `start`. Plain
 // numbers, words and codes are counted separately, since a code that costs more may outrank the
 // others.
 pub fn Search.candidates_from(edit self, start: Size) -> List<Candidate> {
-  span = Span.starting_at(@context.scan, @context.pieces, start) else return []
+  scope = Scope.starting_at(@context.scan, @context.pieces, start) else return []
   @begin_at(start)
-  @dead_ends.begin_at(start, is_restricted: span.starts_in_number())
+  @dead_ends.begin_at(start, is_restricted: scope.starts_in_number())
   @followed.clear()
   @offered.clear()
 
@@ -72,14 +72,14 @@ pub fn Search.candidates_from(edit self, start: Size) -> List<Candidate> {
     if not @dead_ends.visit(state, state.at, label.cost) { continue }
     if state.term.may_end(@context.lexicon) { @dead_ends.finish_term(state.at) }
 
-    repaired = @repaired_at(span, state)
+    repaired = @repaired_at(scope, state)
     group = (state.at, state.kinds.has_non_digit, state.term.has_code())
     if repaired > 0 and @offered.admit(group, label.text, @max_readings) {
       change = Change.of(@context.scan, start, state.at, @edits_of(label))
       found.push(Candidate { change, repaired })
     }
 
-    @go_on(span, label)
+    @go_on(scope, label)
   }
 
   is_only_way = not @followed.has_refused and not @offered.has_refused
@@ -116,13 +116,13 @@ pub fn Search.can_read(edit self, start: Size, end: Size, reading: Str) -> Bool 
   not @ways_to(goal, _ => true).is_empty()
 }
 
-// Returns the ways to read the goal's span as it does, at no more than its cost.
+// Returns the ways to read the goal's range as it does, at no more than its cost.
 fn Search.ways_to<K: Key + Copy + Owned>(
   edit self,
   goal: Change,
   outline: fn(Change) -> K,
 ) -> List<Change> {
-  span = Span.starting_at(@context.scan, @context.pieces, goal.start) else return []
+  scope = Scope.starting_at(@context.scan, @context.pieces, goal.start) else return []
   @begin_at(goal.start)
 
   // The trie has nothing else yet, so the nodes up to this one are the reading's prefixes.
@@ -144,11 +144,11 @@ fn Search.ways_to<K: Key + Copy + Owned>(
       if not here.outlines.add(outline(Change { ..goal, edits: @edits_of(label) })) { continue }
     }
 
-    if text == full_text and state.at == goal.end and @repaired_at(span, state) > 0 {
+    if text == full_text and state.at == goal.end and @repaired_at(scope, state) > 0 {
       ways.push(Change { ..goal, cost, edits: @edits_of(label) })
     }
 
-    @go_on(span, label)
+    @go_on(scope, label)
   }
 
   ways
@@ -165,51 +165,51 @@ fn Search.begin_at(edit self, start: Size) {
 }
 
 // Counts the broken pieces that a change would repair by ending in this state. It's 0 if none can.
-fn Search.repaired_at(self, span: Span, state: State) -> Int {
+fn Search.repaired_at(self, scope: Scope, state: State) -> Int {
   if not state.term.may_end(@context.lexicon) or state.at < state.must_reach { return 0 }
-  span.repaired_up_to(state.at, state.kinds, state.term)
+  scope.repaired_up_to(state.at, state.kinds, state.term)
 }
 
-fn Search.go_on(edit self, span: Span, label: Label) {
-  @keep_character(span, label)
+fn Search.go_on(edit self, scope: Scope, label: Label) {
+  @keep_character(scope, label)
   index = @context.index
-  index.each_match(@context.scan[label.state.at..], entry => @use_confusion(span, label, entry))
+  index.each_match(@context.scan[label.state.at..], entry => @use_confusion(scope, label, entry))
 }
 
 // Of two ways to one text, only the first is followed. So equal costs take turns, or whatever else
 // happened to be in the queue would choose between them.
 fn comes_first(a: Label, b: Label) -> Bool { (a.cost, a.turn) < (b.cost, b.turn) }
 
-fn Search.keep_character(edit self, span: Span, label: Label) {
+fn Search.keep_character(edit self, scope: Scope, label: Label) {
   at = label.state.at
   (_, size) = @context.scan.bytes.decode_char(at) else return
   kept = @context.scan[at..at + size]
-  if not @follow(span, label.state, kept, kept, _ => false) { return }
-  run = span.run_after(label.state.run, at, kept, kept, []) else return
+  if not @follow(scope, label.state, kept, kept, _ => false) { return }
+  run = scope.run_after(label.state.run, at, kept, kept, []) else return
   @enqueue(Label { ..label, state: State { ..label.state, at: at + size, run } }, kept)
 }
 
-fn Search.use_confusion(edit self, span: Span, label: Label, entry: Size) {
+fn Search.use_confusion(edit self, scope: Scope, label: Label, entry: Size) {
   index = @context.index
   confusion = index.entries[entry].confusion
   if confusion.cost > @context.max_cost - label.cost { return }
 
   at = label.state.at
   if not @follow(
-    span,
+    scope,
     label.state,
     confusion.seen,
     confusion.meant,
-    offset => span.may_split(at, confusion, offset),
+    offset => scope.may_split(at, confusion, offset),
   ) {
     return
   }
 
   effect = label.state.effect.plus(index.entries[entry].effect)
   if not effect.is_safe() { return }
-  must_reach = max(label.state.must_reach, span.reach_for(at, confusion) else return)
+  must_reach = max(label.state.must_reach, scope.reach_for(at, confusion) else return)
   lost = index.entries[entry].lost
-  run = span.run_after(label.state.run, at, confusion.seen, confusion.meant, lost) else return
+  run = scope.run_after(label.state.run, at, confusion.seen, confusion.meant, lost) else return
 
   @trail.push(TrailEdit { at, entry, previous: label.last_edit })
   state = State { ..label.state, at: at + confusion.seen.size, must_reach, effect, run }
@@ -221,7 +221,7 @@ fn Search.use_confusion(edit self, span: Span, label: Label, entry: Size) {
 // leads anywhere. A space ends one term and starts another if `may_split` accepts its offset.
 fn Search.follow(
   edit self,
-  span: Span,
+  scope: Scope,
   state: State,
   seen: Str,
   text: Str,
@@ -229,16 +229,19 @@ fn Search.follow(
 ) -> Bool {
   end = state.at + seen.size
   @terms.clear()
-  @terms.push(state.term.drawing_on(() => span.touches_letter_run(state.at, end)))
+  @terms.push(state.term.drawing_on(() => scope.touches_letter_run(state.at, end)))
   for (offset, c) in unicode.char_indices(text) {
     @next_terms.clear()
     for term in @terms {
       @spots.clear()
       @context.lexicon.step(term.spot, c, edit @spots)
       for spot in @spots { @next_terms.push_unique(term.plus(c, seen, spot)) }
-      if c == ' ' and term.may_end(@context.lexicon) and may_split(offset) and span.may_have(term) {
+      if c == ' '
+          and term.may_end(@context.lexicon)
+          and may_split(offset)
+          and scope.may_have(term) {
         @next_terms.push_unique(
-          term.next().drawing_on(() => span.touches_letter_run(state.at, end))
+          term.next().drawing_on(() => scope.touches_letter_run(state.at, end))
         )
       }
     }

@@ -24,8 +24,8 @@ BadPattern is Shown {
 
 pub const start: Size = 0
 
-data Range { low: Char, high: Char }
-data Node { accepts: List<Range>, next: List<Size> = [], is_end: Bool = false }
+data CharRange { low: Char, high: Char }
+data Node { accepts: List<CharRange>, next: List<Size> = [], is_end: Bool = false }
 
 pub type Shapes { nodes: List<Node> }
 
@@ -100,7 +100,7 @@ fn Shapes.add_character(edit self, edit rest: Str, after: [Size]) -> Size {
   node
 }
 
-fn read_ranges(edit rest: Str) -> List<Range> {
+fn read_ranges(edit rest: Str) -> List<CharRange> {
   if eat(edit rest, "[") { return read_set(edit rest) }
 
   match rest.get(0) else fail Flaw.unbalanced {
@@ -113,8 +113,8 @@ fn read_ranges(edit rest: Str) -> List<Range> {
   }
 }
 
-fn read_set(edit rest: Str) -> List<Range> {
-  var ranges = List<Range>()
+fn read_set(edit rest: Str) -> List<CharRange> {
+  var ranges = List<CharRange>()
   while not eat(edit rest, "]") {
     var range = read_range(edit rest)
     if range.low == range.high and not rest.starts_with("-]") and eat(edit rest, "-") {
@@ -129,11 +129,11 @@ fn read_set(edit rest: Str) -> List<Range> {
   ranges
 }
 
-fn read_range(edit rest: Str) -> Range {
-  if eat(edit rest, "#") { return Range { low: '0', high: '9' } }
-  if eat(edit rest, "@") { return Range { low: 'A', high: 'Z' } }
+fn read_range(edit rest: Str) -> CharRange {
+  if eat(edit rest, "#") { return CharRange { low: '0', high: '9' } }
+  if eat(edit rest, "@") { return CharRange { low: 'A', high: 'Z' } }
   c = read_literal(edit rest)
-  Range { low: c, high: c }
+  CharRange { low: c, high: c }
 }
 
 fn read_literal(edit rest: Str) -> Char {

@@ -18,16 +18,17 @@ const costs: List<(Str, Str, Int)> = [
   ("", "-B", 1),
 ]
 
-fn codes(shape: Str, scan: Str) -> Text {
+fn near_misses(shape: Str, scan: Str) -> Text {
   lexicon = Lexicon.new(["so"], [:code(shape)])
   patterns = Patterns.new([:code(shape)])
   pieces = find_pieces(scan, lexicon)
   index = ConfusionIndex.new(costs.map(((seen, meant, cost)) => Confusion { seen, meant, cost }))
-  var search = CodeSearch.new(Context { scan, pieces, lexicon, patterns, index, max_cost: 4 }, 5)
+  var search =
+    NearMissSearch.new(Context { scan, pieces, lexicon, patterns, index, max_cost: 4 }, 5)
   var found = List<Text>()
   for start in 0..scan.size {
-    span = Span.starting_at(scan, pieces, start) else continue
-    for Code { range, reading } in search.codes_from(span) {
+    scope = Scope.starting_at(scan, pieces, start) else continue
+    for NearMiss { range, reading } in search.misses_from(scope) {
       found.push("{scan[range.start..range.end]}={reading.text} {reading.cost}")
     }
   }
@@ -36,23 +37,23 @@ fn codes(shape: Str, scan: Str) -> Text {
 }
 
 test "known words and numbers aren't protected" {
-  expect codes("$#+.##", "$15,SO") == "$15,SO=$15.50 3"
-  expect codes("$#+.##", "$SO.SO") == "$SO.SO=$50.50 4"
-  expect codes("$#+.##", "$ 48.00, $48.00") == "$ 48.00=$48.00 1"
-  expect codes("##/##", "12 SO") == "12 SO=12/50 4"
+  expect near_misses("$#+.##", "$15,SO") == "$15,SO=$15.50 3"
+  expect near_misses("$#+.##", "$SO.SO") == "$SO.SO=$50.50 4"
+  expect near_misses("$#+.##", "$ 48.00, $48.00") == "$ 48.00=$48.00 1"
+  expect near_misses("##/##", "12 SO") == "12 SO=12/50 4"
 }
 
 test "no digit is put in without a mark" {
-  expect codes("$#+.##", "$15.0") == ""
-  expect codes("$#+.##", "$15.0|") == "$15.0|=$15.01 1"
+  expect near_misses("$#+.##", "$15.0") == ""
+  expect near_misses("$#+.##", "$15.0|") == "$15.0|=$15.01 1"
 }
 
 test "no space is closed between digits, or beside their point" {
-  expect codes("$#+(.##)?", each("$15 20", "$15 SO", "$15. 20", "$15 .20", "$15 !20")) == ""
+  expect near_misses("$#+(.##)?", each("$15 20", "$15 SO", "$15. 20", "$15 .20", "$15 !20")) == ""
 }
 
 // The other rules for readings still hold.
-test codes {
+test near_misses {
   "$#.#", "$1.25"    => ""
   "$#.#", "a$1,2"    => ""
   "$#.#", "$1.2! "   => ""

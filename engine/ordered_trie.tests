@@ -1,5 +1,5 @@
 test "nodes are spelled and compared as their texts are" (stem: Text, first: Text, second: Text) {
-  var texts = Texts.new()
+  var texts = OrderedTrie.new()
   (left, right) = (texts.extend(root, stem + first), texts.extend(root, stem + second))
   expect texts.spelling(right) == stem + second
   expect texts.precedes(left, right) == (first < second)

@@ -25,13 +25,13 @@ pub fn Kinds.may_explain(self, seen: Kinds, is_signed: Bool) -> Bool {
     or (is_signed and not seen.has_digit)
 }
 
-// A change whose end isn't settled yet. `pieces` has those from `start` on.
-pub type Span { scan: Str, pieces: [Piece], pub readonly start: Size, is_protected: Bool = true }
+// What a change that begins at `start` may cover and edit. `pieces` has those from there on.
+pub type Scope { scan: Str, pieces: [Piece], pub readonly start: Size, is_protected: Bool = true }
 
 // A change covers whole pieces, and doesn't touch the ones outside it. It may take in the
 // punctuation around them, since a | may be a misread l. A date or a code may also stop short at a
 // number's loose comma.
-pub fn Span.starting_at(scan: Str, pieces: [Piece], start: Size) -> Span? {
+pub fn Scope.starting_at(scan: Str, pieces: [Piece], start: Size) -> Scope? {
   (c, _) = try scan.bytes.decode_char(start)
 
   // Most offsets are inside a word, and need no search of the pieces.
@@ -40,20 +40,20 @@ pub fn Span.starting_at(scan: Str, pieces: [Piece], start: Size) -> Span? {
   ahead = pieces[pieces.partition_point(piece => piece.end < start)..]
   first = try ahead.first()
   if c.is_space() or (first.start < start and first.loose_comma != start - 1) { return none }
-  Span { scan, pieces: ahead, start }
+  Scope { scan, pieces: ahead, start }
 }
 
-// Returns a span in which known words and numbers may be edited as freely as broken pieces.
-pub fn Span.unprotected(self) -> Span { Span { ..self, is_protected: false } }
+// Returns a scope in which known words and numbers may be edited as freely as broken pieces.
+pub fn Scope.unprotected(self) -> Scope { Scope { ..self, is_protected: false } }
 
-pub fn Span.starts_in_number(self) -> Bool { @pieces[0].start < @start }
+pub fn Scope.starts_in_number(self) -> Bool { @pieces[0].start < @start }
 
 // Whether the reading may have this finished term. Inside a number, it has to begin with a code.
-pub fn Span.may_have(self, term: Term) -> Bool { term.has_code() or not @starts_in_number() }
+pub fn Scope.may_have(self, term: Term) -> Bool { term.has_code() or not @starts_in_number() }
 
 // Returns the pieces that a change would cover by ending at `end`, in `term`, or none if it can't
 // end there.
-pub fn Span.pieces_up_to(self, end: Size, term: Term) -> [Piece]? {
+pub fn Scope.pieces_up_to(self, end: Size, term: Term) -> [Piece]? {
   if not @may_have(term) { return none }
 
   count = @count_ending_before(end + 1)
@@ -68,7 +68,7 @@ pub fn Span.pieces_up_to(self, end: Size, term: Term) -> [Piece]? {
 
 // Counts the broken pieces that a reading of these kinds would repair by ending at `end`, in
 // `term`. It's 0 if the reading can't end there.
-pub fn Span.repaired_up_to(self, end: Size, reading: Kinds, term: Term) -> Int {
+pub fn Scope.repaired_up_to(self, end: Size, reading: Kinds, term: Term) -> Int {
   covered = @pieces_up_to(end, term) else return 0
   scanned = Kinds {}.plus(@scan[@start..end])
   if not reading.may_explain(scanned, term.is_signed()) { return 0 }
@@ -89,7 +89,7 @@ pub fn Span.repaired_up_to(self, end: Size, reading: Kinds, term: Term) -> Int {
 
 // Whether all that's seen up to `end` is one letter, which a point, a comma or a slash joins to a
 // digit. The l of $l,250.00 is no word.
-fn Span.is_letter_in_figure(self, end: Size) -> Bool {
+fn Scope.is_letter_in_figure(self, end: Size) -> Bool {
   var before = @scan[..@start], after = @scan[end..]
   seen = @scan[@start..end]
   (joins_digit(before.next_back(), before.next_back())
@@ -103,13 +103,13 @@ fn joins_digit(sign: Char?, beyond: Char?) -> Bool {
 }
 
 // Whether the piece at `index` and the one before it are both numbers.
-fn Span.follows_number(self, index: Int) -> Bool {
+fn Scope.follows_number(self, index: Int) -> Bool {
   @pieces.get(index - 1)?.status == :number and @pieces.get(index)?.status == :number
 }
 
 // Returns the offset that the change has to reach if it uses `confusion` at `at`, or none if it may
 // not use it there.
-pub fn Span.reach_for(self, at: Size, confusion: Confusion) -> Int? {
+pub fn Scope.reach_for(self, at: Size, confusion: Confusion) -> Int? {
   reach = @reach_beside_broken(at, confusion)
 
   // Anything between two numbers may be changed in joining them. But the | of 31/O1/202| needs no
@@ -126,7 +126,7 @@ pub fn Span.reach_for(self, at: Size, confusion: Confusion) -> Int? {
   reach
 }
 
-fn Span.reach_beside_broken(self, at: Size, confusion: Confusion) -> Int? {
+fn Scope.reach_beside_broken(self, at: Size, confusion: Confusion) -> Int? {
   end = at + confusion.seen.size
   var reach = end, overlaps_piece = false
   for index in @count_ending_before(at)..@pieces.size {
@@ -153,7 +153,7 @@ fn Span.reach_beside_broken(self, at: Size, confusion: Confusion) -> Int? {
 
 // Whether the space at `offset` in a confusion's `meant` may separate two terms. It has to fall
 // inside a broken piece, so that no known word is split, and each term has something to repair.
-pub fn Span.may_split(self, at: Size, confusion: Confusion, offset: Int) -> Bool {
+pub fn Scope.may_split(self, at: Size, confusion: Confusion, offset: Int) -> Bool {
   end = at + confusion.seen.size
   piece = @pieces.get(@count_ending_before(at)) else return false
   piece.is_broken()
@@ -167,7 +167,7 @@ pub type Run = neither | sound | lost
 
 // Returns the run after `seen`, at `at`, is read as `text`, or none if that invents a digit. A lost
 // digit has to touch a broken piece, and mustn't lengthen a number that's joined to that piece.
-pub fn Span.run_after(self, run: Run, at: Size, seen: Str, text: Str, lost: [LostDigit]) -> Run? {
+pub fn Scope.run_after(self, run: Run, at: Size, seen: Str, text: Str, lost: [LostDigit]) -> Run? {
   if not lost.all(digit => @touches_broken(at + digit.start, at + digit.end)) { return none }
 
   var now = run
@@ -187,21 +187,21 @@ pub fn Span.run_after(self, run: Run, at: Size, seen: Str, text: Str, lost: [Los
 }
 
 // Whether `seen`, at `at`, has this digit in a piece that isn't broken.
-fn Span.has_sound(self, digit: Char, at: Size, seen: Str) -> Bool {
+fn Scope.has_sound(self, digit: Char, at: Size, seen: Str) -> Bool {
   unicode.char_indices(seen)
     .any(((offset, c)) => { c == digit and not @touches_broken(at + offset, at + offset) })
 }
 
-fn Span.touches_broken(self, start: Int, end: Int) -> Bool {
+fn Scope.touches_broken(self, start: Int, end: Int) -> Bool {
   @touches(start, end, piece => piece.is_broken())
 }
 
 // Whether bytes `start..end` of the scan overlap or touch a piece that has a run of letters alone.
-pub fn Span.touches_letter_run(self, start: Size, end: Size) -> Bool {
+pub fn Scope.touches_letter_run(self, start: Size, end: Size) -> Bool {
   @touches(start, end, piece => piece.has_letter_run)
 }
 
-fn Span.touches(self, start: Int, end: Int, is_wanted: fn(Piece) -> Bool) -> Bool {
+fn Scope.touches(self, start: Int, end: Int, is_wanted: fn(Piece) -> Bool) -> Bool {
   for piece in @pieces[@count_ending_before(start)..] {
     if piece.start > end { break }
     if is_wanted(piece) { return true }
@@ -211,6 +211,6 @@ fn Span.touches(self, start: Int, end: Int, is_wanted: fn(Piece) -> Bool) -> Boo
 }
 
 // No piece is empty, so only the first few can end that soon.
-fn Span.count_ending_before(self, at: Int) -> Int {
+fn Scope.count_ending_before(self, at: Int) -> Int {
   @pieces.first_items(at - @start).partition_point(piece => piece.end < at)
 }

@@ -6,19 +6,19 @@ import ./trie { Trie, root }
 // list, so that any ancestor is a logarithmic number of steps away.
 data Node { depth: Size, jump: Size }
 
-pub type Texts { trie: Trie, nodes: List<Node> }
+pub type OrderedTrie { trie: Trie, nodes: List<Node> }
 
-pub fn Texts.new() -> Texts {
-  Texts { trie: Trie.new(), nodes: [Node { depth: 0, jump: root }] }
+pub fn OrderedTrie.new() -> OrderedTrie {
+  OrderedTrie { trie: Trie.new(), nodes: [Node { depth: 0, jump: root }] }
 }
 
-pub fn Texts.clear(edit self) {
+pub fn OrderedTrie.clear(edit self) {
   @trie.clear()
   @nodes.truncate(1)
 }
 
 // Returns the node for `node`'s text followed by `text`, and adds it if it's new.
-pub fn Texts.extend(edit self, node: Size, text: Str) -> Size {
+pub fn OrderedTrie.extend(edit self, node: Size, text: Str) -> Size {
   last = @trie.extend(node, text)
   for added in @nodes.size..@trie.node_count() {
     parent = @parent(added)
@@ -32,7 +32,7 @@ pub fn Texts.extend(edit self, node: Size, text: Str) -> Size {
 }
 
 // Returns the text that a node stands for.
-pub fn Texts.spelling(self, node: Size) -> Text {
+pub fn OrderedTrie.spelling(self, node: Size) -> Text {
   var chars = List<Char>(), at = node
   while at != root {
     (parent, c) = @trie.step_to(at)
@@ -46,7 +46,7 @@ pub fn Texts.spelling(self, node: Size) -> Text {
 }
 
 // Whether the first node's text comes before the second's, in byte order.
-pub fn Texts.precedes(self, first: Size, second: Size) -> Bool {
+pub fn OrderedTrie.precedes(self, first: Size, second: Size) -> Bool {
   var left = @cut_to(first, @nodes[second].depth), right = @cut_to(second, @nodes[first].depth)
   if left == right { return right != second }
 
@@ -58,12 +58,12 @@ pub fn Texts.precedes(self, first: Size, second: Size) -> Bool {
   @trie.step_to(left).1 < @trie.step_to(right).1
 }
 
-pub fn Texts.is_prefix(self, first: Size, second: Size) -> Bool {
+pub fn OrderedTrie.is_prefix(self, first: Size, second: Size) -> Bool {
   @cut_to(second, @nodes[first].depth) == first
 }
 
 // Returns the node for at most the first `depth` characters of a text.
-fn Texts.cut_to(self, node: Size, depth: Size) -> Size {
+fn OrderedTrie.cut_to(self, node: Size, depth: Size) -> Size {
   var at = node
   while @nodes[at].depth > depth {
     jump = @nodes[at].jump
@@ -73,4 +73,4 @@ fn Texts.cut_to(self, node: Size, depth: Size) -> Size {
   at
 }
 
-fn Texts.parent(self, node: Size) -> Size { @trie.step_to(node).0 }
+fn OrderedTrie.parent(self, node: Size) -> Size { @trie.step_to(node).0 }

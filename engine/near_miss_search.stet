@@ -1,5 +1,5 @@
-// Finds the dates and codes that the confusions could make of a text, if known words and numbers
-// weren't protected.
+// Searches for near misses: the dates and codes that the confusions could make of a text, if known
+// words and numbers weren't protected.
 //
 // It walks as the module search does, but reads just one term, never puts in a lost digit or closes
 // a space in a figure, and breaks ties by byte order, as the suggestions do.
@@ -17,13 +17,13 @@ import ./lexicon { Spot }
 import ./limits { ReadingCount }
 import ./lineups { pairs_by_likeness }
 import ./mappings { Range }
-import ./spans { Kinds, Span }
+import ./ordered_trie { OrderedTrie }
+import ./scopes { Kinds, Scope }
 import ./terms { Term }
-import ./texts { Texts }
 import ./trie
 
 // A way to read this part of the scan.
-pub data Code { range: Range, reading: Reading }
+pub data NearMiss { range: Range, reading: Reading }
 
 // Everything that decides how a partial reading can go on.
 data State {
@@ -36,40 +36,40 @@ data State {
   since_digit: SinceDigit = SinceDigit {},
 }
 
-// A partial reading. `text` is its node in `CodeSearch.texts`.
+// A partial reading. `text` is its node in `NearMissSearch.texts`.
 data Label { state: State, text: Size, cost: Int }
 
 // The inputs, and working space that's reused from one start to the next.
-pub type CodeSearch {
+pub type NearMissSearch {
   context: Context,
   max_readings: ReadingCount,
   joints: List<Char> = [],
   queue: Heap<Label> = Heap(),
-  texts: Texts = Texts.new(),
+  texts: OrderedTrie = OrderedTrie.new(),
   followed: Map<State, List<Label>> = Map(),
   dead_ends: DeadEnds<State> = DeadEnds.new(),
 }
 
-pub fn CodeSearch.new(context: Context, max_readings: ReadingCount) -> CodeSearch {
-  CodeSearch { context, max_readings }
+pub fn NearMissSearch.new(context: Context, max_readings: ReadingCount) -> NearMissSearch {
+  NearMissSearch { context, max_readings }
 }
 
-// Returns readings that begin where the span does, and aren't the text as it stands. For each end
+// Returns readings that begin where the scope does, and aren't the text as it stands. For each end
 // they include the first `max_readings`, by cost and then byte order, whatever text comes after.
 // None of them would cut a figure if it had these joints.
-pub fn CodeSearch.codes_from(
+pub fn NearMissSearch.misses_from(
   edit self,
-  protected: Span,
+  protected: Scope,
   take joints: List<Char> = [],
-) -> List<Code> {
-  span = protected.unprotected()
-  @dead_ends.begin_at(span.start, is_restricted: not joints.is_empty())
+) -> List<NearMiss> {
+  scope = protected.unprotected()
+  @dead_ends.begin_at(scope.start, is_restricted: not joints.is_empty())
   @joints = joints
   @texts.clear()
   @followed.clear()
-  @enqueue(Label { state: State { at: span.start }, text: trie.root, cost: 0 })
+  @enqueue(Label { state: State { at: scope.start }, text: trie.root, cost: 0 })
 
-  var codes = List<Code>(), offered = Set<(Size, Size)>()
+  var found = List<NearMiss>(), offered = Set<(Size, Size)>()
   while @queue.pop((a, b) => comes_first(a, b, @texts)) is some(label) {
     if not @admit(label) { continue }
 
@@ -77,22 +77,22 @@ pub fn CodeSearch.codes_from(
     if not @dead_ends.visit(label.state, end, label.cost) { continue }
     if label.state.term.may_end(@context.patterns.all) { @dead_ends.finish_term(end) }
 
-    if @may_end(span, label.state) and offered.add((end, label.text)) and label.cost > 0 {
+    if @may_end(scope, label.state) and offered.add((end, label.text)) and label.cost > 0 {
       reading = Reading { text: @texts.spelling(label.text), cost: label.cost }
-      codes.push(Code { range: Range { start: span.start, end }, reading })
+      found.push(NearMiss { range: Range { start: scope.start, end }, reading })
     }
 
     @keep_character(label)
     index = @context.index
-    index.each_match(@context.scan[end..], id => @use_confusion(span, label, index.entries[id]))
+    index.each_match(@context.scan[end..], id => @use_confusion(scope, label, index.entries[id]))
   }
 
-  codes
+  found
 }
 
 // Each step raises the cost or the offset, so a state's labels are all queued before any that costs
 // as much is taken.
-fn comes_first(a: Label, b: Label, texts: Texts) -> Bool {
+fn comes_first(a: Label, b: Label, texts: OrderedTrie) -> Bool {
   if (a.cost, a.state.at) != (b.cost, b.state.at) {
     return (a.cost, a.state.at) < (b.cost, b.state.at)
   }
@@ -102,7 +102,7 @@ fn comes_first(a: Label, b: Label, texts: Texts) -> Bool {
 
 // A label is followed unless enough others are sure to stay ahead of it, which 1 isn't of 11, since
 // 12 comes after 112. There's room for one more than is listed, as one may be the scan itself.
-fn CodeSearch.admit(edit self, label: Label) -> Bool {
+fn NearMissSearch.admit(edit self, label: Label) -> Bool {
   edit earlier = @followed.get_or_insert(label.state, [])
   if earlier.any(other => other.text == label.text) { return false }
 
@@ -113,11 +113,11 @@ fn CodeSearch.admit(edit self, label: Label) -> Bool {
   true
 }
 
-fn CodeSearch.may_end(self, span: Span, state: State) -> Bool {
+fn NearMissSearch.may_end(self, scope: Scope, state: State) -> Bool {
   State { at, term, must_reach, kinds, .. } = state
   if not term.may_end(@context.patterns.all) or at < must_reach { return false }
 
-  covered = span.pieces_up_to(at, term) else return false
+  covered = scope.pieces_up_to(at, term) else return false
 
   // Only a broken run of letters may be a plain number, and it needs no digit or sign to show it.
   if not term.has_code() {
@@ -125,16 +125,16 @@ fn CodeSearch.may_end(self, span: Span, state: State) -> Bool {
   }
 
   not covered.is_empty()
-    and kinds.may_explain(Kinds {}.plus(@context.scan[span.start..at]), term.is_signed())
+    and kinds.may_explain(Kinds {}.plus(@context.scan[scope.start..at]), term.is_signed())
 }
 
-fn CodeSearch.keep_character(edit self, label: Label) {
+fn NearMissSearch.keep_character(edit self, label: Label) {
   at = label.state.at
   (_, size) = @context.scan.bytes.decode_char(at) else return
   @follow(label, @context.scan[at..at + size], @context.scan[at..at + size], [])
 }
 
-fn CodeSearch.use_confusion(edit self, span: Span, label: Label, entry: Entry) {
+fn NearMissSearch.use_confusion(edit self, scope: Scope, label: Label, entry: Entry) {
   Entry { confusion, effect, lost } = entry
   if confusion.cost > @context.max_cost - label.cost or not lost.is_empty() { return }
 
@@ -142,7 +142,7 @@ fn CodeSearch.use_confusion(edit self, span: Span, label: Label, entry: Entry) {
   next.state.effect = label.state.effect.plus(effect)
   if not next.state.effect.is_safe() { return }
 
-  reach = span.reach_for(label.state.at, confusion) else return
+  reach = scope.reach_for(label.state.at, confusion) else return
   next.state.must_reach = max(label.state.must_reach, reach)
   Confusion { seen, meant, .. } = confusion
   @follow(next, seen, meant, dropped_spaces(Part { seen, meant }))
@@ -150,7 +150,7 @@ fn CodeSearch.use_confusion(edit self, span: Span, label: Label, entry: Entry) {
 
 // Reads `seen` as `text`, in which these spaces were closed, and queues the label wherever that
 // leads.
-fn CodeSearch.follow(edit self, label: Label, seen: Str, text: Str, closed: [Gap]) {
+fn NearMissSearch.follow(edit self, label: Label, seen: Str, text: Str, closed: [Gap]) {
   var terms: List<Term> = [label.state.term]
   for c in text.chars {
     terms = terms.flat_map(term => {
@@ -177,7 +177,7 @@ fn CodeSearch.follow(edit self, label: Label, seen: Str, text: Str, closed: [Gap
   }
 }
 
-fn CodeSearch.enqueue(edit self, label: Label) {
+fn NearMissSearch.enqueue(edit self, label: Label) {
   @queue.push(label, (a, b) => comes_first(a, b, @texts))
 }
 
