@@ -2,6 +2,7 @@
 
 import ./characters { has_word_char, is_word_char }
 import ./confusions { Confusion }
+import ./ranges { Range }
 
 // One use of a confusion, whose `seen` text begins at byte `at` of the scan.
 pub data Edit { at: Size, confusion: Confusion }
@@ -10,6 +11,8 @@ pub fn Edit.end(self) -> Int { @at + @confusion.seen.size }
 
 // Replaces `seen`, which is bytes `start..end` of the scan, with `reading`.
 pub data Change { start: Size, end: Size, seen: Text, reading: Text, cost: Int, edits: List<Edit> }
+
+internal fn Change.range(self) -> Range { Range { start: @start, end: @end } }
 
 // The edits have to be in order, and inside `start..end`.
 pub fn Change.of(scan: Str, start: Size, end: Size, take edits: List<Edit>) -> Change {

@@ -11,6 +11,7 @@ import ./confusions { Confusion }
 import ./contexts { Context }
 import ./lineups { Pair, pairs_by_likeness }
 import ./pieces { Piece, find_pieces, is_code }
+import ./ranges { Range }
 
 // The sets have the offsets at which a change begins with a digit, and those at which one ends so.
 pub type Joints { context: Context, digit_starts: Set<Int> = Set(), digit_ends: Set<Int> = Set() }
@@ -24,9 +25,9 @@ pub fn Joints.add_mended(edit self, change: Change) {
   if is_digit(reading.next_back()) { @digit_ends.add(change.end) }
 }
 
-// Returns the joints on either side of bytes `start..end` of the scan.
-pub fn Joints.around(self, start: Size, end: Size) -> List<Char> {
-  [@before(start), @after(end)].filter_map(joint => joint)
+// Returns the joints on either side of this range of the scan.
+pub fn Joints.around(self, range: Range) -> List<Char> {
+  [@before(range.start), @after(range.end)].filter_map(joint => joint)
 }
 
 fn Joints.before(self, start: Size) -> Char? {
@@ -75,7 +76,7 @@ pub fn Joints.are_cut_by(self, change: Change) -> Bool {
     return false
   }
 
-  if @around(change.start, change.end).is_empty() { return false }
+  if @around(change.range()).is_empty() { return false }
 
   lexicon = @context.lexicon
   terms = find_pieces(change.reading, lexicon)
@@ -89,7 +90,7 @@ pub fn Joints.are_cut_by(self, change: Change) -> Bool {
 
 // All that `are_cut_by` needs to know of the change's edits.
 pub fn Joints.outline(self, change: Change) -> List<Pair> {
-  if @around(change.start, change.end).is_empty() { [] } else { pairs_in(change) }
+  if @around(change.range()).is_empty() { [] } else { pairs_in(change) }
 }
 
 // Returns the pairs that give this term of the reading.

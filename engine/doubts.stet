@@ -3,10 +3,11 @@
 import ./corrections { Correction, Reading }
 import ./lexicon { Lexicon }
 import ./limits { ReadingCount }
-import ./mappings { Mapping, Range }
+import ./mappings { Mapping }
 import ./matches { Patterns }
 import ./near_miss_search { NearMiss }
 import ./pieces { find_pieces, is_touched }
+import ./ranges { Range }
 import ./rules
 import ./suggestions { Offer }
 
@@ -51,9 +52,7 @@ pub fn find_doubts(
 ) -> List<Doubt> {
   claim every doubt in result { rules.tells_touch(scan, doubt) }
 
-  forward = Mapping.new(correction.changes.map(change => {
-    (Range { start: change.start, end: change.end }, change.reading.size)
-  }))
+  forward = Mapping.new(correction.changes.map(change => (change.range(), change.reading.size)))
 
   mapped = MappedCorrection { scan, correction, back: forward.inverse(), forward }
 
@@ -100,7 +99,7 @@ fn MappedCorrection.flags(
   // A reading has several terms only if a space was put inside a piece.
   for change in @correction.changes {
     if lexicon.is_term(change.reading) { continue }
-    flags.push(Flag { range: Range { start: change.start, end: change.end }, reason: :split })
+    flags.push(Flag { range: change.range(), reason: :split })
   }
 
   for date in patterns.impossible_dates(@correction.text) {

@@ -1,7 +1,6 @@
 // Says where a part of one text stands in another, which was made from it by replacing some parts.
 
-// Bytes `start..end` of a text.
-pub data Range { start: Size, end: Size }
+import ./ranges { Range }
 
 // A part that was replaced, and what took its place.
 data Replacement { from: Range, to: Range }

@@ -4,8 +4,8 @@ import unicode
 import ./characters { is_word_char }
 import ./dates
 import ./lexicon { Lexicon, Pattern }
-import ./mappings { Range }
 import ./pieces { is_word_edge }
+import ./ranges { Range }
 
 // None of these lexicons has words.
 pub type Patterns { pub readonly all: Lexicon, real_dates: Lexicon, date_forms: Lexicon }

@@ -11,16 +11,17 @@ import ./contexts { Context }
 import ./gaps { GapKind, gaps_in, reopened, size_added }
 import ./judges { Judge, breadth }
 import ./pieces { find_pieces, is_inside_piece }
+import ./ranges { Range }
 import ./search { Candidate, Search }
 
 // Tries the gaps of one kind that a stretch's candidates close. A rival is a candidate that leaves
-// them open. `spans` and `best` keep what `find_spans` and `find_best_edits` have said so far.
+// them open. The last two fields keep what `find_rival_ranges` and `find_best_edits` have said.
 pub type GapTrials {
   judge: Judge,
   kind: GapKind,
   candidates: [Candidate],
-  spans: List<(Size, Size)>? = none,
-  best: Map<(Size, Size), List<List<Edit>>> = Map(),
+  rival_ranges: List<Range>? = none,
+  best: Map<Range, List<List<Edit>>> = Map(),
 }
 
 pub fn GapTrials.new(judge: Judge, kind: GapKind, candidates: [Candidate]) -> GapTrials {
@@ -59,7 +60,7 @@ pub fn GapTrials.may_close_gaps(edit self, change: Change) -> Bool {
       end = offset + term.end + size_added(gaps.filter(gap => gap.start < term.end))
       parts_number = is_inside_piece(pieces, start) or is_inside_piece(pieces, end)
       text = reading[term.start..term.end]
-      (not parts_number or @may_part_number(text)) and search.can_read(start, end, text)
+      (not parts_number or @may_part_number(text)) and search.can_read(Range { start, end }, text)
     })
   })
 }
@@ -74,58 +75,58 @@ fn GapTrials.may_part_number(self, term: Str) -> Bool {
 // of part of it, as in REF-12 30.5O. Text that's the same as the scan needs no trial.
 fn GapTrials.trials(edit self, change: Change, read_right: Str) -> List<(Text, Int)> {
   scan = @judge.context.scan
-  (start, end) = @contested(change)
-  (previous, next) = @judge.context.with_neighbors(start, end)
-  (from, to) = up_to_spaces(scan, previous, next)
+  contested = @contested(change)
+  around = up_to_spaces(scan, @judge.context.with_neighbors(contested))
 
-  is_alone = (start, end) == (change.start, change.end)
-  plans: List<List<Edit>> = if is_alone { [[]] } else { @best_edits(start, end) }
+  is_alone = contested == change.range()
+  plans: List<List<Edit>> = if is_alone { [[]] } else { @best_edits(contested) }
   trials = plans.map(edits => {
     earlier = edits.filter(step => step.at < change.start and step.end() <= change.start)
     later = edits.filter(step => step.at >= change.end and step.end() > change.end)
-    before = Change.of(scan, from, change.start, earlier).reading
-    after = Change.of(scan, change.end, to, later).reading
+    before = Change.of(scan, around.start, change.start, earlier).reading
+    after = Change.of(scan, change.end, around.end, later).reading
     ("{before}{read_right}{after}", before.size)
   })
 
-  trials.filter(trial => trial.0 != scan[from..to])
+  trials.filter(trial => trial.0 != scan[around.start..around.end])
 }
 
-// Returns the change's span, widened to take in each rival that overlaps it and closes no gap, as
+// Returns the change's range, widened to take in each rival that overlaps it and closes no gap, as
 // the date in REF-lO O1 Jan 2O24 does, and then as far as a space on each side.
-fn GapTrials.contested(edit self, change: Change) -> (Size, Size) {
-  if @spans is none { @spans = @find_spans() }
-  spans = @spans else panic("they were just found")
-  earlier = spans[..spans.partition_point(span => span.0 <= change.end)]
-  overlapping = earlier[earlier.partition_point(span => span.1 < change.start)..]
-  start = min(overlapping.first()?.0 else change.start, change.start)
-  end = max(overlapping.last()?.1 else change.end, change.end)
-  up_to_spaces(@judge.context.scan, start, end)
+fn GapTrials.contested(edit self, change: Change) -> Range {
+  if @rival_ranges is none { @rival_ranges = @find_rival_ranges() }
+  rivals = @rival_ranges else panic("they were just found")
+  earlier = rivals[..rivals.partition_point(rival => rival.start <= change.end)]
+  overlapping = earlier[earlier.partition_point(rival => rival.end < change.start)..]
+  start = min(overlapping.first()?.start else change.start, change.start)
+  end = max(overlapping.last()?.end else change.end, change.end)
+  up_to_spaces(@judge.context.scan, Range { start, end })
 }
 
 // Returns the start of each rival, and the furthest end among those up to it.
-fn GapTrials.find_spans(self) -> List<(Size, Size)> {
-  var search = @judge.search(), spans = List<(Size, Size)>()
+fn GapTrials.find_rival_ranges(self) -> List<Range> {
+  var search = @judge.search(), ranges = List<Range>()
   for candidate in @candidates {
+    if not @is_rival(edit search, candidate) { continue }
     Change { start, end, .. } = candidate.change
-    if @is_rival(edit search, candidate) { spans.push((start, max(spans.last()?.1 else 0, end))) }
+    ranges.push(Range { start, end: max(ranges.last()?.end else 0, end) })
   }
 
-  spans
+  ranges
 }
 
-fn GapTrials.best_edits(edit self, start: Size, end: Size) -> List<List<Edit>> {
-  if @best.get((start, end)) is some(plans) { return plans }
-  plans = @find_best_edits(start, end)
-  @best[(start, end)] = plans
+fn GapTrials.best_edits(edit self, range: Range) -> List<List<Edit>> {
+  if @best.get(range) is some(plans) { return plans }
+  plans = @find_best_edits(range)
+  @best[range] = plans
   plans
 }
 
-// Returns the edits of each best way to read bytes `start..end` that closes no gap.
-fn GapTrials.find_best_edits(self, start: Size, end: Size) -> List<List<Edit>> {
+// Returns the edits of each best way to read the range that closes no gap.
+fn GapTrials.find_best_edits(self, range: Range) -> List<List<Edit>> {
   var search = @judge.search()
   stretch =
-    @judge.candidates_in(start, end, breadth, each => @is_rival(edit search, each)) else return [[]]
+    @judge.candidates_in(range, breadth, each => @is_rival(edit search, each)) else return [[]]
   plans = stretch.best_plans(@judge.context.scan, breadth)
   plans
     .filter(plan => plan.cost == plans[0].cost)
@@ -148,8 +149,9 @@ fn GapTrials.drops_a_sign(self, change: Change) -> Bool {
 }
 
 // It takes all of 1.17.7 to see that 1.17 isn't an amount there.
-fn up_to_spaces(scan: Str, start: Size, end: Size) -> (Size, Size) {
-  var before = scan[..start], from = start
-  while before.next_back() is some(c) and not c.is_space() { from = before.size }
-  (from, end + unicode.split_prefix_where(scan[end..], c => not c.is_space()).0.size)
+fn up_to_spaces(scan: Str, range: Range) -> Range {
+  var before = scan[..range.start], start = range.start
+  while before.next_back() is some(c) and not c.is_space() { start = before.size }
+  after = unicode.split_prefix_where(scan[range.end..], c => not c.is_space()).0
+  Range { start, end: range.end + after.size }
 }

@@ -16,8 +16,8 @@ import ./gaps { Gap, dropped_spaces, points }
 import ./lexicon { Spot }
 import ./limits { ReadingCount }
 import ./lineups { pairs_by_likeness }
-import ./mappings { Range }
 import ./ordered_trie { OrderedTrie }
+import ./ranges { Range }
 import ./scopes { Kinds, Scope }
 import ./terms { Term }
 import ./trie

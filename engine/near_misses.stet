@@ -6,10 +6,11 @@ import ./contexts { Context }
 import ./corrections { Correction }
 import ./cut_figures { Joints }
 import ./limits { ReadingCount }
-import ./mappings { Mapping, Range }
+import ./mappings { Mapping }
 import ./matches { Matches }
 import ./near_miss_search { NearMiss, NearMissSearch }
 import ./pieces { Piece }
+import ./ranges { Range }
 import ./scopes { Scope }
 
 pub fn find_near_misses(
@@ -52,7 +53,7 @@ fn keep_figures_whole(
 ) -> List<NearMiss> {
   var kept = List<NearMiss>(), ends_by_joints = Map<List<Char>, Set<Size>>()
   for miss in misses {
-    signs = joints.around(miss.range.start, miss.range.end)
+    signs = joints.around(miss.range)
     if signs.is_empty() {
       kept.push(miss)
     } else {

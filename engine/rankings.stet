@@ -9,6 +9,7 @@ import ./contexts { Context }
 import ./cut_figures { Joints }
 import ./judges { Judge, breadth }
 import ./limits { Allowance, ReadingCount }
+import ./ranges { Range }
 import ./search { Search }
 import ./sieve { drop_unbelievable }
 import ./stretches { Plan, Stretch }
@@ -78,8 +79,8 @@ fn best_plans(
 
   // To list more readings takes a wider search, but that mustn't change which repairs are whole.
   if max_plans > breadth {
-    stretch = judge.candidates_in(stretch.start, stretch.end, max_plans, _ => true)
-      else panic("it was found before")
+    range = Range { start: stretch.start, end: stretch.end }
+    stretch = judge.candidates_in(range, max_plans, _ => true) else panic("it was found before")
     drop_unbelievable(judge, edit stretch, max_plans, margin)
     for whole in wholes { whole.promote(edit stretch, context.lexicon) }
   }
@@ -89,8 +90,8 @@ fn best_plans(
 
   // A whole repair that's made has no half-mended rivals, even if it won with no help.
   winners = plans.filter(plan => plan.cost == plans[0].cost)
-  made = wholes.filter(whole => winners.all(plan => plan.covers(whole.start, whole.end)))
+  made = wholes.filter(whole => winners.all(plan => plan.covers(whole.range)))
   if made.is_empty() { return plans }
-  stretch.drop_parts_of(made.map(whole => (whole.start, whole.end)))
+  stretch.drop_parts_of(made.map(whole => whole.range))
   stretch.best_plans(context.scan, max_plans)
 }

@@ -10,6 +10,7 @@ import ./dead_ends { DeadEnds }
 import ./digits { DigitEffect }
 import ./lexicon { Spot }
 import ./limits { ReadingCount }
+import ./ranges { Range }
 import ./scopes { Kinds, Run, Scope }
 import ./terms { Term }
 import ./trie { Trie }
@@ -102,8 +103,9 @@ pub fn Search.has_way<K: Key + Copy + Owned>(
     and @ways_to(change, outline).any(way => way != change and is_wanted(way))
 }
 
-// Whether one change could read bytes `start..end` as `reading`, however many others cost less.
-pub fn Search.can_read(edit self, start: Size, end: Size, reading: Str) -> Bool {
+// Whether one change could read the range as `reading`, however many others cost less.
+pub fn Search.can_read(edit self, range: Range, reading: Str) -> Bool {
+  Range { start, end } = range
   goal = Change {
     start,
     end,

@@ -11,8 +11,8 @@ import ./pieces { is_code }
 import ./search { Candidate }
 import ./stretches { Stretch }
 
-// A span's readings are tried, cheapest first, until this many are refused. With a lost digit and a
-// pattern such as `$#+`, there may be no end to them.
+// A range's readings are tried, cheapest first, until this many are refused. With a lost digit and
+// a pattern such as `$#+`, there may be no end to them.
 const max_refused = 100
 
 // The stretch has to come from a search for `max_readings`. It keeps its start and its end. It may
@@ -70,7 +70,7 @@ fn Sieve.sift(edit self, candidates: [Candidate]) -> (List<Candidate>, List<Cand
     Change { end, cost, reading, .. } = candidate.change
     if refusals.get(end) == max_refused { continue }
 
-    // No reading of a span outranks a cheaper code, so one that's beyond the margin needs no trial.
+    // No reading of a range outranks a cheaper code, so one beyond the margin needs no trial.
     if code_costs.get(end) is some(cheapest) and cost - cheapest > @margin { continue }
 
     if search.has_way(candidate, way => outline(way, judge), way => @is_believable(way)) {

@@ -1,6 +1,7 @@
 // Ranks the readings of a stretch, which is a run of text that overlapping candidates compete for.
 
 import ./changes { Change }
+import ./ranges { Range }
 import ./search { Candidate }
 import ./trie { Trie }
 
@@ -44,19 +45,20 @@ pub fn Stretch.starting_at(self, start: Size) -> edit [Candidate] {
   @candidates[@count_before(start)..@count_before(start + 1)]
 }
 
-// Returns the part that's inside bytes `start..end`. A candidate has to span those.
-pub fn Stretch.within(self, start: Size, end: Size) -> Stretch {
+// Returns the part that's inside the range, which has to be a candidate's.
+pub fn Stretch.within(self, range: Range) -> Stretch {
+  Range { start, end } = range
   nearby = @candidates[@count_before(start)..@count_before(end)]
   Stretch { start, end, candidates: nearby.filter(candidate => candidate.change.end <= end) }
 }
 
-// Drops each candidate that's a smaller part of one of these spans.
-pub fn Stretch.drop_parts_of(edit self, spans: [(Size, Size)]) {
+// Drops each candidate that's a smaller part of one of these ranges.
+pub fn Stretch.drop_parts_of(edit self, ranges: [Range]) {
   var is_part = List.filled(@candidates.size, false)
-  for (start, end) in spans {
-    for at in @count_before(start)..@count_before(end) {
+  for range in ranges {
+    for at in @count_before(range.start)..@count_before(range.end) {
       change = @candidates[at].change
-      if change.end <= end and (change.start, change.end) != (start, end) { is_part[at] = true }
+      if change.end <= range.end and change.range() != range { is_part[at] = true }
     }
   }
 
@@ -75,10 +77,10 @@ fn Stretch.count_before(self, start: Int) -> Int {
 // One way to read a whole stretch.
 pub data Plan { repaired: Int, cost: Int, changes: List<Change> }
 
-// Whether one change takes in all of bytes `start..end`.
-pub fn Plan.covers(self, start: Size, end: Size) -> Bool {
-  next = @changes.partition_point(change => change.end < end)
-  @changes.get(next) is some(change) and change.start <= start
+// Whether one change takes in all of the range.
+pub fn Plan.covers(self, range: Range) -> Bool {
+  next = @changes.partition_point(change => change.end < range.end)
+  @changes.get(next) is some(change) and change.start <= range.start
 }
 
 // A plan for the stretch up to some offset. `text` is its node in a trie of the readings so far,

@@ -12,6 +12,7 @@ import ./halves { Halving, halves_of }
 import ./judges { Judge, breadth, max_tied_codes }
 import ./lexicon { Lexicon }
 import ./pieces { find_pieces, is_code }
+import ./ranges { Range }
 import ./search { Candidate, Search }
 import ./sieve { drop_unbelievable }
 import ./stretches { Plan, Stretch }
@@ -20,9 +21,9 @@ import ./stretches { Plan, Stretch }
 // itself.
 const max_halvings = 2
 
-// A whole repair of bytes `start..end`. If it needs help to beat the readings of its parts,
+// A whole repair of this range. If it needs help to beat the readings of its parts,
 // `counts_as` has the number of repairs that it's ranked by.
-pub data Whole { start: Size, end: Size, counts_as: Int? }
+pub data Whole { range: Range, counts_as: Int? }
 
 // Returns the whole repairs, having ranked each above its parts. A part can be a whole repair too,
 // so the later ones go first.
@@ -37,12 +38,13 @@ pub fn promote_wholes(
   var wholes = List<Whole>()
   for start in reverse stretch.starts() {
     change = finder.longest_whole_repair(stretch.starting_at(start)) else continue
-    plans = stretch.within(start, change.end).best_plans(context.scan, breadth)
+    range = change.range()
+    plans = stretch.within(range).best_plans(context.scan, breadth)
 
     // A code whose only rivals are other codes is left to compete with them by cost.
-    is_mended = reads_as_code(context, start, change.end, plans, change.reading)
+    is_mended = reads_as_code(context, range, plans, change.reading)
     counts_as: Int? = if is_mended { none } else { plans[0].repaired + 1 }
-    whole = Whole { start, end: change.end, counts_as }
+    whole = Whole { range, counts_as }
     whole.promote(edit stretch, context.lexicon)
     wholes.push(whole)
   }
@@ -50,11 +52,11 @@ pub fn promote_wholes(
   wholes
 }
 
-// Other codes for the same span go up too, so they're still its rivals.
+// Other codes for the same range go up too, so they're still its rivals.
 pub fn Whole.promote(self, edit stretch: Stretch, lexicon: Lexicon) {
   repaired = @counts_as else return
-  for edit candidate in stretch.starting_at(@start) {
-    if candidate.change.end == @end and has_code(candidate.change.reading, lexicon) {
+  for edit candidate in stretch.starting_at(@range.start) {
+    if candidate.change.end == @range.end and has_code(candidate.change.reading, lexicon) {
       candidate.repaired = repaired
     }
   }
@@ -74,7 +76,7 @@ fn WholeFinder.longest_whole_repair(self, candidates: [Candidate]) -> Change? {
   longest_first.first_where(code => @is_whole_repair(code, codes))?.change
 }
 
-// Whether this is one of the few cheapest codes for its span, and some way to it mends it whole.
+// Whether this is one of the few cheapest codes for its range, and some way to it mends it whole.
 fn WholeFinder.is_whole_repair(self, code: Candidate, codes: [Candidate]) -> Bool {
   Change { end, cost, .. } = code.change
   var tied = Set<Str>()
@@ -121,10 +123,10 @@ fn overruns(change: Change, shorter: Change, halving: Halving) -> Bool {
 
 // Whether `text` would be mended whole, if it stood in the change's place.
 fn WholeFinder.would_mend(self, text: Str, change: Change) -> Bool {
-  (from, to) = @context.with_neighbors(change.start, change.end)
-  before = @context.scan[from..change.start]
-  scan = "{before}{text}{@context.scan[change.end..to]}"
-  (start, end) = (before.size, before.size + text.size)
+  around = @context.with_neighbors(change.range())
+  before = @context.scan[around.start..change.start]
+  scan = "{before}{text}{@context.scan[change.end..around.end]}"
+  range = Range { start: before.size, end: before.size + text.size }
 
   pieces = find_pieces(scan, @context.lexicon)
   context = Context { ..@context, scan, pieces }
@@ -132,18 +134,18 @@ fn WholeFinder.would_mend(self, text: Str, change: Change) -> Bool {
   judge = Judge { context, joints }
 
   // These are the first steps of `rankings.best_plans`, for the half.
-  var stretch = judge.candidates_in(start, end, breadth, _ => true) else return false
+  var stretch = judge.candidates_in(range, breadth, _ => true) else return false
   drop_unbelievable(judge, edit stretch, breadth, margin: 0)
   if stretch.candidates.is_empty() { return false }
   _ = promote_wholes(context, edit stretch, @halvings - 1)
-  reads_as_code(context, start, end, stretch.best_plans(scan, breadth), change.reading)
+  reads_as_code(context, range, stretch.best_plans(scan, breadth), change.reading)
 }
 
-// Whether each of the cheapest plans reads bytes `start..end` as `reading` or as another code.
-fn reads_as_code(context: Context, start: Size, end: Size, plans: [Plan], reading: Str) -> Bool {
+// Whether each of the cheapest plans reads the range as `reading` or as another code.
+fn reads_as_code(context: Context, range: Range, plans: [Plan], reading: Str) -> Bool {
   cheapest = plans
     .filter(plan => plan.cost == plans[0].cost)
-    .map(plan => apply(context.scan, start, end, plan.changes))
+    .map(plan => apply(context.scan, range.start, range.end, plan.changes))
   cheapest.size <= max_tied_codes
     and cheapest.all(text => text == reading or is_code(text, context.lexicon))
 }

@@ -4,22 +4,22 @@
 import scanfix { Confusion, Correction, Doubt, Limits, Reading, Reason }
 import ./model { Alternative, is_word_byte, pieces_of }
 
-type Span = (Int, Int)
+type Range = (Int, Int)
 
-fn overlaps(a: Span, b: Span) -> Bool { a.0 < b.1 and b.0 < a.1 }
-fn is_within(inner: Span, outer: Span) -> Bool { outer.0 <= inner.0 and inner.1 <= outer.1 }
+fn overlaps(a: Range, b: Range) -> Bool { a.0 < b.1 and b.0 < a.1 }
+fn is_within(inner: Range, outer: Range) -> Bool { outer.0 <= inner.0 and inner.1 <= outer.1 }
 
 // Every part of the text that fits, and that no letter or digit touches.
-fn spans_where(text: Str, fits: fn(Str) -> Bool) -> List<Span> {
-  var spans = List<Span>()
+fn ranges_where(text: Str, fits: fn(Str) -> Bool) -> List<Range> {
+  var ranges = List<Range>()
   for start in 0..text.size {
     for end in start + 1..=text.size {
       is_apart = not is_word_byte(text, start - 1) and not is_word_byte(text, end)
-      if is_apart and fits(text[start..end]) { spans.push((start, end)) }
+      if is_apart and fits(text[start..end]) { ranges.push((start, end)) }
     }
   }
 
-  spans
+  ranges
 }
 
 data Page { scan: Str, correction: read Correction }
@@ -34,42 +34,42 @@ fn Page.is_inside_change(self, at: Int) -> Bool {
   @correction.changes.any(change => change.start < at < change.end)
 }
 
-// The smallest span of the scan that cuts no change, and gives all of this corrected text.
-fn Page.source(self, span: Span) -> Span {
+// The smallest range of the scan that cuts no change, and gives all of this corrected text.
+fn Page.source(self, range: Range) -> Range {
   cuts = List.filled_by(@scan.size + 1, at => at).filter(at => not @is_inside_change(at))
-  start = cuts.last_where(at => @moved(at) <= span.0) else panic("the scan's start is a cut")
-  (start, cuts.first_where(at => @moved(at) >= span.1) else panic("so is its end"))
+  start = cuts.last_where(at => @moved(at) <= range.0) else panic("the scan's start is a cut")
+  (start, cuts.first_where(at => @moved(at) >= range.1) else panic("so is its end"))
 }
 
-// What a span of the scan is once corrected.
-fn Page.once_corrected(self, span: Span) -> Span {
-  var (start, end) = span
+// What a range of the scan is once corrected.
+fn Page.once_corrected(self, range: Range) -> Range {
+  var (start, end) = range
   for step in @correction.changes.flat_map(change => change.edits) {
     (from, to) = (step.at, step.at + step.confusion.seen.size)
     growth = step.confusion.meant.size - (to - from)
-    if to <= span.0 { start += growth } else if from < span.0 { start -= span.0 - from }
-    if from < span.1 { end += growth + max(to - span.1, 0) }
+    if to <= range.0 { start += growth } else if from < range.0 { start -= range.0 - from }
+    if from < range.1 { end += growth + max(to - range.1, 0) }
   }
 
   (start, end)
 }
 
-fn Page.is_lone_broken_run(self, span: Span) -> Bool {
+fn Page.is_lone_broken_run(self, range: Range) -> Bool {
   pieces = pieces_of(@scan).map(piece => ((piece.start, piece.end), piece.is_known))
-  [(run, false)] = pieces.filter(piece => overlaps(piece.0, span)) else return false
+  [(run, false)] = pieces.filter(piece => overlaps(piece.0, range)) else return false
   @scan[run.0..run.1].bytes.all(byte => byte.is_letter()) and @correction.changes.all(change => {
     changed = (change.start, change.end)
     not overlaps(run, changed) or pieces.count(piece => overlaps(piece.0, changed)) == 1
   })
 }
 
-fn Page.is_near_miss(self, way: Alternative, matches: [Span]) -> Bool {
-  span = (way.start, way.end)
-  not matches.any(found => is_within(@once_corrected(span), found))
-    and (not way.text.bytes.all(byte => byte.is_digit()) or @is_lone_broken_run(span))
+fn Page.is_near_miss(self, way: Alternative, matches: [Range]) -> Bool {
+  range = (way.start, way.end)
+  not matches.any(found => is_within(@once_corrected(range), found))
+    and (not way.text.bytes.all(byte => byte.is_digit()) or @is_lone_broken_run(range))
 }
 
-fn Page.flags(self, near_misses: [Alternative]) -> List<(Span, Reason)> {
+fn Page.flags(self, near_misses: [Alternative]) -> List<(Range, Reason)> {
   Correction { text, changes, close_calls } = @correction
   var flags = close_calls.map(call => ((Int(call.start), Int(call.end)), Reason.close_call))
   for piece in pieces_of(text) {
@@ -80,8 +80,8 @@ fn Page.flags(self, near_misses: [Alternative]) -> List<(Span, Reason)> {
     if not model.is_term(change.reading) { flags.push(((change.start, change.end), :split)) }
   }
 
-  real = spans_where(text, model.is_date)
-  for form in spans_where(text, model.has_date_form) {
+  real = ranges_where(text, model.is_date)
+  for form in ranges_where(text, model.has_date_form) {
     if not real.any(date => is_within(form, date)) { flags.push((@source(form), :impossible_date)) }
   }
 
@@ -98,7 +98,7 @@ fn Page.changes(self) -> List<Alternative> {
 }
 
 // The doubt's text with one way to read a part of it, and with the changes that don't overlap that.
-fn Page.suggestion(self, doubt: Span, way: Alternative) -> Reading {
+fn Page.suggestion(self, doubt: Range, way: Alternative) -> Reading {
   kept = @changes()
     .filter(change => is_within((change.start, change.end), doubt))
     .filter(change => not overlaps((change.start, change.end), (way.start, way.end)))
@@ -117,7 +117,7 @@ pub fn doubts_of(
   limits: Limits,
 ) -> List<Doubt> {
   page = Page { scan, correction }
-  matches = spans_where(correction.text, model.fits_pattern)
+  matches = ranges_where(correction.text, model.fits_pattern)
   near_misses = model.unprotected_matches(scan, confusions, limits, page.changes())
     .filter(way => page.is_near_miss(way, matches))
   flags = page.flags(near_misses)

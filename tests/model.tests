@@ -1,5 +1,5 @@
 // A slow, plain corrector for a small world, written from SPEC.md and NOTES.md. It tries every way
-// to use the confusions on every span, and calls nothing of the package's.
+// to use the confusions on every range, and calls nothing of the package's.
 
 import scanfix { Confusion, Limits, Pattern }
 
@@ -346,12 +346,12 @@ fn World.allows(self, draft: Draft) -> Bool {
     and draft.uses.any(use => use.seen.replace(" ", "").size != use.meant.replace(" ", "").size))
 }
 
-// `spans` has the start and end of each change.
+// `ranges` has the start and end of each change.
 pub data Ranked {
   text: Text,
   cost: Int,
   repaired: Int,
-  spans: List<(Int, Int)> = [],
+  ranges: List<(Int, Int)> = [],
   uses: List<Use> = [],
 }
 
@@ -365,7 +365,7 @@ fn World.readings(self, drafts: [Draft], from: Int, earliest: Int, end: Int) -> 
         cost: draft.cost + rest.cost,
         repaired: (draft.counts_as else max(1, @inside(draft).count(piece => not piece.is_known)))
           + rest.repaired,
-        spans: rest.spans + [(draft.start, draft.end)],
+        ranges: rest.ranges + [(draft.start, draft.end)],
         uses: draft.uses + rest.uses,
       })
     }
@@ -658,7 +658,7 @@ fn World.mends_each_kind(self, draft: Draft, between_digits: Bool) -> Bool {
     .all(half => half != @scan[draft.start..draft.end] and @mends(half, draft))
 }
 
-// Whether one of the few cheapest codes for a span would be mended with either kind of mistake
+// Whether one of the few cheapest codes for a range would be mended with either kind of mistake
 // alone, and isn't complete before a gap that it changes.
 fn World.is_whole_repair(self, draft: Draft, codes: [Draft]) -> Bool {
   same_start = codes.filter(other => other.start == draft.start)
@@ -689,9 +689,9 @@ fn longest(wholes: [Draft]) -> List<Draft> {
 
 // Returns the different drafts, with each whole repair above its parts, which may be whole too.
 fn World.promoted(self, every_way: [Draft], wholes: [Draft]) -> List<Draft> {
-  var drafts = distinct(copy every_way), spans = longest(wholes)
-  spans.dedup_by(whole => whole.start)
-  for whole in spans.sorted_by(whole => whole.end - whole.start) {
+  var drafts = distinct(copy every_way), ranges = longest(wholes)
+  ranges.dedup_by(whole => whole.start)
+  for whole in ranges.sorted_by(whole => whole.end - whole.start) {
     parts = @readings(drafts, whole.start, whole.start, whole.end)
     if is_mended(parts, whole) { continue }
     for edit draft in drafts {
@@ -736,7 +736,8 @@ fn World.stretches(self, possible: [Draft]) -> List<Stretch> {
     // No part of a whole repair that's made is a rival to it.
     best = winners(@readings(drafts, stretch.start, stretch.start, stretch.end))
     made = longest(wholes).filter(whole => best.all(one => best.any(way => {
-      way.text == one.text and way.spans.any(span => span.0 <= whole.start and whole.end <= span.1)
+      way.text == one.text
+        and way.ranges.any(range => range.0 <= whole.start and whole.end <= range.1)
     })))
 
     rest = drafts.filter(draft => not made.any(whole => draft.is_part_of(whole)))

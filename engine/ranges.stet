@@ -1,0 +1,2 @@
+// Bytes `start..end` of a text.
+pub data Range { start: Size, end: Size }
