@@ -9,7 +9,7 @@ import ./terms { Term }
 // What a text is written in.
 pub data Kinds { has_letter: Bool = false, has_digit: Bool = false, has_non_digit: Bool = false }
 
-pub fn Kinds.plus(self, text: Str) -> Kinds {
+pub inline fn Kinds.plus(self, text: Str) -> Kinds {
   Kinds {
     has_letter: @has_letter or text.chars.any(c => unicode.is_letter(c)),
     has_digit: @has_digit or text.chars.any(c => unicode.is_digit(c)),
@@ -167,7 +167,14 @@ pub type Run = neither | sound | lost
 
 // Returns the run after `seen`, at `at`, is read as `text`, or none if that invents a digit. A lost
 // digit has to touch a broken piece, and mustn't lengthen a number that's joined to that piece.
-pub fn Scope.run_after(self, run: Run, at: Size, seen: Str, text: Str, lost: [LostDigit]) -> Run? {
+pub inline fn Scope.run_after(
+  self,
+  run: Run,
+  at: Size,
+  seen: Str,
+  text: Str,
+  lost: [LostDigit],
+) -> Run? {
   if not lost.all(digit => @touches_broken(at + digit.start, at + digit.end)) { return none }
 
   var now = run
