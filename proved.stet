@@ -1,5 +1,4 @@
-// Rules 16 to 18, which are about settling. Each function returns true if its rule held, and is
-// proved to. No code calls them.
+// Laws about settling, which follow from the claims of `Review.settle`. No code calls them.
 
 import ./engine/doubts { Doubt }
 import ./engine/reviews { Decision, Review }
@@ -9,7 +8,7 @@ fn final_text(review: Review, decisions: [Decision]) -> Text? {
   review.settle(decisions) catch _ { return none }
 }
 
-// Rule 16.
+// Rule 16. It's proved to return true.
 pub fn order_changes_nothing(review: Review, first: [Decision], second: [Decision]) -> Bool {
   proved require is_permutation(first, second)
   claim result
@@ -30,7 +29,8 @@ pub proof fn own_decision_wins(doubts: [Doubt], decisions: [Decision], at: Int) 
     and rules.text_for(doubts, decisions, own.doubt) == rules.text_of(own.choice, doubt)
 }
 
-// Rule 18: only the doubts that are named are settled, and only the old faults refuse the set.
+// If no decision is made throughout, only the doubts that are named are settled, and the set is
+// never refused as `already_throughout`.
 pub proof fn unmarked_reach_no_further(doubts: [Doubt], decisions: [Decision]) {
   require every decision in decisions { not decision.is_throughout }
 

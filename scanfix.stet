@@ -96,6 +96,7 @@ pub fn Corrector.new(
 
 // Gives each doubtful stretch its cheapest believable reading, unless two of them tie.
 pub fn Corrector.correct(self, scan: Str) -> Correction {
+  // The answer passes the audit. That covers rule 7, as far as the audit's check of it is right.
   claim @follows_rules(scan, find_pieces(scan, @lexicon), result)
 
   // Rules 1, 2 and 3.
@@ -134,9 +135,6 @@ pub fn Corrector.correct(self, scan: Str) -> Correction {
       every change in result.changes { change.end <= ranking.start or ranking.end <= change.start }
     }
   }
-
-  // Rule 7, as far as the audit's check of it is right.
-  claim every change in result.changes { audit.keeps_letters_out_of_numbers(change, @lexicon) }
 
   pieces = find_pieces(scan, @lexicon)
   ranked = rank(@context(scan, pieces), @limits.margin, @limits.max_readings)

@@ -20,7 +20,7 @@ pub data Doubt {
   seen: Text,
   line: Int,
 
-  // Whether a letter or a digit stands right before or after it in the scan.
+  // Whether a letter, a digit or an accent stands right before or after it in the scan.
   is_touched: Bool = false,
 
   // `corrected` is bytes `corrected_start..corrected_end` of the corrected text.

@@ -1,4 +1,4 @@
-// A slow, plain list of doubts for the model's world, written from the ticket and NOTES.md. It's
+// A slow, plain list of doubts for the model's world, written from README.md and NOTES.md. It's
 // given the correction, which is compared with the model's by itself.
 
 import scanfix { Confusion, Correction, Doubt, Limits, Reading, Reason }
