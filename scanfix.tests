@@ -1,9 +1,11 @@
+import ./tests/helpers/confusion_lists { Costs, at_cost, with_costs }
+
 const word_list = """
   a I am in is of on so the them to bat cat eat close dose corn form like modem modern
   moon mother computer information invoice paid will café theme me
   """
 
-const usual: List<(Str, Str, Cost)> = [
+const usual: Costs = [
   ("rn", "m", 2),
   ("m", "rn", 3),
   ("cl", "d", 2),
@@ -37,7 +39,7 @@ fn corrector(
     :code("ORD-####"),
     :code("$#+.##"),
   ]
-  listed = costs.map(((seen, meant, cost)) => Confusion { seen, meant, cost })
+  listed = with_costs(costs)
   Corrector.new(word_list.words().list(), patterns, listed, limits)
 }
 
@@ -62,9 +64,7 @@ test fixed {
 }
 
 test "numbers are joined into a date or a code, but not into another number" {
-  listed = [(" ", ""), ("-", ""), (".", "/"), ("|", "/"), ("5", "s"), ("l", "1")].map(
-    ((seen, meant)) => Confusion { seen, meant, cost: 1 }
-  )
+  listed = at_cost(1, [(" ", ""), ("-", ""), (".", "/"), ("|", "/"), ("5", "s"), ("l", "1")])
   patterns: List<Pattern> = [
     :code("#+"),
     :code("$#+"),
@@ -86,8 +86,7 @@ test "numbers are joined into a date or a code, but not into another number" {
 }
 
 test "numbers are joined into a listed word only if there's a letter among them" {
-  listed =
-    [(" ", ""), (" ", "/"), ("-", "x")].map(((seen, meant)) => Confusion { seen, meant, cost: 1 })
+  listed = at_cost(1, [(" ", ""), (" ", "/"), ("-", "x")])
   numbers = Corrector.new(["24/7", "4x4", "COVID-19", "covid"], [], listed, Limits {
     max_cost: 1,
     margin: 0,
@@ -192,11 +191,7 @@ test "a refusal says what's wrong" {
 }
 
 test "a date is mended whole if any of the cheapest ways to it makes it so, in any order" {
-  var left = [("x", "/"), ("x", ""), ("|", "/"), ("|", "")].map(((seen, meant)) => Confusion {
-    seen,
-    meant,
-    cost: 1,
-  })
+  var left = at_cost(1, [("x", "/"), ("x", ""), ("|", "/"), ("|", "")])
 
   listed = [left.remove(each(0..4)), left.remove(each(0..3)), left.remove(each(0..2)), left[0]]
   dates = Corrector.new([], [:date("D/M"), :code("#+")], listed, Limits { max_cost: 4, margin: 0 })

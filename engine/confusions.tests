@@ -1,5 +1,7 @@
+import ../tests/helpers/confusion_lists { at_cost }
+
 fn matches(pairs: [(Str, Str)], rest: Str) -> List<Text> {
-  index = ConfusionIndex.new(pairs.map(((seen, meant)) => Confusion { seen, meant, cost: 1 }))
+  index = ConfusionIndex.new(at_cost(1, pairs))
   var found = List<Text>()
   index.each_match(rest, id => found.push(index.entries[id].confusion.meant))
   found

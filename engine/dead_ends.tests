@@ -1,11 +1,12 @@
 import random
 import ./near_miss_search { NearMissSearch }
-import ./confusions { Confusion, ConfusionIndex }
+import ./confusions { ConfusionIndex }
 import ./contexts { Context }
 import ./matches { Patterns }
 import ./pieces { find_pieces }
 import ./search { Search }
 import ./scopes { Scope }
+import ../tests/helpers/confusion_lists { at_random_costs }
 
 const fragments: List<Str> = [
   "ZAPHOD BEEBLEBROX ", "THE CAT ", "F0RD ", "A-", "L TD", "LT0 ", "LTD ", "7,11 22 33 44 ", "1O ",
@@ -17,11 +18,7 @@ test "a search that remembers its dead ends finds what a new one does" (seed: u6
   var rng = random.new(seed)
   scan = List.filled_by(12, _ => fragments[rng.below(1 + rng.below(fragments.size))]).join("")
   pairs = [("0", "O"), ("0", "D"), ("O", "0"), (" ", ""), ("-", " ")]
-  index = ConfusionIndex.new(pairs.map(((seen, meant)) => Confusion {
-    seen,
-    meant,
-    cost: 1 + rng.below(2),
-  }))
+  index = ConfusionIndex.new(at_random_costs(pairs, edit rng, dearest: 2))
 
   patterns = Patterns.new([:code("[@ ]+ LTD"), :code("[@# ]+KG")])
   lexicon = patterns.all

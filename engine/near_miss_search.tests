@@ -1,9 +1,10 @@
-import ./confusions { Confusion, ConfusionIndex }
+import ./confusions { ConfusionIndex }
 import ./lexicon { Lexicon }
 import ./matches { Patterns }
 import ./pieces { find_pieces }
+import ../tests/helpers/confusion_lists { Costs, with_costs }
 
-const costs: List<(Str, Str, Int)> = [
+const costs: Costs = [
   ("S", "5", 1),
   ("O", "0", 1),
   ("5", "S", 1),
@@ -22,7 +23,7 @@ fn near_misses(shape: Str, scan: Str) -> Text {
   lexicon = Lexicon.new(["so"], [:code(shape)])
   patterns = Patterns.new([:code(shape)])
   pieces = find_pieces(scan, lexicon)
-  index = ConfusionIndex.new(costs.map(((seen, meant, cost)) => Confusion { seen, meant, cost }))
+  index = ConfusionIndex.new(with_costs(costs))
   var search =
     NearMissSearch.new(Context { scan, pieces, lexicon, patterns, index, max_cost: 4 }, 5)
   var found = List<Text>()

@@ -1,14 +1,15 @@
-import ./confusions { Confusion, ConfusionIndex }
+import ./confusions { ConfusionIndex }
 import ./lexicon { Lexicon }
 import ./matches { Patterns }
 import ./pieces { find_pieces }
+import ../tests/helpers/confusion_lists { Costs, with_costs }
 
 const words: List<Str> = [
   "a", "I", "in", "of", "so", "the", "them", "corn", "form", "like", "modem", "modern", "moon",
   "computer", "information",
 ]
 
-const costs: List<(Str, Str, Int)> = [
+const costs: Costs = [
   ("rn", "m", 1),
   ("m", "rn", 2),
   ("|", "l", 1),
@@ -28,7 +29,7 @@ const costs: List<(Str, Str, Int)> = [
 
 fn candidates(scan: Str, shape: Str = "XX", max_cost: Int = 4) -> Text {
   lexicon = Lexicon.new(words, [:code(shape)])
-  index = ConfusionIndex.new(costs.map(((seen, meant, cost)) => Confusion { seen, meant, cost }))
+  index = ConfusionIndex.new(with_costs(costs))
   found_pieces = find_pieces(scan, lexicon)
   patterns = Patterns.new([:code(shape)])
   context = Context { scan, pieces: found_pieces, lexicon, patterns, index, max_cost }

@@ -3,7 +3,8 @@
 // Each is also reviewed and settled, doubt by doubt and throughout.
 
 import random
-import scanfix { Confusion, Corrector, Decision, Limits, Pattern, Review, Sample }
+import scanfix { Corrector, Decision, Limits, Pattern, Review, Sample }
+import ../tests/helpers/confusion_lists { at_cost, with_costs }
 
 data Mismatch { what: Text }
 
@@ -120,11 +121,7 @@ fn correct_a_book() {
 
 // Every entry has two kinds of mistake, or no digit left, or letters beside a number.
 fn correct_a_ledger() {
-  listed = [("O", "0", 2), ("l", "1", 2), (" ", "", 5)].map(((seen, meant, cost)) => Confusion {
-    seen,
-    meant,
-    cost,
-  })
+  listed = with_costs([("O", "0", 2), ("l", "1", 2), (" ", "", 5)])
 
   patterns: List<Pattern> = [:date("DD/MM/YYYY"), :code("REF-####"), :code("$#+.##"), :code("#+")]
   corrector = Corrector.new(["ref", "qty"], patterns, listed, Limits { max_cost: 10, margin: 2 })
@@ -148,8 +145,7 @@ fn correct_a_ledger() {
 
 // A doubt in every entry, and then single doubts with a great many suggestions to choose from.
 fn proofread_a_ledger() {
-  costs = [("O", "0", 2), ("l", "1", 2), (",", ".", 3), (" ", "", 5), ("", ".", 6)]
-  listed = costs.map(((seen, meant, cost)) => Confusion { seen, meant, cost })
+  listed = with_costs([("O", "0", 2), ("l", "1", 2), (",", ".", 3), (" ", "", 5), ("", ".", 6)])
   patterns: List<Pattern> = [:date("DD/MM/YYYY"), :code("$#+.##"), :code("A#|#A"), :code("#+")]
   corrector = Corrector.new(["qty", "a"], patterns, listed, Limits { max_cost: 10, margin: 2 })
   digits = "1".repeat(200_000)
@@ -180,11 +176,7 @@ fn proofread_a_directory() {
 }
 
 fn correct_long_stretches() {
-  listed = [(" ", ""), ("", " "), ("O", "0"), ("0", "O")].map(((seen, meant)) => Confusion {
-    seen,
-    meant,
-    cost: 1,
-  })
+  listed = at_cost(1, [(" ", ""), ("", " "), ("O", "0"), ("0", "O")])
 
   corrector = Corrector.new(["ab", "ba"], [:code("#+")], listed, Limits { max_cost: 3, margin: 0 })
   count = 200_000

@@ -1,12 +1,13 @@
 // Times lines that a pattern's + can match from end to end. Each has to be reviewed, which includes
 // correcting it, in under ten seconds.
 
-import scanfix { Confusion, Corrector, Cost, Limits }
+import scanfix { Corrector, Limits }
+import ../tests/helpers/confusion_lists { Costs, with_costs }
 
 data Mismatch { what: Text }
 data TooSlow { what: Text }
 
-const learned: List<(Str, Str, Cost)> = [
+const learned: Costs = [
   ("rn", "m", 2),
   ("1", "l", 3),
   ("O", "0", 3),
@@ -20,7 +21,7 @@ const learned: List<(Str, Str, Cost)> = [
 ]
 
 fn check(what: Str, shape: Str, scan: Str, expected: Str, margin: Int = 3) {
-  confusions = learned.map(((seen, meant, cost)) => Confusion { seen, meant, cost })
+  confusions = with_costs(learned)
   corrector =
     Corrector.new(["the", "cat"], [:code(shape)], confusions, Limits { max_cost: 40, margin })
 

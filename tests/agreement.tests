@@ -4,6 +4,7 @@ import random
 import scanfix { Confusion, Correction, Corrector, Limits, Reason }
 import ./doubt_model
 import ./model { Stretch }
+import ./helpers/confusion_lists { at_cost }
 
 // What scans are made of, and the confusions that may be listed. Random characters seldom come near
 // a date or an amount, so most themes start from whole ones, and then make mistakes in them.
@@ -277,11 +278,7 @@ test "so does the one with equal ways to a text" {
 }
 
 test "a tie that's too long to list doesn't pass for a tie between codes" {
-  confusions = [("x", "1"), ("x", "7"), ("x", "b"), (" ", "-")].map(((seen, meant)) => Confusion {
-    seen,
-    meant,
-    cost: 2,
-  })
+  confusions = at_cost(2, [("x", "1"), ("x", "7"), ("x", "b"), (" ", "-")])
 
   limits = Limits { max_cost: 4, margin: 0, max_readings: each(2, 3) }
   corrector = Corrector.new(model.words, model.patterns, confusions, limits)

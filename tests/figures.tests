@@ -1,18 +1,14 @@
 // A figure must never change its value without a word.
 
-import scanfix { Confusion, Correction, Corrector, Cost, DigitSwap, Limits, Pattern }
+import scanfix { Correction, Corrector, DigitSwap, Limits, Pattern }
+import ./helpers/confusion_lists { Costs, with_costs }
 
-const usual: List<(Str, Str, Cost)> = [("O", "0", 2), ("l", "1", 2), ("S", "5", 2), (" ", "", 5)]
+const usual: Costs = [("O", "0", 2), ("l", "1", 2), ("S", "5", 2), (" ", "", 5)]
 
-data Setup {
-  patterns: List<Pattern>,
-  more_costs: List<(Str, Str, Cost)> = [],
-  max_cost: Int = 10,
-  margin: Int = 2,
-}
+data Setup { patterns: List<Pattern>, more_costs: Costs = [], max_cost: Int = 10, margin: Int = 2 }
 
 fn Setup.corrector(self) -> Corrector {
-  confusions = (usual + @more_costs).map(((seen, meant, cost)) => Confusion { seen, meant, cost })
+  confusions = with_costs(usual + @more_costs)
   Corrector.new([], @patterns, confusions, Limits { max_cost: @max_cost, margin: @margin })
 }
 
@@ -27,7 +23,7 @@ fn Setup.answer(self, scan: Str) -> Text {
   text + costs.join("") + calls.join("")
 }
 
-fn dates_with(take more_costs: List<(Str, Str, Cost)>) -> Setup {
+fn dates_with(take more_costs: Costs) -> Setup {
   Setup { patterns: [:date("DD/MM/YYYY")], more_costs }
 }
 

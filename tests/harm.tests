@@ -5,6 +5,7 @@ import random
 import scanfix { Confusion, Corrector, Decision, Limits, Pattern }
 import unicode
 import ../engine/digits { lines_up, swaps_digits }
+import ./helpers/confusion_lists { at_cost, at_random_costs }
 
 const words: List<Str> = ["a", "é", "aé", "a'a", "a a", "a.", ".a", "&", "ß", "a1", "字"]
 const patterns: List<Pattern> = [:code("@#+"), :code("#[.-]#?"), :code("a? ?#"), :date("D/M")]
@@ -122,7 +123,7 @@ test "no run of letters ends up in a plain number" (seed: u64) {
   corrector = Corrector.new(
     ["I", "so", "qty"],
     [:code(each("#+", "###?", "$? ?#+", "#+ ?(KG)?"))],
-    pairs.map(((seen, meant)) => Confusion { seen, meant, cost: 1 + rng.below(3) }),
+    at_random_costs(pairs, edit rng),
     Limits { max_cost: 9, margin: 9 },
   )
 
@@ -160,11 +161,8 @@ test "a digit that the scan has no mark for goes only to a broken piece" (seed: 
   set_time_limit(120s)
   plain = [("O", "0"), ("|", "/"), (" ", ""), (" ", "/"), ("", "/"), ("", "."), ("/", "")]
   hosts = [("", ""), (" ", ""), (" ", " "), ("/", "/"), ("2", "2"), ("|", "/"), ("O.", "0.")]
-  var rng = random.new(seed), confusions = List<Confusion>()
-  for (seen, meant) in plain.filter(_ => rng.below(3) > 0) {
-    confusions.push(Confusion { seen, meant, cost: 1 })
-  }
-
+  var rng = random.new(seed)
+  var confusions = at_cost(1, plain.filter(_ => rng.below(3) > 0))
   for (seen, meant) in hosts.filter(_ => rng.below(3) == 0) {
     at = rng.below(meant.size + 1)
     confusions.push(Confusion { seen, meant: "{meant[..at]}1{meant[at..]}", cost: 1 })
@@ -210,7 +208,7 @@ test "figures that stay apart do so whichever of their digits are misread" (seed
   corrector = Corrector.new(
     ["ref", "jan"],
     all.filter(_ => rng.below(2) == 0),
-    pairs.map(((seen, meant)) => Confusion { seen, meant, cost: 1 + rng.below(3) }),
+    at_random_costs(pairs, edit rng),
     Limits { max_cost: 30, margin: 30 },
   )
 
@@ -245,7 +243,7 @@ test "a code that's cut short doesn't take in part of the figure after it" (seed
 
   var rng = random.new(seed), scan = ""
   pairs = [("O", "0"), ("S", "5"), (" ", "")]
-  confusions = pairs.map(((seen, meant)) => Confusion { seen, meant, cost: 1 + rng.below(3) })
+  confusions = at_random_costs(pairs, edit rng)
   corrector = Corrector.new([], kinds, confusions, Limits { max_cost: 30, margin: 30 })
   printed = "{short[rng.below(short.size)]} {figures[rng.below(figures.size)]}"
   for at, c in printed.char_list() {
@@ -284,7 +282,7 @@ test "figures that a sign keeps apart stay so whichever of their digits are misr
   corrector = Corrector.new(
     ["ref"],
     (shapes.filter(_ => rng.below(2) == 0) + ["#+"]).map(shape => Pattern.code(shape)),
-    pairs.map(((seen, meant)) => Confusion { seen, meant, cost: 1 + rng.below(3) }),
+    at_random_costs(pairs.map(((seen, meant)) => (seen[..], meant[..])), edit rng),
     Limits { max_cost: 30, margin: 30 },
   )
 
@@ -329,7 +327,7 @@ test "no sign of a figure is changed to make a code of only a part of it" (seed:
   corrector = Corrector.new(
     [],
     shapes.filter(_ => rng.below(3) == 0).map(shape => Pattern.code(shape)),
-    pairs.map(((seen, meant)) => Confusion { seen, meant, cost: 1 + rng.below(3) }),
+    at_random_costs(pairs.map(((seen, meant)) => (seen[..], meant[..])), edit rng),
     Limits { max_cost: 12, margin: 12 },
   )
 
@@ -419,7 +417,7 @@ test "a suggestion is made of listed confusions at its cost, and changes no digi
 
 test "no mix of confusions suggests another account number" {
   pairs = [("1", ""), ("", "7"), ("1", "-"), ("-", "7"), ("-", ""), ("", "-")]
-  confusions = pairs.map(((seen, meant)) => Confusion { seen, meant, cost: 1 })
+  confusions = at_cost(1, pairs)
   corrector =
     Corrector.new(["a"], [:code("A-72-7")], confusions, Limits { max_cost: 30, margin: 0 })
   expect corrector.review(each("A-12-7", "A-72-1", "A-12-1")).doubts == []

@@ -3,6 +3,7 @@
 
 import random
 import scanfix { Confusion, Corrector, Limits, Pattern }
+import ./helpers/confusion_lists { at_cost, at_random_costs }
 
 const words: List<Str> = ["I", "on", "ref"]
 
@@ -39,9 +40,7 @@ data Scanner { patterns: List<Pattern>, confusions: List<Confusion>, max_cost: I
 fn Scanner.at_random(edit rng: random.Rng) -> Scanner {
   Scanner {
     patterns: patterns.filter(_ => rng.below(2) == 0),
-    confusions: mistakes
-      .filter(_ => rng.below(4) > 0)
-      .map(((seen, meant)) => Confusion { seen, meant, cost: 1 + rng.below(3) }),
+    confusions: at_random_costs(mistakes.filter(_ => rng.below(4) > 0), edit rng),
     max_cost: 4 + rng.below(6),
   }
 }
@@ -97,9 +96,7 @@ test "the order of the confusions makes no difference" (seed: u64) {
   var rng = random.new(seed), scanner = Scanner.at_random(edit rng)
 
   // These give several ways to one text at the same cost.
-  for (seen, meant) in [("x", "/"), ("x", "."), ("x", ""), ("|", "/"), ("|", "")] {
-    scanner.confusions.push(Confusion { seen, meant, cost: 1 })
-  }
+  scanner.confusions.append(at_cost(1, [("x", "/"), ("x", "."), ("x", ""), ("|", "/"), ("|", "")]))
 
   listed = scanner.corrector()
   rng.shuffle(edit scanner.confusions)

@@ -1,16 +1,17 @@
 // Dates, amounts and quantities as they come on invoices.
 
 import random
-import scanfix { Confusion, Correction, Corrector, Cost, Limits, Pattern }
+import scanfix { Correction, Corrector, Cost, Limits, Pattern }
 import ../engine/lexicon { Lexicon }
 import ../engine/pieces { find_pieces }
+import ./helpers/confusion_lists { Costs, at_cost, with_costs }
 
 data Setup {
   more_words: List<Str> = [],
   amount: Str = "$#+.##",
   plain: List<Pattern> = [:code("#+")],
   more_patterns: List<Pattern> = [],
-  more_costs: List<(Str, Str, Cost)> = [],
+  more_costs: Costs = [],
   max_cost: Int = 10,
   margin: Int = 2,
 }
@@ -18,11 +19,11 @@ data Setup {
 fn Setup.corrector(self) -> Corrector {
   words: List<Str> = ["paid", "on", "ref", "total", "qty"]
   patterns: List<Pattern> = [:date("DD/MM/YYYY"), :code("REF-####"), :code(@amount)]
-  costs: List<(Str, Str, Cost)> = [("O", "0", 2), ("l", "1", 2), ("S", "5", 2), (" ", "", 5)]
+  costs: Costs = [("O", "0", 2), ("l", "1", 2), ("S", "5", 2), (" ", "", 5)]
   Corrector.new(
     words + @more_words,
     patterns + @plain + @more_patterns,
-    (costs + @more_costs).map(((seen, meant, cost)) => Confusion { seen, meant, cost }),
+    with_costs(costs + @more_costs),
     Limits { max_cost: @max_cost, margin: @margin },
   )
 }
@@ -182,11 +183,7 @@ test "up to five codes may tie as whole repairs" {
 }
 
 test "a cheaper word doesn't hide a tie between whole repairs, however few readings are listed" {
-  confusions = [("|", "O"), ("|", "1"), ("|", "7"), (" ", "")].map(((seen, meant)) => Confusion {
-    seen,
-    meant,
-    cost: 1,
-  })
+  confusions = at_cost(1, [("|", "O"), ("|", "1"), ("|", "7"), (" ", "")])
 
   limits = Limits { max_cost: 2, margin: 0, max_readings: each(2, 5) }
   correction = Corrector.new(["to do"], [:code("@@@#")], confusions, limits).correct("TO D|")
@@ -282,7 +279,7 @@ fn damage(value: Str, edit rng: random.Rng) -> Damaged {
 test "a date or a code that can be mended whole is never left half mended" (seed: u64) {
   set_time_limit(120s)
   values = round_values + ["31/01/2024", "REF-1205", "REF-7341", "$483.00", "15 Jan 2021"]
-  rivals: List<(Str, Str, Cost)> = [("l", "I", 1), ("l", "", 3), ("O ", "0", 4), ("l O", "10", 4)]
+  rivals: Costs = [("l", "I", 1), ("l", "", 3), ("O ", "0", 4), ("l O", "10", 4)]
   var rng = random.new(seed)
   setup = Setup {
     more_words: if rng.below(2) == 0 { ["I"] } else { [] },
@@ -360,8 +357,8 @@ test "a date or a code between commas is mended as it is with a space after each
 }
 
 fn with_lost(lost: Str, lost_cost: Cost, pattern: Pattern, limits: Limits) -> Corrector {
-  costs: List<(Str, Str, Cost)> = [("O", "0", 2), (" ", "", 1), ("", lost, lost_cost)]
-  confusions = costs.map(((seen, meant, cost)) => Confusion { seen, meant, cost })
+  costs: Costs = [("O", "0", 2), (" ", "", 1), ("", lost, lost_cost)]
+  confusions = with_costs(costs)
   Corrector.new([], [pattern], confusions, limits)
 }
 
@@ -388,10 +385,7 @@ test "a tie is left alone, however many readings a close call may list" {
 
 test "the next line doesn't choose between two equal ways to mend a date" {
   (lost, pattern) = some_loss()
-  confusions = [
-    Confusion { seen: " ", meant: "", cost: 3 },
-    Confusion { seen: "", meant: lost, cost: 2 },
-  ]
+  confusions = with_costs([(" ", "", 3), ("", lost, 2)])
   corrector = Corrector.new([], [pattern], confusions, Limits { max_cost: 8, margin: 2 })
   expect corrector.correct("10/ 21 8\n20").text == corrector.correct("10/ 21 8").text + "\n20"
 }

@@ -1,9 +1,10 @@
 // Patterns whose + can match a whole line. test/long_runs.stet times more such lines.
 
-import scanfix { Confusion, Corrector, Cost, Limits }
+import scanfix { Corrector, Limits }
 import ./proofreading { Setup }
+import ./helpers/confusion_lists { Costs, with_costs }
 
-const learned: List<(Str, Str, Cost)> = [
+const learned: Costs = [
   ("rn", "m", 2),
   ("1", "l", 3),
   ("O", "0", 3),
@@ -15,7 +16,7 @@ const learned: List<(Str, Str, Cost)> = [
 ]
 
 test "a row of numbers is mended with a pattern for phone numbers" {
-  confusions = learned.map(((seen, meant, cost)) => Confusion { seen, meant, cost })
+  confusions = with_costs(learned)
   corrector = Corrector.new([], [:code("#[# -]+")], confusions, Limits { max_cost: 40, margin: 2 })
   row = List.filled_by(100, at => "{at + 1}").join(" ")
   review = corrector.review(row.replace("0", "O"))

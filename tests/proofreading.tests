@@ -1,10 +1,11 @@
 // The list of doubts, as a proofreader of invoices sees it.
 
-import scanfix { Confusion, Corrector, Cost, Limits, Pattern, Review }
+import scanfix { Corrector, Limits, Pattern, Review }
+import ./helpers/confusion_lists { Costs, with_costs }
 
 const words: List<Str> = ["the", "cat", "eat", "out", "side", "I", "so", "qty", "total", "modern"]
 
-const usual: List<(Str, Str, Cost)> = [
+const usual: Costs = [
   ("O", "0", 2),
   ("l", "1", 2),
   ("l", "I", 2),
@@ -21,12 +22,12 @@ pub data Setup {
   more_words: List<Str> = [],
   patterns: List<Pattern> = [:date("DD/MM/YYYY"), :code("$#+.##"), :code("#+")],
   more_patterns: List<Pattern> = [],
-  more_costs: List<(Str, Str, Cost)> = [],
+  more_costs: Costs = [],
   limits: Limits = Limits { max_cost: 10, margin: 2 },
 }
 
 pub fn Setup.review(self, scan: Str) -> Review {
-  confusions = (usual + @more_costs).map(((seen, meant, cost)) => Confusion { seen, meant, cost })
+  confusions = with_costs(usual + @more_costs)
   Corrector.new(words + @more_words, @patterns + @more_patterns, confusions, @limits).review(scan)
 }
 

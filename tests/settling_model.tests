@@ -1,7 +1,7 @@
 // Compares settling with a plain model, which starts from the scan and not from the corrected text.
 
 import random
-import scanfix { BadDecision, Choice, Decision, Doubt, Fault, Review }
+import scanfix { BadDecision, Decision, Doubt, Fault, Review }
 import ./proofreading { Setup }
 
 // Few enough to repeat, and able to make doubts that are wide, touched or side by side.
