@@ -1,99 +1,69 @@
 // Dates, amounts and quantities as they come on invoices.
 
 import random
-import scanfix { Correction, Corrector, Cost, Limits, Pattern }
+import scanfix { Corrector, Cost, Limits, Pattern }
 import ../engine/lexicon { Lexicon }
 import ../engine/pieces { find_pieces }
 import ./helpers/confusion_lists { Costs, at_cost, with_costs }
-
-data Setup {
-  more_words: List<Str> = [],
-  amount: Str = "$#+.##",
-  plain: List<Pattern> = [:code("#+")],
-  more_patterns: List<Pattern> = [],
-  more_costs: Costs = [],
-  max_cost: Int = 10,
-  margin: Int = 2,
-}
-
-fn Setup.corrector(self) -> Corrector {
-  words: List<Str> = ["paid", "on", "ref", "total", "qty"]
-  patterns: List<Pattern> = [:date("DD/MM/YYYY"), :code("REF-####"), :code(@amount)]
-  costs: Costs = [("O", "0", 2), ("l", "1", 2), ("S", "5", 2), (" ", "", 5)]
-  Corrector.new(
-    words + @more_words,
-    patterns + @plain + @more_patterns,
-    with_costs(costs + @more_costs),
-    Limits { max_cost: @max_cost, margin: @margin },
-  )
-}
-
-// The corrected text, then the cost of each change, and then each close call.
-fn Setup.answer(self, scan: Str) -> Text {
-  Correction { text, changes, close_calls } = @corrector().correct(scan)
-  costs = changes.map(change => " [{change.cost}]")
-  calls = close_calls.map(call => {
-    " {call.outcome}: {call.readings.map(reading => reading.text).sorted().join(" or ")}"
-  })
-
-  text + costs.join("") + calls.join("")
-}
+import ./helpers/setups { Setup, invoice_patterns, invoices }
 
 test "a run of letters isn't read as a number, or joined to one" {
   scan = each("qty lO 20", "3 O", "lO", "SOS")
-  expect Setup {}.answer(scan) == scan
+  expect invoices.corrected(scan) == scan
 }
 
 test "a space at the edge of a pattern doesn't make a code of a plain number" {
   setup = Setup {
-    plain: [:code(each("$? ?#+", "#+ ?(KG|LB)?"))],
+    ..invoices,
+    patterns: invoice_patterns(plain: [:code(each("$? ?#+", "#+ ?(KG|LB)?"))]),
     more_costs: [("", " ", 3), ("x", "", 1)],
   }
 
   scan = each("qty lO 20", "3 O", "x 7", "7 x")
-  expect setup.answer(scan) == scan
-  expect setup.answer("qty 1O") == "qty 10 [2]"
+  expect setup.corrected(scan) == scan
+  expect setup.corrected("qty 1O") == "qty 10 [2]"
 }
 
 test "a run of letters isn't split into a number, but may be a word" {
-  setup = Setup { more_words: ["I"], more_costs: [("l", "I", 2), ("", " ", 5)] }
-  expect setup.answer("qty lO") == "qty lO"
-  expect setup.answer("qtylO") == "qtylO"
-  expect setup.answer("l paid") == "I paid [2]"
+  setup = Setup { ..invoices, more_words: ["I"], more_costs: [("l", "I", 2), ("", " ", 5)] }
+  expect setup.corrected("qty lO") == "qty lO"
+  expect setup.corrected("qtylO") == "qtylO"
+  expect setup.corrected("l paid") == "I paid [2]"
 }
 
 test "letters beside a digit, or inside a date or a code, are still read as digits" {
-  expect Setup {}.answer("1O O") == "10 O [2]"
-  expect Setup { more_costs: [("", " ", 5)] }.answer("qty1O") == "qty 10 [7]"
-  expect Setup {}.answer("lO/01/2024") == "10/01/2024 [4]"
-  expect Setup {}.answer("REF-12 lO") == "REF-1210 [9]"
+  expect invoices.corrected("1O O") == "10 O [2]"
+  expect Setup { ..invoices, more_costs: [("", " ", 5)] }.corrected("qty1O") == "qty 10 [7]"
+  expect invoices.corrected("lO/01/2024") == "10/01/2024 [4]"
+  expect invoices.corrected("REF-12 lO") == "REF-1210 [9]"
 }
 
 test "an amount is repaired though all of its digits were misread" {
-  expect Setup {}.answer("total $1O.OO") == "total $10.00 [6]"
-  expect Setup {}.answer("total $lO.OO") == "total $10.00 [8]"
-  expect Setup {}.answer("$lO.OO 20") == "$10.00 20 [8]"
-  expect Setup {}.answer("$lOO.SO") == "$100.50 [10]"
+  expect invoices.corrected("total $1O.OO") == "total $10.00 [6]"
+  expect invoices.corrected("total $lO.OO") == "total $10.00 [8]"
+  expect invoices.corrected("$lO.OO 20") == "$10.00 20 [8]"
+  expect invoices.corrected("$lOO.SO") == "$100.50 [10]"
 }
 
 test "so is a date, within the limit" {
-  short_years = Setup { more_patterns: [:date("DD/MM/YY")] }
-  expect Setup { ..short_years, max_cost: 12 }.answer("lO/lO/lO") == "10/10/10 [12]"
-  expect Setup { ..short_years, max_cost: 11 }.answer("lO/lO/lO") == "lO/lO/lO"
+  short_years = Setup { ..invoices, more_patterns: [:date("DD/MM/YY")] }
+  expect Setup { ..short_years, max_cost: 12 }.corrected("lO/lO/lO") == "10/10/10 [12]"
+  expect Setup { ..short_years, max_cost: 11 }.corrected("lO/lO/lO") == "lO/lO/lO"
 }
 
 test "text with no digit needs a sign of a date or a code, as it was printed" {
   setup = Setup {
+    ..invoices,
     more_words: ["1/5"],
     more_patterns: [:code("## ##"), :code("#-#"), :code("#:#")],
     more_costs: [("S", "$", 1), (",", ".", 1), ("l:", "1:", 1), ("", " ", 1)],
   }
 
-  expect setup.answer("Sl.OO") == "$1.00 [7]"
-  expect setup.answer("l:O") == "1:0 [3]"
-  expect setup.answer("l-Ol-O") == "1-0 1-0 [9]"
+  expect setup.corrected("Sl.OO") == "$1.00 [7]"
+  expect setup.corrected("l:O") == "1:0 [3]"
+  expect setup.corrected("l-Ol-O") == "1-0 1-0 [9]"
   unsigned = each("Sl,OO", "lO lO", "l/S", "lOlOl-O")
-  expect Setup { ..setup, max_cost: 20 }.answer(unsigned) == unsigned
+  expect Setup { ..setup, max_cost: 20 }.corrected(unsigned) == unsigned
 }
 
 // Each of these digits has a letter that it can be misread as.
@@ -118,61 +88,73 @@ test "a date or an amount is repaired however many of its digits were misread" (
     if seen != c { cost += 2 }
   }
 
-  correction = Setup { max_cost: cost }.corrector().correct("paid {scan} 20")
+  correction = Setup { ..invoices, max_cost: cost }.corrector().correct("paid {scan} 20")
   expect correction.text == "paid {value} 20" and correction.close_calls.is_empty()
   expect correction.changes.sum(change => change.cost) == cost
 }
 
 test "a date or a code with stray spaces and misread characters is mended whole" {
-  setup = Setup { margin: each(2, 5) }
-  expect setup.answer("paid on 31/O1/20 24") == "paid on 31/01/2024 [7]"
-  expect setup.answer("31/01/2O 24") == "31/01/2024 [7]"
-  expect setup.answer("27/0 7/20l7") == "27/07/2017 [7]"
-  expect setup.answer("REF-l2 34") == "REF-1234 [7]"
-  expect setup.answer("$4 83.O0") == "$483.00 [7]"
+  setup = Setup { ..invoices, margin: each(2, 5) }
+  expect setup.corrected("paid on 31/O1/20 24") == "paid on 31/01/2024 [7]"
+  expect setup.corrected("31/01/2O 24") == "31/01/2024 [7]"
+  expect setup.corrected("27/0 7/20l7") == "27/07/2017 [7]"
+  expect setup.corrected("REF-l2 34") == "REF-1234 [7]"
+  expect setup.corrected("$4 83.O0") == "$483.00 [7]"
 }
 
 test "it's mended whole whatever else its pieces could be, and however the confusions are listed" {
-  words = Setup { more_words: ["I"], more_costs: [("l", "I", 1)] }
-  expect words.answer("REF-123 l") == "REF-1231 [7]"
-  expect Setup { more_costs: [("S", "$", 1)] }.answer("S4 83.00") == "$483.00 [6]"
-  expect Setup { more_costs: [("O ", "0", 3)] }.answer("31/01/2O 24") == "31/01/2024 [3]"
-  expect Setup { more_costs: [(" ", ".", 4)] }.answer("$4 83.O0") == "$483.00 [7]"
-  expect Setup { more_costs: [("", "0", 3)], margin: 0 }.answer("$483.O 0") == "$483.00 [7]"
-  expect Setup { more_costs: [("", "0", 3)], max_cost: 20, margin: 0 }.answer("10/ll/ 1 SOS")
-    == "10/11/1505 [20]"
-  expect Setup {}.answer("R EF-12 05") == "REF-1205 [10]"
-  expect Setup { more_costs: [("|", "/", 1)] }.answer("31|O1|2024") == "31/01/2024 [4]"
-  expect Setup { more_costs: [("", " ", 1)] }.answer("on31/O1/20 24") == "on 31/01/2024 [8]"
+  words = Setup { ..invoices, more_words: ["I"], more_costs: [("l", "I", 1)] }
+  expect words.corrected("REF-123 l") == "REF-1231 [7]"
+  expect Setup { ..invoices, more_costs: [("S", "$", 1)] }.corrected("S4 83.00") == "$483.00 [6]"
+  expect Setup { ..invoices, more_costs: [("O ", "0", 3)] }.corrected("31/01/2O 24")
+    == "31/01/2024 [3]"
+  expect Setup { ..invoices, more_costs: [(" ", ".", 4)] }.corrected("$4 83.O0") == "$483.00 [7]"
+  expect Setup { ..invoices, more_costs: [("", "0", 3)], margin: 0 }.corrected("$483.O 0")
+    == "$483.00 [7]"
+  expect Setup { ..invoices, more_costs: [("", "0", 3)], max_cost: 20, margin: 0 }.corrected(
+    "10/ll/ 1 SOS"
+  ) == "10/11/1505 [20]"
+  expect invoices.corrected("R EF-12 05") == "REF-1205 [10]"
+  expect Setup { ..invoices, more_costs: [("|", "/", 1)] }.corrected("31|O1|2024")
+    == "31/01/2024 [4]"
+  expect Setup { ..invoices, more_costs: [("", " ", 1)] }.corrected("on31/O1/20 24")
+    == "on 31/01/2024 [8]"
 }
 
 test "it's mended whole though a part of it fits a shorter pattern" {
   setup = Setup {
-    amount: "$#+,###.##",
+    ..invoices,
+    patterns: invoice_patterns("$#+,###.##"),
     more_patterns: [:date("D/M"), :code("#+.##")],
     more_costs: [("|", "/", 2)],
     max_cost: 15,
   }
 
-  expect setup.answer("31|O1/202 4") == "31/01/2024 [9]"
-  expect setup.answer("$l,l5O. 05") == "$1,150.05 [11]"
-  expect Setup { ..setup, plain: [] }.answer("31/0 1|2O24") == "31/01/2024 [9]"
+  expect setup.corrected("31|O1/202 4") == "31/01/2024 [9]"
+  expect setup.corrected("$l,l5O. 05") == "$1,150.05 [11]"
+  expect Setup { ..setup, patterns: invoice_patterns("$#+,###.##", plain: []) }.corrected(
+    "31/0 1|2O24"
+  ) == "31/01/2024 [9]"
 }
 
 test "two whole repairs are still each other's rivals" {
-  expect Setup { more_costs: [("l", "7", 2)] }.answer("REF-l2 34")
+  expect Setup { ..invoices, more_costs: [("l", "7", 2)] }.corrected("REF-l2 34")
     == "REF-l2 34 tied: REF-1234 or REF-7234"
-  expect Setup { more_costs: [("l", "7", 3)] }.answer("REF-l2 34")
+  expect Setup { ..invoices, more_costs: [("l", "7", 3)] }.corrected("REF-l2 34")
     == "REF-1234 [7] corrected: REF-1234 or REF-7234"
-  expect Setup { more_patterns: [:date("D MMM YYYY")], max_cost: 12, margin: 5 }.answer(
-    "1 5 Jan 2O 21"
-  ) == "1 5 Jan 2021 [7] corrected: 1 5 Jan 2021 or 15 Jan 2021"
+  expect Setup {
+    ..invoices,
+    more_patterns: [:date("D MMM YYYY")],
+    max_cost: 12,
+    margin: 5,
+  }.corrected("1 5 Jan 2O 21") == "1 5 Jan 2021 [7] corrected: 1 5 Jan 2021 or 15 Jan 2021"
 }
 
 test "up to five codes may tie as whole repairs" {
   signs = ["/", "-", ":", ";", "+", "="]
   count = each(5, 6)
   setup = Setup {
+    ..invoices,
     more_patterns: [:code("##[/:;+=-]##")],
     more_costs: signs[..count].map(sign => ("|", sign, 1)),
     margin: 0,
@@ -195,63 +177,83 @@ test "a cheaper word doesn't hide a tie between whole repairs, however few readi
 }
 
 test "a known word is left alone, even where that leaves an amount half mended" {
-  expect Setup { more_words: ["so"] }.answer("$11 SO.0S") == "$11 SO.05 [2]"
+  expect Setup { ..invoices, more_words: ["so"] }.corrected("$11 SO.0S") == "$11 SO.05 [2]"
 }
 
 test "a cheaper code that overlaps may beat a whole repair" {
-  setup = Setup { more_patterns: [:code("@@#+")] }
+  setup = Setup { ..invoices, more_patterns: [:code("@@#+")] }
   expect setup.corrector().correct("REF-12 OS 20").text == "REF-12 OS20"
 }
 
 test "cost decides between dates that have only stray spaces" {
-  expect Setup { more_patterns: [:date("D/M")] }.answer("31/0 1/202 4") == "31/01/202 4 [5]"
+  expect Setup { ..invoices, more_patterns: [:date("D/M")] }.corrected("31/0 1/202 4")
+    == "31/01/202 4 [5]"
 }
 
 test "a space after a code's sign stays if nothing there is broken" {
   scan = each("REF- 1234", "$ 483.00")
-  expect Setup {}.answer(scan) == scan
+  expect invoices.corrected(scan) == scan
 }
 
 test "a part is mended if the whole is over the limit, or isn't a real date" {
-  expect Setup {}.answer("31/O2/20 24") == "31/02/20 24 [2]"
-  expect Setup { max_cost: 6 }.answer("31/O1/20 24") == "31/01/20 24 [2]"
+  expect invoices.corrected("31/O2/20 24") == "31/02/20 24 [2]"
+  expect Setup { ..invoices, max_cost: 6 }.corrected("31/O1/20 24") == "31/01/20 24 [2]"
 }
 
 test "a space stays if it would have stayed with nothing misread" {
-  expect Setup {}.answer("1O 20") == "10 20 [2]"
-  expect Setup {}.answer("REF- l234") == "REF- 1234 [2]"
-  expect Setup {}.answer("REF-12 3O.00") == "REF-12 30.00 [2]"
-  expect Setup { more_patterns: [:date("D MMM YYYY")] }.answer("1 2 Jan 2O24") == "1 2 Jan 2024 [2]"
+  expect invoices.corrected("1O 20") == "10 20 [2]"
+  expect invoices.corrected("REF- l234") == "REF- 1234 [2]"
+  expect invoices.corrected("REF-12 3O.00") == "REF-12 30.00 [2]"
+  expect Setup { ..invoices, more_patterns: [:date("D MMM YYYY")] }.corrected("1 2 Jan 2O24")
+    == "1 2 Jan 2024 [2]"
 }
 
 test "an amount is read the same at the very start of a text" {
-  setup = Setup { amount: "$#+", more_patterns: [:code("#+.##")] }
+  setup = Setup { ..invoices, patterns: invoice_patterns("$#+"), more_patterns: [:code("#+.##")] }
   before = each("paid ", "")
-  expect setup.answer("{before}$48O .00") == "{before}$480 .00 [2]"
+  expect setup.corrected("{before}$48O .00") == "{before}$480 .00 [2]"
 }
 
 test "a date or a code that's complete doesn't take in the numbers after it" {
-  expect Setup {}.answer("REF-l234 56") == "REF-1234 56 [2]"
-  expect Setup { amount: "$#+" }.answer("$l5 20 30") == "$15 20 30 [2]"
-  expect Setup { more_patterns: [:date("DD/MM/YY")] }.answer("31/O1/20 24") == "31/01/20 24 [2]"
+  expect invoices.corrected("REF-l234 56") == "REF-1234 56 [2]"
+  expect Setup { ..invoices, patterns: invoice_patterns("$#+") }.corrected("$l5 20 30")
+    == "$15 20 30 [2]"
+  expect Setup { ..invoices, more_patterns: [:date("DD/MM/YY")] }.corrected("31/O1/20 24")
+    == "31/01/20 24 [2]"
 
   // Dropping the l would make room for the 5.
-  expect Setup { more_costs: [("l", "", 3)], plain: [] }.answer("REF-l234 5") == "REF-1234 5 [2]"
+  expect Setup {
+    ..invoices,
+    more_costs: [("l", "", 3)],
+    patterns: invoice_patterns(plain: []),
+  }.corrected("REF-l234 5") == "REF-1234 5 [2]"
 }
 
 test "a misread sign at the end is mended, whatever comes after it" {
-  setup = Setup { amount: "$#+,###.##", plain: [], more_costs: [("|", "1", 2)] }
+  setup = Setup {
+    ..invoices,
+    patterns: invoice_patterns("$#+,###.##", plain: []),
+    more_costs: [("|", "1", 2)],
+  }
+
   after = each("", " paid", " 20")
-  expect setup.answer("$1O,000.||{after}") == "$10,000.11{after} [6]"
-  expect setup.answer("31/O1/202|{after}") == "31/01/2021{after} [4]"
+  expect setup.corrected("$1O,000.||{after}") == "$10,000.11{after} [6]"
+  expect setup.corrected("31/O1/202|{after}") == "31/01/2021{after} [4]"
 }
 
 test "a number further on doesn't settle a tie over where a character was lost" {
-  setup = Setup { plain: [], more_costs: [("", "0", 3), ("", "X", 3)], margin: 0 }
+  setup = Setup {
+    ..invoices,
+    patterns: invoice_patterns(plain: []),
+    more_costs: [("", "0", 3), ("", "X", 3)],
+    margin: 0,
+  }
+
   after = each("", " paid", " 20", "\n20")
-  expect setup.answer("$1O.5{after}") == "$1O.5{after}"
-  expect Setup { ..setup, amount: "$#+.[#X][#X]" }.answer("$1O.5{after}")
-    == "$1O.5{after} tied: $10.5X or $10.X5"
+  expect setup.corrected("$1O.5{after}") == "$1O.5{after}"
+  expect Setup { ..setup, patterns: invoice_patterns("$#+.[#X][#X]", plain: []) }.corrected(
+    "$1O.5{after}"
+  ) == "$1O.5{after} tied: $10.5X or $10.X5"
 }
 
 // A value as it was printed, and as it was scanned with either kind of mistake and with both.
@@ -282,6 +284,7 @@ test "a date or a code that can be mended whole is never left half mended" (seed
   rivals: Costs = [("l", "I", 1), ("l", "", 3), ("O ", "0", 4), ("l O", "10", 4)]
   var rng = random.new(seed)
   setup = Setup {
+    ..invoices,
     more_words: if rng.below(2) == 0 { ["I"] } else { [] },
     more_patterns: [:date("DD MMM YYYY")],
     more_costs: rivals.filter(_ => rng.below(3) == 0) + [("|", "/", 2)],
@@ -312,7 +315,8 @@ test "nor is one whose parts fit shorter patterns" (seed: u64) {
   shorter: List<Pattern> = [:date("D/M"), :date("MM/YYYY"), :code("#+.##"), :code("#+,###")]
   var rng = random.new(seed)
   setup = Setup {
-    amount: "$#+,###.##",
+    ..invoices,
+    patterns: invoice_patterns("$#+,###.##"),
     more_patterns: shorter.filter(_ => rng.below(3) > 0),
     more_costs: [("|", "/", 2)],
   }
@@ -337,7 +341,8 @@ test "a date or a code between commas is mended as it is with a space after each
   values = round_values + ["31/01/2024", "REF-1205", "$483.00", "15 Jan 2021"]
   var rng = random.new(seed)
   corrector = Setup {
-    plain: if rng.below(2) == 0 { [] } else { [:code("#+")] },
+    ..invoices,
+    patterns: if rng.below(2) == 0 { invoice_patterns(plain: []) } else { invoice_patterns() },
     more_patterns: [:date("DD MMM YYYY")],
     more_costs: [("|", "/", 2)],
     max_cost: 15,

@@ -1,8 +1,8 @@
 // Patterns whose + can match a whole line. test/long_runs.stet times more such lines.
 
 import scanfix { Corrector, Limits }
-import ./proofreading { Setup }
 import ./helpers/confusion_lists { Costs, with_costs }
+import ./helpers/setups { Setup, reports }
 
 const learned: Costs = [
   ("rn", "m", 2),
@@ -25,5 +25,6 @@ test "a row of numbers is mended with a pattern for phone numbers" {
 
 test "a line of capitals is left alone, and doesn't hide a company's name after it" {
   line = "ZAPHOD TRILLIAN FORD ".repeat(200)
-  expect Setup { patterns: [:code("[@ ]+ LTD")] }.text("{line}, ACME L TD") == "{line}, ACME LTD"
+  expect Setup { ..reports, patterns: [:code("[@ ]+ LTD")] }.text("{line}, ACME L TD")
+    == "{line}, ACME LTD"
 }

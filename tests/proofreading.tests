@@ -1,58 +1,15 @@
 // The list of doubts, as a proofreader of invoices sees it.
 
-import scanfix { Corrector, Limits, Pattern, Review }
-import ./helpers/confusion_lists { Costs, with_costs }
-
-const words: List<Str> = ["the", "cat", "eat", "out", "side", "I", "so", "qty", "total", "modern"]
-
-const usual: Costs = [
-  ("O", "0", 2),
-  ("l", "1", 2),
-  ("l", "I", 2),
-  ("S", "5", 2),
-  ("rn", "m", 3),
-  (",", ".", 3),
-  ("o", "c", 4),
-  ("o", "e", 4),
-  (" ", "", 5),
-  ("", " ", 6),
-]
-
-pub data Setup {
-  more_words: List<Str> = [],
-  patterns: List<Pattern> = [:date("DD/MM/YYYY"), :code("$#+.##"), :code("#+")],
-  more_patterns: List<Pattern> = [],
-  more_costs: Costs = [],
-  limits: Limits = Limits { max_cost: 10, margin: 2 },
-}
-
-pub fn Setup.review(self, scan: Str) -> Review {
-  confusions = with_costs(usual + @more_costs)
-  Corrector.new(words + @more_words, @patterns + @more_patterns, confusions, @limits).review(scan)
-}
-
-pub fn Setup.text(self, scan: Str) -> Text { @review(scan).correction.text }
-
-// The corrected text, and then what each doubt saw, with its reasons and its suggestions.
-pub fn Setup.answer(self, scan: Str) -> Text {
-  review = @review(scan)
-  doubts = review.doubts.map(doubt => {
-    reasons = doubt.reasons.map(reason => reason.name).join(" ")
-    suggestions = doubt.suggestions.map(reading => "; {reading.text} at {reading.cost}").join("")
-    " [{doubt.seen}: {reasons}{suggestions}]"
-  })
-
-  review.correction.text + doubts.join("")
-}
+import ./helpers/setups { Setup, reports }
 
 test "a scan that's mended with no rival has no doubts" {
-  expect Setup {}.answer("the rnodern cat, 31/O1/2024, $lO.OO, 10 20")
+  expect reports.reviewed("the rnodern cat, 31/O1/2024, $lO.OO, 10 20")
     == "the modern cat, 31/01/2024, $10.00, 10 20"
-  expect Setup {}.answer("") == ""
+  expect reports.reviewed("") == ""
 }
 
 test "a doubt says where it is in the scan and in the corrected text" {
-  [name, tie] = Setup {}.review("the rnodern Zaphod\nthe oat").doubts else panic("expected two")
+  [name, tie] = reports.review("the rnodern Zaphod\nthe oat").doubts else panic("expected two")
   expect name.reasons == [:broken] and name.seen == "Zaphod" and name.corrected == "Zaphod"
   expect (name.line, name.start, name.end, name.corrected_start, name.corrected_end)
     == (1, 12, 18, 11, 17)
@@ -62,86 +19,97 @@ test "a doubt says where it is in the scan and in the corrected text" {
 }
 
 test "a close call is a doubt even if it was corrected" {
-  setup = Setup { more_words: ["modem"], more_costs: [("rn", "m", 1)] }
+  setup = Setup { ..reports, more_words: ["modem"], more_costs: [("rn", "m", 1)] }
   [doubt] = setup.review("é→ rnodern").doubts[1..] else panic("expected one after the é")
   expect doubt.reasons == [:close_call] and doubt.seen == "rnodern" and doubt.corrected == "modern"
   expect (doubt.start, doubt.end, doubt.corrected_start, doubt.corrected_end) == (6, 13, 6, 12)
 }
 
 test "lines are counted in the scan, even where a change joins them" {
-  review = Setup { more_costs: [("-\n", "", 1)] }.review("x\r\n\nmod-\nern y\no-\nat z")
+  review = Setup { ..reports, more_costs: [("-\n", "", 1)] }.review("x\r\n\nmod-\nern y\no-\nat z")
   expect review.correction.text == "x\r\n\nmodern y\no-\nat z"
   expect review.doubts.map(doubt => doubt.line) == [1, 4, 5, 6]
 }
 
 test "doubts that overlap are one, with all their reasons" {
-  setup = Setup { more_words: ["on", "moon", "only"] }
-  expect setup.answer("x mo on ly")
+  setup = Setup { ..reports, more_words: ["on", "moon", "only"] }
+  expect setup.reviewed("x mo on ly")
     == "x mo on ly [x: broken] [mo on ly: close_call broken; mo only at 5; moon ly at 5]"
 }
 
 test "a close call suggests its readings, cheapest first and then in byte order" {
-  expect Setup {}.answer("the rnodern Zaphod\nthe oat")
+  expect reports.reviewed("the rnodern Zaphod\nthe oat")
     == "the modern Zaphod\nthe oat [Zaphod: broken] [oat: close_call broken; cat at 4; eat at 4]"
-  expect Setup { more_words: ["bat"], more_costs: [("o", "b", 5)] }.answer("oat")
+  expect Setup { ..reports, more_words: ["bat"], more_costs: [("o", "b", 5)] }.reviewed("oat")
     == "oat [oat: close_call broken; cat at 4; eat at 4; bat at 5]"
 }
 
 test "what the corrected text already has isn't suggested" {
-  setup = Setup { more_words: ["modem"], more_costs: [("rn", "m", 1)] }
-  expect setup.answer("rnodern") == "modern [rnodern: close_call; modem at 2]"
+  setup = Setup { ..reports, more_words: ["modem"], more_costs: [("rn", "m", 1)] }
+  expect setup.reviewed("rnodern") == "modern [rnodern: close_call; modem at 2]"
 }
 
 test "a change that makes several words or codes of one piece is a split" {
-  expect Setup {}.answer("outside") == "out side [outside: split]"
-  expect Setup {}.answer("qty1O") == "qty 10 [qty1O: split]"
-  expect Setup { limits: Limits { max_cost: 11, margin: 2 } }.answer("th ecat")
+  expect reports.reviewed("outside") == "out side [outside: split]"
+  expect reports.reviewed("qty1O") == "qty 10 [qty1O: split]"
+  expect Setup { ..reports, max_cost: 11, margin: 2 }.reviewed("th ecat")
     == "the cat [th ecat: split]"
 }
 
 test "one that makes a listed phrase or a date isn't" {
-  setup = Setup { more_words: ["New York"], more_patterns: [:date("D MMM YYYY")] }
-  expect setup.answer("NewYork, 1Jan 2024") == "New York, 1 Jan 2024"
+  setup = Setup { ..reports, more_words: ["New York"], more_patterns: [:date("D MMM YYYY")] }
+  expect setup.reviewed("NewYork, 1Jan 2024") == "New York, 1 Jan 2024"
 }
 
 test "a date with no such day is impossible, whether or not it was corrected" {
-  expect Setup {}.answer("31/O2/2024") == "31/02/2024 [31/O2/2024: impossible_date]"
+  expect reports.reviewed("31/O2/2024") == "31/02/2024 [31/O2/2024: impossible_date]"
   scan = each("29/02/2023", "00/01/2024", "99/99/9999")
-  expect Setup {}.answer(scan) == "{scan} [{scan}: impossible_date]"
+  expect reports.reviewed(scan) == "{scan} [{scan}: impossible_date]"
 }
 
 test "a real date isn't, and nor is text of another form" {
   scan = each("29/02/2024", "31/2/2024", "131/02/2024", "31/02/20245", "31-02-2024")
-  expect Setup {}.answer(scan) == scan
+  expect reports.reviewed(scan) == scan
 }
 
 test "a date's form may have short fields, or a month's name" {
-  setup = Setup { more_words: ["feb"], more_patterns: [:date("D MMM YY"), :date("YYYY.M.D")] }
+  setup = Setup {
+    ..reports,
+    more_words: ["feb"],
+    more_patterns: [:date("D MMM YY"), :date("YYYY.M.D")],
+  }
+
   scan = each("30 Feb 24", "0 FEB 24", "2023.2.29", "2023.13.1")
-  expect setup.answer("({scan})") == "({scan}) [{scan}: impossible_date]"
+  expect setup.reviewed("({scan})") == "({scan}) [{scan}: impossible_date]"
 }
 
 test "a real date in another format excuses an impossible one, but a code doesn't" {
-  setup = Setup { more_patterns: [:date("MM/DD/YYYY"), :date("MM/YY"), :code("##/##/####")] }
+  setup = Setup {
+    ..reports,
+    more_patterns: [:date("MM/DD/YYYY"), :date("MM/YY"), :code("##/##/####")],
+  }
+
   scan = each("12/31/2024", "31/12/2024")
-  expect setup.answer(scan) == scan
-  expect setup.answer("31/31/2024") == "31/31/2024 [31/31/2024: impossible_date]"
+  expect setup.reviewed(scan) == scan
+  expect setup.reviewed("31/31/2024") == "31/31/2024 [31/31/2024: impossible_date]"
 }
 
 test "a doubt takes in the whole of a change that it overlaps" {
-  expect Setup {}.answer("the31/02/2024") == "the 31/02/2024 [the31/02/2024: split impossible_date]"
-  expect Setup { more_patterns: [:code("REF-##")] }.answer("REF-3l/02/2024")
+  expect reports.reviewed("the31/02/2024")
+    == "the 31/02/2024 [the31/02/2024: split impossible_date]"
+  expect Setup { ..reports, more_patterns: [:code("REF-##")] }.reviewed("REF-3l/02/2024")
     == "REF-31/02/2024 [REF-3l/02/2024: impossible_date]"
 }
 
 test "doubts that only touch stay apart" {
-  expect Setup { patterns: [:date("(DD)")] }.answer("(32)(33)")
+  expect Setup { ..reports, patterns: [:date("(DD)")] }.reviewed("(32)(33)")
     == "(32)(33) [(32): impossible_date] [(33): impossible_date]"
 }
 
 test "a doubt says whether a letter or a digit touches it in the scan" {
   mark = each("C", "7", "é", "\u{301}")
   setup = Setup {
+    ..reports,
     patterns: [:date("(DD)")],
     more_costs: [("{mark}x", "(", 1), ("x{mark}", ")", 1)],
   }
@@ -152,120 +120,134 @@ test "a doubt says whether a letter or a digit touches it in the scan" {
 }
 
 test "an amount that protection keeps from being mended is a near miss" {
-  expect Setup {}.answer("$880,00") == "$880,00 [$880,00: near_miss; $880.00 at 3]"
-  expect Setup {}.answer("$880,O0") == "$880,00 [$880,O0: near_miss; $880.00 at 5]"
-  expect Setup {}.answer("$15.SO") == "$15.SO [$15.SO: near_miss; $15.50 at 4]"
-  expect Setup {}.answer("$ 483.00") == "$ 483.00 [$ 483.00: near_miss; $483.00 at 5]"
+  expect reports.reviewed("$880,00") == "$880,00 [$880,00: near_miss; $880.00 at 3]"
+  expect reports.reviewed("$880,O0") == "$880,00 [$880,O0: near_miss; $880.00 at 5]"
+  expect reports.reviewed("$15.SO") == "$15.SO [$15.SO: near_miss; $15.50 at 4]"
+  expect reports.reviewed("$ 483.00") == "$ 483.00 [$ 483.00: near_miss; $483.00 at 5]"
 }
 
 test "a near miss has to be within the limit" {
-  expect Setup {}.answer("$ 15,S0") == "$ 15,50 [$ 15,S0: near_miss; $15.50 at 10]"
-  expect Setup {}.answer("$ 15,SO") == "$ 15,SO"
+  expect reports.reviewed("$ 15,S0") == "$ 15,50 [$ 15,S0: near_miss; $15.50 at 10]"
+  expect reports.reviewed("$ 15,SO") == "$ 15,SO"
 }
 
 test "it never closes a space between digits, or puts in a digit with no mark" {
-  setup = Setup { more_patterns: [:code("$#+")], more_costs: [("", "1", 6)] }
+  setup = Setup { ..reports, more_patterns: [:code("$#+")], more_costs: [("", "1", 6)] }
   scan = each("$15 20", "15/1/2024", "$15 SO")
-  expect setup.answer(scan) == scan
+  expect setup.reviewed(scan) == scan
 }
 
 test "text that's a match once corrected, or lies within one, is no near miss" {
-  expect Setup { more_patterns: [:date("MM/YYYY")] }.answer("31/O1/2024") == "31/01/2024"
-  expect Setup { more_costs: [("", "/", 1)] }.answer("31012024") == "31012024"
-  expect Setup { more_patterns: [:code("$#+,##")] }.answer("$8,0O") == "$8,00"
+  expect Setup { ..reports, more_patterns: [:date("MM/YYYY")] }.reviewed("31/O1/2024")
+    == "31/01/2024"
+  expect Setup { ..reports, more_costs: [("", "/", 1)] }.reviewed("31012024") == "31012024"
+  expect Setup { ..reports, more_patterns: [:code("$#+,##")] }.reviewed("$8,0O") == "$8,00"
 }
 
 test "that goes for a match that's only a part of a change" {
-  setup = Setup { more_patterns: [:date("MM/YYYY")] }
-  expect setup.answer("the31/O1/2024") == "the 31/01/2024 [the31/O1/2024: split]"
+  setup = Setup { ..reports, more_patterns: [:date("MM/YYYY")] }
+  expect setup.reviewed("the31/O1/2024") == "the 31/01/2024 [the31/O1/2024: split]"
 }
 
 test "text that only overlaps a match can be one" {
-  expect Setup { more_patterns: [:code("$#+")] }.answer("$880,00")
+  expect Setup { ..reports, more_patterns: [:code("$#+")] }.reviewed("$880,00")
     == "$880,00 [$880,00: near_miss; $880.00 at 3]"
 }
 
 test "text with no letter or digit can't" {
-  expect Setup { more_costs: [("|", "1", 1)] }.answer("$||.||") == "$||.||"
+  expect Setup { ..reports, more_costs: [("|", "1", 1)] }.reviewed("$||.||") == "$||.||"
 }
 
 test "a suggestion keeps the doubt's other changes, and counts their cost" {
   setup = Setup {
+    ..reports,
     more_patterns: [:code("#+KG")],
     more_words: ["kg"],
-    limits: Limits { max_cost: 7, margin: 0 },
+    max_cost: 7,
+    margin: 0,
   }
 
-  expect setup.answer("$ 1O.50 KG")
+  expect setup.reviewed("$ 1O.50 KG")
     == "$ 10.50 KG [$ 1O.50 KG: near_miss; $ 10.50KG at 7; $10.50 KG at 7]"
 }
 
 test "so its cost may be over the limit" {
-  [doubt] = Setup {}.review("$ 1O,31/02/2O24").doubts else panic("expected one")
+  [doubt] = reports.review("$ 1O,31/02/2O24").doubts else panic("expected one")
   expect doubt.suggestions.map(each => "{each.text} at {each.cost}") == ["$10.31/02/2024 at 12"]
 }
 
 test "one that overlaps a part of a change puts the rest of that back" {
-  setup = Setup { more_patterns: [:code("$#+-@")], more_costs: [("o", "Q", 1)] }
-  expect setup.answer("$5-o ut") == "$5-out [$5-o ut: near_miss; $5-Q ut at 1]"
+  setup = Setup { ..reports, more_patterns: [:code("$#+-@")], more_costs: [("o", "Q", 1)] }
+  expect setup.reviewed("$5-o ut") == "$5-out [$5-o ut: near_miss; $5-Q ut at 1]"
 }
 
 test "a suggestion that's both a close call's and a near miss's is given once" {
-  setup = Setup { more_costs: [("B", "8", 2), ("B", "3", 2)] }
-  expect setup.answer("$1B.00")
+  setup = Setup { ..reports, more_costs: [("B", "8", 2), ("B", "3", 2)] }
+  expect setup.reviewed("$1B.00")
     == "$1B.00 [$1B.00: close_call broken near_miss; $13.00 at 2; $18.00 at 2]"
 }
 
 test "of more suggestions than may be listed, the first in byte order are" {
   setup = Setup {
+    ..reports,
     more_words: ["xxx"],
     patterns: [:code("$#+[.:]#")],
     more_costs: [("x", "7", 1), ("x", "1", 1), ("x", "", 1)],
-    limits: Limits { max_cost: 3, margin: 0, max_readings: 2 },
+    max_cost: 3,
+    margin: 0,
+    max_readings: 2,
   }
 
-  expect setup.answer("$xxx.5") == "$xxx.5 [$xxx.5: near_miss; $1.5 at 3; $11.5 at 3]"
-  expect setup.answer("$xxx:5") == "$xxx:5 [$xxx:5: near_miss; $111:5 at 3; $117:5 at 3]"
+  expect setup.reviewed("$xxx.5") == "$xxx.5 [$xxx.5: near_miss; $1.5 at 3; $11.5 at 3]"
+  expect setup.reviewed("$xxx:5") == "$xxx:5 [$xxx:5: near_miss; $111:5 at 3; $117:5 at 3]"
 }
 
 test "no limit is too large for the list" {
-  huge = Limits { max_cost: Int.max_value(), margin: Int.max_value(), max_readings: 2 }
-  setup = Setup { more_patterns: [:code("#-[a-z]+")], more_costs: [("", "a", 1)], limits: huge }
-  expect setup.answer("1 -") == "1 - [1 -: near_miss; 1-a at 6; 1-aa at 7]"
+  setup = Setup {
+    ..reports,
+    more_patterns: [:code("#-[a-z]+")],
+    more_costs: [("", "a", 1)],
+    max_cost: Int.max_value(),
+    margin: Int.max_value(),
+    max_readings: 2,
+  }
+
+  expect setup.reviewed("1 -") == "1 - [1 -: near_miss; 1-a at 6; 1-aa at 7]"
 }
 
 test "a broken run of letters that's left alone, or corrected by itself, may be a plain number" {
-  expect Setup {}.answer("qty l") == "qty I [l: near_miss; 1 at 2]"
-  expect Setup {}.answer("qty lO") == "qty lO [lO: broken near_miss; 10 at 4]"
-  expect Setup {}.answer("3 O rnodern") == "3 O modern [O: broken near_miss; 0 at 2]"
-  expect Setup { more_costs: [("|", "1", 1)] }.answer("|O")
+  expect reports.reviewed("qty l") == "qty I [l: near_miss; 1 at 2]"
+  expect reports.reviewed("qty lO") == "qty lO [lO: broken near_miss; 10 at 4]"
+  expect reports.reviewed("3 O rnodern") == "3 O modern [O: broken near_miss; 0 at 2]"
+  expect Setup { ..reports, more_costs: [("|", "1", 1)] }.reviewed("|O")
     == "|O [|O: broken near_miss; |0 at 2; 10 at 3]"
 }
 
 test "a known word may not, nor a run that's corrected with another piece" {
-  expect Setup {}.answer("qty SO") == "qty SO"
-  expect Setup {}.answer("tota l") == "total"
-  expect Setup { more_words: ["lot"] }.answer("l ot") == "lot"
+  expect reports.reviewed("qty SO") == "qty SO"
+  expect reports.reviewed("tota l") == "total"
+  expect Setup { ..reports, more_words: ["lot"] }.reviewed("l ot") == "lot"
 }
 
 test "nor may numbers, or a run that's part of a match once corrected" {
-  expect Setup { more_costs: [("|", "1", 1)] }.answer("1|0 |5") == "1|0 |5"
-  expect Setup { more_patterns: [:code("$#+")] }.answer("$lO") == "$10"
+  expect Setup { ..reports, more_costs: [("|", "1", 1)] }.reviewed("1|0 |5") == "1|0 |5"
+  expect Setup { ..reports, more_patterns: [:code("$#+")] }.reviewed("$lO") == "$10"
 }
 
 test "a plain number has to fit a pattern" {
-  expect Setup { patterns: [:code("###")] }.answer("qty l lO lOO")
+  expect Setup { ..reports, patterns: [:code("###")] }.reviewed("qty l lO lOO")
     == "qty I lO lOO [lO: broken] [lOO: broken near_miss; 100 at 6]"
 }
 
 test "no doubt shows a number that became part of a word, or a word that was misread as one" {
   setup = Setup {
+    ..reports,
     more_words: ["soft", "we", "we'll"],
     more_costs: [("5", "s", 2), ("0", "o", 2), ("1", "l", 2)],
   }
 
-  expect setup.answer("total 50 ft") == "total soft"
-  expect setup.answer("we'11") == "we'11"
+  expect setup.reviewed("total 50 ft") == "total soft"
+  expect setup.reviewed("we'11") == "we'11"
   expect Setup { ..setup, more_words: setup.more_words + ["ft"] }.text("total 50 ft")
     == "total 50 ft"
 }

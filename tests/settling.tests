@@ -1,10 +1,10 @@
 // From a proofreader's decisions to the final text.
 
 import scanfix { BadDecision, Choice, Decision, Review }
-import ./proofreading { Setup }
+import ./helpers/setups { reports }
 
 fn invoice() -> Review {
-  Setup {}.review("the rnodern oat, outside, 31/O2/2024, total $880,O0")
+  reports.review("the rnodern oat, outside, 31/O2/2024, total $880,O0")
 }
 
 fn settled(decisions: [(Int, Choice)]) -> Text {
@@ -14,7 +14,7 @@ fn settled(decisions: [(Int, Choice)]) -> Text {
 test "with no decisions, the final text is the corrected one" {
   expect invoice().doubts.map(doubt => doubt.seen) == ["oat", "outside", "31/O2/2024", "$880,O0"]
   expect settled([]) == "the modern oat, out side, 31/02/2024, total $880,00"
-  expect Setup {}.review("").settle([]) == ""
+  expect reports.review("").settle([]) == ""
 }
 
 test "decisions come in any order, and touch only their own doubts" {

@@ -2,7 +2,7 @@
 
 import random
 import scanfix { BadDecision, Decision, Doubt, Fault, Review }
-import ./proofreading { Setup }
+import ./helpers/setups { Setup, reports }
 
 // Few enough to repeat, and able to make doubts that are wide, touched or side by side.
 const fragments: List<Str> = [
@@ -29,7 +29,7 @@ fn some_scan(edit rng: random.Rng) -> Text {
 }
 
 fn review_of(scan: Str) -> Review {
-  Setup { more_patterns: [:date("(DD)")], more_costs: [("C", "(", 1)] }.review(scan)
+  Setup { ..reports, more_patterns: [:date("(DD)")], more_costs: [("C", "(", 1)] }.review(scan)
 }
 
 // What's typed is often another doubt's scanned text. Now and then a decision is wrong.

@@ -1,7 +1,7 @@
 // Deciding a repeated mistake once.
 
 import scanfix { BadDecision, Choice, Decision }
-import ./proofreading { Setup }
+import ./helpers/setups { Setup, reports }
 
 fn throughout(doubt: Int, take choice: Choice) -> Decision {
   Decision { doubt, choice, is_throughout: true }
@@ -9,7 +9,7 @@ fn throughout(doubt: Int, take choice: Choice) -> Decision {
 
 fn ordinary(doubt: Int, take choice: Choice) -> Decision { Decision { doubt, choice } }
 
-fn settled(scan: Str, decisions: [Decision]) -> Text { Setup {}.review(scan).settle(decisions) }
+fn settled(scan: Str, decisions: [Decision]) -> Text { reports.review(scan).settle(decisions) }
 
 fn in_either_order(first: Decision, second: Decision) -> List<Decision> {
   if each(true, false) { [first, second] } else { [second, first] }
@@ -18,7 +18,7 @@ fn in_either_order(first: Decision, second: Decision) -> List<Decision> {
 const quantities = "qty l\nqty l\nqty l"
 
 test "a decision made throughout reaches earlier and later lines, and an unmarked one doesn't" {
-  expect Setup {}.review(quantities).doubts.size == 3
+  expect reports.review(quantities).doubts.size == 3
   expect settled(quantities, [throughout(1, :suggestion(0))]) == "qty 1\nqty 1\nqty 1"
   expect settled(quantities, [ordinary(1, :suggestion(0))]) == "qty I\nqty 1\nqty I"
 }
@@ -47,7 +47,7 @@ test "one decision never sets off another" {
 
 test "it's the scanned text that has to be the same, and not the corrected text" {
   scan = "total $880,O0\ntotal $880,00\ntotal $880,O0"
-  expect Setup {}.review(scan).doubts.size == 3
+  expect reports.review(scan).doubts.size == 3
   expect settled(scan, [throughout(0, :suggestion(0))])
     == "total $880.00\ntotal $880,00\ntotal $880.00"
 }
@@ -90,7 +90,7 @@ test "so does a marked one for a suggestion or a doubt that doesn't exist" {
 }
 
 test "a doubt that a letter touches in the scan is skipped, unless it's the one named" {
-  setup = Setup { patterns: [:date("(DD)")], more_costs: [("C", "(", 1)] }
+  setup = Setup { ..reports, patterns: [:date("(DD)")], more_costs: [("C", "(", 1)] }
   review = setup.review("(32) (32)C12) (32)")
   expect review.settle([throughout(0, :typed("(23)"))]) == "(23) (32)(12) (23)"
   expect review.settle([throughout(1, :typed("(23)"))]) == "(23) (23)(12) (23)"
@@ -99,6 +99,6 @@ test "a doubt that a letter touches in the scan is skipped, unless it's the one 
 // Rule 13.
 test "the same text is left alone where it's no doubt, or only a part of one" {
   scan = "qty l\ntota l\n$l.OO\n$l,O0\nqty l"
-  expect Setup {}.review(scan).doubts.map(doubt => doubt.seen) == ["l", "$l,O0", "l"]
+  expect reports.review(scan).doubts.map(doubt => doubt.seen) == ["l", "$l,O0", "l"]
   expect settled(scan, [throughout(0, :typed("7"))]) == "qty 7\ntotal\n$1.00\n$I,00\nqty 7"
 }
