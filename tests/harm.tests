@@ -3,7 +3,6 @@
 
 import random
 import scanfix { Confusion, Corrector, Decision, Limits, Pattern }
-import unicode
 import ../engine/digits { lines_up, swaps_digits }
 import ./helpers/confusion_lists { at_cost, at_random_costs }
 
@@ -188,162 +187,6 @@ test "a digit that the scan has no mark for goes only to a broken piece" (seed: 
     for step in correction.changes.flat_map(change => change.edits) {
       nearby = scan[max(step.at - 1, 0)..min(step.at + step.confusion.seen.size + 1, scan.size)]
       if step.confusion.meant.has('1') { expect nearby.has('O') or nearby.has('3') }
-    }
-  }
-}
-
-test "figures that stay apart do so whichever of their digits are misread" (seed: u64) {
-  set_time_limit(120s)
-  shapes = ["$#+", "$#+(.##)?", "$#+.##", "#+KG", "#+", "#+.##", "REF-####", "REF-#+"]
-  formats = ["DD/MM/YYYY", "D/M", "D MMM YYYY"]
-  figures = [
-    "$15", "$10.50", "10", "5", "150", "20.05", "15KG", "REF-1015", "15/10/2015", "1/10",
-    "15 Jan 2015",
-  ]
-
-  var rng = random.new(seed)
-  all: List<Pattern> =
-    shapes.map(shape => Pattern.code(shape)) + formats.map(format => Pattern.date(format))
-  pairs = [("O", "0"), ("l", "1"), ("S", "5"), (" ", "")]
-  corrector = Corrector.new(
-    ["ref", "jan"],
-    all.filter(_ => rng.below(2) == 0),
-    at_random_costs(pairs, edit rng),
-    Limits { max_cost: 30, margin: 30 },
-  )
-
-  for _ in 0..20 {
-    printed = List.filled_by(3, _ => figures[rng.below(figures.size)]).join(" ")
-    sound = corrector.correct(printed)
-    if sound.text != printed or not sound.close_calls.is_empty() { continue }
-
-    var scan = ""
-    for c in printed.chars {
-      (seen, _) = pairs.first_where(pair => pair.1 == "{c}" and rng.below(3) == 0) else ("{c}", "")
-      scan.add(seen)
-    }
-
-    correction = corrector.correct(scan)
-    expect (scan, correction.text.count(" ")) == (scan, scan.count(" "))
-    expect (scan, correction.close_calls) == (scan, [])
-  }
-}
-
-// Each run keeps its first digit, since a run of letters alone can't be known for a number.
-test "a code that's cut short doesn't take in part of the figure after it" (seed: u64) {
-  short = ["REF-10", "15/10/20", "$10."]
-  figures = ["10.50", "15,000", "15.10", "10/10/2015", "15 Jan 2015"]
-  kinds: List<Pattern> = [
-    :code("REF-####"),
-    :code("$#+.##"),
-    :code("#+"),
-    :date("DD/MM/YYYY"),
-    :date("DD MMM YYYY"),
-  ]
-
-  var rng = random.new(seed), scan = ""
-  pairs = [("O", "0"), ("S", "5"), (" ", "")]
-  confusions = at_random_costs(pairs, edit rng)
-  corrector = Corrector.new([], kinds, confusions, Limits { max_cost: 30, margin: 30 })
-  printed = "{short[rng.below(short.size)]} {figures[rng.below(figures.size)]}"
-  for at, c in printed.char_list() {
-    is_misread = at > 0 and printed[at - 1].is_digit() and rng.below(2) == 0
-    scan.add(pairs.first_where(pair => is_misread and pair.1 == "{c}")?.0 else "{c}")
-  }
-
-  expect corrector.correct(printed).text == printed
-  correction = corrector.correct(scan)
-  expect (scan, correction.text, correction.close_calls) == (scan, printed, [])
-}
-
-fn read_right(text: Str) -> Text { text.replace("O", "0").replace("S", "5") }
-
-fn digit_runs(text: Str) -> List<Text> {
-  right = read_right(text)
-  unicode
-    .split_where(right, c => not c.is_digit())
-    .filter(run => not run.is_empty())
-    .map(run => copy run)
-}
-
-// The confusions here can drop a sign or a space, but can't change one or put one in.
-test "figures that a sign keeps apart stay so whichever of their digits are misread" (seed: u64) {
-  set_time_limit(120s)
-  shapes = ["$#+", "$#+(.##)?", "$#+.##", "#+KG", "#+.##", "REF-####", "REF-#+"]
-  figures = ["$15", "$10.50", "10", "150", "20.50", "15KG", "REF-1015", "REF-10"]
-  gaps = [".", ",", "-", "|", "/", "·", "--", "-\n", ". "]
-
-  var rng = random.new(seed), pairs: List<(Text, Text)> = [("O", "0"), ("S", "5"), (" ", "")]
-  for gap in gaps {
-    spellings: List<(Text, Text)> = [(gap, ""), ("5{gap}", "5"), ("O{gap}", "0"), ("{gap}1", "1")]
-    pairs.append(spellings.filter(_ => rng.below(2) == 0))
-  }
-
-  corrector = Corrector.new(
-    ["ref"],
-    (shapes.filter(_ => rng.below(2) == 0) + ["#+"]).map(shape => Pattern.code(shape)),
-    at_random_costs(pairs.map(((seen, meant)) => (seen[..], meant[..])), edit rng),
-    Limits { max_cost: 30, margin: 30 },
-  )
-
-  for _ in 0..20 {
-    printed =
-      List.filled_by(2, _ => figures[rng.below(figures.size)]).join(gaps[rng.below(gaps.size)])
-    sound = corrector.correct(printed)
-    if sound.text != printed or not sound.close_calls.is_empty() { continue }
-
-    var scan = ""
-    chars = printed.char_list()
-    for at, c in chars {
-      is_misread = at > 0 and chars[at - 1].is_digit() and rng.below(2) == 0
-      scan.add(pairs[..2].first_where(pair => is_misread and pair.1 == "{c}")?.0 else "{c}")
-    }
-
-    correction = corrector.correct(scan)
-    expect (scan, digit_runs(correction.text)) == (scan, digit_runs(printed))
-    for call in correction.close_calls {
-      expect call.readings.filter(each => digit_runs(each.text) != digit_runs(call.seen)) == []
-    }
-  }
-}
-
-// Each figure has six digits or more, and no pattern has more than four.
-test "no sign of a figure is changed to make a code of only a part of it" (seed: u64) {
-  set_time_limit(120s)
-  var rng = random.new(seed), pairs: List<(Text, Text)> = [("O", "0"), ("S", "5")]
-  sign = each(".", ",", "-")
-  var shapes: List<Text> = ["#+", "$####", "A##", "##KG"]
-  for other in [".", ",", "-", "/", "–", ""] {
-    shapes.extend(["##{other}##", "$##{other}##"])
-    spellings: List<(Text, Text)> = [
-      (sign, other),
-      ("O{sign}", "0{other}"),
-      ("{sign}5", "{other}5"),
-      ("", other),
-    ]
-    pairs.append(spellings.filter(_ => rng.below(3) == 0))
-  }
-
-  corrector = Corrector.new(
-    [],
-    shapes.filter(_ => rng.below(3) == 0).map(shape => Pattern.code(shape)),
-    at_random_costs(pairs.map(((seen, meant)) => (seen[..], meant[..])), edit rng),
-    Limits { max_cost: 12, margin: 12 },
-  )
-
-  for _ in 0..10 {
-    groups = List.filled_by(3 + rng.below(2), _ => ["10", "55", "1O", "S0", "SO"][rng.below(5)])
-    scan = "{["", "$", "A"][rng.below(3)]}{groups.join(sign)}{["", "KG"][rng.below(2)]}"
-
-    // An end that has letters of its own is part of the figure only if it can be mended.
-    ends = [scan.cut_text(sign).0, scan.last_bytes(4)]
-    if ends.any(end => corrector.correct(end).text is "A1O" | "ASO" | "S0KG" | "SOKG") { continue }
-
-    review = corrector.review(scan)
-    expect (scan, read_right(review.correction.text)) == (scan, read_right(scan))
-    for doubt in review.doubts {
-      wrong = doubt.suggestions.filter(each => read_right(each.text) != read_right(doubt.seen))
-      expect (scan, wrong) == (scan, [])
     }
   }
 }

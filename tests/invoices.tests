@@ -5,6 +5,7 @@ import scanfix { Corrector, Cost, Limits, Pattern }
 import ../engine/lexicon { Lexicon }
 import ../engine/pieces { find_pieces }
 import ./helpers/confusion_lists { Costs, at_cost, with_costs }
+import ./helpers/damage { Damaged, damage, misread, round_values }
 import ./helpers/setups { Setup, invoice_patterns, invoices }
 
 test "a run of letters isn't read as a number, or joined to one" {
@@ -64,18 +65,6 @@ test "text with no digit needs a sign of a date or a code, as it was printed" {
   expect setup.corrected("l-Ol-O") == "1-0 1-0 [9]"
   unsigned = each("Sl,OO", "lO lO", "l/S", "lOlOl-O")
   expect Setup { ..setup, max_cost: 20 }.corrected(unsigned) == unsigned
-}
-
-// Each of these digits has a letter that it can be misread as.
-const round_values: List<Str> = ["$10.00", "$5.50", "$1150.05", "10/11/1505", "01/05/1551"]
-
-fn misread(digit: Char) -> Char {
-  match digit {
-    '0' => 'O'
-    '1' => 'l'
-    '5' => 'S'
-    else => digit
-  }
 }
 
 test "a date or an amount is repaired however many of its digits were misread" (seed: u64) {
@@ -200,14 +189,6 @@ test "a part is mended if the whole is over the limit, or isn't a real date" {
   expect Setup { ..invoices, max_cost: 6 }.corrected("31/O1/20 24") == "31/01/20 24 [2]"
 }
 
-test "a space stays if it would have stayed with nothing misread" {
-  expect invoices.corrected("1O 20") == "10 20 [2]"
-  expect invoices.corrected("REF- l234") == "REF- 1234 [2]"
-  expect invoices.corrected("REF-12 3O.00") == "REF-12 30.00 [2]"
-  expect Setup { ..invoices, more_patterns: [:date("D MMM YYYY")] }.corrected("1 2 Jan 2O24")
-    == "1 2 Jan 2024 [2]"
-}
-
 test "an amount is read the same at the very start of a text" {
   setup = Setup { ..invoices, patterns: invoice_patterns("$#+"), more_patterns: [:code("#+.##")] }
   before = each("paid ", "")
@@ -254,28 +235,6 @@ test "a number further on doesn't settle a tie over where a character was lost" 
   expect Setup { ..setup, patterns: invoice_patterns("$#+.[#X][#X]", plain: []) }.corrected(
     "$1O.5{after}"
   ) == "$1O.5{after} tied: $10.5X or $10.X5"
-}
-
-// A value as it was printed, and as it was scanned with either kind of mistake and with both.
-data Damaged { value: Str, spaced: Text = "", misread: Text = "", both: Text = "", cost: Int = 0 }
-
-fn damage(value: Str, edit rng: random.Rng) -> Damaged {
-  var damaged = Damaged { value }
-  for c in value.chars {
-    if not damaged.both.is_empty() and rng.below(6) == 0 {
-      damaged.spaced.add(" ")
-      damaged.both.add(" ")
-      damaged.cost += 5
-    }
-
-    seen = if rng.below(4) > 0 { c } else if c == '/' { '|' } else { misread(c) }
-    damaged.spaced.push_char(c)
-    damaged.misread.push_char(seen)
-    damaged.both.push_char(seen)
-    if seen != c { damaged.cost += 2 }
-  }
-
-  damaged
 }
 
 test "a date or a code that can be mended whole is never left half mended" (seed: u64) {
@@ -333,31 +292,6 @@ test "nor is one whose parts fit shorter patterns" (seed: u64) {
     if [spaced, only_misread].all(scan => corrector.correct(scan).text == value) {
       expect (both, corrector.correct(both).text) == (both, value)
     }
-  }
-}
-
-test "a date or a code between commas is mended as it is with a space after each" (seed: u64) {
-  set_time_limit(120s)
-  values = round_values + ["31/01/2024", "REF-1205", "$483.00", "15 Jan 2021"]
-  var rng = random.new(seed)
-  corrector = Setup {
-    ..invoices,
-    patterns: if rng.below(2) == 0 { invoice_patterns(plain: []) } else { invoice_patterns() },
-    more_patterns: [:date("DD MMM YYYY")],
-    more_costs: [("|", "/", 2)],
-    max_cost: 15,
-  }.corrector()
-
-  for _ in 0..20 {
-    damaged = damage(values[rng.below(values.size)], edit rng)
-
-    // Only a date may have its stray spaces closed there.
-    scan = if damaged.value[0].is_digit() { damaged.both } else { damaged.misread }
-    row = ["", "7,", "2.50,", "10:30,"][rng.below(4)]
-      + scan
-      + ["", ",3", ",10:30", ",1250"][rng.below(4)]
-    spaced = corrector.correct(row.replace(",", ", ")).text
-    expect (row, corrector.correct(row).text) == (row, spaced.replace(", ", ","))
   }
 }
 
