@@ -189,12 +189,3 @@ test "a refusal says what's wrong" {
   expect "{BadPattern { pattern: "(", flaw: :unbalanced }}"
     == `can't use the pattern "(": its brackets don't match`
 }
-
-test "a date is mended whole if any of the cheapest ways to it makes it so, in any order" {
-  var left = at_cost(1, [("x", "/"), ("x", ""), ("|", "/"), ("|", "")])
-
-  listed = [left.remove(each(0..4)), left.remove(each(0..3)), left.remove(each(0..2)), left[0]]
-  dates = Corrector.new([], [:date("D/M"), :code("#+")], listed, Limits { max_cost: 4, margin: 0 })
-  correction = dates.correct("29|x02")
-  expect correction.text == "29/02" and correction.close_calls.is_empty()
-}

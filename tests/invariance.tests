@@ -2,8 +2,10 @@
 // mistake, so these compare the package with itself.
 
 import random
-import scanfix { Confusion, Corrector, Limits, Pattern }
-import ./helpers/confusion_lists { at_cost, at_random_costs }
+import scanfix { Confusion, Corrector, Cost, Limits, Pattern }
+import ./helpers/confusion_lists { Costs, at_cost, at_random_costs, with_costs }
+import ./helpers/damage { misread }
+import ./helpers/setups { Setup, invoice_patterns, invoices }
 
 const words: List<Str> = ["I", "on", "ref"]
 
@@ -105,4 +107,71 @@ test "the order of the confusions makes no difference" (seed: u64) {
     scan = scanner.some_scan(edit rng)
     expect (scan, decisions(shuffled, scan)) == (scan, decisions(listed, scan))
   }
+}
+
+fn with_lost(lost: Str, lost_cost: Cost, pattern: Pattern, limits: Limits) -> Corrector {
+  costs: Costs = [("O", "0", 2), (" ", "", 1), ("", lost, lost_cost)]
+  confusions = with_costs(costs)
+  Corrector.new([], [pattern], confusions, limits)
+}
+
+// A number can gain a lost letter, though not a lost digit, so the code's readings have more
+// rivals.
+fn some_loss() -> (Str, Pattern) {
+  each(("0", Pattern.date("MM/YYYY")), ("X", Pattern.code("##/[#X][#X][#X][#X]")))
+}
+
+test "a wider margin doesn't put the cheapest reading out of the running" {
+  (lost, pattern) = some_loss()
+  corrector = with_lost(lost, 2, pattern, Limits { max_cost: 9, margin: each(0, 3) })
+  expect corrector.correct("10/20 1 8").text == "10/2018"
+}
+
+test "a tie is left alone, however many readings a close call may list" {
+  limits = Limits { max_cost: 8, margin: 2, max_readings: each(30, 5, 2) }
+  expect with_lost("0", 1, :code("#+.##"), limits).correct("1O .0   5").text == "10.05"
+
+  correction = with_lost("X", 1, :code("#[#X]+.[#X][#X]"), limits).correct("1O .0   5")
+  expect correction.text == "1O .0   5"
+  expect correction.close_calls.map(call => call.outcome) == [:tied]
+}
+
+test "the next line doesn't choose between two equal ways to mend a date" {
+  (lost, pattern) = some_loss()
+  confusions = with_costs([(" ", "", 3), ("", lost, 2)])
+  corrector = Corrector.new([], [pattern], confusions, Limits { max_cost: 8, margin: 2 })
+  expect corrector.correct("10/ 21 8\n20").text == corrector.correct("10/ 21 8").text + "\n20"
+}
+
+test "a number further on doesn't settle a tie over where a character was lost" {
+  setup = Setup {
+    ..invoices,
+    patterns: invoice_patterns(plain: []),
+    more_costs: [("", "0", 3), ("", "X", 3)],
+    margin: 0,
+  }
+
+  after = each("", " paid", " 20", "\n20")
+  expect setup.corrected("$1O.5{after}") == "$1O.5{after}"
+  expect Setup { ..setup, patterns: invoice_patterns("$#+.[#X][#X]", plain: []) }.corrected(
+    "$1O.5{after}"
+  ) == "$1O.5{after} tied: $10.5X or $10.X5"
+}
+
+test "an amount is read the same at the very start of a text" {
+  setup = Setup { ..invoices, patterns: invoice_patterns("$#+"), more_patterns: [:code("#+.##")] }
+  before = each("paid ", "")
+  expect setup.corrected("{before}$48O .00") == "{before}$480 .00 [2]"
+}
+
+test "a misread sign at the end is mended, whatever comes after it" {
+  setup = Setup {
+    ..invoices,
+    patterns: invoice_patterns("$#+,###.##", plain: []),
+    more_costs: [("|", "1", 2)],
+  }
+
+  after = each("", " paid", " 20")
+  expect setup.corrected("$1O,000.||{after}") == "$10,000.11{after} [6]"
+  expect setup.corrected("31/O1/202|{after}") == "31/01/2021{after} [4]"
 }
