@@ -41,7 +41,7 @@ test "whatever is learned can be used" (samples: List<Sample>) {
   expect ConfusionIndex.new(learn(samples, 1)) succeeds
 }
 
-test "so can what's learned from any short mistake among digits, letters and spaces" {
+test "what's learned from any short mistake among digits, letters and spaces can be used" {
   parts = ["", "1", "7", "l", " "]
   sides = parts.flat_map(a => parts.flat_map(b => parts.map(c => "{a}{b}{c}")))
   samples = sides.flat_map(seen => {

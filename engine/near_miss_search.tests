@@ -37,19 +37,19 @@ fn near_misses(shape: Str, scan: Str) -> Text {
   found.join("; ")
 }
 
-test "known words and numbers aren't protected" {
+test "the search for near misses doesn't protect known words and numbers" {
   expect near_misses("$#+.##", "$15,SO") == "$15,SO=$15.50 3"
   expect near_misses("$#+.##", "$SO.SO") == "$SO.SO=$50.50 4"
   expect near_misses("$#+.##", "$ 48.00, $48.00") == "$ 48.00=$48.00 1"
   expect near_misses("##/##", "12 SO") == "12 SO=12/50 4"
 }
 
-test "no digit is put in without a mark" {
+test "the search for near misses puts in no digit without a mark" {
   expect near_misses("$#+.##", "$15.0") == ""
   expect near_misses("$#+.##", "$15.0|") == "$15.0|=$15.01 1"
 }
 
-test "no space is closed between digits, or beside their point" {
+test "the search for near misses closes no space between digits, or beside their point" {
   expect near_misses("$#+(.##)?", each("$15 20", "$15 SO", "$15. 20", "$15 .20", "$15 !20")) == ""
 }
 

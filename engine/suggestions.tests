@@ -4,7 +4,7 @@ fn some_text(edit rng: random.Rng) -> Text {
   List.filled_by(rng.below(4), _ => if rng.below(2) == 0 { "a" } else { "b" }).join("")
 }
 
-test "the choice is the same as if every offer were spelled out" (seed: u64) {
+test "the suggestions that are chosen are the same as if every offer were spelled out" (seed: u64) {
   var rng = random.new(seed), offers = List<Offer>()
   corrected = some_text(edit rng) + some_text(edit rng)
   for _ in 0..rng.below(12) {

@@ -237,42 +237,42 @@ fn Theme.reach_every_outcome(self, seeds: Int) {
     and tally.corrected_calls > 20
 }
 
-test "the comparison reaches every kind of outcome" {
+test "comparing lowercase text with the model reaches every kind of outcome" {
   set_time_limit(480s)
   lowercase.reach_every_outcome(3000)
 }
 
-test "so does the one with capitals" {
+test "comparing capitals with the model reaches every kind of outcome" {
   set_time_limit(480s)
   capitals.reach_every_outcome(1500)
 }
 
-test "so does the one with possessives" {
+test "comparing possessives with the model reaches every kind of outcome" {
   set_time_limit(480s)
   possessives.reach_every_outcome(600)
 }
 
-test "so does the one with amounts" {
+test "comparing amounts with the model reaches every kind of outcome" {
   set_time_limit(480s)
   amounts.reach_every_outcome(600)
 }
 
-test "so does the one with dates" {
+test "comparing dates with the model reaches every kind of outcome" {
   set_time_limit(480s)
   dates.reach_every_outcome(600)
 }
 
-test "so does the one with figures" {
+test "comparing figures with the model reaches every kind of outcome" {
   set_time_limit(480s)
   figures.reach_every_outcome(600)
 }
 
-test "so does the one with rows" {
+test "comparing rows with the model reaches every kind of outcome" {
   set_time_limit(480s)
   rows.reach_every_outcome(1000)
 }
 
-test "so does the one with equal ways to a text" {
+test "comparing equal ways to a text with the model reaches every kind of outcome" {
   set_time_limit(480s)
   equal_ways.reach_every_outcome(600)
 }
@@ -335,7 +335,7 @@ test "the list of doubts agrees with the model" (seed: u64) {
   for theme in themes { _ = theme.compare_doubts(seed) }
 }
 
-test "that comparison reaches every reason" {
+test "comparing doubts with the model reaches every reason" {
   set_time_limit(480s)
   var reasons = List<Reason>()
   for seed in 0..150 {

@@ -3,7 +3,7 @@
 import random
 import scanfix { Corrector, Limits, Pattern }
 import ./helpers/confusion_lists { at_random_costs }
-import ./helpers/damage { misread, read_right }
+import ./helpers/damage { read_right }
 import ./helpers/setups { Setup, reports }
 
 test "a comma isn't changed to make an amount of part of a figure" {

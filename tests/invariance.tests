@@ -4,7 +4,6 @@
 import random
 import scanfix { Confusion, Corrector, Cost, Limits, Pattern }
 import ./helpers/confusion_lists { Costs, at_cost, at_random_costs, with_costs }
-import ./helpers/damage { misread }
 import ./helpers/setups { Setup, invoice_patterns, invoices }
 
 const words: List<Str> = ["I", "on", "ref"]

@@ -4,7 +4,7 @@ import random
 import scanfix { Corrector, Limits, Pattern }
 import unicode
 import ./helpers/confusion_lists { at_random_costs }
-import ./helpers/damage { misread, read_right }
+import ./helpers/damage { read_right }
 import ./helpers/setups { Setup, invoices, reports, with_specks }
 
 const prices_and_weights: List<Pattern> = [:code("$#+"), :code("#+KG")]

@@ -1,6 +1,8 @@
 // From a proofreader's decisions to the final text.
 
+import random
 import scanfix { BadDecision, Choice, Decision, Review }
+import ./helpers/messy
 import ./helpers/setups { reports }
 
 fn invoice() -> Review {
@@ -35,7 +37,7 @@ test "a decision for a doubt that doesn't exist refuses the set" {
   }
 }
 
-test "so does one for a suggestion that doesn't exist" {
+test "a decision for a suggestion that doesn't exist refuses the set" {
   (doubt, suggestion) = each((0, 2), (0, -1), (1, 0))
   expect settled([(doubt, :suggestion(suggestion))]) fails BadDecision {
     position: 0,
@@ -43,7 +45,7 @@ test "so does one for a suggestion that doesn't exist" {
   }
 }
 
-test "so does a second one for a doubt, even if they agree" {
+test "a second decision for a doubt refuses the set, even if they agree" {
   expect settled([
     (0, :suggestion(1)),
     (1, :scanned),
@@ -54,3 +56,28 @@ test "so does a second one for a doubt, even if they agree" {
 
 expect "{BadDecision { position: 2, fault: :no_such_doubt }}"
   == "can't use the decision at position 2: there's no such doubt"
+
+test "putting every doubt back leaves just the changes that weren't doubted" (
+  seed: u64,
+  odd: Text,
+) {
+  set_time_limit(120s)
+  var rng = random.new(seed)
+  corrector = messy.some_corrector(edit rng, [:code("[#٣]+")])
+  for scan in List.filled_by(20, _ => messy.some_text(edit rng, 12)) + [odd] {
+    review = corrector.review(scan)
+    expect review.correction == corrector.correct(scan)
+
+    var expected = copy scan
+    for change in reverse review.correction.changes {
+      if review.doubts.any(doubt => doubt.start < change.end and change.start < doubt.end) {
+        continue
+      }
+
+      expected = "{expected[..change.start]}{change.reading}{expected[change.end..]}"
+    }
+
+    decisions = List.filled_by(review.doubts.size, doubt => Decision { doubt, choice: :scanned })
+    expect (scan, review.settle(decisions)) == (scan, expected)
+  }
+}

@@ -152,7 +152,7 @@ test "the order of the decisions changes neither the text nor whether they're re
   }
 }
 
-test "those sets reach every fault, other doubts, exceptions and touched doubts" {
+test "the generated decisions reach every fault, other doubts, exceptions and touched doubts" {
   var rng = random.new(1), tally = Map<Text, Int>()
   for _ in 0..100 {
     review = review_of(some_scan(edit rng))

@@ -45,7 +45,7 @@ test "one decision never sets off another" {
   expect settled("Zaphod oat Zaphod oat", decisions) == "oat eat oat eat"
 }
 
-test "it's the scanned text that has to be the same, and not the corrected text" {
+test "a decision made throughout goes by the scanned text, and not by the corrected text" {
   scan = "total $880,O0\ntotal $880,00\ntotal $880,O0"
   expect reports.review(scan).doubts.size == 3
   expect settled(scan, [throughout(0, :suggestion(0))])
@@ -64,7 +64,7 @@ expect "{BadDecision { position: 1, fault: :already_throughout }}"
   == "can't use the decision at position 1: "
     + "an earlier one is made throughout for the same scanned text"
 
-test "so does a second one for the same doubt, marked or not" {
+test "a second decision for the same doubt refuses the set, whether or not it's made throughout" {
   second = each(ordinary(0, :scanned), throughout(0, :suggestion(0)))
   expect settled(
     quantities,
@@ -72,7 +72,7 @@ test "so does a second one for the same doubt, marked or not" {
   ) fails BadDecision { position: 1, fault: :already_decided }
 }
 
-test "so does a marked one for a suggestion or a doubt that doesn't exist" {
+test "a decision made throughout for a missing suggestion or doubt refuses the set" {
   expect settled(quantities, [throughout(0, :suggestion(1))]) fails BadDecision {
     position: 0,
     fault: :no_such_suggestion,

@@ -5,7 +5,7 @@ import scanfix { Corrector, Limits, Pattern }
 import ../engine/lexicon { Lexicon }
 import ../engine/pieces { find_pieces }
 import ./helpers/confusion_lists { Costs, at_cost }
-import ./helpers/damage { Damaged, damage, misread, round_values }
+import ./helpers/damage { Damaged, damage, round_values }
 import ./helpers/setups { Setup, invoice_patterns, invoices }
 
 test "a date or a code with stray spaces and misread characters is mended whole" {
@@ -17,7 +17,7 @@ test "a date or a code with stray spaces and misread characters is mended whole"
   expect setup.corrected("$4 83.O0") == "$483.00 [7]"
 }
 
-test "a code is mended whole whatever else its pieces could be, and however confusions are written" {
+test "a code is mended whole whatever else its pieces could be, however confusions are written" {
   words = Setup { ..invoices, more_words: ["I"], more_costs: [("l", "I", 1)] }
   expect words.corrected("REF-123 l") == "REF-1231 [7]"
   expect Setup { ..invoices, more_costs: [("S", "$", 1)] }.corrected("S4 83.00") == "$483.00 [6]"
