@@ -8,7 +8,7 @@ fn final_text(review: Review, decisions: [Decision]) -> Text? {
   review.settle(decisions) catch _ { return none }
 }
 
-// Rule 16. It's proved to return true.
+// Rule 18. It's proved to return true.
 pub fn order_changes_nothing(review: Review, first: [Decision], second: [Decision]) -> Bool {
   proved require is_permutation(first, second)
   claim result

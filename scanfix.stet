@@ -170,7 +170,7 @@ pub fn Corrector.review(self, scan: Str) -> Review {
   // Rule 14.
   claim result.correction == @correct(scan)
 
-  // Rule 12.
+  // Rule 13.
   claim rules.places_doubts(scan, result.correction.text, result.doubts)
   claim every call in result.correction.close_calls {
     rules.has_one_doubt_in_scan(result.doubts, call.start, call.end)

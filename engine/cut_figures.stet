@@ -1,5 +1,5 @@
 // Keeps a sign inside a figure from being changed to make a date or a code of only a part of it, as
-// $12.34 is of $12,34,567.00 (rule 19).
+// $12.34 is of $12,34,567.00 (rule 12).
 //
 // A joint is a sign that joins a reading to a further digit. No point, comma or hyphen between two
 // of the reading's digits may be changed from a joint's sign, or into it.

@@ -160,14 +160,14 @@ pub spec fn tells_touch(scan: Str, doubt: Doubt) -> Bool {
     and doubt.is_touched == (ends_in_word(scan[..doubt.start]) or starts_in_word(scan[doubt.end..]))
 }
 
-// Rule 12, for bytes `start..end` of the scan.
+// Rule 13, for bytes `start..end` of the scan.
 pub spec fn has_one_doubt_in_scan(doubts: [Doubt], start: Int, end: Int) -> Bool {
   any only in 0..doubts.size {
     every at, doubt in doubts { (doubt.start <= start and end <= doubt.end) == (at == only) }
   }
 }
 
-// Rule 12, for bytes `start..end` of the corrected text.
+// Rule 13, for bytes `start..end` of the corrected text.
 pub spec fn has_one_doubt_in_text(doubts: [Doubt], start: Int, end: Int) -> Bool {
   any only in 0..doubts.size {
     every at, doubt in doubts {
@@ -223,7 +223,7 @@ pub spec fn text_for(doubts: [Doubt], decisions: [Decision], index: Int) -> [u8]
   text_of(decision.choice, try doubts.get(decision.doubt))
 }
 
-// Rule 13: the corrected text up to `end`, with what was chosen in the place of each of the first
+// Rule 16: the corrected text up to `end`, with what was chosen in the place of each of the first
 // `count` doubts that's decided.
 pub spec fn settled(review: Review, decisions: [Decision], count: Int, end: Int) -> [u8] {
   text = review.correction.text.bytes

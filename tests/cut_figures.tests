@@ -1,4 +1,4 @@
-// Rule 19: a sign within a figure is never changed to make a date or a code of only part of it.
+// Rule 12: a sign within a figure is never changed to make a date or a code of only part of it.
 
 import random
 import scanfix { Corrector, Limits, Pattern }

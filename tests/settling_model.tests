@@ -91,7 +91,7 @@ fn final_text(scan: Str, review: Review, decisions: [Decision]) -> Text {
       if not scan[start..].starts_with(seen) { continue }
       if is_alphanumeric(scan.get(start - 1)) or is_alphanumeric(scan.get(end)) { continue }
 
-      // Rule 13.
+      // Rule 16.
       if review.doubts.any(doubt => doubt.start == start and doubt.end == end) {
         parts[(start, end)] = text_of(decision, review.doubts)
       }

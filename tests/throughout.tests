@@ -96,7 +96,7 @@ test "a doubt that a letter touches in the scan is skipped, unless it's the one 
   expect review.settle([throughout(1, :typed("(23)"))]) == "(23) (23)(12) (23)"
 }
 
-// Rule 13.
+// Rule 16.
 test "the same text is left alone where it's no doubt, or only a part of one" {
   scan = "qty l\ntota l\n$l.OO\n$l,O0\nqty l"
   expect reports.review(scan).doubts.map(doubt => doubt.seen) == ["l", "$l,O0", "l"]
