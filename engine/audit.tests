@@ -4,6 +4,7 @@
 import ./changes { Edit }
 import ./corrections { CloseCall, Outcome, Reading }
 import ./pieces { Status }
+import ../tests/helpers/edited { change_of }
 
 const rn = Confusion { seen: "rn", meant: "m", cost: 2 }
 const scan = "a rnan!"
@@ -98,21 +99,9 @@ test "a change may cover a part of a piece only as far as a number's loose comma
     == (is_number and comma == 7)
 }
 
-// Each part is what was seen and what was meant, and those that differ are the change's edits.
 fn has_letters_kept_out(parts: [(Str, Str)]) -> Bool {
-  var text = "(", edits = List<Edit>()
-  for (seen, meant) in parts {
-    if seen != meant {
-      edits.push(Edit { at: text.size, confusion: Confusion { seen, meant, cost: 1 } })
-    }
-
-    text.add(seen)
-  }
-
   lexicon = Lexicon.new(["qty", "I"], [:code("#+"), :code("## ##"), :code("$#+"), :code("#+ KG")])
-  reading = parts.map(part => part.1).join("")
-  change = Change { start: 1, end: text.size, seen: text[1..], reading, cost: edits.size, edits }
-  keeps_letters_out_of_numbers(change, lexicon)
+  keeps_letters_out_of_numbers(change_of(parts, start: 1), lexicon)
 }
 
 test has_letters_kept_out {

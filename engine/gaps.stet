@@ -102,10 +102,11 @@ pub fn Gap.is_in_figure(self, reading: Str) -> Bool {
     and is_digits("{last}{reading[@start..@end].trim_chars(points)}{next}")
 }
 
-// Returns the reading with its gaps put back, which is the scan with its characters read right.
-pub fn reopened(reading: Str, gaps: [Gap]) -> Text {
+// Returns what the change saw, with its characters read right and its gaps still in.
+pub fn reopened(change: Change, kind: GapKind) -> Text {
+  reading = change.reading
   var text = "", at = 0
-  for gap in gaps {
+  for gap in gaps_in(change, kind) {
     text.add(reading[at..gap.start])
     text.add(gap.seen)
     at = gap.end

@@ -1,12 +1,9 @@
-import ./changes { Edit }
-import ./confusions { Confusion }
+import ../tests/helpers/edited { change_of }
 
 // What's put back in a figure, for spaces and then for signs, if this is read between a 5 and a 7.
 fn read_right(seen: Str, meant: Str) -> List<Text> {
-  scan = "5{seen}7"
-  step = Edit { at: 1, confusion: Confusion { seen, meant, cost: 1 } }
-  change = Change.of(scan, 0, scan.size, [step])
-  GapKind.all.map(kind => reopened(change.reading, gaps_in(change, kind)))
+  change = change_of([("5", "5"), (seen, meant), ("7", "7")])
+  GapKind.all.map(kind => reopened(change, kind))
 }
 
 test read_right {

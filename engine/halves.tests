@@ -1,20 +1,7 @@
-import ./changes { Edit }
-import ./confusions { Confusion }
+import ../tests/helpers/edited { change_of }
 
-// Each part is what was seen and what was meant, and those that differ are the change's edits.
 fn halves(parts: [(Str, Str)], halving: Halving) -> [Text; 2] {
-  var scan = "", edits = List<Edit>()
-  for (seen, meant) in parts {
-    if seen != meant {
-      edits.push(Edit { at: scan.size, confusion: Confusion { seen, meant, cost: 1 } })
-    }
-
-    scan.add(seen)
-  }
-
-  reading = parts.map(part => part.1).join("")
-  change = Change { start: 0, end: scan.size, seen: scan, reading, cost: edits.size, edits }
-  halves_of(change, halving)
+  halves_of(change_of(parts), halving)
 }
 
 test "a gap is any stray space, or any space or sign between digits" {

@@ -40,7 +40,7 @@ pub fn GapTrials.may_close_gaps(edit self, change: Change) -> Bool {
   // alone.
   context = @judge.context
   if is_digits(reading) { return false }
-  read_right = reopened(reading, gaps)
+  read_right = reopened(change, @kind)
   if context.lexicon.is_term(read_right) { return false }
 
   terms = find_pieces(reading, context.lexicon)

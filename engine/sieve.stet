@@ -2,7 +2,7 @@
 
 import ./changes { Change }
 import ./characters { is_digits }
-import ./gaps { GapKind, gaps_in, reopened }
+import ./gaps { GapKind, reopened }
 import ./judges { Judge }
 import ./limits { Allowance, ReadingCount }
 import ./lineups { Pair }
@@ -99,6 +99,6 @@ fn Sieve.is_believable(edit self, change: Change) -> Bool {
 
 // All that `is_believable` needs to know of a change's edits.
 fn outline(change: Change, judge: Judge) -> (List<Pair>, List<Text>) {
-  read_right = GapKind.all.map(kind => reopened(change.reading, gaps_in(change, kind)))
+  read_right = GapKind.all.map(kind => reopened(change, kind))
   (judge.joints.outline(change), read_right)
 }
