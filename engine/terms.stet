@@ -19,7 +19,7 @@ pub data Term {
 }
 
 // The term after it has taken in more of the scan, which may be in a run of letters alone.
-pub fn Term.drawing_on(self, is_letter_run: fn() -> Bool) -> Term {
+pub inline fn Term.drawing_on(self, is_letter_run: fn() -> Bool) -> Term {
   if @makeup == :digits and is_letter_run() {
     Term { ..self, makeup: :digits_from_letters }
   } else {

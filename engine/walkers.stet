@@ -63,7 +63,13 @@ pub fn Walker.each_step(edit self, scope: Scope, from: Progress, cost: Int, visi
   index.each_match(scan[from.at..], entry => @use_confusion(scope, from, cost, entry, visit))
 }
 
-fn Walker.keep_character(edit self, scope: Scope, from: Progress, cost: Int, visit: fn(Step)) {
+inline fn Walker.keep_character(
+  edit self,
+  scope: Scope,
+  from: Progress,
+  cost: Int,
+  visit: fn(Step),
+) {
   scan = @context.scan
   (_, size) = scan.bytes.decode_char(from.at) else return
   kept = scan[from.at..from.at + size]
