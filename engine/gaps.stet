@@ -13,8 +13,8 @@ pub table GapKind | lets_any_code_part_number: Bool {
   sign            | true
 }
 
-// The scan has `seen`, where the reading has bytes `start..end`. That's one character and nothing,
-// unless the gap is all of a confusion, as a space that's read as a point is.
+// The scan has `seen` where the reading has bytes `start..end`. Those are empty, unless the gap is
+// a whole confusion that puts something in its place, as when a space is read as a point.
 pub data Gap { kind: GapKind, start: Int, end: Int, seen: Text }
 
 // Returns the gaps that are to be put back, to see whether those of this kind may be closed. Spaces
@@ -28,6 +28,8 @@ pub fn gaps_in(change: Change, kind: GapKind) -> List<Gap> {
   gaps
 }
 
+// A confusion that drops a sign from a figure is lined up by likeness, and that places its spaces
+// too. Any other is lined up in order. lineups.stet says why one way can't do for both.
 fn gaps_of(part: Part, kind: GapKind, reading: Str) -> List<Gap> {
   match kind {
     :space => dropped_spaces(part)
@@ -63,8 +65,7 @@ fn dropped_signs(part: Part) -> List<Gap> {
   if count_where(seen, is_sign) <= count_where(meant, is_sign) { return [] }
   if not part.has_word_char() { return [Gap.all_of(part, :sign)] }
 
-  // Signs can be the strokes of one character, as in () for 0, but a point or a comma isn't taken
-  // so.
+  // Signs can be the strokes of one character, as in () for 0. A point or a comma never is.
   are_strokes = count_where(meant, is_word_char) > count_where(seen, is_word_char)
   gaps_among(pairs_by_likeness(seen, meant), part.offset, c => {
     c.is_space() or c is '.' | ',' or (is_sign(c) and not are_strokes)
